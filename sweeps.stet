@@ -2,7 +2,7 @@
 
 pub module
 
-part bank
+part bank, rule
 
 import time { Date, TimeOfDay }
 import tzdata
