@@ -27,3 +27,15 @@ pub fn sample_rule(
 }
 
 pub fn accept(_transfer: Transfer) -> Outcome { :accepted("ok") }
+
+// What the sample rule named "daily" submits on its first date.
+pub fn sample_transfer() -> Transfer {
+  Transfer {
+    rule: "daily",
+    date: date("2027-03-01"),
+    from: Account { bank: "London", number: "daily account" },
+    to: Account { bank: "Head office", number: "pool" },
+    currency: "GBP",
+    amount: 500,
+  }
+}

@@ -2,8 +2,9 @@
 
 pub module
 
-part bank, rule
+part bank, journal, retry, rule
 
+import backoff
 import time { Date, TimeOfDay }
 import tzdata
 import zone { LocalTime, Zone }

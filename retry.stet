@@ -1,0 +1,50 @@
+// Decides from a sweep's records whether, and when, to attempt it.
+
+part of sweeps
+
+pub type Wait = Duration where it > 0s
+
+pub data Timing {
+  // The wait after a failure starts at the first of these, and doubles up to the second.
+  first_wait: Wait = 5s,
+  longest_wait: Wait = 5m,
+  // How long a submission, or a request for a balance, may take.
+  time_limit: Wait = 1m,
+} where first_wait <= longest_wait
+
+fn Timing.wait_after(self, failures: Int) -> Duration {
+  backoff.delay_after(failures, @first_wait, @longest_wait)
+}
+
+fn State.can_retry(self) -> Bool {
+  match self {
+    :settled(_, :failed(_)) | :no_balance(_) => true
+    :submitting(_) | :settled(_, :accepted(_) | :abandoned(_)) | :no_surplus => false
+  }
+}
+
+// Whether the bank has executed the transfer, or might have for all that the record shows.
+spec fn may_have_swept(record: Record) -> Bool {
+  match record.state {
+    :submitting(_) => true
+    :settled(_, outcome) => outcome is not :failed(_)
+    :no_balance(_) | :no_surplus => false
+  }
+}
+
+// Returns when the next attempt should start, which is `now` if it's due, or none if the sweep gets
+// no more attempts.
+fn next_attempt(history: [Record], window: Window, timing: Timing, now: Moment) -> Moment? {
+  claim if history.any(record => may_have_swept(record)) { result is none }
+  claim if result is some(start) { now <= start and window.opens <= start < window.cutoff }
+  claim if history.is_empty() and window.opens <= now < window.cutoff { result == now }
+
+  if not history.all(record => record.state.can_retry()) { return none }
+
+  var start = max(now, window.opens)
+  if history.max_by(record => record.attempt) is some(latest) {
+    start = max(start, latest.at + timing.wait_after(history.size))
+  }
+
+  if start < window.cutoff { start } else { none }
+}
