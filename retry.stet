@@ -12,7 +12,7 @@ pub data Timing {
   time_limit: Wait = 1m,
 } where first_wait <= longest_wait
 
-fn Timing.wait_after(self, failures: Int) -> Duration {
+internal fn Timing.wait_after(self, failures: Int) -> Duration {
   backoff.delay_after(failures, @first_wait, @longest_wait)
 }
 

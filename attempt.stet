@@ -1,0 +1,85 @@
+// One submission to a bank. It's recorded before it's made, and has to be settled afterward.
+
+import tasks
+import ./sweeps { AttemptNumber, Journal, Outcome, Record, Rule, Timing, Transfer }
+
+// An outcome that still isn't stored after this many tries is logged instead.
+const max_update_tries = 6
+
+// The right to submit a transfer. Only `begin` makes one, and only `settle` finishes one.
+pub unique type Attempt { pub readonly transfer: Transfer, number: AttemptNumber } must finish
+
+// Returns none if another scheduler has made this attempt, or if the journal couldn't record it.
+pub fn Attempt.begin(take transfer: Transfer, number: AttemptNumber) -> Attempt? {
+  record = Record {
+    rule: transfer.rule,
+    date: transfer.date,
+    attempt: number,
+    at: Clock.now(),
+    state: :submitting(transfer),
+  }
+
+  if add_record(record) { Attempt { transfer, number } } else { none }
+}
+
+// Returns true if it was this call that stored the record.
+pub fn add_record(record: Record) -> Bool {
+  // A cancel in the middle would leave a record of a submission that was never made.
+  answer = as_cleanup(() => Journal.add(record))
+  if answer is :added { return true }
+  if answer is not :taken {
+    Log.line("couldn't record an attempt of {record.rule} for {record.date}: {answer}")
+  }
+
+  false
+}
+
+// Runs the rule's action, unless it's too late. A panic in the action ends only this attempt.
+pub fn Attempt.submit(self, rule: Rule, cutoff: Moment, time_limit: Duration) -> Outcome {
+  if tasks.is_canceled() { return :failed("the scheduler was stopped first") }
+
+  tasks.isolated(
+    () => submit_before(cutoff, rule, @transfer, time_limit)
+  ) catch tasks.StopReport(report) {
+    :abandoned("the action was stopped: {report}")
+  }
+}
+
+fn submit_before(cutoff: Moment, rule: Rule, transfer: Transfer, time_limit: Duration) -> Outcome {
+  claim before call_action { last read_clock returned time and time < cutoff }
+  claim after call_action returned :accepted(_) { result is :accepted(_) }
+
+  // Reading the balance and writing the record took time, so the clock is read again.
+  now = read_clock()
+  if now >= cutoff { return :failed("the cutoff passed first") }
+
+  // The action's waits end at the cutoff, so that one which is still connecting can't send late.
+  match tasks.within(min(time_limit, cutoff - now), () => call_action(rule, transfer)) {
+    // An action may mistake the interruption for a failure, when its request has already gone out.
+    :cut_short(:failed(reason)) => :abandoned("the action was interrupted: {reason}")
+    :whole(outcome) | :cut_short(outcome) => outcome
+  }
+}
+
+// Claims name these two. One that named Clock.now would forbid a rule's action to read the clock.
+fn read_clock() -> Moment { Clock.now() }
+fn call_action(rule: Rule, transfer: Transfer) -> Outcome { rule.submit(transfer) }
+
+// If the outcome can't be stored, the record stays as `submitting`, which is never retried.
+pub fn Attempt.settle(take self, outcome: Outcome, timing: Timing) {
+  Attempt { transfer, number } = take self
+  record = Record {
+    rule: transfer.rule,
+    date: transfer.date,
+    attempt: number,
+    at: Clock.now(),
+    state: :settled(transfer, outcome),
+  }
+
+  for tries in 1..=max_update_tries {
+    if as_cleanup(() => Journal.update(record)) is :updated { return }
+    if tries == max_update_tries or tasks.sleep(timing.wait_after(tries)) is not :woke { break }
+  }
+
+  Log.line("couldn't record how {record.rule} ended for {record.date}: {outcome}")
+}
