@@ -36,6 +36,10 @@ pub fn add_record(record: Record) -> Bool {
 
 // Runs the rule's action, unless it's too late. A panic in the action ends only this attempt.
 pub fn Attempt.submit(self, rule: Rule, cutoff: Moment, time_limit: Duration) -> Outcome {
+  claim call_action.calls.size <= 1
+  claim before call_action(_, sent) { sent == @transfer }
+  claim before submit_before(limit) { limit == cutoff }
+
   if tasks.is_canceled() { return :failed("the scheduler was stopped first") }
 
   tasks.isolated(

@@ -1,3 +1,4 @@
+import tasks
 import time { Date }
 import ./sweeps { Account, Bank, Outcome, Rule, Transfer }
 
@@ -39,3 +40,5 @@ pub fn sample_transfer() -> Transfer {
     amount: 500,
   }
 }
+
+pub fn wait_until(utc_time: Str) { _ = tasks.sleep(utc(utc_time) - Clock.now()) }

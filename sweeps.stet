@@ -2,12 +2,14 @@
 
 pub module
 
-part bank, journal, retry, rule
+part bank, journal, retry, rule, sweep
 
 import backoff
+import tasks
 import time { Date, TimeOfDay }
 import tzdata
 import zone { LocalTime, Zone }
+import ./attempt { Attempt, add_record }
 
 // Why a bank or a rule was refused.
 pub type SetupError = unknown_zone(Text) | invalid_cutoff(Text)

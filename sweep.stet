@@ -1,0 +1,89 @@
+// Takes one rule's sweep a step further: reads its records, and makes an attempt if one is due.
+
+part of sweeps
+
+// Returns when to look at the sweep again, or none if it's over for that date.
+fn Rule.advance(self, bank: Bank, date: Date, timing: Timing) -> Moment? {
+  claim Attempt.submit.calls.size <= 1
+  claim before Attempt.submit(attempt, _, cutoff) {
+    bank.is_open(date) and attempt.transfer.date == date and cutoff == bank.cutoff_on(date)
+  }
+
+  // A submission follows only attempts that moved no money, and has the next number to itself.
+  claim before Attempt.submit(attempt) {
+    last Journal.read_sweep(@name, date) returned :records(history)
+      and not history.any(record => may_have_swept(record))
+      and last Journal.add(added) returned :added
+      and (added.rule, added.date, added.attempt) == (@name, date, history.size + 1)
+      and added.state == :submitting(attempt.transfer)
+  }
+
+  window = @window(bank, date) else return none
+  if Clock.now() < window.opens { return window.opens }
+  if Clock.now() >= window.cutoff { return none }
+
+  answer = Journal.read_sweep(@name, date)
+  :records(history) = answer else {
+    if answer is not :canceled { Log.line("couldn't read the records of {@name}: {answer}") }
+    return Clock.now() + timing.first_wait
+  }
+
+  now = Clock.now()
+  start = try next_attempt(history, window, timing, now)
+  if start > now { return start }
+
+  @make_attempt(window, history.size + 1, timing)
+
+  // No retry is due sooner, and the journal will then say whether there's to be one.
+  Clock.now() + timing.first_wait
+}
+
+fn Rule.make_attempt(self, window: Window, number: AttemptNumber, timing: Timing) {
+  // A fixed rule sends its amount, and a surplus is of a balance that was read for this attempt.
+  claim before Attempt.submit(attempt) {
+    sent = attempt.transfer
+    (sent.from, sent.to, sent.currency) == (@from, @to, @currency) and match @amount {
+      :fixed(amount) => sent.amount == amount
+      :surplus(reserve, _) =>
+        last read_balance returned :available(balance) and balance - sent.amount == reserve
+    }
+  }
+
+  amount = match @amount {
+    :fixed(fixed) => fixed
+    :surplus(reserve, ask) => {
+      time_limit = min(timing.time_limit, window.cutoff - Clock.now())
+      match read_balance(@from, time_limit, ask) {
+        :available(balance) => surplus(balance, reserve)
+          else return @record_unsubmitted(window.date, number, :no_surplus)
+        :unavailable(reason) => return @record_unsubmitted(window.date, number, :no_balance(reason))
+      }
+    }
+  }
+
+  attempt = Attempt.begin(@transfer(window.date, amount), number) else return
+  outcome = attempt.submit(self, window.cutoff, timing.time_limit)
+  attempt.settle(outcome, timing)
+}
+
+fn read_balance(
+  account: Account,
+  time_limit: Duration,
+  ask: later fn(Account) -> Balance,
+) -> Balance {
+  answer = tasks.isolated(
+    () => tasks.within(time_limit, () => ask(account))
+  ) catch tasks.StopReport(report) {
+    return :unavailable("the request for the balance was stopped: {report}")
+  }
+
+  match answer {
+    :whole(balance) => balance
+    :cut_short(_) => :unavailable("the request for the balance was interrupted")
+  }
+}
+
+// Records an attempt that had nothing to submit. If that's lost, the attempt is just made again.
+fn Rule.record_unsubmitted(self, date: Date, attempt: AttemptNumber, take state: State) {
+  _ = add_record(Record { rule: @name, date, attempt, at: Clock.now(), state })
+}

@@ -1,0 +1,74 @@
+import runs
+import sim
+import ./helpers { accept, date, london, sample_rule, sample_transfer, utc, wait_until }
+
+with Journal = FakeJournal {}
+
+fn advance_now(rule: Rule) -> Moment? { rule.advance(london(), date("2027-03-01"), Timing {}) }
+
+fn states() -> List<State> { Journal.records.map(record => record.state) }
+
+fn surplus_rule(take ask: later fn(Account) -> Balance) -> Rule {
+  Rule { ..sample_rule("daily", accept), amount: :surplus(1000, ask) }
+}
+
+test "a sweep waits for its window, is submitted, and is then over" {
+  runs.keeping(() => {
+    rule = sample_rule("daily", accept)
+    expect advance_now(rule) == utc("2027-03-01 16:30:00") and states() == []
+
+    wait_until("2027-03-01 16:30:00")
+    expect advance_now(rule) is not none
+    expect advance_now(rule) is none
+    expect states() == [State.settled(sample_transfer(), :accepted("ok"))]
+  })
+}
+
+test "nothing is submitted while the journal can't be read" {
+  wait_until("2027-03-01 16:30:00")
+  Journal.read_sweep.answer_next(each(:down("offline"), :timed_out))
+  runs.keeping(() => { expect advance_now(sample_rule("daily", accept)) is not none })
+  expect states() == []
+}
+
+test "a surplus is what's above the reserve" {
+  wait_until("2027-03-01 16:30:00")
+  runs.keeping(() => _ = advance_now(surplus_rule(_ => :available(1500))))
+  expect states() == [State.settled(sample_transfer(), :accepted("ok"))]
+}
+
+test "with no surplus, the sweep is over for the date" {
+  wait_until("2027-03-01 16:30:00")
+  runs.keeping(() => {
+    _ = advance_now(surplus_rule(_ => :available(1000)))
+    expect advance_now(surplus_rule(_ => :available(9000))) is none
+  })
+
+  expect states() == [State.no_surplus]
+}
+
+type BalanceFault = down | slow | panics
+
+fn faulty_balance(fault: BalanceFault) -> Balance {
+  match fault {
+    :down => :unavailable("offline")
+    :panics => panic("a bug in the caller's code")
+    :slow => {
+      _ = tasks.sleep(1h)
+      :available(9000)
+    }
+  }
+}
+
+test "a balance that can't be read is asked for again" {
+  fault = each(BalanceFault.all)
+  if fault == :panics { sim.allow_panics(1) }
+  wait_until("2027-03-01 16:30:00")
+  runs.keeping(() => {
+    _ = advance_now(surplus_rule(_ => faulty_balance(fault)))
+    _ = tasks.sleep(5s)
+    _ = advance_now(surplus_rule(_ => :available(1500)))
+  })
+
+  expect states() is [:no_balance(_), :settled(Transfer { amount: 500, .. }, :accepted(_))]
+}
