@@ -25,7 +25,7 @@ fn Rule.advance(self, bank: Bank, date: Date, timing: Timing) -> Moment? {
   answer = Journal.read_sweep(@name, date)
   :records(history) = answer else {
     if answer is not :canceled { Log.line("couldn't read the records of {@name}: {answer}") }
-    return Clock.now() + timing.first_wait
+    return min(Clock.now() + timing.first_wait, window.cutoff)
   }
 
   now = Clock.now()
@@ -35,7 +35,7 @@ fn Rule.advance(self, bank: Bank, date: Date, timing: Timing) -> Moment? {
   @make_attempt(window, history.size + 1, timing)
 
   // No retry is due sooner, and the journal will then say whether there's to be one.
-  Clock.now() + timing.first_wait
+  min(Clock.now() + timing.first_wait, window.cutoff)
 }
 
 fn Rule.make_attempt(self, window: Window, number: AttemptNumber, timing: Timing) {

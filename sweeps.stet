@@ -2,23 +2,67 @@
 
 pub module
 
-part bank, journal, retry, rule, sweep
+part bank, journal, retry, rule, run, sweep
 
 import backoff
+import clock
+import runs
 import tasks
 import time { Date, TimeOfDay }
 import tzdata
 import zone { LocalTime, Zone }
 import ./attempt { Attempt, add_record }
 
+// Holds the banks and the rules. What has happened to each sweep is in the Journal.
+pub type Scheduler {
+  timing: Timing,
+  banks: Map<Text, Bank> = Map(),
+  rules: Map<Text, Rule> = Map(),
+}
+  claim every _, rule in @rules { @banks.has(rule.from.bank) }
+
+// Calls `work` with an empty scheduler. Rules hold actions, which can't outlast this call, so make
+// them inside `work`. Provide the Journal, and the ports that the actions use, around the call.
+pub fn with_scheduler<R: Owned, E>(
+  timing: Timing = Timing {},
+  work: scope fn(edit Scheduler) -> R fails E,
+) -> R fails E {
+  runs.keeping(() => {
+    var scheduler = Scheduler { timing }
+    work(edit scheduler)
+  })
+}
+
+// Adds a bank, or replaces the one that has its name.
+pub fn Scheduler.put_bank(edit self, take bank: Bank) { @banks[bank.name] = bank }
+
+// Adds a rule, or replaces the one that has its name. A sweep that's over isn't run again.
+pub fn Scheduler.put_rule(edit self, take rule: Rule) fails SetupError {
+  if not @banks.has(rule.from.bank) { fail :unknown_bank(rule.from.bank) }
+  if rule.from == rule.to { fail :same_account(rule.name) }
+  @rules[rule.name] = rule
+}
+
+pub fn Scheduler.rule(self, name: Str) -> read Rule? { @rules.get(name) }
+
+fn Scheduler.bank_of(self, account: Account) -> read Bank {
+  @banks.get(account.bank) else panic("a rule is stored only if its bank is")
+}
+
 // Why a bank or a rule was refused.
-pub type SetupError = unknown_zone(Text) | invalid_cutoff(Text)
+pub type SetupError =
+  | unknown_zone(Text)
+  | invalid_cutoff(Text)
+  | unknown_bank(Text)
+  | same_account(Text)
 
 SetupError is Shown {
   fn text(self) -> Text {
     match self {
       :unknown_zone(name) => "there's no time zone named {name}"
       :invalid_cutoff(text) => "{text} isn't a cutoff: write a time after midnight, such as 17:30"
+      :unknown_bank(name) => "no bank named {name} has been added"
+      :same_account(rule) => "the rule {rule} sweeps an account into itself"
     }
   }
 }

@@ -1,0 +1,67 @@
+// Runs the rules as their times come. Each source account has a task, so a slow bank holds up no
+// other. An account's rules take turns, so that two of them can't sweep the same surplus.
+
+part of sweeps
+
+// A sleep doesn't notice the clock being set, or the machine being suspended.
+const clock_check_interval = 1m
+
+// The task that was running the scheduler was canceled, or passed its deadline.
+pub data Canceled {}
+
+// Makes each attempt that falls due before `end`, and returns once that time has come and they've
+// all been settled. A later call carries on from there, even in another process.
+pub fn Scheduler.run_until(self, end: Moment) fails Canceled
+    uses Clock, Journal, Log, Timer, tasks {
+  var by_account = Map<Account, List<Text>>()
+  for name, rule in @rules { by_account.get_or_insert(rule.from, []).push(name) }
+
+  _ = tasks.map(by_account.keys(), account => @run_account(account, by_account[account], end))
+  if by_account.is_empty() { _ = clock.sleep_until(end) }
+  if tasks.is_canceled() { fail Canceled {} }
+}
+
+// When to look at a rule next. `place` is its place among its account's rules, and breaks a tie.
+data Turn { at: Moment, place: Size }
+
+fn is_sooner(a: Turn, b: Turn) -> Bool { (a.at, a.place) < (b.at, b.place) }
+
+fn Scheduler.run_account(self, account: Account, rule_names: [Text], end: Moment) {
+  bank = @bank_of(account)
+
+  // After a late start, several rules are due at once. They keep the order that they'd have had.
+  names = rule_names.sorted_by(name => -@rules[name].minutes_before_cutoff)
+
+  var turns = Heap<Turn>(), previous: Moment? = none
+  while not tasks.is_canceled() {
+    now = Clock.now()
+    if now >= end { return }
+
+    // If the clock was set back, the turns were worked out from a wrong time.
+    if previous is not some(time) or now < time {
+      turns = Heap.of(List.filled_by(names.size, place => Turn { at: now, place }), is_sooner)
+    }
+
+    previous = now
+    turn = turns.peek() else panic("each rule always has a turn")
+    if turn.at > now {
+      _ = tasks.sleep(min(min(turn.at, end) - now, clock_check_interval))
+      continue
+    }
+
+    // Only today's sweep is ever looked at, so a missed one can't be carried over.
+    today = bank.date_at(now)
+    next = @rules[names[turn.place]].advance(bank, today, @timing) else bank.next_day(today, now)
+    turns.replace_first(Turn { at: next, place: turn.place }, is_sooner)
+  }
+}
+
+// Returns when to expect the date after `today`. Where clocks go back across midnight, that date
+// may have begun once already.
+fn Bank.next_day(self, today: Date, now: Moment) -> Moment {
+  if today.plus_days(1) is some(tomorrow) and @zone.start_of_day(tomorrow) > now {
+    return @zone.start_of_day(tomorrow)
+  }
+
+  now + clock_check_interval
+}

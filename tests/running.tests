@@ -1,0 +1,147 @@
+// The simulated clock starts on Monday 2027-03-01, just after 09:00 UTC.
+
+import clock { FakeClock }
+import sim
+import sweeps { Bank, Canceled, FakeJournal, Journal, Outcome, Rule, Transfer, with_scheduler }
+import tasks
+import zone
+import ../helpers { date, london, sample_rule, utc, wait_until }
+import ./fake_bank { BankApi, Call, FakeBank, ask_balance, send }
+
+with Journal = FakeJournal {}, BankApi = FakeBank {}, Clock = FakeClock.new()
+
+fn times(calls: [Call], pattern: Str = "%a %R") -> List<Text> {
+  calls.map(call => "{call.transfer.rule} {zone.format(pattern, call.at)}")
+}
+
+// Each call stands for a new process.
+fn run_daily_until(end: Str, bank: Bank = london()) {
+  with_scheduler(scheduler => {
+    scheduler.put_bank(bank)
+    scheduler.put_rule(sample_rule("daily", send))
+    scheduler.run_until(utc(end))
+  })
+}
+
+test "each bank's rules run before its own cutoff, across a clock change" {
+  wait_until("2027-03-11 12:00:00")
+  with_scheduler(scheduler => {
+    scheduler.put_bank(london())
+    scheduler.put_bank(Bank("New York", "America/New_York", "17:00"))
+    scheduler.put_bank(Bank("Auckland", "Pacific/Auckland", "11:00"))
+    scheduler.put_rule(sample_rule("gbp", send))
+    scheduler.put_rule(sample_rule("usd", send, "New York"))
+    scheduler.put_rule(Rule { ..sample_rule("nzd", send, "Auckland"), minutes_before_cutoff: 5 })
+    scheduler.run_until(utc("2027-03-15 21:00:00"))
+  })
+
+  expect times(BankApi.executed) == [
+    "gbp Thu 16:30", "usd Thu 21:30", "nzd Thu 21:55",
+    "gbp Fri 16:30", "usd Fri 21:30",
+    "nzd Sun 21:55", "gbp Mon 16:30", "usd Mon 20:30",
+  ]
+}
+
+test "nothing runs on a holiday" {
+  run_daily_until("2027-03-04 00:00:00", london([date("2027-03-02")]))
+  expect times(BankApi.received) == ["daily Mon 16:30", "daily Wed 16:30"]
+}
+
+test "failures are retried with growing waits, which a restart doesn't reset" {
+  sim.set_max_delay(0ms)
+  BankApi.refusals_left = 4
+  run_daily_until("2027-03-01 16:30:20")
+  run_daily_until("2027-03-01 18:00:00")
+  expect times(BankApi.received, "%T")
+    == ["16:30:00", "16:30:05", "16:30:15", "16:30:35", "16:31:15"].map(time => "daily {time}")
+  expect BankApi.executed.size == 1
+}
+
+test "retries end at the cutoff, and the next day sweeps only its own amount" {
+  BankApi.refusals_left = 11
+  run_daily_until("2027-03-03 00:00:00")
+  expect times(BankApi.received.last_items(2)) == ["daily Mon 16:55", "daily Tue 16:30"]
+  expect BankApi.executed.map(call => (call.transfer.date, call.transfer.amount))
+    == [(date("2027-03-02"), 500)]
+}
+
+test "a late start sweeps only if the cutoff hasn't passed" {
+  sim.set_max_delay(0ms)
+  wait_until("2027-03-01 16:59:59")
+  run_daily_until("2027-03-01 18:00:00")
+  wait_until("2027-03-02 17:00:00")
+  run_daily_until("2027-03-03 12:00:00")
+  expect times(BankApi.received) == ["daily Mon 16:59"]
+}
+
+test "a rule that's changed after its sweep doesn't run again that day" {
+  with_scheduler(scheduler => {
+    scheduler.put_bank(london())
+    scheduler.put_rule(sample_rule("daily", send))
+    scheduler.run_until(utc("2027-03-01 16:40:00"))
+    scheduler.put_rule(Rule { ..sample_rule("daily", send), minutes_before_cutoff: 10 })
+    scheduler.run_until(utc("2027-03-03 00:00:00"))
+  })
+
+  expect times(BankApi.received) == ["daily Mon 16:30", "daily Tue 16:50"]
+}
+
+fn hang(_transfer: Transfer) -> Outcome {
+  _ = tasks.sleep(forever)
+  :abandoned("no answer")
+}
+
+test "a bank that hangs holds up no other account" {
+  with_scheduler(scheduler => {
+    scheduler.put_bank(london())
+    scheduler.put_rule(Rule { ..sample_rule("stuck", hang), minutes_before_cutoff: 1 })
+    scheduler.put_rule(Rule { ..sample_rule("daily", send), minutes_before_cutoff: 1 })
+    scheduler.run_until(utc("2027-03-01 18:00:00"))
+  })
+
+  expect times(BankApi.executed) == ["daily Mon 16:59"]
+}
+
+test "rules for one account take turns, in order, so its surplus is swept once" {
+  BankApi.balance = 5000
+  wait_until(each("2027-03-01 16:00:00", "2027-03-01 16:45:00"))
+  with_scheduler(scheduler => {
+    scheduler.put_bank(london())
+    rule = Rule { ..sample_rule("first", send), amount: :surplus(1000, ask_balance) }
+    scheduler.put_rule(rule)
+    scheduler.put_rule(Rule { ..rule, name: "second" })
+    scheduler.put_rule(Rule {
+      ..rule,
+      name: "early",
+      amount: :fixed(500),
+      minutes_before_cutoff: 40,
+    })
+
+    scheduler.run_until(utc("2027-03-01 18:00:00"))
+  })
+
+  expect BankApi.executed.map(call => "{call.transfer.rule} {call.transfer.amount}")
+    == ["early 500", "first 3500"]
+}
+
+test "setting the clock back doesn't repeat a sweep" {
+  Clock.jump_after(8h, -1h)
+  run_daily_until("2027-03-01 18:00:00")
+  expect times(BankApi.received) == ["daily Mon 16:30"]
+}
+
+test "a clock that was days ahead for a while costs no later sweep" {
+  Clock.jump_after(1h, 72h)
+  Clock.jump_after(2h, -72h)
+  run_daily_until("2027-03-04 12:00:00")
+  expect times(BankApi.received) == ["daily Mon 16:30", "daily Tue 16:30", "daily Wed 16:30"]
+}
+
+test "a run fails if it's canceled" {
+  expect tasks.limit_waits(1h, () => run_daily_until("2027-03-02 00:00:00")) fails Canceled {}
+}
+
+test "a run with no rules still lasts until its end" {
+  with_scheduler(scheduler => scheduler.run_until(utc("2027-03-01 12:00:00")))
+  expect Clock.now() >= utc("2027-03-01 12:00:00")
+}
