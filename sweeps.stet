@@ -2,7 +2,7 @@
 
 pub module
 
-part bank, journal, retry, rule, run, sweep
+part bank, journal, report, retry, rule, run, sweep
 
 import backoff
 import clock

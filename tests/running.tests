@@ -8,7 +8,7 @@ import zone
 import ../helpers { date, london, sample_rule, utc, wait_until }
 import ./fake_bank { BankApi, Call, FakeBank, ask_balance, send }
 
-with Journal = FakeJournal {}, BankApi = FakeBank {}, Clock = FakeClock.new()
+with Clock = FakeClock.new(), Journal = FakeJournal {}, BankApi = FakeBank {}
 
 fn times(calls: [Call], pattern: Str = "%a %R") -> List<Text> {
   calls.map(call => "{call.transfer.rule} {zone.format(pattern, call.at)}")

@@ -1,0 +1,78 @@
+// Reports what became of each sweep. A missed one is worked out from the calendar and not from a
+// record, so it's reported even if no scheduler was running that day.
+
+part of sweeps
+
+// - `swept` holds the bank's confirmation.
+// - `missed` holds the reason for the last failure, if an attempt was made. No money moved.
+// - `unconfirmed` may or may not have been executed, so ask the bank. It's also how a submission
+//   shows while it's under way.
+// - `pending` hasn't gone through yet, and its cutoff is still to come.
+pub type Status =
+  | swept(Transfer, Text)
+  | nothing_to_sweep
+  | missed(Text?)
+  | unconfirmed(Transfer, Text)
+  | pending
+
+pub data Sweep { rule: Text, attempts: Int, status: Status }
+
+pub data JournalUnreadable { reason: Text }
+
+JournalUnreadable is Shown {
+  fn text(self) -> Text { "couldn't read the journal: {@reason}" }
+}
+
+// Lists the sweeps of a business date, by rule name. It may be called while `run_until` is running.
+pub fn Scheduler.report(self, date: Date) -> List<Sweep> fails JournalUnreadable
+    uses Clock, Journal {
+  // The clock comes first. Otherwise a sweep that was made between the two reads would seem missed.
+  now = Clock.now()
+  records = match Journal.read_date(date) {
+    :records(records) => records
+    :down(reason) => fail JournalUnreadable { reason }
+    :timed_out | :canceled | :malformed => fail JournalUnreadable { reason: "no answer" }
+  }
+
+  // The journal may also know of rules that this scheduler doesn't have.
+  var histories = Map<Text, List<Record>>()
+  for name, _ in @rules { histories[name] = [] }
+  for record in records { histories.get_or_insert(record.rule, []).push(record) }
+
+  var sweeps = List<Sweep>()
+  for name, history in histories {
+    status = status_of(history, @window(name, date), now) else continue
+    sweeps.push(Sweep { rule: name, attempts: history.size, status })
+  }
+
+  sweeps.sorted_by(sweep => sweep.rule[..])
+}
+
+fn Scheduler.window(self, rule_name: Str, date: Date) -> Window? {
+  rule = try @rules.get(rule_name)
+  rule.window(@bank_of(rule.from), date)
+}
+
+// Returns none if there's nothing to report, since no sweep was due and none was made.
+fn status_of(history: [Record], window: Window?, now: Moment) -> Status? {
+  claim (result is some(:missed(_)))
+    == (window is some(due)
+      and now >= due.cutoff
+      and not history.any(record => may_have_swept(record) or record.state is :no_surplus))
+  claim if result is some(:swept(transfer, confirmation)) {
+    history.any(record => record.state == :settled(transfer, :accepted(confirmation)))
+  }
+
+  var last_failure: Text? = none
+  for record in history.sorted_by(record => record.attempt) {
+    match record.state {
+      :settled(transfer, :accepted(confirmation)) => return :swept(transfer, confirmation)
+      :settled(transfer, :abandoned(reason)) => return :unconfirmed(transfer, reason)
+      :submitting(transfer) => return :unconfirmed(transfer, "no outcome has been recorded")
+      :no_surplus => return :nothing_to_sweep
+      :settled(_, :failed(reason)) | :no_balance(reason) => last_failure = reason
+    }
+  }
+
+  if now < (try window).cutoff { :pending } else { :missed(last_failure) }
+}

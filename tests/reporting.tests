@@ -1,0 +1,105 @@
+// The simulated clock starts on Monday 2027-03-01, just after 09:00 UTC.
+
+import sim
+import sweeps {
+  FakeJournal, Journal, JournalUnreadable, Outcome, Rule, Scheduler, Status, Sweep, Transfer,
+  with_scheduler,
+}
+import tasks
+import ../helpers { accept, date, london, sample_rule, sample_transfer, utc, wait_until }
+
+with Journal = FakeJournal {}
+
+fn statuses(scheduler: Scheduler, day: Str) -> List<Status> {
+  scheduler.report(date(day)).map(sweep => sweep.status)
+}
+
+test "a report says how each rule's sweep ended" {
+  with_scheduler(scheduler => {
+    scheduler.put_bank(london())
+    scheduler.put_rule(sample_rule("refused", _ => :failed("no funds")))
+    scheduler.put_rule(sample_rule("daily", accept))
+    scheduler.put_rule(sample_rule("silent", _ => :abandoned("no answer")))
+    scheduler.put_rule(Rule {
+      ..sample_rule("empty", accept),
+      amount: :surplus(0, _ => :available(0)),
+    })
+
+    scheduler.run_until(utc("2027-03-01 17:00:00"))
+
+    expect scheduler.report(date("2027-03-01")) is [
+      Sweep { rule: "daily", attempts: 1, status: :swept(Transfer { amount: 500, .. }, "ok") },
+      Sweep { rule: "empty", attempts: 1, status: :nothing_to_sweep },
+      Sweep { rule: "refused", attempts: 11, status: :missed(some("no funds")) },
+      Sweep { rule: "silent", attempts: 1, status: :unconfirmed(_, "no answer") },
+    ]
+  })
+}
+
+test "a sweep is pending until its cutoff, and then missed, even if nothing ran" {
+  sim.set_max_delay(0ms)
+  with_scheduler(scheduler => {
+    scheduler.put_bank(london())
+    scheduler.put_rule(sample_rule("daily", accept))
+    wait_until("2027-03-01 16:59:59.999")
+    expect statuses(scheduler, "2027-03-01") == [Status.pending]
+    wait_until("2027-03-01 17:00:00")
+    expect statuses(scheduler, "2027-03-01") == [Status.missed(none)]
+    expect statuses(scheduler, "9999-12-31") == [Status.pending]
+  })
+}
+
+test "nothing is missed on a closed date, or outside the rule's dates" {
+  wait_until("2027-03-12 00:00:00")
+  with_scheduler(scheduler => {
+    scheduler.put_bank(london([date("2027-03-03")]))
+    scheduler.put_rule(Rule { ..sample_rule("daily", accept), last_date: date("2027-03-08") })
+    missed = date("2027-02-25")
+      .through(date("2027-03-11"))
+      .filter(day => not scheduler.report(day).is_empty())
+    expect missed.map(day => day.day) == [1, 2, 4, 5, 8]
+  })
+}
+
+test "a holiday that's declared late clears a miss, but doesn't hide a transfer" {
+  with_scheduler(scheduler => {
+    scheduler.put_bank(london())
+    scheduler.put_rule(sample_rule("daily", accept))
+    scheduler.put_rule(sample_rule("refused", _ => :failed("closed today")))
+    scheduler.run_until(utc("2027-03-01 17:00:00"))
+    scheduler.put_bank(london([date("2027-03-01")]))
+    expect statuses(scheduler, "2027-03-01") == [Status.swept(sample_transfer(), "ok")]
+  })
+
+  // Nor does dropping the rule hide it.
+  expect with_scheduler(scheduler => statuses(scheduler, "2027-03-01"))
+    == [Status.swept(sample_transfer(), "ok")]
+}
+
+fn accept_slowly(_transfer: Transfer) -> Outcome {
+  _ = tasks.sleep(20s)
+  :accepted("ok")
+}
+
+test "a report can be made during a run" {
+  with_scheduler(scheduler => {
+    scheduler.put_bank(london())
+    scheduler.put_rule(sample_rule("daily", accept_slowly))
+    _ = tasks.all(
+      () => scheduler.run_until(utc("2027-03-01 17:00:00")),
+      () => {
+        wait_until("2027-03-01 16:30:10")
+        expect statuses(scheduler, "2027-03-01") is [:unconfirmed(..)]
+        wait_until("2027-03-01 16:30:30")
+        expect statuses(scheduler, "2027-03-01") is [:swept(..)]
+      },
+    )
+  })
+}
+
+test "a report fails if the journal can't be read" {
+  Journal.read_date.answer_next(each(:down("offline"), :timed_out))
+  expect with_scheduler(scheduler => statuses(scheduler, "2027-03-01")) fails JournalUnreadable {
+    ..,
+  }
+}
