@@ -1,8 +1,11 @@
-// A journal for tests, which keeps its records in memory.
+import sim
+
+// A journal for tests, which keeps its records in memory. In a simulation, it's sometimes down.
 pub shared type FakeJournal { pub records: List<Record> = [] }
 
 pub FakeJournal is Journal {
   fn read_sweep(self, rule: Str, date: Date) -> Journal.read_sweep {
+    if sim.should_fail("read a sweep") { return :down("simulated") }
     :records(@records.filter(record => record.rule == rule and record.date == date))
   }
 
@@ -11,12 +14,14 @@ pub FakeJournal is Journal {
   }
 
   fn add(edit self, record: Record) -> Journal.add {
+    if sim.should_fail("add") { return :down("simulated") }
     if @records.any(other => has_same_key(other, record)) { return :taken }
     @records.push(record)
-    :added
+    if sim.should_fail("confirm an add") { :down("simulated") } else { :added }
   }
 
   fn update(edit self, record: Record) -> Journal.update {
+    if sim.should_fail("update") { return :down("simulated") }
     for edit other in @records {
       if has_same_key(other, record) { other = record }
     }

@@ -1,0 +1,92 @@
+// Checks the rules against what the bank saw, whatever is lost, delayed, canceled or restarted.
+
+import sim
+import sweeps { FakeJournal, Journal, Rule, Scheduler, with_scheduler }
+import tasks
+import ../helpers { date, london, sample_rule, utc, wait_until }
+import ./fake_bank { BankApi, FakeBank, ask_balance, send }
+
+with Journal = FakeJournal {}, BankApi = FakeBank { balance: 5000, refusals_left: 2 }
+
+fn set_up(edit scheduler: Scheduler) {
+  scheduler.put_bank(london())
+  scheduler.put_rule(Rule { ..sample_rule("fixed", send), minutes_before_cutoff: 1 })
+  scheduler.put_rule(Rule {
+    ..sample_rule("surplus", send),
+    amount: :surplus(1000, ask_balance),
+    minutes_before_cutoff: 2,
+  })
+}
+
+fn run_past_cutoff() {
+  with_scheduler(scheduler => {
+    set_up(edit scheduler)
+    scheduler.run_until(utc("2027-03-01 17:02:00"))
+  })
+}
+
+fn expect_a_true_report() {
+  wait_until("2027-03-01 17:30:00")
+  sweeps = with_scheduler(scheduler => {
+    set_up(edit scheduler)
+    scheduler.report(date("2027-03-01"))
+  })
+
+  expect sweeps.size == 2
+  for sweep in sweeps {
+    executed = BankApi.executed.map(call => call.transfer).filter(sent => sent.rule == sweep.rule)
+    match sweep.status {
+      :swept(transfer, _) => expect executed == [transfer]
+      :unconfirmed(transfer, _) => expect executed == [] or executed == [transfer]
+      :missed(_) | :nothing_to_sweep => expect executed == []
+      :pending => panic("the cutoff has passed")
+    }
+  }
+}
+
+test "whatever fails, no sweep is executed twice, and the report is true" {
+  wait_until("2027-03-01 16:57:00")
+  simulate(() => sim.with_crashes(() => run_past_cutoff() catch e { panic("{e}") }))
+  expect_a_true_report()
+}
+
+test "three schedulers that share a journal execute each sweep once" {
+  wait_until("2027-03-01 16:57:00")
+  simulate(only: [], () => tasks.each_index(3, _ => run_past_cutoff()))
+  expect BankApi.executed.map(call => call.transfer.rule).sorted() == ["fixed", "surplus"]
+  expect_a_true_report()
+}
+
+test "a run that's canceled at any point can be taken up again" {
+  wait_until("2027-03-01 16:58:00")
+  simulate(only: [], () => {
+    tasks.limit_waits(1ms * Sim.below(40), run_past_cutoff) catch _ {}
+    run_past_cutoff()
+  })
+
+  expect Journal.records.all(record => record.state is not :submitting(_))
+  expect_a_true_report()
+}
+
+// Is slow to store a record, so that the cutoff can pass between the decision and the submission.
+type SlowJournal { delay: Duration }
+
+SlowJournal is Journal {
+  forward read_sweep, read_date, update
+
+  fn add(self, record: sweeps.Record) -> Journal.add {
+    _ = tasks.sleep(@delay)
+    if Journal.add(record) is :added { :added } else { :taken }
+  }
+}
+
+test "a slow journal never makes a submission late" {
+  sim.set_max_delay(0ms)
+  BankApi.refusals_left = 0
+  delay = each(9999ms, 10s, 20s)
+  wait_until("2027-03-01 16:59:50")
+  with Journal = SlowJournal { delay } { run_past_cutoff() }
+
+  expect BankApi.received.size == if delay < 10s { 2 } else { 0 }
+  expect_a_true_report()
+}
