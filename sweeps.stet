@@ -2,11 +2,16 @@
 
 pub module
 
-part bank, journal, report, retry, rule, run, sweep
+part bank, folder_journal, journal, report, retry, rule, run, sweep
 
 import backoff
 import clock
+import codec
+import grants
+import io
+import json { Json }
 import runs
+import sha256
 import tasks
 import time { Date, TimeOfDay }
 import tzdata

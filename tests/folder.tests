@@ -1,0 +1,91 @@
+import grants
+import io
+import sim
+import sweeps { FolderJournal, Journal, JournalUnreadable, Record, State, Sweep, with_scheduler }
+import system { FakeDisk }
+import tasks
+import ../helpers { date, london, sample_rule, sample_transfer, utc, wait_until }
+import ./fake_bank { BankApi, FakeBank, send }
+
+with BankApi = FakeBank {}, Fs, Disk, FileInfo, FileControl = FakeDisk.new()
+
+fn open_journal() -> FolderJournal { FolderJournal(grants.writable("journal")) }
+
+fn record_of(rule: Str, attempt: Int, take state: State) -> Record {
+  Record { rule, date: date("2027-03-01"), attempt, at: utc("2027-03-01 16:30:00.000001"), state }
+}
+
+test "records read back as they were stored" (states: List<State>) {
+  io.make_folders("journal")
+  with Journal = open_journal() {
+    var stored = List<Record>()
+    for index, state in states.first_items(4) {
+      record = record_of("daily", index + 1, state)
+      expect Journal.add(Record { ..record, state: :submitting(sample_transfer()) }) == :added
+      expect Journal.add(record) == :taken
+      expect Journal.update(record) == :updated
+      stored.push(record)
+    }
+
+    expect Journal.read_sweep("daily", date("2027-03-01")) == :records(stored)
+    expect Journal.read_date(date("2027-03-01")) is :records(all)
+      and all.sorted_by(record => record.attempt) == stored
+    expect Journal.read_date(date("2027-03-02")) == :records([])
+  }
+}
+
+test "any text can name a rule" {
+  io.make_folders("journal")
+  with Journal = open_journal() {
+    for name in ["", "gbp", "GBP", "../up", ".hidden", "東京", "x".repeat(1000)] {
+      record = record_of(name, 1, :no_surplus)
+      expect Journal.add(record) == :added
+      expect Journal.read_sweep(name, record.date) == :records([record])
+    }
+  }
+}
+
+// Stands for a process that runs until the cutoff, and then reports.
+fn run_and_report() -> List<Sweep> {
+  with Journal = open_journal() {
+    with_scheduler(scheduler => {
+      scheduler.put_bank(london())
+      scheduler.put_rule(sample_rule("daily", send))
+      scheduler.run_until(utc("2027-03-01 17:00:00"))
+      scheduler.report(date("2027-03-01"))
+    })
+  }
+}
+
+test "a damaged record stops its sweep and its report" {
+  io.make_folders("journal")
+  with Journal = open_journal() { _ = Journal.add(record_of("daily", 1, :no_surplus)) }
+  for _, edit contents in Fs.files { contents.truncate(10) }
+
+  wait_until("2027-03-01 16:59:50")
+  expect run_and_report() fails JournalUnreadable { .. }
+  expect BankApi.received.is_empty()
+}
+
+test "without its folder, nothing is submitted or reported as missed" {
+  wait_until("2027-03-01 16:59:50")
+  expect run_and_report() fails JournalUnreadable { .. }
+  expect BankApi.received.is_empty()
+}
+
+test "a bad disk, a crash or a power cut never repeats a sweep" {
+  io.make_folders("journal")
+  BankApi.refusals_left = 1
+  wait_until("2027-03-01 16:59:00")
+  simulate(
+    () => sim.with_crashes(() => tasks.limit_waits(20s, () => _ = run_and_report()) catch _ {})
+  )
+
+  Disk.restart(Sim.below(9))
+  [sweep] = run_and_report() else panic("there's one rule")
+  match sweep.status {
+    :swept(..) => expect BankApi.executed.size == 1
+    :unconfirmed(..) => expect BankApi.executed.size <= 1
+    else => expect sweep.status is :missed(_) and BankApi.executed.is_empty()
+  }
+}
