@@ -11,14 +11,19 @@ pub data Canceled {}
 
 // Makes each attempt that falls due before `end`, and returns once that time has come and they've
 // all been settled. A later call carries on from there, even in another process.
-pub fn Scheduler.run_until(self, end: Moment) fails Canceled
-    uses Clock, Journal, Log, Timer, tasks {
+pub fn Scheduler.run_until(self, end: Moment) fails Canceled uses Clock, Journal, Log, tasks {
   var by_account = Map<Account, List<Text>>()
   for name, rule in @rules { by_account.get_or_insert(rule.from, []).push(name) }
 
   _ = tasks.map(by_account.keys(), account => @run_account(account, by_account[account], end))
-  if by_account.is_empty() { _ = clock.sleep_until(end) }
+
+  // With no rules, there was no task to wait for.
+  while not tasks.is_canceled() and Clock.now() < end { sleep_toward(end) }
   if tasks.is_canceled() { fail Canceled {} }
+}
+
+fn sleep_toward(moment: Moment) {
+  _ = tasks.sleep(min(moment - Clock.now(), clock_check_interval))
 }
 
 // When to look at a rule next. `place` is its place among its account's rules, and breaks a tie.
@@ -45,7 +50,7 @@ fn Scheduler.run_account(self, account: Account, rule_names: [Text], end: Moment
     previous = now
     turn = turns.peek() else panic("each rule always has a turn")
     if turn.at > now {
-      _ = tasks.sleep(min(min(turn.at, end) - now, clock_check_interval))
+      sleep_toward(min(turn.at, end))
       continue
     }
 

@@ -5,7 +5,6 @@ pub module
 part bank, folder_journal, journal, report, retry, rule, run, sweep
 
 import backoff
-import clock
 import codec
 import grants
 import io
