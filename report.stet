@@ -15,6 +15,19 @@ pub type Status =
   | unconfirmed(Transfer, Text)
   | pending
 
+pub Status is Shown {
+  fn text(self) -> Text {
+    match self {
+      :swept(transfer, confirmation) =>
+        "swept {transfer.amount} minor units of {transfer.currency}, as {confirmation}"
+      :nothing_to_sweep => "nothing to sweep"
+      :missed(reason) => "MISSED: {reason else "never attempted"}"
+      :unconfirmed(transfer, reason) => "UNCONFIRMED, so ask the bank about {transfer.amount} minor units of {transfer.currency}: {reason}"
+      :pending => "pending"
+    }
+  }
+}
+
 pub data Sweep { rule: Text, attempts: Int, status: Status }
 
 pub data JournalUnreadable { reason: Text }

@@ -4,9 +4,7 @@
 
 import grants
 import io
-import sweeps {
-  Account, AmountRule, Bank, FolderJournal, Journal, Outcome, Rule, Sweep, Timing, Transfer,
-}
+import sweeps { Account, AmountRule, Bank, FolderJournal, Journal, Outcome, Rule, Timing, Transfer }
 import time { Date }
 
 // Stands for the banks' APIs. London is busy at first, and Tokyo is down all day.
@@ -46,17 +44,6 @@ fn one_day_rule(bank: Bank, date: Date, currency: Str, take amount: AmountRule) 
   }
 }
 
-fn describe(sweep: Sweep) -> Text {
-  match sweep.status {
-    :swept(transfer, confirmation) =>
-      "swept {transfer.amount} minor units of {transfer.currency}, as {confirmation}"
-    :nothing_to_sweep => "nothing to sweep"
-    :missed(reason) => "MISSED: {reason else "never attempted"}"
-    :unconfirmed(_, reason) => "UNCONFIRMED, so ask the bank: {reason}"
-    :pending => "pending"
-  }
-}
-
 fn run_day(edit scheduler: sweeps.Scheduler) {
   cutoff = Clock.now() + 3s
   london = bank_closing_at(cutoff, "London", "Europe/London")
@@ -79,7 +66,7 @@ fn run_day(edit scheduler: sweeps.Scheduler) {
   for date in new_york.date_at(cutoff).through(tokyo.date_at(cutoff)) {
     for sweep in scheduler.report(date) {
       Console.print(
-        "{date} {sweep.rule}: {describe(sweep)} ({sweep.attempts.with_noun("attempt", "attempts")})"
+        "{date} {sweep.rule}: {sweep.status} ({sweep.attempts.with_noun("attempt", "attempts")})"
       )
     }
   }

@@ -103,3 +103,10 @@ test "a report fails if the journal can't be read" {
     ..,
   }
 }
+
+test "a status prints as words" {
+  expect "{Status.swept(sample_transfer(), "ok")}" == "swept 500 minor units of GBP, as ok"
+  expect "{Status.missed(none)}" == "MISSED: never attempted"
+  expect "{Status.unconfirmed(sample_transfer(), "no answer")}"
+    == "UNCONFIRMED, so ask the bank about 500 minor units of GBP: no answer"
+}
