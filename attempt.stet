@@ -1,10 +1,17 @@
 // One submission to a bank. It's recorded before it's made, and has to be settled afterward.
 
+import semaphore { Semaphore, with_permit }
 import tasks
 import ./sweeps { AttemptNumber, Journal, Outcome, Record, Rule, Timing, Transfer }
 
 // An outcome that still isn't stored after this many tries is logged instead.
 const max_update_tries = 6
+
+// Thousands of rules may fall due in one minute, and writing for them all at once would use up the
+// journal's files or connections. Updates have their own line, so no outcome waits behind the adds.
+pub const max_writes_of_each_kind = 16
+pub shared port Adds = Semaphore
+pub shared port Updates = Semaphore
 
 // The right to submit a transfer. Only `begin` makes one, and only `settle` finishes one.
 pub unique type Attempt { pub readonly transfer: Transfer, number: AttemptNumber } must finish
@@ -25,7 +32,13 @@ pub fn Attempt.begin(take transfer: Transfer, number: AttemptNumber) -> Attempt?
 // Returns true if it was this call that stored the record.
 pub fn add_record(record: Record) -> Bool {
   // A cancel in the middle would leave a record of a submission that was never made.
-  answer = as_cleanup(() => Journal.add(record))
+  answer = with_permit(
+    Adds,
+    () => as_cleanup(() => Journal.add(record)),
+  ) catch tasks.CancelReason(_) {
+    return false
+  }
+
   if answer is :added { return true }
   if answer is not :taken {
     Log.line("couldn't record an attempt of {record.rule} for {record.date}: {answer}")
@@ -81,9 +94,15 @@ pub fn Attempt.settle(take self, outcome: Outcome, timing: Timing) {
   }
 
   for tries in 1..=max_update_tries {
-    if as_cleanup(() => Journal.update(record)) is :updated { return }
+    if as_cleanup(() => update_record(record)) { return }
     if tries == max_update_tries or tasks.sleep(timing.wait_after(tries)) is not :woke { break }
   }
 
   Log.line("couldn't record how {record.rule} ended for {record.date}: {outcome}")
+}
+
+fn update_record(record: Record) -> Bool {
+  with_permit(Updates, () => Journal.update(record) is :updated) catch tasks.CancelReason(_) {
+    false
+  }
 }

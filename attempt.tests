@@ -5,6 +5,7 @@ import ./helpers { accept, sample_rule, sample_transfer }
 import ./sweeps { FakeJournal, State }
 
 with Journal = FakeJournal {}, Log = FakeLog {}
+with Adds = Semaphore.new(1), Updates = Semaphore.new(1)
 
 // Makes the first attempt, with `time_left` until the cutoff.
 fn attempt_with(time_left: Duration, action: scope concurrent fn(Transfer) -> Outcome) {

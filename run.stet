@@ -15,7 +15,10 @@ pub fn Scheduler.run_until(self, end: Moment) fails Canceled uses Clock, Journal
   var by_account = Map<Account, List<Text>>()
   for name, rule in @rules { by_account.get_or_insert(rule.from, []).push(name) }
 
-  _ = tasks.map(by_account.keys(), account => @run_account(account, by_account[account], end))
+  with Adds = Semaphore.new(max_writes_of_each_kind),
+      Updates = Semaphore.new(max_writes_of_each_kind) {
+    _ = tasks.map(by_account.keys(), account => @run_account(account, by_account[account], end))
+  }
 
   // With no rules, there was no task to wait for.
   while not tasks.is_canceled() and Clock.now() < end { sleep_toward(end) }

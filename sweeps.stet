@@ -10,12 +10,13 @@ import grants
 import io
 import json { Json }
 import runs
+import semaphore { Semaphore }
 import sha256
 import tasks
 import time { Date, TimeOfDay }
 import tzdata
 import zone { LocalTime, Zone }
-import ./attempt { Attempt, add_record }
+import ./attempt { Adds, Attempt, Updates, add_record, max_writes_of_each_kind }
 
 // Holds the banks and the rules. What has happened to each sweep is in the Journal.
 pub type Scheduler {

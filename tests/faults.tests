@@ -90,3 +90,49 @@ test "a slow journal never makes a submission late" {
   expect BankApi.received.size == if delay < 10s { 2 } else { 0 }
   expect_a_true_report()
 }
+
+// Refuses a write if 40 are under way, as a journal does when it runs out of open files.
+type CrampedJournal {}
+
+shared port Writes = WriteCount { enter, leave }
+
+type WriteCount { under_way: Int = 0 }
+
+fn WriteCount.enter(edit self) -> Bool {
+  @under_way += 1
+  @under_way <= 40
+}
+
+fn WriteCount.leave(edit self) { @under_way -= 1 }
+
+fn has_room() -> Bool {
+  is_allowed = Writes.enter()
+  _ = tasks.sleep(1s)
+  Writes.leave()
+  is_allowed
+}
+
+CrampedJournal is Journal {
+  forward read_sweep, read_date
+
+  fn add(self, record: sweeps.Record) -> Journal.add {
+    if has_room() and Journal.add(record) is :added { :added } else { :down("no room") }
+  }
+
+  fn update(self, record: sweeps.Record) -> Journal.update {
+    if has_room() and Journal.update(record) is :updated { :updated } else { :down("no room") }
+  }
+}
+
+test "rules that fall due together don't overwhelm the journal" {
+  BankApi.refusals_left = 0
+  wait_until("2027-03-01 16:59:30")
+  with Writes = WriteCount {}, Journal = CrampedJournal {} {
+    with_scheduler(scheduler => {
+      scheduler.put_bank(london())
+      for number in 0..300 { scheduler.put_rule(sample_rule("rule {number}", send)) }
+      scheduler.run_until(utc("2027-03-01 17:00:00"))
+      expect scheduler.report(date("2027-03-01")).count(sweep => sweep.status is :swept(..)) == 300
+    })
+  }
+}
