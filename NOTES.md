@@ -13,3 +13,20 @@
 5. On a date when a bank is closed, its rules neither run nor count as missed.
 6. A failed submission is retried, with growing waits, for as long as there's time.
 7. A sweep of a surplus never takes the balance that was to be kept.
+
+## Other rules
+- A business date is the date on the bank's own clocks. The system clock is trusted.
+- A cutoff in an hour that's repeated passes the first time round. One that the clocks skip passes at the jump. A cutoff of 00:00 is refused.
+- A weekend is Saturday and Sunday, unless the bank names other days.
+- A rule's minutes are elapsed ones. If they reach back past local midnight, it starts at midnight.
+- A scheduler that starts late still submits, if the cutoff hasn't passed.
+- A retry whose wait would last until the cutoff isn't made early. The sweep is missed.
+- The balance is read again for each attempt, and a failure to read it counts as a failed attempt. If there's no surplus, the sweep is over for that date, and isn't missed.
+- An action is interrupted at the cutoff or its time limit, whichever is first. Unless it then answers that it was accepted, the sweep is unconfirmed. So is one whose action panics.
+- Rules with the same source account take turns, the longest lead first, and then in the order that they were added. So the balance that an action reads has to reflect transfers that the bank has accepted. Two schedulers on one journal never repeat a sweep, but don't take turns with each other.
+- Nothing is submitted while the journal can't be read or written. That's logged, and tried again until the cutoff.
+- If a crash or a journal fault comes between recording an attempt and recording its outcome, the sweep is unconfirmed, even if nothing was sent. An outcome that can't be stored in six tries is logged.
+- `run_until` finishes the attempts that are under way, so it may return late. If it's canceled, it interrupts and settles them, and fails.
+- A report judges past dates by the present banks and rules. A holiday that's added later clears that date's misses, and a rule that's no longer put has none. A transfer that was or may have been made is always listed.
+- A rule that sweeps an account into itself is refused.
+- `FolderJournal` treats a missing folder or a damaged record as a fault, and never as an empty journal.
