@@ -9,8 +9,8 @@ const clock_check_interval = 1m
 // The task that was running the scheduler was canceled, or passed its deadline.
 pub data Canceled {}
 
-// Makes each attempt that falls due before `end`, and returns once that time has come and they've
-// all been settled. A later call carries on from there, even in another process.
+// Makes attempts as they fall due, until `end`, and returns once those under way have been settled.
+// A later call carries on from there, even in another process.
 pub fn Scheduler.run_until(self, end: Moment) fails Canceled uses Clock, Journal, Log, tasks {
   var by_account = Map<Account, List<Text>>()
   for name, rule in @rules { by_account.get_or_insert(rule.from, []).push(name) }
