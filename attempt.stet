@@ -79,7 +79,7 @@ fn submit_before(cutoff: Moment, rule: Rule, transfer: Transfer, time_limit: Dur
 }
 
 // Claims name these two. One that named Clock.now would forbid a rule's action to read the clock.
-fn read_clock() -> Moment { Clock.now() }
+pub fn read_clock() -> Moment { Clock.now() }
 fn call_action(rule: Rule, transfer: Transfer) -> Outcome { rule.submit(transfer) }
 
 // If the outcome can't be stored, the record stays as `submitting`, which is never retried.

@@ -39,6 +39,14 @@ fn Rule.advance(self, bank: Bank, date: Date, timing: Timing) -> Moment? {
 }
 
 fn Rule.make_attempt(self, window: Window, number: AttemptNumber, timing: Timing) {
+  // Only the source account's balance is asked for, and the request is over by the cutoff.
+  claim before read_balance(account, limit) {
+    account == @from
+      and limit <= timing.time_limit
+      and last read_clock returned time
+      and limit <= window.cutoff - time
+  }
+
   // A fixed rule sends its amount, and a surplus is of a balance that was read for this attempt.
   claim before Attempt.submit(attempt) {
     sent = attempt.transfer
@@ -52,7 +60,7 @@ fn Rule.make_attempt(self, window: Window, number: AttemptNumber, timing: Timing
   amount = match @amount {
     :fixed(fixed) => fixed
     :surplus(reserve, ask) => {
-      time_limit = min(timing.time_limit, window.cutoff - Clock.now())
+      time_limit = min(timing.time_limit, window.cutoff - read_clock())
       match read_balance(@from, time_limit, ask) {
         :available(balance) => surplus(balance, reserve)
           else return @record_unsubmitted(window.date, number, :no_surplus)
@@ -71,8 +79,11 @@ fn read_balance(
   time_limit: Duration,
   ask: later fn(Account) -> Balance,
 ) -> Balance {
+  claim before call_ask(asked) { asked == account }
+  claim if result is :available(balance) { call_ask returned :available(balance) }
+
   answer = tasks.isolated(
-    () => tasks.within(time_limit, () => ask(account))
+    () => tasks.within(time_limit, () => call_ask(account, ask))
   ) catch tasks.StopReport(report) {
     return :unavailable("the request for the balance was stopped: {report}")
   }
@@ -82,6 +93,9 @@ fn read_balance(
     :cut_short(_) => :unavailable("the request for the balance was interrupted")
   }
 }
+
+// A claim can't name a function parameter, so it names this.
+fn call_ask(account: Account, ask: later fn(Account) -> Balance) -> Balance { ask(account) }
 
 // Records an attempt that had nothing to submit. If that's lost, the attempt is just made again.
 fn Rule.record_unsubmitted(self, date: Date, attempt: AttemptNumber, take state: State) {

@@ -38,6 +38,17 @@ test "a surplus is what's above the reserve" {
   expect states() == [State.settled(sample_transfer(), :accepted("ok"))]
 }
 
+test "the balance that's read is the source account's" {
+  wait_until("2027-03-01 16:30:00")
+  runs.keeping(() => {
+    _ = advance_now(surplus_rule(account => {
+      :available(if account == sample_transfer().from { 1500 } else { 9000 })
+    }))
+  })
+
+  expect states() == [State.settled(sample_transfer(), :accepted("ok"))]
+}
+
 test "with no surplus, the sweep is over for the date" {
   wait_until("2027-03-01 16:30:00")
   runs.keeping(() => {
@@ -72,4 +83,15 @@ test "a balance that can't be read is asked for again" {
   })
 
   expect states() is [:no_balance(_), :settled(Transfer { amount: 500, .. }, :accepted(_))]
+}
+
+test "a slow request for the balance ends at the cutoff or the time limit, whichever is first" {
+  sim.set_max_delay(0ms)
+  (start, end) = each(("16:30:00", "16:31:00"), ("16:59:50", "17:00:00"))
+  wait_until("2027-03-01 {start}")
+  runs.keeping(() => _ = advance_now(surplus_rule(_ => faulty_balance(:slow))))
+
+  // A simulated sleep is rounded up to a whole millisecond.
+  expect Clock.now().ms() == utc("2027-03-01 {end}").ms()
+  expect states() == [State.no_balance("the request for the balance was interrupted")]
 }
