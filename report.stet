@@ -40,7 +40,12 @@ JournalUnreadable is Shown {
 pub fn Scheduler.report(self, date: Date) -> List<Sweep> fails JournalUnreadable
     uses Clock, Journal {
   // The clock comes first. Otherwise a sweep that was made between the two reads would seem missed.
-  now = Clock.now()
+  claim before read_clock { not Journal.read_date called }
+  claim before status_of(_, _, time) { read_clock returned time }
+  claim before Journal.read_date(asked) { asked == date }
+  claim succeeds == Journal.read_date returned :records(_)
+
+  now = read_clock()
   records = match Journal.read_date(date) {
     :records(records) => records
     :down(reason) => fail JournalUnreadable { reason }
@@ -62,6 +67,13 @@ pub fn Scheduler.report(self, date: Date) -> List<Sweep> fails JournalUnreadable
 }
 
 fn Scheduler.window(self, rule_name: Str, date: Date) -> Window? {
+  // Only the bank that holds the source account has a say.
+  claim if @rules.get(rule_name) is some(known) {
+    result == known.window(@banks[known.from.bank], date)
+  } else {
+    result is none
+  }
+
   rule = try @rules.get(rule_name)
   rule.window(@bank_of(rule.from), date)
 }
@@ -74,6 +86,18 @@ fn status_of(history: [Record], window: Window?, now: Moment) -> Status? {
       and not history.any(record => may_have_swept(record) or record.state is :no_surplus))
   claim if result is some(:swept(transfer, confirmation)) {
     history.any(record => record.state == :settled(transfer, :accepted(confirmation)))
+  }
+
+  claim if result is some(:nothing_to_sweep) { history.any(record => record.state is :no_surplus) }
+
+  // A sweep that was due is never left out, or still pending after its cutoff.
+  claim if window is not none { result is not none }
+  claim if result is some(:pending) { window is some(due) and now < due.cutoff }
+
+  // Nor is money that may have moved. No sweep has both kinds of record, as either one ends it.
+  claim if history.any(record => may_have_swept(record))
+      and not history.any(record => record.state is :no_surplus) {
+    result is some(:swept(..) | :unconfirmed(..))
   }
 
   var last_failure: Text? = none

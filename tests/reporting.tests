@@ -2,10 +2,11 @@
 
 import sim
 import sweeps {
-  FakeJournal, Journal, JournalUnreadable, Outcome, Rule, Scheduler, Status, Sweep, Transfer,
+  Bank, FakeJournal, Journal, JournalUnreadable, Outcome, Rule, Scheduler, Status, Sweep, Transfer,
   with_scheduler,
 }
 import tasks
+import time { Date }
 import ../helpers { accept, date, london, sample_rule, sample_transfer, utc, wait_until }
 
 with Journal = FakeJournal {}
@@ -61,6 +62,21 @@ test "nothing is missed on a closed date, or outside the rule's dates" {
   })
 }
 
+test "the receiving bank's holidays and cutoff count for nothing" {
+  with_scheduler(scheduler => {
+    scheduler.put_bank(london([date("2027-03-02")]))
+    scheduler.put_bank(Bank("Head office", "Europe/London", "12:00", [date("2027-03-01")]))
+    scheduler.put_rule(sample_rule("daily", accept))
+    wait_until("2027-03-03 13:00:00")
+    expect statuses(scheduler, "2027-03-01") == [Status.missed(none)]
+    expect statuses(scheduler, "2027-03-02") == []
+    expect statuses(scheduler, "2027-03-03") == [Status.pending]
+
+    scheduler.run_until(utc("2027-03-03 17:00:00"))
+    expect statuses(scheduler, "2027-03-03") is [:swept(..)]
+  })
+}
+
 test "a holiday that's declared late clears a miss, but doesn't hide a transfer" {
   with_scheduler(scheduler => {
     scheduler.put_bank(london())
@@ -95,6 +111,34 @@ test "a report can be made during a run" {
       },
     )
   })
+}
+
+// Reads a date's records at once, and takes an hour to hand them over.
+type LaggingJournal {}
+
+LaggingJournal is Journal {
+  forward read_sweep, add, update
+
+  fn read_date(self, day: Date) -> Journal.read_date {
+    :records(records) = Journal.read_date(day) else return :down("no answer")
+    _ = tasks.sleep(1h)
+    :records(records)
+  }
+}
+
+test "a sweep that's made while a report waits for its records doesn't show as missed" {
+  wait_until("2027-03-01 16:15:00")
+  with Journal = LaggingJournal {} {
+    with_scheduler(scheduler => {
+      scheduler.put_bank(london())
+      scheduler.put_rule(sample_rule("daily", accept))
+      _ = tasks.all(
+        () => scheduler.run_until(utc("2027-03-01 17:00:00")),
+        () => { expect statuses(scheduler, "2027-03-01") == [Status.pending] },
+      )
+      expect statuses(scheduler, "2027-03-01") is [:swept(..)]
+    })
+  }
 }
 
 test "a report fails if the journal can't be read" {
