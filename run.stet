@@ -35,6 +35,8 @@ data Turn { at: Moment, place: Size }
 fn is_sooner(a: Turn, b: Turn) -> Bool { (a.at, a.place) < (b.at, b.place) }
 
 fn Scheduler.run_account(self, account: Account, rule_names: [Text], end: Moment) {
+  claim before Rule.advance(_, calendar) { identical(calendar, @banks[account.bank]) }
+
   bank = @bank_of(account)
 
   // After a late start, several rules are due at once. They keep the order that they'd have had.
@@ -67,6 +69,10 @@ fn Scheduler.run_account(self, account: Account, rule_names: [Text], end: Moment
 // Returns when to expect the date after `today`. Where clocks go back across midnight, that date
 // may have begun once already.
 fn Bank.next_day(self, today: Date, now: Moment) -> Moment {
+  // No more than a minute of that date is slept through.
+  claim result <= now + 1m
+    or (today.plus_days(1) is some(next) and result == @zone.start_of_day(next))
+
   if today.plus_days(1) is some(tomorrow) and @zone.start_of_day(tomorrow) > now {
     return @zone.start_of_day(tomorrow)
   }

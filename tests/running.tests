@@ -4,7 +4,7 @@ import clock { FakeClock }
 import sim
 import sweeps { Bank, Canceled, FakeJournal, Journal, Outcome, Rule, Transfer, with_scheduler }
 import tasks
-import zone
+import zone { Offset, Zone }
 import ../helpers { date, london, sample_rule, utc, wait_until }
 import ./fake_bank { BankApi, Call, FakeBank, ask_balance, send }
 
@@ -74,6 +74,25 @@ test "a late start sweeps only if the cutoff hasn't passed" {
   expect times(BankApi.received) == ["daily Mon 16:59"]
 }
 
+test "a sweep whose window opens at midnight runs then, on its own date" {
+  run_daily_until("2027-03-09 12:00:00", Bank("London", "Europe/London", "00:10"))
+  expect times(BankApi.received, "%d %R")
+    == ["02", "03", "04", "05", "08", "09"].map(day => "daily {day} 00:00")
+  expect BankApi.received.map(call => call.transfer.date.day) == [2, 3, 4, 5, 8, 9]
+}
+
+test "a date that begins twice, as the clocks go back across midnight, is swept on time" {
+  // At 00:01 on Tuesday it's 23:01 on Monday again, as it once was each autumn in Newfoundland.
+  var bank = london()
+  bank.zone = Zone.from_changes(Offset { seconds: 0, name: "summer" }, [
+    (utc("2027-03-02 00:01:00"), Offset { seconds: -3600, name: "winter" }),
+  ])
+
+  wait_until(each("2027-03-01 23:30:00", "2027-03-02 00:00:30", "2027-03-02 00:30:00"))
+  run_daily_until("2027-03-04 00:00:00", bank)
+  expect times(BankApi.received) == ["daily Tue 17:30", "daily Wed 17:30"]
+}
+
 test "a rule that's changed after its sweep doesn't run again that day" {
   with_scheduler(scheduler => {
     scheduler.put_bank(london())
@@ -128,6 +147,20 @@ test "setting the clock back doesn't repeat a sweep" {
   Clock.jump_after(8h, -1h)
   run_daily_until("2027-03-01 18:00:00")
   expect times(BankApi.received) == ["daily Mon 16:30"]
+}
+
+test "a clock that's set forward into a window is noticed within a minute" {
+  // At 10:00:30 it's suddenly 16:45:30.
+  wait_until("2027-03-01 10:00:00")
+  Clock.jump_after(30s, 6h + 45m)
+  run_daily_until("2027-03-01 18:00:00")
+  expect times(BankApi.received) == ["daily Mon 16:46"]
+}
+
+test "a clock that's set forward past a cutoff loses only that date's sweep" {
+  Clock.jump_after(1h, 8h)
+  run_daily_until("2027-03-03 00:00:00")
+  expect times(BankApi.received) == ["daily Tue 16:30"]
 }
 
 test "a clock that was days ahead for a while costs no later sweep" {
