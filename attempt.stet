@@ -52,11 +52,18 @@ pub fn Attempt.submit(self, rule: Rule, cutoff: Moment, time_limit: Duration) ->
   claim call_action.calls.size <= 1
   claim before call_action(_, sent) { sent == @transfer }
   claim before submit_before(limit) { limit == cutoff }
+  claim if result is :accepted(confirmation) { call_action returned :accepted(confirmation) }
+  claim every submit_isolated returned outcome { result == outcome }
 
   if tasks.is_canceled() { return :failed("the scheduler was stopped first") }
+  submit_isolated(cutoff, rule, @transfer, time_limit)
+}
+
+fn submit_isolated(cutoff: Moment, rule: Rule, transfer: Transfer, limit: Duration) -> Outcome {
+  claim result is :abandoned(_) or submit_before returned result
 
   tasks.isolated(
-    () => submit_before(cutoff, rule, @transfer, time_limit)
+    () => submit_before(cutoff, rule, transfer, limit)
   ) catch tasks.StopReport(report) {
     :abandoned("the action was stopped: {report}")
   }
@@ -65,6 +72,9 @@ pub fn Attempt.submit(self, rule: Rule, cutoff: Moment, time_limit: Duration) ->
 fn submit_before(cutoff: Moment, rule: Rule, transfer: Transfer, time_limit: Duration) -> Outcome {
   claim before call_action { last read_clock returned time and time < cutoff }
   claim after call_action returned :accepted(_) { result is :accepted(_) }
+
+  // Only `failed` is retried, so it's never the answer unless the action gave it or didn't run.
+  claim if result is :failed(_) { not call_action called or call_action returned :failed(_) }
 
   // Reading the balance and writing the record took time, so the clock is read again.
   now = read_clock()
@@ -84,6 +94,12 @@ fn call_action(rule: Rule, transfer: Transfer) -> Outcome { rule.submit(transfer
 
 // If the outcome can't be stored, the record stays as `submitting`, which is never retried.
 pub fn Attempt.settle(take self, outcome: Outcome, timing: Timing) {
+  claim Journal.add never called
+  claim before Journal.update(stored) {
+    (stored.rule, stored.date, stored.attempt) == (@transfer.rule, @transfer.date, @number)
+      and stored.state == :settled(@transfer, outcome)
+  }
+
   Attempt { transfer, number } = take self
   record = Record {
     rule: transfer.rule,

@@ -35,8 +35,22 @@ pub fn Bank.new(
 }
 
 pub fn Bank.is_open(self, date: Date) -> Bool {
+  claim result == not (@holidays.has(date) or @weekend.has(weekday_of(date)))
+
   // Weekday counts Monday as 0, and Date counts it as 1.
   not @holidays.has(date) and not @weekend.any(day => Int(day) + 1 == date.weekday())
+}
+
+spec fn weekday_of(date: Date) -> Weekday {
+  match date.weekday() {
+    1 => :monday
+    2 => :tuesday
+    3 => :wednesday
+    4 => :thursday
+    5 => :friday
+    6 => :saturday
+    else => :sunday
+  }
 }
 
 // Returns the first instant at which the bank's clocks show this date's cutoff or a later time. So

@@ -13,6 +13,8 @@ pub data Timing {
 } where first_wait <= longest_wait
 
 internal fn Timing.wait_after(self, failures: Int) -> Duration {
+  claim @first_wait <= result <= @longest_wait
+
   backoff.delay_after(failures, @first_wait, @longest_wait)
 }
 
@@ -38,6 +40,14 @@ fn next_attempt(history: [Record], window: Window, timing: Timing, now: Moment) 
   claim if history.any(record => may_have_swept(record)) { result is none }
   claim if result is some(start) { now <= start and window.opens <= start < window.cutoff }
   claim if history.is_empty() and window.opens <= now < window.cutoff { result == now }
+
+  // A sweep that has only failed gets a full wait, and is given up only if that reaches the cutoff.
+  spec wait = timing.wait_after(history.size)
+  claim if history.max_by(record => record.attempt) is some(latest)
+      and history.all(record => not may_have_swept(record) and record.state is not :no_surplus) {
+    due = max(max(now, window.opens), latest.at + wait)
+    if due < window.cutoff { result == due } else { result is none }
+  }
 
   if not history.all(record => record.state.can_retry()) { return none }
 

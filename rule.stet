@@ -56,6 +56,8 @@ fn Rule.window(self, bank: Bank, date: Date) -> Window? {
     window.date == date and window.cutoff == bank.cutoff_on(date)
   }
 
+  claim if result is some(window) { window.opens >= bank.zone.start_of_day(date) }
+
   if not bank.is_open(date) or date < @first_date { return none }
   if @last_date is some(last) and date > last { return none }
 

@@ -12,6 +12,10 @@ pub data Canceled {}
 // Makes attempts as they fall due, until `end`, and returns once those under way have been settled.
 // A later call carries on from there, even in another process.
 pub fn Scheduler.run_until(self, end: Moment) fails Canceled uses Clock, Journal, Log, tasks {
+  // An attempt is submitted, and a record changed, only by way of the steps that have claims.
+  claim never uses Attempt.submit except [Rule.advance]
+  claim never uses Journal.update except [Attempt.settle]
+
   var by_account = Map<Account, List<Text>>()
   for name, rule in @rules { by_account.get_or_insert(rule.from, []).push(name) }
 

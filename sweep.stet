@@ -57,6 +57,9 @@ fn Rule.make_attempt(self, window: Window, number: AttemptNumber, timing: Timing
     }
   }
 
+  // What's recorded is what the submission gave.
+  claim before Attempt.settle(_, outcome) { Attempt.submit returned outcome }
+
   amount = match @amount {
     :fixed(fixed) => fixed
     :surplus(reserve, ask) => {
