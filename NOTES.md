@@ -3,6 +3,7 @@
 ## Open questions about the spec
 - **Whose cutoff applies when the accounts are at two banks?** That of the bank which holds the source account, since it's the one that takes the submission. The receiving bank's calendar isn't consulted.
 - **Is a submission that got no answer a failure to retry?** No. It may have gone through, so a retry could sweep twice. It's reported as unconfirmed, which is neither swept nor missed, and staff have to ask the bank.
+- **How long may an unconfirmed transfer still be executed?** It's taken to be executed or dropped before the next date's sweeps, so it's held back from its account's surplus only on its own date. If a bank executes one later than that, the balance that was to be kept can still be lost. Holding it for longer would need a way for staff to mark it as resolved.
 - **Which amount rules are there?** A fixed amount, and the surplus over a balance to keep.
 
 ## Rules that must always hold
@@ -12,7 +13,7 @@
 4. A missed sweep is reported, and isn't carried into the next day.
 5. On a date when a bank is closed, its rules neither run nor count as missed.
 6. A failed submission is retried, with growing waits, for as long as there's time.
-7. A sweep of a surplus never takes the balance that was to be kept.
+7. A sweep of a surplus never takes the balance that was to be kept, even if the bank goes on to execute that date's unconfirmed transfers.
 
 ## Other rules
 - A business date is the date on the bank's own clocks. The system clock is trusted.
@@ -22,6 +23,7 @@
 - A scheduler that starts late still submits, if the cutoff hasn't passed.
 - A retry whose wait would last until the cutoff isn't made early. The sweep is missed.
 - The balance is read again for each attempt, and a failure to read it counts as a failed attempt. If there's no surplus, the sweep is over for that date, and isn't missed.
+- A surplus is swept less the account's unconfirmed transfers of that date, even if the balance already shows them. If that leaves nothing, or one of them is in another currency, the attempt counts as failed, and the sweep may end up missed. A fixed amount is never held back.
 - An action is interrupted at the cutoff or its time limit, whichever is first. Unless it then answers that it was accepted, the sweep is unconfirmed. So is one whose action panics.
 - Rules with the same source account take turns, the longest lead first, and then in the order that they were added. So the balance that an action reads has to reflect transfers that the bank has accepted. Two schedulers on one journal never repeat a sweep, but don't take turns with each other.
 - Nothing is submitted while the journal can't be read or written. That's logged, and tried again until the cutoff.

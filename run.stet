@@ -65,7 +65,8 @@ fn Scheduler.run_account(self, account: Account, rule_names: [Text], end: Moment
 
     // Only today's sweep is ever looked at, so a missed one can't be carried over.
     today = bank.date_at(now)
-    next = @rules[names[turn.place]].advance(bank, today, @timing) else bank.next_day(today, now)
+    rule = @rules[names[turn.place]]
+    next = rule.advance(bank, today, @timing, names) else bank.next_day(today, now)
     turns.replace_first(Turn { at: next, place: turn.place }, is_sooner)
   }
 }

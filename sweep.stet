@@ -3,7 +3,8 @@
 part of sweeps
 
 // Returns when to look at the sweep again, or none if it's over for that date.
-fn Rule.advance(self, bank: Bank, date: Date, timing: Timing) -> Moment? {
+// `account_rules` names the rules that have the same source account.
+fn Rule.advance(self, bank: Bank, date: Date, timing: Timing, account_rules: [Text]) -> Moment? {
   claim Attempt.submit.calls.size <= 1
   claim before Attempt.submit(attempt, _, cutoff) {
     bank.is_open(date) and attempt.transfer.date == date and cutoff == bank.cutoff_on(date)
@@ -22,23 +23,36 @@ fn Rule.advance(self, bank: Bank, date: Date, timing: Timing) -> Moment? {
   if Clock.now() < window.opens { return window.opens }
   if Clock.now() >= window.cutoff { return none }
 
-  answer = Journal.read_sweep(@name, date)
-  :records(history) = answer else {
-    if answer is not :canceled { Log.line("couldn't read the records of {@name}: {answer}") }
-    return min(Clock.now() + timing.first_wait, window.cutoff)
-  }
+  history =
+    read_history(@name, date) else return min(Clock.now() + timing.first_wait, window.cutoff)
 
   now = Clock.now()
   start = try next_attempt(history, window, timing, now)
   if start > now { return start }
 
-  @make_attempt(window, history.size + 1, timing)
+  @make_attempt(window, history.size + 1, timing, account_rules)
 
   // No retry is due sooner, and the journal will then say whether there's to be one.
   min(Clock.now() + timing.first_wait, window.cutoff)
 }
 
-fn Rule.make_attempt(self, window: Window, number: AttemptNumber, timing: Timing) {
+fn read_history(rule: Str, date: Date) -> List<Record>? {
+  answer = Journal.read_sweep(rule, date)
+  :records(history) = answer else {
+    if answer is not :canceled { Log.line("couldn't read the records of {rule}: {answer}") }
+    return none
+  }
+
+  history
+}
+
+fn Rule.make_attempt(
+  self,
+  window: Window,
+  number: AttemptNumber,
+  timing: Timing,
+  account_rules: [Text],
+) {
   // Only the source account's balance is asked for, and the request is over by the cutoff.
   claim before read_balance(account, limit) {
     account == @from
@@ -47,13 +61,18 @@ fn Rule.make_attempt(self, window: Window, number: AttemptNumber, timing: Timing
       and limit <= window.cutoff - time
   }
 
-  // A fixed rule sends its amount, and a surplus is of a balance that was read for this attempt.
+  // The records come first, so that the balance shows each transfer that they call accepted.
+  claim before read_balance { Rule.read_outflow returned some(_) }
+
+  // A fixed rule sends its amount. A surplus leaves the reserve in a balance that was read for this
+  // attempt, even if the bank then executes every unconfirmed transfer.
   claim before Attempt.submit(attempt) {
     sent = attempt.transfer
     (sent.from, sent.to, sent.currency) == (@from, @to, @currency) and match @amount {
       :fixed(amount) => sent.amount == amount
-      :surplus(reserve, _) =>
-        last read_balance returned :available(balance) and balance - sent.amount == reserve
+      :surplus(reserve, _) => last read_balance returned :available(balance)
+        and last Rule.read_outflow returned some(outflow)
+        and balance - sent.amount - unconfirmed_total(outflow) == reserve
     }
   }
 
@@ -63,11 +82,14 @@ fn Rule.make_attempt(self, window: Window, number: AttemptNumber, timing: Timing
   amount = match @amount {
     :fixed(fixed) => fixed
     :surplus(reserve, ask) => {
-      time_limit = min(timing.time_limit, window.cutoff - read_clock())
-      match read_balance(@from, time_limit, ask) {
-        :available(balance) => surplus(balance, reserve)
-          else return @record_unsubmitted(window.date, number, :no_surplus)
-        :unavailable(reason) => return @record_unsubmitted(window.date, number, :no_balance(reason))
+      outflow = @read_outflow(account_rules, window.date) else return
+      time_left = window.cutoff - read_clock()
+      if time_left <= 0s { return }
+
+      balance = read_balance(@from, min(timing.time_limit, time_left), ask)
+      match surplus_to_sweep(balance, reserve, @currency, outflow) {
+        :sweep(spare) => spare
+        :skip(state) => return @record_unsubmitted(window.date, number, state)
       }
     }
   }
@@ -75,6 +97,30 @@ fn Rule.make_attempt(self, window: Window, number: AttemptNumber, timing: Timing
   attempt = Attempt.begin(@transfer(window.date, amount), number) else return
   outcome = attempt.submit(self, window.cutoff, timing.time_limit)
   attempt.settle(outcome, timing)
+}
+
+// `skip` holds what to record in place of a submission.
+type SurplusDecision = sweep(Amount) | skip(State)
+
+fn surplus_to_sweep(
+  balance: Balance,
+  reserve: Reserve,
+  currency: Str,
+  outflow: [Record],
+) -> SurplusDecision {
+  claim if result is :sweep(amount) { balance is :available(held) and held - amount >= reserve }
+  claim (result is :skip(:no_surplus)) == (balance is :available(held) and held <= reserve)
+
+  above_reserve = match balance {
+    :available(amount) => surplus(amount, reserve) else return :skip(:no_surplus)
+    :unavailable(reason) => return :skip(:no_balance(reason))
+  }
+
+  // There may really be a surplus, so this is a failure to retry and report, and not `no_surplus`.
+  spare = spare_part(above_reserve, currency, outflow)
+    else return :skip(:no_balance("an unconfirmed transfer may take the surplus"))
+
+  :sweep(spare)
 }
 
 fn read_balance(

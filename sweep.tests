@@ -5,7 +5,7 @@ import ./helpers { accept, date, london, sample_rule, sample_transfer, utc, wait
 with Journal = FakeJournal {}
 with Adds = Semaphore.new(1), Updates = Semaphore.new(1)
 
-fn advance_now(rule: Rule) -> Moment? { rule.advance(london(), date("2027-03-01"), Timing {}) }
+fn advance_now(rule: Rule) -> Moment? { rule.advance(london(), date("2027-03-01"), Timing {}, []) }
 
 fn states() -> List<State> { Journal.records.map(record => record.state) }
 

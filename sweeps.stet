@@ -2,7 +2,7 @@
 
 pub module
 
-part bank, folder_journal, journal, report, retry, rule, run, sweep
+part bank, folder_journal, journal, outflow, report, retry, rule, run, sweep
 
 import backoff
 import codec

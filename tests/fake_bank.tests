@@ -1,9 +1,10 @@
 // Stands for all the banks, and keeps its own account of what they were sent.
 
+import sim
 import sweeps { Account, Balance, Outcome, Transfer }
 
 pub port BankApi {
-  send(transfer: Transfer) within 20s -> executed | refused
+  send(transfer: Transfer) within 20s -> executed | refused | silent
   get_balance(account: Account) within 20s -> Int
 }
 
@@ -11,7 +12,9 @@ pub data Call { at: Moment, transfer: Transfer }
 
 pub shared type FakeBank {
   pub refusals_left: Int = 0,
-  pub balance: Int = 0,
+  // After the refusals, this many transfers get no answer. The bank may execute them at any time.
+  pub silences_left: Int = 0,
+  pub opening_balance: Int = 0,  // of each account
   pub received: List<Call> = [],
   pub executed: List<Call> = [],
 }
@@ -25,12 +28,20 @@ pub FakeBank is BankApi {
       return :refused
     }
 
+    if @silences_left > 0 {
+      @silences_left -= 1
+      return :silent
+    }
+
+    if sim.should_fail("answer a transfer") { return :silent }
     @executed.push(call)
-    @balance -= transfer.amount
     :executed
   }
 
-  fn get_balance(self, _account: Account) -> BankApi.get_balance { :ok(@balance) }
+  fn get_balance(self, account: Account) -> BankApi.get_balance {
+    paid = @executed.filter(call => call.transfer.from == account).sum(call => call.transfer.amount)
+    :ok(@opening_balance - paid)
+  }
 }
 
 pub fn send(transfer: Transfer) -> Outcome {

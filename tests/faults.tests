@@ -6,7 +6,7 @@ import tasks
 import ../helpers { date, london, sample_rule, utc, wait_until }
 import ./fake_bank { BankApi, FakeBank, ask_balance, send }
 
-with Journal = FakeJournal {}, BankApi = FakeBank { balance: 5000, refusals_left: 2 }
+with Journal = FakeJournal {}, BankApi = FakeBank { opening_balance: 5000, refusals_left: 2 }
 
 fn set_up(edit scheduler: Scheduler) {
   scheduler.put_bank(london())

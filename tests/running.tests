@@ -122,7 +122,7 @@ test "a bank that hangs holds up no other account" {
 }
 
 test "rules for one account take turns, in order, so its surplus is swept once" {
-  BankApi.balance = 5000
+  BankApi.opening_balance = 5000
   wait_until(each("2027-03-01 16:00:00", "2027-03-01 16:45:00"))
   with_scheduler(scheduler => {
     scheduler.put_bank(london())

@@ -1,0 +1,79 @@
+// An account's outflow is the records of the transfers that were, or may have been, made from it on
+// one date. A balance needn't show one that's unconfirmed, so a surplus has to leave room for it.
+
+part of sweeps
+
+// Reads the outflow of the account's other rules. Returns none if the journal can't be read.
+fn Rule.read_outflow(self, account_rules: [Text], date: Date) -> List<Record>? {
+  // Every other rule is looked up, and nothing that it may have sent from the account is left out.
+  claim if result is not none {
+    every name in account_rules { name == @name or read_history(name, date) returned some(_) }
+  }
+
+  claim if result is some(found) {
+    every read_history returned answer {
+      answer is some(history) and every record in history {
+        if may_have_drawn_on(@from, record) { found.has(record) }
+      }
+    }
+  }
+
+  var outflow = List<Record>()
+  for name in account_rules {
+    if name == @name { continue }
+    for record in try read_history(name, date) {
+      if record.state.payment() is some(transfer) and transfer.from == @from {
+        outflow.push(record)
+      }
+    }
+  }
+
+  outflow
+}
+
+// Returns the transfer, unless it certainly wasn't made.
+fn State.payment(self) -> read Transfer? {
+  match self {
+    :submitting(transfer) | :settled(transfer, :accepted(_) | :abandoned(_)) => transfer
+    :settled(_, :failed(_)) | :no_balance(_) | :no_surplus => none
+  }
+}
+
+// Returns how much of `surplus` would be left if the bank executed every unconfirmed transfer. One
+// in another currency might take any amount.
+fn spare_part(surplus: Amount, currency: Str, outflow: [Record]) -> Amount? {
+  claim (result is not none)
+    == (unconfirmed_total(outflow) < surplus
+      and outflow.all(record => not is_unconfirmed_in_other_currency(record, currency)))
+  claim if result is some(left) { left == surplus - unconfirmed_total(outflow) }
+
+  var spare = surplus
+  for at, record in outflow {
+    invariant spare == surplus - unconfirmed_total(outflow[..at])
+
+    if record.state is :submitting(transfer) | :settled(transfer, :abandoned(_)) {
+      if transfer.currency != currency or transfer.amount >= spare { return none }
+      spare -= transfer.amount
+    }
+  }
+
+  spare
+}
+
+spec fn unconfirmed_total(records: [Record]) -> Int {
+  records.sum(record => match record.state {
+    :submitting(transfer) | :settled(transfer, :abandoned(_)) => transfer.amount
+    :settled(_, :accepted(_) | :failed(_)) | :no_balance(_) | :no_surplus => 0
+  })
+}
+
+spec fn is_unconfirmed_in_other_currency(record: Record, currency: Str) -> Bool {
+  record.state is :submitting(transfer) | :settled(transfer, :abandoned(_))
+    and transfer.currency != currency
+}
+
+spec fn may_have_drawn_on(account: Account, record: Record) -> Bool {
+  may_have_swept(record)
+    and record.state is :submitting(transfer) | :settled(transfer, _)
+    and transfer.from == account
+}

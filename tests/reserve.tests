@@ -1,0 +1,104 @@
+// A sweep of a surplus never takes the balance that was to be kept, even if the bank goes on to
+// execute every transfer that it didn't answer.
+
+import sim
+import sweeps { FakeJournal, Journal, Rule, Status, with_scheduler }
+import ../helpers { date, london, sample_rule, sample_transfer, utc, wait_until }
+import ./fake_bank { BankApi, FakeBank, ask_balance, send }
+
+with Journal = FakeJournal {}, BankApi = FakeBank { opening_balance: 5000 }
+
+// All these rules draw on one account. A surplus rule keeps 1000.
+data Plan { name: Text, fixed: Int? = none, currency: Text = "GBP" }
+
+const first = Plan { name: "first" }
+const second = Plan { name: "second" }
+
+// Stands for a process that runs until `end`, and then reports on Monday.
+fn run(plans: [Plan], end: Str = "2027-03-01 17:00:00") -> List<Status> {
+  with_scheduler(scheduler => {
+    scheduler.put_bank(london())
+    for plan in plans {
+      scheduler.put_rule(Rule {
+        ..sample_rule(plan.name, send),
+        from: sample_transfer().from,
+        currency: plan.currency,
+        amount: if plan.fixed is some(fixed) { :fixed(fixed) } else { :surplus(1000, ask_balance) },
+      })
+    }
+
+    scheduler.run_until(utc(end))
+    scheduler.report(date("2027-03-01")).map(sweep => sweep.status)
+  })
+}
+
+fn sent() -> List<Text> {
+  BankApi.received.map(call => "{call.transfer.rule} {call.transfer.amount}")
+}
+
+test "a surplus that an unconfirmed transfer may yet take isn't swept again" {
+  BankApi.silences_left = 1
+  if each(false, true) { _ = run([first, second], "2027-03-01 16:30:01") }
+  expect run([first, second])
+    is [:unconfirmed(..), :missed(some("an unconfirmed transfer may take the surplus"))]
+  expect sent() == ["first 4000"]
+}
+
+test "what's above both the reserve and the unconfirmed transfers is still swept" {
+  BankApi.silences_left = 2
+  _ = run([Plan { name: "rent", fixed: 500 }, Plan { name: "tax", fixed: 700 }, second])
+  expect sent() == ["rent 500", "tax 700", "second 2800"]
+}
+
+test "a transfer that was refused holds nothing back" {
+  BankApi.refusals_left = 1
+  _ = run([first, second])
+  expect sent() == ["first 4000", "second 4000"]
+  expect BankApi.executed.size == 1
+}
+
+test "a transfer whose outcome couldn't be recorded is held back too" {
+  BankApi.silences_left = 1
+  for _ in 0..6 { Journal.update.answer_next(:down("offline")) }
+  _ = run([first, second])
+  expect Journal.records[0].state is :submitting(_)
+  expect sent() == ["first 4000"]
+}
+
+test "a fixed amount isn't held back" {
+  BankApi.silences_left = 1
+  _ = run([first, Plan { name: "rent", fixed: 500 }])
+  expect sent() == ["first 4000", "rent 500"]
+}
+
+test "no surplus is swept while a transfer in another currency is unconfirmed" {
+  BankApi.silences_left = 1
+  _ = run([Plan { name: "euros", fixed: 1, currency: "EUR" }, second])
+  expect sent() == ["euros 1"]
+}
+
+test "unconfirmed transfers may add up to more than an Int holds" {
+  BankApi.silences_left = 2
+  most = Int.max_value()
+  _ = run([Plan { name: "a", fixed: most }, Plan { name: "b", fixed: most }, second])
+  expect sent() == ["a {most}", "b {most}"]
+}
+
+test "an unconfirmed transfer is held back only on its own date" {
+  BankApi.silences_left = 1
+  _ = run([first, second], "2027-03-03 00:00:00")
+  expect BankApi.executed.map(call => (call.transfer.date, call.transfer.amount))
+    == [(date("2027-03-02"), 4000)]
+}
+
+test "no surplus is swept until the account's other records can be read" {
+  sim.set_max_delay(0ms)
+  BankApi.silences_left = 1
+  _ = run([first], "2027-03-01 16:31:00")
+
+  // The first read is of the rule's own records.
+  Journal.read_sweep.answer_next(:records([]))
+  Journal.read_sweep.answer_next(each(:down("offline"), :timed_out))
+  _ = run([second, first])
+  expect sent() == ["first 4000"]
+}
