@@ -3,8 +3,12 @@
 
 part of sweeps
 
+const time_to_give_way = 1s
+
 // Reads the outflow of the account's other rules. Returns none if the journal can't be read.
 fn Rule.read_outflow(self, account_rules: [Text], date: Date) -> List<Record>? {
+  claim Journal.read_sweep(@name) never called
+
   // Every other rule is looked up, and nothing that it may have sent from the account is left out.
   claim if result is not none {
     every name in account_rules { name == @name or read_history(name, date) returned some(_) }
@@ -30,6 +34,28 @@ fn Rule.read_outflow(self, account_rules: [Text], date: Date) -> List<Record>? {
 
   outflow
 }
+
+// Returns false if there's a transfer that `earlier` didn't have, or if the journal can't be read.
+fn Rule.has_same_outflow(self, earlier: [Record], account_rules: [Text], date: Date) -> Bool {
+  claim result
+    == (last Rule.read_outflow returned some(found)
+      and found.all(record => earlier.any(other => other.key() == record.key())))
+
+  known = Set.of(earlier.map(record => record.key()))
+  var latest = @read_outflow(account_rules, date) else return false
+
+  // Two attempts that see each other mustn't both give way, or they might do so until the cutoff.
+  // So the rule whose name comes first waits for the other to be settled, and looks once more.
+  rivals = latest.filter(record => not known.has(record.key()))
+  if not rivals.is_empty() and rivals.all(record => record.rule > @name) {
+    _ = tasks.sleep(time_to_give_way)
+    latest = @read_outflow(account_rules, date) else return false
+  }
+
+  latest.all(record => known.has(record.key()))
+}
+
+fn Record.key(self) -> (Text, Date, Int) { (@rule, @date, @attempt) }
 
 // Returns the transfer, unless it certainly wasn't made.
 fn State.payment(self) -> read Transfer? {

@@ -63,6 +63,7 @@ fn Rule.make_attempt(
 
   // The records come first, so that the balance shows each transfer that they call accepted.
   claim before read_balance { Rule.read_outflow returned some(_) }
+  claim before Rule.read_outflow(_, names, date) { (names, date) == (account_rules, window.date) }
 
   // A fixed rule sends its amount. A surplus leaves the reserve in a balance that was read for this
   // attempt, even if the bank then executes every unconfirmed transfer.
@@ -71,14 +72,24 @@ fn Rule.make_attempt(
     (sent.from, sent.to, sent.currency) == (@from, @to, @currency) and match @amount {
       :fixed(amount) => sent.amount == amount
       :surplus(reserve, _) => last read_balance returned :available(balance)
-        and last Rule.read_outflow returned some(outflow)
-        and balance - sent.amount - unconfirmed_total(outflow) == reserve
+        and last Rule.has_same_outflow(_, seen) returned true
+        and balance - sent.amount - unconfirmed_total(seen) == reserve
     }
   }
 
-  // What's recorded is what the submission gave.
-  claim before Attempt.settle(_, outcome) { Attempt.submit returned outcome }
+  // The outflow is read again only once this attempt is on record, and compared with the first.
+  claim before Rule.has_same_outflow(_, earlier) {
+    last Journal.add returned :added
+      and last Rule.read_outflow returned some(first)
+      and earlier == first
+  }
 
+  // What's recorded is what the submission gave, or a failure if there was none.
+  claim before Attempt.settle(_, outcome) {
+    if Attempt.submit called { Attempt.submit returned outcome } else { outcome is :failed(_) }
+  }
+
+  var outflow = List<Record>()
   amount = match @amount {
     :fixed(fixed) => fixed
     :surplus(reserve, ask) => {
@@ -95,6 +106,13 @@ fn Rule.make_attempt(
   }
 
   attempt = Attempt.begin(@transfer(window.date, amount), number) else return
+
+  // Another scheduler may be attempting one of the account's other rules. Each records its attempt
+  // before it looks again, so at least one of them sees the other.
+  if @amount is :surplus(..) and not @has_same_outflow(outflow, account_rules, window.date) {
+    return attempt.settle(:failed("the account's balance may have changed"), timing)
+  }
+
   outcome = attempt.submit(self, window.cutoff, timing.time_limit)
   attempt.settle(outcome, timing)
 }

@@ -3,6 +3,7 @@
 
 import sim
 import sweeps { FakeJournal, Journal, Rule, Status, with_scheduler }
+import tasks
 import ../helpers { date, london, sample_rule, sample_transfer, utc, wait_until }
 import ./fake_bank { BankApi, FakeBank, ask_balance, send }
 
@@ -101,4 +102,25 @@ test "no surplus is swept until the account's other records can be read" {
   Journal.read_sweep.answer_next(each(:down("offline"), :timed_out))
   _ = run([second, first])
   expect sent() == ["first 4000"]
+}
+
+// What the account holds if the bank executes all that it didn't refuse.
+fn lowest_balance(refusals: Size) -> Int {
+  5000 - BankApi.received[min(refusals, BankApi.received.size)..].sum(call => call.transfer.amount)
+}
+
+test "schedulers that start on different rules at once sweep the surplus once" {
+  wait_until("2027-03-01 16:58:00")
+  simulate(only: [], () => _ = tasks.all(() => run([first, second]), () => run([second, first])))
+  expect lowest_balance(0) == 1000
+}
+
+test "whatever fails, schedulers that share a journal leave the reserve" {
+  BankApi.refusals_left = 1
+  wait_until("2027-03-01 16:59:30")
+  simulate(() => sim.with_crashes(() => {
+    _ = tasks.all(() => run([first, second]), () => run([second, first])) catch _ { return }
+  }))
+
+  expect lowest_balance(1) >= 1000
 }
