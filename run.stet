@@ -20,7 +20,9 @@ pub fn Scheduler.run_until(self, end: Moment) fails Canceled uses Clock, Journal
   for name, rule in @rules { by_account.get_or_insert(rule.from, []).push(name) }
 
   with Adds = Semaphore.new(max_writes_of_each_kind),
-      Updates = Semaphore.new(max_writes_of_each_kind) {
+      Updates = Semaphore.new(max_writes_of_each_kind),
+      Payers = PayerCache {},
+      DateReads = Semaphore.new(1) {
     _ = tasks.map(by_account.keys(), account => @run_account(account, by_account[account], end))
   }
 

@@ -19,6 +19,10 @@ fn Rule.advance(self, bank: Bank, date: Date, timing: Timing, account_rules: [Te
       and added.state == :submitting(attempt.transfer)
   }
 
+  claim before Rule.make_attempt(_, _, _, _, names) {
+    @amount is :fixed(_) or every name in account_rules { names.has(name) }
+  }
+
   window = @window(bank, date) else return none
   if Clock.now() < window.opens { return window.opens }
   if Clock.now() >= window.cutoff { return none }
@@ -30,7 +34,10 @@ fn Rule.advance(self, bank: Bank, date: Date, timing: Timing, account_rules: [Te
   start = try next_attempt(history, window, timing, now)
   if start > now { return start }
 
-  @make_attempt(window, history.size + 1, timing, account_rules)
+  time_limit = min(timing.time_limit, window.cutoff - now)
+  if @related_rules(account_rules, date, time_limit) is some(related) {
+    @make_attempt(window, history.size + 1, timing, related)
+  }
 
   // No retry is due sooner, and the journal will then say whether there's to be one.
   min(Clock.now() + timing.first_wait, window.cutoff)

@@ -4,6 +4,7 @@ import ./helpers { accept, date, london, sample_rule, sample_transfer, utc, wait
 
 with Journal = FakeJournal {}
 with Adds = Semaphore.new(1), Updates = Semaphore.new(1)
+with Payers = PayerCache {}, DateReads = Semaphore.new(1)
 
 fn advance_now(rule: Rule) -> Moment? { rule.advance(london(), date("2027-03-01"), Timing {}, []) }
 

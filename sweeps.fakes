@@ -10,6 +10,7 @@ pub FakeJournal is Journal {
   }
 
   fn read_date(self, date: Date) -> Journal.read_date {
+    if sim.should_fail("read a date") { return :down("simulated") }
     :records(@records.filter(record => record.date == date))
   }
 

@@ -2,7 +2,7 @@
 
 pub module
 
-part bank, folder_journal, journal, outflow, report, retry, rule, run, sweep
+part bank, folder_journal, journal, outflow, payers, report, retry, rule, run, sweep
 
 import backoff
 import codec
@@ -10,7 +10,7 @@ import grants
 import io
 import json { Json }
 import runs
-import semaphore { Semaphore }
+import semaphore { Semaphore, with_permit }
 import sha256
 import tasks
 import time { Date, TimeOfDay }

@@ -2,15 +2,16 @@
 // execute every transfer that it didn't answer.
 
 import sim
-import sweeps { FakeJournal, Journal, Rule, Status, with_scheduler }
+import sweeps { Account, FakeJournal, Journal, Rule, Status, with_scheduler }
 import tasks
-import ../helpers { date, london, sample_rule, sample_transfer, utc, wait_until }
+import time { Date }
+import ../helpers { date, london, sample_rule, utc, wait_until }
 import ./fake_bank { BankApi, FakeBank, ask_balance, send }
 
 with Journal = FakeJournal {}, BankApi = FakeBank { opening_balance: 5000 }
 
-// All these rules draw on one account. A surplus rule keeps 1000.
-data Plan { name: Text, fixed: Int? = none, currency: Text = "GBP" }
+// A rule with no fixed amount sweeps the surplus over 1000.
+data Plan { name: Text, fixed: Int? = none, currency: Text = "GBP", account: Text = "main" }
 
 const first = Plan { name: "first" }
 const second = Plan { name: "second" }
@@ -22,7 +23,7 @@ fn run(plans: [Plan], end: Str = "2027-03-01 17:00:00") -> List<Status> {
     for plan in plans {
       scheduler.put_rule(Rule {
         ..sample_rule(plan.name, send),
-        from: sample_transfer().from,
+        from: Account { bank: "London", number: plan.account },
         currency: plan.currency,
         amount: if plan.fixed is some(fixed) { :fixed(fixed) } else { :surplus(1000, ask_balance) },
       })
@@ -102,6 +103,54 @@ test "no surplus is swept until the account's other records can be read" {
   Journal.read_sweep.answer_next(each(:down("offline"), :timed_out))
   _ = run([second, first])
   expect sent() == ["first 4000"]
+}
+
+test "an unconfirmed transfer stays with its account, even if its rule is dropped or moved" {
+  BankApi.silences_left = 1
+  _ = run([first], "2027-03-01 16:31:00")
+  moved = Plan { ..first, account: "other" }
+  others = if each(false, true) { [moved] } else { List<Plan>() }
+  _ = run(others + [second, Plan { name: "third", account: "other" }])
+  expect sent() == ["first 4000", "third 4000"]
+}
+
+test "only fixed amounts are swept until the date's records can be read" {
+  sim.set_max_delay(0ms)
+  BankApi.silences_left = 1
+  _ = run([Plan { name: "dropped", fixed: 500 }], "2027-03-01 16:31:00")
+  Journal.read_date.answer_next(each(:down("offline"), :timed_out))
+  _ = run([second, Plan { name: "rent", fixed: 700 }])
+  expect sent() == ["dropped 500", "rent 700", "second 2800"]
+}
+
+// Takes an hour to read a date, until the London cutoff.
+type StuckJournal {}
+
+StuckJournal is Journal {
+  forward read_sweep, add, update
+
+  fn read_date(self, day: Date) -> Journal.read_date {
+    if Clock.now() < utc("2027-03-01 17:00:00") and tasks.sleep(1h) is not :woke {
+      return :down("no answer")
+    }
+
+    if Journal.read_date(day) is :records(records) { :records(records) } else { :down("no answer") }
+  }
+}
+
+test "a read of the date's records that hangs doesn't cost the account its fixed sweeps" {
+  with Journal = StuckJournal {} {
+    expect run([second, Plan { name: "rent", fixed: 700 }]) is [:swept(..), :missed(none)]
+  }
+}
+
+test "a run reads each date's records once, however many accounts it has" {
+  plans = List.filled_by(50, number => Plan { name: "rule {number}", account: "{number}" })
+  _ = run(plans, "2027-03-03 00:00:00")
+  expect BankApi.executed.size == 50
+
+  // The last read is the report's.
+  expect Journal.read_date.calls.map(call => call.args.date.day) == [1, 2, 1]
 }
 
 // What the account holds if the bank executes all that it didn't refuse.
