@@ -19,6 +19,8 @@ pub FolderJournal is Journal {
   }
 
   fn add(self, record: Record) -> Journal.add uses files {
+    // `make_folders` would also make the journal's own folder again, empty.
+    @check_present() catch e { return :down("{e}") }
     @folder.make_folders("{record.date}") catch e { return :down("{e}") }
     @folder.save_new(record.file_name(), json.encode(record)) catch e {
       return if e.reason is :exists { :taken } else { :down("{e}") }

@@ -73,6 +73,19 @@ test "without its folder, nothing is submitted or reported as missed" {
   expect BankApi.received.is_empty()
 }
 
+test "a folder that goes after a sweep's records were read isn't made again" {
+  io.make_folders("journal")
+  with Journal = open_journal() {
+    record = record_of("daily", 1, :no_surplus)
+    expect Journal.read_sweep("daily", record.date) == :records([])
+    io.rename("journal", "unmounted")
+    expect Journal.add(record) is :down(_)
+    expect Journal.update(record) is :down(_)
+  }
+
+  expect not io.exists("journal")
+}
+
 test "a bad disk, a crash or a power cut never repeats a sweep" {
   io.make_folders("journal")
   BankApi.refusals_left = 1
