@@ -78,7 +78,12 @@ fn main() -> u8 {
     return 2
   }
 
-  io.make_folders("{folder}")
+  // Making it here would pass a lost journal off as an empty one.
+  if not io.exists("{folder}") {
+    Log.line("the journal's folder is missing, so make it if this is the first run")
+    return 1
+  }
+
   with Journal = FolderJournal(grants.writable("{folder}")), Gateway = PretendGateway {} {
     sweeps.with_scheduler(Timing { first_wait: 200ms }, run_day)
   }

@@ -12,6 +12,7 @@ fn run_demo() -> Text {
 
 test "London is swept once, Tokyo is missed, and New York is left alone" {
   sim.set_max_delay(0ms)
+  io.make_folders("journal")
   first = run_demo()
   expect first.ends_with("""
     2027-03-01 London to pool: swept 250000 minor units of GBP, as LDN-3 (3 attempts)
@@ -20,4 +21,9 @@ test "London is swept once, Tokyo is missed, and New York is left alone" {
     """)
   expect not first.contains("New York to pool")
   expect not run_demo().contains("sent London")
+}
+
+test "it stops if the journal's folder is missing" {
+  expect main() == 1
+  expect not io.exists("journal")
 }
