@@ -45,6 +45,37 @@ test "any text can name a rule" {
   }
 }
 
+// If a later version named or read its files differently, it would repeat the day's sweeps.
+test "a record that the first version saved is still found" {
+  io.make_folders("journal/2027-03-01")
+  io.save(
+    "journal/2027-03-01/6f31304cdfd0a3a6362bffbc6dc4f33ecb20221b84f79cf0137b7dc0f5d3a616-1.json",
+    first_version_record,
+  )
+
+  with Journal = open_journal() {
+    record = record_of("daily", 1, :settled(sample_transfer(), :accepted("ok")))
+    expect Journal.read_sweep("daily", record.date) == :records([record])
+    expect Journal.add(record) == :taken
+  }
+}
+
+const first_version_record: [u8] = embed "first_version_record.json"
+
+test "a record that can't be opened isn't taken for one that's absent" {
+  io.make_folders("journal")
+  with Journal = open_journal() {
+    record = record_of("daily", 1, :no_surplus)
+    expect Journal.add(record) == :added
+    for name in io.list_names("journal/2027-03-01") {
+      io.remove("journal/2027-03-01/{name}")
+      io.make_folders("journal/2027-03-01/{name}")
+    }
+
+    expect Journal.read_sweep("daily", record.date) is :down(_)
+  }
+}
+
 // Stands for a process that runs until the cutoff, and then reports.
 fn run_and_report() -> List<Sweep> {
   with Journal = open_journal() {
@@ -79,6 +110,7 @@ test "a folder that goes after a sweep's records were read isn't made again" {
     record = record_of("daily", 1, :no_surplus)
     expect Journal.read_sweep("daily", record.date) == :records([])
     io.rename("journal", "unmounted")
+    expect Journal.read_sweep("daily", record.date) is :down(_)
     expect Journal.add(record) is :down(_)
     expect Journal.update(record) is :down(_)
   }
