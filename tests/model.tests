@@ -1,0 +1,200 @@
+// Runs generated banks, rules and outages from a Friday to a Monday, and compares every submission
+// and report with a plain model of the spec. The model counts seconds from the start of March 2027
+// in UTC, and uses none of the package's calendar code.
+
+import sim
+import sweeps {
+  Account, Bank, FakeJournal, Journal, Outcome, Rule, Scheduler, Status, Timing, Transfer,
+  with_scheduler,
+}
+import tasks
+import time { Date }
+import ../helpers { sample_rule, utc }
+
+// Neither zone changes its clocks.
+table City | zone: Str          | hours_ahead: Int {
+  tokyo    | "Asia/Tokyo"       | 9
+  honolulu | "Pacific/Honolulu" | -10
+}
+
+table Closing | shown: Str | minute: Int {
+  early       | "00:10"    | 10
+  noon        | "12:00"    | 720
+  late        | "23:59"    | 1439
+}
+
+table Span | seconds: Int {
+  moment   | 20
+  minute   | 60
+  hour     | 3600
+  two_days | 172_800
+}
+
+// March 5 is a Friday.
+type Day = Int where 5 <= it <= 8
+type Refusals = Int where 0 <= it <= 15
+
+data Calendar { closing: Closing, holiday: Day?, is_open_on_saturday: Bool }
+
+// On each date, the bank refuses the rule this many times. Then it accepts, or doesn't answer.
+data Plan { city: City, lead: Span, refusals: Refusals, is_answered: Bool }
+
+// No scheduler runs from some time before one of the cutoffs.
+data Outage { city: City, day: Day, before_cutoff: Span, length: Span }
+
+data World { tokyo: Calendar, honolulu: Calendar, plans: [Plan; 3], outages: [Outage; 3] }
+
+const day_seconds = 86_400
+const first_second = 3 * day_seconds
+const last_second = 9 * day_seconds
+
+fn World.calendar(self, city: City) -> Calendar {
+  if city == :tokyo { @tokyo } else { @honolulu }
+}
+
+fn midnight(city: City, day: Day) -> Int { (day - 1) * day_seconds - city.hours_ahead * 3600 }
+
+fn World.cutoff(self, city: City, day: Day) -> Int {
+  midnight(city, day) + @calendar(city).closing.minute * 60
+}
+
+// Each outage's start and end, in order of their starts.
+fn World.downtimes(self) -> List<(Int, Int)> {
+  @outages
+    .map(outage => {
+      start = @cutoff(outage.city, outage.day) - outage.before_cutoff.seconds
+      (start, start + outage.length.seconds)
+    })
+    .sorted()
+}
+
+fn World.next_second_up(self, from: Int) -> Int {
+  var second = max(from, first_second)
+  for (start, end) in @downtimes() {
+    if start <= second < end { second = end }
+  }
+
+  second
+}
+
+// Returns the seconds at which the rule should be submitted, or none if its bank is closed.
+fn World.expected_attempts(self, plan: Plan, day: Day) -> List<Int>? {
+  calendar = @calendar(plan.city)
+  if calendar.holiday == day or day == 7 or (day == 6 and not calendar.is_open_on_saturday) {
+    return none
+  }
+
+  cutoff = @cutoff(plan.city, day)
+  var attempts = List<Int>(), wait = 7
+  var second = @next_second_up(max(cutoff - 60 * lead_minutes(plan), midnight(plan.city, day)))
+  while second < cutoff and attempts.size <= plan.refusals {
+    attempts.push(second)
+    second = @next_second_up(second + wait)
+    wait = min(2 * wait, 100)
+  }
+
+  attempts
+}
+
+fn lead_minutes(plan: Plan) -> Int { plan.lead.seconds.ceil_div(60) }
+
+// The rest runs the real scheduler.
+
+data Submission { rule: Text, date: Date, second: Int }
+
+type Inbox { submissions: List<Submission> = [] }
+
+shared port Banks = Inbox { receive, seconds_of, count }
+
+fn Inbox.receive(edit self, take submission: Submission) { @submissions.push(submission) }
+fn Inbox.count(self) -> Int { @submissions.size }
+
+fn Inbox.seconds_of(self, rule: Str, date: Date) -> List<Int> {
+  @submissions.filter(sent => sent.rule == rule and sent.date == date).map(sent => sent.second)
+}
+
+fn at(second: Int) -> Moment { utc("2027-03-01 00:00:00") + 1s * second }
+fn march(day: Day) -> Date { Date { year: 2027, month: 3, day } }
+
+fn submit(plan: Plan, transfer: Transfer) -> Outcome {
+  second = (Clock.now() - at(0)).seconds()
+  Banks.receive(Submission { rule: transfer.rule, date: transfer.date, second })
+  count = Banks.seconds_of(transfer.rule, transfer.date).size
+  if count <= plan.refusals { return :failed("refusal {count}") }
+  if plan.is_answered { :accepted("ok") } else { :abandoned("no answer") }
+}
+
+fn World.set_up(self, edit scheduler: Scheduler) {
+  for city in City.all {
+    calendar = @calendar(city)
+    var bank = Bank(city.name, city.zone, calendar.closing.shown)
+    if calendar.holiday is some(day) { bank.holidays.add(march(day)) }
+    if calendar.is_open_on_saturday { bank.weekend = [:sunday] }
+    scheduler.put_bank(bank)
+  }
+
+  for index, plan in @plans {
+    other_city = if plan.city == :tokyo { City.honolulu } else { City.tokyo }
+    scheduler.put_rule(Rule {
+      ..sample_rule("rule {index}", transfer => submit(plan, transfer), plan.city.name),
+      to: Account { bank: other_city.name, number: "pool" },
+      minutes_before_cutoff: lead_minutes(plan),
+      first_date: march(5),
+      last_date: march(8),
+    })
+  }
+}
+
+// Each call stands for a new process.
+fn World.run_until(self, end: Int) {
+  with_scheduler(Timing { first_wait: 7s, longest_wait: 100s }, scheduler => {
+    @set_up(edit scheduler)
+    scheduler.run_until(at(end))
+  })
+}
+
+fn World.reported(self, rule: Str, day: Day) -> (Int, Status)? {
+  report = with_scheduler(scheduler => {
+    @set_up(edit scheduler)
+    scheduler.report(march(day))
+  })
+
+  report.first_where(sweep => sweep.rule == rule).map(sweep => (sweep.attempts, sweep.status))
+}
+
+test "submissions and reports agree with a plain model" (world: World) {
+  set_time_limit(120s)
+  sim.set_max_delay(0ms)
+  with Journal = FakeJournal {}, Banks = Inbox {} {
+    _ = tasks.sleep(at(first_second) - Clock.now())
+    for (start, end) in world.downtimes() {
+      world.run_until(start)
+      _ = tasks.sleep(at(end) - Clock.now())
+    }
+
+    world.run_until(last_second)
+
+    var total = 0
+    for index, plan in world.plans {
+      for day in 5..=8 {
+        reported = world.reported("rule {index}", day)
+        attempts = world.expected_attempts(plan, day) else {
+          expect reported is none
+          continue
+        }
+
+        total += attempts.size
+        expect Banks.seconds_of("rule {index}", march(day)) == attempts
+        (count, status) = reported else panic("a sweep that was due isn't in the report")
+        expect count == attempts.size
+        if count <= plan.refusals {
+          expect status == :missed(if count > 0 { "refusal {count}" } else { none })
+        } else {
+          expect if plan.is_answered { status is :swept(..) } else { status is :unconfirmed(..) }
+        }
+      }
+    }
+
+    expect Banks.count() == total
+  }
+}
