@@ -82,6 +82,17 @@ test "an attempt is settled even if its caller is canceled" {
   expect recorded_outcome() == :accepted("ok")
 }
 
+test "an attempt whose caller is canceled before the action fails, and so can be retried" {
+  runs.keeping(() => {
+    attempt = Attempt.begin(sample_transfer(), 1) else panic("it wasn't recorded")
+    rule = sample_rule("daily", must_not_run)
+    outcome = tasks.limit_waits(0s, () => attempt.submit(rule, Clock.now() + 30m, 1m))
+    attempt.settle(outcome, Timing {})
+  })
+
+  expect recorded_outcome() == :failed("the scheduler was stopped first")
+}
+
 test "storing an outcome is tried again" {
   for _ in 1..max_update_tries { Journal.update.answer_next(:down("offline")) }
   attempt_with(30m, accept)

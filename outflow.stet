@@ -39,7 +39,7 @@ fn Rule.read_outflow(self, account_rules: [Text], date: Date) -> List<Record>? {
 fn Rule.has_same_outflow(self, earlier: [Record], account_rules: [Text], date: Date) -> Bool {
   claim result
     == (last Rule.read_outflow returned some(found)
-      and found.all(record => earlier.any(other => other.key() == record.key())))
+      and found.all(record => earlier.any(other => is_same_attempt(other, record))))
 
   known = Set.of(earlier.map(record => record.key()))
   var latest = @read_outflow(account_rules, date) else return false
@@ -102,4 +102,8 @@ spec fn may_have_drawn_on(account: Account, record: Record) -> Bool {
   may_have_swept(record)
     and record.state is :submitting(transfer) | :settled(transfer, _)
     and transfer.from == account
+}
+
+spec fn is_same_attempt(a: Record, b: Record) -> Bool {
+  a.rule == b.rule and a.date == b.date and a.attempt == b.attempt
 }

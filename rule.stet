@@ -56,7 +56,12 @@ fn Rule.window(self, bank: Bank, date: Date) -> Window? {
     window.date == date and window.cutoff == bank.cutoff_on(date)
   }
 
-  claim if result is some(window) { window.opens >= bank.zone.start_of_day(date) }
+  claim if result is some(window) {
+    window.opens >= bank.zone.start_of_day(date)
+      and window.opens >= window.cutoff - 1m * @minutes_before_cutoff
+      and (window.opens == bank.zone.start_of_day(date)
+        or window.opens == window.cutoff - 1m * @minutes_before_cutoff)
+  }
 
   if not bank.is_open(date) or date < @first_date { return none }
   if @last_date is some(last) and date > last { return none }

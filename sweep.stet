@@ -19,6 +19,11 @@ fn Rule.advance(self, bank: Bank, date: Date, timing: Timing, account_rules: [Te
       and added.state == :submitting(attempt.transfer)
   }
 
+  // A surplus allows for all the account's rules, and the search for more ends by the cutoff.
+  claim before Rule.related_rules(_, _, _, limit) {
+    last read_clock returned time and limit <= bank.cutoff_on(date) - time
+  }
+
   claim before Rule.make_attempt(_, _, _, _, names) {
     @amount is :fixed(_) or every name in account_rules { names.has(name) }
   }
@@ -30,7 +35,7 @@ fn Rule.advance(self, bank: Bank, date: Date, timing: Timing, account_rules: [Te
   history =
     read_history(@name, date) else return min(Clock.now() + timing.first_wait, window.cutoff)
 
-  now = Clock.now()
+  now = read_clock()
   start = try next_attempt(history, window, timing, now)
   if start > now { return start }
 
@@ -65,7 +70,7 @@ fn Rule.make_attempt(
     account == @from
       and limit <= timing.time_limit
       and last read_clock returned time
-      and limit <= window.cutoff - time
+      and 0s < limit <= window.cutoff - time
   }
 
   // The records come first, so that the balance shows each transfer that they call accepted.
@@ -81,6 +86,7 @@ fn Rule.make_attempt(
       :surplus(reserve, _) => last read_balance returned :available(balance)
         and last Rule.has_same_outflow(_, seen) returned true
         and balance - sent.amount - unconfirmed_total(seen) == reserve
+        and seen.all(record => not is_unconfirmed_in_other_currency(record, @currency))
     }
   }
 

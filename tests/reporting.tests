@@ -2,8 +2,8 @@
 
 import sim
 import sweeps {
-  Bank, FakeJournal, Journal, JournalUnreadable, Outcome, Rule, Scheduler, Status, Sweep, Transfer,
-  with_scheduler,
+  Bank, FakeJournal, Journal, JournalUnreadable, Outcome, Record, Rule, Scheduler, Status, Sweep,
+  Transfer, with_scheduler,
 }
 import tasks
 import time { Date }
@@ -34,6 +34,24 @@ test "a report says how each rule's sweep ended" {
       Sweep { rule: "refused", attempts: 11, status: :missed(some("no funds")) },
       Sweep { rule: "silent", attempts: 1, status: :unconfirmed(_, "no answer") },
     ]
+  })
+}
+
+test "a miss gives the last attempt's reason, in whatever order the journal lists them" {
+  failure = Record {
+    rule: "daily",
+    date: date("2027-03-01"),
+    attempt: 2,
+    at: utc("2027-03-01 16:30:05"),
+    state: :no_balance("last"),
+  }
+
+  Journal.records = [failure, Record { ..failure, attempt: 1, state: :no_balance("first") }]
+  wait_until("2027-03-01 17:00:00")
+  with_scheduler(scheduler => {
+    scheduler.put_bank(london())
+    scheduler.put_rule(sample_rule("daily", accept))
+    expect statuses(scheduler, "2027-03-01") == [Status.missed("last")]
   })
 }
 

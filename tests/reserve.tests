@@ -79,6 +79,12 @@ test "no surplus is swept while a transfer in another currency is unconfirmed" {
   expect sent() == ["euros 1"]
 }
 
+test "a transfer in the rule's own currency holds back only its amount" {
+  BankApi.silences_left = 1
+  _ = run([Plan { name: "euros", fixed: 1, currency: "EUR" }, Plan { ..second, currency: "EUR" }])
+  expect sent() == ["euros 1", "second 3999"]
+}
+
 test "unconfirmed transfers may add up to more than an Int holds" {
   BankApi.silences_left = 2
   most = Int.max_value()
@@ -107,6 +113,11 @@ test "no surplus is swept until the account's other records can be read" {
 
 test "an unconfirmed transfer stays with its account, even if its rule is dropped or moved" {
   BankApi.silences_left = 1
+  is_outcome_lost = each(false, true)
+  if is_outcome_lost {
+    for _ in 0..6 { Journal.update.answer_next(:down("offline")) }
+  }
+
   _ = run([first], "2027-03-01 16:31:00")
   moved = Plan { ..first, account: "other" }
   others = if each(false, true) { [moved] } else { List<Plan>() }

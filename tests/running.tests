@@ -2,7 +2,9 @@
 
 import clock { FakeClock }
 import sim
-import sweeps { Bank, Canceled, FakeJournal, Journal, Outcome, Rule, Transfer, with_scheduler }
+import sweeps {
+  Bank, Canceled, FakeJournal, Journal, Outcome, Rule, Timing, Transfer, with_scheduler,
+}
 import tasks
 import zone { Offset, Zone }
 import ../helpers { date, london, sample_rule, utc, wait_until }
@@ -55,6 +57,14 @@ test "failures are retried with growing waits, which a restart doesn't reset" {
   expect times(BankApi.received, "%T")
     == ["16:30:00", "16:30:05", "16:30:15", "16:30:35", "16:31:15"].map(time => "daily {time}")
   expect BankApi.executed.size == 1
+}
+
+test "a sweep goes ahead as soon as the journal is back" {
+  sim.set_max_delay(0ms)
+  Journal.read_sweep.answer_next(:down("offline"))
+  Journal.add.answer_next(:down("offline"))
+  run_daily_until("2027-03-01 18:00:00")
+  expect times(BankApi.received, "%T") == ["daily 16:30:10"]
 }
 
 test "retries end at the cutoff, and the next day sweeps only its own amount" {
@@ -110,6 +120,17 @@ fn hang(_transfer: Transfer) -> Outcome {
   :abandoned("no answer")
 }
 
+test "an action gets the time limit that the scheduler was given" {
+  sim.set_max_delay(0ms)
+  with_scheduler(Timing { time_limit: 10m }, scheduler => {
+    scheduler.put_bank(london())
+    scheduler.put_rule(sample_rule("stuck", hang))
+    scheduler.run_until(utc("2027-03-01 16:31:00"))
+  })
+
+  expect zone.format("%T", Clock.now()) == "16:40:00"
+}
+
 test "a bank that hangs holds up no other account" {
   with_scheduler(scheduler => {
     scheduler.put_bank(london())
@@ -163,6 +184,14 @@ test "a clock that's set forward past a cutoff loses only that date's sweep" {
   expect times(BankApi.received) == ["daily Tue 16:30"]
 }
 
+test "a clock that was past the cutoff for a while doesn't cost that date's sweep" {
+  wait_until("2027-03-01 16:10:00")
+  Clock.jump_after(30s, 1h)
+  Clock.jump_after(10m, -1h)
+  run_daily_until("2027-03-01 18:00:00")
+  expect times(BankApi.received) == ["daily Mon 16:30"]
+}
+
 test "a clock that was days ahead for a while costs no later sweep" {
   Clock.jump_after(1h, 72h)
   Clock.jump_after(2h, -72h)
@@ -172,6 +201,12 @@ test "a clock that was days ahead for a while costs no later sweep" {
 
 test "a run fails if it's canceled" {
   expect tasks.limit_waits(1h, () => run_daily_until("2027-03-02 00:00:00")) fails Canceled {}
+}
+
+test "a run that's waiting for a sweep returns at its end" {
+  sim.set_max_delay(0ms)
+  run_daily_until("2027-03-01 12:00:30")
+  expect zone.format("%T", Clock.now()) == "12:00:30"
 }
 
 test "a run with no rules still lasts until its end" {
