@@ -75,7 +75,10 @@ fn Rule.make_attempt(
 
   // The records come first, so that the balance shows each transfer that they call accepted.
   claim before read_balance { Rule.read_outflow returned some(_) }
-  claim before Rule.read_outflow(_, names, date) { (names, date) == (account_rules, window.date) }
+  claim before Rule.read_outflow(_, names, date) {
+    (names, date) == (account_rules, window.date)
+      and (not read_balance called or Journal.add called)
+  }
 
   // A fixed rule sends its amount. A surplus leaves the reserve in a balance that was read for this
   // attempt, even if the bank then executes every unconfirmed transfer.
