@@ -25,10 +25,10 @@
 - The balance is read again for each attempt, and a failure to read it counts as a failed attempt. If there's no surplus, the sweep is over for that date, and isn't missed.
 - A surplus is swept less the account's unconfirmed transfers of that date, even if the balance already shows them. If that leaves nothing, or one of them is in another currency, the attempt counts as failed, and the sweep may end up missed. That includes the transfers of a rule that has since been dropped or given another account. A fixed amount is never held back.
 - An action is interrupted at the cutoff or its time limit, whichever is first. Unless it then answers that it was accepted, the sweep is unconfirmed. So is one whose action panics.
-- Rules with the same source account take turns, the longest lead first, and then in the order that they were added. So the balance that an action reads has to reflect transfers that the bank has accepted. Two schedulers on one journal never repeat a sweep, but don't take turns with each other. If one finds that the other drew on the account while it was working out a surplus, its attempt counts as failed, and nothing is sent.
+- Rules with the same source account take turns, the longest lead first, and then in the order that they were added. So the balance that an action reads has to reflect transfers that the bank has accepted. Two schedulers on one journal never repeat a sweep, but don't take turns with each other, and need the same rules to keep rule 7. If one finds that the other drew on the account while it was working out a surplus, its attempt counts as failed, and nothing is sent.
 - Nothing is submitted while the journal can't be read or written. That's logged, and tried again until the cutoff. A surplus also needs the other rules' records of that date, so one that's damaged can stop every surplus sweep.
 - If a crash or a journal fault comes between recording an attempt and recording its outcome, the sweep is unconfirmed, even if nothing was sent. An outcome that can't be stored in six tries is logged.
 - `run_until` finishes the attempts that are under way, so it may return late. If it's canceled, it interrupts and settles them, and fails.
 - A report judges past dates by the present banks and rules. A holiday that's added later clears that date's misses, and a rule that's no longer put has none. A transfer that was or may have been made is always listed.
 - A rule that sweeps an account into itself is refused.
-- `FolderJournal` treats a missing folder or a damaged record as a fault, and never as an empty journal.
+- `FolderJournal` treats a missing folder or a damaged record as a fault, and never as an empty journal. The folder has to be made by hand, for the demo too.

@@ -23,7 +23,8 @@ pub data Rule {
   submit: later fn(Transfer) -> Outcome,
 }
 
-// `surplus` sweeps all that's above the reserve. It asks for the balance before each attempt.
+// `surplus` sweeps all that's above the reserve, less the account's unconfirmed transfers of that
+// date. It asks for the balance before each attempt.
 pub type AmountRule = fixed(Amount) | surplus(Reserve, later fn(Account) -> Balance)
 pub type Balance = available(Int) | unavailable(Text)
 
