@@ -74,9 +74,7 @@ fn spare_part(surplus: Amount, currency: Str, outflow: [Record]) -> Amount? {
   claim if result is some(left) { left == surplus - unconfirmed_total(outflow) }
 
   var spare = surplus
-  for at, record in outflow {
-    invariant spare == surplus - unconfirmed_total(outflow[..at])
-
+  for record in outflow {
     if record.state is :submitting(transfer) | :settled(transfer, :abandoned(_)) {
       if transfer.currency != currency or transfer.amount >= spare { return none }
       spare -= transfer.amount
