@@ -1,7 +1,7 @@
 // Checks the rules against what the bank saw, whatever is lost, delayed, canceled or restarted.
 
 import sim
-import sweeps { FakeJournal, Journal, Rule, Scheduler, with_scheduler }
+import sweeps { FakeJournal, Journal, Outcome, Rule, Scheduler, Transfer, with_scheduler }
 import tasks
 import ../helpers { date, london, sample_rule, utc, wait_until }
 import ./fake_bank { BankApi, FakeBank, ask_balance, send }
@@ -55,6 +55,28 @@ test "three schedulers that share a journal execute each sweep once" {
   simulate(only: [], () => tasks.each_index(3, _ => run_past_cutoff()))
   expect BankApi.executed.map(call => call.transfer.rule).sorted() == ["fixed", "surplus"]
   expect_a_true_report()
+}
+
+fn send_slowly(transfer: Transfer) -> Outcome {
+  _ = tasks.sleep(10s)
+  send(transfer)
+}
+
+fn run_slow_rule(start: Str, end: Str) {
+  wait_until("2027-03-01 {start}")
+  with_scheduler(scheduler => {
+    scheduler.put_bank(london())
+    scheduler.put_rule(sample_rule("daily", send_slowly))
+    scheduler.run_until(utc("2027-03-01 {end}"))
+  })
+}
+
+test "a scheduler that takes over during an attempt retries it if it fails" {
+  _ = tasks.all(
+    () => run_slow_rule("16:00:00", "16:30:05"),
+    () => run_slow_rule("16:30:04", "17:00:00"),
+  )
+  expect BankApi.received.size == 3 and BankApi.executed.size == 1
 }
 
 test "a run that's canceled at any point can be taken up again" {
