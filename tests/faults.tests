@@ -62,21 +62,39 @@ fn send_slowly(transfer: Transfer) -> Outcome {
   send(transfer)
 }
 
-fn run_slow_rule(start: Str, end: Str) {
-  wait_until("2027-03-01 {start}")
+// Stands for a process whose start and end are in seconds after the window opens.
+fn run_slow_rule(start: Int, end: Int, is_surplus: Bool = false) {
+  opens = utc("2027-03-01 16:30:00")
+  _ = tasks.sleep(opens + 1s * start - Clock.now())
   with_scheduler(scheduler => {
     scheduler.put_bank(london())
-    scheduler.put_rule(sample_rule("daily", send_slowly))
-    scheduler.run_until(utc("2027-03-01 {end}"))
+    scheduler.put_rule(Rule {
+      ..sample_rule("daily", send_slowly),
+      amount: if is_surplus { :surplus(1000, ask_balance) } else { :fixed(500) },
+    })
+
+    scheduler.run_until(opens + 1s * end)
   })
 }
 
 test "a scheduler that takes over during an attempt retries it if it fails" {
-  _ = tasks.all(
-    () => run_slow_rule("16:00:00", "16:30:05"),
-    () => run_slow_rule("16:30:04", "17:00:00"),
-  )
+  _ = tasks.all(() => run_slow_rule(-60, 5), () => run_slow_rule(4, 1800))
   expect BankApi.received.size == 3 and BankApi.executed.size == 1
+}
+
+type Second = Int where 0 <= it <= 60
+type Refusals = Int where 0 <= it <= 4
+
+test "however schedulers come and go, one that stays sees the sweep through" (
+  visits: [(Second, Second); 3],
+  arrival: Second,
+  refusals: Refusals,
+  is_surplus: Bool,
+) {
+  BankApi.refusals_left = refusals
+  spans = visits.map(((start, length)) => (start, start + length)) + [(arrival, 1800)]
+  _ = tasks.map(spans, ((start, end)) => run_slow_rule(start, end, is_surplus))
+  expect BankApi.received.size == refusals + 1 and BankApi.executed.size == 1
 }
 
 test "a run that's canceled at any point can be taken up again" {
