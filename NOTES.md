@@ -21,6 +21,7 @@
 - A weekend is Saturday and Sunday, unless the bank names other days.
 - A rule's minutes are elapsed ones. If they reach back past local midnight, it starts at midnight.
 - A scheduler that starts late still submits, if the cutoff hasn't passed.
+- A scheduler that finds another's attempt under way keeps looking, and makes the retry if that attempt fails.
 - A retry whose wait would last until the cutoff isn't made early. The sweep is missed.
 - The balance is read again for each attempt, and a failure to read it counts as a failed attempt. If there's no surplus, the sweep is over for that date, and isn't missed.
 - A surplus is swept less the account's unconfirmed transfers of that date, even if the balance already shows them. If that leaves nothing, or one of them is in another currency, the attempt counts as failed, and the sweep may end up missed. That includes the transfers of a rule that has since been dropped or given another account. A fixed amount is never held back.

@@ -32,8 +32,10 @@ fn Rule.advance(self, bank: Bank, date: Date, timing: Timing, account_rules: [Te
   if Clock.now() < window.opens { return window.opens }
   if Clock.now() >= window.cutoff { return none }
 
-  history =
-    read_history(@name, date) else return min(Clock.now() + timing.first_wait, window.cutoff)
+  history = read_history(@name, date) else return next_look(window, timing)
+
+  // The attempt may be another scheduler's, which could record a failure and then stop.
+  if history.any(record => record.state is :submitting(_)) { return next_look(window, timing) }
 
   now = read_clock()
   start = try next_attempt(history, window, timing, now)
@@ -45,6 +47,10 @@ fn Rule.advance(self, bank: Bank, date: Date, timing: Timing, account_rules: [Te
   }
 
   // No retry is due sooner, and the journal will then say whether there's to be one.
+  next_look(window, timing)
+}
+
+fn next_look(window: Window, timing: Timing) -> Moment {
   min(Clock.now() + timing.first_wait, window.cutoff)
 }
 
