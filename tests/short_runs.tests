@@ -1,18 +1,23 @@
 // A program calls `run_until` in a loop. Each call starts again from an account's first rule.
 
-import sweeps { Account, FakeJournal, Journal, Rule, with_scheduler }
+import sweeps { Account, AmountRule, FakeJournal, Journal, Rule, with_scheduler }
 import tasks
 import time { Date }
 import ../helpers { london, sample_rule, utc, wait_until }
-import ./fake_bank { BankApi, FakeBank, send }
+import ./fake_bank { BankApi, FakeBank, ask_balance, send }
 
 with Journal = FakeJournal {}, BankApi = FakeBank {}
 
-// Takes time over each read, as a database across a network does.
+// Takes time to read a sweep, as a database across a network does, and never manages a whole date.
 type RemoteJournal { delay: Duration }
 
 RemoteJournal is Journal {
-  forward read_date, add, update
+  forward add, update
+
+  fn read_date(self, _date: Date) -> Journal.read_date {
+    _ = tasks.sleep(forever)
+    :down("no answer")
+  }
 
   fn read_sweep(self, rule: Str, date: Date) -> Journal.read_sweep {
     _ = tasks.sleep(@delay)
@@ -21,13 +26,24 @@ RemoteJournal is Journal {
   }
 }
 
-// Runs this many rules of one account until they've all been swept, or the cutoff has passed.
-fn run_in_a_loop(rule_count: Size, read_time: Duration, run_length: Duration) {
+// Runs this many fixed rules of one account until they've all been swept, or the cutoff has passed.
+// A surplus rule needs the whole date's records, so it uses up time without making an attempt.
+fn run_in_a_loop(
+  rule_count: Size,
+  read_time: Duration,
+  run_length: Duration,
+  has_surplus_first: Bool = false,
+) {
   wait_until("2027-03-01 16:30:00")
   with Journal = RemoteJournal { delay: read_time } {
     with_scheduler(scheduler => {
       scheduler.put_bank(london())
       from = Account { bank: "London", number: "main" }
+      if has_surplus_first {
+        amount = AmountRule.surplus(1000, ask_balance)
+        scheduler.put_rule(Rule { ..sample_rule("surplus", send), from, amount })
+      }
+
       for number in 0..rule_count {
         scheduler.put_rule(Rule { ..sample_rule("{number}", send), from })
       }
@@ -42,4 +58,18 @@ fn run_in_a_loop(rule_count: Size, read_time: Duration, run_length: Duration) {
 test "runs of a second reach the last of an account's hundred rules" {
   run_in_a_loop(100, 20ms, 1s)
   expect BankApi.executed.size == 100
+}
+
+type RuleCount = Int where 1 <= it <= 12
+type Milliseconds = Int where 1 <= it <= 2000
+
+test "however short the runs are, each sweep is executed once and in order" (
+  rule_count: RuleCount,
+  read_time: Milliseconds,
+  run_length: Milliseconds,
+  has_surplus_first: Bool,
+) {
+  run_in_a_loop(rule_count, 1ms * read_time, 1ms * run_length, has_surplus_first)
+  expect BankApi.executed.map(call => call.transfer.rule)
+    == List.filled_by(rule_count, number => "{number}")
 }
