@@ -10,12 +10,14 @@ const clock_check_interval = 1m
 pub data Canceled {}
 
 // Makes attempts as they fall due, until `end`, and returns once those under way have been settled.
-// A later call carries on from there, even in another process.
+// A later call carries on from there, even in another process. However soon `end` comes, an account
+// that had attempts due before then gets one.
 pub fn Scheduler.run_until(self, end: Moment) fails Canceled uses Clock, Journal, Log, tasks {
   // An attempt is submitted, and a record changed, only by way of the steps that have claims.
   claim never uses Attempt.submit except [Rule.advance]
   claim never uses Journal.update except [Attempt.settle]
 
+  start = Clock.now()
   var by_account = Map<Account, List<Text>>()
   for name, rule in @rules { by_account.get_or_insert(rule.from, []).push(name) }
 
@@ -23,7 +25,10 @@ pub fn Scheduler.run_until(self, end: Moment) fails Canceled uses Clock, Journal
       Updates = Semaphore.new(max_writes_of_each_kind),
       Payers = PayerCache {},
       DateReads = Semaphore.new(1) {
-    _ = tasks.map(by_account.keys(), account => @run_account(account, by_account[account], end))
+    _ = tasks.map(
+      by_account.keys(),
+      account => @run_account(account, by_account[account], start, end),
+    )
   }
 
   // With no rules, there was no task to wait for.
@@ -40,7 +45,11 @@ data Turn { at: Moment, place: Size }
 
 fn is_sooner(a: Turn, b: Turn) -> Bool { (a.at, a.place) < (b.at, b.place) }
 
-fn Scheduler.run_account(self, account: Account, rule_names: [Text], end: Moment) {
+fn first_turns(count: Size, at: Moment) -> Heap<Turn> {
+  Heap.of(List.filled_by(count, place => Turn { at, place }), is_sooner)
+}
+
+fn Scheduler.run_account(self, account: Account, rule_names: [Text], start: Moment, end: Moment) {
   claim before Rule.advance(_, calendar) { identical(calendar, @banks[account.bank]) }
 
   bank = @bank_of(account)
@@ -48,27 +57,35 @@ fn Scheduler.run_account(self, account: Account, rule_names: [Text], end: Moment
   // After a late start, several rules are due at once. They keep the order that they'd have had.
   names = rule_names.sorted_by(name => -@rules[name].minutes_before_cutoff)
 
-  var turns = Heap<Turn>(), previous: Moment? = none
+  var turns = first_turns(names.size, start), previous = start, has_attempted = false
   while not tasks.is_canceled() {
     now = Clock.now()
-    if now >= end { return }
 
     // If the clock was set back, the turns were worked out from a wrong time.
-    if previous is not some(time) or now < time {
-      turns = Heap.of(List.filled_by(names.size, place => Turn { at: now, place }), is_sooner)
-    }
-
+    if now < previous { turns = first_turns(names.size, now) }
     previous = now
+
+    // Each run starts again from the first rule, so a series of short ones that all ended on time
+    // might never reach the last.
     turn = turns.peek() else panic("each rule always has a turn")
+    if now >= end and (has_attempted or turn.at >= end) { return }
+
     if turn.at > now {
       sleep_toward(min(turn.at, end))
       continue
     }
 
-    // Only today's sweep is ever looked at, so a missed one can't be carried over.
-    today = bank.date_at(now)
+    // Only today's sweep is ever looked at, so a missed one can't be carried over. A run that's
+    // past its end doesn't begin a new date.
+    today = bank.date_at(min(now, end))
     rule = @rules[names[turn.place]]
-    next = rule.advance(bank, today, @timing, names) else bank.next_day(today, now)
+    progress = rule.advance(bank, today, @timing, names)
+    if progress is :attempted(_) { has_attempted = true }
+    next = match progress {
+      :waiting(moment) | :attempted(moment) => moment
+      :over => bank.next_day(today, now)
+    }
+
     turns.replace_first(Turn { at: next, place: turn.place }, is_sooner)
   }
 }

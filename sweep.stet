@@ -2,9 +2,11 @@
 
 part of sweeps
 
-// Returns when to look at the sweep again, or none if it's over for that date.
+// `waiting` and `attempted` hold when to look at the sweep again. It's `over` only for that date.
+type Progress = waiting(Moment) | attempted(Moment) | over
+
 // `account_rules` names the rules that have the same source account.
-fn Rule.advance(self, bank: Bank, date: Date, timing: Timing, account_rules: [Text]) -> Moment? {
+fn Rule.advance(self, bank: Bank, date: Date, timing: Timing, account_rules: [Text]) -> Progress {
   claim Attempt.submit.calls.size <= 1
   claim before Attempt.submit(attempt, _, cutoff) {
     bank.is_open(date) and attempt.transfer.date == date and cutoff == bank.cutoff_on(date)
@@ -28,26 +30,28 @@ fn Rule.advance(self, bank: Bank, date: Date, timing: Timing, account_rules: [Te
     @amount is :fixed(_) or every name in account_rules { names.has(name) }
   }
 
-  window = @window(bank, date) else return none
-  if Clock.now() < window.opens { return window.opens }
-  if Clock.now() >= window.cutoff { return none }
+  window = @window(bank, date) else return :over
+  if Clock.now() < window.opens { return :waiting(window.opens) }
+  if Clock.now() >= window.cutoff { return :over }
 
-  history = read_history(@name, date) else return next_look(window, timing)
+  history = read_history(@name, date) else return :waiting(next_look(window, timing))
 
   // The attempt may be another scheduler's, which could record a failure and then stop.
-  if history.any(record => record.state is :submitting(_)) { return next_look(window, timing) }
-
-  now = read_clock()
-  start = try next_attempt(history, window, timing, now)
-  if start > now { return start }
-
-  time_limit = min(timing.time_limit, window.cutoff - now)
-  if @related_rules(account_rules, date, time_limit) is some(related) {
-    @make_attempt(window, history.size + 1, timing, related)
+  if history.any(record => record.state is :submitting(_)) {
+    return :waiting(next_look(window, timing))
   }
 
+  now = read_clock()
+  start = next_attempt(history, window, timing, now) else return :over
+  if start > now { return :waiting(start) }
+
+  related = @related_rules(account_rules, date, min(timing.time_limit, window.cutoff - now))
+    else return :waiting(next_look(window, timing))
+
+  @make_attempt(window, history.size + 1, timing, related)
+
   // No retry is due sooner, and the journal will then say whether there's to be one.
-  next_look(window, timing)
+  :attempted(next_look(window, timing))
 }
 
 fn next_look(window: Window, timing: Timing) -> Moment {

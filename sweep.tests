@@ -6,7 +6,7 @@ with Journal = FakeJournal {}
 with Adds = Semaphore.new(1), Updates = Semaphore.new(1)
 with Payers = PayerCache {}, DateReads = Semaphore.new(1)
 
-fn advance_now(rule: Rule) -> Moment? { rule.advance(london(), date("2027-03-01"), Timing {}, []) }
+fn advance_now(rule: Rule) -> Progress { rule.advance(london(), date("2027-03-01"), Timing {}, []) }
 
 fn states() -> List<State> { Journal.records.map(record => record.state) }
 
@@ -17,11 +17,11 @@ fn surplus_rule(take ask: later fn(Account) -> Balance) -> Rule {
 test "a sweep waits for its window, is submitted, and is then over" {
   runs.keeping(() => {
     rule = sample_rule("daily", accept)
-    expect advance_now(rule) == utc("2027-03-01 16:30:00") and states() == []
+    expect advance_now(rule) == :waiting(utc("2027-03-01 16:30:00")) and states() == []
 
     wait_until("2027-03-01 16:30:00")
-    expect advance_now(rule) is not none
-    expect advance_now(rule) is none
+    expect advance_now(rule) is :attempted(_)
+    expect advance_now(rule) is :over
     expect states() == [State.settled(sample_transfer(), :accepted("ok"))]
   })
 }
@@ -29,7 +29,10 @@ test "a sweep waits for its window, is submitted, and is then over" {
 test "nothing is submitted while the journal can't be read" {
   wait_until("2027-03-01 16:30:00")
   Journal.read_sweep.answer_next(each(:down("offline"), :timed_out))
-  runs.keeping(() => { expect advance_now(sample_rule("daily", accept)) is not none })
+  runs.keeping(() => {
+    expect advance_now(sample_rule("daily", accept)) is :waiting(_)
+  })
+
   expect states() == []
 }
 
@@ -54,7 +57,7 @@ test "with no surplus, the sweep is over for the date" {
   wait_until("2027-03-01 16:30:00")
   runs.keeping(() => {
     _ = advance_now(surplus_rule(_ => :available(1000)))
-    expect advance_now(surplus_rule(_ => :available(9000))) is none
+    expect advance_now(surplus_rule(_ => :available(9000))) is :over
   })
 
   expect states() == [State.no_surplus]
