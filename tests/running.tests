@@ -164,6 +164,28 @@ test "rules for one account take turns, in order, so its surplus is swept once" 
     == ["early 500", "first 3500"]
 }
 
+test "an account's rules keep their order after the machine has slept into the next day" {
+  BankApi.opening_balance = 5000
+  wait_until("2027-03-01 16:25:00")
+  Clock.jump_after(30s, 24h + 20m)
+  with_scheduler(scheduler => {
+    scheduler.put_bank(london())
+    rule = Rule { ..sample_rule("rent", send), minutes_before_cutoff: 40 }
+    scheduler.put_rule(rule)
+    scheduler.put_rule(Rule {
+      ..rule,
+      name: "surplus",
+      amount: :surplus(1000, ask_balance),
+      minutes_before_cutoff: 30,
+    })
+
+    scheduler.run_until(utc("2027-03-02 17:00:00"))
+  })
+
+  expect BankApi.executed.map(call => "{call.transfer.rule} {call.transfer.amount}")
+    == ["rent 500", "rent 500", "surplus 3000"]
+}
+
 test "setting the clock back doesn't repeat a sweep" {
   Clock.jump_after(8h, -1h)
   run_daily_until("2027-03-01 18:00:00")
