@@ -186,6 +186,37 @@ test "an account's rules keep their order after the machine has slept into the n
     == ["rent 500", "rent 500", "surplus 3000"]
 }
 
+type Lead = Int where 1 <= it <= 30
+
+test "whenever a day is slept through, the longest lead goes first, and then the first added" (
+  leads: [Lead; 4],
+  minutes_left_at_sleep: Lead,
+  minutes_left_at_waking: Lead,
+) {
+  sim.set_max_delay(0ms)
+  wait_until("2027-03-01 16:00:00")
+
+  // The jump comes just before a minute is up, which is when the scheduler next looks.
+  Clock.jump_after(
+    1h - 1m * minutes_left_at_sleep - 1s,
+    24h + 1m * (minutes_left_at_sleep - minutes_left_at_waking),
+  )
+
+  with_scheduler(scheduler => {
+    scheduler.put_bank(london())
+    rule = sample_rule("daily", send)
+    for index, lead in leads {
+      scheduler.put_rule(Rule { ..rule, name: "{index}", minutes_before_cutoff: lead })
+    }
+
+    scheduler.run_until(utc("2027-03-02 17:00:00"))
+  })
+
+  on_tuesday = BankApi.executed.filter(call => call.transfer.date == date("2027-03-02"))
+  expect on_tuesday.map(call => call.transfer.rule)
+    == [0, 1, 2, 3].sorted_by(index => (-leads[index], index)).map(index => "{index}")
+}
+
 test "setting the clock back doesn't repeat a sweep" {
   Clock.jump_after(8h, -1h)
   run_daily_until("2027-03-01 18:00:00")
