@@ -61,8 +61,11 @@ fn Scheduler.run_account(self, account: Account, rule_names: [Text], start: Mome
   while not tasks.is_canceled() {
     now = Clock.now()
 
-    // If the clock was set back, the turns were worked out from a wrong time.
-    if now < previous { turns = first_turns(names.size, now) }
+    // Turns that were worked out on another date, or before the clock was set back, no longer hold.
+    if now < previous or bank.date_at(now) != bank.date_at(previous) {
+      turns = first_turns(names.size, now)
+    }
+
     previous = now
 
     // Each run starts again from the first rule, so a series of short ones that all ended on time
@@ -75,9 +78,8 @@ fn Scheduler.run_account(self, account: Account, rule_names: [Text], start: Mome
       continue
     }
 
-    // Only today's sweep is ever looked at, so a missed one can't be carried over. A run that's
-    // past its end doesn't begin a new date.
-    today = bank.date_at(min(now, end))
+    // Only today's sweep is ever looked at, so a missed one can't be carried over.
+    today = bank.date_at(now)
     rule = @rules[names[turn.place]]
     progress = rule.advance(bank, today, @timing, names)
     if progress is :attempted(_) { has_attempted = true }
