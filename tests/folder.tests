@@ -1,3 +1,4 @@
+import file_details
 import grants
 import io
 import sim
@@ -102,6 +103,19 @@ test "without its folder, nothing is submitted or reported as missed" {
   wait_until("2027-03-01 16:59:50")
   expect run_and_report() fails JournalUnreadable { .. }
   expect BankApi.received.is_empty()
+}
+
+test "a link to a folder that has gone isn't taken for an empty journal" {
+  io.make_folders("disk/journal")
+  file_details.make_symlink("disk/journal", "journal")
+  wait_until("2027-03-01 16:59:50")
+  expect run_and_report() is [Sweep { status: :swept(..), .. }]
+
+  io.rename("disk", "unmounted")
+  expect run_and_report() fails JournalUnreadable { .. }
+  with Journal = open_journal() {
+    expect Journal.read_sweep("daily", date("2027-03-01")) is :down(_)
+  }
 }
 
 test "a folder that goes after a sweep's records were read isn't made again" {
