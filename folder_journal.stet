@@ -54,8 +54,9 @@ fn FolderJournal.load(self, name: Str) -> Record {
 }
 
 // A journal that has gone, as when its disk isn't mounted, mustn't be taken for an empty one.
+// `exists` would be true of a link that leads nowhere.
 fn FolderJournal.check_present(self) {
-  if not @folder.readable.exists(".") { fail io.Error { path: ".", reason: :missing } }
+  if @folder.readable.stat(".") is none { fail io.Error { path: ".", reason: :missing } }
 }
 
 fn FolderJournal.load_sweep(self, rule: Str, date: Date) -> List<Record> {
