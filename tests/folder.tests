@@ -99,6 +99,22 @@ test "a damaged record stops its sweep and its report" {
   expect BankApi.received.is_empty()
 }
 
+fn path_of_attempt(attempt: Int) -> Path {
+  name = io.list_names("journal/2027-03-01").first_where(name => name.ends_with("-{attempt}.json"))
+  "journal/2027-03-01/{name else panic("there's no such record")}"
+}
+
+test "removing a refusal's record doesn't hide the acceptance that followed it" {
+  io.make_folders("journal")
+  BankApi.refusals_left = 1
+  wait_until("2027-03-01 16:59:00")
+  tasks.limit_waits(20s, () => _ = run_and_report()) catch _ {}
+  io.remove(path_of_attempt(1))
+
+  expect run_and_report() is [Sweep { status: :swept(..), .. }]
+  expect BankApi.executed.size == 1
+}
+
 test "without its folder, nothing is submitted or reported as missed" {
   wait_until("2027-03-01 16:59:50")
   expect run_and_report() fails JournalUnreadable { .. }
