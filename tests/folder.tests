@@ -115,6 +115,27 @@ test "removing a refusal's record doesn't hide the acceptance that followed it" 
   expect BankApi.executed.size == 1
 }
 
+type Harm = removed | cut_short | emptied
+
+test "harm to any one of a sweep's earlier records is a fault, and not a shorter history" {
+  io.make_folders("journal")
+  count = each(2..=4)
+  with Journal = open_journal() {
+    for attempt in 1..=count {
+      expect Journal.add(record_of("daily", attempt, :no_balance("offline"))) == :added
+    }
+
+    path = path_of_attempt(each(1..count))
+    match each(Harm.all) {
+      :removed => io.remove(path)
+      :cut_short => io.save(path, io.read(path).first_items(40))
+      :emptied => io.save(path, "")
+    }
+
+    expect Journal.read_sweep("daily", date("2027-03-01")) is :down(_)
+  }
+}
+
 test "without its folder, nothing is submitted or reported as missed" {
   wait_until("2027-03-01 16:59:50")
   expect run_and_report() fails JournalUnreadable { .. }
