@@ -32,4 +32,4 @@
 - `run_until` finishes the attempts that are under way, so it may return late. An account that had attempts due gets at least one, even if finding it takes until after the end. If it's canceled, it interrupts and settles them, and fails.
 - A report judges past dates by the present banks and rules. A holiday that's added later clears that date's misses, and a rule that's no longer put has none. A transfer that was or may have been made is always listed.
 - A rule that sweeps an account into itself is refused.
-- `FolderJournal` treats a missing folder or a damaged record as a fault, and never as an empty journal. The folder has to be made by hand, for the demo too.
+- `FolderJournal` treats a missing folder or a damaged record as a fault, and never as an empty journal. So is one record that's missing just before another of its sweep. It can't tell that a sweep's last record, or several in a row, were removed. The folder has to be made by hand, for the demo too.

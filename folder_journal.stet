@@ -65,9 +65,13 @@ fn FolderJournal.load_sweep(self, rule: Str, date: Date) -> List<Record> {
   // Attempts are numbered from 1, with no gaps.
   var records = List<Record>()
   loop {
-    record = @load(
-      file_name(rule, date, records.size + 1)
-    ) catch io.Error { reason: :missing, .. } {
+    name = file_name(rule, date, records.size + 1)
+    record = @load(name) catch io.Error { reason: :missing, .. } {
+      // A longer gap goes unseen, since listing a busy date's folder for each read is too slow.
+      if @folder.readable.exists(file_name(rule, date, records.size + 2)) {
+        fail DamagedFile { name, reason: "it has been removed" }
+      }
+
       return records
     }
 
