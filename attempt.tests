@@ -99,6 +99,12 @@ test "storing an outcome is tried again" {
   expect recorded_outcome() == :accepted("ok")
 }
 
+test "storing an outcome is tried again after a cancel too" {
+  Journal.update.answer_next(:down("offline"))
+  tasks.limit_waits(5s, () => attempt_with(30m, _ => answer_slowly(:accepted("ok"))))
+  expect recorded_outcome() == :accepted("ok")
+}
+
 test "an outcome that can't be stored is logged, and the record stays as submitting" {
   for _ in 1..=max_update_tries { Journal.update.answer_next(:down("offline")) }
   attempt_with(30m, _ => :accepted("REF-7"))
