@@ -105,6 +105,22 @@ test "storing an outcome is tried again after a cancel too" {
   expect recorded_outcome() == :accepted("ok")
 }
 
+type Faults = Int where 0 <= it < 6
+type Seconds = Int where 1 <= it <= 200
+
+test "whenever a cancel comes, an outcome is stored unless all six tries fail" (
+  faults: Faults,
+  cancel_after: Seconds,
+) {
+  for _ in 0..faults { Journal.update.answer_next(:down("offline")) }
+  tasks.limit_waits(1s * cancel_after, () => {
+    attempt_with(10s, _ => answer_slowly(:accepted("ok")))
+  })
+
+  expect recorded_outcome() == :accepted("ok")
+  expect Journal.update.calls.size == faults + 1
+}
+
 test "an outcome that can't be stored is logged, and the record stays as submitting" {
   for _ in 1..=max_update_tries { Journal.update.answer_next(:down("offline")) }
   attempt_with(30m, _ => :accepted("REF-7"))
