@@ -29,7 +29,7 @@
 - Rules with the same source account take turns, the longest lead first, and then in the order that they were added. So the balance that an action reads has to reflect transfers that the bank has accepted. Two schedulers on one journal never repeat a sweep, but don't take turns with each other, and need the same rules to keep rule 7. If one finds that the other drew on the account while it was working out a surplus, its attempt counts as failed, and nothing is sent.
 - Nothing is submitted while the journal can't be read or written. That's logged, and tried again until the cutoff. A surplus also needs the other rules' records of that date, so one that's damaged can stop every surplus sweep.
 - If a crash or a journal fault comes between recording an attempt and recording its outcome, the sweep is unconfirmed, even if nothing was sent. An outcome that can't be stored in six tries is logged.
-- `run_until` finishes the attempts that are under way, so it may return late. An account that had attempts due gets at least one, even if finding it takes until after the end. If it's canceled, it interrupts and settles them, and fails.
+- `run_until` finishes the attempts that are under way, so it may return late. An account that had attempts due gets at least one, even if finding it takes until after the end. If it's canceled, it interrupts and settles them, and fails. An outcome that the journal hasn't stored 5 s after the cancel is logged, and its sweep is unconfirmed.
 - A report judges past dates by the present banks and rules. A holiday that's added later clears that date's misses, and a rule that's no longer put has none. A transfer that was or may have been made is always listed.
 - A rule that sweeps an account into itself is refused.
 - `FolderJournal` treats a missing folder or a damaged record as a fault, and never as an empty journal. So is one record that's missing just before another of its sweep. It can't tell that a sweep's last record, or several in a row, were removed. The folder has to be made by hand, for the demo too.

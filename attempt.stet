@@ -7,6 +7,9 @@ import ./sweeps { AttemptNumber, Journal, Outcome, Record, Rule, Timing, Transfe
 // An outcome that still isn't stored after this many tries is logged instead.
 const max_update_tries = 6
 
+// A canceled task has only 5 s for all its tries.
+const wait_when_canceled = 500ms
+
 // Thousands of rules may fall due in one minute, and writing for them all at once would use up the
 // journal's files or connections. Updates have their own line, so no outcome waits behind the adds.
 pub const max_writes_of_each_kind = 16
@@ -111,7 +114,9 @@ pub fn Attempt.settle(take self, outcome: Outcome, timing: Timing) {
 
   for tries in 1..=max_update_tries {
     if as_cleanup(() => update_record(record)) { return }
-    if tries == max_update_tries or tasks.sleep(timing.wait_after(tries)) is not :woke { break }
+    if tries < max_update_tries and tasks.sleep(timing.wait_after(tries)) is not :woke {
+      _ = as_cleanup(() => tasks.sleep(wait_when_canceled))
+    }
   }
 
   Log.line("couldn't record how {record.rule} ended for {record.date}: {outcome}")
