@@ -2,7 +2,7 @@
 // execute every transfer that it didn't answer.
 
 import sim
-import sweeps { Account, FakeJournal, Journal, Rule, Status, with_scheduler }
+import sweeps { Account, FakeJournal, Journal, JournalUnreadable, Rule, Status, with_scheduler }
 import tasks
 import time { Date }
 import ../helpers { date, london, sample_rule, utc, wait_until }
@@ -162,6 +162,30 @@ test "a run reads each date's records once, however many accounts it has" {
 
   // The last read is the report's.
   expect Journal.read_date.calls.map(call => call.args.date.day) == [1, 2, 1]
+}
+
+// Reads through a date's records, and then meets one that's damaged.
+type DamagedJournal { delay: Duration }
+
+DamagedJournal is Journal {
+  forward read_sweep, add, update
+
+  fn read_date(self, day: Date) -> Journal.read_date {
+    _ = Journal.read_date(day)
+    _ = tasks.sleep(@delay)
+    :down("damaged")
+  }
+}
+
+// Returns how often the date is read, apart from the report, by a run that ends at `end`.
+fn reads_of_damaged_date(accounts: Size, delay: Duration, end: Str) -> Int {
+  plans = List.filled_by(accounts, number => Plan { name: "rule {number}", account: "{number}" })
+  with Journal = DamagedJournal { delay } { expect run(plans, end) fails JournalUnreadable { .. } }
+  Journal.read_date.calls.size - 1
+}
+
+test "accounts that fall due together share a read of the date that fails" {
+  expect reads_of_damaged_date(50, 100ms, "2027-03-01 16:30:01") == 1
 }
 
 // What the account holds if the bank executes all that it didn't refuse.
