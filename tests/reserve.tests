@@ -188,6 +188,22 @@ test "accounts that fall due together share a read of the date that fails" {
   expect reads_of_damaged_date(50, 100ms, "2027-03-01 16:30:01") == 1
 }
 
+type AccountCount = Int where 1 <= it <= 40
+type Milliseconds = Int where 0 <= it <= 3000
+
+test "the cost of a date that can't be read doesn't grow with the number of accounts" (
+  accounts: AccountCount,
+  read_time: Milliseconds,
+) {
+  wait_until("2027-03-01 16:30:00")
+
+  // Tries are 5 s apart, so 12 s has room for three, and only the last may finish late.
+  expect 1 <= reads_of_damaged_date(accounts, 1ms * read_time, "2027-03-01 16:30:12") <= 3
+
+  // The report reads the date once more.
+  expect Clock.now() < utc("2027-03-01 16:30:13") + 2ms * read_time
+}
+
 // What the account holds if the bank executes all that it didn't refuse.
 fn lowest_balance(refusals: Size) -> Int {
   5000 - BankApi.received[min(refusals, BankApi.received.size)..].sum(call => call.transfer.amount)
