@@ -6,22 +6,33 @@ part of sweeps
 // For each account, the names of the rules that had drawn on it when the date was read.
 type DatePayers = Map<Account, List<Text>>
 
-type PayerCache { dates: Map<Date, DatePayers> = Map() }
+// A failure is shared too, for this long. Otherwise each account would repeat the read in turn.
+const time_to_share_failure = 1s
 
-shared port Payers = PayerCache { get, put }
+type DateRead = found(DatePayers) | failed(MonotonicTime)
+
+type PayerCache { dates: Map<Date, DateRead> = Map() }
+
+shared port Payers = PayerCache { get, needs_read, put }
 
 // Has one permit, so that the accounts that fall due together share one read.
 shared port DateReads = Semaphore
 
 // Returns none if the date hasn't been read.
 fn PayerCache.get(self, account: Account, date: Date) -> List<Text>? {
-  (try @dates.get(date)).get(account) else []
+  :found(payers) = try @dates.get(date) else return none
+  payers.get(account) else []
 }
 
-fn PayerCache.put(edit self, date: Date, take payers: DatePayers) {
+fn PayerCache.needs_read(self, date: Date, now: MonotonicTime) -> Bool {
+  outcome = @dates.get(date) else return true
+  outcome is :failed(at) and now - at >= time_to_share_failure
+}
+
+fn PayerCache.put(edit self, date: Date, take outcome: DateRead) {
   // No bank's clocks are more than two dates behind another's.
   @dates.retain((other, _) => other.plus_days(2) is not some(last) or date <= last)
-  @dates[date] = payers
+  @dates[date] = outcome
 }
 
 // Returns the rules whose transfers this one's amount depends on, or none if the journal can't be
@@ -41,18 +52,18 @@ fn recorded_payers(account: Account, date: Date) -> List<Text>? {
   if Payers.get(account, date) is some(names) { return names }
 
   with_permit(DateReads, () => {
-    if Payers.get(account, date) is none { Payers.put(date, try read_payers(date)) }
+    if Payers.needs_read(date, Clock.monotonic()) { Payers.put(date, read_payers(date)) }
     Payers.get(account, date)
   }) catch tasks.CancelReason(_) {
     none
   }
 }
 
-fn read_payers(date: Date) -> DatePayers? {
+fn read_payers(date: Date) -> DateRead {
   answer = Journal.read_date(date)
   :records(records) = answer else {
     if answer is not :canceled { Log.line("couldn't read the records of {date}: {answer}") }
-    return none
+    return :failed(Clock.monotonic())
   }
 
   var payers = DatePayers()
@@ -62,5 +73,5 @@ fn read_payers(date: Date) -> DatePayers? {
     }
   }
 
-  payers
+  :found(payers)
 }

@@ -4,7 +4,7 @@ test "a date's payers are kept for as long as it may be some bank's date" {
   account = sample_transfer().from
   var cache = PayerCache {}
   for day in ["01", "02", "04", "03"] {
-    cache.put(date("2027-03-{day}"), Map.of_pairs([(account, ["rule {day}"])]))
+    cache.put(date("2027-03-{day}"), :found(Map.of_pairs([(account, ["rule {day}"])])))
   }
 
   expect cache.get(account, date("2027-03-01")) is none
