@@ -121,6 +121,15 @@ test "whenever a cancel comes, an outcome is stored unless all six tries fail" (
   expect Journal.update.calls.size == faults + 1
 }
 
+test "the waits between tries at storing an outcome are the scheduler's own" {
+  sim.set_max_delay(0ms)
+  for _ in 0..3 { Journal.update.answer_next(:down("offline")) }
+  attempt = Attempt.begin(sample_transfer(), 1) else panic("it wasn't recorded")
+  start = Clock.now()
+  attempt.settle(:accepted("ok"), Timing { first_wait: 2s, longest_wait: 7s })
+  expect (Clock.now() - start).seconds() == 2 + 4 + 7
+}
+
 test "an outcome that can't be stored is logged, and the record stays as submitting" {
   for _ in 1..=max_update_tries { Journal.update.answer_next(:down("offline")) }
   attempt_with(30m, _ => :accepted("REF-7"))

@@ -88,6 +88,12 @@ fn status_of(history: [Record], window: Window?, now: Moment) -> Status? {
     history.any(record => record.state == :settled(transfer, :accepted(confirmation)))
   }
 
+  claim if result is some(:unconfirmed(transfer, _)) {
+    history.any(record => {
+      record.state is :submitting(sent) | :settled(sent, :abandoned(_)) and sent == transfer
+    })
+  }
+
   claim if result is some(:nothing_to_sweep) { history.any(record => record.state is :no_surplus) }
 
   // A sweep that was due is never left out, or still pending after its cutoff.

@@ -37,7 +37,10 @@ spec fn may_have_swept(record: Record) -> Bool {
 // Returns when the next attempt should start, which is `now` if it's due, or none if the sweep gets
 // no more attempts.
 fn next_attempt(history: [Record], window: Window, timing: Timing, now: Moment) -> Moment? {
-  claim if history.any(record => may_have_swept(record)) { result is none }
+  claim if history.any(record => may_have_swept(record) or record.state is :no_surplus) {
+    result is none
+  }
+
   claim if result is some(start) { now <= start and window.opens <= start < window.cutoff }
   claim if history.is_empty() and window.opens <= now < window.cutoff { result == now }
 

@@ -21,6 +21,18 @@ fn Rule.advance(self, bank: Bank, date: Date, timing: Timing, account_rules: [Te
       and added.state == :submitting(attempt.transfer)
   }
 
+  // An attempt is made only when the rule's own window and records say that one is due.
+  claim before next_attempt(records, span, waits, now_given) {
+    last read_history returned some(history)
+      and last Rule.window returned some(window)
+      and last read_clock returned time
+      and (records, span, waits, now_given) == (history, window, timing, time)
+  }
+
+  claim before Rule.make_attempt {
+    any next_attempt(_, _, _, time) returned due { due == time }
+  }
+
   // A surplus allows for all the account's rules, and the search for more ends by the cutoff.
   claim before Rule.related_rules(_, _, _, limit) {
     last read_clock returned time and limit <= bank.cutoff_on(date) - time
