@@ -4,6 +4,11 @@
 - **Whose cutoff applies when the accounts are at two banks?** That of the bank which holds the source account, since it's the one that takes the submission. The receiving bank's calendar isn't consulted.
 - **Is a submission that got no answer a failure to retry?** No. It may have gone through, so a retry could sweep twice. It's reported as unconfirmed, which is neither swept nor missed, and staff have to ask the bank.
 - **How long may an unconfirmed transfer still be executed?** It's taken to be executed or dropped before the next date's sweeps, so it's held back from its account's surplus only on its own date. If a bank executes one later than that, the balance that was to be kept can still be lost. Holding it for longer would need a way for staff to mark it as resolved.
+- **Should a surplus wait for a fixed sweep that's being retried?** It doesn't. With 5,000 held and 1,000 to keep, a fixed 500 that's refused once goes after the surplus of 4,000, and leaves 500. Holding back the fixed amount would sweep too little whenever that sweep ends as missed.
+- **May a slow bank hold up the others between runs?** It does, since `run_until` returns only when every attempt is settled. With runs of a minute and a `time_limit` of ten, a hung action made a healthy bank's sweep miss its five-minute window. The alternatives are a run that carries on past its end, or rules that can change during a run.
+- **Should a dropped rule's failed attempts be reported as missed?** They aren't, since its cutoff is no longer known. The same goes for a date that's made a holiday afterward. Recording each sweep's cutoff would allow it, and would change the saved format.
+- **Must schedulers with different rules keep rule 7?** They don't: two surplus rules of one account, each known to only one scheduler, both swept the whole surplus. Keeping it needs the `Journal` port to list an account's records.
+- **How long should an outcome be held while the journal is down?** For six tries, about 2.5 minutes by default. After that even a plain refusal is unconfirmed, and isn't retried. Holding it for longer would hold up the account's other rules, and the end of the run.
 - **Which amount rules are there?** A fixed amount, and the surplus over a balance to keep.
 
 ## Rules that must always hold
