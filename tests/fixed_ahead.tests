@@ -2,6 +2,7 @@
 
 import sim
 import sweeps { Account, FakeJournal, Journal, Outcome, Rule, Sweep, Transfer, with_scheduler }
+import tasks
 import zone
 import ../helpers { date, london, sample_rule, utc, wait_until }
 import ./fake_bank { BankApi, FakeBank, ask_balance, send }
@@ -66,4 +67,129 @@ test "a fixed sweep that's refused once doesn't take the account below its reser
   sim.set_max_delay(0ms)
   _ = run([Plan { ..loan, refusals: 1 }, rest])
   expect executed() == ["16:30:00 rest 3500", "16:30:05 loan 500"]
+}
+
+// The rest compares drawn rules with a plain model. It counts seconds from 16:57, when the longest
+// lead begins, and keeps the accounts' books itself.
+
+type Hundreds = Int where 1 <= it <= 8
+type Lead = Int where 1 <= it <= 3
+type Refusals = Int where 0 <= it <= 6
+type Second = Int where 0 <= it < 180
+type Oddity = has_ended | other_account | other_currency | no_answer
+
+data DrawnRule { fixed: Hundreds?, lead: Lead, refusals: Refusals, oddity: Oddity? }
+
+fn DrawnRule.plan(self, take name: Text) -> Plan {
+  Plan {
+    name,
+    fixed: @fixed.map(hundreds => 100 * hundreds),
+    lead: @lead,
+    account: if @oddity is some(:other_account) { "other" } else { "main" },
+    currency: if @oddity is some(:other_currency) { "EUR" } else { "GBP" },
+    last_date: if @oddity is some(:has_ended) { "2027-03-12" } else { "2027-03-15" },
+    refusals: @refusals,
+    is_answered: @oddity is not some(:no_answer),
+  }
+}
+
+type Stage = trying | paid(Int) | unanswered(Int) | nothing_left
+
+data ModelSweep { plan: Plan, next_second: Int, wait: Int = 5, sent: Int = 0, stage: Stage }
+
+// `sweeps` are those that are due, in their turns. Returns none if there's nothing to sweep, and 0
+// or less if the attempt fails.
+fn expected_amount(sweeps: [ModelSweep], turn: Size, opening_balance: Int) -> Int? {
+  plan = sweeps[turn].plan
+  if plan.fixed is some(fixed) { return fixed }
+
+  var above_reserve = opening_balance - 1000, held_back = List<(Int, Text)>()
+  for place, other in sweeps {
+    if other.plan.account != plan.account { continue }
+    match other.stage {
+      :paid(amount) => above_reserve -= amount
+      :unanswered(amount) => held_back.push((amount, other.plan.currency))
+      :trying | :nothing_left => {
+        if place < turn and other.plan.fixed is some(fixed) {
+          held_back.push((fixed, other.plan.currency))
+        }
+      }
+    }
+  }
+
+  if above_reserve <= 0 { return none }
+  if held_back.any(held => held.1 != plan.currency) { return 0 }
+  above_reserve - held_back.sum(held => held.0)
+}
+
+// Returns the second, the rule and the amount of each submission.
+fn expected_calls(plans: [Plan], opening_balance: Int, start: Second) -> List<(Int, Text, Int)> {
+  var sweeps = plans
+    .filter(plan => plan.last_date == "2027-03-15")
+    .sorted_by(plan => -plan.lead)
+    .map(plan => ModelSweep { plan, next_second: max(start, 180 - 60 * plan.lead), stage: :trying })
+
+  var calls = List<(Int, Text, Int)>()
+  for second in start..180 {
+    for turn in 0..sweeps.size {
+      if sweeps[turn].stage != :trying or sweeps[turn].next_second != second { continue }
+      answer = expected_amount(sweeps, turn, opening_balance)
+      edit sweep = sweeps[turn]
+      sweep.next_second += sweep.wait
+      sweep.wait *= 2
+      amount = answer else {
+        sweep.stage = :nothing_left
+        continue
+      }
+
+      if amount <= 0 { continue }
+      calls.push((second, sweep.plan.name, amount))
+      sweep.sent += 1
+      if sweep.sent > sweep.plan.refusals {
+        sweep.stage = if sweep.plan.is_answered { :paid(amount) } else { :unanswered(amount) }
+      }
+    }
+  }
+
+  calls.sorted()
+}
+
+test "each submission agrees with a plain model, whatever the rules and refusals" (
+  rules: [DrawnRule; 4],
+  above_reserve: Hundreds,
+  start: Second,
+) {
+  sim.set_max_delay(0ms)
+  plans = List.filled_by(rules.size, index => rules[index].plan("rule {index}"))
+  BankApi.opening_balance = 1000 + 200 * above_reserve
+  first_second = utc("2027-03-15 16:57:00")
+  _ = tasks.sleep(first_second + 1s * start - Clock.now())
+  _ = run(plans)
+
+  calls = BankApi.received.map(call => {
+    ((call.at - first_second).seconds(), call.transfer.rule, Int(call.transfer.amount))
+  })
+
+  expect calls.sorted() == expected_calls(plans, BankApi.opening_balance, start)
+}
+
+// This one looks only at the harm, so it holds however the amounts are worked out.
+test "an account whose surplus goes last ends the day with its reserve" (
+  rules: [DrawnRule; 3],
+  refusals: Refusals,
+) {
+  plans = List.filled_by(rules.size, index => {
+    Plan { ..rules[index].plan("rule {index}"), lead: 1, fixed: 100 * (rules[index].fixed else 1) }
+  })
+
+  _ = run(plans + [Plan { ..rest, lead: 1, refusals }])
+
+  // The bank goes on to execute each transfer that it didn't refuse.
+  var balance = 5000
+  for plan in plans.filter(plan => plan.account == "main") + [Plan { ..rest, refusals }] {
+    calls = BankApi.received.filter(call => call.transfer.rule == plan.name)
+    if calls.get(plan.refusals) is some(call) { balance -= call.transfer.amount }
+  }
+
+  expect balance >= 1000
 }
