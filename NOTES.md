@@ -4,7 +4,6 @@
 - **Whose cutoff applies when the accounts are at two banks?** That of the bank which holds the source account, since it's the one that takes the submission. The receiving bank's calendar isn't consulted.
 - **Is a submission that got no answer a failure to retry?** No. It may have gone through, so a retry could sweep twice. It's reported as unconfirmed, which is neither swept nor missed, and staff have to ask the bank.
 - **How long may an unconfirmed transfer still be executed?** It's taken to be executed or dropped before the next date's sweeps, so it's held back from its account's surplus only on its own date. If a bank executes one later than that, the balance that was to be kept can still be lost. Holding it for longer would need a way for staff to mark it as resolved.
-- **Should a surplus wait for a fixed sweep that's being retried?** It doesn't. With 5,000 held and 1,000 to keep, a fixed 500 that's refused once goes after the surplus of 4,000, and leaves 500. Holding back the fixed amount would sweep too little whenever that sweep ends as missed.
 - **May a slow bank hold up the others between runs?** It does, since `run_until` returns only when every attempt is settled. With runs of a minute and a `time_limit` of ten, a hung action made a healthy bank's sweep miss its five-minute window. The alternatives are a run that carries on past its end, or rules that can change during a run.
 - **Should a dropped rule's failed attempts be reported as missed?** They aren't, since its cutoff is no longer known. The same goes for a date that's made a holiday afterward. Recording each sweep's cutoff would allow it, and would change the saved format.
 - **Must schedulers with different rules keep rule 7?** They don't: two surplus rules of one account, each known to only one scheduler, both swept the whole surplus. Keeping it needs the `Journal` port to list an account's records.
@@ -19,6 +18,7 @@
 5. On a date when a bank is closed, its rules neither run nor count as missed.
 6. A failed submission is retried, with growing waits, for as long as there's time.
 7. A sweep of a surplus never takes the balance that was to be kept, even if the bank goes on to execute that date's unconfirmed transfers.
+8. A surplus leaves enough for the reserve and for every fixed sweep that's ahead of it that day.
 
 ## Other rules
 - A business date is the date on the bank's own clocks. The system clock is trusted.
@@ -29,7 +29,8 @@
 - A scheduler that finds another's attempt under way keeps looking, and makes the retry if that attempt fails.
 - A retry whose wait would last until the cutoff isn't made early. The sweep is missed.
 - The balance is read again for each attempt, and a failure to read it counts as a failed attempt. If there's no surplus, the sweep is over for that date, and isn't missed.
-- A surplus is swept less the account's unconfirmed transfers of that date, even if the balance already shows them. If that leaves nothing, or one of them is in another currency, the attempt counts as failed, and the sweep may end up missed. That includes the transfers of a rule that has since been dropped or given another account. A fixed amount is never held back.
+- A surplus is swept less the account's unconfirmed transfers of that date, even if the balance already shows them. If that leaves nothing, or one of them is in another currency, the attempt counts as failed, and the sweep may end up missed. That includes the transfers of a rule that has since been dropped or given another account. A fixed amount is never reduced.
+- A surplus also holds back the amount of each fixed rule of its account that's ahead of it in turn, is due on that date, and has no accepted or unconfirmed transfer for that date, from any account. That holds whether or not the fixed sweep has been tried, or has a retry left. The surplus doesn't wait, and isn't topped up later. If that leaves nothing, or the fixed rule is in another currency, the attempt counts as failed, and its reason says that a fixed sweep is still to be made. It names an unconfirmed transfer too, if there is one. A balance at or below the reserve is still nothing to sweep.
 - An action is interrupted at the cutoff or its time limit, whichever is first. Unless it then answers that it was accepted, the sweep is unconfirmed. So is one whose action panics.
 - Rules with the same source account take turns, the longest lead first, and then in the order that they were added. So the balance that an action reads has to reflect transfers that the bank has accepted. Two schedulers on one journal never repeat a sweep, but don't take turns with each other, and need the same rules to keep rule 7. If one finds that the other drew on the account while it was working out a surplus, its attempt counts as failed, and nothing is sent.
 - Nothing is submitted while the journal can't be read or written. That's logged, and tried again until the cutoff. A surplus also needs the other rules' records of that date, so one that's damaged can stop every surplus sweep.

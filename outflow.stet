@@ -1,15 +1,17 @@
-// An account's outflow is the records of the transfers that were, or may have been, made from it on
-// one date. A balance needn't show one that's unconfirmed, so a surplus has to leave room for it.
+// What a surplus has to leave room for. An account's outflow is the transfers that were, or may
+// have been, made from it on one date. A balance needn't show one that's unconfirmed, and it can't
+// show a fixed sweep that's still to be made.
 
 part of sweeps
 
 const time_to_give_way = 1s
 
-// Reads the outflow of the account's other rules. Returns none if the journal can't be read.
-fn Rule.read_outflow(self, account_rules: [Text], date: Date) -> List<Record>? {
+// Reads the records of what the account's other rules may have sent, even from an account that they
+// had earlier. Returns none if the journal can't be read.
+fn Rule.read_payments(self, account_rules: [Text], date: Date) -> List<Record>? {
   claim Journal.read_sweep(@name) never called
 
-  // Every other rule is looked up, and nothing that it may have sent from the account is left out.
+  // Every other rule is looked up, and nothing that it may have sent is left out.
   claim if result is not none {
     every name in account_rules { name == @name or read_history(name, date) returned some(_) }
   }
@@ -17,45 +19,51 @@ fn Rule.read_outflow(self, account_rules: [Text], date: Date) -> List<Record>? {
   claim if result is some(found) {
     every read_history returned answer {
       answer is some(history) and every record in history {
-        if may_have_drawn_on(@from, record) { found.has(record) }
+        if may_have_swept(record) { found.has(record) }
       }
     }
   }
 
-  var outflow = List<Record>()
+  claim if result is some(found) { found.all(record => may_have_swept(record)) }
+
+  var payments = List<Record>()
   for name in account_rules {
     if name == @name { continue }
     for record in try read_history(name, date) {
-      if record.state.payment() is some(transfer) and transfer.from == @from {
-        outflow.push(record)
-      }
+      if record.state.payment() is not none { payments.push(record) }
     }
   }
 
-  outflow
+  payments
 }
 
-// Returns false if there's a transfer that `earlier` didn't have, or if the journal can't be read.
+// Returns false if the account has a transfer that `earlier` didn't have, or if the journal can't
+// be read.
 fn Rule.has_same_outflow(self, earlier: [Record], account_rules: [Text], date: Date) -> Bool {
   claim result
-    == (last Rule.read_outflow returned some(found)
-      and found.all(record => earlier.any(other => is_same_attempt(other, record))))
+    == (last Rule.read_payments returned some(found) and found.all(record => {
+      not may_have_drawn_on(@from, record) or earlier.any(other => is_same_attempt(other, record))
+    }))
 
   known = Set.of(earlier.map(record => record.key()))
-  var latest = @read_outflow(account_rules, date) else return false
+  var latest = @read_payments(account_rules, date) else return false
 
   // Two attempts that see each other mustn't both give way, or they might do so until the cutoff.
   // So the rule whose name comes first waits for the other to be settled, and looks once more.
-  rivals = latest.filter(record => not known.has(record.key()))
+  rivals = latest.filter(record => record.draws_on(@from) and not known.has(record.key()))
   if not rivals.is_empty() and rivals.all(record => record.rule > @name) {
     _ = tasks.sleep(time_to_give_way)
-    latest = @read_outflow(account_rules, date) else return false
+    latest = @read_payments(account_rules, date) else return false
   }
 
-  latest.all(record => known.has(record.key()))
+  latest.all(record => not record.draws_on(@from) or known.has(record.key()))
 }
 
 fn Record.key(self) -> (Text, Date, Int) { (@rule, @date, @attempt) }
+
+fn Record.draws_on(self, account: Account) -> Bool {
+  @state.payment() is some(transfer) and transfer.from == account
+}
 
 // Returns the transfer, unless it certainly wasn't made.
 fn State.payment(self) -> read Transfer? {
@@ -65,34 +73,89 @@ fn State.payment(self) -> read Transfer? {
   }
 }
 
-// Returns how much of `surplus` would be left if the bank executed every unconfirmed transfer. One
-// in another currency might take any amount.
-fn spare_part(surplus: Amount, currency: Str, outflow: [Record]) -> Amount? {
+fn unconfirmed_transfers(account: Account, payments: [Record]) -> List<Transfer> {
+  claim total_of(result) == unconfirmed_total(account, payments)
+  claim every record in payments {
+    if record.state is :submitting(transfer) | :settled(transfer, :abandoned(_))
+        and transfer.from == account {
+      result.has(transfer)
+    }
+  }
+
+  var transfers = List<Transfer>()
+  for record in payments {
+    if record.state is :submitting(transfer) | :settled(transfer, :abandoned(_))
+        and transfer.from == account {
+      transfers.push(transfer)
+    }
+  }
+
+  transfers
+}
+
+// Returns the transfers of those rules that have a fixed amount, and are due on that date.
+fn fixed_transfers(rules: [read Rule], bank: Bank, date: Date) -> List<Transfer> {
+  var transfers = List<Transfer>()
+  for rule in rules {
+    if rule.amount is :fixed(amount) and rule.window(bank, date) is not none {
+      transfers.push(rule.transfer(date, amount))
+    }
+  }
+
+  transfers
+}
+
+// Leaves out each transfer whose rule has one that's accepted or unconfirmed.
+fn still_owed(transfers: [Transfer], payments: [Record]) -> List<Transfer> {
+  claim total_of(result) == owed_total(transfers, payments)
+  claim every transfer in transfers {
+    if is_owed(transfer, payments) { result.has(transfer) }
+  }
+
+  paid = Set.of(payments.map(record => record.rule))
+  transfers.filter(transfer => not paid.has(transfer.rule))
+}
+
+// Returns how much of `surplus` would be left if the bank executed these transfers. One in another
+// currency might take any amount.
+fn spare_part(surplus: Amount, currency: Str, transfers: [Transfer]) -> Amount? {
   claim (result is not none)
-    == (unconfirmed_total(outflow) < surplus
-      and outflow.all(record => not is_unconfirmed_in_other_currency(record, currency)))
-  claim if result is some(left) { left == surplus - unconfirmed_total(outflow) }
+    == (total_of(transfers) < surplus and transfers.all(transfer => transfer.currency == currency))
+  claim if result is some(left) { left == surplus - total_of(transfers) }
 
   var spare = surplus
-  for record in outflow {
-    if record.state is :submitting(transfer) | :settled(transfer, :abandoned(_)) {
-      if transfer.currency != currency or transfer.amount >= spare { return none }
-      spare -= transfer.amount
-    }
+  for transfer in transfers {
+    if transfer.currency != currency or transfer.amount >= spare { return none }
+    spare -= transfer.amount
   }
 
   spare
 }
 
-spec fn unconfirmed_total(records: [Record]) -> Int {
+spec fn total_of(transfers: [Transfer]) -> Int { transfers.sum(transfer => transfer.amount) }
+
+spec fn unconfirmed_total(account: Account, records: [Record]) -> Int {
   records.sum(record => match record.state {
-    :submitting(transfer) | :settled(transfer, :abandoned(_)) => transfer.amount
+    :submitting(transfer) | :settled(transfer, :abandoned(_)) => if transfer.from == account {
+      transfer.amount
+    } else {
+      0
+    }
     :settled(_, :accepted(_) | :failed(_)) | :no_balance(_) | :no_surplus => 0
   })
 }
 
-spec fn is_unconfirmed_in_other_currency(record: Record, currency: Str) -> Bool {
+spec fn owed_total(transfers: [Transfer], payments: [Record]) -> Int {
+  transfers.sum(transfer => if is_owed(transfer, payments) { transfer.amount } else { 0 })
+}
+
+spec fn is_owed(transfer: Transfer, payments: [Record]) -> Bool {
+  not payments.any(record => record.rule == transfer.rule)
+}
+
+spec fn is_unconfirmed_in_other_currency(record: Record, account: Account, currency: Str) -> Bool {
   record.state is :submitting(transfer) | :settled(transfer, :abandoned(_))
+    and transfer.from == account
     and transfer.currency != currency
 }
 

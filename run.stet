@@ -56,6 +56,8 @@ fn Scheduler.run_account(self, account: Account, rule_names: [Text], start: Mome
 
   // After a late start, several rules are due at once. They keep the order that they'd have had.
   names = rule_names.sorted_by(name => -@rules[name].minutes_before_cutoff)
+  var rules = List<read Rule>()
+  for name in names { rules.push(@rules[name]) }
 
   var turns = first_turns(names.size, start), previous = start, has_attempted = false
   while not tasks.is_canceled() {
@@ -80,8 +82,7 @@ fn Scheduler.run_account(self, account: Account, rule_names: [Text], start: Mome
 
     // Only today's sweep is ever looked at, so a missed one can't be carried over.
     today = bank.date_at(now)
-    rule = @rules[names[turn.place]]
-    progress = rule.advance(bank, today, @timing, names)
+    progress = rules[turn.place].advance(bank, today, @timing, names, rules[..turn.place])
     if progress is :attempted(_) { has_attempted = true }
     next = match progress {
       :waiting(moment) | :attempted(moment) => moment

@@ -5,8 +5,16 @@ part of sweeps
 // `waiting` and `attempted` hold when to look at the sweep again. It's `over` only for that date.
 type Progress = waiting(Moment) | attempted(Moment) | over
 
-// `account_rules` names the rules that have the same source account.
-fn Rule.advance(self, bank: Bank, date: Date, timing: Timing, account_rules: [Text]) -> Progress {
+// `account_rules` names the rules that have the same source account, and `ahead` holds those whose
+// turns come before this one's.
+fn Rule.advance(
+  self,
+  bank: Bank,
+  date: Date,
+  timing: Timing,
+  account_rules: [Text],
+  ahead: [read Rule],
+) -> Progress {
   claim Attempt.submit.calls.size <= 1
   claim before Attempt.submit(attempt, _, cutoff) {
     bank.is_open(date) and attempt.transfer.date == date and cutoff == bank.cutoff_on(date)
@@ -42,6 +50,15 @@ fn Rule.advance(self, bank: Bank, date: Date, timing: Timing, account_rules: [Te
     @amount is :fixed(_) or every name in account_rules { names.has(name) }
   }
 
+  // It also allows for each fixed rule that's ahead of it and due.
+  claim before Rule.make_attempt(_, _, _, _, _, transfers) {
+    @amount is :fixed(_) or every rule in ahead {
+      if rule.amount is :fixed(amount) and rule.window(bank, date) is not none {
+        transfers.has(rule.transfer(date, amount))
+      }
+    }
+  }
+
   window = @window(bank, date) else return :over
   if Clock.now() < window.opens { return :waiting(window.opens) }
   if Clock.now() >= window.cutoff { return :over }
@@ -60,7 +77,8 @@ fn Rule.advance(self, bank: Bank, date: Date, timing: Timing, account_rules: [Te
   related = @related_rules(account_rules, date, min(timing.time_limit, window.cutoff - now))
     else return :waiting(next_look(window, timing))
 
-  @make_attempt(window, history.size + 1, timing, related)
+  fixed_ahead = if @amount is :surplus(..) { fixed_transfers(ahead, bank, date) } else { [] }
+  @make_attempt(window, history.size + 1, timing, related, fixed_ahead)
 
   // No retry is due sooner, and the journal will then say whether there's to be one.
   :attempted(next_look(window, timing))
@@ -86,6 +104,7 @@ fn Rule.make_attempt(
   number: AttemptNumber,
   timing: Timing,
   account_rules: [Text],
+  fixed_ahead: [Transfer],
 ) {
   // Only the source account's balance is asked for, and the request is over by the cutoff.
   claim before read_balance(account, limit) {
@@ -96,29 +115,32 @@ fn Rule.make_attempt(
   }
 
   // The records come first, so that the balance shows each transfer that they call accepted.
-  claim before read_balance { Rule.read_outflow returned some(_) }
-  claim before Rule.read_outflow(_, names, date) {
+  claim before read_balance { Rule.read_payments returned some(_) }
+  claim before Rule.read_payments(_, names, date) {
     (names, date) == (account_rules, window.date)
       and (not read_balance called or Journal.add called)
   }
 
   // A fixed rule sends its amount. A surplus leaves the reserve in a balance that was read for this
-  // attempt, even if the bank then executes every unconfirmed transfer.
+  // attempt, even if the bank then executes every unconfirmed transfer, and every fixed sweep
+  // that's ahead and still owed.
   claim before Attempt.submit(attempt) {
     sent = attempt.transfer
     (sent.from, sent.to, sent.currency) == (@from, @to, @currency) and match @amount {
       :fixed(amount) => sent.amount == amount
       :surplus(reserve, _) => last read_balance returned :available(balance)
         and last Rule.has_same_outflow(_, seen) returned true
-        and balance - sent.amount - unconfirmed_total(seen) == reserve
-        and seen.all(record => not is_unconfirmed_in_other_currency(record, @currency))
+        and balance - sent.amount - unconfirmed_total(@from, seen) - owed_total(fixed_ahead, seen)
+          == reserve
+        and seen.all(record => not is_unconfirmed_in_other_currency(record, @from, @currency))
+        and fixed_ahead.all(fixed => fixed.currency == @currency or not is_owed(fixed, seen))
     }
   }
 
   // The outflow is read again only once this attempt is on record, and compared with the first.
   claim before Rule.has_same_outflow(_, earlier) {
     last Journal.add returned :added
-      and last Rule.read_outflow returned some(first)
+      and last Rule.read_payments returned some(first)
       and earlier == first
   }
 
@@ -127,16 +149,20 @@ fn Rule.make_attempt(
     if Attempt.submit called { Attempt.submit returned outcome } else { outcome is :failed(_) }
   }
 
-  var outflow = List<Record>()
+  var payments = List<Record>()
   amount = match @amount {
     :fixed(fixed) => fixed
     :surplus(reserve, ask) => {
-      outflow = @read_outflow(account_rules, window.date) else return
+      payments = @read_payments(account_rules, window.date) else return
       time_left = window.cutoff - read_clock()
       if time_left <= 0s { return }
 
       balance = read_balance(@from, min(timing.time_limit, time_left), ask)
-      match surplus_to_sweep(balance, reserve, @currency, outflow) {
+
+      // Both come from one read, so a fixed sweep that's under way is held back exactly once.
+      unconfirmed = unconfirmed_transfers(@from, payments)
+      owed = still_owed(fixed_ahead, payments)
+      match surplus_to_sweep(balance, reserve, @currency, unconfirmed, owed) {
         :sweep(spare) => spare
         :skip(state) => return @record_unsubmitted(window.date, number, state)
       }
@@ -147,7 +173,7 @@ fn Rule.make_attempt(
 
   // Another scheduler may be attempting one of the account's other rules. Each records its attempt
   // before it looks again, so at least one of them sees the other.
-  if @amount is :surplus(..) and not @has_same_outflow(outflow, account_rules, window.date) {
+  if @amount is :surplus(..) and not @has_same_outflow(payments, account_rules, window.date) {
     return attempt.settle(:failed("the account's balance may have changed"), timing)
   }
 
@@ -162,9 +188,17 @@ fn surplus_to_sweep(
   balance: Balance,
   reserve: Reserve,
   currency: Str,
-  outflow: [Record],
+  unconfirmed: [Transfer],
+  owed: [Transfer],
 ) -> SurplusDecision {
   claim if result is :sweep(amount) { balance is :available(held) and held - amount >= reserve }
+  claim if result is :sweep(amount) {
+    balance is :available(held)
+      and held - amount - total_of(unconfirmed) - total_of(owed) == reserve
+      and unconfirmed.all(transfer => transfer.currency == currency)
+      and owed.all(transfer => transfer.currency == currency)
+  }
+
   claim (result is :skip(:no_surplus)) == (balance is :available(held) and held <= reserve)
 
   above_reserve = match balance {
@@ -173,10 +207,17 @@ fn surplus_to_sweep(
   }
 
   // There may really be a surplus, so this is a failure to retry and report, and not `no_surplus`.
-  spare = spare_part(above_reserve, currency, outflow)
-    else return :skip(:no_balance("an unconfirmed transfer may take the surplus"))
+  spare = spare_part(above_reserve, currency, unconfirmed + owed) else return :skip(
+    :no_balance(reason_to_hold_back(not unconfirmed.is_empty(), not owed.is_empty()))
+  )
 
   :sweep(spare)
+}
+
+table reason_to_hold_back(has_unconfirmed: Bool, has_owed: Bool) -> Str {
+  _     | false => "an unconfirmed transfer may take the surplus"
+  false | true  => "a fixed sweep is still to be made"
+  true  | true  => "an unconfirmed transfer may take the surplus, and a fixed sweep is still to be made"
 }
 
 fn read_balance(

@@ -6,7 +6,9 @@ with Journal = FakeJournal {}
 with Adds = Semaphore.new(1), Updates = Semaphore.new(1)
 with Payers = PayerCache {}, DateReads = Semaphore.new(1)
 
-fn advance_now(rule: Rule) -> Progress { rule.advance(london(), date("2027-03-01"), Timing {}, []) }
+fn advance_now(rule: Rule) -> Progress {
+  rule.advance(london(), date("2027-03-01"), Timing {}, [], [])
+}
 
 fn states() -> List<State> { Journal.records.map(record => record.state) }
 

@@ -69,6 +69,100 @@ test "a fixed sweep that's refused once doesn't take the account below its reser
   expect executed() == ["16:30:00 rest 3500", "16:30:05 loan 500"]
 }
 
+test "a fixed sweep that's refused all day is held back, and the surplus isn't topped up" {
+  sim.set_max_delay(0ms)
+  expect run([Plan { ..loan, refusals: 99 }, rest])
+    is [Sweep { attempts: 11, status: :missed(_), .. }, Sweep { attempts: 1, .. }]
+  expect executed() == ["16:30:00 rest 3500"]
+}
+
+test "a fixed sweep that gets no answer is held back once" {
+  sim.set_max_delay(0ms)
+  _ = run([Plan { ..loan, is_answered: false }, rest])
+  expect executed() == ["16:30:00 rest 3500"]
+}
+
+test "a surplus that leaves nothing fails, and has nothing to sweep once the fixed one is made" {
+  sim.set_max_delay(0ms)
+  BankApi.opening_balance = 1400
+  expect run([Plan { ..loan, refusals: 1 }, rest])
+    is [_, Sweep { attempts: 2, status: :nothing_to_sweep, .. }]
+  expect BankApi.received.all(call => call.transfer.rule == "loan")
+  expect executed() == ["16:30:05 loan 500"]
+}
+
+test "a fixed sweep that takes all the surplus, or is in another currency, is given as the reason" {
+  (balance, currency) = each((1001, "GBP"), (1500, "GBP"), (5000, "EUR"))
+  BankApi.opening_balance = balance
+  expect run([Plan { ..loan, currency, refusals: 99 }, rest])[1].status
+    == :missed("a fixed sweep is still to be made")
+}
+
+test "an unconfirmed transfer that's held back too is also given as a reason" {
+  BankApi.opening_balance = each(1400, 2000)
+  tax = Plan { ..loan, name: "tax", is_answered: false }
+  expect run([Plan { ..loan, refusals: 99 }, tax, rest])[1].status == :missed(
+    "an unconfirmed transfer may take the surplus, and a fixed sweep is still to be made"
+  )
+}
+
+test "a balance at the reserve is nothing to sweep, though a fixed sweep is still to be made" {
+  BankApi.opening_balance = 1000
+  expect run([Plan { ..loan, refusals: 99 }, rest])
+    is [_, Sweep { attempts: 1, status: :nothing_to_sweep, .. }]
+}
+
+test "a fixed sweep whose turn comes later isn't held back" {
+  sim.set_max_delay(0ms)
+  _ = run([Plan { ..loan, lead: 10 }, rest])
+  expect executed() == ["16:30:00 rest 4000", "16:50:00 loan 500"]
+}
+
+test "a fixed rule that has ended isn't held back" {
+  sim.set_max_delay(0ms)
+  _ = run([Plan { ..loan, last_date: "2027-03-12" }, rest])
+  expect executed() == ["16:30:00 rest 4000"]
+}
+
+test "a fixed sweep that couldn't even be tried is held back" {
+  sim.set_max_delay(0ms)
+  Journal.add.answer_next(:down("offline"))
+  _ = run([loan, rest])
+  expect executed() == ["16:30:00 rest 3500", "16:30:05 loan 500"]
+}
+
+test "a fixed sweep that has no retry left is held back" {
+  sim.set_max_delay(0ms)
+  refused = Plan { ..loan, refusals: 99 }
+  _ = run([refused], "16:58:00")
+  _ = run([refused, rest])
+  expect executed() == ["16:58:00 rest 3500"]
+}
+
+test "a fixed sweep that was sent from the rule's earlier account isn't held back" {
+  _ = run([Plan { ..loan, account: "other", is_answered: each(true, false) }], "16:31:00")
+  _ = run([loan, rest])
+  expect BankApi.received.map(call => call.transfer.amount) == [500, 4000]
+}
+
+test "fixed sweeps may add up to more than an Int holds" {
+  huge = Plan { ..loan, fixed: Int.max_value(), refusals: 99 }
+  _ = run([huge, Plan { ..huge, name: "tax" }, rest])
+  expect executed() == []
+}
+
+// Two schedulers with the same rules, whose bank refuses the first transfer.
+fn run_rivals() {
+  _ = tasks.all(() => run([loan, rest]), () => run([loan, rest]))
+}
+
+test "whatever fails, schedulers that share a journal leave room for a fixed sweep" {
+  BankApi.refusals_left = 1
+  wait_until("2027-03-15 16:59:30")
+  simulate(() => sim.with_crashes(() => run_rivals() catch _ {}))
+  expect BankApi.received.all(call => call.transfer.rule == "loan" or call.transfer.amount <= 3500)
+}
+
 // The rest compares drawn rules with a plain model. It counts seconds from 16:57, when the longest
 // lead begins, and keeps the accounts' books itself.
 
