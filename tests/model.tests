@@ -37,7 +37,8 @@ type Refusals = Int where 0 <= it <= 15
 data Calendar { closing: Closing, holiday: Day?, is_open_on_saturday: Bool }
 
 // On each date, the bank refuses the rule this many times. Then it accepts, or doesn't answer.
-data Plan { city: City, lead: Span, refusals: Refusals, is_answered: Bool }
+// Staff may end the rule before its reports are made.
+data Plan { city: City, lead: Span, refusals: Refusals, is_answered: Bool, is_retired: Bool }
 
 // No scheduler runs from some time before one of the cutoffs.
 data Outage { city: City, day: Day, before_cutoff: Span, length: Span }
@@ -153,9 +154,14 @@ fn World.run_until(self, end: Int) {
   })
 }
 
-fn World.reported(self, rule: Str, day: Day) -> (Int, Status)? {
+fn World.reported(self, rule: Str, plan: Plan, day: Day) -> (Int, Status)? {
   report = with_scheduler(scheduler => {
     @set_up(edit scheduler)
+    if plan.is_retired {
+      current = scheduler.rule(rule) else panic("each plan has a rule")
+      scheduler.put_rule(Rule { ..current, last_date: Date { year: 2027, month: 3, day: 4 } })
+    }
+
     scheduler.report(march(day))
   })
 
@@ -177,7 +183,7 @@ test "submissions and reports agree with a plain model" (world: World) {
     var total = 0
     for index, plan in world.plans {
       for day in 5..=8 {
-        reported = world.reported("rule {index}", day)
+        reported = world.reported("rule {index}", plan, day)
         attempts = world.expected_attempts(plan, day) else {
           expect reported is none
           continue
@@ -185,6 +191,11 @@ test "submissions and reports agree with a plain model" (world: World) {
 
         total += attempts.size
         expect Banks.seconds_of("rule {index}", march(day)) == attempts
+        if plan.is_retired and attempts.is_empty() {
+          expect reported is none
+          continue
+        }
+
         (count, status) = reported else panic("a sweep that was due isn't in the report")
         expect count == attempts.size
         if count <= plan.refusals {
