@@ -5,7 +5,7 @@
 - **Is a submission that got no answer a failure to retry?** No. It may have gone through, so a retry could sweep twice. It's reported as unconfirmed, which is neither swept nor missed, and staff have to ask the bank.
 - **How long may an unconfirmed transfer still be executed?** It's taken to be executed or dropped before the next date's sweeps, so it's held back from its account's surplus only on its own date. If a bank executes one later than that, the balance that was to be kept can still be lost. Holding it for longer would need a way for staff to mark it as resolved.
 - **May a slow bank hold up the others between runs?** It does, since `run_until` returns only when every attempt is settled. With runs of a minute and a `time_limit` of ten, a hung action made a healthy bank's sweep miss its five-minute window. The alternatives are a run that carries on past its end, or rules that can change during a run.
-- **Should a dropped rule's failed attempts be reported as missed?** They aren't, since its cutoff is no longer known. The same goes for a date that's made a holiday afterward. Recording each sweep's cutoff would allow it, and would change the saved format.
+- **Should a miss stay listed if its rule moves to a bank that was closed on that date?** It doesn't. The sweep's bank is its rule's present one, and rule 5 says that a closed bank's rules have no misses. So such a move takes the sweep out of the report, though it was refused by a bank that was open. The alternative is to judge it by the bank that refused it.
 - **Must schedulers with different rules keep rule 7?** They don't: two surplus rules of one account, each known to only one scheduler, both swept the whole surplus. Keeping it needs the `Journal` port to list an account's records.
 - **How long should an outcome be held while the journal is down?** For six tries, about 2.5 minutes by default. After that even a plain refusal is unconfirmed, and isn't retried. Holding it for longer would hold up the account's other rules, and the end of the run.
 - **Which amount rules are there?** A fixed amount, and the surplus over a balance to keep.
@@ -19,6 +19,7 @@
 6. A failed submission is retried, with growing waits, for as long as there's time.
 7. A sweep of a surplus never takes the balance that was to be kept, even if the bank goes on to execute that date's unconfirmed transfers.
 8. A surplus leaves enough for the reserve and for every fixed sweep that's ahead of it that day.
+9. A sweep that was attempted on a date when its bank is open is always in that date's report.
 
 ## Other rules
 - A business date is the date on the bank's own clocks. The system clock is trusted.
@@ -36,6 +37,6 @@
 - Nothing is submitted while the journal can't be read or written. That's logged, and tried again until the cutoff. A surplus also needs the other rules' records of that date, so one that's damaged can stop every surplus sweep.
 - If a crash or a journal fault comes between recording an attempt and recording its outcome, the sweep is unconfirmed, even if nothing was sent. An outcome that can't be stored in six tries is logged.
 - `run_until` finishes the attempts that are under way, so it may return late. An account that had attempts due gets at least one, even if finding it takes until after the end. If it's canceled, it interrupts and settles them, and fails. An outcome that the journal hasn't stored 5 s after the cancel is logged, and its sweep is unconfirmed.
-- A report judges past dates by the present banks and rules. A holiday that's added later clears that date's misses, and a rule that's no longer put has none. A transfer that was or may have been made is always listed.
+- A report judges past dates by the present banks and rules. A holiday that's added later clears that date's misses. A sweep that was never attempted is listed only if its rule is put, and due on that date. A transfer that was or may have been made is always listed.
 - A rule that sweeps an account into itself is refused.
 - `FolderJournal` treats a missing folder or a damaged record as a fault, and never as an empty journal. So is one record that's missing just before another of its sweep. It can't tell that a sweep's last record, or several in a row, were removed. The folder has to be made by hand, for the demo too.

@@ -3,11 +3,14 @@
 
 part of sweeps
 
+// From the start of a date in UTC until noon on the next, when that date has ended at every bank.
+const time_until_last_cutoff = 36h
+
 // - `swept` holds the bank's confirmation.
 // - `missed` holds the reason for the last failure, if an attempt was made. No money moved.
 // - `unconfirmed` may or may not have been executed, so ask the bank. It's also how a submission
 //   shows while it's under way.
-// - `pending` hasn't gone through yet, and its cutoff is still to come.
+// - `pending` hasn't gone through yet, and its cutoff is still to come, or may be.
 pub type Status =
   | swept(Transfer, Text)
   | nothing_to_sweep
@@ -45,6 +48,12 @@ pub fn Scheduler.report(self, date: Date) -> List<Sweep> fails JournalUnreadable
   claim before Journal.read_date(asked) { asked == date }
   claim succeeds == Journal.read_date returned :records(_)
 
+  // While the banks are open, no attempted sweep is left out.
+  claim if succeeds and every _, bank in @banks { bank.is_open(date) } {
+    last Journal.read_date returned :records(stored)
+      and every record in stored { result.any(sweep => sweep.rule == record.rule) }
+  }
+
   now = read_clock()
   records = match Journal.read_date(date) {
     :records(records) => records
@@ -55,15 +64,79 @@ pub fn Scheduler.report(self, date: Date) -> List<Sweep> fails JournalUnreadable
   // The journal may also know of rules that this scheduler doesn't have.
   var histories = Map<Text, List<Record>>()
   for name, _ in @rules { histories[name] = [] }
-  for record in records { histories.get_or_insert(record.rule, []).push(record) }
+  for at, record in records {
+    invariant every seen in records[..at] {
+      histories.get(seen.rule) is some(own) and not own.is_empty()
+    }
+
+    histories.get_or_insert(record.rule, []).push(record)
+  }
 
   var sweeps = List<Sweep>()
   for name, history in histories {
-    status = status_of(history, @window(name, date), now) else continue
+    invariant if every _, bank in @banks { bank.is_open(date) } {
+      every seen in records {
+        _rest.has(seen.rule) or sweeps.any(sweep => sweep.rule == seen.rule)
+      }
+    }
+
+    status = status_of(history, @deadline(name, history, date), now) else continue
     sweeps.push(Sweep { rule: name, attempts: history.size, status })
   }
 
   sweeps.sorted_by(sweep => sweep.rule[..])
+}
+
+// Returns when a sweep that hasn't gone through becomes a miss, or none if it never does. One that
+// was attempted is still owed, whatever has become of its rule.
+fn Scheduler.deadline(self, rule_name: Str, history: [Record], date: Date) -> Moment? {
+  claim if history.is_empty() {
+    result == @window(rule_name, date)?.cutoff
+  } else if @bank_of_sweep(rule_name, history) is some(bank) {
+    if bank.is_open(date) { result == bank.cutoff_on(date) } else { result is none }
+  } else {
+    result == date.start_of_day() + 24h + 12h
+  }
+
+  // Only a bank's closing can take an attempted sweep out of the report.
+  claim if not history.is_empty() and result is none {
+    any _, bank in @banks { not bank.is_open(date) }
+  }
+
+  if history.is_empty() { return @window(rule_name, date)?.cutoff }
+  bank = @bank_of_sweep(rule_name, history) else return date.start_of_day() + time_until_last_cutoff
+  if bank.is_open(date) { bank.cutoff_on(date) } else { none }
+}
+
+fn Scheduler.bank_of_sweep(self, rule_name: Str, history: [Record]) -> read Bank? {
+  claim if @rules.get(rule_name) is some(known) {
+    identical(result, @banks.get(known.from.bank))
+  } else if last_refused(history) is some(transfer) {
+    identical(result, @banks.get(transfer.from.bank))
+  } else {
+    result is none
+  }
+
+  if @rules.get(rule_name) is some(rule) { return @bank_of(rule.from) }
+  @banks.get((try last_refused(history)).from.bank)
+}
+
+fn last_refused(history: [Record]) -> Transfer? {
+  claim if result is some(transfer) {
+    any record in history {
+      record.state is :settled(refused, :failed(_))
+        and refused == transfer
+        and history.all(
+          other => other.attempt <= record.attempt or other.state is not :settled(_, :failed(_))
+        )
+    }
+  } else {
+    history.all(record => record.state is not :settled(_, :failed(_)))
+  }
+
+  refusals = history.filter(record => record.state is :settled(_, :failed(_)))
+  latest = try refusals.max_by(record => record.attempt)
+  if latest.state is :settled(transfer, _) { transfer } else { none }
 }
 
 fn Scheduler.window(self, rule_name: Str, date: Date) -> Window? {
@@ -78,11 +151,11 @@ fn Scheduler.window(self, rule_name: Str, date: Date) -> Window? {
   rule.window(@bank_of(rule.from), date)
 }
 
-// Returns none if there's nothing to report, since no sweep was due and none was made.
-fn status_of(history: [Record], window: Window?, now: Moment) -> Status? {
+// Returns none if there's nothing to report, since no sweep was made and none is owed.
+fn status_of(history: [Record], deadline: Moment?, now: Moment) -> Status? {
   claim (result is some(:missed(_)))
-    == (window is some(due)
-      and now >= due.cutoff
+    == (deadline is some(cutoff)
+      and now >= cutoff
       and not history.any(record => may_have_swept(record) or record.state is :no_surplus))
   claim if result is some(:swept(transfer, confirmation)) {
     history.any(record => record.state == :settled(transfer, :accepted(confirmation)))
@@ -96,9 +169,9 @@ fn status_of(history: [Record], window: Window?, now: Moment) -> Status? {
 
   claim if result is some(:nothing_to_sweep) { history.any(record => record.state is :no_surplus) }
 
-  // A sweep that was due is never left out, or still pending after its cutoff.
-  claim if window is not none { result is not none }
-  claim if result is some(:pending) { window is some(due) and now < due.cutoff }
+  // A sweep that has a deadline is never left out, or still pending after it.
+  claim if deadline is not none { result is not none }
+  claim if result is some(:pending) { deadline is some(cutoff) and now < cutoff }
 
   // Nor is money that may have moved. No sweep has both kinds of record, as either one ends it.
   claim if history.any(record => may_have_swept(record))
@@ -117,5 +190,5 @@ fn status_of(history: [Record], window: Window?, now: Moment) -> Status? {
     }
   }
 
-  if now < (try window).cutoff { :pending } else { :missed(last_failure) }
+  if now < (try deadline) { :pending } else { :missed(last_failure) }
 }

@@ -47,6 +47,52 @@ test "a miss stays in the report when its rule is retired, until the date is mad
   })
 }
 
+test "a dropped rule's sweep is pending until its bank's cutoff, and only on its own date" {
+  sim.set_max_delay(0ms)
+  run_loan_until("16:40:00")
+  with_scheduler(scheduler => {
+    scheduler.put_bank(london())
+    wait_until("2027-03-15 16:59:59")
+    expect scheduler.report(monday) is [Sweep { rule: "loan", status: :pending, .. }]
+    wait_until("2027-03-15 17:00:00")
+    expect scheduler.report(monday) is [Sweep { status: :missed(some("account closed")), .. }]
+    wait_until("2027-03-16 18:00:00")
+    expect scheduler.report(date("2027-03-16")) == []
+  })
+}
+
+test "a dropped rule's sweep that names no bank is pending until 12:00 UTC on the next day" {
+  sim.set_max_delay(0ms)
+  wait_until("2027-03-15 16:00:00")
+  with_scheduler(scheduler => {
+    scheduler.put_bank(london())
+    scheduler.put_rule(Rule {
+      ..loan(),
+      name: "rest",
+      amount: :surplus(1000, _ => :unavailable("offline")),
+    })
+
+    scheduler.run_until(utc("2027-03-15 17:00:00"))
+  })
+
+  with_scheduler(scheduler => {
+    scheduler.put_bank(london())
+    wait_until("2027-03-16 11:59:59")
+    expect scheduler.report(monday) == [Sweep { rule: "rest", attempts: 11, status: :pending }]
+    wait_until("2027-03-16 12:00:00")
+    expect scheduler.report(monday)
+      == [Sweep { rule: "rest", attempts: 11, status: :missed("offline") }]
+  })
+}
+
+test "a sweep that names no bank is reported even on the last date that there is" {
+  last = date("9999-12-31")
+  Journal.records = [
+    Record { rule: "rest", date: last, attempt: 1, at: Clock.now(), state: :no_balance("offline") },
+  ]
+  expect with_scheduler(scheduler => scheduler.report(last)) is [Sweep { status: :pending, .. }]
+}
+
 // The rest draws a sweep's failures, and the banks and the rule that are put when it's reported.
 
 // Each closes at 17:00, which `cutoff` gives in UTC.

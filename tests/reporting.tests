@@ -105,9 +105,9 @@ test "a holiday that's declared late clears a miss, but doesn't hide a transfer"
     expect statuses(scheduler, "2027-03-01") == [Status.swept(sample_transfer(), "ok")]
   })
 
-  // Nor does dropping the rule hide it.
+  // Nor does dropping the rule hide it. Without the bank, nothing says that the date was a holiday.
   expect with_scheduler(scheduler => statuses(scheduler, "2027-03-01"))
-    == [Status.swept(sample_transfer(), "ok")]
+    == [Status.swept(sample_transfer(), "ok"), Status.pending]
 }
 
 fn accept_slowly(_transfer: Transfer) -> Outcome {
