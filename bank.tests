@@ -70,3 +70,8 @@ test "a bank needs a real zone and a cutoff after midnight" {
   cutoff = each("", "5pm", "24:00", "00:00")
   expect Bank("bank", "Europe/London", cutoff) fails :invalid_cutoff(_)
 }
+
+test "a zone that has no summer time can't stand in for New York" {
+  zone_name = each("EST", "Etc/GMT+5")
+  expect Bank("bank", zone_name, "17:00") fails :unknown_zone(_)
+}
