@@ -75,3 +75,23 @@ test "a zone that has no summer time can't stand in for New York" {
   zone_name = each("EST", "Etc/GMT+5")
   expect Bank("bank", zone_name, "17:00") fails :unknown_zone(_)
 }
+
+// The database files each place under one of these.
+const regions: List<Text> = [
+  "Africa", "America", "Antarctica", "Arctic", "Asia", "Atlantic", "Australia", "Brazil", "Canada",
+  "Chile", "Europe", "Indian", "Mexico", "Pacific", "US",
+]
+
+fn is_accepted(zone_name: Str) -> Bool {
+  _ = Bank("bank", zone_name, "17:00") catch _ { return false }
+  true
+}
+
+test "of all the names in the database, only the places and UTC are accepted" {
+  misjudged = tzdata.names().filter(name => {
+    is_place = regions.any(region => name.starts_with("{region}/"))
+    is_accepted(name) != (is_place or name == "UTC" or name == "Etc/UTC")
+  })
+
+  expect misjudged == []
+}
