@@ -15,8 +15,9 @@ pub data Bank {
   weekend: List<Weekday>,
 }
 
-// Takes an IANA name such as "Europe/London", and a cutoff such as "17:30". The zone's rules come
-// from the copy that's built into the program. To use newer ones, set the bank's `zone`.
+// Takes a place's IANA name such as "Europe/London", or "UTC", and a cutoff such as "17:30". The
+// zone's rules come from the copy that's built into the program. To use newer ones, or a zone that
+// has no such name, set the bank's `zone`.
 pub fn Bank.new(
   name: Str,
   zone_name: Str,
@@ -25,6 +26,7 @@ pub fn Bank.new(
   weekend: [Weekday] = [:saturday, :sunday],
 ) -> Bank fails SetupError {
   local_cutoff = TimeOfDay.parse(cutoff) else fail :invalid_cutoff(cutoff)
+  if not is_place_or_utc(zone_name) { fail :unknown_zone(zone_name) }
   Bank {
     name,
     zone: tzdata.load(zone_name) else fail :unknown_zone(zone_name),
@@ -32,6 +34,11 @@ pub fn Bank.new(
     holidays: Set.of(holidays),
     weekend,
   }
+}
+
+// "EST" and "Etc/GMT+5" have no summer time, so they'd put New York's cutoffs an hour late.
+fn is_place_or_utc(zone_name: Str) -> Bool {
+  zone_name is "UTC" | "Etc/UTC" or (zone_name.has('/') and not zone_name.starts_with("Etc/"))
 }
 
 pub fn Bank.is_open(self, date: Date) -> Bool {

@@ -25,7 +25,8 @@ test cutoff_in_utc {
 
 test "in every zone, a cutoff passes when the clocks first reach it" {
   for zone_name in tzdata.names() {
-    var bank = Bank("bank", zone_name, "17:00")
+    var bank = Bank("bank", "UTC", "17:00")
+    bank.zone = tzdata.load(zone_name) else panic("the database lists it")
     var change = utc("2027-01-01 00:00:00")
     for _ in 0..2 {
       change = bank.zone.next_change(change) else break
@@ -85,6 +86,36 @@ const regions: List<Text> = [
 fn is_accepted(zone_name: Str) -> Bool {
   _ = Bank("bank", zone_name, "17:00") catch _ { return false }
   true
+}
+
+test is_accepted {
+  "EST"              => false
+  "GMT"              => false
+  "CET"              => false
+  "EST5EDT"          => false
+  "Singapore"        => false
+  "Etc/GMT+5"        => false
+  "etc/GMT+5"        => false
+  "/"                => false
+  ""                 => false
+
+  "America/New_York" => true
+  "US/Eastern"       => true
+  "Asia/Singapore"   => true
+  "UTC"              => true
+  "Etc/UTC"          => true
+}
+
+test "a zone that's refused gets a message that says to name a place" {
+  expect "{SetupError.unknown_zone("EST")}"
+    == "EST isn't a known place's time zone: name a place, such as America/New_York"
+}
+
+test "a program can still set a zone that names no place" {
+  var bank = Bank("bank", "America/New_York", "17:00")
+  expect bank.cutoff_on(date("2027-07-12")) == utc("2027-07-12 21:00:00")
+  bank.zone = tzdata.load("EST") else panic("the database has it")
+  expect bank.cutoff_on(date("2027-07-12")) == utc("2027-07-12 22:00:00")
 }
 
 test "of all the names in the database, only the places and UTC are accepted" {

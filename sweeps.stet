@@ -64,7 +64,8 @@ pub type SetupError =
 SetupError is Shown {
   fn text(self) -> Text {
     match self {
-      :unknown_zone(name) => "there's no time zone named {name}"
+      :unknown_zone(name) =>
+        "{name} isn't a known place's time zone: name a place, such as America/New_York"
       :invalid_cutoff(text) => "{text} isn't a cutoff: write a time after midnight, such as 17:30"
       :unknown_bank(name) => "no bank named {name} has been added"
       :same_account(rule) => "the rule {rule} sweeps an account into itself"
