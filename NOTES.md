@@ -1,14 +1,7 @@
 # Notes
 
 ## Open questions about the spec
-- **Whose cutoff applies when the accounts are at two banks?** That of the bank which holds the source account, since it's the one that takes the submission. The receiving bank's calendar isn't consulted.
-- **Is a submission that got no answer a failure to retry?** No. It may have gone through, so a retry could sweep twice. It's reported as unconfirmed, which is neither swept nor missed, and staff have to ask the bank.
-- **How long may an unconfirmed transfer still be executed?** It's taken to be executed or dropped before the next date's sweeps, so it's held back from its account's surplus only on its own date. If a bank executes one later than that, the balance that was to be kept can still be lost. Holding it for longer would need a way for staff to mark it as resolved.
-- **May a slow bank hold up the others between runs?** It does, since `run_until` returns only when every attempt is settled. With runs of a minute and a `time_limit` of ten, a hung action made a healthy bank's sweep miss its five-minute window. The alternatives are a run that carries on past its end, or rules that can change during a run.
 - **Should a miss stay listed if its rule moves to a bank that was closed on that date?** It doesn't. The sweep's bank is its rule's present one, and rule 5 says that a closed bank's rules have no misses. So such a move takes the sweep out of the report, though it was refused by a bank that was open. The alternative is to judge it by the bank that refused it.
-- **Must schedulers with different rules keep rule 7?** They don't: two surplus rules of one account, each known to only one scheduler, both swept the whole surplus. Keeping it needs the `Journal` port to list an account's records.
-- **How long should an outcome be held while the journal is down?** For six tries, about 2.5 minutes by default. After that even a plain refusal is unconfirmed, and isn't retried. Holding it for longer would hold up the account's other rules, and the end of the run.
-- **Which amount rules are there?** A fixed amount, and the surplus over a balance to keep.
 
 ## Rules that must always hold
 1. No sweep is executed twice for one business date, even after a restart.
@@ -17,11 +10,12 @@
 4. A missed sweep is reported, and isn't carried into the next day.
 5. On a date when a bank is closed, its rules neither run nor count as missed.
 6. A failed submission is retried, with growing waits, for as long as there's time.
-7. A sweep of a surplus never takes the balance that was to be kept, even if the bank goes on to execute that date's unconfirmed transfers.
+7. A sweep of a surplus never takes the balance that was to be kept, even if the bank goes on to execute that date's unconfirmed transfers. Schedulers that run together need the same rules to keep a reserve.
 8. A surplus leaves enough for the reserve and for every fixed sweep that's ahead of it that day.
 9. A sweep that was attempted on a date when its bank is open is always in that date's report.
 
 ## Other rules
+- The bank that holds the source account alone sets the calendar and the cutoff. The receiving bank's aren't consulted.
 - A business date is the date on the bank's own clocks. The system clock is trusted.
 - A cutoff in an hour that's repeated passes the first time round. One that the clocks skip passes at the jump. A cutoff of 00:00 is refused.
 - A weekend is Saturday and Sunday, unless the bank names other days.
@@ -29,14 +23,16 @@
 - A scheduler that starts late still submits, if the cutoff hasn't passed.
 - A scheduler that finds another's attempt under way keeps looking, and makes the retry if that attempt fails.
 - A retry whose wait would last until the cutoff isn't made early. The sweep is missed.
+- A submission that got no answer is never retried. It's unconfirmed, which is neither swept nor missed. It's held back from a surplus only on its own date, so a bank that executes it later than that can still take the reserve.
+- An amount is either fixed, or the surplus over a balance to keep.
 - The balance is read again for each attempt, and a failure to read it counts as a failed attempt. If there's no surplus, the sweep is over for that date, and isn't missed.
 - A surplus is swept less the account's unconfirmed transfers of that date, even if the balance already shows them. If that leaves nothing, or one of them is in another currency, the attempt counts as failed, and the sweep may end up missed. That includes the transfers of a rule that has since been dropped or given another account. A fixed amount is never reduced.
 - A surplus also holds back the amount of each fixed rule of its account that's ahead of it in turn, is due on that date, and has no accepted or unconfirmed transfer for that date, from any account. That holds whether or not the fixed sweep has been tried, or has a retry left. The surplus doesn't wait, and isn't topped up later. If that leaves nothing, or the fixed rule is in another currency, the attempt counts as failed, and its reason says that a fixed sweep is still to be made. It names an unconfirmed transfer too, if there is one. A balance at or below the reserve is still nothing to sweep.
 - An action is interrupted at the cutoff or its time limit, whichever is first. Unless it then answers that it was accepted, the sweep is unconfirmed. So is one whose action panics.
-- Rules with the same source account take turns, the longest lead first, and then in the order that they were added. So the balance that an action reads has to reflect transfers that the bank has accepted. Two schedulers on one journal never repeat a sweep, but don't take turns with each other, and need the same rules to keep rule 7. If one finds that the other drew on the account while it was working out a surplus, its attempt counts as failed, and nothing is sent.
+- Rules with the same source account take turns, the longest lead first, and then in the order that they were added. So the balance that an action reads has to reflect transfers that the bank has accepted. Two schedulers on one journal never repeat a sweep, but don't take turns with each other. If one finds that the other drew on the account while it was working out a surplus, its attempt counts as failed, and nothing is sent.
 - Nothing is submitted while the journal can't be read or written. That's logged, and tried again until the cutoff. A surplus also needs the other rules' records of that date, so one that's damaged can stop every surplus sweep.
-- If a crash or a journal fault comes between recording an attempt and recording its outcome, the sweep is unconfirmed, even if nothing was sent. An outcome that can't be stored in six tries is logged.
-- `run_until` finishes the attempts that are under way, so it may return late. An account that had attempts due gets at least one, even if finding it takes until after the end. If it's canceled, it interrupts and settles them, and fails. An outcome that the journal hasn't stored 5 s after the cancel is logged, and its sweep is unconfirmed.
+- If a crash or a journal fault comes between recording an attempt and recording its outcome, the sweep is unconfirmed, even if nothing was sent. An outcome gets six tries at being stored, which take about 2.5 minutes by default. After that it's logged, and even a plain refusal is unconfirmed, and isn't retried.
+- A run waits for its slowest attempt, so `run_until` may return late, and a slow bank holds up the others between runs. An account that had attempts due gets at least one, even if finding it takes until after the end. If it's canceled, it interrupts and settles them, and fails. An outcome that the journal hasn't stored 5 s after the cancel is logged, and its sweep is unconfirmed.
 - A report judges past dates by the present banks and rules. A holiday that's added later clears that date's misses. A sweep that was never attempted is listed only if its rule is put, and due on that date. A transfer that was or may have been made is always listed.
 - A rule that sweeps an account into itself is refused.
 - `FolderJournal` treats a missing folder or a damaged record as a fault, and never as an empty journal. So is one record that's missing just before another of its sweep. It can't tell that a sweep's last record, or several in a row, were removed. The folder has to be made by hand, for the demo too.
