@@ -24,7 +24,13 @@ fn Rule.read_payments(self, account_rules: [Text], date: Date) -> List<Record>? 
     }
   }
 
-  claim if result is some(found) { found.all(record => may_have_swept(record)) }
+  // Nothing else is listed, since it would pass for a fixed sweep that's no longer owed.
+  claim before read_history(_, asked) { asked == date }
+  claim if result is some(found) {
+    every record in found {
+      may_have_swept(record) and any read_history returned some(history) { history.has(record) }
+    }
+  }
 
   var payments = List<Record>()
   for name in account_rules {
