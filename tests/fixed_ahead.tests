@@ -1,5 +1,6 @@
 // A surplus leaves enough for the reserve, and for every fixed sweep that's ahead of it that day.
 
+import clock { FakeClock }
 import sim
 import sweeps { Account, FakeJournal, Journal, Outcome, Rule, Sweep, Transfer, with_scheduler }
 import tasks
@@ -7,6 +8,8 @@ import zone
 import ../helpers { date, london, sample_rule, utc, wait_until }
 import ./fake_bank { BankApi, FakeBank, ask_balance, send }
 
+// The default clock is a few microseconds past each second, which would break the model's ties.
+with Clock = FakeClock.new()
 with Journal = FakeJournal {}, BankApi = FakeBank { opening_balance: 5000 }
 
 // A rule with no fixed amount sweeps the surplus over 1000.
@@ -149,6 +152,13 @@ test "fixed sweeps may add up to more than an Int holds" {
   huge = Plan { ..loan, fixed: Int.max_value(), refusals: 99 }
   _ = run([huge, Plan { ..huge, name: "tax" }, rest])
   expect executed() == []
+}
+
+test "a retry that's due just as a shorter lead begins goes first" {
+  sim.set_max_delay(0ms)
+  wait_until("2027-03-15 16:57:25")
+  _ = run([Plan { name: "short", lead: 2 }, Plan { name: "long", lead: 3, refusals: 3 }])
+  expect executed() == ["16:58:00 long 4000"]
 }
 
 // Two schedulers with the same rules, whose bank refuses the first transfer.
