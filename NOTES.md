@@ -1,7 +1,7 @@
 # Notes
 
 ## Open questions about the spec
-- **Should a miss stay listed if its rule moves to a bank that was closed on that date?** It doesn't. The sweep's bank is its rule's present one, and rule 5 says that a closed bank's rules have no misses. So such a move takes the sweep out of the report, though it was refused by a bank that was open. The alternative is to judge it by the bank that refused it.
+- **Should the report flag a sweep that a wrong finding has repeated?** It doesn't. If an attempt is found not executed and retried, and its own acceptance is then stored after all, the sweep shows as swept, with the earlier confirmation and the finding. If the retry is unconfirmed, it's still in the list to chase, since it's held back until it has a finding. The alternative is a status of its own.
 
 ## Rules that must always hold
 1. No sweep is executed twice for one business date, even after a restart.
@@ -10,9 +10,11 @@
 4. A missed sweep is reported, and isn't carried into the next day.
 5. On a date when a bank is closed, its rules neither run nor count as missed.
 6. A failed submission is retried, with growing waits, for as long as there's time.
-7. A sweep of a surplus never takes the balance that was to be kept, even if the bank goes on to execute that date's unconfirmed transfers. Schedulers that run together need the same rules to keep a reserve.
+7. A sweep of a surplus never takes the balance that was to be kept, even if the bank goes on to execute every transfer that's held back. Schedulers that run together need the same rules to keep a reserve.
 8. A surplus leaves enough for the reserve and for every fixed sweep that's ahead of it that day.
 9. A sweep that was attempted on a date when its bank is open is always in that date's report.
+10. A finding settles only the attempt that it names. No true finding, however late or often repeated, lets a sweep be executed twice or after its cutoff.
+11. Journals that were already written still open, and their unconfirmed sweeps take findings.
 
 ## Other rules
 - The bank that holds the source account alone sets the calendar and the cutoff. The receiving bank's aren't consulted.
@@ -23,16 +25,22 @@
 - A scheduler that starts late still submits, if the cutoff hasn't passed.
 - A scheduler that finds another's attempt under way keeps looking, and makes the retry if that attempt fails.
 - A retry whose wait would last until the cutoff isn't made early. The sweep is missed.
-- A submission that got no answer is never retried. It's unconfirmed, which is neither swept nor missed. It's held back from a surplus only on its own date, so a bank that executes it later than that can still take the reserve.
+- A submission that got no answer is unconfirmed, which is neither swept nor missed. It's retried only if it's found not executed.
+- An attempt with no outcome on record is under way, until the time limit and 5 more minutes have passed since it was recorded. Then it's unconfirmed. An action is never started once its attempt has been on record for 5 minutes: that attempt fails.
+- Staff can record a finding for an unconfirmed attempt at any time, for any date, even if its rule isn't put. Found executed, it counts as accepted. Found not executed, it counts as refused at the time of the finding, and a run in any process retries it after the usual wait. A finding isn't an attempt, and the report gives each one.
+- A finding is final. The same verdict and text again, from anyone, succeeds and changes nothing. Any other is refused, even if the text differs only by a space. So is one with a blank name or text, or for an attempt that doesn't exist, is under way, or was settled without a finding.
+- If an action's outcome is stored after a finding, an acceptance wins, and otherwise the finding stands.
+- The list to chase has the unconfirmed sweeps from one date to another, inclusive, by date and then rule name. It's empty if the first date is after the last.
 - An amount is either fixed, or the surplus over a balance to keep.
 - The balance is read again for each attempt, and a failure to read it counts as a failed attempt. If there's no surplus, the sweep is over for that date, and isn't missed.
-- A surplus is swept less the account's unconfirmed transfers of that date, even if the balance already shows them. If that leaves nothing, or one of them is in another currency, the attempt counts as failed, and the sweep may end up missed. That includes the transfers of a rule that has since been dropped or given another account. A fixed amount is never reduced.
-- A surplus also holds back the amount of each fixed rule of its account that's ahead of it in turn, is due on that date, and has no accepted or unconfirmed transfer for that date, from any account. That holds whether or not the fixed sweep has been tried, or has a retry left. The surplus doesn't wait, and isn't topped up later. If that leaves nothing, or the fixed rule is in another currency, the attempt counts as failed, and its reason says that a fixed sweep is still to be made. It names an unconfirmed transfer too, if there is one. A balance at or below the reserve is still nothing to sweep.
+- A surplus is swept less the account's transfers that are unconfirmed or under way, from that date and the 7 calendar days before, even if the balance already shows them. A finding ends that. If that leaves nothing, or one of them is in another currency, the attempt counts as failed, and the sweep may end up missed. That includes the rule's own transfers, and those of a rule that has since been dropped or given another account. Nothing is held back twice, and a fixed amount is never reduced.
+- A surplus also holds back the amount of each fixed rule of its account that's ahead of it in turn, is due on that date, and has no transfer for that date that's accepted, unconfirmed or under way, from any account. That holds whether or not the fixed sweep has been tried, or has a retry left. The surplus doesn't wait, and isn't topped up later. If that leaves nothing, or the fixed rule is in another currency, the attempt counts as failed, and its reason says that a fixed sweep is still to be made. It names an unconfirmed transfer too, if there is one. A balance at or below the reserve is still nothing to sweep.
 - An action is interrupted at the cutoff or its time limit, whichever is first. Unless it then answers that it was accepted, the sweep is unconfirmed. So is one whose action panics.
 - Rules with the same source account take turns, the longest lead first, and then in the order that they were added. So the balance that an action reads has to reflect transfers that the bank has accepted. Two schedulers on one journal never repeat a sweep, but don't take turns with each other. If one finds that the other drew on the account while it was working out a surplus, its attempt counts as failed, and nothing is sent.
-- Nothing is submitted while the journal can't be read or written. That's logged, and tried again until the cutoff. A surplus also needs the other rules' records of that date, so one that's damaged can stop every surplus sweep.
-- If a crash or a journal fault comes between recording an attempt and recording its outcome, the sweep is unconfirmed, even if nothing was sent. An outcome gets six tries at being stored, which take about 2.5 minutes by default. After that it's logged, and even a plain refusal is unconfirmed, and isn't retried.
-- A run waits for its slowest attempt, so `run_until` may return late, and a slow bank holds up the others between runs. An account that had attempts due gets at least one, even if finding it takes until after the end. If it's canceled, it interrupts and settles them, and fails. An outcome that the journal hasn't stored 5 s after the cancel is logged, and its sweep is unconfirmed.
+- Nothing is submitted while the journal can't be read or written. That's logged, and tried again until the cutoff. A surplus also needs all the records and findings of that date and the 7 before, so one that's damaged can stop every surplus sweep for that long.
+- If a crash or a journal fault comes between recording an attempt and recording its outcome, the sweep becomes unconfirmed, even if nothing was sent. An outcome gets six tries at being stored, which take about 2.5 minutes by default. After that it's logged, and even a plain refusal becomes unconfirmed.
+- A run waits for its slowest attempt, so `run_until` may return late, and a slow bank holds up the others between runs. An account that had attempts due gets at least one, even if finding it takes until after the end. If it's canceled, it interrupts and settles them, and fails. An outcome that the journal hasn't stored 5 s after the cancel is logged, and its sweep becomes unconfirmed.
 - A report judges past dates by the present banks and rules. A holiday that's added later clears that date's misses. A sweep that was never attempted is listed only if its rule is put, and due on that date. A transfer that was or may have been made is always listed.
+- If a failed sweep's rule now has a bank that's closed on that date, but the bank that last refused it is put and open, that bank judges it.
 - A rule that sweeps an account into itself is refused.
 - `FolderJournal` treats a missing folder or a damaged record as a fault, and never as an empty journal. So is one record that's missing just before another of its sweep. It can't tell that a sweep's last record, or several in a row, were removed. The folder has to be made by hand, for the demo too.
