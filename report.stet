@@ -92,7 +92,7 @@ pub fn Scheduler.report(self, date: Date) -> List<Sweep> fails JournalUnreadable
 fn Scheduler.deadline(self, rule_name: Str, history: [Record], date: Date) -> Moment? {
   claim if history.is_empty() {
     result == @window(rule_name, date)?.cutoff
-  } else if @bank_of_sweep(rule_name, history) is some(bank) {
+  } else if @bank_of_sweep(rule_name, history, date) is some(bank) {
     if bank.is_open(date) { result == bank.cutoff_on(date) } else { result is none }
   } else {
     result == date.start_of_day() + 24h + 12h
@@ -103,21 +103,49 @@ fn Scheduler.deadline(self, rule_name: Str, history: [Record], date: Date) -> Mo
     any _, bank in @banks { not bank.is_open(date) }
   }
 
+  // A miss at a bank that was open stays listed, wherever its rule is moved.
+  claim if last_refused(history) is some(transfer)
+      and @banks.get(transfer.from.bank) is some(refuser)
+      and refuser.is_open(date) {
+    result is not none
+  }
+
   if history.is_empty() { return @window(rule_name, date)?.cutoff }
-  bank = @bank_of_sweep(rule_name, history) else return date.start_of_day() + time_until_last_cutoff
+  bank = @bank_of_sweep(rule_name, history, date)
+    else return date.start_of_day() + time_until_last_cutoff
   if bank.is_open(date) { bank.cutoff_on(date) } else { none }
 }
 
-fn Scheduler.bank_of_sweep(self, rule_name: Str, history: [Record]) -> read Bank? {
+fn Scheduler.bank_of_sweep(self, rule_name: Str, history: [Record], date: Date) -> read Bank? {
   claim if @rules.get(rule_name) is some(known) {
-    identical(result, @banks.get(known.from.bank))
+    if not @banks[known.from.bank].is_open(date)
+        and last_refused(history) is some(transfer)
+        and @banks.get(transfer.from.bank) is some(other)
+        and other.is_open(date) {
+      identical(result, @banks.get(transfer.from.bank))
+    } else {
+      identical(result, @banks.get(known.from.bank))
+    }
   } else if last_refused(history) is some(transfer) {
     identical(result, @banks.get(transfer.from.bank))
   } else {
     result is none
   }
 
-  if @rules.get(rule_name) is some(rule) { return @bank_of(rule.from) }
+  rule = @rules.get(rule_name) else return @bank_that_refused(history)
+  bank = @bank_of(rule.from)
+
+  // Moving a rule to a bank that was closed doesn't clear what it owed at one that was open.
+  if not bank.is_open(date)
+      and @bank_that_refused(history) is some(earlier)
+      and earlier.is_open(date) {
+    return earlier
+  }
+
+  bank
+}
+
+fn Scheduler.bank_that_refused(self, history: [Record]) -> read Bank? {
   @banks.get((try last_refused(history)).from.bank)
 }
 

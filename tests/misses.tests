@@ -47,6 +47,20 @@ test "a miss stays in the report when its rule is retired, until the date is mad
   })
 }
 
+test "a miss stays listed when its rule moves to a bank that was closed, until its own is too" {
+  run_loan_until("17:00:00")
+  with_scheduler(scheduler => {
+    scheduler.put_bank(london())
+    scheduler.put_bank(Bank("Dublin", "Europe/Dublin", "17:00", [monday]))
+    scheduler.put_rule(Rule { ..loan(), from: Account { bank: "Dublin", number: "main" } })
+    expect scheduler.report(monday)
+      == [Sweep { rule: "loan", attempts: 11, status: :missed("account closed") }]
+
+    scheduler.put_bank(london([monday]))
+    expect scheduler.report(monday) == []
+  })
+}
+
 test "a dropped rule's sweep is pending until its bank's cutoff, and only on its own date" {
   sim.set_max_delay(0ms)
   run_loan_until("16:40:00")
@@ -130,7 +144,11 @@ fn Story.expected_limit(self) -> Moment? {
     if failure is :refused(city) { judge = city }
   }
 
-  if @rule_put() is some((city, _)) { judge = city }
+  is_refuser_open = judge is some(refuser) and @bank(refuser) == :open
+  if @rule_put() is some((city, _)) and (@bank(city) == :open or not is_refuser_open) {
+    judge = city
+  }
+
   city = judge else return utc(noon_on_tuesday)
   match @bank(city) {
     :open => utc(city.cutoff)
