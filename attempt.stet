@@ -2,7 +2,12 @@
 
 import semaphore { Semaphore, with_permit }
 import tasks
-import ./sweeps { AttemptNumber, Journal, Outcome, Record, Rule, Timing, Transfer }
+import time { Date }
+import ./sweeps { AttemptNumber, Journal, Outcome, Record, Rule, State, Timing, Transfer }
+
+// An action never starts once its attempt has been on record for this long. So after this and the
+// time limit, nothing more can be sent, and what the bank says about the attempt will stay true.
+pub const time_to_start = 5m
 
 // An outcome that still isn't stored after this many tries is logged instead.
 const max_update_tries = 6
@@ -17,63 +22,77 @@ pub shared port Adds = Semaphore
 pub shared port Updates = Semaphore
 
 // The right to submit a transfer. Only `begin` makes one, and only `settle` finishes one.
-pub unique type Attempt { pub readonly transfer: Transfer, number: AttemptNumber } must finish
+pub unique type Attempt {
+  pub readonly transfer: Transfer,
+  number: AttemptNumber,
+  pub readonly recorded_at: Moment,
+} must finish
 
 // Returns none if another scheduler has made this attempt, or if the journal couldn't record it.
 pub fn Attempt.begin(take transfer: Transfer, number: AttemptNumber) -> Attempt? {
-  record = Record {
-    rule: transfer.rule,
-    date: transfer.date,
-    attempt: number,
-    at: Clock.now(),
-    state: :submitting(transfer),
-  }
-
-  if add_record(record) { Attempt { transfer, number } } else { none }
+  recorded_at = try add_record(transfer.rule, transfer.date, number, :submitting(transfer))
+  Attempt { transfer, number, recorded_at }
 }
 
-// Returns true if it was this call that stored the record.
-pub fn add_record(record: Record) -> Bool {
-  // A cancel in the middle would leave a record of a submission that was never made.
-  answer = with_permit(
-    Adds,
-    () => as_cleanup(() => Journal.add(record)),
-  ) catch tasks.CancelReason(_) {
-    return false
+// Returns the record's time, if it was this call that stored it.
+pub fn add_record(rule: Str, date: Date, attempt: AttemptNumber, state: State) -> Moment? {
+  (at, answer) = with_permit(Adds, () => {
+    // The clock is read here, so that waiting in line doesn't use up an attempt's time to start.
+    record = Record { rule, date, attempt, at: Clock.now(), state }
+
+    // A cancel in the middle would leave a record of a submission that was never made.
+    (record.at, as_cleanup(() => Journal.add(record)))
+  }) catch tasks.CancelReason(_) {
+    return none
   }
 
-  if answer is :added { return true }
+  if answer is :added { return at }
   if answer is not :taken {
-    Log.line("couldn't record an attempt of {record.rule} for {record.date}: {answer}")
+    Log.line("couldn't record an attempt of {rule} for {date}: {answer}")
   }
 
-  false
+  none
 }
 
 // Runs the rule's action, unless it's too late. A panic in the action ends only this attempt.
 pub fn Attempt.submit(self, rule: Rule, cutoff: Moment, time_limit: Duration) -> Outcome {
   claim call_action.calls.size <= 1
   claim before call_action(_, sent) { sent == @transfer }
-  claim before submit_before(limit) { limit == cutoff }
+  claim before submit_before(limit, since) { (limit, since) == (cutoff, @recorded_at) }
   claim if result is :accepted(confirmation) { call_action returned :accepted(confirmation) }
   claim every submit_isolated returned outcome { result == outcome }
 
   if tasks.is_canceled() { return :failed("the scheduler was stopped first") }
-  submit_isolated(cutoff, rule, @transfer, time_limit)
+  submit_isolated(cutoff, @recorded_at, rule, @transfer, time_limit)
 }
 
-fn submit_isolated(cutoff: Moment, rule: Rule, transfer: Transfer, limit: Duration) -> Outcome {
+fn submit_isolated(
+  cutoff: Moment,
+  recorded_at: Moment,
+  rule: Rule,
+  transfer: Transfer,
+  limit: Duration,
+) -> Outcome {
   claim result is :abandoned(_) or submit_before returned result
 
   tasks.isolated(
-    () => submit_before(cutoff, rule, transfer, limit)
+    () => submit_before(cutoff, recorded_at, rule, transfer, limit)
   ) catch tasks.StopReport(report) {
     :abandoned("the action was stopped: {report}")
   }
 }
 
-fn submit_before(cutoff: Moment, rule: Rule, transfer: Transfer, time_limit: Duration) -> Outcome {
-  claim before call_action { last read_clock returned time and time < cutoff }
+fn submit_before(
+  cutoff: Moment,
+  recorded_at: Moment,
+  rule: Rule,
+  transfer: Transfer,
+  time_limit: Duration,
+) -> Outcome {
+  claim before call_action {
+    last read_clock returned time and time < cutoff and time - recorded_at < 5m
+  }
+
   claim after call_action returned :accepted(_) { result is :accepted(_) }
 
   // Only `failed` is retried, so it's never the answer unless the action gave it or didn't run.
@@ -82,6 +101,7 @@ fn submit_before(cutoff: Moment, rule: Rule, transfer: Transfer, time_limit: Dur
   // Reading the balance and writing the record took time, so the clock is read again.
   now = read_clock()
   if now >= cutoff { return :failed("the cutoff passed first") }
+  if now - recorded_at >= time_to_start { return :failed("the attempt took too long to start") }
 
   // The action's waits end at the cutoff, so that one which is still connecting can't send late.
   match tasks.within(min(time_limit, cutoff - now), () => call_action(rule, transfer)) {
@@ -103,7 +123,7 @@ pub fn Attempt.settle(take self, outcome: Outcome, timing: Timing) {
       and stored.state == :settled(@transfer, outcome)
   }
 
-  Attempt { transfer, number } = take self
+  Attempt { transfer, number, .. } = take self
   record = Record {
     rule: transfer.rule,
     date: transfer.date,

@@ -57,6 +57,24 @@ test "the action doesn't start at or after the cutoff" {
   expect recorded_outcome() == :failed("the cutoff passed first")
 }
 
+test "the action doesn't start once its attempt has been on record for 5 minutes" {
+  sim.set_max_delay(0ms)
+  delay = each(5m - 1ms, 5m, 20m)
+  runs.keeping(() => {
+    attempt = Attempt.begin(sample_transfer(), 1) else panic("it wasn't recorded")
+    _ = tasks.sleep(Journal.records[0].at + delay - Clock.now())
+    outcome = attempt.submit(sample_rule("daily", accept), Clock.now() + 30m, 1m)
+    attempt.settle(outcome, Timing {})
+  })
+
+  expect recorded_outcome()
+    == if delay < 5m {
+      Outcome.accepted("ok")
+    } else {
+      :failed("the attempt took too long to start")
+    }
+}
+
 test "a slow action is interrupted at the cutoff or the time limit, and doesn't count as failed" {
   sim.set_max_delay(0ms)
   time_left = each(10s, 30m)

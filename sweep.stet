@@ -27,6 +27,7 @@ fn Rule.advance(
       and last Journal.add(added) returned :added
       and (added.rule, added.date, added.attempt) == (@name, date, history.size + 1)
       and added.state == :submitting(attempt.transfer)
+      and added.at == attempt.recorded_at
   }
 
   // An attempt is made only when the rule's own window and records say that one is due.
@@ -245,5 +246,5 @@ fn call_ask(account: Account, ask: later fn(Account) -> Balance) -> Balance { as
 
 // Records an attempt that had nothing to submit. If that's lost, the attempt is just made again.
 fn Rule.record_unsubmitted(self, date: Date, attempt: AttemptNumber, take state: State) {
-  _ = add_record(Record { rule: @name, date, attempt, at: Clock.now(), state })
+  _ = add_record(@name, date, attempt, state)
 }

@@ -131,6 +131,19 @@ test "a slow journal never makes a submission late" {
   expect_a_true_report()
 }
 
+test "an attempt's 5 minutes to start don't include its wait for a turn to write" {
+  BankApi.refusals_left = 0
+  with Journal = SlowJournal { delay: 25s } {
+    with_scheduler(scheduler => {
+      scheduler.put_bank(london())
+      for number in 0..250 { scheduler.put_rule(sample_rule("rule {number}", send)) }
+      scheduler.run_until(utc("2027-03-01 16:30:01"))
+    })
+  }
+
+  expect Clock.now() > utc("2027-03-01 16:36:00") and BankApi.executed.size == 250
+}
+
 // Refuses a write if 40 are under way, as a journal does when it runs out of open files.
 type CrampedJournal {}
 
