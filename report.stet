@@ -8,13 +8,14 @@ const time_until_last_cutoff = 36h
 
 // - `swept` holds the bank's confirmation.
 // - `missed` holds the reason for the last failure, if an attempt was made. No money moved.
-// - `unconfirmed` may or may not have been executed, so ask the bank. It's also how a submission
-//   shows while it's under way.
+// - `under_way` has no outcome on record yet, and its action may still be running.
+// - `unconfirmed` may or may not have been executed, so ask the bank.
 // - `pending` hasn't gone through yet, and its cutoff is still to come, or may be.
 pub type Status =
   | swept(Transfer, Text)
   | nothing_to_sweep
   | missed(Text?)
+  | under_way(Transfer)
   | unconfirmed(Transfer, Text)
   | pending
 
@@ -25,6 +26,7 @@ pub Status is Shown {
         "swept {transfer.amount} minor units of {transfer.currency}, as {confirmation}"
       :nothing_to_sweep => "nothing to sweep"
       :missed(reason) => "MISSED: {reason else "never attempted"}"
+      :under_way(transfer) => "under way, for {transfer.amount} minor units of {transfer.currency}"
       :unconfirmed(transfer, reason) => "UNCONFIRMED, so ask the bank about {transfer.amount} minor units of {transfer.currency}: {reason}"
       :pending => "pending"
     }
@@ -80,7 +82,7 @@ pub fn Scheduler.report(self, date: Date) -> List<Sweep> fails JournalUnreadable
       }
     }
 
-    status = status_of(history, @deadline(name, history, date), now) else continue
+    status = status_of(history, @deadline(name, history, date), now, @timing) else continue
     sweeps.push(Sweep { rule: name, attempts: history.size, status })
   }
 
@@ -180,7 +182,7 @@ fn Scheduler.window(self, rule_name: Str, date: Date) -> Window? {
 }
 
 // Returns none if there's nothing to report, since no sweep was made and none is owed.
-fn status_of(history: [Record], deadline: Moment?, now: Moment) -> Status? {
+fn status_of(history: [Record], deadline: Moment?, now: Moment, timing: Timing) -> Status? {
   claim (result is some(:missed(_)))
     == (deadline is some(cutoff)
       and now >= cutoff
@@ -190,9 +192,13 @@ fn status_of(history: [Record], deadline: Moment?, now: Moment) -> Status? {
   }
 
   claim if result is some(:unconfirmed(transfer, _)) {
-    history.any(record => {
-      record.state is :submitting(sent) | :settled(sent, :abandoned(_)) and sent == transfer
-    })
+    history.any(record => is_unconfirmed(record, now, timing) and transfer_of(record) == transfer)
+  }
+
+  claim if result is some(:under_way(transfer)) {
+    history.any(
+      record => record.state == :submitting(transfer) and not is_unconfirmed(record, now, timing)
+    )
   }
 
   claim if result is some(:nothing_to_sweep) { history.any(record => record.state is :no_surplus) }
@@ -204,19 +210,37 @@ fn status_of(history: [Record], deadline: Moment?, now: Moment) -> Status? {
   // Nor is money that may have moved. No sweep has both kinds of record, as either one ends it.
   claim if history.any(record => may_have_swept(record))
       and not history.any(record => record.state is :no_surplus) {
-    result is some(:swept(..) | :unconfirmed(..))
+    result is some(:swept(..) | :under_way(_) | :unconfirmed(..))
   }
 
   var last_failure: Text? = none
   for record in history.sorted_by(record => record.attempt) {
-    match record.state {
-      :settled(transfer, :accepted(confirmation)) => return :swept(transfer, confirmation)
-      :settled(transfer, :abandoned(reason)) => return :unconfirmed(transfer, reason)
-      :submitting(transfer) => return :unconfirmed(transfer, "no outcome has been recorded")
-      :no_surplus => return :nothing_to_sweep
-      :settled(_, :failed(reason)) | :no_balance(reason) => last_failure = reason
-    }
+    if record.status(now, timing) is some(status) { return status }
+    if record.state is :settled(_, :failed(reason)) | :no_balance(reason) { last_failure = reason }
   }
 
   if now < (try deadline) { :pending } else { :missed(last_failure) }
+}
+
+// Returns the status that this attempt gives its sweep, or none if it failed.
+fn Record.status(self, now: Moment, timing: Timing) -> Status? {
+  claim (result is some(:unconfirmed(..))) == is_unconfirmed(self, now, timing)
+
+  match @state {
+    :settled(transfer, :accepted(confirmation)) => :swept(transfer, confirmation)
+    :settled(transfer, :abandoned(reason)) => :unconfirmed(transfer, reason)
+    :submitting(transfer) if now - @at < timing.time_limit + time_to_start => :under_way(transfer)
+    :submitting(transfer) => :unconfirmed(transfer, "no outcome has been recorded")
+    :no_surplus => :nothing_to_sweep
+    :settled(_, :failed(_)) | :no_balance(_) => none
+  }
+}
+
+spec fn is_unconfirmed(record: Record, now: Moment, timing: Timing) -> Bool {
+  record.state is :settled(_, :abandoned(_))
+    or (record.state is :submitting(_) and now - record.at >= timing.time_limit + 5m)
+}
+
+spec fn transfer_of(record: Record) -> Transfer? {
+  if record.state is :submitting(transfer) | :settled(transfer, _) { transfer } else { none }
 }

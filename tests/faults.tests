@@ -39,7 +39,7 @@ fn expect_a_true_report() {
       :swept(transfer, _) => expect executed == [transfer]
       :unconfirmed(transfer, _) => expect executed == [] or executed == [transfer]
       :missed(_) | :nothing_to_sweep => expect executed == []
-      :pending => panic("the cutoff has passed")
+      :pending | :under_way(_) => panic("the cutoff passed long ago")
     }
   }
 }

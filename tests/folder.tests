@@ -178,6 +178,10 @@ test "a bad disk, a crash or a power cut never repeats a sweep" {
   )
 
   Disk.restart(Sim.below(9))
+  _ = run_and_report()
+
+  // By now, an attempt that has no outcome is no longer under way.
+  _ = tasks.sleep(6m)
   [sweep] = run_and_report() else panic("there's one rule")
   match sweep.status {
     :swept(..) => expect BankApi.executed.size == 1

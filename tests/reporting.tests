@@ -3,7 +3,7 @@
 import sim
 import sweeps {
   Bank, FakeJournal, Journal, JournalUnreadable, Outcome, Record, Rule, Scheduler, Status, Sweep,
-  Transfer, with_scheduler,
+  Timing, Transfer, with_scheduler,
 }
 import tasks
 import time { Date }
@@ -123,12 +123,35 @@ test "a report can be made during a run" {
       () => scheduler.run_until(utc("2027-03-01 17:00:00")),
       () => {
         wait_until("2027-03-01 16:30:10")
-        expect statuses(scheduler, "2027-03-01") is [:unconfirmed(..)]
+        expect statuses(scheduler, "2027-03-01") is [:under_way(_)]
         wait_until("2027-03-01 16:30:30")
         expect statuses(scheduler, "2027-03-01") is [:swept(..)]
       },
     )
   })
+}
+
+test "an attempt with no outcome is under way for the time limit and 5 more minutes" {
+  sim.set_max_delay(0ms)
+  (time_limit, end) = each((1m, "16:36:00"), (1s, "16:35:01"), (1h, "17:35:00"))
+  transfer = sample_transfer()
+  at = utc("2027-03-01 16:30:00")
+  Journal.records = [
+    Record { rule: "daily", date: transfer.date, attempt: 1, at, state: :submitting(transfer) },
+  ]
+
+  with_scheduler(Timing { time_limit }, scheduler => {
+    _ = tasks.sleep(utc("2027-03-01 {end}") - 1ms - Clock.now())
+    expect statuses(scheduler, "2027-03-01") == [Status.under_way(transfer)]
+    wait_until("2027-03-01 {end}")
+    expect statuses(scheduler, "2027-03-01")
+      == [Status.unconfirmed(transfer, "no outcome has been recorded")]
+  })
+
+  expect with_scheduler(
+    Timing { time_limit: forever },
+    scheduler => statuses(scheduler, "2027-03-01"),
+  ) == [Status.under_way(transfer)]
 }
 
 // Reads a date's records at once, and takes an hour to hand them over.
@@ -169,6 +192,7 @@ test "a report fails if the journal can't be read" {
 test "a status prints as words" {
   expect "{Status.swept(sample_transfer(), "ok")}" == "swept 500 minor units of GBP, as ok"
   expect "{Status.missed(none)}" == "MISSED: never attempted"
+  expect "{Status.under_way(sample_transfer())}" == "under way, for 500 minor units of GBP"
   expect "{Status.unconfirmed(sample_transfer(), "no answer")}"
     == "UNCONFIRMED, so ask the bank about 500 minor units of GBP: no answer"
 }
