@@ -1,8 +1,10 @@
-// A journal that keeps each record as a JSON file, in a subfolder for its date.
+// A journal that keeps each record as a JSON file, in a subfolder for its date. The date's
+// findings have a subfolder of their own, which versions that don't know of them leave alone.
 
 part of sweeps
 
 Record is Json { is_saved = true }
+Finding is Json { is_saved = true }
 
 pub type FolderJournal { folder: grants.Writable }
 
@@ -11,11 +13,13 @@ pub fn FolderJournal.new(take folder: grants.Writable) -> FolderJournal { Folder
 
 pub FolderJournal is Journal {
   fn read_sweep(self, rule: Str, date: Date) -> Journal.read_sweep uses files.read {
-    :records(@load_sweep(rule, date) catch e { return :down("{e}") })
+    records = @load_sweep(rule, date) catch e { return :down("{e}") }
+    :records(records, @load_findings(rule, date, records.size) catch e { return :down("{e}") })
   }
 
   fn read_date(self, date: Date) -> Journal.read_date uses files.read {
-    :records(@load_date(date) catch e { return :down("{e}") })
+    records = @load_folder<Record>("{date}") catch e { return :down("{e}") }
+    :records(records, @load_folder<Finding>(findings_folder(date)) catch e { return :down("{e}") })
   }
 
   fn add(self, record: Record) -> Journal.add uses files {
@@ -33,14 +37,19 @@ pub FolderJournal is Journal {
     @folder.save(record.file_name(), json.encode(record)) catch e { return :down("{e}") }
     :updated
   }
+
+  fn add_finding(self, finding: Finding) -> Journal.add_finding uses files {
+    :stored(@save_finding(finding) catch e { return :down("{e}") })
+  }
 }
 
 // A rule's name is hashed, since it may be long, hold a slash, or differ from another only by case.
-fn file_name(rule: Str, date: Date, attempt: AttemptNumber) -> Text {
-  "{date}/{codec.hex(sha256.sha256(rule))}-{attempt}.json"
+fn file_name(folder: Str, rule: Str, attempt: AttemptNumber) -> Text {
+  "{folder}/{codec.hex(sha256.sha256(rule))}-{attempt}.json"
 }
 
-fn Record.file_name(self) -> Text { file_name(@rule, @date, @attempt) }
+fn Record.file_name(self) -> Text { file_name("{@date}", @rule, @attempt) }
+fn findings_folder(date: Date) -> Text { "{date}-findings" }
 
 data DamagedFile { name: Text, reason: Text }
 
@@ -48,9 +57,9 @@ DamagedFile is Shown {
   fn text(self) -> Text { "{@name} is damaged: {@reason}" }
 }
 
-fn FolderJournal.load(self, name: Str) -> Record {
+fn FolderJournal.load<T: Json + Owned>(self, name: Str) -> T {
   contents = @folder.readable.read(name)
-  json.decode_saved<Record>(contents) catch e { fail DamagedFile { name, reason: "{e}" } }
+  json.decode_saved<T>(contents) catch e { fail DamagedFile { name, reason: "{e}" } }
 }
 
 // A journal that has gone, as when its disk isn't mounted, mustn't be taken for an empty one.
@@ -65,10 +74,10 @@ fn FolderJournal.load_sweep(self, rule: Str, date: Date) -> List<Record> {
   // Attempts are numbered from 1, with no gaps.
   var records = List<Record>()
   loop {
-    name = file_name(rule, date, records.size + 1)
-    record = @load(name) catch io.Error { reason: :missing, .. } {
+    name = file_name("{date}", rule, records.size + 1)
+    record = @load<Record>(name) catch io.Error { reason: :missing, .. } {
       // A longer gap goes unseen, since listing a busy date's folder for each read is too slow.
-      if @folder.readable.exists(file_name(rule, date, records.size + 2)) {
+      if @folder.readable.exists(file_name("{date}", rule, records.size + 2)) {
         fail DamagedFile { name, reason: "it has been removed" }
       }
 
@@ -79,12 +88,48 @@ fn FolderJournal.load_sweep(self, rule: Str, date: Date) -> List<Record> {
   }
 }
 
-fn FolderJournal.load_date(self, date: Date) -> List<Record> {
+fn FolderJournal.load_findings(self, rule: Str, date: Date, attempts: Size) -> List<Finding> {
+  folder = findings_folder(date)
+  if not @folder.readable.exists(folder) { return [] }
+
+  // If the next attempt were made, it would be settled by a finding about one whose record is lost.
+  if @folder.readable.exists(file_name(folder, rule, attempts + 1)) {
+    fail DamagedFile {
+      name: file_name("{date}", rule, attempts + 1),
+      reason: "it has been removed",
+    }
+  }
+
+  var findings = List<Finding>()
+  for attempt in 1..=attempts {
+    name = file_name(folder, rule, attempt)
+    findings.push(@load<Finding>(name) catch io.Error { reason: :missing, .. } { continue })
+  }
+
+  findings
+}
+
+fn FolderJournal.load_folder<T: Json + Owned>(self, folder: Str) -> List<T> {
   @check_present()
-  if not @folder.readable.exists("{date}") { return [] }
+  if not @folder.readable.exists(folder) { return [] }
 
   // A save that's under way, or that was cut off, has a hidden file.
-  @folder.readable.list_names("{date}")
+  @folder.readable.list_names(folder)
     .filter(name => not name.starts_with("."))
-    .map(name => @load("{date}/{name}"))
+    .map(name => @load<T>("{folder}/{name}"))
+}
+
+// Returns the finding that the attempt has now, which may be an earlier one.
+fn FolderJournal.save_finding(self, finding: Finding) -> Finding {
+  @check_present()
+  folder = findings_folder(finding.date)
+  @folder.make_folders(folder)
+  name = file_name(folder, finding.rule, finding.attempt)
+  @folder.save_new(name, json.encode(finding)) catch io.Error { reason: :exists, .. } {
+    // The call that saved it may have failed before it was durable.
+    @folder.sync_parent(name)
+    return @load<Finding>(name)
+  }
+
+  finding
 }

@@ -1,5 +1,5 @@
-// The journal holds a record of every attempt. It's all that the scheduler remembers, so a restart
-// loses nothing.
+// The journal holds a record of every attempt, and each finding. It's all that the scheduler
+// remembers, so a restart loses nothing.
 
 part of sweeps
 
@@ -12,11 +12,30 @@ pub data Record { rule: Text, date: Date, attempt: AttemptNumber, at: Moment, st
 // One that's added in any other state never changes.
 pub type State = submitting(Transfer) | settled(Transfer, Outcome) | no_balance(Text) | no_surplus
 
-// Durable storage for records, such as a database table with the key as its primary key. `down`
-// holds the reason that a call didn't work. Records may be listed in any order.
+// What the bank said about an unconfirmed attempt, with its confirmation or a reason.
+pub type Verdict = executed(Text) | not_executed(Text)
+
+// A finding has the key of its attempt's record, and never changes. It's stored apart from that
+// record, so that an outcome which comes late can't overwrite it.
+pub data Finding {
+  rule: Text,
+  date: Date,
+  attempt: AttemptNumber,
+  verdict: Verdict,
+  recorded_by: Text,
+  at: Moment,
+}
+
+fn Finding.key(self) -> (Text, Date, Int) { (@rule, @date, @attempt) }
+
+// Durable storage, such as a database table each for records and findings, with the key as its
+// primary key. `down` holds the reason that a call didn't work. Lists may be in any order.
 pub port Journal {
-  read_sweep(rule: Str, date: Date) readonly within 30s -> records(List<Record>) | down(Text)
-  read_date(date: Date) readonly within forever -> records(List<Record>) | down(Text)
+  // Each reads the findings after the records, or at the same instant.
+  read_sweep(rule: Str, date: Date) readonly within 30s
+    -> records(List<Record>, List<Finding>) | down(Text)
+
+  read_date(date: Date) readonly within forever -> records(List<Record>, List<Finding>) | down(Text)
 
   // Stores the record, unless its key is taken. This is what stops a sweep from being executed
   // twice, so only one call for a key may ever return `added`, and only once the record is durable.
@@ -24,4 +43,8 @@ pub port Journal {
 
   // Replaces the record that has the same key. The call may be repeated.
   update(record: Record) keeps within 30s -> updated | down(Text)
+
+  // Stores the finding, unless its key is taken. Returns the one that then has the key, and only
+  // once that's durable. This is what makes a finding final, so every call has to get the same one.
+  add_finding(finding: Finding) keeps within 30s -> stored(Finding) | down(Text)
 }

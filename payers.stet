@@ -61,7 +61,7 @@ fn recorded_payers(account: Account, date: Date) -> List<Text>? {
 
 fn read_payers(date: Date) -> DateRead {
   answer = Journal.read_date(date)
-  :records(records) = answer else {
+  :records(records, _) = answer else {
     if answer is not :canceled { Log.line("couldn't read the records of {date}: {answer}") }
     return :failed(Clock.monotonic())
   }

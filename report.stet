@@ -48,17 +48,17 @@ pub fn Scheduler.report(self, date: Date) -> List<Sweep> fails JournalUnreadable
   claim before read_clock { not Journal.read_date called }
   claim before status_of(_, _, time) { read_clock returned time }
   claim before Journal.read_date(asked) { asked == date }
-  claim succeeds == Journal.read_date returned :records(_)
+  claim succeeds == Journal.read_date returned :records(_, _)
 
   // While the banks are open, no attempted sweep is left out.
   claim if succeeds and every _, bank in @banks { bank.is_open(date) } {
-    last Journal.read_date returned :records(stored)
+    last Journal.read_date returned :records(stored, _)
       and every record in stored { result.any(sweep => sweep.rule == record.rule) }
   }
 
   now = read_clock()
   records = match Journal.read_date(date) {
-    :records(records) => records
+    :records(records, _) => records
     :down(reason) => fail JournalUnreadable { reason }
     :timed_out | :canceled | :malformed => fail JournalUnreadable { reason: "no answer" }
   }

@@ -22,7 +22,7 @@ fn Rule.advance(
 
   // A submission follows only attempts that moved no money, and has the next number to itself.
   claim before Attempt.submit(attempt) {
-    last Journal.read_sweep(@name, date) returned :records(history)
+    last Journal.read_sweep(@name, date) returned :records(history, _)
       and not history.any(record => may_have_swept(record))
       and last Journal.add(added) returned :added
       and (added.rule, added.date, added.attempt) == (@name, date, history.size + 1)
@@ -91,7 +91,7 @@ fn next_look(window: Window, timing: Timing) -> Moment {
 
 fn read_history(rule: Str, date: Date) -> List<Record>? {
   answer = Journal.read_sweep(rule, date)
-  :records(history) = answer else {
+  :records(history, _) = answer else {
     if answer is not :canceled { Log.line("couldn't read the records of {rule}: {answer}") }
     return none
   }

@@ -112,7 +112,7 @@ test "a run that's canceled at any point can be taken up again" {
 type SlowJournal { delay: Duration }
 
 SlowJournal is Journal {
-  forward read_sweep, read_date, update
+  forward read_sweep, read_date, update, add_finding
 
   fn add(self, record: sweeps.Record) -> Journal.add {
     _ = tasks.sleep(@delay)
@@ -166,7 +166,7 @@ fn has_room() -> Bool {
 }
 
 CrampedJournal is Journal {
-  forward read_sweep, read_date
+  forward read_sweep, read_date, add_finding
 
   fn add(self, record: sweeps.Record) -> Journal.add {
     if has_room() and Journal.add(record) is :added { :added } else { :down("no room") }

@@ -2,7 +2,9 @@ import file_details
 import grants
 import io
 import sim
-import sweeps { FolderJournal, Journal, JournalUnreadable, Record, State, Sweep, with_scheduler }
+import sweeps {
+  Finding, FolderJournal, Journal, JournalUnreadable, Record, State, Sweep, with_scheduler,
+}
 import system { FakeDisk }
 import tasks
 import ../helpers { date, london, sample_rule, sample_transfer, utc, wait_until }
@@ -14,6 +16,17 @@ fn open_journal() -> FolderJournal { FolderJournal(grants.writable("journal")) }
 
 fn record_of(rule: Str, attempt: Int, take state: State) -> Record {
   Record { rule, date: date("2027-03-01"), attempt, at: utc("2027-03-01 16:30:00.000001"), state }
+}
+
+fn finding_of(rule: Str, attempt: Int) -> Finding {
+  Finding {
+    rule,
+    date: date("2027-03-01"),
+    attempt,
+    verdict: :not_executed("never arrived"),
+    recorded_by: "desk 1",
+    at: utc("2027-03-01 16:40:00.000001"),
+  }
 }
 
 test "records read back as they were stored" (states: List<State>) {
@@ -28,10 +41,31 @@ test "records read back as they were stored" (states: List<State>) {
       stored.push(record)
     }
 
-    expect Journal.read_sweep("daily", date("2027-03-01")) == :records(stored)
-    expect Journal.read_date(date("2027-03-01")) is :records(all)
+    expect Journal.read_sweep("daily", date("2027-03-01")) == :records(stored, [])
+    expect Journal.read_date(date("2027-03-01")) is :records(all, [])
       and all.sorted_by(record => record.attempt) == stored
-    expect Journal.read_date(date("2027-03-02")) == :records([])
+    expect Journal.read_date(date("2027-03-02")) == :records([], [])
+  }
+}
+
+test "an attempt keeps its first finding, whatever is stored afterward" {
+  io.make_folders("journal")
+  with Journal = open_journal() {
+    records = [1, 2].map(attempt => record_of("daily", attempt, :submitting(sample_transfer())))
+    for record in records { expect Journal.add(record) == :added }
+
+    first = finding_of("daily", each(1, 2))
+    expect Journal.add_finding(first) == :stored(first)
+    expect Journal.add_finding(Finding { ..first, verdict: :executed("REF1") }) == :stored(first)
+    for record in records { expect Journal.update(record) == :updated }
+
+    expect Journal.read_sweep("daily", first.date) == :records(records, [first])
+    expect Journal.read_date(first.date) is :records([_, _], [found]) and found == first
+    expect Journal.read_sweep("other", first.date) == :records([], [])
+    expect Journal.read_date(date("2027-03-02")) == :records([], [])
+
+    // Earlier versions take every file there for a record.
+    expect io.list_names("journal/2027-03-01").size == 2
   }
 }
 
@@ -41,7 +75,7 @@ test "any text can name a rule" {
     for name in ["", "gbp", "GBP", "../up", ".hidden", "東京", "x".repeat(1000)] {
       record = record_of(name, 1, :no_surplus)
       expect Journal.add(record) == :added
-      expect Journal.read_sweep(name, record.date) == :records([record])
+      expect Journal.read_sweep(name, record.date) == :records([record], [])
     }
   }
 }
@@ -56,7 +90,7 @@ test "a record that the first version saved is still found" {
 
   with Journal = open_journal() {
     record = record_of("daily", 1, :settled(sample_transfer(), :accepted("ok")))
-    expect Journal.read_sweep("daily", record.date) == :records([record])
+    expect Journal.read_sweep("daily", record.date) == :records([record], [])
     expect Journal.add(record) == :taken
   }
 }
@@ -136,6 +170,32 @@ test "harm to any one of a sweep's earlier records is a fault, and not a shorter
   }
 }
 
+test "a damaged finding is a fault, and not an attempt with no finding" {
+  io.make_folders("journal")
+  with Journal = open_journal() {
+    finding = finding_of("daily", 1)
+    expect Journal.add(record_of("daily", 1, :submitting(sample_transfer()))) == :added
+    expect Journal.add_finding(finding) is :stored(_)
+    for name in io.list_names("journal/2027-03-01-findings") {
+      io.save("journal/2027-03-01-findings/{name}", each("", "\{}"))
+    }
+
+    expect Journal.read_sweep("daily", finding.date) is :down(_)
+    expect Journal.read_date(finding.date) is :down(_)
+    expect Journal.add_finding(finding) is :down(_)
+  }
+}
+
+test "a finding whose record has been removed isn't left for a new attempt" {
+  io.make_folders("journal")
+  with Journal = open_journal() {
+    expect Journal.add(record_of("daily", 1, :submitting(sample_transfer()))) == :added
+    expect Journal.add_finding(finding_of("daily", 1)) is :stored(_)
+    io.remove(path_of_attempt(1))
+    expect Journal.read_sweep("daily", date("2027-03-01")) is :down(_)
+  }
+}
+
 test "without its folder, nothing is submitted or reported as missed" {
   wait_until("2027-03-01 16:59:50")
   expect run_and_report() fails JournalUnreadable { .. }
@@ -159,11 +219,12 @@ test "a folder that goes after a sweep's records were read isn't made again" {
   io.make_folders("journal")
   with Journal = open_journal() {
     record = record_of("daily", 1, :no_surplus)
-    expect Journal.read_sweep("daily", record.date) == :records([])
+    expect Journal.read_sweep("daily", record.date) == :records([], [])
     io.rename("journal", "unmounted")
     expect Journal.read_sweep("daily", record.date) is :down(_)
     expect Journal.add(record) is :down(_)
     expect Journal.update(record) is :down(_)
+    expect Journal.add_finding(finding_of("daily", 1)) is :down(_)
   }
 
   expect not io.exists("journal")
@@ -187,5 +248,19 @@ test "a bad disk, a crash or a power cut never repeats a sweep" {
     :swept(..) => expect BankApi.executed.size == 1
     :unconfirmed(..) => expect BankApi.executed.size <= 1
     else => expect sweep.status is :missed(_) and BankApi.executed.is_empty()
+  }
+}
+
+test "a finding that's confirmed, even at a second try, survives a power cut" {
+  io.make_folders("journal")
+  finding = finding_of("daily", 1)
+  simulate(() => sim.with_crashes(() => {
+    with Journal = open_journal() { _ = Journal.add_finding(finding) }
+  }))
+
+  with Journal = open_journal() { expect Journal.add_finding(finding) == :stored(finding) }
+  Disk.restart(Sim.below(9))
+  with Journal = open_journal() {
+    expect Journal.read_date(finding.date) == :records([], [finding])
   }
 }

@@ -158,12 +158,12 @@ test "an attempt with no outcome is under way for the time limit and 5 more minu
 type LaggingJournal {}
 
 LaggingJournal is Journal {
-  forward read_sweep, add, update
+  forward read_sweep, add, update, add_finding
 
   fn read_date(self, day: Date) -> Journal.read_date {
-    :records(records) = Journal.read_date(day) else return :down("no answer")
+    :records(records, findings) = Journal.read_date(day) else return :down("no answer")
     _ = tasks.sleep(1h)
-    :records(records)
+    :records(records, findings)
   }
 }
 

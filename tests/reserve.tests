@@ -105,7 +105,7 @@ test "no surplus is swept until the account's other records can be read" {
   _ = run([first], "2027-03-01 16:31:00")
 
   // The first read is of the rule's own records.
-  Journal.read_sweep.answer_next(:records([]))
+  Journal.read_sweep.answer_next(:records([], []))
   Journal.read_sweep.answer_next(each(:down("offline"), :timed_out))
   _ = run([second, first])
   expect sent() == ["first 4000"]
@@ -138,14 +138,18 @@ test "only fixed amounts are swept until the date's records can be read" {
 type StuckJournal {}
 
 StuckJournal is Journal {
-  forward read_sweep, add, update
+  forward read_sweep, add, update, add_finding
 
   fn read_date(self, day: Date) -> Journal.read_date {
     if Clock.now() < utc("2027-03-01 17:00:00") and tasks.sleep(1h) is not :woke {
       return :down("no answer")
     }
 
-    if Journal.read_date(day) is :records(records) { :records(records) } else { :down("no answer") }
+    if Journal.read_date(day) is :records(records, findings) {
+      :records(records, findings)
+    } else {
+      :down("no answer")
+    }
   }
 }
 
@@ -168,7 +172,7 @@ test "a run reads each date's records once, however many accounts it has" {
 type DamagedJournal { delay: Duration }
 
 DamagedJournal is Journal {
-  forward read_sweep, add, update
+  forward read_sweep, add, update, add_finding
 
   fn read_date(self, day: Date) -> Journal.read_date {
     _ = Journal.read_date(day)

@@ -12,7 +12,7 @@ with Journal = FakeJournal {}, BankApi = FakeBank {}
 type RemoteJournal { delay: Duration }
 
 RemoteJournal is Journal {
-  forward add, update
+  forward add, update, add_finding
 
   fn read_date(self, _date: Date) -> Journal.read_date {
     _ = tasks.sleep(forever)
@@ -21,8 +21,8 @@ RemoteJournal is Journal {
 
   fn read_sweep(self, rule: Str, date: Date) -> Journal.read_sweep {
     _ = tasks.sleep(@delay)
-    :records(records) = Journal.read_sweep(rule, date) else return :down("no answer")
-    :records(records)
+    :records(records, findings) = Journal.read_sweep(rule, date) else return :down("no answer")
+    :records(records, findings)
   }
 }
 
