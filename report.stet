@@ -33,7 +33,8 @@ pub Status is Shown {
   }
 }
 
-pub data Sweep { rule: Text, attempts: Int, status: Status }
+// `findings` are in the order of their attempts.
+pub data Sweep { rule: Text, attempts: Int, status: Status, findings: List<Finding> = [] }
 
 pub data JournalUnreadable { reason: Text }
 
@@ -57,11 +58,9 @@ pub fn Scheduler.report(self, date: Date) -> List<Sweep> fails JournalUnreadable
   }
 
   now = read_clock()
-  records = match Journal.read_date(date) {
-    :records(records, _) => records
-    :down(reason) => fail JournalUnreadable { reason }
-    :timed_out | :canceled | :malformed => fail JournalUnreadable { reason: "no answer" }
-  }
+  (records, findings) = read_records(date)
+  findings_by_rule =
+    findings.sorted_by(finding => finding.attempt).group_by(finding => finding.rule)
 
   // The journal may also know of rules that this scheduler doesn't have.
   var histories = Map<Text, List<Record>>()
@@ -83,10 +82,24 @@ pub fn Scheduler.report(self, date: Date) -> List<Sweep> fails JournalUnreadable
     }
 
     status = status_of(history, @deadline(name, history, date), now, @timing) else continue
-    sweeps.push(Sweep { rule: name, attempts: history.size, status })
+    sweeps.push(Sweep {
+      rule: name,
+      attempts: history.size,
+      status,
+      findings: findings_by_rule.get(name) else [],
+    })
   }
 
   sweeps.sorted_by(sweep => sweep.rule[..])
+}
+
+// Returns a date's records, with its findings applied, and those findings.
+fn read_records(date: Date) -> (List<Record>, List<Finding>) fails JournalUnreadable {
+  match Journal.read_date(date) {
+    :records(records, findings) => (apply_findings(records, findings), findings)
+    :down(reason) => fail JournalUnreadable { reason }
+    :timed_out | :canceled | :malformed => fail JournalUnreadable { reason: "no answer" }
+  }
 }
 
 // Returns when a sweep that hasn't gone through becomes a miss, or none if it never does. One that

@@ -2,7 +2,7 @@
 
 pub module
 
-part bank, folder_journal, journal, outflow, payers, report, retry, rule, run, sweep
+part bank, finding, folder_journal, journal, outflow, payers, report, retry, rule, run, sweep
 
 import backoff
 import codec

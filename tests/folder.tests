@@ -95,6 +95,23 @@ test "a record that the first version saved is still found" {
   }
 }
 
+test "an unconfirmed sweep that the first version saved takes a finding" {
+  io.make_folders("journal/2027-03-01")
+  io.save(
+    "journal/2027-03-01/6f31304cdfd0a3a6362bffbc6dc4f33ecb20221b84f79cf0137b7dc0f5d3a616-1.json",
+    first_version_record.replace("accepted", "abandoned"),
+  )
+
+  with Journal = open_journal() {
+    with_scheduler(scheduler => {
+      scheduler.record_finding("daily", date("2027-03-01"), 1, "desk 1", :executed("REF1"))
+    })
+  }
+
+  expect run_and_report() is [Sweep { attempts: 1, status: :swept(_, "REF1"), findings: [_], .. }]
+  expect BankApi.received.is_empty()
+}
+
 const first_version_record: [u8] = embed "first_version_record.json"
 
 test "a record that can't be opened isn't taken for one that's absent" {

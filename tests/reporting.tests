@@ -29,10 +29,10 @@ test "a report says how each rule's sweep ended" {
     scheduler.run_until(utc("2027-03-01 17:00:00"))
 
     expect scheduler.report(date("2027-03-01")) is [
-      Sweep { rule: "daily", attempts: 1, status: :swept(Transfer { amount: 500, .. }, "ok") },
-      Sweep { rule: "empty", attempts: 1, status: :nothing_to_sweep },
-      Sweep { rule: "refused", attempts: 11, status: :missed(some("no funds")) },
-      Sweep { rule: "silent", attempts: 1, status: :unconfirmed(_, "no answer") },
+      Sweep { rule: "daily", attempts: 1, status: :swept(Transfer { amount: 500, .. }, "ok"), .. },
+      Sweep { rule: "empty", attempts: 1, status: :nothing_to_sweep, .. },
+      Sweep { rule: "refused", attempts: 11, status: :missed(some("no funds")), .. },
+      Sweep { rule: "silent", attempts: 1, status: :unconfirmed(_, "no answer"), .. },
     ]
   })
 }

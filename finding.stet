@@ -1,0 +1,140 @@
+// What the bank said about an unconfirmed attempt: recording it, and what it does to the attempt.
+
+part of sweeps
+
+// Why a finding wasn't recorded. Each is a refusal, except `journal_fault`, after which the finding
+// may or may not be on record, and it's safe to try again.
+pub type FindingError =
+  | blank_name
+  | blank_text
+  | no_such_attempt
+  | under_way
+  | not_unconfirmed
+  | already_found(Finding)
+  | journal_fault(Text)
+
+pub FindingError is Shown {
+  fn text(self) -> Text {
+    match self {
+      :blank_name => "a finding needs the name of whoever records it"
+      :blank_text => "a finding needs the bank's confirmation, or a reason"
+      :no_such_attempt => "there's no such attempt"
+      :under_way => "the attempt is still under way"
+      :not_unconfirmed => "the attempt isn't unconfirmed"
+      :already_found(earlier) => "{earlier.recorded_by} has already recorded a different finding"
+      :journal_fault(reason) => "the journal didn't work, so try again: {reason}"
+    }
+  }
+}
+
+// Records what the bank said about an unconfirmed attempt. The rule needn't be put, and it may be
+// called while `run_until` is running. Giving the same verdict again changes nothing.
+pub fn Scheduler.record_finding(
+  self,
+  rule: Str,
+  date: Date,
+  attempt: Int,
+  recorded_by: Str,
+  verdict: Verdict,
+) fails FindingError uses Clock, Journal {
+  claim never uses Journal.add
+  claim never uses Journal.update
+  claim before Journal.add_finding(given) {
+    (given.rule, given.date, given.attempt) == (rule, date, attempt)
+      and (given.verdict, given.recorded_by) == (verdict, recorded_by)
+  }
+
+  // The clock comes first. Otherwise an attempt that was settled between the two reads could seem
+  // to have run out of time.
+  claim before read_clock { not Journal.read_sweep called }
+  claim before Journal.add_finding {
+    last read_clock returned time
+      and last Journal.read_sweep(rule, date) returned :records(stored, found)
+      and any record in stored {
+        record.attempt == attempt
+          and (is_unconfirmed(record, time, @timing)
+            or found.any(other => other.attempt == attempt))
+      }
+  }
+
+  // It succeeds exactly when the verdict that the journal keeps is this one.
+  claim succeeds == (last Journal.add_finding returned :stored(kept) and kept.verdict == verdict)
+
+  if recorded_by.is_blank() { fail :blank_name }
+  if verdict is :executed(text) | :not_executed(text) and text.is_blank() { fail :blank_text }
+
+  now = read_clock()
+  (history, findings) = match Journal.read_sweep(rule, date) {
+    :records(history, findings) => (history, findings)
+    :down(reason) => fail :journal_fault(reason)
+    :timed_out | :canceled | :malformed | :cut_short(_) => fail :journal_fault("no answer")
+  }
+
+  target = history.first_where(record => record.attempt == attempt) else fail :no_such_attempt
+  if not findings.any(finding => finding.attempt == attempt) {
+    status = target.status(now, @timing)
+    if status is some(:under_way(_)) { fail :under_way }
+    if status is not some(:unconfirmed(..)) { fail :not_unconfirmed }
+  }
+
+  // A repeat goes to the journal too, since a finding that can be read may not be durable yet.
+  finding = Finding { rule, date, attempt: target.attempt, verdict, recorded_by, at: Clock.now() }
+  match Journal.add_finding(finding) {
+    :stored(first) => if first.verdict != verdict { fail :already_found(first) }
+    :down(reason) => fail :journal_fault(reason)
+    :timed_out | :canceled | :malformed | :cut_short(_) => fail :journal_fault("no answer")
+  }
+}
+
+// Returns the records as they count, now that these findings have been made.
+fn apply_findings(take records: List<Record>, findings: [Finding]) -> List<Record> {
+  claim result.size == records.size
+  claim every at, record in records { counts_as(record, findings, result[at]) }
+
+  if findings.is_empty() { return records }
+  by_attempt = Map.of(findings, finding => (finding.key(), finding))
+  records.map(record => {
+    if by_attempt.get(record.key()) is some(finding) { record.settled_by(finding) } else { record }
+  })
+}
+
+// The record may have been given an outcome since the finding, but only an acceptance overrules it.
+fn Record.settled_by(self, finding: Finding) -> Record {
+  outcome: Outcome = match finding.verdict {
+    :executed(confirmation) => :accepted(confirmation)
+    :not_executed(reason) => :failed(reason)
+  }
+
+  match @state {
+    :submitting(transfer) | :settled(transfer, :abandoned(_) | :failed(_)) => Record {
+      ..self,
+      at: finding.at,
+      state: :settled(transfer, outcome),
+    }
+    :settled(_, :accepted(_)) | :no_balance(_) | :no_surplus => self
+  }
+}
+
+// Whether a record that's stored counts as `counted`. Only a finding that names it can change it.
+spec fn counts_as(stored: Record, findings: [Finding], counted: Record) -> Bool {
+  if stored.state is :settled(_, :accepted(_))
+      or transfer_of(stored) is none
+      or not findings.any(finding => is_about(finding, stored)) {
+    counted == stored
+  } else {
+    is_same_attempt(counted, stored)
+      and transfer_of(counted) == transfer_of(stored)
+      and findings.any(finding => is_about(finding, stored) and is_as_found(counted, finding))
+  }
+}
+
+spec fn is_about(finding: Finding, record: Record) -> Bool {
+  finding.rule == record.rule and finding.date == record.date and finding.attempt == record.attempt
+}
+
+spec fn is_as_found(record: Record, finding: Finding) -> Bool {
+  record.at == finding.at and match finding.verdict {
+    :executed(text) => record.state is :settled(_, :accepted(confirmation)) and confirmation == text
+    :not_executed(text) => record.state is :settled(_, :failed(reason)) and reason == text
+  }
+}

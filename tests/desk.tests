@@ -1,0 +1,93 @@
+// The setting for the tests of findings. It's Monday 2027-03-15 in London, where the cutoff is
+// 17:00. "loan" is a fixed 500, and "rest" is a surplus that keeps 1000 in the same account.
+
+import sim
+import sweeps { Account, Outcome, Rule, Sweep, Transfer, Verdict, with_scheduler }
+import time { Date }
+import zone
+import ../helpers { london, sample_rule, utc, wait_until }
+
+pub const monday = Date { year: 2027, month: 3, day: 15 }
+pub const tuesday = Date { year: 2027, month: 3, day: 16 }
+pub const never_arrived = Verdict.not_executed("never arrived")
+pub const no_answer = Outcome.abandoned("no answer")
+
+pub shared port Teller = FakeTeller { answer, balance, set_balance, answer_with, sent }
+
+// Gives the answers that it's told to, in order, and then accepts. Its balance changes only if set.
+pub type FakeTeller { held: Int = 5000, answers: List<Outcome> = [], lines: List<Text> = [] }
+
+pub fn FakeTeller.new() -> FakeTeller { FakeTeller {} }
+pub fn FakeTeller.balance(self) -> Int { @held }
+pub fn FakeTeller.set_balance(edit self, balance: Int) { @held = balance }
+pub fn FakeTeller.answer_with(edit self, answers: [Outcome]) { @answers.extend(answers) }
+
+// Gives the day of the month, the time, the rule and the amount of each transfer.
+pub fn FakeTeller.sent(self) -> List<Text> { @lines }
+
+pub fn FakeTeller.answer(edit self, transfer: Transfer, now: Moment) -> Outcome {
+  @lines.push("{zone.format("%d %T", now)} {transfer.rule} {transfer.amount}")
+  if @answers.is_empty() { :accepted("ok") } else { @answers.remove(0) }
+}
+
+// A rule with no fixed amount sweeps the surplus over 1000.
+pub data Plan {
+  name: Text,
+  fixed: Int? = none,
+  lead: Int = 30,
+  account: Text = "main",
+  currency: Text = "GBP",
+  last_date: Date? = none,
+}
+
+pub const loan = Plan { name: "loan", fixed: 500 }
+pub const rest = Plan { name: "rest" }
+
+fn Plan.rule(self) -> Rule {
+  Rule {
+    ..sample_rule(@name, transfer => Teller.answer(transfer, Clock.now())),
+    from: Account { bank: "London", number: @account },
+    currency: @currency,
+    amount: if @fixed is some(fixed) {
+      :fixed(fixed)
+    } else {
+      :surplus(1000, _ => :available(Teller.balance()))
+    },
+    minutes_before_cutoff: @lead,
+    last_date: @last_date,
+  }
+}
+
+// A time is a day of March and a time of day, such as "15 16:30:00".
+pub fn march(time: Str) -> Moment { utc("2027-03-{time}") }
+pub fn at(time: Str) { wait_until("2027-03-{time}") }
+
+// Goes to Monday afternoon, with every task on time. The bank's first answers will be these.
+pub fn begin(answers: [Outcome]) {
+  sim.set_max_delay(0ms)
+  Teller.answer_with(answers)
+  at("15 16:00:00")
+}
+
+// Each of the rest stands for a new process.
+
+pub fn run(plans: [Plan], end: Str) {
+  with_scheduler(scheduler => {
+    scheduler.put_bank(london())
+    for plan in plans { scheduler.put_rule(plan.rule()) }
+    scheduler.run_until(march(end))
+  })
+}
+
+pub fn report(plans: [Plan] = [], date: Date = monday) -> List<Sweep> {
+  with_scheduler(scheduler => {
+    scheduler.put_bank(london())
+    for plan in plans { scheduler.put_rule(plan.rule()) }
+    scheduler.report(date)
+  })
+}
+
+// Records a finding about one of Monday's attempts, from a scheduler with no banks or rules.
+pub fn find(rule: Str, attempt: Int, verdict: Verdict, name: Str = "desk 1") {
+  with_scheduler(scheduler => scheduler.record_finding(rule, monday, attempt, name, verdict))
+}

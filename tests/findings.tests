@@ -1,0 +1,156 @@
+// Recording a finding, and how it shows in the report.
+
+import clock { FakeClock }
+import sweeps {
+  FakeJournal, Finding, FindingError, Journal, Outcome, Record, State, Status, Sweep, Transfer,
+  Verdict, with_scheduler,
+}
+import tasks
+import ../helpers { sample_transfer }
+import ./desk {
+  FakeTeller, Teller, at, begin, find, loan, march, monday, never_arrived, no_answer, report, run,
+  tuesday,
+}
+
+with Clock = FakeClock.new(), Journal = FakeJournal {}, Teller = FakeTeller.new()
+
+const ref1 = Verdict.executed("REF1")
+
+fn abandon_loan() {
+  begin([no_answer])
+  run([loan], "15 16:40:00")
+}
+
+test "a sweep that's found executed is swept, and that's final" {
+  abandon_loan()
+  find("loan", 1, ref1)
+  run([loan], "15 18:00:00")
+  expect Teller.sent() == ["15 16:30:00 loan 500"]
+
+  first = report([loan])
+  expect first is [Sweep { attempts: 1, status: :swept(Transfer { amount: 500, .. }, "REF1"), .. }]
+  finding = Finding {
+    rule: "loan",
+    date: monday,
+    attempt: 1,
+    verdict: ref1,
+    recorded_by: "desk 1",
+    at: march("15 16:40:00"),
+  }
+
+  expect first[0].findings == [finding]
+  expect report() == first
+
+  find("loan", 1, ref1, "desk 2")
+  for other in [Verdict.executed("REF2"), :executed("REF1 "), :not_executed("REF1")] {
+    expect find("loan", 1, other) fails :already_found(earlier) and earlier == finding
+  }
+
+  expect report() == first
+}
+
+test "a finding needs a name, a text, and an attempt of that rule on that date" {
+  abandon_loan()
+  for blank in ["", " \t\n", "\u{a0}"] {
+    expect find("loan", 1, ref1, blank) fails :blank_name
+    expect find("loan", 1, :executed(blank)) fails :blank_text
+    expect find("loan", 1, :not_executed(blank)) fails :blank_text
+  }
+
+  for attempt in [-1, 0, 2] { expect find("loan", attempt, ref1) fails :no_such_attempt }
+  expect find("rest", 1, ref1) fails :no_such_attempt
+  expect with_scheduler(
+    scheduler => scheduler.record_finding("loan", tuesday, 1, "desk 1", ref1)
+  ) fails :no_such_attempt
+  expect Journal.findings.is_empty()
+}
+
+fn loan_record(state: State) -> Record {
+  Record { rule: "loan", date: monday, attempt: 1, at: march("15 16:30:00"), state }
+}
+
+test "an attempt that was never unconfirmed takes no finding" {
+  at("15 17:00:00")
+  Journal.records = [
+    loan_record(
+      each(
+        State.settled(sample_transfer(), :accepted("REF1")),
+        State.settled(sample_transfer(), :failed("never arrived")),
+        State.no_balance("offline"),
+        State.no_surplus,
+      )
+    ),
+  ]
+
+  expect find("loan", 1, each(ref1, never_arrived)) fails :not_unconfirmed
+  expect Journal.findings.is_empty()
+}
+
+test "the last attempt of a sweep that was refused all day takes no finding" {
+  begin(List.filled(11, Outcome.failed("refused")))
+  run([loan], "15 17:00:00")
+  expect find("loan", 11, never_arrived) fails :not_unconfirmed
+}
+
+test "an outcome that's stored after a finding counts only if it's an acceptance" {
+  transfer = sample_transfer()
+  Journal.records = [loan_record(:submitting(transfer))]
+  at("15 17:00:00")
+  verdict = each(ref1, never_arrived)
+  find("loan", 1, verdict)
+  outcome = each(Outcome.accepted("LATE"), Outcome.failed("busy"), no_answer)
+  expect Journal.update(loan_record(:settled(transfer, outcome))) == :updated
+
+  find("loan", 1, verdict, "desk 2")
+  expect find("loan", 1, :executed("LATE")) fails :already_found(_)
+  [sweep] = report([loan]) else panic("there's one rule")
+  expect sweep.findings is [Finding { recorded_by: "desk 1", .. }]
+  expect sweep.status
+    == if outcome is :accepted(_) {
+      Status.swept(transfer, "LATE")
+    } else if verdict == ref1 {
+      :swept(transfer, "REF1")
+    } else {
+      :missed("never arrived")
+    }
+}
+
+test "a journal fault isn't a refusal, and the finding can be tried again" {
+  abandon_loan()
+  if each(false, true) {
+    Journal.read_sweep.answer_next(each(:down("offline"), :timed_out))
+  } else {
+    Journal.add_finding.answer_next(each(:down("offline"), :timed_out, :malformed))
+  }
+
+  expect find("loan", 1, ref1) fails :journal_fault(_)
+  find("loan", 1, ref1)
+  expect report() is [Sweep { status: :swept(_, "REF1"), findings: [_], .. }]
+}
+
+// Tries until it gets an answer, and returns whether the finding was taken.
+fn insist(verdict: Verdict) -> Bool {
+  loop {
+    find("loan", 1, verdict) catch e {
+      if e is :journal_fault(_) { continue }
+      expect e is :already_found(_)
+      return false
+    }
+
+    return true
+  }
+}
+
+test "of findings that come at once, only those with the verdict that's kept succeed" {
+  Journal.records = [loan_record(:settled(sample_transfer(), no_answer))]
+  verdicts = [ref1, never_arrived, ref1, :executed("REF2")]
+  taken = simulate(() => tasks.map(verdicts, verdict => insist(verdict)))
+  [kept] = Journal.findings else panic("an attempt has one finding")
+  expect taken == verdicts.map(verdict => verdict == kept.verdict)
+}
+
+test "an error prints as words" {
+  expect "{FindingError.under_way}" == "the attempt is still under way"
+  expect "{FindingError.journal_fault("offline")}"
+    == "the journal didn't work, so try again: offline"
+}
