@@ -115,7 +115,7 @@ fn submit_before(
 pub fn read_clock() -> Moment { Clock.now() }
 fn call_action(rule: Rule, transfer: Transfer) -> Outcome { rule.submit(transfer) }
 
-// If the outcome can't be stored, the record stays as `submitting`, which is never retried.
+// If the outcome can't be stored, the record stays as `submitting`, and needs a finding.
 pub fn Attempt.settle(take self, outcome: Outcome, timing: Timing) {
   claim Journal.add never called
   claim before Journal.update(stored) {

@@ -138,3 +138,12 @@ spec fn is_as_found(record: Record, finding: Finding) -> Bool {
     :not_executed(text) => record.state is :settled(_, :failed(reason)) and reason == text
   }
 }
+
+spec fn is_known_not_swept(stored: Record, findings: [Finding]) -> Bool {
+  if transfer_of(stored) is not none and findings.any(finding => is_about(finding, stored)) {
+    stored.state is not :settled(_, :accepted(_))
+      and findings.any(finding => is_about(finding, stored) and finding.verdict is :not_executed(_))
+  } else {
+    not may_have_swept(stored)
+  }
+}

@@ -41,8 +41,9 @@ pub data Transfer {
 
 // How a submission ended.
 // - `accepted` holds the bank's confirmation.
-// - `failed` says why the transfer certainly wasn't made. Only this one is retried.
-// - `abandoned` says why nobody knows whether it was made, as after a timeout.
+// - `failed` says why the transfer certainly wasn't made. It's retried.
+// - `abandoned` says why nobody knows whether it was made, as after a timeout. It's retried only
+//   after a finding that it wasn't.
 pub type Outcome = accepted(Text) | failed(Text) | abandoned(Text)
 
 // The time in which a rule's attempts may start on one date. It includes `opens`, but not `cutoff`.

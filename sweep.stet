@@ -20,10 +20,11 @@ fn Rule.advance(
     bank.is_open(date) and attempt.transfer.date == date and cutoff == bank.cutoff_on(date)
   }
 
-  // A submission follows only attempts that moved no money, and has the next number to itself.
+  // A submission follows only attempts that moved no money, or were found not to have, and has the
+  // next number to itself.
   claim before Attempt.submit(attempt) {
-    last Journal.read_sweep(@name, date) returned :records(history, _)
-      and not history.any(record => may_have_swept(record))
+    last Journal.read_sweep(@name, date) returned :records(history, findings)
+      and history.all(record => is_known_not_swept(record, findings))
       and last Journal.add(added) returned :added
       and (added.rule, added.date, added.attempt) == (@name, date, history.size + 1)
       and added.state == :submitting(attempt.transfer)
@@ -66,8 +67,8 @@ fn Rule.advance(
 
   history = read_history(@name, date) else return :waiting(next_look(window, timing))
 
-  // The attempt may be another scheduler's, which could record a failure and then stop.
-  if history.any(record => record.state is :submitting(_)) {
+  // A finding may come at any time. So may a failure, from another scheduler that then stops.
+  if history.any(record => record.state is :submitting(_) | :settled(_, :abandoned(_))) {
     return :waiting(next_look(window, timing))
   }
 
@@ -89,14 +90,15 @@ fn next_look(window: Window, timing: Timing) -> Moment {
   min(Clock.now() + timing.first_wait, window.cutoff)
 }
 
+// Returns a sweep's records, with its findings applied.
 fn read_history(rule: Str, date: Date) -> List<Record>? {
   answer = Journal.read_sweep(rule, date)
-  :records(history, _) = answer else {
+  :records(history, findings) = answer else {
     if answer is not :canceled { Log.line("couldn't read the records of {rule}: {answer}") }
     return none
   }
 
-  history
+  apply_findings(history, findings)
 }
 
 fn Rule.make_attempt(
