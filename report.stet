@@ -93,6 +93,26 @@ pub fn Scheduler.report(self, date: Date) -> List<Sweep> fails JournalUnreadable
   sweeps.sorted_by(sweep => sweep.rule[..])
 }
 
+// A sweep to ask the bank about. Its transfer gives the rule and the date.
+pub data Unconfirmed { transfer: Transfer, attempt: AttemptNumber, reason: Text }
+
+// Lists the unconfirmed sweeps from `first` to `last`, inclusive, by date and then rule name.
+pub fn Scheduler.unconfirmed(self, first: Date, last: Date) -> List<Unconfirmed>
+    fails JournalUnreadable uses Clock, Journal {
+  now = read_clock()
+  var sweeps = List<Unconfirmed>()
+  for date in first.through(last) {
+    (records, _) = read_records(date)
+    for record in records.sorted_by(record => (record.rule[..], record.attempt)) {
+      if record.status(now, @timing) is some(:unconfirmed(transfer, reason)) {
+        sweeps.push(Unconfirmed { transfer, attempt: record.attempt, reason })
+      }
+    }
+  }
+
+  sweeps
+}
+
 // Returns a date's records, with its findings applied, and those findings.
 fn read_records(date: Date) -> (List<Record>, List<Finding>) fails JournalUnreadable {
   match Journal.read_date(date) {

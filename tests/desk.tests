@@ -2,7 +2,7 @@
 // 17:00. "loan" is a fixed 500, and "rest" is a surplus that keeps 1000 in the same account.
 
 import sim
-import sweeps { Account, Outcome, Rule, Sweep, Transfer, Verdict, with_scheduler }
+import sweeps { Account, Outcome, Rule, Sweep, Transfer, Unconfirmed, Verdict, with_scheduler }
 import time { Date }
 import zone
 import ../helpers { london, sample_rule, utc, wait_until }
@@ -85,6 +85,10 @@ pub fn report(plans: [Plan] = [], date: Date = monday) -> List<Sweep> {
     for plan in plans { scheduler.put_rule(plan.rule()) }
     scheduler.report(date)
   })
+}
+
+pub fn to_chase(first: Date, last: Date) -> List<Unconfirmed> {
+  with_scheduler(scheduler => scheduler.unconfirmed(first, last))
 }
 
 // Records a finding about one of Monday's attempts, from a scheduler with no banks or rules.
