@@ -1,19 +1,23 @@
 // What a surplus has to leave room for. An account's outflow is the transfers that were, or may
-// have been, made from it on one date. A balance needn't show one that's unconfirmed, and it can't
-// show a fixed sweep that's still to be made.
+// have been, made from it on one date, and those of the days before that are still held back. A
+// balance needn't show one that's unconfirmed, and it can't show a fixed sweep that's still to be
+// made. Here, a transfer that's under way counts as unconfirmed.
 
 part of sweeps
 
 const time_to_give_way = 1s
 
-// Reads the records of what the account's other rules may have sent, even from an account that they
-// had earlier. Returns none if the journal can't be read.
-fn Rule.read_payments(self, account_rules: [Text], date: Date) -> List<Record>? {
-  claim Journal.read_sweep(@name) never called
+// Reads the records of what these sweeps may have sent, even from another account, apart from this
+// rule's own sweep for `date`. Returns none if the journal can't be read.
+fn Rule.read_payments(self, sweeps: [SweepKey], date: Date) -> List<Record>? {
+  claim Journal.read_sweep(@name, date) never called
 
-  // Every other rule is looked up, and nothing that it may have sent is left out.
+  // Every other sweep is looked up, and nothing that it may have sent is left out.
   claim if result is not none {
-    every name in account_rules { name == @name or read_history(name, date) returned some(_) }
+    every sweep in sweeps {
+      (sweep.rule == @name and sweep.date == date)
+        or read_history(sweep.rule, sweep.date) returned some(_)
+    }
   }
 
   claim if result is some(found) {
@@ -25,7 +29,10 @@ fn Rule.read_payments(self, account_rules: [Text], date: Date) -> List<Record>? 
   }
 
   // Nothing else is listed, since it would pass for a fixed sweep that's no longer owed.
-  claim before read_history(_, asked) { asked == date }
+  claim before read_history(name, day) {
+    sweeps.any(sweep => sweep.rule == name and sweep.date == day)
+  }
+
   claim if result is some(found) {
     every record in found {
       may_have_swept(record) and any read_history returned some(history) { history.has(record) }
@@ -33,9 +40,9 @@ fn Rule.read_payments(self, account_rules: [Text], date: Date) -> List<Record>? 
   }
 
   var payments = List<Record>()
-  for name in account_rules {
-    if name == @name { continue }
-    for record in try read_history(name, date) {
+  for sweep in sweeps {
+    if sweep.rule == @name and sweep.date == date { continue }
+    for record in try read_history(sweep.rule, sweep.date) {
       if record.state.payment() is not none { payments.push(record) }
     }
   }
@@ -45,21 +52,21 @@ fn Rule.read_payments(self, account_rules: [Text], date: Date) -> List<Record>? 
 
 // Returns false if the account has a transfer that `earlier` didn't have, or if the journal can't
 // be read.
-fn Rule.has_same_outflow(self, earlier: [Record], account_rules: [Text], date: Date) -> Bool {
+fn Rule.has_same_outflow(self, earlier: [Record], sweeps: [SweepKey], date: Date) -> Bool {
   claim result
     == (last Rule.read_payments returned some(found) and found.all(record => {
       not may_have_drawn_on(@from, record) or earlier.any(other => is_same_attempt(other, record))
     }))
 
   known = Set.of(earlier.map(record => record.key()))
-  var latest = @read_payments(account_rules, date) else return false
+  var latest = @read_payments(sweeps, date) else return false
 
   // Two attempts that see each other mustn't both give way, or they might do so until the cutoff.
   // So the rule whose name comes first waits for the other to be settled, and looks once more.
   rivals = latest.filter(record => record.draws_on(@from) and not known.has(record.key()))
   if not rivals.is_empty() and rivals.all(record => record.rule > @name) {
     _ = tasks.sleep(time_to_give_way)
-    latest = @read_payments(account_rules, date) else return false
+    latest = @read_payments(sweeps, date) else return false
   }
 
   latest.all(record => not record.draws_on(@from) or known.has(record.key()))
@@ -111,15 +118,15 @@ fn fixed_transfers(rules: [read Rule], bank: Bank, date: Date) -> List<Transfer>
   transfers
 }
 
-// Leaves out each transfer whose rule has one that's accepted or unconfirmed.
+// Leaves out each transfer whose rule has one for the same date that's accepted or unconfirmed.
 fn still_owed(transfers: [Transfer], payments: [Record]) -> List<Transfer> {
   claim total_of(result) == owed_total(transfers, payments)
   claim every transfer in transfers {
     if is_owed(transfer, payments) { result.has(transfer) }
   }
 
-  paid = Set.of(payments.map(record => record.rule))
-  transfers.filter(transfer => not paid.has(transfer.rule))
+  paid = Set.of(payments.map(record => (record.rule, record.date)))
+  transfers.filter(transfer => not paid.has((transfer.rule, transfer.date)))
 }
 
 // Returns how much of `surplus` would be left if the bank executed these transfers. One in another
@@ -156,7 +163,7 @@ spec fn owed_total(transfers: [Transfer], payments: [Record]) -> Int {
 }
 
 spec fn is_owed(transfer: Transfer, payments: [Record]) -> Bool {
-  not payments.any(record => record.rule == transfer.rule)
+  not payments.any(record => record.rule == transfer.rule and record.date == transfer.date)
 }
 
 spec fn is_unconfirmed_in_other_currency(record: Record, account: Account, currency: Str) -> Bool {

@@ -1,77 +1,107 @@
-// Finds the rules that have drawn on an account, including those that have since been dropped or
-// given another account. Only a whole date's records can show them, so a run reads those once.
+// Finds the sweeps that may yet draw on an account, including those of rules that have since been
+// dropped or given another account. Only a whole date's records can show them, so a run reads those
+// once a day.
 
 part of sweeps
 
-// For each account, the names of the rules that had drawn on it when the date was read.
+// A transfer that has no finding is held back on its own date, and for this many calendar days
+// after.
+const days_held_back = 7
+
+data SweepKey { rule: Text, date: Date }
+
+// For each account, the names of the rules whose transfers from it were unconfirmed or under way
+// when the date was read.
 type DatePayers = Map<Account, List<Text>>
 
 // A failure is shared too, for this long. Otherwise each account would repeat the read in turn.
 const time_to_share_failure = 1s
 
-type DateRead = found(DatePayers) | failed(MonotonicTime)
+// `found` holds when the read began.
+type DateRead = found(Moment, DatePayers) | failed(MonotonicTime)
 
 type PayerCache { dates: Map<Date, DateRead> = Map() }
 
-shared port Payers = PayerCache { get, needs_read, put }
+shared port Payers = PayerCache { get, has_just_failed, put }
 
 // Has one permit, so that the accounts that fall due together share one read.
 shared port DateReads = Semaphore
 
-// Returns none if the date hasn't been read.
-fn PayerCache.get(self, account: Account, date: Date) -> List<Text>? {
-  :found(payers) = try @dates.get(date) else return none
+// Returns none unless the date has been read today, by this bank's clocks. An older read may have
+// come before the bank's last attempts of that date, even if it had ended at another bank.
+fn PayerCache.get(self, account: Account, date: Date, bank: Bank, today: Date) -> List<Text>? {
+  :found(at, payers) = try @dates.get(date) else return none
+  if bank.date_at(at) != today { return none }
   payers.get(account) else []
 }
 
-fn PayerCache.needs_read(self, date: Date, now: MonotonicTime) -> Bool {
-  outcome = @dates.get(date) else return true
-  outcome is :failed(at) and now - at >= time_to_share_failure
+fn PayerCache.has_just_failed(self, date: Date, now: MonotonicTime) -> Bool {
+  @dates.get(date) is some(:failed(at)) and now - at < time_to_share_failure
 }
 
 fn PayerCache.put(edit self, date: Date, take outcome: DateRead) {
   // No bank's clocks are more than two dates behind another's.
-  @dates.retain((other, _) => other.plus_days(2) is not some(last) or date <= last)
+  @dates.retain((other, _) => other.plus_days(days_held_back + 2) is not some(last) or date <= last)
   @dates[date] = outcome
 }
 
-// Returns the rules whose transfers this one's amount depends on, or none if the journal can't be
+// Returns the sweeps whose transfers this rule's amount depends on, or none if the journal can't be
 // read in time.
-fn Rule.related_rules(self, account_rules: [Text], date: Date, limit: Duration) -> List<Text>? {
+fn Rule.related_sweeps(
+  self,
+  account_rules: [Text],
+  bank: Bank,
+  today: Date,
+  limit: Duration,
+) -> List<SweepKey>? {
   claim if @amount is :surplus(..) and result is some(related) {
-    every name in account_rules { related.has(name) }
+    every name in account_rules { related.has(SweepKey { rule: name, date: today }) }
   }
 
   if @amount is :fixed(_) { return [] }
-  var names = Set.of(account_rules)
-  names.extend(try tasks.limit_waits(limit, () => recorded_payers(@from, date)))
-  names.keys()
+  var sweeps = Set.of(account_rules.map(name => SweepKey { rule: name, date: today }))
+  sweeps.extend(try tasks.limit_waits(limit, () => unsettled_sweeps(@from, bank, today)))
+  sweeps.keys()
 }
 
-fn recorded_payers(account: Account, date: Date) -> List<Text>? {
-  if Payers.get(account, date) is some(names) { return names }
+fn unsettled_sweeps(account: Account, bank: Bank, today: Date) -> List<SweepKey>? {
+  var sweeps = List<SweepKey>()
+  for days in 0..=days_held_back {
+    date = today.plus_days(-days) else break
+    for rule in try recorded_payers(account, date, bank, today) {
+      sweeps.push(SweepKey { rule, date })
+    }
+  }
+
+  sweeps
+}
+
+fn recorded_payers(account: Account, date: Date, bank: Bank, today: Date) -> List<Text>? {
+  if Payers.get(account, date, bank, today) is some(names) { return names }
 
   with_permit(DateReads, () => {
-    if Payers.needs_read(date, Clock.monotonic()) { Payers.put(date, read_payers(date)) }
-    Payers.get(account, date)
+    if Payers.get(account, date, bank, today) is some(names) { return names }
+    if not Payers.has_just_failed(date, Clock.monotonic()) { Payers.put(date, read_payers(date)) }
+    Payers.get(account, date, bank, today)
   }) catch tasks.CancelReason(_) {
     none
   }
 }
 
 fn read_payers(date: Date) -> DateRead {
+  start = Clock.now()
   answer = Journal.read_date(date)
-  :records(records, _) = answer else {
+  :records(records, findings) = answer else {
     if answer is not :canceled { Log.line("couldn't read the records of {date}: {answer}") }
     return :failed(Clock.monotonic())
   }
 
   var payers = DatePayers()
-  for record in records {
-    if record.state.payment() is some(transfer) {
+  for record in apply_findings(records, findings) {
+    if record.state is :submitting(transfer) | :settled(transfer, :abandoned(_)) {
       payers.get_or_insert(transfer.from, []).push(record.rule)
     }
   }
 
-  :found(payers)
+  :found(start, payers)
 }

@@ -8,7 +8,8 @@ pub data Timing {
   // The wait after a failure starts at the first of these, and doubles up to the second.
   first_wait: Wait = 5s,
   longest_wait: Wait = 5m,
-  // How long a submission, a request for a balance, or a run's read of a date's records may take.
+  // How long a submission, a request for a balance, or one try at reading dates' records may take.
+  // Schedulers that share a journal need the same one.
   time_limit: Wait = 1m,
 } where first_wait <= longest_wait
 

@@ -24,8 +24,8 @@ pub data Rule {
 }
 
 // `surplus` sweeps all that's above the reserve, less the account's unconfirmed transfers of that
-// date, and the fixed sweeps ahead of it that are still to be made. It asks for the balance before
-// each attempt.
+// date and the 7 before, and the fixed sweeps ahead of it that are still to be made. It asks for
+// the balance before each attempt.
 pub type AmountRule = fixed(Amount) | surplus(Reserve, later fn(Account) -> Balance)
 pub type Balance = available(Int) | unavailable(Text)
 

@@ -44,12 +44,15 @@ fn Rule.advance(
   }
 
   // A surplus allows for all the account's rules, and the search for more ends by the cutoff.
-  claim before Rule.related_rules(_, _, _, limit) {
-    last read_clock returned time and limit <= bank.cutoff_on(date) - time
+  claim before Rule.related_sweeps(_, _, _, today, limit) {
+    today == date and last read_clock returned time and limit <= bank.cutoff_on(date) - time
   }
 
-  claim before Rule.make_attempt(_, _, _, _, names) {
-    @amount is :fixed(_) or every name in account_rules { names.has(name) }
+  claim before Rule.make_attempt(_, _, _, _, sweeps) {
+    last Rule.related_sweeps returned some(related)
+      and sweeps == related
+      and (@amount is :fixed(_)
+        or every name in account_rules { sweeps.has(SweepKey { rule: name, date }) })
   }
 
   // It also allows for each fixed rule that's ahead of it and due.
@@ -76,7 +79,7 @@ fn Rule.advance(
   start = next_attempt(history, window, timing, now) else return :over
   if start > now { return :waiting(start) }
 
-  related = @related_rules(account_rules, date, min(timing.time_limit, window.cutoff - now))
+  related = @related_sweeps(account_rules, bank, date, min(timing.time_limit, window.cutoff - now))
     else return :waiting(next_look(window, timing))
 
   fixed_ahead = if @amount is :surplus(..) { fixed_transfers(ahead, bank, date) } else { [] }
@@ -106,7 +109,7 @@ fn Rule.make_attempt(
   window: Window,
   number: AttemptNumber,
   timing: Timing,
-  account_rules: [Text],
+  related: [SweepKey],
   fixed_ahead: [Transfer],
 ) {
   // Only the source account's balance is asked for, and the request is over by the cutoff.
@@ -119,9 +122,8 @@ fn Rule.make_attempt(
 
   // The records come first, so that the balance shows each transfer that they call accepted.
   claim before read_balance { Rule.read_payments returned some(_) }
-  claim before Rule.read_payments(_, names, date) {
-    (names, date) == (account_rules, window.date)
-      and (not read_balance called or Journal.add called)
+  claim before Rule.read_payments(_, sweeps, date) {
+    (sweeps, date) == (related, window.date) and (not read_balance called or Journal.add called)
   }
 
   // A fixed rule sends its amount. A surplus leaves the reserve in a balance that was read for this
@@ -156,7 +158,7 @@ fn Rule.make_attempt(
   amount = match @amount {
     :fixed(fixed) => fixed
     :surplus(reserve, ask) => {
-      payments = @read_payments(account_rules, window.date) else return
+      payments = @read_payments(related, window.date) else return
       time_left = window.cutoff - read_clock()
       if time_left <= 0s { return }
 
@@ -176,7 +178,7 @@ fn Rule.make_attempt(
 
   // Another scheduler may be attempting one of the account's other rules. Each records its attempt
   // before it looks again, so at least one of them sees the other.
-  if @amount is :surplus(..) and not @has_same_outflow(payments, account_rules, window.date) {
+  if @amount is :surplus(..) and not @has_same_outflow(payments, related, window.date) {
     return attempt.settle(:failed("the account's balance may have changed"), timing)
   }
 

@@ -43,7 +43,7 @@ pub data Plan {
 pub const loan = Plan { name: "loan", fixed: 500 }
 pub const rest = Plan { name: "rest" }
 
-fn Plan.rule(self) -> Rule {
+pub fn Plan.rule(self) -> Rule {
   Rule {
     ..sample_rule(@name, transfer => Teller.answer(transfer, Clock.now())),
     from: Account { bank: "London", number: @account },

@@ -92,11 +92,11 @@ test "unconfirmed transfers may add up to more than an Int holds" {
   expect sent() == ["a {most}", "b {most}"]
 }
 
-test "an unconfirmed transfer is held back only on its own date" {
+test "an unconfirmed transfer is held back for only 7 days after its own date" {
   BankApi.silences_left = 1
-  _ = run([first, second], "2027-03-03 00:00:00")
+  _ = run([first, second], "2027-03-10 00:00:00")
   expect BankApi.executed.map(call => (call.transfer.date, call.transfer.amount))
-    == [(date("2027-03-02"), 4000)]
+    == [(date("2027-03-09"), 4000)]
 }
 
 test "no surplus is swept until the account's other records can be read" {
@@ -159,13 +159,17 @@ test "a read of the date's records that hangs doesn't cost the account its fixed
   }
 }
 
-test "a run reads each date's records once, however many accounts it has" {
+test "a run reads each date's records once a day, however many accounts it has" {
   plans = List.filled_by(50, number => Plan { name: "rule {number}", account: "{number}" })
   _ = run(plans, "2027-03-03 00:00:00")
   expect BankApi.executed.size == 50
 
   // The last read is the report's.
-  expect Journal.read_date.calls.map(call => call.args.date.day) == [1, 2, 1]
+  expect Journal.read_date.calls.map(call => call.args.date.day) == [
+    1, 28, 27, 26, 25, 24, 23, 22,
+    2, 1, 28, 27, 26, 25, 24, 23,
+    1,
+  ]
 }
 
 // Reads through a date's records, and then meets one that's damaged.

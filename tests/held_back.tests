@@ -1,0 +1,164 @@
+// A transfer that has no finding is held back from its account's surpluses for 7 more days.
+
+import clock { FakeClock }
+import sweeps { Bank, FakeJournal, Journal, Record, Rule, Sweep, Transfer, Verdict, with_scheduler }
+import tasks
+import time { Date }
+import ../helpers { accept, date, london, sample_rule }
+import ./desk {
+  FakeTeller, Plan, Teller, at, begin, find, loan, march, monday, never_arrived, no_answer, report,
+  rest, run, to_chase, tuesday,
+}
+
+with Clock = FakeClock.new(), Journal = FakeJournal {}, Teller = FakeTeller.new()
+
+// Monday's 4000 is abandoned. The same run goes on through Tuesday, when the account holds
+// `balance`, and a finding may be recorded at 16:31.
+fn run_two_days(balance: Int, verdict: Verdict? = none) {
+  begin([no_answer])
+  _ = tasks.all(
+    () => run([rest], "16 17:00:00"),
+    () => {
+      at("16 09:00:00")
+      Teller.set_balance(balance)
+      at("16 16:31:00")
+      if verdict is some(found) { find("rest", 1, found) }
+    },
+  )
+}
+
+const first_sent = "15 16:30:00 rest 4000"
+
+test "a surplus doesn't send again what it may have sent the day before" {
+  run_two_days(5000)
+  expect Teller.sent() == [first_sent]
+  expect report([rest], tuesday) == [
+    Sweep {
+      rule: "rest",
+      attempts: 11,
+      status: :missed("an unconfirmed transfer may take the surplus"),
+    },
+  ]
+}
+
+test "what has come in since is still swept" {
+  run_two_days(6000)
+  expect Teller.sent() == [first_sent, "16 16:30:00 rest 1000"]
+}
+
+test "a transfer that's found not executed is released at the next attempt" {
+  run_two_days(5000, never_arrived)
+  expect Teller.sent() == [first_sent, "16 16:31:15 rest 4000"]
+}
+
+test "a transfer that's found executed is released at the next attempt" {
+  run_two_days(3000, :executed("REF1"))
+  expect Teller.sent() == [first_sent, "16 16:31:15 rest 2000"]
+}
+
+test "a dropped or moved rule's transfer is held back for 7 calendar days, and then still chased" {
+  begin([no_answer])
+  run([loan], "16 00:00:00")
+  moved = Plan { ..loan, account: "other" }
+  run(if each(false, true) { [moved, rest] } else { [rest] }, "23 17:00:00")
+
+  expect Teller.sent().filter(line => line.contains("rest"))
+    == ["16", "17", "18", "19", "22"].map(day => "{day} 16:30:00 rest 3500")
+      + ["23 16:30:00 rest 4000"]
+  expect to_chase(monday, date("2027-03-23")).map(sweep => sweep.transfer.rule) == ["loan"]
+  expect to_chase(tuesday, date("2027-03-23")) == []
+}
+
+test "an earlier transfer whose outcome was never stored is held back too" {
+  begin([])
+  for _ in 0..6 { Journal.update.answer_next(:down("offline")) }
+  run([loan], "16 00:00:00")
+  run([rest], "16 17:00:00")
+  expect Teller.sent() == ["15 16:30:00 loan 500", "16 16:30:00 rest 3500"]
+}
+
+test "an earlier transfer in another currency stops a surplus, but not another account's" {
+  begin([no_answer])
+  run([Plan { ..loan, currency: "EUR" }], "16 00:00:00")
+  run([rest, Plan { name: "other", account: "other" }], "16 17:00:00")
+  expect Teller.sent() == ["15 16:30:00 loan 500", "16 16:30:00 other 4000"]
+}
+
+test "a fixed rule's earlier transfer and today's are each held back once, and neither is reduced" {
+  begin([no_answer, each(no_answer, :failed("busy"))])
+  run([loan], "16 00:00:00")
+  run([loan, rest], "16 16:30:01")
+  expect Teller.sent() == ["15 16:30:00 loan 500", "16 16:30:00 loan 500", "16 16:30:00 rest 3000"]
+}
+
+// Can't read one date.
+type GappedJournal { gap: Date }
+
+GappedJournal is Journal {
+  forward read_sweep, add, update, add_finding
+
+  fn read_date(self, day: Date) -> Journal.read_date {
+    if day != @gap and Journal.read_date(day) is :records(records, findings) {
+      return :records(records, findings)
+    }
+
+    :down("damaged")
+  }
+}
+
+test "no surplus is sent if one of the 7 dates before can't be read" {
+  begin([])
+  day = each(7..=15)
+  with Journal = GappedJournal { gap: Date { ..monday, day } } { run([rest, loan], "15 17:00:00") }
+  expect Teller.sent()
+    == if day == 7 { [first_sent, "15 16:30:00 loan 500"] } else { ["15 16:30:00 loan 500"] }
+}
+
+// Takes 25 s to read a date, so the time limit has room for only two.
+type SlowJournal {}
+
+SlowJournal is Journal {
+  forward read_sweep, add, update, add_finding
+
+  fn read_date(self, day: Date) -> Journal.read_date {
+    if tasks.sleep(25s) is :woke and Journal.read_date(day) is :records(records, findings) {
+      return :records(records, findings)
+    }
+
+    :down("no answer")
+  }
+}
+
+test "dates that are too slow to read in one try are read over several" {
+  begin([])
+  with Journal = SlowJournal {} { run([rest], "15 17:00:00") }
+  expect report() is [Sweep { attempts: 1, status: :swept(Transfer { amount: 4000, .. }, _), .. }]
+}
+
+test "a date that was read for a bank where it had ended is read again for one where it hadn't" {
+  // Auckland's Tuesday sweep is at 16:10 UTC on Monday, just before London's Monday one.
+  begin([no_answer])
+  with_scheduler(scheduler => {
+    scheduler.put_bank(london())
+    scheduler.put_bank(Bank("Auckland", "Pacific/Auckland", "05:40"))
+    scheduler.put_rule(rest.rule())
+    scheduler.put_rule(Rule {
+      ..sample_rule("nzd", accept, "Auckland"),
+      amount: :surplus(0, _ => :available(100)),
+      last_date: tuesday,
+    })
+
+    scheduler.run_until(march("16 17:00:00"))
+  })
+
+  expect Journal.records[0].date == tuesday
+  expect Teller.sent() == [first_sent]
+}
+
+test "dates that were read while the clock was days ahead are read again" {
+  begin([:accepted("ok"), no_answer])
+  Clock.jump_after(30s, 48h + 30m)
+  Clock.jump_after(2m, -48h - 30m)
+  run([rest], "18 17:00:00")
+  expect Teller.sent() == ["17 16:31:00 rest 4000", first_sent]
+}
