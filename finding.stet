@@ -61,7 +61,7 @@ pub fn Scheduler.record_finding(
   claim succeeds == (last Journal.add_finding returned :stored(kept) and kept.verdict == verdict)
 
   if recorded_by.is_blank() { fail :blank_name }
-  if verdict is :executed(text) | :not_executed(text) and text.is_blank() { fail :blank_text }
+  if verdict.detail().is_blank() { fail :blank_text }
 
   now = read_clock()
   (history, findings) = match Journal.read_sweep(rule, date) {
@@ -83,6 +83,12 @@ pub fn Scheduler.record_finding(
     :stored(first) => if first.verdict != verdict { fail :already_found(first) }
     :down(reason) => fail :journal_fault(reason)
     :timed_out | :canceled | :malformed | :cut_short(_) => fail :journal_fault("no answer")
+  }
+}
+
+fn Verdict.detail(self) -> Str {
+  match self {
+    :executed(text) | :not_executed(text) => text
   }
 }
 
