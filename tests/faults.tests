@@ -1,7 +1,7 @@
 // Checks the rules against what the bank saw, whatever is lost, delayed, canceled or restarted.
 
 import sim
-import sweeps { FakeJournal, Journal, Outcome, Rule, Scheduler, Transfer, with_scheduler }
+import sweeps { FakeJournal, Journal, Outcome, Rule, Scheduler, Transfer, Verdict, with_scheduler }
 import tasks
 import ../helpers { date, london, sample_rule, utc, wait_until }
 import ./fake_bank { BankApi, FakeBank, ask_balance, send }
@@ -55,6 +55,91 @@ test "three schedulers that share a journal execute each sweep once" {
   simulate(only: [], () => tasks.each_index(3, _ => run_past_cutoff()))
   expect BankApi.executed.map(call => call.transfer.rule).sorted() == ["fixed", "surplus"]
   expect_a_true_report()
+}
+
+// Stands for staff who tell the truth. Every 20 s they ask the bank about what there is to chase,
+// and then record all that they've ever been told, however old it is.
+fn chase_until(end: Moment) {
+  monday = date("2027-03-01")
+  var replies = List<(Text, Int, Verdict)>()
+  with_scheduler(scheduler => {
+    while Clock.now() < end {
+      for sweep in scheduler.unconfirmed(monday, monday) catch _ { [] } {
+        rule = sweep.transfer.rule
+        was_executed = BankApi.executed.any(call => call.transfer.rule == rule)
+        verdict: Verdict = if was_executed { :executed("ok") } else { :not_executed("lost") }
+        replies.push_unique((rule, sweep.attempt, verdict))
+      }
+
+      _ = tasks.sleep(20s)
+      for (rule, attempt, verdict) in replies {
+        scheduler.record_finding(rule, monday, attempt, "desk", verdict) catch e {
+          expect e is :journal_fault(_) | :already_found(_) | :not_unconfirmed
+        }
+      }
+    }
+  })
+}
+
+// The time is checked here and not at the bank, since the clock may jump while a call is on its
+// way.
+fn send_before_cutoff(transfer: Transfer) -> Outcome {
+  expect Clock.now() < london().cutoff_on(transfer.date)
+  send(transfer)
+}
+
+// Both rules draw on one account, and start in time for a crashed attempt to be found and retried.
+// They end on Monday, since a clock that jumps a day would rightly bring Tuesday's sweeps too.
+fn run_shared_account() {
+  with_scheduler(scheduler => {
+    scheduler.put_bank(london())
+    fixed = Rule {
+      ..sample_rule("fixed", send_before_cutoff),
+      minutes_before_cutoff: 8,
+      last_date: date("2027-03-01"),
+    }
+
+    scheduler.put_rule(fixed)
+    scheduler.put_rule(Rule { ..fixed, name: "surplus", amount: :surplus(1000, ask_balance) })
+    scheduler.run_until(utc("2027-03-01 17:02:00"))
+  })
+}
+
+fn run_rivals_and_staff() {
+  tasks.each_index(4, role => {
+    if role < 2 { run_shared_account() } else { chase_until(utc("2027-03-01 17:02:00")) }
+  })
+}
+
+test "whatever fails, true findings repeat no sweep, make none late, and leave the reserve" {
+  set_time_limit(120s)
+  BankApi.refusals_left = 0
+  BankApi.silences_left = 3
+  wait_until("2027-03-01 16:52:00")
+
+  // A request that reaches the bank after it said that nothing had come makes that finding untrue.
+  simulate(except: [:late_request], () => sim.with_crashes(() => run_rivals_and_staff() catch e {
+    panic("{e}")
+  }))
+
+  expect Set.of(BankApi.executed.map(call => call.transfer.rule)).size == BankApi.executed.size
+  expect BankApi.executed.sum(call => call.transfer.amount) <= 4000
+
+  // Once nothing is under way, one more round settles all that's left.
+  _ = tasks.sleep(6m)
+  chase_until(Clock.now() + 1s)
+  expect with_scheduler(scheduler => scheduler.unconfirmed(date("2027-03-01"), date("2027-03-01")))
+    == []
+  expect_a_true_report()
+}
+
+test "rival schedulers make each retry once, when several staff record its finding" {
+  BankApi.refusals_left = 0
+  BankApi.silences_left = 3
+  wait_until("2027-03-01 16:52:00")
+  simulate(only: [], run_rivals_and_staff)
+  expect BankApi.received.size == 5 and Journal.findings.size == 3
+  expect BankApi.executed.map(call => Int(call.transfer.amount)).sorted() == [500, 3500]
 }
 
 fn send_slowly(transfer: Transfer) -> Outcome {

@@ -162,3 +162,64 @@ test "dates that were read while the clock was days ahead are read again" {
   run([rest], "18 17:00:00")
   expect Teller.sent() == ["17 16:31:00 rest 4000", first_sent]
 }
+
+// The rest plays drawn days, and compares each day's transfers with books that it keeps itself.
+
+type Hundreds = Int where 0 <= it <= 9
+type Choice = Int where 0 <= it <= 3
+type Loan = dropped | moved | answered | unanswered
+
+// In the morning, money comes in, and staff may hear about one of the transfers that they chase.
+data Day { income: Hundreds, reply: (Choice, Bool)?, loan: Loan, is_rest_answered: Bool }
+
+data Doubt { rule: Text, day: Int, amount: Int }
+data Books { balance: Int = 5000, doubts: List<Doubt> = [], sent: List<Text> = [] }
+
+fn Books.hear(edit self, choice: Choice, is_executed: Bool) {
+  if choice >= @doubts.size { return }
+  doubt = @doubts.remove(choice)
+  if is_executed { @balance -= doubt.amount }
+  verdict = if is_executed { Verdict.executed("REF") } else { never_arrived }
+  with_scheduler(scheduler => {
+    scheduler.record_finding(doubt.rule, Date { ..monday, day: doubt.day }, 1, "desk", verdict)
+  })
+}
+
+fn Books.send(edit self, rule: Str, day: Int, amount: Int, is_answered: Bool) {
+  @sent.push("{day} 16:30:00 {rule} {amount}")
+  Teller.answer_with([if is_answered { :accepted("ok") } else { no_answer }])
+  if is_answered { @balance -= amount } else { @doubts.push(Doubt { rule, day, amount }) }
+}
+
+test "each day's surplus is what's left if the bank executes all of the last 7 days' doubts" (
+  days: [Day; 11],
+) {
+  begin([])
+  var books = Books {}
+  for index, drawn in days {
+    day = 15 + index
+    books.balance += 200 * drawn.income
+    if drawn.reply is some((choice, is_executed)) { books.hear(choice, is_executed) }
+    if day is 20 | 21 { continue }
+
+    var plans = List<Plan>()
+    if drawn.loan != :dropped {
+      plans.push(if drawn.loan == :moved { Plan { ..loan, account: "other" } } else { loan })
+      books.send("loan", day, 500, drawn.loan != :unanswered)
+
+      // That came out of the other account.
+      if drawn.loan == :moved { books.balance += 500 }
+    }
+
+    Teller.set_balance(books.balance)
+    at_risk = books.doubts.filter(doubt => day - doubt.day <= 7).sum(doubt => doubt.amount)
+    spare = books.balance - at_risk - 1000
+    if spare > 0 { books.send("rest", day, spare, drawn.is_rest_answered) }
+
+    at("{day} 16:29:00")
+    run(plans + [rest], "{day} 16:30:01")
+    expect Teller.sent() == books.sent
+    expect to_chase(monday, Date { ..monday, day }).map(sweep => Int(sweep.transfer.amount))
+      == books.doubts.map(doubt => doubt.amount)
+  }
+}

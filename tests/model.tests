@@ -1,10 +1,10 @@
-// Runs generated banks, rules and outages from a Friday to a Monday, and compares every submission
-// and report with a plain model of the spec. The model counts seconds from the start of March 2027
-// in UTC, and uses none of the package's calendar code.
+// Runs generated banks, rules, outages and findings from a Friday to a Monday, and compares every
+// submission and report with a plain model of the spec. The model counts seconds from the start of
+// March 2027 in UTC, and uses none of the package's calendar code.
 
 import sim
 import sweeps {
-  Account, Bank, FakeJournal, Journal, Outcome, Rule, Scheduler, Status, Timing, Transfer,
+  Account, Bank, FakeJournal, Journal, Outcome, Rule, Scheduler, Status, Timing, Transfer, Verdict,
   with_scheduler,
 }
 import tasks
@@ -38,7 +38,17 @@ data Calendar { closing: Closing, holiday: Day?, is_open_on_saturday: Bool }
 
 // On each date, the bank refuses the rule this many times. Then it accepts, or doesn't answer.
 // Staff may end the rule before its reports are made.
-data Plan { city: City, lead: Span, refusals: Refusals, is_answered: Bool, is_retired: Bool }
+data Plan {
+  city: City,
+  lead: Span,
+  refusals: Refusals,
+  is_answered: Bool,
+  reply: Reply?,
+  is_retired: Bool,
+}
+
+// Staff record this some time after an attempt that got no answer. The bank accepts any retry.
+data Reply { delay: Span, is_executed: Bool }
 
 // No scheduler runs from some time before one of the cutoffs.
 data Outage { city: City, day: Day, before_cutoff: Span, length: Span }
@@ -90,6 +100,11 @@ fn World.expected_attempts(self, plan: Plan, day: Day) -> List<Int>? {
   var second = @next_second_up(max(cutoff - 60 * lead_minutes(plan), midnight(plan.city, day)))
   while second < cutoff and attempts.size <= plan.refusals {
     attempts.push(second)
+    if attempts.size > plan.refusals and not plan.is_answered and plan.reply is some(reply) {
+      retry = @next_second_up(second + reply.delay.seconds + wait)
+      if not reply.is_executed and retry < cutoff { attempts.push(retry) }
+    }
+
     second = @next_second_up(second + wait)
     wait = min(2 * wait, 100)
   }
@@ -122,7 +137,11 @@ fn submit(plan: Plan, transfer: Transfer) -> Outcome {
   Banks.receive(Submission { rule: transfer.rule, date: transfer.date, second })
   count = Banks.seconds_of(transfer.rule, transfer.date).size
   if count <= plan.refusals { return :failed("refusal {count}") }
-  if plan.is_answered { :accepted("ok") } else { :abandoned("no answer") }
+  if plan.is_answered or count > plan.refusals + 1 {
+    :accepted("ok")
+  } else {
+    :abandoned("no answer")
+  }
 }
 
 fn World.set_up(self, edit scheduler: Scheduler) {
@@ -154,6 +173,29 @@ fn World.run_until(self, end: Int) {
   })
 }
 
+// Stands for staff, who record each reply from a process of their own, even during an outage.
+fn World.record_reply(self, index: Size, day: Day) {
+  plan = @plans[index]
+  reply = plan.reply else return
+  unanswered = @expected_attempts(plan, day)?.get(plan.refusals) else return
+  if plan.is_answered { return }
+
+  _ = tasks.sleep(at(unanswered + reply.delay.seconds) - Clock.now())
+  verdict: Verdict = if reply.is_executed { :executed("REF") } else { :not_executed("lost") }
+  with_scheduler(scheduler => {
+    scheduler.record_finding("rule {index}", march(day), plan.refusals + 1, "desk", verdict)
+  })
+}
+
+fn World.run_between_outages(self) {
+  for (start, end) in @downtimes() {
+    @run_until(start)
+    _ = tasks.sleep(at(end) - Clock.now())
+  }
+
+  @run_until(last_second)
+}
+
 fn World.reported(self, rule: Str, plan: Plan, day: Day) -> (Int, Status)? {
   report = with_scheduler(scheduler => {
     @set_up(edit scheduler)
@@ -173,12 +215,10 @@ test "submissions and reports agree with a plain model" (world: World) {
   sim.set_max_delay(0ms)
   with Journal = FakeJournal {}, Banks = Inbox {} {
     _ = tasks.sleep(at(first_second) - Clock.now())
-    for (start, end) in world.downtimes() {
-      world.run_until(start)
-      _ = tasks.sleep(at(end) - Clock.now())
-    }
-
-    world.run_until(last_second)
+    _ = tasks.all(
+      () => world.run_between_outages(),
+      () => tasks.each_index(3 * 4, number => world.record_reply(number / 4, 5 + number % 4)),
+    )
 
     var total = 0
     for index, plan in world.plans {
@@ -200,8 +240,16 @@ test "submissions and reports agree with a plain model" (world: World) {
         expect count == attempts.size
         if count <= plan.refusals {
           expect status == :missed(if count > 0 { "refusal {count}" } else { none })
+        } else if plan.is_answered or count > plan.refusals + 1 {
+          expect status is :swept(_, "ok")
+        } else if plan.reply is some(reply) {
+          expect if reply.is_executed {
+            status is :swept(_, "REF")
+          } else {
+            status == :missed("lost")
+          }
         } else {
-          expect if plan.is_answered { status is :swept(..) } else { status is :unconfirmed(..) }
+          expect status is :unconfirmed(..)
         }
       }
     }
