@@ -57,6 +57,14 @@ pub fn Scheduler.record_finding(
       }
   }
 
+  // An unconfirmed attempt's finding is always offered to the journal, unless it's blank.
+  claim Journal.read_sweep called == not (recorded_by.is_blank() or verdict.detail().is_blank())
+  claim Journal.add_finding called
+    or not (last read_clock returned time
+      and last Journal.read_sweep returned :records(stored, _)
+      and stored.any(record => record.attempt == attempt)
+      and stored.all(record => record.attempt != attempt or is_unconfirmed(record, time, @timing)))
+
   // It succeeds exactly when the verdict that the journal keeps is this one.
   claim succeeds == (last Journal.add_finding returned :stored(kept) and kept.verdict == verdict)
 
@@ -94,8 +102,7 @@ fn Verdict.detail(self) -> Str {
 
 // Returns the records as they count, now that these findings have been made.
 fn apply_findings(take records: List<Record>, findings: [Finding]) -> List<Record> {
-  claim result.size == records.size
-  claim every at, record in records { counts_as(record, findings, result[at]) }
+  claim all_count_as(records, findings, result)
 
   if findings.is_empty() { return records }
   by_attempt = Map.of(findings, finding => (finding.key(), finding))
@@ -119,6 +126,11 @@ fn Record.settled_by(self, finding: Finding) -> Record {
     }
     :settled(_, :accepted(_)) | :no_balance(_) | :no_surplus => self
   }
+}
+
+spec fn all_count_as(stored: [Record], findings: [Finding], counted: [Record]) -> Bool {
+  counted.size == stored.size
+    and every at, record in stored { counts_as(record, findings, counted[at]) }
 }
 
 // Whether a record that's stored counts as `counted`. Only a finding that names it can change it.

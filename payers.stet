@@ -58,6 +58,11 @@ fn Rule.related_sweeps(
     every name in account_rules { related.has(SweepKey { rule: name, date: today }) }
   }
 
+  claim before unsettled_sweeps(account, _, date) { account == @from and date == today }
+  claim if @amount is :surplus(..) and result is some(related) {
+    last unsettled_sweeps returned some(found) and every sweep in found { related.has(sweep) }
+  }
+
   if @amount is :fixed(_) { return [] }
   var sweeps = Set.of(account_rules.map(name => SweepKey { rule: name, date: today }))
   sweeps.extend(try tasks.limit_waits(limit, () => unsettled_sweeps(@from, bank, today)))
@@ -65,12 +70,29 @@ fn Rule.related_sweeps(
 }
 
 fn unsettled_sweeps(account: Account, bank: Bank, today: Date) -> List<SweepKey>? {
+  // There's an answer only if today and each of the 7 dates before it could be read.
+  claim if result is not none {
+    every days in 0..8 {
+      if today.plus_days(-days) is some(date) { recorded_payers(account, date) returned some(_) }
+    }
+  }
+
+  claim if result is some(found) {
+    every recorded_payers(_, date) returned answer {
+      answer is some(names) and every rule in names { found.has(SweepKey { rule, date }) }
+    }
+  }
+
   var sweeps = List<SweepKey>()
   for days in 0..=days_held_back {
-    date = today.plus_days(-days) else break
-    for rule in try recorded_payers(account, date, bank, today) {
-      sweeps.push(SweepKey { rule, date })
+    invariant every recorded_payers(_, read_date) returned answer {
+      answer is some(names)
+        and every rule in names { sweeps.has(SweepKey { rule, date: read_date }) }
     }
+
+    date = today.plus_days(-days) else break
+    payers = try recorded_payers(account, date, bank, today)
+    sweeps.append(payers.map(rule => SweepKey { rule, date }))
   }
 
   sweeps

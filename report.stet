@@ -99,22 +99,45 @@ pub data Unconfirmed { transfer: Transfer, attempt: AttemptNumber, reason: Text 
 // Lists the unconfirmed sweeps from `first` to `last`, inclusive, by date and then rule name.
 pub fn Scheduler.unconfirmed(self, first: Date, last: Date) -> List<Unconfirmed>
     fails JournalUnreadable uses Clock, Journal {
+  claim before read_clock { not Journal.read_date called }
+  claim before read_records(date) { first <= date <= last }
+  claim if succeeds {
+    every date in first.through(last) { read_records(date) returned _ }
+  }
+
   now = read_clock()
   var sweeps = List<Unconfirmed>()
   for date in first.through(last) {
     (records, _) = read_records(date)
-    for record in records.sorted_by(record => (record.rule[..], record.attempt)) {
-      if record.status(now, @timing) is some(:unconfirmed(transfer, reason)) {
-        sweeps.push(Unconfirmed { transfer, attempt: record.attempt, reason })
-      }
-    }
+    sweeps.append(unconfirmed_among(records, now, @timing))
   }
 
   sweeps
 }
 
+fn unconfirmed_among(records: [Record], now: Moment, timing: Timing) -> List<Unconfirmed> {
+  claim every record in records {
+    if is_unconfirmed(record, now, timing) { result.any(sweep => is_listed_as(record, sweep)) }
+  }
+
+  claim every sweep in result {
+    records.any(record => is_unconfirmed(record, now, timing) and is_listed_as(record, sweep))
+  }
+
+  records.sorted_by(record => (record.rule[..], record.attempt)).filter_map(record => {
+    :unconfirmed(transfer, reason) = try record.status(now, timing) else return none
+    Unconfirmed { transfer, attempt: record.attempt, reason }
+  })
+}
+
 // Returns a date's records, with its findings applied, and those findings.
 fn read_records(date: Date) -> (List<Record>, List<Finding>) fails JournalUnreadable {
+  claim if succeeds {
+    last Journal.read_date(date) returned :records(stored, found)
+      and all_count_as(stored, found, result.0)
+      and result.1 == found
+  }
+
   match Journal.read_date(date) {
     :records(records, findings) => (apply_findings(records, findings), findings)
     :down(reason) => fail JournalUnreadable { reason }
@@ -272,6 +295,10 @@ fn Record.status(self, now: Moment, timing: Timing) -> Status? {
 spec fn is_unconfirmed(record: Record, now: Moment, timing: Timing) -> Bool {
   record.state is :settled(_, :abandoned(_))
     or (record.state is :submitting(_) and now - record.at >= timing.time_limit + 5m)
+}
+
+spec fn is_listed_as(record: Record, sweep: Unconfirmed) -> Bool {
+  transfer_of(record) == sweep.transfer and record.attempt == sweep.attempt
 }
 
 spec fn transfer_of(record: Record) -> Transfer? {

@@ -16,6 +16,7 @@ pub fn Scheduler.run_until(self, end: Moment) fails Canceled uses Clock, Journal
   // An attempt is submitted, and a record changed, only by way of the steps that have claims.
   claim never uses Attempt.submit except [Rule.advance]
   claim never uses Journal.update except [Attempt.settle]
+  claim never uses Journal.add_finding
 
   start = Clock.now()
   var by_account = Map<Account, List<Text>>()

@@ -95,6 +95,11 @@ fn next_look(window: Window, timing: Timing) -> Moment {
 
 // Returns a sweep's records, with its findings applied.
 fn read_history(rule: Str, date: Date) -> List<Record>? {
+  claim if result is some(counted) {
+    last Journal.read_sweep(rule, date) returned :records(stored, found)
+      and all_count_as(stored, found, counted)
+  }
+
   answer = Journal.read_sweep(rule, date)
   :records(history, findings) = answer else {
     if answer is not :canceled { Log.line("couldn't read the records of {rule}: {answer}") }
