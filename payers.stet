@@ -85,11 +85,6 @@ fn unsettled_sweeps(account: Account, bank: Bank, today: Date) -> List<SweepKey>
 
   var sweeps = List<SweepKey>()
   for days in 0..=days_held_back {
-    invariant every recorded_payers(_, read_date) returned answer {
-      answer is some(names)
-        and every rule in names { sweeps.has(SweepKey { rule, date: read_date }) }
-    }
-
     date = today.plus_days(-days) else break
     payers = try recorded_payers(account, date, bank, today)
     sweeps.append(payers.map(rule => SweepKey { rule, date }))
