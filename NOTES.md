@@ -26,11 +26,10 @@
 - A scheduler that finds another's attempt under way keeps looking, and makes the retry if that attempt fails.
 - A retry whose wait would last until the cutoff isn't made early. The sweep is missed.
 - A submission that got no answer is unconfirmed, which is neither swept nor missed. It's retried only if it's found not executed.
-- An attempt with no outcome on record is under way, until the time limit and 5 more minutes have passed since it was recorded. Then it's unconfirmed. An action is never started once its attempt has been on record for 5 minutes: that attempt fails.
-- Staff can record a finding for an unconfirmed attempt at any time, for any date, even if its rule isn't put. Found executed, it counts as accepted. Found not executed, it counts as refused at the time of the finding, and a run in any process retries it after the usual wait. A finding isn't an attempt, and the report gives each one.
-- A finding is final. The same verdict and text again, from anyone, succeeds and changes nothing. Any other is refused, even if the text differs only by a space. So is one with a blank name or text, or for an attempt that doesn't exist, is under way, or was settled without a finding.
-- If an action's outcome is stored after a finding, an acceptance wins, and otherwise the finding stands.
-- The list to chase has the unconfirmed sweeps from one date to another, inclusive, by date and then rule name. It's empty if the first date is after the last.
+- An action is never started once its attempt has been on record for 5 minutes: that attempt fails. Waiting for a turn to write the record doesn't count.
+- A finding doesn't add to the count of attempts. A repeat's text has to match exactly, even in its spaces, and a repeat with a blank name is refused.
+- An attempt that was unconfirmed for want of an outcome takes no finding once an acceptance or a failure has been stored for it.
+- The list to chase is empty if its first date is after its last.
 - An amount is either fixed, or the surplus over a balance to keep.
 - The balance is read again for each attempt, and a failure to read it counts as a failed attempt. If there's no surplus, the sweep is over for that date, and isn't missed.
 - A surplus is swept less the account's transfers that are unconfirmed or under way, from that date and the 7 calendar days before, even if the balance already shows them. A finding ends that. If that leaves nothing, or one of them is in another currency, the attempt counts as failed, and the sweep may end up missed. That includes the rule's own transfers, and those of a rule that has since been dropped or given another account. Nothing is held back twice, and a fixed amount is never reduced.
@@ -43,4 +42,4 @@
 - A report judges past dates by the present banks and rules. A holiday that's added later clears that date's misses. A sweep that was never attempted is listed only if its rule is put, and due on that date. A transfer that was or may have been made is always listed.
 - If a failed sweep's rule now has a bank that's closed on that date, but the bank that last refused it is put and open, that bank judges it.
 - A rule that sweeps an account into itself is refused.
-- `FolderJournal` treats a missing folder or a damaged record as a fault, and never as an empty journal. So is one record that's missing just before another of its sweep. It can't tell that a sweep's last record, or several in a row, were removed. The folder has to be made by hand, for the demo too.
+- `FolderJournal` treats a missing folder or a damaged record or finding as a fault, and never as an empty journal. So is one record that's missing just before another of its sweep, or a last one whose finding remains. Otherwise it can't tell that a sweep's last record, several in a row, or a finding were removed. The folder has to be made by hand, for the demo too.
