@@ -108,6 +108,12 @@ fn unconfirmed_transfers(account: Account, payments: [Record]) -> List<Transfer>
 
 // Returns the transfers of those rules that have a fixed amount, and are due on that date.
 fn fixed_transfers(rules: [read Rule], bank: Bank, date: Date) -> List<Transfer> {
+  claim every rule in rules {
+    if rule.amount is :fixed(amount) and rule.window(bank, date) is not none {
+      result.has(rule.transfer(date, amount))
+    }
+  }
+
   var transfers = List<Transfer>()
   for rule in rules {
     if rule.amount is :fixed(amount) and rule.window(bank, date) is not none {

@@ -47,7 +47,7 @@ pub fn Scheduler.report(self, date: Date) -> List<Sweep> fails JournalUnreadable
     uses Clock, Journal {
   // The clock comes first. Otherwise a sweep that was made between the two reads would seem missed.
   claim before read_clock { not Journal.read_date called }
-  claim before status_of(_, _, time) { read_clock returned time }
+  claim before status_of(_, _, time, timing) { read_clock returned time and timing == @timing }
   claim before Journal.read_date(asked) { asked == date }
   claim succeeds == Journal.read_date returned :records(_, _)
 
@@ -103,6 +103,13 @@ pub fn Scheduler.unconfirmed(self, first: Date, last: Date) -> List<Unconfirmed>
   claim before read_records(date) { first <= date <= last }
   claim if succeeds {
     every date in first.through(last) { read_records(date) returned _ }
+  }
+
+  claim before unconfirmed_among(given, time, timing) {
+    last read_records returned answer
+      and given == answer.0
+      and read_clock returned time
+      and timing == @timing
   }
 
   now = read_clock()
