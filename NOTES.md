@@ -1,10 +1,10 @@
 # Notes
 
 ## Open questions about the spec
-- **Should the report flag a sweep that a wrong finding has repeated?** It doesn't. If an attempt is found not executed and retried, and its own acceptance is then stored after all, the sweep shows as swept, with the earlier confirmation and the finding. If the retry is unconfirmed, it's still in the list to chase, since it's held back until it has a finding. The alternative is a status of its own.
+- **Should the journal remember a rule's names?** It doesn't, since the ticket has them put again after a restart. A rule's attempts are recorded under its oldest name, which the schedulers from before and after a rename both know. So a scheduler that's started without that name can repeat that day's sweep, even if its rule has the same present name. README.md warns of it. The alternative is a new kind of record under each other name, which earlier versions and callers' own journals couldn't read.
 
 ## Rules that must always hold
-1. No sweep is executed twice for one business date, even after a restart.
+1. No sweep is executed twice for one business date, even after a restart or a rename, or by schedulers from before and after a rename.
 2. A submission that the bank accepted is never retried.
 3. No attempt starts at or after the bank's local cutoff for that date.
 4. A missed sweep is reported, and isn't carried into the next day.
@@ -15,6 +15,8 @@
 9. A sweep that was attempted on a date when its bank is open is always in that date's report.
 10. A finding settles only the attempt that it names. No true finding, however late or often repeated, lets a sweep be executed twice or after its cutoff.
 11. Journals that were already written still open, and their unconfirmed sweeps take findings.
+12. A renamed rule's past reports are as they were, apart from its name.
+13. No two rules that are put share a name, present or former.
 
 ## Other rules
 - The bank that holds the source account alone sets the calendar and the cutoff. The receiving bank's aren't consulted.
@@ -42,4 +44,9 @@
 - A report judges past dates by the present banks and rules. A holiday that's added later clears that date's misses. A sweep that was never attempted is listed only if its rule is put, and due on that date. A transfer that was or may have been made is always listed.
 - If a failed sweep's rule now has a bank that's closed on that date, but the bank that last refused it is put and open, that bank judges it.
 - A rule that sweeps an account into itself is refused.
+- A rule's sweep is the same one under all its names. A rename in the middle of a day keeps its count of attempts, its wait, and what's held back for it.
+- `Scheduler.rule` finds a rule only by its present name.
+- If a rule is replaced by one that leaves out some of its names, the scheduler still looks for its sweeps under them, until it's restarted or another rule is given that name.
+- A finding's own `rule` is the name that its attempt is recorded under, whichever name it was given under. A scheduler that doesn't have the rule lists the sweep under that name too.
+- A rule that was renamed without giving its former name may have attempts under two names on one date. Once it has both names, they count as one sweep. But if more than one name has an attempt that didn't fail, each is reported, so that no transfer is hidden. If two of those attempts have the same number and could both take a finding, it goes to the one whose transfer has the name that's given. Under any other name there's no such attempt.
 - `FolderJournal` treats a missing folder or a damaged record or finding as a fault, and never as an empty journal. So is one record that's missing just before another of its sweep, or a last one whose finding remains. Otherwise it can't tell that a sweep's last record, several in a row, or a finding were removed. The folder has to be made by hand, for the demo too.
