@@ -64,7 +64,7 @@ pub fn Scheduler.report(self, date: Date) -> List<Sweep> fails JournalUnreadable
 
   // The journal may also know of rules that this scheduler doesn't have.
   var histories = Map<Text, List<Record>>()
-  for name, _ in @rules { histories[name] = [] }
+  for rule in @rules { histories[rule.name] = [] }
   for at, record in records {
     invariant every seen in records[..at] {
       histories.get(seen.rule) is some(own) and not own.is_empty()
@@ -182,7 +182,7 @@ fn Scheduler.deadline(self, rule_name: Str, history: [Record], date: Date) -> Mo
 }
 
 fn Scheduler.bank_of_sweep(self, rule_name: Str, history: [Record], date: Date) -> read Bank? {
-  claim if @rules.get(rule_name) is some(known) {
+  claim if @rule(rule_name) is some(known) {
     if not @banks[known.from.bank].is_open(date)
         and last_refused(history) is some(transfer)
         and @banks.get(transfer.from.bank) is some(other)
@@ -197,7 +197,7 @@ fn Scheduler.bank_of_sweep(self, rule_name: Str, history: [Record], date: Date) 
     result is none
   }
 
-  rule = @rules.get(rule_name) else return @bank_that_refused(history)
+  rule = @rule(rule_name) else return @bank_that_refused(history)
   bank = @bank_of(rule.from)
 
   // Moving a rule to a bank that was closed doesn't clear what it owed at one that was open.
@@ -234,13 +234,13 @@ fn last_refused(history: [Record]) -> Transfer? {
 
 fn Scheduler.window(self, rule_name: Str, date: Date) -> Window? {
   // Only the bank that holds the source account has a say.
-  claim if @rules.get(rule_name) is some(known) {
+  claim if @rule(rule_name) is some(known) {
     result == known.window(@banks[known.from.bank], date)
   } else {
     result is none
   }
 
-  rule = try @rules.get(rule_name)
+  rule = try @rule(rule_name)
   rule.window(@bank_of(rule.from), date)
 }
 

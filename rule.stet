@@ -11,8 +11,9 @@ pub type Minutes = Int where it > 0
 pub data Account { bank: Text, number: Text }
 
 pub data Rule {
-  // Past attempts are found by this name, so a rule that's renamed counts as a new one.
   name: Text,
+  // Oldest first. Past attempts are found by these too, so none may ever be left out.
+  former_names: List<Text> = [],
   from: Account,  // The rule follows the calendar of this account's bank.
   to: Account,
   currency: Text,
@@ -45,6 +46,18 @@ pub data Transfer {
 // - `abandoned` says why nobody knows whether it was made, as after a timeout. It's retried only
 //   after a finding that it wasn't.
 pub type Outcome = accepted(Text) | failed(Text) | abandoned(Text)
+
+// Returns each of the rule's names once, oldest first.
+fn Rule.names(self) -> List<Text> {
+  claim every name: Text { result.has(name) == @has_name(name) }
+
+  var names = List<Text>()
+  for name in @former_names { names.push_unique(name) }
+  names.push_unique(@name)
+  names
+}
+
+fn Rule.has_name(self, name: Str) -> Bool { name == @name or @former_names.has(name) }
 
 // The time in which a rule's attempts may start on one date. It includes `opens`, but not `cutoff`.
 data Window { date: Date, opens: Moment, cutoff: Moment }

@@ -19,8 +19,8 @@ pub fn Scheduler.run_until(self, end: Moment) fails Canceled uses Clock, Journal
   claim never uses Journal.add_finding
 
   start = Clock.now()
-  var by_account = Map<Account, List<Text>>()
-  for name, rule in @rules { by_account.get_or_insert(rule.from, []).push(name) }
+  var by_account = Map<Account, List<Size>>()
+  for place, rule in @rules { by_account.get_or_insert(rule.from, []).push(place) }
 
   with Adds = Semaphore.new(max_writes_of_each_kind),
       Updates = Semaphore.new(max_writes_of_each_kind),
@@ -50,23 +50,26 @@ fn first_turns(count: Size, at: Moment) -> Heap<Turn> {
   Heap.of(List.filled_by(count, place => Turn { at, place }), is_sooner)
 }
 
-fn Scheduler.run_account(self, account: Account, rule_names: [Text], start: Moment, end: Moment) {
+fn Scheduler.run_account(self, account: Account, places: [Size], start: Moment, end: Moment) {
   claim before Rule.advance(_, calendar) { identical(calendar, @banks[account.bank]) }
 
   bank = @bank_of(account)
 
   // After a late start, several rules are due at once. They keep the order that they'd have had.
-  names = rule_names.sorted_by(name => -@rules[name].minutes_before_cutoff)
   var rules = List<read Rule>()
-  for name in names { rules.push(@rules[name]) }
+  for place in places.sorted_by(place => -@rules[place].minutes_before_cutoff) {
+    rules.push(@rules[place])
+  }
 
-  var turns = first_turns(names.size, start), previous = start, has_attempted = false
+  names = rules.map(rule => rule.name)
+
+  var turns = first_turns(rules.size, start), previous = start, has_attempted = false
   while not tasks.is_canceled() {
     now = Clock.now()
 
     // Turns that were worked out on another date, or before the clock was set back, no longer hold.
     if now < previous or bank.date_at(now) != bank.date_at(previous) {
-      turns = first_turns(names.size, now)
+      turns = first_turns(rules.size, now)
     }
 
     previous = now

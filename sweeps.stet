@@ -24,9 +24,18 @@ import ./attempt {
 pub type Scheduler {
   timing: Timing,
   banks: Map<Text, Bank> = Map(),
-  rules: Map<Text, Rule> = Map(),
+  rules: List<Rule> = [],  // in the order that they were added
+  // For each name, present or former, the place in `rules` of the last rule that had it.
+  places: Map<Text, Size> = Map(),
 }
-  claim every _, rule in @rules { @banks.has(rule.from.bank) }
+  claim every rule in @rules { @banks.has(rule.from.bank) }
+  claim every _, place in @places { place < @rules.size }
+
+  // Each of a rule's names leads to it, so no two rules share one.
+  claim every place, rule in @rules {
+    @places.get(rule.name) == place
+      and every name in rule.former_names { @places.get(name) == place }
+  }
 
 // Calls `work` with an empty scheduler. Rules hold actions, which can't outlast this call, so make
 // them inside `work`. Provide the Journal, and the ports that the actions use, around the call.
@@ -43,14 +52,30 @@ pub fn with_scheduler<R: Owned, E>(
 // Adds a bank, or replaces the one that has its name.
 pub fn Scheduler.put_bank(edit self, take bank: Bank) { @banks[bank.name] = bank }
 
-// Adds a rule, or replaces the one that has its name. A sweep that's over isn't run again.
+// Adds a rule, or replaces the one that's put under its present name or a former one, and takes
+// that rule's place in the order. A sweep that's over isn't run again.
 pub fn Scheduler.put_rule(edit self, take rule: Rule) fails SetupError {
   if not @banks.has(rule.from.bank) { fail :unknown_bank(rule.from.bank) }
   if rule.from == rule.to { fail :same_account(rule.name) }
-  @rules[rule.name] = rule
+
+  names = rule.names()
+  replaced = names.first_where(name => @rule(name) is not none)
+  place = if replaced is some(name) { @places[name] } else { @rules.size }
+  for name in names {
+    if @places.get(name) is some(other) and other != place and @rules[other].has_name(name) {
+      fail :name_in_use(name)
+    }
+  }
+
+  for name in names { @places[name] = place }
+  if place < @rules.size { @rules[place] = rule } else { @rules.push(rule) }
 }
 
-pub fn Scheduler.rule(self, name: Str) -> read Rule? { @rules.get(name) }
+// Finds a rule by its present name.
+pub fn Scheduler.rule(self, name: Str) -> read Rule? {
+  rule = @rules[try @places.get(name)]
+  if rule.name == name { rule } else { none }
+}
 
 fn Scheduler.bank_of(self, account: Account) -> read Bank {
   @banks.get(account.bank) else panic("a rule is stored only if its bank is")
@@ -62,6 +87,7 @@ pub type SetupError =
   | invalid_cutoff(Text)
   | unknown_bank(Text)
   | same_account(Text)
+  | name_in_use(Text)
 
 SetupError is Shown {
   fn text(self) -> Text {
@@ -71,6 +97,7 @@ SetupError is Shown {
       :invalid_cutoff(text) => "{text} isn't a cutoff: write a time after midnight, such as 17:30"
       :unknown_bank(name) => "no bank named {name} has been added"
       :same_account(rule) => "the rule {rule} sweeps an account into itself"
+      :name_in_use(name) => "{name} is another rule's name, or one of its former names"
     }
   }
 }
