@@ -42,7 +42,8 @@ JournalUnreadable is Shown {
   fn text(self) -> Text { "couldn't read the journal: {@reason}" }
 }
 
-// Lists the sweeps of a business date, by rule name. It may be called while `run_until` is running.
+// Lists the sweeps of a business date, by their rules' present names. It may be called while
+// `run_until` is running.
 pub fn Scheduler.report(self, date: Date) -> List<Sweep> fails JournalUnreadable
     uses Clock, Journal {
   // The clock comes first. Otherwise a sweep that was made between the two reads would seem missed.
@@ -53,44 +54,61 @@ pub fn Scheduler.report(self, date: Date) -> List<Sweep> fails JournalUnreadable
 
   // While the banks are open, no attempted sweep is left out.
   claim if succeeds and every _, bank in @banks { bank.is_open(date) } {
-    last Journal.read_date returned :records(stored, _)
-      and every record in stored { result.any(sweep => sweep.rule == record.rule) }
+    last Journal.read_date returned :records(stored, _) and every record in stored {
+      result.any(sweep => sweep.rule == @present_name(record.rule))
+    }
   }
 
   now = read_clock()
   (records, findings) = read_records(date)
-  findings_by_rule =
-    findings.sorted_by(finding => finding.attempt).group_by(finding => finding.rule)
+  findings_by_rule = findings
+    .sorted_by(finding => finding.attempt)
+    .group_by(finding => Text(@present_name(finding.rule)))
 
   // The journal may also know of rules that this scheduler doesn't have.
   var histories = Map<Text, List<Record>>()
   for rule in @rules { histories[rule.name] = [] }
   for at, record in records {
     invariant every seen in records[..at] {
-      histories.get(seen.rule) is some(own) and not own.is_empty()
+      histories.get(@present_name(seen.rule)) is some(own) and not own.is_empty()
     }
 
-    histories.get_or_insert(record.rule, []).push(record)
+    histories.get_or_insert(@present_name(record.rule), []).push(record)
   }
 
   var sweeps = List<Sweep>()
   for name, history in histories {
     invariant if every _, bank in @banks { bank.is_open(date) } {
       every seen in records {
-        _rest.has(seen.rule) or sweeps.any(sweep => sweep.rule == seen.rule)
+        _rest.has(@present_name(seen.rule))
+          or sweeps.any(sweep => sweep.rule == @present_name(seen.rule))
       }
     }
 
-    status = status_of(history, @deadline(name, history, date), now, @timing) else continue
-    sweeps.push(Sweep {
-      rule: name,
-      attempts: history.size,
-      status,
-      findings: findings_by_rule.get(name) else [],
-    })
+    for (own, found) in separate_sweeps(history, findings_by_rule.get(name) else []) {
+      status = status_of(own, @deadline(name, own, date), now, @timing) else continue
+      sweeps.push(Sweep { rule: name, attempts: own.size, status, findings: found })
+    }
   }
 
   sweeps.sorted_by(sweep => sweep.rule[..])
+}
+
+// A rule's records for a date are nearly always one sweep. But one that was renamed without giving
+// its former name may have been swept under each, and neither transfer may hide the other.
+fn separate_sweeps(history: [Record], findings: [Finding]) -> List<(List<Record>, List<Finding>)> {
+  ended = history.filter(record => not record.state.can_retry())
+  if ended.all(record => record.rule == ended[0].rule) { return [(copy history, copy findings)] }
+
+  Set.of(history.map(record => record.rule))
+    .keys()
+    .sorted()
+    .map(
+      name => (
+        history.filter(record => record.rule == name),
+        findings.filter(finding => finding.rule == name),
+      )
+    )
 }
 
 // A sweep to ask the bank about. Its transfer gives the rule and the date.

@@ -77,6 +77,11 @@ pub fn Scheduler.rule(self, name: Str) -> read Rule? {
   if rule.name == name { rule } else { none }
 }
 
+// Returns `name` itself if no rule here has had it.
+fn Scheduler.present_name(self, name: Str) -> Str {
+  if @places.get(name) is some(place) { @rules[place].name } else { name }
+}
+
 fn Scheduler.bank_of(self, account: Account) -> read Bank {
   @banks.get(account.bank) else panic("a rule is stored only if its bank is")
 }

@@ -33,6 +33,7 @@ pub fn FakeTeller.answer(edit self, transfer: Transfer, now: Moment) -> Outcome 
 // A rule with no fixed amount sweeps the surplus over 1000.
 pub data Plan {
   name: Text,
+  former_names: List<Text> = [],
   fixed: Int? = none,
   lead: Int = 30,
   account: Text = "main",
@@ -41,11 +42,13 @@ pub data Plan {
 }
 
 pub const loan = Plan { name: "loan", fixed: 500 }
+pub const term_loan = Plan { ..loan, name: "term loan", former_names: ["loan"] }
 pub const rest = Plan { name: "rest" }
 
 pub fn Plan.rule(self) -> Rule {
   Rule {
     ..sample_rule(@name, transfer => Teller.answer(transfer, Clock.now())),
+    former_names: @former_names,
     from: Account { bank: "London", number: @account },
     currency: @currency,
     amount: if @fixed is some(fixed) {
