@@ -27,8 +27,9 @@ pub FindingError is Shown {
   }
 }
 
-// Records what the bank said about an unconfirmed attempt. The rule needn't be put, and it may be
-// called while `run_until` is running. Giving the same verdict again changes nothing.
+// Records what the bank said about an unconfirmed attempt, under any of its rule's names. If the
+// rule isn't put, give the name that `unconfirmed` lists. It may be called while `run_until` is
+// running. Giving the same verdict again changes nothing.
 pub fn Scheduler.record_finding(
   self,
   rule: Str,
@@ -40,30 +41,32 @@ pub fn Scheduler.record_finding(
   claim never uses Journal.add
   claim never uses Journal.update
   claim before Journal.add_finding(given) {
-    (given.rule, given.date, given.attempt) == (rule, date, attempt)
+    @present_name(given.rule) == @present_name(rule)
+      and (given.date, given.attempt) == (date, attempt)
       and (given.verdict, given.recorded_by) == (verdict, recorded_by)
   }
 
   // The clock comes first. Otherwise an attempt that was settled between the two reads could seem
   // to have run out of time.
-  claim before read_clock { not Journal.read_sweep called }
-  claim before Journal.add_finding {
-    last read_clock returned time
-      and last Journal.read_sweep(rule, date) returned :records(stored, found)
-      and any record in stored {
-        record.attempt == attempt
-          and (is_unconfirmed(record, time, @timing)
-            or found.any(other => other.attempt == attempt))
-      }
+  claim before read_clock { not refusal_under called }
+  claim before refusal_under(_, day, number, time, timing) {
+    last read_clock returned time and (day, number, timing) == (date, attempt, @timing)
   }
 
-  // An unconfirmed attempt's finding is always offered to the journal, unless it's blank.
-  claim Journal.read_sweep called == not (recorded_by.is_blank() or verdict.detail().is_blank())
+  claim before Journal.add_finding(given) { refusal_under(given.rule) returned none }
+
+  // Unless it's blank, the finding is offered to the journal if the attempt can take it under the
+  // name that's given, or under just one of the rule's names.
+  claim refusal_under called == not (recorded_by.is_blank() or verdict.detail().is_blank())
+  claim not refusal_under called
+    or fails :journal_fault(_)
+    or every name in @names_of(rule) { refusal_under(name) returned _ }
   claim Journal.add_finding called
-    or not (last read_clock returned time
-      and last Journal.read_sweep returned :records(stored, _)
-      and stored.any(record => record.attempt == attempt)
-      and stored.all(record => record.attempt != attempt or is_unconfirmed(record, time, @timing)))
+    or fails :journal_fault(_)
+    or every refusal_under(name) returned answer {
+      answer is not none
+        or (name != rule and any refusal_under(other) returned none { other != name })
+    }
 
   // It succeeds exactly when the verdict that the journal keeps is this one.
   claim succeeds == (last Journal.add_finding returned :stored(kept) and kept.verdict == verdict)
@@ -72,25 +75,61 @@ pub fn Scheduler.record_finding(
   if verdict.detail().is_blank() { fail :blank_text }
 
   now = read_clock()
-  (history, findings) = match Journal.read_sweep(rule, date) {
+  var takers = List<Text>(), refusal = FindingError.no_such_attempt
+  for name in @names_of(rule) {
+    match refusal_under(name, date, attempt, now, @timing) {
+      none => takers.push(name)
+      some(:no_such_attempt) => {}
+      some(error) => refusal = error
+    }
+  }
+
+  // A rule that was renamed without giving its former name may have this number under both. Then
+  // only the name that's given can say which attempt is meant.
+  if takers.is_empty() { fail refusal }
+  if takers.size > 1 { takers.retain(name => name == rule) }
+  recorded_as = takers.first() else fail :no_such_attempt
+
+  // A repeat goes to the journal too, since a finding that can be read may not be durable yet.
+  finding = Finding { rule: recorded_as, date, attempt, verdict, recorded_by, at: Clock.now() }
+  match Journal.add_finding(finding) {
+    :stored(first) => if first.verdict != verdict { fail :already_found(first) }
+    :down(reason) => fail :journal_fault(reason)
+    :timed_out | :canceled | :malformed | :cut_short(_) => fail :journal_fault("no answer")
+  }
+}
+
+// Returns why the attempt that's recorded under this name takes no finding, or none if it does.
+fn refusal_under(name: Str, date: Date, attempt: Int, now: Moment, timing: Timing) -> FindingError?
+    fails FindingError {
+  claim succeeds == last Journal.read_sweep(name, date) returned :records(_, _)
+  claim succeeds or fails :journal_fault(_)
+  claim if succeeds and result is none {
+    last Journal.read_sweep(name, date) returned :records(stored, found) and any record in stored {
+      record.attempt == attempt
+        and (is_unconfirmed(record, now, timing) or found.any(other => other.attempt == attempt))
+    }
+  }
+
+  // An unconfirmed attempt is never refused.
+  claim if succeeds and result is not none {
+    not (last Journal.read_sweep returned :records(stored, _)
+      and stored.any(record => record.attempt == attempt)
+      and stored.all(record => record.attempt != attempt or is_unconfirmed(record, now, timing)))
+  }
+
+  (history, findings) = match Journal.read_sweep(name, date) {
     :records(history, findings) => (history, findings)
     :down(reason) => fail :journal_fault(reason)
     :timed_out | :canceled | :malformed | :cut_short(_) => fail :journal_fault("no answer")
   }
 
-  target = history.first_where(record => record.attempt == attempt) else fail :no_such_attempt
-  if not findings.any(finding => finding.attempt == attempt) {
-    status = target.status(now, @timing)
-    if status is some(:under_way(_)) { fail :under_way }
-    if status is not some(:unconfirmed(..)) { fail :not_unconfirmed }
-  }
-
-  // A repeat goes to the journal too, since a finding that can be read may not be durable yet.
-  finding = Finding { rule, date, attempt: target.attempt, verdict, recorded_by, at: Clock.now() }
-  match Journal.add_finding(finding) {
-    :stored(first) => if first.verdict != verdict { fail :already_found(first) }
-    :down(reason) => fail :journal_fault(reason)
-    :timed_out | :canceled | :malformed | :cut_short(_) => fail :journal_fault("no answer")
+  target = history.first_where(record => record.attempt == attempt) else return :no_such_attempt
+  if findings.any(finding => finding.attempt == attempt) { return none }
+  match target.status(now, timing) {
+    some(:unconfirmed(..)) => none
+    some(:under_way(_)) => :under_way
+    else => :not_unconfirmed
   }
 }
 

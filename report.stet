@@ -111,8 +111,9 @@ fn separate_sweeps(history: [Record], findings: [Finding]) -> List<(List<Record>
     )
 }
 
-// A sweep to ask the bank about. Its transfer gives the rule and the date.
-pub data Unconfirmed { transfer: Transfer, attempt: AttemptNumber, reason: Text }
+// A sweep to ask the bank about. `rule` is the name to record a finding under. Its transfer gives
+// the date, and the name that the bank knows it by.
+pub data Unconfirmed { rule: Text, transfer: Transfer, attempt: AttemptNumber, reason: Text }
 
 // Lists the unconfirmed sweeps from `first` to `last`, inclusive, by date and then rule name.
 pub fn Scheduler.unconfirmed(self, first: Date, last: Date) -> List<Unconfirmed>
@@ -123,36 +124,38 @@ pub fn Scheduler.unconfirmed(self, first: Date, last: Date) -> List<Unconfirmed>
     every date in first.through(last) { read_records(date) returned _ }
   }
 
-  claim before unconfirmed_among(given, time, timing) {
+  claim before Scheduler.unconfirmed_among(scheduler, given, time) {
     last read_records returned answer
       and given == answer.0
       and read_clock returned time
-      and timing == @timing
+      and identical(scheduler, self)
   }
 
   now = read_clock()
   var sweeps = List<Unconfirmed>()
   for date in first.through(last) {
     (records, _) = read_records(date)
-    sweeps.append(unconfirmed_among(records, now, @timing))
+    sweeps.append(@unconfirmed_among(records, now))
   }
 
   sweeps
 }
 
-fn unconfirmed_among(records: [Record], now: Moment, timing: Timing) -> List<Unconfirmed> {
+fn Scheduler.unconfirmed_among(self, records: [Record], now: Moment) -> List<Unconfirmed> {
   claim every record in records {
-    if is_unconfirmed(record, now, timing) { result.any(sweep => is_listed_as(record, sweep)) }
+    if is_unconfirmed(record, now, @timing) { result.any(sweep => @is_listed_as(record, sweep)) }
   }
 
   claim every sweep in result {
-    records.any(record => is_unconfirmed(record, now, timing) and is_listed_as(record, sweep))
+    records.any(record => is_unconfirmed(record, now, @timing) and @is_listed_as(record, sweep))
   }
 
-  records.sorted_by(record => (record.rule[..], record.attempt)).filter_map(record => {
-    :unconfirmed(transfer, reason) = try record.status(now, timing) else return none
-    Unconfirmed { transfer, attempt: record.attempt, reason }
+  sweeps = records.filter_map(record => {
+    :unconfirmed(transfer, reason) = try record.status(now, @timing) else return none
+    Unconfirmed { rule: @present_name(record.rule), transfer, attempt: record.attempt, reason }
   })
+
+  sweeps.sorted_by(sweep => (sweep.rule[..], sweep.attempt, sweep.transfer.rule[..]))
 }
 
 // Returns a date's records, with its findings applied, and those findings.
@@ -322,8 +325,10 @@ spec fn is_unconfirmed(record: Record, now: Moment, timing: Timing) -> Bool {
     or (record.state is :submitting(_) and now - record.at >= timing.time_limit + 5m)
 }
 
-spec fn is_listed_as(record: Record, sweep: Unconfirmed) -> Bool {
-  transfer_of(record) == sweep.transfer and record.attempt == sweep.attempt
+spec fn Scheduler.is_listed_as(self, record: Record, sweep: Unconfirmed) -> Bool {
+  sweep.rule == @present_name(record.rule)
+    and transfer_of(record) == sweep.transfer
+    and record.attempt == sweep.attempt
 }
 
 spec fn transfer_of(record: Record) -> Transfer? {

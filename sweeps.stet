@@ -82,6 +82,11 @@ fn Scheduler.present_name(self, name: Str) -> Str {
   if @places.get(name) is some(place) { @rules[place].name } else { name }
 }
 
+// Returns the names that may hold the records of the rule that has, or had, this name.
+fn Scheduler.names_of(self, name: Str) -> List<Text> {
+  if @places.get(name) is some(place) { @rules[place].names() } else { [name] }
+}
+
 fn Scheduler.bank_of(self, account: Account) -> read Bank {
   @banks.get(account.bank) else panic("a rule is stored only if its bank is")
 }

@@ -44,7 +44,8 @@ test "an attempt that a crash left behind is under way, and then chased, and the
       at("15 16:36:00")
       reason = "no outcome has been recorded"
       expect report([loan])[0].status == :unconfirmed(transfer, reason)
-      expect to_chase(monday, monday) == [Unconfirmed { transfer, attempt: 1, reason }]
+      expect to_chase(monday, monday)
+        == [Unconfirmed { rule: "loan", transfer, attempt: 1, reason }]
       find("loan", 1, never_arrived)
       expect to_chase(monday, monday) == []
     },

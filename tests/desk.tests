@@ -2,7 +2,9 @@
 // 17:00. "loan" is a fixed 500, and "rest" is a surplus that keeps 1000 in the same account.
 
 import sim
-import sweeps { Account, Outcome, Rule, Sweep, Transfer, Unconfirmed, Verdict, with_scheduler }
+import sweeps {
+  Account, Outcome, Rule, Scheduler, Sweep, Transfer, Unconfirmed, Verdict, with_scheduler,
+}
 import time { Date }
 import zone
 import ../helpers { london, sample_rule, utc, wait_until }
@@ -45,6 +47,9 @@ pub const loan = Plan { name: "loan", fixed: 500 }
 pub const term_loan = Plan { ..loan, name: "term loan", former_names: ["loan"] }
 pub const rest = Plan { name: "rest" }
 
+// "loan" as staff renamed it before a rule could give its former names.
+pub const bare_term_loan = Plan { ..loan, name: "term loan" }
+
 pub fn Plan.rule(self) -> Rule {
   Rule {
     ..sample_rule(@name, transfer => Teller.answer(transfer, Clock.now())),
@@ -74,20 +79,20 @@ pub fn begin(answers: [Outcome]) {
 
 // Each of the rest stands for a new process.
 
-pub fn run(plans: [Plan], end: Str) {
+pub fn with_plans<R: Owned, E>(plans: [Plan], work: scope fn(edit Scheduler) -> R fails E) -> R {
   with_scheduler(scheduler => {
     scheduler.put_bank(london())
     for plan in plans { scheduler.put_rule(plan.rule()) }
-    scheduler.run_until(march(end))
+    work(edit scheduler)
   })
 }
 
+pub fn run(plans: [Plan], end: Str) {
+  with_plans(plans, scheduler => scheduler.run_until(march(end)))
+}
+
 pub fn report(plans: [Plan] = [], date: Date = monday) -> List<Sweep> {
-  with_scheduler(scheduler => {
-    scheduler.put_bank(london())
-    for plan in plans { scheduler.put_rule(plan.rule()) }
-    scheduler.report(date)
-  })
+  with_plans(plans, scheduler => scheduler.report(date))
 }
 
 pub fn to_chase(first: Date, last: Date) -> List<Unconfirmed> {

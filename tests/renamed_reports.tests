@@ -4,14 +4,11 @@ import clock { FakeClock }
 import sweeps { FakeJournal, Journal, Outcome, Sweep, Transfer }
 import time { Date }
 import ./desk {
-  FakeTeller, Plan, Teller, begin, find, loan, monday, no_answer, report, rest, run, term_loan,
-  tuesday,
+  FakeTeller, Plan, Teller, bare_term_loan, begin, find, loan, monday, no_answer, report, rest, run,
+  term_loan, tuesday,
 }
 
 with Clock = FakeClock.new(), Journal = FakeJournal {}, Teller = FakeTeller.new()
-
-// The rule as staff renamed it before it could give its former name.
-const bare_term_loan = Plan { ..loan, name: "term loan" }
 
 test "a past sweep is reported under the present name, and its transfer keeps its own" {
   begin([:accepted("REF1")])
