@@ -24,14 +24,15 @@ pub shared port Updates = Semaphore
 // The right to submit a transfer. Only `begin` makes one, and only `settle` finishes one.
 pub unique type Attempt {
   pub readonly transfer: Transfer,
+  pub readonly recorded_as: Text,  // one of its rule's names
   number: AttemptNumber,
   pub readonly recorded_at: Moment,
 } must finish
 
 // Returns none if another scheduler has made this attempt, or if the journal couldn't record it.
-pub fn Attempt.begin(take transfer: Transfer, number: AttemptNumber) -> Attempt? {
-  recorded_at = try add_record(transfer.rule, transfer.date, number, :submitting(transfer))
-  Attempt { transfer, number, recorded_at }
+pub fn Attempt.begin(take transfer: Transfer, recorded_as: Str, number: AttemptNumber) -> Attempt? {
+  recorded_at = try add_record(recorded_as, transfer.date, number, :submitting(transfer))
+  Attempt { transfer, recorded_as, number, recorded_at }
 }
 
 // Returns the record's time, if it was this call that stored it.
@@ -119,13 +120,13 @@ fn call_action(rule: Rule, transfer: Transfer) -> Outcome { rule.submit(transfer
 pub fn Attempt.settle(take self, outcome: Outcome, timing: Timing) {
   claim Journal.add never called
   claim before Journal.update(stored) {
-    (stored.rule, stored.date, stored.attempt) == (@transfer.rule, @transfer.date, @number)
+    (stored.rule, stored.date, stored.attempt) == (@recorded_as, @transfer.date, @number)
       and stored.state == :settled(@transfer, outcome)
   }
 
-  Attempt { transfer, number, .. } = take self
+  Attempt { transfer, recorded_as, number, .. } = take self
   record = Record {
-    rule: transfer.rule,
+    rule: recorded_as,
     date: transfer.date,
     attempt: number,
     at: Clock.now(),

@@ -5,7 +5,8 @@ part of sweeps
 
 pub type AttemptNumber = Int where it >= 1
 
-// A record's key is its rule, its date and its attempt. `at` is when it last changed.
+// A record's key is its rule, its date and its attempt. `at` is when it last changed. A renamed
+// rule's records keep an earlier name, so `rule` may differ from the name on the transfer.
 pub data Record { rule: Text, date: Date, attempt: AttemptNumber, at: Moment, state: State }
 
 // A record is added as `submitting` before the bank is called, and updated to `settled` afterward.

@@ -7,16 +7,15 @@ part of sweeps
 
 const time_to_give_way = 1s
 
-// Reads the records of what these sweeps may have sent, even from another account, apart from this
-// rule's own sweep for `date`. Returns none if the journal can't be read.
-fn Rule.read_payments(self, sweeps: [SweepKey], date: Date) -> List<Record>? {
-  claim Journal.read_sweep(@name, date) never called
+// Reads the records of what these sweeps may have sent, even from another account, apart from the
+// one that's being attempted. Returns none if the journal can't be read.
+fn read_payments(sweeps: [SweepKey], own: SweepKey) -> List<Record>? {
+  claim Journal.read_sweep(own.rule, own.date) never called
 
   // Every other sweep is looked up, and nothing that it may have sent is left out.
   claim if result is not none {
     every sweep in sweeps {
-      (sweep.rule == @name and sweep.date == date)
-        or read_history(sweep.rule, sweep.date) returned some(_)
+      sweep == own or read_history(sweep.rule, sweep.date) returned some(_)
     }
   }
 
@@ -41,7 +40,7 @@ fn Rule.read_payments(self, sweeps: [SweepKey], date: Date) -> List<Record>? {
 
   var payments = List<Record>()
   for sweep in sweeps {
-    if sweep.rule == @name and sweep.date == date { continue }
+    if sweep == own { continue }
     for record in try read_history(sweep.rule, sweep.date) {
       if record.state.payment() is not none { payments.push(record) }
     }
@@ -52,21 +51,21 @@ fn Rule.read_payments(self, sweeps: [SweepKey], date: Date) -> List<Record>? {
 
 // Returns false if the account has a transfer that `earlier` didn't have, or if the journal can't
 // be read.
-fn Rule.has_same_outflow(self, earlier: [Record], sweeps: [SweepKey], date: Date) -> Bool {
+fn Rule.has_same_outflow(self, earlier: [Record], sweeps: [SweepKey], own: SweepKey) -> Bool {
   claim result
-    == (last Rule.read_payments returned some(found) and found.all(record => {
+    == (last read_payments returned some(found) and found.all(record => {
       not may_have_drawn_on(@from, record) or earlier.any(other => is_same_attempt(other, record))
     }))
 
   known = Set.of(earlier.map(record => record.key()))
-  var latest = @read_payments(sweeps, date) else return false
+  var latest = read_payments(sweeps, own) else return false
 
   // Two attempts that see each other mustn't both give way, or they might do so until the cutoff.
-  // So the rule whose name comes first waits for the other to be settled, and looks once more.
+  // So the one whose record's name comes first waits for the other to be settled, and looks again.
   rivals = latest.filter(record => record.draws_on(@from) and not known.has(record.key()))
-  if not rivals.is_empty() and rivals.all(record => record.rule > @name) {
+  if not rivals.is_empty() and rivals.all(record => record.rule > own.rule) {
     _ = tasks.sleep(time_to_give_way)
-    latest = @read_payments(sweeps, date) else return false
+    latest = read_payments(sweeps, own) else return false
   }
 
   latest.all(record => not record.draws_on(@from) or known.has(record.key()))

@@ -57,6 +57,7 @@ fn Rule.names(self) -> List<Text> {
   names
 }
 
+fn Rule.oldest_name(self) -> Str { @former_names.first() else @name }
 fn Rule.has_name(self, name: Str) -> Bool { name == @name or @former_names.has(name) }
 
 // The time in which a rule's attempts may start on one date. It includes `opens`, but not `cutoff`.

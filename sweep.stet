@@ -20,23 +20,32 @@ fn Rule.advance(
     bank.is_open(date) and attempt.transfer.date == date and cutoff == bank.cutoff_on(date)
   }
 
-  // A submission follows only attempts that moved no money, or were found not to have, and has the
-  // next number to itself.
+  // Under each of the rule's names, a submission follows only attempts that moved no money, or were
+  // found not to have.
+  claim before Attempt.submit {
+    every name in @names() {
+      any Journal.read_sweep(asked, day) returned :records(stored, findings) {
+        (asked, day) == (name, date) and stored.all(record => is_known_not_swept(record, findings))
+      }
+    }
+  }
+
+  // It has the next number to itself.
   claim before Attempt.submit(attempt) {
-    last Journal.read_sweep(@name, date) returned :records(history, findings)
-      and history.all(record => is_known_not_swept(record, findings))
+    last Rule.read_attempts(_, date) returned some(history)
       and last Journal.add(added) returned :added
-      and (added.rule, added.date, added.attempt) == (@name, date, history.size + 1)
+      and (added.rule, added.date, added.attempt) == (history.name, date, history.next_number)
+      and added.rule == attempt.recorded_as
       and added.state == :submitting(attempt.transfer)
       and added.at == attempt.recorded_at
   }
 
   // An attempt is made only when the rule's own window and records say that one is due.
   claim before next_attempt(records, span, waits, now_given) {
-    last read_history returned some(history)
+    last Rule.read_attempts returned some(history)
       and last Rule.window returned some(window)
       and last read_clock returned time
-      and (records, span, waits, now_given) == (history, window, timing, time)
+      and (records, span, waits, now_given) == (history.records, window, timing, time)
   }
 
   claim before Rule.make_attempt {
@@ -48,7 +57,7 @@ fn Rule.advance(
     today == date and last read_clock returned time and limit <= bank.cutoff_on(date) - time
   }
 
-  claim before Rule.make_attempt(_, _, _, _, sweeps) {
+  claim before Rule.make_attempt(_, _, _, _, _, sweeps) {
     last Rule.related_sweeps returned some(related)
       and sweeps == related
       and (@amount is :fixed(_)
@@ -56,7 +65,7 @@ fn Rule.advance(
   }
 
   // It also allows for each fixed rule that's ahead of it and due.
-  claim before Rule.make_attempt(_, _, _, _, _, transfers) {
+  claim before Rule.make_attempt(_, _, _, _, _, _, transfers) {
     @amount is :fixed(_) or every rule in ahead {
       if rule.amount is :fixed(amount) and rule.window(bank, date) is not none {
         transfers.has(rule.transfer(date, amount))
@@ -68,22 +77,22 @@ fn Rule.advance(
   if Clock.now() < window.opens { return :waiting(window.opens) }
   if Clock.now() >= window.cutoff { return :over }
 
-  history = read_history(@name, date) else return :waiting(next_look(window, timing))
+  history = @read_attempts(date) else return :waiting(next_look(window, timing))
 
   // A finding may come at any time. So may a failure, from another scheduler that then stops.
-  if history.any(record => record.state is :submitting(_) | :settled(_, :abandoned(_))) {
+  if history.records.any(record => record.state is :submitting(_) | :settled(_, :abandoned(_))) {
     return :waiting(next_look(window, timing))
   }
 
   now = read_clock()
-  start = next_attempt(history, window, timing, now) else return :over
+  start = next_attempt(history.records, window, timing, now) else return :over
   if start > now { return :waiting(start) }
 
   related = @related_sweeps(account_rules, bank, date, min(timing.time_limit, window.cutoff - now))
     else return :waiting(next_look(window, timing))
 
   fixed_ahead = if @amount is :surplus(..) { fixed_transfers(ahead, bank, date) } else { [] }
-  @make_attempt(window, history.size + 1, timing, related, fixed_ahead)
+  @make_attempt(window, history.name, history.next_number, timing, related, fixed_ahead)
 
   // No retry is due sooner, and the journal will then say whether there's to be one.
   :attempted(next_look(window, timing))
@@ -93,7 +102,37 @@ fn next_look(window: Window, timing: Timing) -> Moment {
   min(Clock.now() + timing.first_wait, window.cutoff)
 }
 
-// Returns a sweep's records, with its findings applied.
+// A sweep's records under all its rule's names, and the name and number to give its next one.
+data History { records: List<Record>, name: Text, next_number: AttemptNumber }
+
+// A sweep is recorded under its rule's oldest name. Schedulers from before and after a rename both
+// know that one, so they ask the journal for the same keys, and only one gets each. A sweep that
+// was begun under another name, before the rule was given its former ones, carries on there.
+fn Rule.read_attempts(self, date: Date) -> History? {
+  claim if result is some(history) {
+    @has_name(history.name)
+      and any Journal.read_sweep(asked, day) returned :records(stored, _) {
+        (asked, day) == (history.name, date) and history.next_number == stored.size + 1
+      }
+  }
+
+  claim if result is some(history) { history.name == @oldest_name() or history.next_number > 1 }
+
+  var history = History { records: [], name: @oldest_name(), next_number: 1 }
+  for name in @names() {
+    records = try read_history(name, date)
+    if records.size >= history.next_number {
+      history.name = name
+      history.next_number = records.size + 1
+    }
+
+    history.records.append(records)
+  }
+
+  history
+}
+
+// Returns the records that one name has for a date, with their findings applied.
 fn read_history(rule: Str, date: Date) -> List<Record>? {
   claim if result is some(counted) {
     last Journal.read_sweep(rule, date) returned :records(stored, found)
@@ -112,6 +151,7 @@ fn read_history(rule: Str, date: Date) -> List<Record>? {
 fn Rule.make_attempt(
   self,
   window: Window,
+  recorded_as: Str,
   number: AttemptNumber,
   timing: Timing,
   related: [SweepKey],
@@ -126,9 +166,10 @@ fn Rule.make_attempt(
   }
 
   // The records come first, so that the balance shows each transfer that they call accepted.
-  claim before read_balance { Rule.read_payments returned some(_) }
-  claim before Rule.read_payments(_, sweeps, date) {
-    (sweeps, date) == (related, window.date) and (not read_balance called or Journal.add called)
+  claim before read_balance { read_payments returned some(_) }
+  claim before read_payments(sweeps, skipped) {
+    (sweeps, skipped.rule, skipped.date) == (related, recorded_as, window.date)
+      and (not read_balance called or Journal.add called)
   }
 
   // A fixed rule sends its amount. A surplus leaves the reserve in a balance that was read for this
@@ -150,7 +191,7 @@ fn Rule.make_attempt(
   // The outflow is read again only once this attempt is on record, and compared with the first.
   claim before Rule.has_same_outflow(_, earlier) {
     last Journal.add returned :added
-      and last Rule.read_payments returned some(first)
+      and last read_payments returned some(first)
       and earlier == first
   }
 
@@ -159,11 +200,12 @@ fn Rule.make_attempt(
     if Attempt.submit called { Attempt.submit returned outcome } else { outcome is :failed(_) }
   }
 
+  own = SweepKey { rule: recorded_as, date: window.date }
   var payments = List<Record>()
   amount = match @amount {
     :fixed(fixed) => fixed
     :surplus(reserve, ask) => {
-      payments = @read_payments(related, window.date) else return
+      payments = read_payments(related, own) else return
       time_left = window.cutoff - read_clock()
       if time_left <= 0s { return }
 
@@ -174,16 +216,16 @@ fn Rule.make_attempt(
       owed = still_owed(fixed_ahead, payments)
       match surplus_to_sweep(balance, reserve, @currency, unconfirmed, owed) {
         :sweep(spare) => spare
-        :skip(state) => return @record_unsubmitted(window.date, number, state)
+        :skip(state) => return record_unsubmitted(own, number, state)
       }
     }
   }
 
-  attempt = Attempt.begin(@transfer(window.date, amount), number) else return
+  attempt = Attempt.begin(@transfer(window.date, amount), recorded_as, number) else return
 
   // Another scheduler may be attempting one of the account's other rules. Each records its attempt
   // before it looks again, so at least one of them sees the other.
-  if @amount is :surplus(..) and not @has_same_outflow(payments, related, window.date) {
+  if @amount is :surplus(..) and not @has_same_outflow(payments, related, own) {
     return attempt.settle(:failed("the account's balance may have changed"), timing)
   }
 
@@ -254,6 +296,6 @@ fn read_balance(
 fn call_ask(account: Account, ask: later fn(Account) -> Balance) -> Balance { ask(account) }
 
 // Records an attempt that had nothing to submit. If that's lost, the attempt is just made again.
-fn Rule.record_unsubmitted(self, date: Date, attempt: AttemptNumber, take state: State) {
-  _ = add_record(@name, date, attempt, state)
+fn record_unsubmitted(sweep: SweepKey, attempt: AttemptNumber, take state: State) {
+  _ = add_record(sweep.rule, sweep.date, attempt, state)
 }

@@ -1,0 +1,92 @@
+// A rule's sweep is the same one under all its names, so a rename never repeats it.
+
+import clock { FakeClock }
+import sweeps { FakeJournal, Journal, Outcome, Sweep, Transfer }
+import tasks
+import ./desk {
+  FakeTeller, Plan, Teller, at, bare_term_loan, begin, loan, monday, never_arrived, no_answer,
+  report, rest, run, term_loan, with_plans,
+}
+
+with Clock = FakeClock.new(), Journal = FakeJournal {}, Teller = FakeTeller.new()
+
+const busy = Outcome.failed("busy")
+
+test "a sweep that may have been made isn't made again under another name" {
+  begin([each(Outcome.accepted("ok"), no_answer)])
+  (before, after) = each((loan, term_loan), (term_loan, loan), (bare_term_loan, term_loan))
+  run([before], "15 16:40:00")
+  run([after], "15 17:00:00")
+  expect Teller.sent() == ["15 16:30:00 {before.name} 500"]
+}
+
+test "a rename between retries keeps the count and the wait" {
+  begin([busy, busy, busy])
+  before = each(loan, bare_term_loan)
+  run([before], "15 16:30:06")
+  run([term_loan], "15 17:00:00")
+  expect Teller.sent() == [
+    "15 16:30:00 {before.name} 500",
+    "15 16:30:05 {before.name} 500",
+    "15 16:30:15 term loan 500",
+    "15 16:30:35 term loan 500",
+  ]
+  expect Journal.records.map(record => Int(record.attempt)) == [1, 2, 3, 4]
+  expect report([term_loan]) is [Sweep { attempts: 4, status: :swept(..), .. }]
+}
+
+test "an attempt that's found not executed is retried under the present name" {
+  begin([no_answer])
+  run([each(loan, bare_term_loan)], "15 16:35:00")
+  _ = tasks.all(
+    () => run([term_loan], "15 17:00:00"),
+    () => {
+      at("15 16:40:00")
+      with_plans([term_loan], scheduler => {
+        scheduler.record_finding(each("loan", "term loan"), monday, 1, "desk 1", never_arrived)
+      })
+    },
+  )
+
+  expect Teller.sent() is [_, "15 16:40:05 term loan 500"]
+}
+
+test "a surplus that found nothing isn't tried again after a rename" {
+  begin([])
+  spare = Plan { name: "spare", former_names: ["rest"] }
+  (before, after) = each((rest, spare), (spare, rest))
+  Teller.set_balance(1000)
+  run([before], "15 16:40:00")
+  Teller.set_balance(5000)
+  run([after], "15 17:00:00")
+  expect Teller.sent() == []
+}
+
+test "nothing is submitted while one of the rule's names can't be read" {
+  begin([])
+  if each(false, true) { Journal.read_sweep.answer_next(:records([], [])) }
+  Journal.read_sweep.answer_next(:down("offline"))
+  run([term_loan], "15 17:00:00")
+  expect Teller.sent() == ["15 16:30:05 term loan 500"]
+}
+
+test "a former name that was never used changes nothing" {
+  begin([])
+  fees = Plan { ..loan, name: "fees", former_names: ["charges"] }
+  run([fees], "15 17:00:00")
+  expect Teller.sent() == ["15 16:30:00 fees 500"]
+  expect report([fees])
+    is [Sweep { rule: "fees", attempts: 1, status: :swept(Transfer { rule: "fees", .. }, _), .. }]
+}
+
+test "schedulers from before and after a rename make each attempt once" {
+  begin([busy, busy])
+  senior = Plan { ..loan, name: "senior loan", former_names: ["loan", "term loan"] }
+  at("15 16:59:00")
+  simulate(only: [], () => {
+    _ = tasks.map([loan, term_loan, senior], plan => run([plan], "15 17:00:00"))
+  })
+
+  expect Teller.sent().size == 3
+  expect report([each(loan, term_loan, senior)]) is [Sweep { attempts: 3, status: :swept(..), .. }]
+}
