@@ -105,33 +105,42 @@ fn unconfirmed_transfers(account: Account, payments: [Record]) -> List<Transfer>
   transfers
 }
 
-// Returns the transfers of those rules that have a fixed amount, and are due on that date.
-fn fixed_transfers(rules: [read Rule], bank: Bank, date: Date) -> List<Transfer> {
-  claim every rule in rules {
-    if rule.amount is :fixed(amount) and rule.window(bank, date) is not none {
-      result.has(rule.transfer(date, amount))
-    }
-  }
+// What a fixed rule is to send, and the names that it may already be recorded under.
+data FixedSweep { transfer: Transfer, names: List<Text> }
 
-  var transfers = List<Transfer>()
-  for rule in rules {
-    if rule.amount is :fixed(amount) and rule.window(bank, date) is not none {
-      transfers.push(rule.transfer(date, amount))
-    }
-  }
-
-  transfers
+fn Rule.fixed_sweep(self, date: Date, amount: Amount) -> FixedSweep {
+  FixedSweep { transfer: @transfer(date, amount), names: @names() }
 }
 
-// Leaves out each transfer whose rule has one for the same date that's accepted or unconfirmed.
-fn still_owed(transfers: [Transfer], payments: [Record]) -> List<Transfer> {
-  claim total_of(result) == owed_total(transfers, payments)
-  claim every transfer in transfers {
-    if is_owed(transfer, payments) { result.has(transfer) }
+// Returns the sweeps of those rules that have a fixed amount, and are due on that date.
+fn fixed_sweeps(rules: [read Rule], bank: Bank, date: Date) -> List<FixedSweep> {
+  claim every rule in rules {
+    if rule.amount is :fixed(amount) and rule.window(bank, date) is not none {
+      result.has(rule.fixed_sweep(date, amount))
+    }
+  }
+
+  var sweeps = List<FixedSweep>()
+  for rule in rules {
+    if rule.amount is :fixed(amount) and rule.window(bank, date) is not none {
+      sweeps.push(rule.fixed_sweep(date, amount))
+    }
+  }
+
+  sweeps
+}
+
+// Leaves out each sweep whose rule has a transfer for the same date that's accepted or unconfirmed.
+fn still_owed(sweeps: [FixedSweep], payments: [Record]) -> List<Transfer> {
+  claim total_of(result) == owed_total(sweeps, payments)
+  claim every sweep in sweeps {
+    if is_owed(sweep, payments) { result.has(sweep.transfer) }
   }
 
   paid = Set.of(payments.map(record => (record.rule, record.date)))
-  transfers.filter(transfer => not paid.has((transfer.rule, transfer.date)))
+  sweeps
+    .filter(sweep => not sweep.names.any(name => paid.has((name, sweep.transfer.date))))
+    .map(sweep => sweep.transfer)
 }
 
 // Returns how much of `surplus` would be left if the bank executed these transfers. One in another
@@ -163,12 +172,12 @@ spec fn unconfirmed_total(account: Account, records: [Record]) -> Int {
   })
 }
 
-spec fn owed_total(transfers: [Transfer], payments: [Record]) -> Int {
-  transfers.sum(transfer => if is_owed(transfer, payments) { transfer.amount } else { 0 })
+spec fn owed_total(sweeps: [FixedSweep], payments: [Record]) -> Int {
+  sweeps.sum(sweep => if is_owed(sweep, payments) { sweep.transfer.amount } else { 0 })
 }
 
-spec fn is_owed(transfer: Transfer, payments: [Record]) -> Bool {
-  not payments.any(record => record.rule == transfer.rule and record.date == transfer.date)
+spec fn is_owed(sweep: FixedSweep, payments: [Record]) -> Bool {
+  not payments.any(record => sweep.names.has(record.rule) and record.date == sweep.transfer.date)
 }
 
 spec fn is_unconfirmed_in_other_currency(record: Record, account: Account, currency: Str) -> Bool {

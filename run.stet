@@ -61,7 +61,7 @@ fn Scheduler.run_account(self, account: Account, places: [Size], start: Moment, 
     rules.push(@rules[place])
   }
 
-  names = rules.map(rule => rule.name)
+  names = rules.flat_map(rule => rule.names())
 
   var turns = first_turns(rules.size, start), previous = start, has_attempted = false
   while not tasks.is_canceled() {

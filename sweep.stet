@@ -5,8 +5,8 @@ part of sweeps
 // `waiting` and `attempted` hold when to look at the sweep again. It's `over` only for that date.
 type Progress = waiting(Moment) | attempted(Moment) | over
 
-// `account_rules` names the rules that have the same source account, and `ahead` holds those whose
-// turns come before this one's.
+// `account_rules` has every name of the rules that have the same source account, and `ahead` holds
+// those whose turns come before this one's.
 fn Rule.advance(
   self,
   bank: Bank,
@@ -65,10 +65,10 @@ fn Rule.advance(
   }
 
   // It also allows for each fixed rule that's ahead of it and due.
-  claim before Rule.make_attempt(_, _, _, _, _, _, transfers) {
+  claim before Rule.make_attempt(_, _, _, _, _, _, fixed) {
     @amount is :fixed(_) or every rule in ahead {
       if rule.amount is :fixed(amount) and rule.window(bank, date) is not none {
-        transfers.has(rule.transfer(date, amount))
+        fixed.has(rule.fixed_sweep(date, amount))
       }
     }
   }
@@ -91,7 +91,7 @@ fn Rule.advance(
   related = @related_sweeps(account_rules, bank, date, min(timing.time_limit, window.cutoff - now))
     else return :waiting(next_look(window, timing))
 
-  fixed_ahead = if @amount is :surplus(..) { fixed_transfers(ahead, bank, date) } else { [] }
+  fixed_ahead = if @amount is :surplus(..) { fixed_sweeps(ahead, bank, date) } else { [] }
   @make_attempt(window, history.name, history.next_number, timing, related, fixed_ahead)
 
   // No retry is due sooner, and the journal will then say whether there's to be one.
@@ -155,7 +155,7 @@ fn Rule.make_attempt(
   number: AttemptNumber,
   timing: Timing,
   related: [SweepKey],
-  fixed_ahead: [Transfer],
+  fixed_ahead: [FixedSweep],
 ) {
   // Only the source account's balance is asked for, and the request is over by the cutoff.
   claim before read_balance(account, limit) {
@@ -184,7 +184,9 @@ fn Rule.make_attempt(
         and balance - sent.amount - unconfirmed_total(@from, seen) - owed_total(fixed_ahead, seen)
           == reserve
         and seen.all(record => not is_unconfirmed_in_other_currency(record, @from, @currency))
-        and fixed_ahead.all(fixed => fixed.currency == @currency or not is_owed(fixed, seen))
+        and fixed_ahead.all(
+          fixed => fixed.transfer.currency == @currency or not is_owed(fixed, seen)
+        )
     }
   }
 

@@ -1,11 +1,11 @@
 // A rule's sweep is the same one under all its names, so a rename never repeats it.
 
 import clock { FakeClock }
-import sweeps { FakeJournal, Journal, Outcome, Sweep, Transfer }
+import sweeps { FakeJournal, Journal, Outcome, Rule, Sweep, Transfer }
 import tasks
 import ./desk {
-  FakeTeller, Plan, Teller, at, bare_term_loan, begin, loan, monday, never_arrived, no_answer,
-  report, rest, run, term_loan, with_plans,
+  FakeTeller, Plan, Teller, at, bare_term_loan, begin, loan, march, monday, never_arrived,
+  no_answer, report, rest, run, term_loan, with_plans,
 }
 
 with Clock = FakeClock.new(), Journal = FakeJournal {}, Teller = FakeTeller.new()
@@ -89,4 +89,52 @@ test "schedulers from before and after a rename make each attempt once" {
 
   expect Teller.sent().size == 3
   expect report([each(loan, term_loan, senior)]) is [Sweep { attempts: 3, status: :swept(..), .. }]
+}
+
+test "a rule that's renamed on a live scheduler keeps its turn ahead of a surplus" {
+  begin([])
+  with_plans([loan, rest], scheduler => {
+    scheduler.put_rule(term_loan.rule())
+    scheduler.put_rule(Rule {
+      ..rest.rule(),
+      amount: :surplus(1000, _ => :available(5000 - 500 * Teller.sent().size)),
+    })
+
+    scheduler.run_until(march("15 17:00:00"))
+    expect scheduler.report(monday).map(sweep => sweep.rule) == ["rest", "term loan"]
+  })
+
+  expect Teller.sent() == ["15 16:30:00 term loan 500", "15 16:30:00 rest 3500"]
+}
+
+test "a surplus holds a fixed sweep back once until it's made, whichever name it was sent under" {
+  outcome = each(Outcome.accepted("ok"), no_answer, busy)
+  begin([outcome, busy])
+  run([each(loan, term_loan, bare_term_loan)], "15 16:30:01")
+  if outcome is :accepted(_) { Teller.set_balance(4500) }
+
+  undone = Plan { ..loan, former_names: ["loan", "term loan"] }
+  run([each(term_loan, undone), rest], "15 16:30:02")
+  expect Teller.sent() is [_, "15 16:30:01 rest 3500"]
+}
+
+test "a renamed surplus holds back its own transfer of the day before" {
+  begin([no_answer])
+  run([rest], "16 09:00:00")
+  Teller.set_balance(6000)
+  run([Plan { name: "spare", former_names: ["rest"] }], "16 17:00:00")
+  expect Teller.sent() == ["15 16:30:00 rest 4000", "16 16:30:00 spare 1000"]
+}
+
+test "renamed surpluses that see each other don't both give way" {
+  begin([no_answer])
+
+  // Their present names sort the other way round from their oldest.
+  plans = [Plan { name: "z", former_names: ["a"] }, Plan { name: "b", former_names: ["y"] }]
+  at("15 16:59:50")
+  simulate(only: [], () => {
+    _ = tasks.all(() => run(plans, "15 17:00:00"), () => run(plans.reversed(), "15 17:00:00"))
+  })
+
+  expect Teller.sent().size == 1
 }
