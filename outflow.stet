@@ -113,7 +113,7 @@ fn Rule.fixed_sweep(self, date: Date, amount: Amount) -> FixedSweep {
 }
 
 // Returns the sweeps of those rules that have a fixed amount, and are due on that date.
-fn fixed_sweeps(rules: [read Rule], bank: Bank, date: Date) -> List<FixedSweep> {
+fn fixed_sweeps(rules: [Rule], bank: Bank, date: Date) -> List<FixedSweep> {
   claim every rule in rules {
     if rule.amount is :fixed(amount) and rule.window(bank, date) is not none {
       result.has(rule.fixed_sweep(date, amount))

@@ -56,11 +56,9 @@ fn Scheduler.run_account(self, account: Account, places: [Size], start: Moment, 
   bank = @bank_of(account)
 
   // After a late start, several rules are due at once. They keep the order that they'd have had.
-  var rules = List<read Rule>()
-  for place in places.sorted_by(place => -@rules[place].minutes_before_cutoff) {
-    rules.push(@rules[place])
-  }
-
+  rules = places
+    .sorted_by(place => -@rules[place].minutes_before_cutoff)
+    .map(place => @with_all_names(place))
   names = rules.flat_map(rule => rule.names())
 
   var turns = first_turns(rules.size, start), previous = start, has_attempted = false

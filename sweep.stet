@@ -13,7 +13,7 @@ fn Rule.advance(
   date: Date,
   timing: Timing,
   account_rules: [Text],
-  ahead: [read Rule],
+  ahead: [Rule],
 ) -> Progress {
   claim Attempt.submit.calls.size <= 1
   claim before Attempt.submit(attempt, _, cutoff) {

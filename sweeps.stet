@@ -27,6 +27,8 @@ pub type Scheduler {
   rules: List<Rule> = [],  // in the order that they were added
   // For each name, present or former, the place in `rules` of the last rule that had it.
   places: Map<Text, Size> = Map(),
+  // For a place in `rules`, the names of the rules that have been replaced there.
+  replaced_names: Map<Size, Set<Text>> = Map(),
 }
   claim every rule in @rules { @banks.has(rule.from.bank) }
   claim every _, place in @places { place < @rules.size }
@@ -68,7 +70,9 @@ pub fn Scheduler.put_rule(edit self, take rule: Rule) fails SetupError {
   }
 
   for name in names { @places[name] = place }
-  if place < @rules.size { @rules[place] = rule } else { @rules.push(rule) }
+  if place == @rules.size { return @rules.push(rule) }
+  @replaced_names.get_or_insert(place, Set()).extend(@rules[place].names())
+  @rules[place] = rule
 }
 
 // Finds a rule by its present name.
@@ -84,7 +88,19 @@ fn Scheduler.present_name(self, name: Str) -> Str {
 
 // Returns the names that may hold the records of the rule that has, or had, this name.
 fn Scheduler.names_of(self, name: Str) -> List<Text> {
-  if @places.get(name) is some(place) { @rules[place].names() } else { [name] }
+  if @places.get(name) is some(place) { @with_all_names(place).names() } else { [name] }
+}
+
+// Returns a rule with any names that it left out when it replaced another, since today's sweep may
+// be recorded under one. They come last, so that a new sweep is recorded as it would be after a
+// restart.
+fn Scheduler.with_all_names(self, place: Size) -> Rule {
+  var rule = @rules[place]
+  if @replaced_names.get(place) is some(names) {
+    rule.former_names = rule.names() + names.keys().filter(name => @places[name] == place)
+  }
+
+  rule
 }
 
 fn Scheduler.bank_of(self, account: Account) -> read Bank {

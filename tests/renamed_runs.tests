@@ -138,3 +138,28 @@ test "renamed surpluses that see each other don't both give way" {
 
   expect Teller.sent().size == 1
 }
+
+test "a replacement that leaves out the oldest name doesn't repeat or lose the day's sweep" {
+  begin([no_answer])
+  heir = each(bare_term_loan, Plan { ..loan, name: "senior loan", former_names: ["term loan"] })
+  with_plans([term_loan], scheduler => {
+    scheduler.run_until(march("15 16:40:00"))
+    scheduler.put_rule(heir.rule())
+    expect scheduler.rule(heir.name)?.former_names == heir.former_names
+
+    scheduler.run_until(march("16 16:40:00"))
+    scheduler.record_finding(heir.name, monday, 1, "desk 1", :executed("REF1"))
+    expect scheduler.report(monday) is [Sweep { rule, status: :swept(_, "REF1"), .. }]
+      and rule == heir.name
+  })
+
+  // Nor does a restart on a later day.
+  run([heir], "16 17:00:00")
+  expect Teller.sent() == ["15 16:30:00 term loan 500", "16 16:30:00 {heir.name} 500"]
+}
+
+test "a name that was left out can be given to a new rule, whose sweeps are its own" {
+  begin([])
+  run([term_loan, bare_term_loan, Plan { ..loan, lead: 40 }], "15 17:00:00")
+  expect Teller.sent() == ["15 16:20:00 loan 500", "15 16:30:00 term loan 500"]
+}
