@@ -7,7 +7,7 @@ import time { Date }
 import ../helpers { accept, date, london, sample_rule }
 import ./desk {
   FakeTeller, Plan, Teller, at, begin, find, loan, march, monday, never_arrived, no_answer, report,
-  rest, run, to_chase, tuesday,
+  rest, run, to_chase, tuesday, with_plans,
 }
 
 with Clock = FakeClock.new(), Journal = FakeJournal {}, Teller = FakeTeller.new()
@@ -170,17 +170,35 @@ type Choice = Int where 0 <= it <= 3
 type Loan = dropped | moved | answered | unanswered
 
 // In the morning, money comes in, and staff may hear about one of the transfers that they chase.
-data Day { income: Hundreds, reply: (Choice, Bool)?, loan: Loan, is_rest_answered: Bool }
+// They may also rename both rules, by giving them a suffix or taking it off.
+data Day {
+  income: Hundreds,
+  reply: (Choice, Bool)?,
+  loan: Loan,
+  is_rest_answered: Bool,
+  suffix: Choice?,
+}
+
+fn Plan.renamed(self, suffixes: [Choice]) -> Plan {
+  var plan = self
+  for suffix in suffixes {
+    plan.former_names.push(plan.name)
+    plan.name = if suffix == 0 { @name } else { "{@name}-{suffix}" }
+  }
+
+  plan
+}
 
 data Doubt { rule: Text, day: Int, amount: Int }
 data Books { balance: Int = 5000, doubts: List<Doubt> = [], sent: List<Text> = [] }
 
-fn Books.hear(edit self, choice: Choice, is_executed: Bool) {
+fn Books.hear(edit self, choice: Choice, is_executed: Bool, suffixes: [Choice]) {
   if choice >= @doubts.size { return }
   doubt = @doubts.remove(choice)
   if is_executed { @balance -= doubt.amount }
   verdict = if is_executed { Verdict.executed("REF") } else { never_arrived }
-  with_scheduler(scheduler => {
+  known = if suffixes.is_empty() { [] } else { [loan, rest].map(plan => plan.renamed(suffixes)) }
+  with_plans(known, scheduler => {
     scheduler.record_finding(doubt.rule, Date { ..monday, day: doubt.day }, 1, "desk", verdict)
   })
 }
@@ -195,17 +213,20 @@ test "each day's surplus is what's left if the bank executes all of the last 7 d
   days: [Day; 11],
 ) {
   begin([])
-  var books = Books {}
+  var books = Books {}, suffixes = List<Choice>()
   for index, drawn in days {
     day = 15 + index
     books.balance += 200 * drawn.income
-    if drawn.reply is some((choice, is_executed)) { books.hear(choice, is_executed) }
+    if drawn.reply is some((choice, is_executed)) { books.hear(choice, is_executed, suffixes) }
+    if drawn.suffix is some(suffix) { suffixes.push(suffix) }
     if day is 20 | 21 { continue }
 
+    fixed = loan.renamed(suffixes)
+    surplus = rest.renamed(suffixes)
     var plans = List<Plan>()
     if drawn.loan != :dropped {
-      plans.push(if drawn.loan == :moved { Plan { ..loan, account: "other" } } else { loan })
-      books.send("loan", day, 500, drawn.loan != :unanswered)
+      plans.push(if drawn.loan == :moved { Plan { ..fixed, account: "other" } } else { fixed })
+      books.send(fixed.name, day, 500, drawn.loan != :unanswered)
 
       // That came out of the other account.
       if drawn.loan == :moved { books.balance += 500 }
@@ -214,10 +235,10 @@ test "each day's surplus is what's left if the bank executes all of the last 7 d
     Teller.set_balance(books.balance)
     at_risk = books.doubts.filter(doubt => day - doubt.day <= 7).sum(doubt => doubt.amount)
     spare = books.balance - at_risk - 1000
-    if spare > 0 { books.send("rest", day, spare, drawn.is_rest_answered) }
+    if spare > 0 { books.send(surplus.name, day, spare, drawn.is_rest_answered) }
 
     at("{day} 16:29:00")
-    run(plans + [rest], "{day} 16:30:01")
+    run(plans + [surplus], "{day} 16:30:01")
     expect Teller.sent() == books.sent
     expect to_chase(monday, Date { ..monday, day }).map(sweep => Int(sweep.transfer.amount))
       == books.doubts.map(doubt => doubt.amount)

@@ -1,6 +1,6 @@
-// Runs generated banks, rules, outages and findings from a Friday to a Monday, and compares every
-// submission and report with a plain model of the spec. The model counts seconds from the start of
-// March 2027 in UTC, and uses none of the package's calendar code.
+// Runs generated banks, rules, outages, renames and findings from a Friday to a Monday, and
+// compares every submission and report with a plain model of the spec. The model counts seconds
+// from the start of March 2027 in UTC, and uses none of the package's calendar code.
 
 import sim
 import sweeps {
@@ -45,6 +45,18 @@ data Plan {
   is_answered: Bool,
   reply: Reply?,
   is_retired: Bool,
+  renames: [Suffix?; 3],  // one for each restart
+}
+
+type Suffix = a | b
+
+// Returns the rule's names after this many restarts, oldest first. They change nothing else.
+fn Plan.names(self, index: Size, restarts: Size) -> List<Text> {
+  ["rule {index}"] + @renames[..restarts].filter_map(suffix => "{try suffix} {index}")
+}
+
+fn Plan.name(self, index: Size, restarts: Size = 3) -> Text {
+  @names(index, restarts).last() else panic("it has its first name")
 }
 
 // Staff record this some time after an attempt that got no answer. The bank accepts any retry.
@@ -132,10 +144,12 @@ fn Inbox.seconds_of(self, rule: Str, date: Date) -> List<Int> {
 fn at(second: Int) -> Moment { utc("2027-03-01 00:00:00") + 1s * second }
 fn march(day: Day) -> Date { Date { year: 2027, month: 3, day } }
 
-fn submit(plan: Plan, transfer: Transfer) -> Outcome {
+// The bank counts a rule's submissions under its first name, whichever they came with.
+fn submit(plan: Plan, index: Size, restarts: Size, transfer: Transfer) -> Outcome {
+  expect transfer.rule == plan.name(index, restarts)
   second = (Clock.now() - at(0)).seconds()
-  Banks.receive(Submission { rule: transfer.rule, date: transfer.date, second })
-  count = Banks.seconds_of(transfer.rule, transfer.date).size
+  Banks.receive(Submission { rule: "rule {index}", date: transfer.date, second })
+  count = Banks.seconds_of("rule {index}", transfer.date).size
   if count <= plan.refusals { return :failed("refusal {count}") }
   if plan.is_answered or count > plan.refusals + 1 {
     :accepted("ok")
@@ -144,7 +158,7 @@ fn submit(plan: Plan, transfer: Transfer) -> Outcome {
   }
 }
 
-fn World.set_up(self, edit scheduler: Scheduler) {
+fn World.set_up(self, edit scheduler: Scheduler, restarts: Size = 3) {
   for city in City.all {
     calendar = @calendar(city)
     var bank = Bank(city.name, city.zone, calendar.closing.shown)
@@ -155,8 +169,11 @@ fn World.set_up(self, edit scheduler: Scheduler) {
 
   for index, plan in @plans {
     other_city = if plan.city == :tokyo { City.honolulu } else { City.tokyo }
+    var former_names = plan.names(index, restarts)
+    name = former_names.pop() else panic("it has its first name")
     scheduler.put_rule(Rule {
-      ..sample_rule("rule {index}", transfer => submit(plan, transfer), plan.city.name),
+      ..sample_rule(name, transfer => submit(plan, index, restarts, transfer), plan.city.name),
+      former_names,
       to: Account { bank: other_city.name, number: "pool" },
       minutes_before_cutoff: lead_minutes(plan),
       first_date: march(5),
@@ -166,9 +183,9 @@ fn World.set_up(self, edit scheduler: Scheduler) {
 }
 
 // Each call stands for a new process.
-fn World.run_until(self, end: Int) {
+fn World.run_until(self, end: Int, restarts: Size) {
   with_scheduler(Timing { first_wait: 7s, longest_wait: 100s }, scheduler => {
-    @set_up(edit scheduler)
+    @set_up(edit scheduler, restarts)
     scheduler.run_until(at(end))
   })
 }
@@ -183,17 +200,18 @@ fn World.record_reply(self, index: Size, day: Day) {
   _ = tasks.sleep(at(unanswered + reply.delay.seconds) - Clock.now())
   verdict: Verdict = if reply.is_executed { :executed("REF") } else { :not_executed("lost") }
   with_scheduler(scheduler => {
-    scheduler.record_finding("rule {index}", march(day), plan.refusals + 1, "desk", verdict)
+    if plan.renames.any(suffix => suffix is not none) { @set_up(edit scheduler) }
+    scheduler.record_finding(plan.name(index), march(day), plan.refusals + 1, "desk", verdict)
   })
 }
 
 fn World.run_between_outages(self) {
-  for (start, end) in @downtimes() {
-    @run_until(start)
+  for restarts, (start, end) in @downtimes() {
+    @run_until(start, restarts)
     _ = tasks.sleep(at(end) - Clock.now())
   }
 
-  @run_until(last_second)
+  @run_until(last_second, 3)
 }
 
 fn World.reported(self, rule: Str, plan: Plan, day: Day) -> (Int, Status)? {
@@ -207,6 +225,9 @@ fn World.reported(self, rule: Str, plan: Plan, day: Day) -> (Int, Status)? {
     scheduler.report(march(day))
   })
 
+  present_names = List.filled_by(3, index => @plans[index].name(index))
+  expect report.all(sweep => present_names.has(sweep.rule))
+  expect report.count(sweep => sweep.rule == rule) <= 1
   report.first_where(sweep => sweep.rule == rule).map(sweep => (sweep.attempts, sweep.status))
 }
 
@@ -223,7 +244,7 @@ test "submissions and reports agree with a plain model" (world: World) {
     var total = 0
     for index, plan in world.plans {
       for day in 5..=8 {
-        reported = world.reported("rule {index}", plan, day)
+        reported = world.reported(plan.name(index), plan, day)
         attempts = world.expected_attempts(plan, day) else {
           expect reported is none
           continue
