@@ -59,14 +59,13 @@ pub fn Scheduler.record_finding(
   // name that's given, or under just one of the rule's names.
   claim refusal_under called == not (recorded_by.is_blank() or verdict.detail().is_blank())
   claim not refusal_under called
-    or fails :journal_fault(_)
+    or refusal_under failed _
     or every name in @names_of(rule) { refusal_under(name) returned _ }
   claim Journal.add_finding called
-    or fails :journal_fault(_)
-    or every refusal_under(name) returned answer {
-      answer is not none
-        or (name != rule and any refusal_under(other) returned none { other != name })
-    }
+    or refusal_under failed _
+    or not refusal_under returned none
+    or (not refusal_under(rule) returned none
+      and refusal_under.calls.count(call => call.result is some(none)) > 1)
 
   // It succeeds exactly when the verdict that the journal keeps is this one.
   claim succeeds == (last Journal.add_finding returned :stored(kept) and kept.verdict == verdict)
@@ -76,7 +75,12 @@ pub fn Scheduler.record_finding(
 
   now = read_clock()
   var takers = List<Text>(), refusal = FindingError.no_such_attempt
-  for name in @names_of(rule) {
+  names = @names_of(rule)
+  for at, name in names {
+    invariant every done in names[..at] { refusal_under(done) returned _ }
+    invariant every refusal_under(asked) returned answer { answer is not none or takers.has(asked) }
+    invariant takers.size == refusal_under.calls.count(call => call.result is some(none))
+
     match refusal_under(name, date, attempt, now, @timing) {
       none => takers.push(name)
       some(:no_such_attempt) => {}

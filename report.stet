@@ -85,18 +85,53 @@ pub fn Scheduler.report(self, date: Date) -> List<Sweep> fails JournalUnreadable
       }
     }
 
-    for (own, found) in separate_sweeps(history, findings_by_rule.get(name) else []) {
-      status = status_of(own, @deadline(name, own, date), now, @timing) else continue
-      sweeps.push(Sweep { rule: name, attempts: own.size, status, findings: found })
+    own = @sweeps_of(name, history, findings_by_rule.get(name) else [], date, now)
+    spec earlier = sweeps
+    sweeps.append(own)
+    prove every sweep in earlier { sweeps.has(sweep) }
+    prove every seen in records { @present_name(seen.rule) != name or not history.is_empty() }
+    prove if not history.is_empty() and every _, bank in @banks { bank.is_open(date) } {
+      sweeps[earlier.size].rule == name
     }
   }
 
   sweeps.sorted_by(sweep => sweep.rule[..])
 }
 
+fn Scheduler.sweeps_of(
+  self,
+  name: Str,
+  history: [Record],
+  findings: [Finding],
+  date: Date,
+  now: Moment,
+) -> List<Sweep> {
+  claim every sweep in result { sweep.rule == name }
+  claim if not history.is_empty() and every _, bank in @banks { bank.is_open(date) } {
+    not result.is_empty()
+  }
+
+  var sweeps = List<Sweep>()
+  for at, (own, found) in separate_sweeps(history, findings) {
+    invariant if at > 0
+        and not history.is_empty()
+        and every _, bank in @banks { bank.is_open(date) } {
+      not sweeps.is_empty()
+    }
+
+    status = status_of(own, @deadline(name, own, date), now, @timing) else continue
+    sweeps.push(Sweep { rule: name, attempts: own.size, status, findings: found })
+  }
+
+  sweeps
+}
+
 // A rule's records for a date are nearly always one sweep. But one that was renamed without giving
 // its former name may have been swept under each, and neither transfer may hide the other.
 fn separate_sweeps(history: [Record], findings: [Finding]) -> List<(List<Record>, List<Finding>)> {
+  claim not result.is_empty()
+  claim history.is_empty() or result.all(sweep => not sweep.0.is_empty())
+
   ended = history.filter(record => not record.state.can_retry())
   if ended.all(record => record.rule == ended[0].rule) { return [(copy history, copy findings)] }
 

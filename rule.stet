@@ -50,9 +50,15 @@ pub type Outcome = accepted(Text) | failed(Text) | abandoned(Text)
 // Returns each of the rule's names once, oldest first.
 fn Rule.names(self) -> List<Text> {
   claim every name: Text { result.has(name) == @has_name(name) }
+  claim result.size > 0 and result[0] == @oldest_name()
 
   var names = List<Text>()
-  for name in @former_names { names.push_unique(name) }
+  for at, name in @former_names {
+    invariant if at == 0 { names.is_empty() } else { names.size > 0 and names[0] == @oldest_name() }
+
+    names.push_unique(name)
+  }
+
   names.push_unique(@name)
   names
 }

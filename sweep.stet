@@ -116,10 +116,48 @@ fn Rule.read_attempts(self, date: Date) -> History? {
       }
   }
 
+  // The records are exactly those of the rule's names, and every name is read.
+  claim before read_history(name, day) { @has_name(name) and day == date }
+  claim if result is some(history) {
+    history.records == read_history.calls.flat_map(call => (call.result else none) else [])
+      and every name in @names() { read_history(name, date) returned some(_) }
+  }
+
+  claim if result is some(history) and history.records.all(record => not may_have_swept(record)) {
+    every name in @names() {
+      any Journal.read_sweep(asked, day) returned :records(stored, findings) {
+        (asked, day) == (name, date) and stored.all(record => is_known_not_swept(record, findings))
+      }
+    }
+  }
+
   claim if result is some(history) { history.name == @oldest_name() or history.next_number > 1 }
 
   var history = History { records: [], name: @oldest_name(), next_number: 1 }
-  for name in @names() {
+  names = @names()
+  for at, name in names {
+    invariant @has_name(history.name)
+    invariant if at == 0 {
+      history.name == @oldest_name() and history.next_number == 1
+    } else {
+      any Journal.read_sweep(asked, day) returned :records(stored, _) {
+        (asked, day) == (history.name, date) and history.next_number == stored.size + 1
+      }
+    }
+
+    invariant every done in names[..at] { read_history(done, date) returned some(_) }
+    invariant history.records
+      == read_history.calls.flat_map(call => (call.result else none) else [])
+
+    invariant if history.records.all(record => not may_have_swept(record)) {
+      every done in names[..at] {
+        any Journal.read_sweep(asked, day) returned :records(stored, findings) {
+          (asked, day) == (done, date)
+            and stored.all(record => is_known_not_swept(record, findings))
+        }
+      }
+    }
+
     records = try read_history(name, date)
     if records.size >= history.next_number {
       history.name = name

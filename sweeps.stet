@@ -31,7 +31,11 @@ pub type Scheduler {
   replaced_names: Map<Size, Set<Text>> = Map(),
 }
   claim every rule in @rules { @banks.has(rule.from.bank) }
-  claim every _, place in @places { place < @rules.size }
+  claim every name, place in @places {
+    place < @rules.size
+      and (@rules[place].has_name(name)
+        or (@replaced_names.get(place) is some(names) and names.has(name)))
+  }
 
   // Each of a rule's names leads to it, so no two rules share one.
   claim every place, rule in @rules {
@@ -57,6 +61,34 @@ pub fn Scheduler.put_bank(edit self, take bank: Bank) { @banks[bank.name] = bank
 // Adds a rule, or replaces the one that's put under its present name or a former one, and takes
 // that rule's place in the order. A sweep that's over isn't run again.
 pub fn Scheduler.put_rule(edit self, take rule: Rule) fails SetupError {
+  claim if fails { identical(self, old self) }
+
+  // It takes the place of the one rule that's put under one of its names, and no other rule moves.
+  claim if succeeds {
+    every place, other in old @rules {
+      identical(@rules[place], if rule.has_name(other.name) { rule } else { other })
+    }
+  }
+
+  claim if succeeds {
+    if (old @rules).any(other => rule.has_name(other.name)) {
+      @rules.size == (old @rules).size
+    } else {
+      @rules.size == (old @rules).size + 1 and identical(@rules[@rules.size - 1], rule)
+    }
+  }
+
+  // A name is refused only if it's in the way: its rule isn't replaced, or another one is too.
+  claim if fails :name_in_use(name) {
+    rule.has_name(name) and any place, holder in old @rules {
+      holder.has_name(name)
+        and (not rule.has_name(holder.name)
+          or any at, other in old @rules { at != place and rule.has_name(other.name) })
+    }
+  }
+
+  claim (succeeds or fails :name_in_use(_)) == (@banks.has(rule.from.bank) and rule.from != rule.to)
+
   if not @banks.has(rule.from.bank) { fail :unknown_bank(rule.from.bank) }
   if rule.from == rule.to { fail :same_account(rule.name) }
 
@@ -69,9 +101,50 @@ pub fn Scheduler.put_rule(edit self, take rule: Rule) fails SetupError {
     }
   }
 
-  for name in names { @places[name] = place }
+  prove every other, held in @rules {
+    other == place or every name in names { not held.has_name(name) }
+  }
+
+  prove every name in rule.former_names { names.has(name) }
+  prove names.has(rule.name)
+  prove if place < @rules.size { rule.has_name(@rules[place].name) }
+  prove every other, held in @rules { other == place or not rule.has_name(held.name) }
+  prove every other, held in @rules {
+    other == place or every name in held.former_names { not names.has(name) }
+  }
+
+  for at, name in names {
+    invariant every done in names[..at] { @places.get(done) == place }
+    invariant every other: Text {
+      names.has(other) or @places.get(other) == (old @places).get(other)
+    }
+
+    @places[name] = place
+  }
+
+  prove every name in rule.former_names { @places.get(name) == place }
+  prove every other, held in @rules {
+    other == place or every name in held.former_names { @places.get(name) == other }
+  }
+
   if place == @rules.size { return @rules.push(rule) }
   @replaced_names.get_or_insert(place, Set()).extend(@rules[place].names())
+  prove every name: Text {
+    if @rules[place].has_name(name) { @replaced_names[place].has(name) }
+  }
+
+  prove every name, at in old @places { at != place or @replaced_names[place].has(name) }
+  prove every name, at in @places {
+    at != place or rule.has_name(name) or @replaced_names[place].has(name)
+  }
+
+  prove every name, at in @places { at == place or (old @places).get(name) == at }
+  prove every name, at in @places {
+    at == place
+      or @rules[at].has_name(name)
+      or (@replaced_names.get(at) is some(kept) and kept.has(name))
+  }
+
   @rules[place] = rule
 }
 
@@ -88,6 +161,14 @@ fn Scheduler.present_name(self, name: Str) -> Str {
 
 // Returns the names that may hold the records of the rule that has, or had, this name.
 fn Scheduler.names_of(self, name: Str) -> List<Text> {
+  claim result.has(name)
+  claim every other in result { @present_name(other) == @present_name(name) }
+  claim every rule in @rules {
+    if rule.has_name(name) {
+      every own in rule.names() { result.has(own) }
+    }
+  }
+
   if @places.get(name) is some(place) { @with_all_names(place).names() } else { [name] }
 }
 
@@ -95,9 +176,14 @@ fn Scheduler.names_of(self, name: Str) -> List<Text> {
 // be recorded under one. They come last, so that a new sweep is recorded as it would be after a
 // restart.
 fn Scheduler.with_all_names(self, place: Size) -> Rule {
+  require place < @rules.size
+  claim every name: Text { result.has_name(name) == (@places.get(name) == place) }
+  claim result.oldest_name() == @rules[place].oldest_name()
+  claim identical(result, Rule { ..@rules[place], former_names: result.former_names })
+
   var rule = @rules[place]
   if @replaced_names.get(place) is some(names) {
-    rule.former_names = rule.names() + names.keys().filter(name => @places[name] == place)
+    rule.former_names = rule.names() + names.keys().filter(name => @places.get(name) == place)
   }
 
   rule
