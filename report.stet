@@ -98,6 +98,7 @@ pub fn Scheduler.report(self, date: Date) -> List<Sweep> fails JournalUnreadable
   sweeps.sorted_by(sweep => sweep.rule[..])
 }
 
+// Returns what a date's report says about one rule, if anything.
 fn Scheduler.sweeps_of(
   self,
   name: Str,
@@ -135,15 +136,13 @@ fn separate_sweeps(history: [Record], findings: [Finding]) -> List<(List<Record>
   ended = history.filter(record => not record.state.can_retry())
   if ended.all(record => record.rule == ended[0].rule) { return [(copy history, copy findings)] }
 
-  Set.of(history.map(record => record.rule))
-    .keys()
-    .sorted()
-    .map(
-      name => (
-        history.filter(record => record.rule == name),
-        findings.filter(finding => finding.rule == name),
-      )
+  names = Set.of(history.map(record => record.rule)).keys().sorted()
+  names.map(
+    name => (
+      history.filter(record => record.rule == name),
+      findings.filter(finding => finding.rule == name),
     )
+  )
 }
 
 // A sweep to ask the bank about. `rule` is the name to record a finding under. Its transfer gives

@@ -136,7 +136,6 @@ fn Rule.read_attempts(self, date: Date) -> History? {
   var history = History { records: [], name: @oldest_name(), next_number: 1 }
   names = @names()
   for at, name in names {
-    invariant @has_name(history.name)
     invariant if at == 0 {
       history.name == @oldest_name() and history.next_number == 1
     } else {
@@ -144,10 +143,6 @@ fn Rule.read_attempts(self, date: Date) -> History? {
         (asked, day) == (history.name, date) and history.next_number == stored.size + 1
       }
     }
-
-    invariant every done in names[..at] { read_history(done, date) returned some(_) }
-    invariant history.records
-      == read_history.calls.flat_map(call => (call.result else none) else [])
 
     invariant if history.records.all(record => not may_have_swept(record)) {
       every done in names[..at] {

@@ -78,19 +78,37 @@ pub fn Scheduler.put_rule(edit self, take rule: Rule) fails SetupError {
     }
   }
 
-  // A name is refused only if it's in the way: its rule isn't replaced, or another one is too.
-  claim if fails :name_in_use(name) {
-    rule.has_name(name) and any place, holder in old @rules {
-      holder.has_name(name)
-        and (not rule.has_name(holder.name)
-          or any at, other in old @rules { at != place and rule.has_name(other.name) })
-    }
-  }
-
+  // A name is refused only if it's in the way.
+  claim if fails :name_in_use(name) { (old self).is_in_the_way(name, rule) }
   claim (succeeds or fails :name_in_use(_)) == (@banks.has(rule.from.bank) and rule.from != rule.to)
 
   if not @banks.has(rule.from.bank) { fail :unknown_bank(rule.from.bank) }
   if rule.from == rule.to { fail :same_account(rule.name) }
+
+  place = @place_for(rule)
+  if place < @rules.size {
+    @replaced_names.get_or_insert(place, Set()).extend(@rules[place].names())
+    prove every name, at in @places { at != place or @replaced_names[place].has(name) }
+  }
+
+  point_names_at(edit @places, rule, place)
+  if place < @rules.size { @rules[place] = rule } else { @rules.push(rule) }
+}
+
+// Returns the place of the rule that this one replaces, or else the next that's free.
+fn Scheduler.place_for(self, rule: Rule) -> Size fails SetupError {
+  claim succeeds or (fails :name_in_use(name) and @is_in_the_way(name, rule))
+  claim if succeeds {
+    result == @rules.size or (result < @rules.size and rule.has_name(@rules[result].name))
+  }
+
+  claim if succeeds {
+    every place, other in @rules {
+      place == result
+        or (not rule.has_name(other.name)
+          and every name in other.former_names { not rule.has_name(name) })
+    }
+  }
 
   names = rule.names()
   replaced = names.first_where(name => @rule(name) is not none)
@@ -101,51 +119,35 @@ pub fn Scheduler.put_rule(edit self, take rule: Rule) fails SetupError {
     }
   }
 
-  prove every other, held in @rules {
-    other == place or every name in names { not held.has_name(name) }
+  place
+}
+
+// Whether `rule` shares this name with one that it wouldn't replace, or wouldn't replace alone.
+spec fn Scheduler.is_in_the_way(self, name: Str, rule: Rule) -> Bool {
+  rule.has_name(name) and any place, holder in @rules {
+    holder.has_name(name)
+      and (not rule.has_name(holder.name)
+        or any at, other in @rules { at != place and rule.has_name(other.name) })
+  }
+}
+
+fn point_names_at(edit places: Map<Text, Size>, rule: Rule, place: Size) {
+  claim places.get(rule.name) == place
+  claim every name in rule.former_names { places.get(name) == place }
+  claim every name: Text {
+    places.get(name) == if rule.has_name(name) { place } else { (old places).get(name) }
   }
 
-  prove every name in rule.former_names { names.has(name) }
-  prove names.has(rule.name)
-  prove if place < @rules.size { rule.has_name(@rules[place].name) }
-  prove every other, held in @rules { other == place or not rule.has_name(held.name) }
-  prove every other, held in @rules {
-    other == place or every name in held.former_names { not names.has(name) }
-  }
-
-  for at, name in names {
-    invariant every done in names[..at] { @places.get(done) == place }
+  for at, name in rule.former_names {
     invariant every other: Text {
-      names.has(other) or @places.get(other) == (old @places).get(other)
+      places.get(other)
+        == if rule.former_names[..at].has(other) { place } else { (old places).get(other) }
     }
 
-    @places[name] = place
+    places[name] = place
   }
 
-  prove every name in rule.former_names { @places.get(name) == place }
-  prove every other, held in @rules {
-    other == place or every name in held.former_names { @places.get(name) == other }
-  }
-
-  if place == @rules.size { return @rules.push(rule) }
-  @replaced_names.get_or_insert(place, Set()).extend(@rules[place].names())
-  prove every name: Text {
-    if @rules[place].has_name(name) { @replaced_names[place].has(name) }
-  }
-
-  prove every name, at in old @places { at != place or @replaced_names[place].has(name) }
-  prove every name, at in @places {
-    at != place or rule.has_name(name) or @replaced_names[place].has(name)
-  }
-
-  prove every name, at in @places { at == place or (old @places).get(name) == at }
-  prove every name, at in @places {
-    at == place
-      or @rules[at].has_name(name)
-      or (@replaced_names.get(at) is some(kept) and kept.has(name))
-  }
-
-  @rules[place] = rule
+  places[rule.name] = place
 }
 
 // Finds a rule by its present name.
