@@ -223,6 +223,8 @@ fn Rule.make_attempt(
     }
   }
 
+  claim before Attempt.submit(attempt) { attempt.transfer.rule == @name }
+
   // The outflow is read again only once this attempt is on record, and compared with the first.
   claim before Rule.has_same_outflow(_, earlier) {
     last Journal.add returned :added

@@ -158,6 +158,12 @@ pub fn Scheduler.rule(self, name: Str) -> read Rule? {
 
 // Returns `name` itself if no rule here has had it.
 fn Scheduler.present_name(self, name: Str) -> Str {
+  claim every rule in @rules {
+    if rule.has_name(name) { result == rule.name }
+  }
+
+  claim @places.has(name) or result == name
+
   if @places.get(name) is some(place) { @rules[place].name } else { name }
 }
 
