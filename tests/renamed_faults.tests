@@ -7,7 +7,8 @@ import tasks
 import ../helpers { date, london, sample_rule, utc, wait_until }
 import ./fake_bank { BankApi, FakeBank, ask_balance, send }
 
-with Journal = FakeJournal {}, BankApi = FakeBank { opening_balance: 5000, silences_left: 2 }
+with Journal = FakeJournal {},
+  BankApi = FakeBank { opening_balance: 5000, refusals_left: 1, silences_left: 2 }
 
 // The two rules pay different accounts, which is how the bank tells their transfers apart.
 fn set_up(edit scheduler: Scheduler, is_renamed: Bool) {
@@ -60,7 +61,7 @@ fn play_all() { _ = tasks.map(Role.all, role => play(role)) }
 test "schedulers from before and after a rename make each sweep and each retry once" {
   wait_until("2027-03-01 16:58:00")
   simulate(only: [], play_all)
-  expect BankApi.received.size == 4 and Journal.findings.size == 2
+  expect BankApi.received.size == 5 and Journal.findings.size == 2
 
   // A rival's 500 that's still under way is held back, even if the balance already shows it.
   expect BankApi.executed.map(call => Int(call.transfer.amount)).sorted() is [500, 3500 | 3000]
