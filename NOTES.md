@@ -31,6 +31,7 @@
 - An action is never started once its attempt has been on record for 5 minutes: that attempt fails. Waiting for a turn to write the record doesn't count.
 - A finding doesn't add to the count of attempts. A repeat's text has to match exactly, even in its spaces, and a repeat with a blank name is refused.
 - An attempt that was unconfirmed for want of an outcome takes no finding once an acceptance or a failure has been stored for it.
+- If an attempt is found not executed and retried, and its own acceptance is then stored after all, the sweep shows as swept, with that confirmation and the finding. A retry that's unconfirmed is still chased, and held back.
 - The list to chase is empty if its first date is after its last.
 - An amount is either fixed, or the surplus over a balance to keep.
 - The balance is read again for each attempt, and a failure to read it counts as a failed attempt. If there's no surplus, the sweep is over for that date, and isn't missed.

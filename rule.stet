@@ -12,7 +12,7 @@ pub data Account { bank: Text, number: Text }
 
 pub data Rule {
   name: Text,
-  // Oldest first. Past attempts are found by these too, so none may ever be left out.
+  // Oldest first. Past attempts are found by these too, so keep them all.
   former_names: List<Text> = [],
   from: Account,  // The rule follows the calendar of this account's bank.
   to: Account,
