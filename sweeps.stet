@@ -113,6 +113,10 @@ fn Scheduler.place_for(self, rule: Rule) -> Size fails SetupError {
   names = rule.names()
   replaced = names.first_where(name => @rule(name) is not none)
   place = if replaced is some(name) { @places[name] } else { @rules.size }
+  if names.first_where(name => @rule(name) is not none and @places[name] != place) is some(second) {
+    fail :name_in_use(second)
+  }
+
   for name in names {
     if @places.get(name) is some(other) and other != place and @rules[other].has_name(name) {
       fail :name_in_use(name)
@@ -122,12 +126,15 @@ fn Scheduler.place_for(self, rule: Rule) -> Size fails SetupError {
   place
 }
 
-// Whether `rule` shares this name with one that it wouldn't replace, or wouldn't replace alone.
+// Whether this is the name of one of two rules that `rule` would replace, or a former name of one
+// that it wouldn't.
 spec fn Scheduler.is_in_the_way(self, name: Str, rule: Rule) -> Bool {
   rule.has_name(name) and any place, holder in @rules {
-    holder.has_name(name)
-      and (not rule.has_name(holder.name)
-        or any at, other in @rules { at != place and rule.has_name(other.name) })
+    if rule.has_name(holder.name) {
+      holder.name == name and any at, other in @rules { at != place and rule.has_name(other.name) }
+    } else {
+      holder.former_names.has(name)
+    }
   }
 }
 

@@ -55,6 +55,15 @@ test "a rule is refused if another rule has one of its names" {
   })
 }
 
+test "a rule that would replace two is refused for a present name, and not a former one of theirs" {
+  with_scheduler(scheduler => {
+    scheduler.put_bank(london())
+    scheduler.put_rule(named("e", ["b"]))
+    scheduler.put_rule(named("d"))
+    expect scheduler.put_rule(named("e", ["d", "b"])) fails :name_in_use("e")
+  })
+}
+
 type Letter = a | b | c | d | e
 
 // The model searches a plain list, as the ticket words it.
