@@ -1,9 +1,9 @@
 // A run whose end has already come still makes an attempt that fell due before that end.
 
 import clock { FakeClock }
-import sweeps { FakeJournal, Journal }
+import sweeps { FakeJournal, Journal, Outcome, Record }
 import tasks
-import ./desk { FakeTeller, Teller, at, begin, loan, march, run, with_plans }
+import ./desk { FakeTeller, Plan, Teller, at, begin, loan, march, rest, run, with_plans }
 
 with Clock = FakeClock.new(), Journal = FakeJournal {}, Teller = FakeTeller.new()
 
@@ -34,4 +34,52 @@ test "a run whose end has passed sends nothing at the cutoff, or for the day bef
   at(each("15 17:00:00", "16 16:40:00"))
   run([loan], "15 16:35:00")
   expect Teller.sent() == []
+}
+
+// These count from 16:59:00, when the rule's one minute begins.
+type Tick = Int where -2 <= it <= 13
+type Refusals = Int where 0 <= it <= 3
+
+fn moment_of(tick: Int) -> Moment { march("15 16:59:00") + 5s * tick }
+
+test "whenever a run is called, it makes an attempt exactly if one fell due before its end" (
+  refusals: Refusals,
+  call: Tick,
+  end: Tick,
+  is_surplus: Bool,
+) {
+  begin(List.filled(refusals, Outcome.failed("busy")))
+  due = moment_of([0, 1, 3, 7][refusals])
+  plan = if is_surplus { rest } else { loan }
+  with_plans([Plan { ..plan, lead: 1 }], scheduler => {
+    if refusals > 0 {
+      scheduler.run_until(moment_of([0, 1, 3][refusals - 1]) + 1ms)
+    }
+
+    _ = tasks.sleep(moment_of(call) - Clock.now())
+    is_owed = due < moment_of(end) and Clock.now() < march("15 17:00:00")
+    scheduler.run_until(moment_of(end))
+    expect Teller.sent().size == refusals + if is_owed { 1 } else { 0 }
+  })
+}
+
+// Stores nothing under one name.
+type PickyJournal { refused: Text }
+
+PickyJournal is Journal {
+  forward read_sweep, read_date, update, add_finding
+
+  fn add(self, record: Record) -> Journal.add {
+    if record.rule != @refused and Journal.add(record) is :added { :added } else { :down("no") }
+  }
+}
+
+test "an attempt that couldn't be recorded isn't the one that an account is owed" {
+  begin([])
+  at("15 16:40:00")
+  with Journal = PickyJournal { refused: "fees" } {
+    run([Plan { ..loan, name: "fees" }, loan], each("15 16:40:00", "15 16:35:00"))
+  }
+
+  expect Teller.sent() == ["15 16:40:00 loan 500"]
 }
