@@ -2,9 +2,9 @@
 // runs.
 
 import clock { FakeClock }
-import sweeps { FakeJournal, Journal, Outcome, Rule, Transfer }
+import sweeps { FakeJournal, Journal, Outcome, Record, Rule, Transfer }
 import tasks
-import ./desk { FakeTeller, Plan, Teller, begin, loan, march, with_plans }
+import ./desk { FakeTeller, Plan, Teller, at, begin, loan, march, with_plans }
 
 with Clock = FakeClock.new(), Journal = FakeJournal {}, Teller = FakeTeller.new()
 
@@ -43,5 +43,55 @@ test "runs of a minute reach the rule behind a hundred refusals" {
   begin([])
   run_in_a_loop(List.filled(100, Refused { delay: 3s }), [loan], 1m, "15 16:40:00")
   expect Teller.sent()[100] == "15 16:35:00 loan 500"
-  expect Teller.sent()[..100].map(line => copy line[12..]) == List.filled_by(100, at => "{at} 500")
+  expect Teller.sent()[..100].map(line => copy line[12..])
+    == List.filled_by(100, place => "{place} 500")
+}
+
+type Seconds = Int where 0 <= it <= 59
+type Lead = Int where 1 <= it <= 8
+type RunLength = Int where 1 <= it <= 400
+
+// Returns when a rule that's always refused is next due, after these attempts by all the rules.
+fn due_after(earlier: [Record], place: Size, lead: Int) -> Moment {
+  own = earlier.filter(record => record.rule == "{place}")
+  last = own.last() else return march("15 17:00:00") - 1m * lead
+  last.at + min(5s * 2.pow(own.size - 1), 5m)
+}
+
+test "no retry goes ahead of a rule that fell due before it, however long the runs are" (
+  rules: [(Seconds, Lead); 5],
+  length: RunLength,
+) {
+  begin([])
+  at("15 16:51:00")
+  run_in_a_loop(rules.map(((delay, lead)) => Refused { delay: 1s * delay, lead }), [], 1s * length)
+
+  records = Journal.records
+  for index, record in records {
+    if record.attempt == 1 { continue }
+
+    // Of rules that fall due together, the longest lead goes first, and then the first added.
+    first_due = [0, 1, 2, 3, 4].min_by(
+      place => (due_after(records[..index], place, rules[place].1), -rules[place].1, place)
+    )
+    expect record.rule == "{first_due else panic("there are rules")}"
+  }
+}
+
+type Crowd = Int where 1 <= it <= 40
+type Few = Int where 1 <= it <= 4
+
+// This one looks only at the harm. The first attempts alone would all be made in time.
+test "however many retries are overdue, each rule gets its first attempt" (
+  crowd: Crowd,
+  delay: Seconds,
+  latecomers: Few,
+  lead: Lead,
+  length: RunLength,
+) {
+  begin([])
+  early = List.filled(crowd, Refused { delay: 1s * delay, lead: 60 })
+  late = List.filled(latecomers, Refused { delay: 1s * delay, lead: latecomers + lead })
+  run_in_a_loop(early + late, [], 1s * length)
+  expect Journal.records.count(record => record.attempt == 1) == crowd + latecomers
 }
