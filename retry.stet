@@ -55,10 +55,12 @@ fn next_attempt(history: [Record], window: Window, timing: Timing, now: Moment) 
 
   if not history.all(record => record.state.can_retry()) { return none }
 
-  var start = max(now, window.opens)
-  if history.max_by(record => record.attempt) is some(latest) {
-    start = max(start, latest.at + timing.wait_after(history.size))
-  }
-
+  start = max(now, due_time(history, window, timing))
   if start < window.cutoff { start } else { none }
+}
+
+// Returns when the attempt after these falls due, which may be long past.
+fn due_time(history: [Record], window: Window, timing: Timing) -> Moment {
+  latest = history.max_by(record => record.attempt) else return window.opens
+  max(window.opens, latest.at + timing.wait_after(history.size))
 }

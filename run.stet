@@ -10,8 +10,8 @@ const clock_check_interval = 1m
 pub data Canceled {}
 
 // Makes attempts as they fall due, until `end`, and returns once those under way have been settled.
-// A later call carries on from there, even in another process. However soon `end` comes, an account
-// that had attempts due before then gets one.
+// A later call carries on from there, even in another process. An account that had attempts due
+// before `end` gets one, even if `end` has already come, unless the cutoff has too.
 pub fn Scheduler.run_until(self, end: Moment) fails Canceled uses Clock, Journal, Log, tasks {
   // An attempt is submitted, and a record changed, only by way of the steps that have claims.
   claim never uses Attempt.submit except [Rule.advance]
@@ -41,13 +41,21 @@ fn sleep_toward(moment: Moment) {
   _ = tasks.sleep(min(moment - Clock.now(), clock_check_interval))
 }
 
-// When to look at a rule next. `place` is its place among its account's rules, and breaks a tie.
+// When to look at a rule next, which is no later than its next attempt falls due, unless the
+// journal has failed. `place` is its place among its account's rules, and breaks a tie.
 data Turn { at: Moment, place: Size }
 
 fn is_sooner(a: Turn, b: Turn) -> Bool { (a.at, a.place) < (b.at, b.place) }
 
-fn first_turns(count: Size, at: Moment) -> Heap<Turn> {
-  Heap.of(List.filled_by(count, place => Turn { at, place }), is_sooner)
+// A rule's turn counts from when its window opened, whenever the run began. If it has been
+// attempted since, that turn only finds out when it's due.
+fn first_turns(rules: [Rule], bank: Bank, now: Moment) -> Heap<Turn> {
+  today = bank.date_at(now)
+  turns = List.filled_by(rules.size, place => {
+    Turn { at: rules[place].window(bank, today)?.opens else now, place }
+  })
+
+  Heap.of(turns, is_sooner)
 }
 
 fn Scheduler.run_account(self, account: Account, places: [Size], start: Moment, end: Moment) {
@@ -61,19 +69,19 @@ fn Scheduler.run_account(self, account: Account, places: [Size], start: Moment, 
     .map(place => @with_all_names(place))
   names = rules.flat_map(rule => rule.names())
 
-  var turns = first_turns(rules.size, start), previous = start, has_attempted = false
+  var turns = first_turns(rules, bank, start), previous = start, has_attempted = false
   while not tasks.is_canceled() {
     now = Clock.now()
 
     // Turns that were worked out on another date, or before the clock was set back, no longer hold.
     if now < previous or bank.date_at(now) != bank.date_at(previous) {
-      turns = first_turns(rules.size, now)
+      turns = first_turns(rules, bank, now)
     }
 
     previous = now
 
-    // Each run starts again from the first rule, so a series of short ones that all ended on time
-    // might never reach the last.
+    // Each run has to read the records again, so a series of short ones that all ended on time
+    // might never make an attempt.
     turn = turns.peek() else panic("each rule always has a turn")
     if now >= end and (has_attempted or turn.at >= end) { return }
 
@@ -84,7 +92,7 @@ fn Scheduler.run_account(self, account: Account, places: [Size], start: Moment, 
 
     // Only today's sweep is ever looked at, so a missed one can't be carried over.
     today = bank.date_at(now)
-    progress = rules[turn.place].advance(bank, today, @timing, names, rules[..turn.place])
+    progress = rules[turn.place].advance(bank, today, @timing, names, rules[..turn.place], turn.at)
     if progress is :attempted(_) { has_attempted = true }
     next = match progress {
       :waiting(moment) | :attempted(moment) => moment

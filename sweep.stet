@@ -6,7 +6,8 @@ part of sweeps
 type Progress = waiting(Moment) | attempted(Moment) | over
 
 // `account_rules` has every name of the rules that have the same source account, and `ahead` holds
-// those whose turns come before this one's.
+// those whose turns come before this one's. An attempt that fell due after `turn` isn't made, since
+// another rule may have been due in between.
 fn Rule.advance(
   self,
   bank: Bank,
@@ -14,6 +15,7 @@ fn Rule.advance(
   timing: Timing,
   account_rules: [Text],
   ahead: [Rule],
+  turn: Moment,
 ) -> Progress {
   claim Attempt.submit.calls.size <= 1
   claim before Attempt.submit(attempt, _, cutoff) {
@@ -86,16 +88,21 @@ fn Rule.advance(
 
   now = read_clock()
   start = next_attempt(history.records, window, timing, now) else return :over
-  if start > now { return :waiting(start) }
+  due = due_time(history.records, window, timing)
+  if start > now or due > turn { return :waiting(due) }
 
   related = @related_sweeps(account_rules, bank, date, min(timing.time_limit, window.cutoff - now))
     else return :waiting(next_look(window, timing))
 
   fixed_ahead = if @amount is :surplus(..) { fixed_sweeps(ahead, bank, date) } else { [] }
-  @make_attempt(window, history.name, history.next_number, timing, related, fixed_ahead)
 
   // No retry is due sooner, and the journal will then say whether there's to be one.
-  :attempted(next_look(window, timing))
+  earliest_retry = next_look(window, timing)
+  if @make_attempt(window, history.name, history.next_number, timing, related, fixed_ahead) {
+    :attempted(earliest_retry)
+  } else {
+    :waiting(next_look(window, timing))
+  }
 }
 
 fn next_look(window: Window, timing: Timing) -> Moment {
@@ -181,6 +188,7 @@ fn read_history(rule: Str, date: Date) -> List<Record>? {
   apply_findings(history, findings)
 }
 
+// Returns false if no attempt was recorded.
 fn Rule.make_attempt(
   self,
   window: Window,
@@ -189,7 +197,7 @@ fn Rule.make_attempt(
   timing: Timing,
   related: [SweepKey],
   fixed_ahead: [FixedSweep],
-) {
+) -> Bool {
   // Only the source account's balance is asked for, and the request is over by the cutoff.
   claim before read_balance(account, limit) {
     account == @from
@@ -242,9 +250,9 @@ fn Rule.make_attempt(
   amount = match @amount {
     :fixed(fixed) => fixed
     :surplus(reserve, ask) => {
-      payments = read_payments(related, own) else return
+      payments = read_payments(related, own) else return false
       time_left = window.cutoff - read_clock()
-      if time_left <= 0s { return }
+      if time_left <= 0s { return false }
 
       balance = read_balance(@from, min(timing.time_limit, time_left), ask)
 
@@ -258,16 +266,18 @@ fn Rule.make_attempt(
     }
   }
 
-  attempt = Attempt.begin(@transfer(window.date, amount), recorded_as, number) else return
+  attempt = Attempt.begin(@transfer(window.date, amount), recorded_as, number) else return false
 
   // Another scheduler may be attempting one of the account's other rules. Each records its attempt
   // before it looks again, so at least one of them sees the other.
   if @amount is :surplus(..) and not @has_same_outflow(payments, related, own) {
-    return attempt.settle(:failed("the account's balance may have changed"), timing)
+    attempt.settle(:failed("the account's balance may have changed"), timing)
+    return true
   }
 
   outcome = attempt.submit(self, window.cutoff, timing.time_limit)
   attempt.settle(outcome, timing)
+  true
 }
 
 // `skip` holds what to record in place of a submission.
@@ -333,6 +343,6 @@ fn read_balance(
 fn call_ask(account: Account, ask: later fn(Account) -> Balance) -> Balance { ask(account) }
 
 // Records an attempt that had nothing to submit. If that's lost, the attempt is just made again.
-fn record_unsubmitted(sweep: SweepKey, attempt: AttemptNumber, take state: State) {
-  _ = add_record(sweep.rule, sweep.date, attempt, state)
+fn record_unsubmitted(sweep: SweepKey, attempt: AttemptNumber, take state: State) -> Bool {
+  add_record(sweep.rule, sweep.date, attempt, state) is not none
 }

@@ -7,7 +7,7 @@ with Adds = Semaphore.new(1), Updates = Semaphore.new(1)
 with Payers = PayerCache {}, DateReads = Semaphore.new(1)
 
 fn advance_now(rule: Rule) -> Progress {
-  rule.advance(london(), date("2027-03-01"), Timing {}, [], [])
+  rule.advance(london(), date("2027-03-01"), Timing {}, [], [], Clock.now())
 }
 
 fn states() -> List<State> { Journal.records.map(record => record.state) }

@@ -207,7 +207,8 @@ fn World.record_reply(self, index: Size, day: Day) {
 
 fn World.run_between_outages(self) {
   for restarts, (start, end) in @downtimes() {
-    @run_until(start, restarts)
+    // Outages may overlap, and then no scheduler comes up between them.
+    if at(start) > Clock.now() { @run_until(start, restarts) }
     _ = tasks.sleep(at(end) - Clock.now())
   }
 
