@@ -17,6 +17,7 @@
 11. Journals that were already written still open, and their unconfirmed sweeps take findings.
 12. A renamed rule's past reports are as they were, apart from its name.
 13. No two rules that are put share a name, present or former.
+14. Other rules' retries never keep a rule that's due from its first attempt.
 
 ## Other rules
 - The bank that holds the source account alone sets the calendar and the cutoff. The receiving bank's aren't consulted.
@@ -38,7 +39,7 @@
 - A surplus is swept less the account's transfers that are unconfirmed or under way, from that date and the 7 calendar days before, even if the balance already shows them. A finding ends that. If that leaves nothing, or one of them is in another currency, the attempt counts as failed, and the sweep may end up missed. That includes the rule's own transfers, and those of a rule that has since been dropped or given another account. Nothing is held back twice, and a fixed amount is never reduced.
 - A surplus also holds back the amount of each fixed rule of its account that's ahead of it in turn, is due on that date, and has no transfer for that date that's accepted, unconfirmed or under way, from any account. That holds whether or not the fixed sweep has been tried, or has a retry left. The surplus doesn't wait, and isn't topped up later. If that leaves nothing, or the fixed rule is in another currency, the attempt counts as failed, and its reason says that a fixed sweep is still to be made. It names an unconfirmed transfer too, if there is one. A balance at or below the reserve is still nothing to sweep.
 - An action is interrupted at the cutoff or its time limit, whichever is first. Unless it then answers that it was accepted, the sweep is unconfirmed. So is one whose action panics.
-- Rules with the same source account take turns in the order that they fell due, however the day is cut into runs. A first attempt falls due at its rule's start, and a retry at the end of its wait. In a tie the longest lead goes first, and then the first added. So the balance that an action reads has to reflect transfers that the bank has accepted. Two schedulers on one journal never repeat a sweep, but don't take turns with each other. If one finds that the other drew on the account while it was working out a surplus, its attempt counts as failed, and nothing is sent.
+- Rules with the same source account take turns in the order that they fell due, however the day is cut into runs. A first attempt falls due at its rule's start, and a retry at the end of its wait. In a tie the longest lead goes first, and then the first added. But a first attempt that's due also goes ahead of retries that fell due before it, once the time until the cutoff is no more than twice the time limit for each of the account's first attempts that are due. So the balance that an action reads has to reflect transfers that the bank has accepted. Two schedulers on one journal never repeat a sweep, but don't take turns with each other. If one finds that the other drew on the account while it was working out a surplus, its attempt counts as failed, and nothing is sent.
 - Nothing is submitted while the journal can't be read or written. That's logged, and tried again until the cutoff. A surplus also needs all the records and findings of that date and the 7 before, so one that's damaged can stop every surplus sweep for that long.
 - If a crash or a journal fault comes between recording an attempt and recording its outcome, the sweep becomes unconfirmed, even if nothing was sent. An outcome gets six tries at being stored, which take about 2.5 minutes by default. After that it's logged, and even a plain refusal becomes unconfirmed.
 - A run waits for its slowest attempt, so `run_until` may return late, and a slow bank holds up the others between runs. An account that had an attempt due before the end gets at least one, even if the end has already come, or finding it takes until after the end. One that's due just at the end is left for the next run. If it's canceled, it interrupts and settles them, and fails. An outcome that the journal hasn't stored 5 s after the cancel is logged, and its sweep becomes unconfirmed.

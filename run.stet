@@ -41,23 +41,6 @@ fn sleep_toward(moment: Moment) {
   _ = tasks.sleep(min(moment - Clock.now(), clock_check_interval))
 }
 
-// When to look at a rule next, which is no later than its next attempt falls due, unless the
-// journal has failed. `place` is its place among its account's rules, and breaks a tie.
-data Turn { at: Moment, place: Size }
-
-fn is_sooner(a: Turn, b: Turn) -> Bool { (a.at, a.place) < (b.at, b.place) }
-
-// A rule's turn counts from when its window opened, whenever the run began. If it has been
-// attempted since, that turn only finds out when it's due.
-fn first_turns(rules: [Rule], bank: Bank, now: Moment) -> Heap<Turn> {
-  today = bank.date_at(now)
-  turns = List.filled_by(rules.size, place => {
-    Turn { at: rules[place].window(bank, today)?.opens else now, place }
-  })
-
-  Heap.of(turns, is_sooner)
-}
-
 fn Scheduler.run_account(self, account: Account, places: [Size], start: Moment, end: Moment) {
   claim before Rule.advance(_, calendar) { identical(calendar, @banks[account.bank]) }
 
@@ -69,23 +52,25 @@ fn Scheduler.run_account(self, account: Account, places: [Size], start: Moment, 
     .map(place => @with_all_names(place))
   names = rules.flat_map(rule => rule.names())
 
-  var turns = first_turns(rules, bank, start), previous = start, has_attempted = false
+  var turns = Turns(rules, bank, start), previous = start, has_attempted = false
   while not tasks.is_canceled() {
     now = Clock.now()
 
     // Turns that were worked out on another date, or before the clock was set back, no longer hold.
     if now < previous or bank.date_at(now) != bank.date_at(previous) {
-      turns = first_turns(rules, bank, now)
+      turns = Turns(rules, bank, now)
     }
 
     previous = now
 
+    turn = turns.pop(now, end, @timing)
+
     // Each run has to read the records again, so a series of short ones that all ended on time
     // might never make an attempt.
-    turn = turns.peek() else panic("each rule always has a turn")
     if now >= end and (has_attempted or turn.at >= end) { return }
 
     if turn.at > now {
+      turns.push(turn)
       sleep_toward(min(turn.at, end))
       continue
     }
@@ -95,11 +80,11 @@ fn Scheduler.run_account(self, account: Account, places: [Size], start: Moment, 
     progress = rules[turn.place].advance(bank, today, @timing, names, rules[..turn.place], turn.at)
     if progress is :attempted(_) { has_attempted = true }
     next = match progress {
-      :waiting(moment) | :attempted(moment) => moment
+      :waiting(moment) | :following(moment) | :attempted(moment) => moment
       :over => bank.next_day(today, now)
     }
 
-    turns.replace_first(Turn { at: next, place: turn.place }, is_sooner)
+    turns.push(Turn { ..turn, at: next, is_first: turn.is_first and progress is :waiting(_) })
   }
 }
 

@@ -2,8 +2,9 @@
 
 part of sweeps
 
-// `waiting` and `attempted` hold when to look at the sweep again. It's `over` only for that date.
-type Progress = waiting(Moment) | attempted(Moment) | over
+// All but `over` hold when to look at the sweep again. `following` says that it has an earlier
+// attempt, which `waiting` leaves open. It's `over` only for that date.
+type Progress = waiting(Moment) | following(Moment) | attempted(Moment) | over
 
 // `account_rules` has every name of the rules that have the same source account, and `ahead` holds
 // those whose turns come before this one's. An attempt that fell due after `turn` isn't made, since
@@ -83,13 +84,15 @@ fn Rule.advance(
 
   // A finding may come at any time. So may a failure, from another scheduler that then stops.
   if history.records.any(record => record.state is :submitting(_) | :settled(_, :abandoned(_))) {
-    return :waiting(next_look(window, timing))
+    return :following(next_look(window, timing))
   }
 
   now = read_clock()
   start = next_attempt(history.records, window, timing, now) else return :over
   due = due_time(history.records, window, timing)
-  if start > now or due > turn { return :waiting(due) }
+  if start > now or due > turn {
+    return if history.records.is_empty() { :waiting(due) } else { :following(due) }
+  }
 
   related = @related_sweeps(account_rules, bank, date, min(timing.time_limit, window.cutoff - now))
     else return :waiting(next_look(window, timing))

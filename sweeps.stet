@@ -2,7 +2,7 @@
 
 pub module
 
-part bank, finding, folder_journal, journal, outflow, payers, report, retry, rule, run, sweep
+part bank, finding, folder_journal, journal, outflow, payers, report, retry, rule, run, sweep, turns
 
 import backoff
 import codec

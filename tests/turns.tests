@@ -47,6 +47,16 @@ test "runs of a minute reach the rule behind a hundred refusals" {
     == List.filled_by(100, place => "{place} 500")
 }
 
+test "a retry that fell due earlier goes first, unless that could cost a rule its first attempt" {
+  begin([])
+
+  // The crowd's retries follow one another from 16:10, and 11 of them are overdue at 16:30.
+  (lead, sent_at) = each((30, "16:39:10"), (2, "16:58:20"))
+  crowd = List.filled(12, Refused { delay: 50s, lead: 60 })
+  run_in_a_loop(crowd, [Plan { ..loan, lead }], each(1h, 1m))
+  expect Teller.sent().filter(line => line.contains("loan")) == ["15 {sent_at} loan 500"]
+}
+
 type Seconds = Int where 0 <= it <= 59
 type Lead = Int where 1 <= it <= 8
 type RunLength = Int where 1 <= it <= 400
@@ -89,6 +99,7 @@ test "however many retries are overdue, each rule gets its first attempt" (
   lead: Lead,
   length: RunLength,
 ) {
+  set_time_limit(120s)
   begin([])
   early = List.filled(crowd, Refused { delay: 1s * delay, lead: 60 })
   late = List.filled(latecomers, Refused { delay: 1s * delay, lead: latecomers + lead })
