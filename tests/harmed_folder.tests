@@ -5,10 +5,13 @@ import codec
 import grants
 import io
 import sha256
-import sweeps { FolderJournal, Journal, JournalUnreadable, Outcome, Sweep }
+import sweeps { Finding, FolderJournal, Journal, JournalUnreadable, Outcome, Record, State, Sweep }
 import system { FakeDisk, FakeLog }
 import time { Date }
-import ./desk { FakeTeller, Teller, at, begin, loan, monday, no_answer, report, run, to_chase }
+import ../helpers { sample_transfer }
+import ./desk {
+  FakeTeller, Teller, at, begin, loan, monday, never_arrived, no_answer, report, run, to_chase,
+}
 
 with Clock = FakeClock.new(), Teller = FakeTeller.new(), Log = FakeLog {}
 with Fs, Disk, FileInfo, FileControl = FakeDisk.new()
@@ -61,5 +64,94 @@ test "a spare copy of a record isn't a second attempt" {
     overwrite("{file_of("loan", 1)}.bak", contents_of(file_of("loan", 1)))
     expect report([loan]) is [Sweep { attempts: 1, status: :unconfirmed(..), .. }]
     expect to_chase(monday, monday).size == 1
+  }
+}
+
+data Place { rule: Text, day: Int, attempt: Int, is_finding: Bool }
+
+fn Place.date(self) -> Date { Date { ..monday, day: @day } }
+
+fn Place.file(self) -> Text {
+  file_of(@rule, @attempt, if @is_finding { "{@date()}-findings" } else { "{@date()}" })
+}
+
+fn Place.finding(self) -> Finding {
+  Finding {
+    rule: @rule,
+    date: @date(),
+    attempt: @attempt,
+    verdict: never_arrived,
+    recorded_by: "desk 1",
+    at: Clock.now(),
+  }
+}
+
+// Gives each of these sweeps this many attempts, with a finding for each. Returns all their places.
+fn fill(rules: [Text], days: [Int], attempts: Int) -> List<Place> {
+  var places = List<Place>()
+  for rule in rules {
+    for day in days {
+      for attempt in 1..=attempts {
+        place = Place { rule, day, attempt, is_finding: false }
+        state = State.settled(sample_transfer(), no_answer)
+        _ = Journal.add(Record { rule, date: place.date(), attempt, at: Clock.now(), state })
+        _ = Journal.add_finding(place.finding())
+        places.extend([place, Place { ..place, is_finding: true }])
+      }
+    }
+  }
+
+  places
+}
+
+test "any file that's copied to another's place is a fault, for all that reads it" {
+  with Journal = new_journal() {
+    places = fill(["loan", "fees"], [12, 15], 2)
+    target = places[each(0..places.size)]
+    file = target.file()
+    for source in places.filter(place => place != target) {
+      overwrite(file, contents_of(source.file()))
+      expect Journal.read_sweep(target.rule, target.date()) is :down(why) and why.contains(file)
+      expect_fault_in(file, target.date())
+      if target.is_finding {
+        expect Journal.add_finding(target.finding()) is :down(reason) and reason.contains(file)
+      }
+    }
+  }
+}
+
+test "a file with any other kind of name changes nothing, whatever it holds" {
+  with Journal = new_journal() {
+    original = fill(["loan"], [15], 1)[each(0, 1)].file()
+    before = Journal.read_date(monday)
+    (folder, name) = (original[..original.size - 72], original[original.size - 71..])
+    hash = name[..64]
+    contents = if each(false, true) { contents_of(original) } else { [] }
+    for stray in [
+      "{name}.bak",
+      "{name}~",
+      "{name}.json",
+      "copy of {name}",
+      "{hash}-1 (1).json",
+      "Thumbs.db",
+      "{hash}-1.JSON",
+      "{hash.upper_ascii()}-1.json",
+      "{hash[1..]}-1.json",
+      "0{name}",
+      "-1.json",
+      "{hash}-01.json",
+      "{hash}-+1.json",
+      "{hash}--1.json",
+      "{hash}-0.json",
+      "{hash}-.json",
+      "{hash}-1",
+      "{hash}.json",
+      "{hash}-{"9".repeat(30)}.json",
+      "{"é".repeat(32)}-1.json",
+      "old/{name}",
+    ] {
+      overwrite("{folder}/{stray}", contents)
+      expect Journal.read_date(monday) == before
+    }
   }
 }
