@@ -51,4 +51,4 @@
 - If a rule is replaced by one that leaves out some of its names, the scheduler still looks for its sweeps under them, until it's restarted or another rule is given that name.
 - A finding's own `rule` is the name that its attempt is recorded under, whichever name it was given under. A scheduler that doesn't have the rule lists the sweep under that name too.
 - A rule that was renamed without giving its former name may have attempts under two names on one date. Once it has both names, they count as one sweep. But if more than one name has an attempt that didn't fail, each is reported, so that no transfer is hidden. If two of those attempts have the same number and could both take a finding, it goes to the one that's recorded under the name that's given, which is the name on its transfer. Under any other name there's no such attempt.
-- `FolderJournal` treats a missing folder or a damaged record or finding as a fault, and never as an empty journal. So is one record that's missing just before another of its sweep, or a last one whose finding remains. Otherwise it can't tell that a sweep's last record, several in a row, or a finding were removed. The folder has to be made by hand, for the demo too.
+- `FolderJournal` treats a missing folder or a damaged record or finding as a fault, and never as an empty journal. One whose contents give another rule, date or attempt than its place does is damaged, and the fault names its file. A file that isn't named as the journal names its own is ignored. It's also a fault to find one record that's missing just before another of its sweep, or a last one whose finding remains. Otherwise it can't tell that a sweep's last record, several in a row, or a finding were removed. The folder has to be made by hand, for the demo too.

@@ -48,8 +48,29 @@ fn file_name(folder: Str, rule: Str, attempt: AttemptNumber) -> Text {
   "{folder}/{codec.hex(sha256.sha256(rule))}-{attempt}.json"
 }
 
-fn Record.file_name(self) -> Text { file_name("{@date}", @rule, @attempt) }
+// Whether `file_name` could have given a file in a folder this name.
+fn is_journal_file(name: Str) -> Bool {
+  (hash, some(rest)) = name.cut('-') else return false
+  digits = rest.strip_suffix(".json") else return false
+  attempt = digits.to_int() else return false
+  hash.size == 64
+    and hash.bytes.all(byte => byte is '0'..='9' | 'a'..='f')
+    and attempt >= 1
+    and digits == "{attempt}"
+}
+
 fn findings_folder(date: Date) -> Text { "{date}-findings" }
+
+// Has the one place in the journal that its key gives it.
+trait Filed { file_name(self) -> Text }
+
+Record is Filed {
+  fn file_name(self) -> Text { file_name("{@date}", @rule, @attempt) }
+}
+
+Finding is Filed {
+  fn file_name(self) -> Text { file_name(findings_folder(@date), @rule, @attempt) }
+}
 
 data DamagedFile { name: Text, reason: Text }
 
@@ -57,9 +78,14 @@ DamagedFile is Shown {
   fn text(self) -> Text { "{@name} is damaged: {@reason}" }
 }
 
-fn FolderJournal.load<T: Json + Owned>(self, name: Str) -> T {
+fn FolderJournal.load<T: Filed + Json + Owned>(self, name: Str) -> T {
   contents = @folder.readable.read(name)
-  json.decode_saved<T>(contents) catch e { fail DamagedFile { name, reason: "{e}" } }
+  loaded = json.decode_saved<T>(contents) catch e { fail DamagedFile { name, reason: "{e}" } }
+  if loaded.file_name() != name {
+    fail DamagedFile { name, reason: "it's about another rule, date or attempt" }
+  }
+
+  loaded
 }
 
 // A journal that has gone, as when its disk isn't mounted, mustn't be taken for an empty one.
@@ -109,22 +135,21 @@ fn FolderJournal.load_findings(self, rule: Str, date: Date, attempts: Size) -> L
   findings
 }
 
-fn FolderJournal.load_folder<T: Json + Owned>(self, folder: Str) -> List<T> {
+fn FolderJournal.load_folder<T: Filed + Json + Owned>(self, folder: Str) -> List<T> {
   @check_present()
   if not @folder.readable.exists(folder) { return [] }
 
-  // A save that's under way, or that was cut off, has a hidden file.
+  // That leaves out spare copies, and the hidden file of a save that's under way or was cut off.
   @folder.readable.list_names(folder)
-    .filter(name => not name.starts_with("."))
+    .filter(is_journal_file)
     .map(name => @load<T>("{folder}/{name}"))
 }
 
 // Returns the finding that the attempt has now, which may be an earlier one.
 fn FolderJournal.save_finding(self, finding: Finding) -> Finding {
   @check_present()
-  folder = findings_folder(finding.date)
-  @folder.make_folders(folder)
-  name = file_name(folder, finding.rule, finding.attempt)
+  @folder.make_folders(findings_folder(finding.date))
+  name = finding.file_name()
   @folder.save_new(name, json.encode(finding)) catch io.Error { reason: :exists, .. } {
     // The call that saved it may have failed before it was durable.
     @folder.sync_parent(name)
