@@ -10,7 +10,8 @@ import system { FakeDisk, FakeLog }
 import time { Date }
 import ../helpers { sample_transfer }
 import ./desk {
-  FakeTeller, Teller, at, begin, loan, monday, never_arrived, no_answer, report, run, to_chase,
+  FakeTeller, Teller, at, begin, find, loan, monday, never_arrived, no_answer, report, run,
+  to_chase,
 }
 
 with Clock = FakeClock.new(), Teller = FakeTeller.new(), Log = FakeLog {}
@@ -29,6 +30,7 @@ fn file_of(rule: Str, attempt: Int, folder: Str = "2027-03-15") -> Text {
 }
 
 fn contents_of(file: Str) -> List<u8> { Fs.files["journal/{file}"] }
+fn remove(file: Str) { _ = Fs.files.swap_remove("journal/{file}") }
 fn overwrite(file: Str, contents: [u8]) { Fs.files["journal/{file}"] = copy contents }
 
 fn expect_fault_in(file: Str, date: Date = monday) {
@@ -153,5 +155,38 @@ test "a file with any other kind of name changes nothing, whatever it holds" {
       overwrite("{folder}/{stray}", contents)
       expect Journal.read_date(monday) == before
     }
+  }
+}
+
+// Removes one of Monday's records, and puts it back once the cutoff has passed.
+fn expect_loss_is_noticed(attempt: Int) {
+  file = file_of("loan", attempt)
+  (contents, reported, chased) = (contents_of(file), report([loan]), to_chase(monday, monday))
+  for time in ["15 16:45:00", "15 17:00:00"] {
+    at(time)
+    remove(file)
+    expect_fault_in(file)
+    overwrite(file, contents)
+    if time == "15 16:45:00" { expect report([loan]) == reported }
+    expect to_chase(monday, monday) == chased
+  }
+}
+
+test "a sweep that was found executed isn't reported as missed when its record is lost" {
+  with Journal = new_journal() {
+    begin([no_answer])
+    run([loan], "15 16:40:00")
+    find("loan", 1, :executed("REF1"))
+    expect_loss_is_noticed(1)
+    expect report([loan]) is [Sweep { attempts: 1, status: :swept(_, "REF1"), .. }]
+  }
+}
+
+test "a sweep that has lost the second of four records isn't reported as having three" {
+  with Journal = new_journal() {
+    begin([busy, busy, busy, busy])
+    run([loan], "15 16:31:00")
+    expect_loss_is_noticed(2)
+    expect report([loan]) == [Sweep { rule: "loan", attempts: 4, status: :missed("busy") }]
   }
 }
