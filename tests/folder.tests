@@ -5,7 +5,7 @@ import sim
 import sweeps {
   Finding, FolderJournal, Journal, JournalUnreadable, Record, State, Sweep, with_scheduler,
 }
-import system { FakeDisk }
+import system { FakeDisk, Fs }
 import tasks
 import ../helpers { date, london, sample_rule, sample_transfer, utc, wait_until }
 import ./fake_bank { BankApi, FakeBank, send }
@@ -280,4 +280,81 @@ test "a finding that's confirmed, even at a second try, survives a power cut" {
   with Journal = open_journal() {
     expect Journal.read_date(finding.date) == :records([], [finding])
   }
+}
+
+// Records attempts, and a finding for all but the second, until a write isn't confirmed.
+fn write_attempts() {
+  with Journal = open_journal() {
+    for attempt in 1..=3 {
+      if Journal.add(record_of("daily", attempt, :submitting(sample_transfer()))) is :down(_) {
+        return
+      }
+
+      if attempt != 2 { _ = Journal.add_finding(finding_of("daily", attempt)) }
+    }
+  }
+}
+
+fn expect_no_damage() {
+  with Journal = open_journal() {
+    expect Journal.read_sweep("daily", date("2027-03-01")) is :records(..)
+    expect Journal.read_date(date("2027-03-01")) is :records(..)
+  }
+}
+
+// Stands for another process, which makes all its writes just before one of the reader's calls.
+type Interloper { calls_left: Int, files: Map<Text, List<u8>> }
+
+fn Interloper.count_call(edit self) {
+  if @calls_left == 0 { Fs.files = @files }
+  @calls_left -= 1
+}
+
+Interloper is Fs {
+  forward begin, write, list, list_with_stat, prefetch, mkdir, mkdir_above, rename, remove
+
+  fn read(edit self, at: system.At, max_bytes: Int) -> Fs.read {
+    @count_call()
+    Fs.read(at, max_bytes)
+  }
+
+  fn stat_path(edit self, at: system.At) -> Fs.stat_path {
+    @count_call()
+    Fs.stat_path(at)
+  }
+}
+
+test "a journal that's written at any point in a read isn't called damaged" {
+  io.make_folders("journal")
+  write_attempts()
+  files = copy Fs.files
+  Fs.files.clear()
+  with Fs = Interloper { calls_left: each(0..16), files } { expect_no_damage() }
+}
+
+// A listing is made in parts, and may miss a file that's added or replaced meanwhile.
+test "a record that a listing missed is read, if a later record or a finding shows it" {
+  io.make_folders("journal")
+  write_attempts()
+  names = io.list_names("journal/2027-03-01")
+  missed = each(names[..1], names[1..2], names[2..], names[..])
+  Fs.list.answer_next(:ok(names.filter(name => not missed.has(name))))
+  with Journal = open_journal() {
+    expect Journal.read_date(date("2027-03-01")) is :records([_, _, _], [_, _])
+  }
+}
+
+test "a power cut doesn't leave a finding without its record, even one that was never confirmed" {
+  io.make_folders("journal")
+  with Journal = open_journal() {
+    Disk.syncs_before_failure = each(0..6)
+    _ = Journal.add(record_of("daily", 1, :submitting(sample_transfer())))
+    Disk.syncs_before_failure = none
+    if Journal.read_sweep("daily", date("2027-03-01")) is :records([_], _) {
+      expect Journal.add_finding(finding_of("daily", 1)) is :stored(_)
+    }
+  }
+
+  Disk.restart(each(0..9))
+  expect_no_damage()
 }

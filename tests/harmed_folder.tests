@@ -190,3 +190,25 @@ test "a sweep that has lost the second of four records isn't reported as having 
     expect report([loan]) == [Sweep { rule: "loan", attempts: 4, status: :missed("busy") }]
   }
 }
+
+test "whichever files are lost, a date is read only if none of the rest shows a lost record" (
+  is_kept: [Bool; 8],
+) {
+  with Journal = new_journal() {
+    _ = fill(["fees"], [15], 4)
+    var kept = List<Place>(), lost = List<Place>()
+    for index, place in fill(["loan"], [15], 4) {
+      if is_kept[index] { kept.push(place) } else { lost.push(place) }
+    }
+
+    for place in lost { remove(place.file()) }
+    missed =
+      lost.filter(gone => not gone.is_finding and kept.any(place => place.attempt >= gone.attempt))
+
+    if Journal.read_date(monday) is :down(reason) {
+      expect missed.any(place => reason.contains(place.file()))
+    } else {
+      expect missed.is_empty() and Journal.read_sweep("loan", monday) is :records(..)
+    }
+  }
+}
