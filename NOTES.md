@@ -18,6 +18,7 @@
 12. A renamed rule's past reports are as they were, apart from its name.
 13. No two rules that are put share a name, present or former.
 14. Other rules' retries never keep a rule that's due from its first attempt.
+15. A journal that nobody has harmed is never called damaged, even while it's being written.
 
 ## Other rules
 - The bank that holds the source account alone sets the calendar and the cutoff. The receiving bank's aren't consulted.
@@ -51,4 +52,4 @@
 - If a rule is replaced by one that leaves out some of its names, the scheduler still looks for its sweeps under them, until it's restarted or another rule is given that name.
 - A finding's own `rule` is the name that its attempt is recorded under, whichever name it was given under. A scheduler that doesn't have the rule lists the sweep under that name too.
 - A rule that was renamed without giving its former name may have attempts under two names on one date. Once it has both names, they count as one sweep. But if more than one name has an attempt that didn't fail, each is reported, so that no transfer is hidden. If two of those attempts have the same number and could both take a finding, it goes to the one that's recorded under the name that's given, which is the name on its transfer. Under any other name there's no such attempt.
-- `FolderJournal` treats a missing folder or a damaged record or finding as a fault, and never as an empty journal. One whose contents give another rule, date or attempt than its place does is damaged, and the fault names its file. A file that isn't named as the journal names its own is ignored. It's also a fault to find one record that's missing just before another of its sweep, or a last one whose finding remains. Otherwise it can't tell that a sweep's last record, several in a row, or a finding were removed. The folder has to be made by hand, for the demo too.
+- `FolderJournal` treats a missing folder or a damaged record or finding as a fault, and never as an empty journal. One whose contents give another rule, date or attempt than its place does is damaged, and the fault names its file. A file that isn't named as the journal names its own is ignored. A lost record is a fault for the date's report, its list to chase and surpluses, if its finding or any later record or finding of its sweep remains. A fixed rule's run notices only the lost record's own finding, or the very next record. Nothing can tell that a finding was removed, or a sweep's last records along with their findings. The folder has to be made by hand, for the demo too.

@@ -18,8 +18,8 @@ pub FolderJournal is Journal {
   }
 
   fn read_date(self, date: Date) -> Journal.read_date uses files.read {
-    records = @load_folder<Record>("{date}") catch e { return :down("{e}") }
-    :records(records, @load_folder<Finding>(findings_folder(date)) catch e { return :down("{e}") })
+    (records, findings) = @load_date(date) catch e { return :down("{e}") }
+    :records(records, findings)
   }
 
   fn add(self, record: Record) -> Journal.add uses files {
@@ -94,37 +94,61 @@ fn FolderJournal.check_present(self) {
   if @folder.readable.stat(".") is none { fail io.Error { path: ".", reason: :missing } }
 }
 
+// Loads a record that another file shows to have been written. It may have been missed only because
+// both were written during the read, so it's lost only if it's missing now.
+fn FolderJournal.load_expected(self, name: Str) -> Record {
+  @load<Record>(name) catch io.Error { reason: :missing, .. } {
+    fail DamagedFile { name, reason: "it has been removed" }
+  }
+}
+
 fn FolderJournal.load_sweep(self, rule: Str, date: Date) -> List<Record> {
   @check_present()
 
   // Attempts are numbered from 1, with no gaps.
   var records = List<Record>()
   loop {
-    name = file_name("{date}", rule, records.size + 1)
+    attempt = records.size + 1
+    name = file_name("{date}", rule, attempt)
     record = @load<Record>(name) catch io.Error { reason: :missing, .. } {
       // A longer gap goes unseen, since listing a busy date's folder for each read is too slow.
-      if @folder.readable.exists(file_name("{date}", rule, records.size + 2)) {
-        fail DamagedFile { name, reason: "it has been removed" }
-      }
-
-      return records
+      is_expected = @folder.readable.exists(file_name("{date}", rule, attempt + 1))
+        or @folder.readable.exists(file_name(findings_folder(date), rule, attempt))
+      if not is_expected { return records }
+      @load_expected(name)
     }
 
     records.push(record)
   }
 }
 
+fn FolderJournal.load_date(self, date: Date) -> (List<Record>, List<Finding>) {
+  var records = @load_folder<Record>("{date}")
+  findings = @load_folder<Finding>(findings_folder(date))
+
+  // Each finding has a record, and each record has all those before it.
+  var loaded = Set.of(records.map(record => (record.rule, record.attempt)))
+  var expected = findings.map(finding => (finding.rule, finding.attempt))
+    + records.flat_map(record => record.written_after())
+  while expected.pop() is some((rule, attempt)) {
+    if loaded.has((rule, attempt)) { continue }
+    record = @load_expected(file_name("{date}", rule, attempt))
+    loaded.add((rule, attempt))
+    expected.append(record.written_after())
+    records.push(record)
+  }
+
+  (records, findings)
+}
+
+// Returns the rule and attempt of each record that has to be stored before this one can be.
+fn Record.written_after(self) -> List<(Text, AttemptNumber)> {
+  if @attempt > 1 { [(@rule, @attempt - 1)] } else { [] }
+}
+
 fn FolderJournal.load_findings(self, rule: Str, date: Date, attempts: Size) -> List<Finding> {
   folder = findings_folder(date)
-  if not @folder.readable.exists(folder) { return [] }
-
-  // If the next attempt were made, it would be settled by a finding about one whose record is lost.
-  if @folder.readable.exists(file_name(folder, rule, attempts + 1)) {
-    fail DamagedFile {
-      name: file_name("{date}", rule, attempts + 1),
-      reason: "it has been removed",
-    }
-  }
+  if attempts == 0 or not @folder.readable.exists(folder) { return [] }
 
   var findings = List<Finding>()
   for attempt in 1..=attempts {
@@ -148,6 +172,9 @@ fn FolderJournal.load_folder<T: Filed + Json + Owned>(self, folder: Str) -> List
 // Returns the finding that the attempt has now, which may be an earlier one.
 fn FolderJournal.save_finding(self, finding: Finding) -> Finding {
   @check_present()
+
+  // Its record may not be durable yet, and would seem to have been removed after a power cut.
+  @folder.sync_parent(file_name("{finding.date}", finding.rule, finding.attempt))
   @folder.make_folders(findings_folder(finding.date))
   name = finding.file_name()
   @folder.save_new(name, json.encode(finding)) catch io.Error { reason: :exists, .. } {

@@ -162,7 +162,7 @@ test "removing a refusal's record doesn't hide the acceptance that followed it" 
   tasks.limit_waits(20s, () => _ = run_and_report()) catch _ {}
   io.remove(path_of_attempt(1))
 
-  expect run_and_report() is [Sweep { status: :swept(..), .. }]
+  expect run_and_report() fails JournalUnreadable { reason } and reason.contains("-1.json")
   expect BankApi.executed.size == 1
 }
 
@@ -270,7 +270,9 @@ test "a bad disk, a crash or a power cut never repeats a sweep" {
 
 test "a finding that's confirmed, even at a second try, survives a power cut" {
   io.make_folders("journal")
-  finding = finding_of("daily", 1)
+  (record, finding) =
+    (record_of("daily", 1, :submitting(sample_transfer())), finding_of("daily", 1))
+  with Journal = open_journal() { expect Journal.add(record) == :added }
   simulate(() => sim.with_crashes(() => {
     with Journal = open_journal() { _ = Journal.add_finding(finding) }
   }))
@@ -278,7 +280,7 @@ test "a finding that's confirmed, even at a second try, survives a power cut" {
   with Journal = open_journal() { expect Journal.add_finding(finding) == :stored(finding) }
   Disk.restart(Sim.below(9))
   with Journal = open_journal() {
-    expect Journal.read_date(finding.date) == :records([], [finding])
+    expect Journal.read_date(finding.date) == :records([record], [finding])
   }
 }
 
