@@ -2,11 +2,12 @@
 // leaves out the name that it's recorded under.
 
 import clock { FakeClock }
-import sweeps { FakeJournal, Journal, Record, Sweep, Unconfirmed }
+import sim
+import sweeps { FakeJournal, Journal, Outcome, Record, Rule, Sweep, Unconfirmed }
 import tasks
 import ./desk {
   FakeTeller, Plan, Teller, at, bare_term_loan, begin, loan, monday, never_arrived, no_answer,
-  report, run, term_loan, with_plans,
+  report, rest, run, term_loan, with_plans,
 }
 
 with Clock = FakeClock.new(), Journal = FakeJournal {}, Teller = FakeTeller.new()
@@ -78,4 +79,128 @@ test "schedulers that each have the other's name as their oldest sweep once" {
 
   expect Teller.sent().size == 1
   for plan in rivals { expect report([plan]) is [Sweep { status: :swept(..), .. }] }
+}
+
+test "a surplus holds a fixed sweep back once, though its rule has left out its oldest name" {
+  outcome = each(Outcome.accepted("ok"), no_answer, Outcome.failed("busy"))
+  begin([outcome])
+  run([term_loan], "15 16:30:01")
+  if outcome is :accepted(_) { Teller.set_balance(4500) }
+  run([each(senior_loan, bare_term_loan), rest], "15 16:30:02")
+  expect Teller.sent() is [_, "15 16:30:01 rest 3500"]
+}
+
+type Letter = a | b | c | d
+type Answer = accepted | refused | lost | lost_and_found
+
+// A process with one rule, which is up for long enough to make one attempt.
+data Restart { name: Letter, former_names: [Letter?; 2], answer: Answer }
+
+fn Restart.plan(self) -> Plan {
+  Plan { ..loan, name: @name.name, former_names: @former_names.filter_map(name => "{try name}") }
+}
+
+fn Plan.gives(self, name: Str) -> Bool { name == @name or @former_names.has(name) }
+
+test "whatever names its rules give, a transfer is the sweep of each that gives its name" (
+  restarts: [Restart; 5],
+) {
+  begin([])
+
+  // These sent the transfers that were, or may have been, made.
+  var senders = List<Plan>()
+  for index, restart in restarts {
+    at("15 16:{30 + 5 * index}:01")
+    plan = restart.plan()
+    has_sent = senders.any(sender => plan.gives(sender.name))
+    is_new =
+      not senders.any(sender => (sender.former_names + [sender.name]).any(name => plan.gives(name)))
+    earlier = Teller.sent().size
+    outcome: Outcome = match restart.answer {
+      :accepted => :accepted("ok")
+      :refused => :failed("busy")
+      :lost | :lost_and_found => no_answer
+    }
+
+    with_plans([], scheduler => {
+      scheduler.put_rule(Rule {
+        ..plan.rule(),
+        submit: transfer => {
+          _ = Teller.answer(transfer, Clock.now())
+          outcome
+        },
+      })
+
+      scheduler.run_until(Clock.now())
+    })
+
+    if Teller.sent().size == earlier {
+      expect not is_new
+    } else if restart.answer == :lost_and_found {
+      expect not has_sent
+
+      // It's chased and found by a rule that gives no other name.
+      heir = Plan { ..loan, name: "heir", former_names: [plan.name] }
+      [doubt] =
+        chased_by([heir]).filter(sweep => sweep.rule == "heir") else panic("it's not listed")
+      find_as("heir", doubt.attempt, [heir])
+      expect chased_by([plan]).all(sweep => sweep.rule != plan.name)
+    } else {
+      expect not has_sent
+      if restart.answer != :refused { senders.push(plan) }
+    }
+  }
+
+  at("16 09:00:00")
+  for restart in restarts {
+    plan = restart.plan()
+    reported = report([plan]).filter(sweep => sweep.rule == plan.name)
+    for sender in senders.filter(sender => plan.gives(sender.name)) {
+      expect reported.any(
+        sweep => sweep.status is :swept(sent, _) | :unconfirmed(sent, _)
+          and sent.rule == sender.name
+      )
+    }
+  }
+}
+
+// In each set, every rule gives the names that the others send with.
+fn rival_plans() -> List<Plan> {
+  each(
+    [term_loan, bare_term_loan],
+    [term_loan, Plan { ..loan, former_names: ["term loan"] }],
+    [
+      Plan { ..loan, former_names: ["x", "term loan"] },
+      Plan { ..term_loan, former_names: ["y", "loan"] },
+    ],
+  )
+}
+
+test "rivals that give each other's names see a sweep through, in whatever order they go" {
+  begin([Outcome.failed("busy")])
+  rivals = rival_plans()
+  at("15 16:58:00")
+  simulate(only: [], () => _ = tasks.map(rivals, plan => run([plan], "15 17:00:00")))
+  expect Teller.sent().size == 2
+  for plan in rivals {
+    expect report([plan]).filter(sweep => sweep.rule == plan.name)
+      is [Sweep { status: :swept(..), .. }]
+  }
+}
+
+test "whatever fails, rivals that give each other's names repeat no sweep, and hide none" {
+  begin([Outcome.failed("busy")])
+  rivals = rival_plans()
+  at("15 16:59:30")
+  simulate(() => sim.with_crashes(() => {
+    _ = tasks.map(rivals, plan => run([plan], "15 17:00:00") catch _ {})
+  }))
+
+  expect Teller.sent().size <= 2
+  at("15 17:30:00")
+  for plan in rivals {
+    expect Teller.sent().size < 2
+      or report([plan])
+        .any(sweep => sweep.rule == plan.name and sweep.status is :swept(..) | :unconfirmed(..))
+  }
 }
