@@ -1,10 +1,10 @@
 # Notes
 
 ## Open questions about the spec
-- **Should the journal remember a rule's names?** It doesn't, since the ticket has them put again after a restart. A rule's attempts are recorded under its oldest name, which the schedulers from before and after a rename both know. So a scheduler that's started without that name can repeat that day's sweep, even if its rule has the same present name. README.md warns of it. The alternative is a new kind of record under each other name, which earlier versions and callers' own journals couldn't read.
+None.
 
 ## Rules that must always hold
-1. No sweep is executed twice for one business date, even after a restart or a rename, or by schedulers from before and after a rename.
+1. No sweep is executed twice for one business date, even after a restart or a rename, or by schedulers from before and after a rename, or by any rules that give the name it was sent with.
 2. A submission that the bank accepted is never retried.
 3. No attempt starts at or after the bank's local cutoff for that date.
 4. A missed sweep is reported, and isn't carried into the next day.
@@ -48,8 +48,10 @@
 - If a failed sweep's rule now has a bank that's closed on that date, but the bank that last refused it is put and open, that bank judges it.
 - A rule that sweeps an account into itself is refused.
 - A rule's sweep is the same one under all its names. A rename in the middle of a day keeps its count of attempts, its wait, and what's held back for it.
+- A transfer counts for each rule that gives the name it was sent with, or one that it's recorded under. So do its sweep's earlier attempts, in the count and the wait. If two rules own it, neither sends again that date and both report it, but it's chased once, under the one that gives the name it was sent with.
+- If two schedulers begin one sweep under different names at once, one or both give way, which counts as a failed attempt. The one that goes on waits for that, for up to the time limit. An attempt also fails, unsent, if the journal can't store or read its rule's other names just after recording it. One that's cut off by a crash before then is chased under the name that it's recorded under.
 - `Scheduler.rule` finds a rule only by its present name.
 - If a rule is replaced by one that leaves out some of its names, the scheduler still looks for its sweeps under them, until it's restarted or another rule is given that name.
 - A finding's own `rule` is the name that its attempt is recorded under, whichever name it was given under. A scheduler that doesn't have the rule lists the sweep under that name too.
-- A rule that was renamed without giving its former name may have attempts under two names on one date. Once it has both names, they count as one sweep. But if more than one name has an attempt that didn't fail, each is reported, so that no transfer is hidden. If two of those attempts have the same number and could both take a finding, it goes to the one that's recorded under the name that's given, which is the name on its transfer. Under any other name there's no such attempt.
-- `FolderJournal` treats a missing folder or a damaged record or finding as a fault, and never as an empty journal. One whose contents give another rule, date or attempt than its place does is damaged, and the fault names its file. A file that isn't named as the journal names its own is ignored. A lost record is a fault for the date's report, its list to chase and surpluses, if its finding or any later record or finding of its sweep remains. A fixed rule's run notices only the lost record's own finding, or the very next record. Nothing can tell that a finding was removed, or a sweep's last records along with their findings. The folder has to be made by hand, for the demo too.
+- A rule that was renamed without giving its former name may have attempts under two names on one date. Once it has both names, they count as one sweep. But if more than one name has an attempt that didn't fail, each is reported, so that no transfer is hidden. If two of those attempts have the same number and could both take a finding, it goes to the one that was sent with the name that's given, or if that's both or neither, the one that's recorded under it. Under any other name there's no such attempt.
+- `FolderJournal` treats a missing folder or a damaged record or finding as a fault, and never as an empty journal. One whose contents give another rule, date or attempt than its place does is damaged, and the fault names its file. A file that isn't named as the journal names its own is ignored. A lost record is a fault for the date's report, its list to chase and surpluses, if its finding, a link to it, or any later record or finding of its sweep remains. A fixed rule's run notices only the lost record's own finding, a link under one of the rule's names, or the very next record. Nothing can tell that a finding was removed, or a sweep's last records along with their findings and links. The folder has to be made by hand, for the demo too.

@@ -25,34 +25,69 @@ pub shared port Updates = Semaphore
 pub unique type Attempt {
   pub readonly transfer: Transfer,
   pub readonly recorded_as: Text,  // one of its rule's names
-  number: AttemptNumber,
+  pub readonly number: AttemptNumber,
   pub readonly recorded_at: Moment,
+  pub readonly is_linked: Bool,  // whether each of its aliases has a link to it
 } must finish
 
+// A name that needs a link to an attempt, and how many records it had on that date.
+pub data Alias { name: Text, size: Size }
+
 // Returns none if another scheduler has made this attempt, or if the journal couldn't record it.
-pub fn Attempt.begin(take transfer: Transfer, recorded_as: Str, number: AttemptNumber) -> Attempt? {
-  recorded_at = try add_record(recorded_as, transfer.date, number, :submitting(transfer))
-  Attempt { transfer, recorded_as, number, recorded_at }
+// `earlier` holds the sweep's other attempts.
+pub fn Attempt.begin(
+  take transfer: Transfer,
+  recorded_as: Str,
+  number: AttemptNumber,
+  aliases: [Alias] = [],
+  earlier: [Record] = [],
+) -> Attempt? {
+  // The links share the record's turn, so that no wait in line uses up the attempt's time to start.
+  (recorded_at, is_linked) = try in_turn_to_add(() => {
+    at = Clock.now()
+    date = transfer.date
+    record = Record { rule: recorded_as, date, attempt: number, at, state: :submitting(transfer) }
+    if store(record) is not :added { return none }
+    (at, aliases.all(alias => add_links(alias, record, earlier)))
+  })
+
+  Attempt { transfer, recorded_as, number, recorded_at, is_linked }
 }
 
-// Returns the record's time, if it was this call that stored it.
-pub fn add_record(rule: Str, date: Date, attempt: AttemptNumber, state: State) -> Moment? {
-  (at, answer) = with_permit(Adds, () => {
-    // The clock is read here, so that waiting in line doesn't use up an attempt's time to start.
-    record = Record { rule, date, attempt, at: Clock.now(), state }
+// Returns whether it was this call that stored the record.
+pub fn add_record(rule: Str, date: Date, attempt: AttemptNumber, state: State) -> Bool {
+  in_turn_to_add(() => store(Record { rule, date, attempt, at: Clock.now(), state }))
+    is some(:added)
+}
 
-    // A cancel in the middle would leave a record of a submission that was never made.
-    (record.at, as_cleanup(() => Journal.add(record)))
-  }) catch tasks.CancelReason(_) {
-    return none
+fn in_turn_to_add<R: Owned>(add: fn() -> R?) -> R? {
+  with_permit(Adds, () => add()) catch tasks.CancelReason(_) { none }
+}
+
+// A name's numbers have no gaps, so any that are free below the attempt's get links to the earlier
+// attempts. A rule that gives only that name then carries on with the sweep's count.
+fn add_links(alias: Alias, attempt: Record, earlier: [Record]) -> Bool {
+  var number = alias.size + 1
+  loop {
+    is_last = number >= attempt.attempt
+    target = earlier.first_where(record => not is_last and record.attempt == number) else attempt
+    state = State.link(target.rule, target.attempt)
+    match store(Record { ..attempt, rule: alias.name, attempt: number, state }) {
+      :added if is_last => return true
+      :added | :taken => number += 1
+      else => return false
+    }
+  }
+}
+
+fn store(record: Record) -> Journal.add {
+  // A cancel in the middle would leave a record of a submission that was never made.
+  answer = as_cleanup(() => Journal.add(record))
+  if answer is not :added | :taken {
+    Log.line("couldn't record an attempt of {record.rule} for {record.date}: {answer}")
   }
 
-  if answer is :added { return at }
-  if answer is not :taken {
-    Log.line("couldn't record an attempt of {rule} for {date}: {answer}")
-  }
-
-  none
+  answer
 }
 
 // Runs the rule's action, unless it's too late. A panic in the action ends only this attempt.

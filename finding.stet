@@ -75,7 +75,7 @@ pub fn Scheduler.record_finding(
 
   now = read_clock()
   var takers = List<Text>(), refusal = FindingError.no_such_attempt
-  names = @names_of(rule)
+  names = @names_holding(rule, date, attempt)
   for at, name in names {
     invariant every done in names[..at] { refusal_under(done) returned _ }
     invariant every refusal_under(asked) returned answer { answer is not none or takers.has(asked) }
@@ -89,15 +89,53 @@ pub fn Scheduler.record_finding(
   }
 
   // A rule that was renamed without giving its former name may have this number under both. Then
-  // only the name that's given can say which attempt is meant.
+  // only the name that's given can say which attempt is meant: the one that was sent with it, or
+  // else the one that's recorded under it.
   if takers.is_empty() { fail refusal }
-  if takers.size > 1 { takers.retain(name => name == rule) }
+  if takers.size > 1 {
+    senders = takers.filter(name => was_sent_as(rule, name, date, attempt))
+    takers = if senders.size == 1 { senders } else { takers.filter(name => name == rule) }
+  }
+
   recorded_as = takers.first() else fail :no_such_attempt
 
   // A repeat goes to the journal too, since a finding that can be read may not be durable yet.
   finding = Finding { rule: recorded_as, date, attempt, verdict, recorded_by, at: Clock.now() }
   match Journal.add_finding(finding) {
     :stored(first) => if first.verdict != verdict { fail :already_found(first) }
+    :down(reason) => fail :journal_fault(reason)
+    :timed_out | :canceled | :malformed | :cut_short(_) => fail :journal_fault("no answer")
+  }
+}
+
+// Returns the names that this rule's attempt may be recorded under. A scheduler that doesn't have
+// the rule follows no links, as it lists each attempt under its record's own name.
+fn Scheduler.names_holding(self, rule: Str, date: Date, attempt: Int) -> List<Text>
+    fails FindingError {
+  own = @names_of(rule)
+  if not @places.has(rule) { return own }
+
+  var names = own
+  for name in own {
+    for record in read_stored(name, date).0 {
+      if record.state is :link(other, number) and number == attempt { names.push_unique(other) }
+    }
+  }
+
+  names
+}
+
+fn was_sent_as(name: Str, recorded_as: Str, date: Date, attempt: Int) -> Bool fails FindingError {
+  read_stored(recorded_as, date).0.any(record => {
+    record.attempt == attempt
+      and record.state is :submitting(transfer) | :settled(transfer, _)
+      and transfer.rule == name
+  })
+}
+
+fn read_stored(name: Str, date: Date) -> (List<Record>, List<Finding>) fails FindingError {
+  match Journal.read_sweep(name, date) {
+    :records(history, findings) => (history, findings)
     :down(reason) => fail :journal_fault(reason)
     :timed_out | :canceled | :malformed | :cut_short(_) => fail :journal_fault("no answer")
   }
@@ -122,13 +160,9 @@ fn refusal_under(name: Str, date: Date, attempt: Int, now: Moment, timing: Timin
       and stored.all(record => record.attempt != attempt or is_unconfirmed(record, now, timing)))
   }
 
-  (history, findings) = match Journal.read_sweep(name, date) {
-    :records(history, findings) => (history, findings)
-    :down(reason) => fail :journal_fault(reason)
-    :timed_out | :canceled | :malformed | :cut_short(_) => fail :journal_fault("no answer")
-  }
-
+  (history, findings) = read_stored(name, date)
   target = history.first_where(record => record.attempt == attempt) else return :no_such_attempt
+  if target.state is :link(..) { return :no_such_attempt }
   if findings.any(finding => finding.attempt == attempt) { return none }
   match target.status(now, timing) {
     some(:unconfirmed(..)) => none
@@ -167,7 +201,7 @@ fn Record.settled_by(self, finding: Finding) -> Record {
       at: finding.at,
       state: :settled(transfer, outcome),
     }
-    :settled(_, :accepted(_)) | :no_balance(_) | :no_surplus => self
+    :settled(_, :accepted(_)) | :no_balance(_) | :no_surplus | :link(..) => self
   }
 }
 

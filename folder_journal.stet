@@ -118,6 +118,11 @@ fn FolderJournal.load_sweep(self, rule: Str, date: Date) -> List<Record> {
       @load_expected(name)
     }
 
+    // If a link led nowhere, its attempt would be made again.
+    if record.state is :link(other, number) {
+      _ = @load_expected(file_name("{date}", other, number))
+    }
+
     records.push(record)
   }
 }
@@ -126,7 +131,7 @@ fn FolderJournal.load_date(self, date: Date) -> (List<Record>, List<Finding>) {
   var records = @load_folder<Record>("{date}")
   findings = @load_folder<Finding>(findings_folder(date))
 
-  // Each finding has a record, and each record has all those before it.
+  // Each finding and link has a record, and each record has all those before it.
   var loaded = Set.of(records.map(record => (record.rule, record.attempt)))
   var expected = findings.map(finding => (finding.rule, finding.attempt))
     + records.flat_map(record => record.written_after())
@@ -143,7 +148,10 @@ fn FolderJournal.load_date(self, date: Date) -> (List<Record>, List<Finding>) {
 
 // Returns the rule and attempt of each record that has to be stored before this one can be.
 fn Record.written_after(self) -> List<(Text, AttemptNumber)> {
-  if @attempt > 1 { [(@rule, @attempt - 1)] } else { [] }
+  var keys = List<(Text, AttemptNumber)>()
+  if @attempt > 1 { keys.push((@rule, @attempt - 1)) }
+  if @state is :link(rule, attempt) { keys.push((rule, attempt)) }
+  keys
 }
 
 fn FolderJournal.load_findings(self, rule: Str, date: Date, attempts: Size) -> List<Finding> {

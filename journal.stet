@@ -10,8 +10,14 @@ pub type AttemptNumber = Int where it >= 1
 pub data Record { rule: Text, date: Date, attempt: AttemptNumber, at: Moment, state: State }
 
 // A record is added as `submitting` before the bank is called, and updated to `settled` afterward.
-// One that's added in any other state never changes.
-pub type State = submitting(Transfer) | settled(Transfer, Outcome) | no_balance(Text) | no_surplus
+// One that's added in any other state never changes. A `link` isn't an attempt. It takes a number
+// under one of a renamed rule's names, and holds the name and number of that date's attempt.
+pub type State =
+  | submitting(Transfer)
+  | settled(Transfer, Outcome)
+  | no_balance(Text)
+  | no_surplus
+  | link(Text, AttemptNumber)
 
 // What the bank said about an unconfirmed attempt, with its confirmation or a reason.
 pub type Verdict = executed(Text) | not_executed(Text)
@@ -27,7 +33,7 @@ pub data Finding {
   at: Moment,
 }
 
-fn Finding.key(self) -> (Text, Date, Int) { (@rule, @date, @attempt) }
+fn Finding.key(self) -> RecordKey { (@rule, @date, @attempt) }
 
 // Durable storage, such as a database table each for records and findings, with the key as its
 // primary key. `down` holds the reason that a call didn't work. Lists may be in any order.

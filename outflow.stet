@@ -8,7 +8,8 @@ part of sweeps
 const time_to_give_way = 1s
 
 // Reads the records of what these sweeps may have sent, even from another account, apart from the
-// one that's being attempted. Returns none if the journal can't be read.
+// one that's being attempted. Their links to those records come too, since they say whose sweep
+// has been made. Returns none if the journal can't be read.
 fn read_payments(sweeps: [SweepKey], own: SweepKey) -> List<Record>? {
   claim Journal.read_sweep(own.rule, own.date) never called
 
@@ -38,15 +39,20 @@ fn read_payments(sweeps: [SweepKey], own: SweepKey) -> List<Record>? {
     }
   }
 
-  var payments = List<Record>()
+  var records = List<Record>()
   for sweep in sweeps {
     if sweep == own { continue }
     for record in try read_history(sweep.rule, sweep.date) {
-      if record.state.payment() is not none { payments.push(record) }
+      is_link_to_own =
+        record.state is :link(name, _) and (name, record.date) == (own.rule, own.date)
+      if not is_link_to_own { records.push(record) }
     }
   }
 
-  payments
+  records.append(try follow_links(records))
+  payments = records.filter(record => record.state.payment() is not none)
+  paid = Set.of(payments.map(record => record.key()))
+  payments + records.filter(record => record.target() is some(key) and paid.has(key))
 }
 
 // Returns false if the account has a transfer that `earlier` didn't have, or if the journal can't
@@ -71,7 +77,7 @@ fn Rule.has_same_outflow(self, earlier: [Record], sweeps: [SweepKey], own: Sweep
   latest.all(record => not record.draws_on(@from) or known.has(record.key()))
 }
 
-fn Record.key(self) -> (Text, Date, Int) { (@rule, @date, @attempt) }
+fn Record.key(self) -> RecordKey { (@rule, @date, @attempt) }
 
 fn Record.draws_on(self, account: Account) -> Bool {
   @state.payment() is some(transfer) and transfer.from == account
@@ -81,7 +87,7 @@ fn Record.draws_on(self, account: Account) -> Bool {
 fn State.payment(self) -> read Transfer? {
   match self {
     :submitting(transfer) | :settled(transfer, :accepted(_) | :abandoned(_)) => transfer
-    :settled(_, :failed(_)) | :no_balance(_) | :no_surplus => none
+    :settled(_, :failed(_)) | :no_balance(_) | :no_surplus | :link(..) => none
   }
 }
 
@@ -168,7 +174,7 @@ spec fn unconfirmed_total(account: Account, records: [Record]) -> Int {
     } else {
       0
     }
-    :settled(_, :accepted(_) | :failed(_)) | :no_balance(_) | :no_surplus => 0
+    :settled(_, :accepted(_) | :failed(_)) | :no_balance(_) | :no_surplus | :link(..) => 0
   })
 }
 

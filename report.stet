@@ -61,9 +61,13 @@ pub fn Scheduler.report(self, date: Date) -> List<Sweep> fails JournalUnreadable
 
   now = read_clock()
   (records, findings) = read_records(date)
-  findings_by_rule = findings
-    .sorted_by(finding => finding.attempt)
-    .group_by(finding => Text(@present_name(finding.rule)))
+  heirs = @heirs_among(records)
+  var findings_by_rule = Map<Text, List<Finding>>()
+  for finding in findings.sorted_by(finding => finding.attempt) {
+    for name in @owners(finding.key(), heirs) {
+      findings_by_rule.get_or_insert(name, []).push(finding)
+    }
+  }
 
   // The journal may also know of rules that this scheduler doesn't have.
   var histories = Map<Text, List<Record>>()
@@ -73,7 +77,8 @@ pub fn Scheduler.report(self, date: Date) -> List<Sweep> fails JournalUnreadable
       histories.get(@present_name(seen.rule)) is some(own) and not own.is_empty()
     }
 
-    histories.get_or_insert(@present_name(record.rule), []).push(record)
+    if record.state is :link(..) { continue }
+    for name in @owners(record.key(), heirs) { histories.get_or_insert(name, []).push(record) }
   }
 
   var sweeps = List<Sweep>()
@@ -184,9 +189,15 @@ fn Scheduler.unconfirmed_among(self, records: [Record], now: Moment) -> List<Unc
     records.any(record => is_unconfirmed(record, now, @timing) and @is_listed_as(record, sweep))
   }
 
+  heirs = @heirs_among(records)
   sweeps = records.filter_map(record => {
     :unconfirmed(transfer, reason) = try record.status(now, @timing) else return none
-    Unconfirmed { rule: @present_name(record.rule), transfer, attempt: record.attempt, reason }
+
+    // If two rules could own it, it's chased once, by the one that gives the name it was sent with.
+    owners = @owners(record.key(), heirs)
+    sender = @present_name(transfer.rule)
+    rule = if owners.has(sender) { sender } else { owners[owners.size - 1] }
+    Unconfirmed { rule, transfer, attempt: record.attempt, reason }
   })
 
   sweeps.sorted_by(sweep => (sweep.rule[..], sweep.attempt, sweep.transfer.rule[..]))
@@ -350,7 +361,7 @@ fn Record.status(self, now: Moment, timing: Timing) -> Status? {
     :submitting(transfer) if now - @at < timing.time_limit + time_to_start => :under_way(transfer)
     :submitting(transfer) => :unconfirmed(transfer, "no outcome has been recorded")
     :no_surplus => :nothing_to_sweep
-    :settled(_, :failed(_)) | :no_balance(_) => none
+    :settled(_, :failed(_)) | :no_balance(_) | :link(..) => none
   }
 }
 

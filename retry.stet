@@ -21,7 +21,7 @@ internal fn Timing.wait_after(self, failures: Int) -> Duration {
 
 fn State.can_retry(self) -> Bool {
   match self {
-    :settled(_, :failed(_)) | :no_balance(_) => true
+    :settled(_, :failed(_)) | :no_balance(_) | :link(..) => true
     :submitting(_) | :settled(_, :accepted(_) | :abandoned(_)) | :no_surplus => false
   }
 }
@@ -31,7 +31,7 @@ spec fn may_have_swept(record: Record) -> Bool {
   match record.state {
     :submitting(_) => true
     :settled(_, outcome) => outcome is not :failed(_)
-    :no_balance(_) | :no_surplus => false
+    :no_balance(_) | :no_surplus | :link(..) => false
   }
 }
 

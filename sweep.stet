@@ -60,7 +60,7 @@ fn Rule.advance(
     today == date and last read_clock returned time and limit <= bank.cutoff_on(date) - time
   }
 
-  claim before Rule.make_attempt(_, _, _, _, _, sweeps) {
+  claim before Rule.make_attempt(_, _, _, _, sweeps) {
     last Rule.related_sweeps returned some(related)
       and sweeps == related
       and (@amount is :fixed(_)
@@ -68,7 +68,7 @@ fn Rule.advance(
   }
 
   // It also allows for each fixed rule that's ahead of it and due.
-  claim before Rule.make_attempt(_, _, _, _, _, _, fixed) {
+  claim before Rule.make_attempt(_, _, _, _, _, fixed) {
     @amount is :fixed(_) or every rule in ahead {
       if rule.amount is :fixed(amount) and rule.window(bank, date) is not none {
         fixed.has(rule.fixed_sweep(date, amount))
@@ -101,7 +101,7 @@ fn Rule.advance(
 
   // No retry is due sooner, and the journal will then say whether there's to be one.
   earliest_retry = next_look(window, timing)
-  if @make_attempt(window, history.name, history.next_number, timing, related, fixed_ahead) {
+  if @make_attempt(window, history, timing, related, fixed_ahead) {
     :attempted(earliest_retry)
   } else {
     :waiting(next_look(window, timing))
@@ -112,13 +112,33 @@ fn next_look(window: Window, timing: Timing) -> Moment {
   min(Clock.now() + timing.first_wait, window.cutoff)
 }
 
-// A sweep's records under all its rule's names, and the name and number to give its next one.
-data History { records: List<Record>, name: Text, next_number: AttemptNumber }
+// A sweep's records, and the name, number and aliases to give its next one.
+data History {
+  records: List<Record>,
+  name: Text,
+  next_number: AttemptNumber,
+  aliases: List<Alias> = [],
+}
+
+// Reads the attempts that are recorded under the rule's names, or have a link there.
+fn Rule.read_attempts(self, date: Date) -> History? {
+  own = try @read_names(date)
+  linked = try follow_links(own.records)
+
+  var aliases = List<Alias>()
+  for name in [@oldest_name(), @name] {
+    size = own.records.count(record => record.rule == name)
+    if name != own.name { aliases.push_unique(Alias { name, size }) }
+  }
+
+  records = (own.records + linked).filter(record => record.state is not :link(..))
+  History { ..own, records, aliases }
+}
 
 // A sweep is recorded under its rule's oldest name. Schedulers from before and after a rename both
 // know that one, so they ask the journal for the same keys, and only one gets each. A sweep that
 // was begun under another name, before the rule was given its former ones, carries on there.
-fn Rule.read_attempts(self, date: Date) -> History? {
+fn Rule.read_names(self, date: Date) -> History? {
   claim if result is some(history) {
     @has_name(history.name)
       and any Journal.read_sweep(asked, day) returned :records(stored, _) {
@@ -144,6 +164,7 @@ fn Rule.read_attempts(self, date: Date) -> History? {
   claim if result is some(history) { history.name == @oldest_name() or history.next_number > 1 }
 
   var history = History { records: [], name: @oldest_name(), next_number: 1 }
+  var ends_in_link = false
   names = @names()
   for at, name in names {
     invariant if at == 0 {
@@ -164,9 +185,12 @@ fn Rule.read_attempts(self, date: Date) -> History? {
     }
 
     records = try read_history(name, date)
-    if records.size >= history.next_number {
+    next_number = records.size + 1
+    if next_number > history.next_number or (next_number == history.next_number and ends_in_link) {
       history.name = name
-      history.next_number = records.size + 1
+      history.next_number = next_number
+      ends_in_link =
+        records.any(record => record.attempt == records.size and record.state is :link(..))
     }
 
     history.records.append(records)
@@ -195,8 +219,7 @@ fn read_history(rule: Str, date: Date) -> List<Record>? {
 fn Rule.make_attempt(
   self,
   window: Window,
-  recorded_as: Str,
-  number: AttemptNumber,
+  history: History,
   timing: Timing,
   related: [SweepKey],
   fixed_ahead: [FixedSweep],
@@ -212,7 +235,7 @@ fn Rule.make_attempt(
   // The records come first, so that the balance shows each transfer that they call accepted.
   claim before read_balance { read_payments returned some(_) }
   claim before read_payments(sweeps, skipped) {
-    (sweeps, skipped.rule, skipped.date) == (related, recorded_as, window.date)
+    (sweeps, skipped.rule, skipped.date) == (related, history.name, window.date)
       and (not read_balance called or Journal.add called)
   }
 
@@ -248,7 +271,7 @@ fn Rule.make_attempt(
     if Attempt.submit called { Attempt.submit returned outcome } else { outcome is :failed(_) }
   }
 
-  own = SweepKey { rule: recorded_as, date: window.date }
+  own = SweepKey { rule: history.name, date: window.date }
   var payments = List<Record>()
   amount = match @amount {
     :fixed(fixed) => fixed
@@ -264,12 +287,23 @@ fn Rule.make_attempt(
       owed = still_owed(fixed_ahead, payments)
       match surplus_to_sweep(balance, reserve, @currency, unconfirmed, owed) {
         :sweep(spare) => spare
-        :skip(state) => return record_unsubmitted(own, number, state)
+
+        // If this record is lost, the attempt is just made again.
+        :skip(state) => return add_record(own.rule, own.date, history.next_number, state)
       }
     }
   }
 
-  attempt = Attempt.begin(@transfer(window.date, amount), recorded_as, number) else return false
+  transfer = @transfer(window.date, amount)
+  attempt = Attempt.begin(
+    transfer, history.name, history.next_number, history.aliases, history.records,
+  ) else return false
+
+  last_look = min(attempt.recorded_at + timing.time_limit, window.cutoff)
+  if @reason_to_give_way(attempt, last_look) is some(reason) {
+    attempt.settle(:failed(reason), timing)
+    return true
+  }
 
   // Another scheduler may be attempting one of the account's other rules. Each records its attempt
   // before it looks again, so at least one of them sees the other.
@@ -344,8 +378,3 @@ fn read_balance(
 
 // A claim can't name a function parameter, so it names this.
 fn call_ask(account: Account, ask: later fn(Account) -> Balance) -> Balance { ask(account) }
-
-// Records an attempt that had nothing to submit. If that's lost, the attempt is just made again.
-fn record_unsubmitted(sweep: SweepKey, attempt: AttemptNumber, take state: State) -> Bool {
-  add_record(sweep.rule, sweep.date, attempt, state) is not none
-}

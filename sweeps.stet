@@ -2,7 +2,19 @@
 
 pub module
 
-part bank, finding, folder_journal, journal, outflow, payers, report, retry, rule, run, sweep, turns
+part bank
+part finding
+part folder_journal
+part journal
+part link
+part outflow
+part payers
+part report
+part retry
+part rule
+part run
+part sweep
+part turns
 
 import backoff
 import codec
@@ -17,7 +29,7 @@ import time { Date, TimeOfDay }
 import tzdata
 import zone { LocalTime, Zone }
 import ./attempt {
-  Adds, Attempt, Updates, add_record, max_writes_of_each_kind, read_clock, time_to_start,
+  Adds, Alias, Attempt, Updates, add_record, max_writes_of_each_kind, read_clock, time_to_start,
 }
 
 // Holds the banks and the rules. What has happened to each sweep is in the Journal.

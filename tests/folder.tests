@@ -34,7 +34,9 @@ test "records read back as they were stored" (states: List<State>) {
   with Journal = open_journal() {
     var stored = List<Record>()
     for index, state in states.first_items(4) {
-      record = record_of("daily", index + 1, state)
+      // A link that leads nowhere is damage.
+      record =
+        record_of("daily", index + 1, if state is :link(..) { :link("daily", 1) } else { state })
       expect Journal.add(Record { ..record, state: :submitting(sample_transfer()) }) == :added
       expect Journal.add(record) == :taken
       expect Journal.update(record) == :updated

@@ -10,8 +10,8 @@ import system { FakeDisk, FakeLog }
 import time { Date }
 import ../helpers { sample_transfer }
 import ./desk {
-  FakeTeller, Teller, at, begin, find, loan, monday, never_arrived, no_answer, report, run,
-  to_chase,
+  FakeTeller, Teller, at, bare_term_loan, begin, find, loan, monday, never_arrived, no_answer,
+  report, run, term_loan, to_chase,
 }
 
 with Clock = FakeClock.new(), Teller = FakeTeller.new(), Log = FakeLog {}
@@ -210,5 +210,16 @@ test "whichever files are lost, a date is read only if none of the rest shows a 
     } else {
       expect missed.is_empty() and Journal.read_sweep("loan", monday) is :records(..)
     }
+  }
+}
+
+test "a lost record that a link leads to is a fault, and doesn't repeat the sweep" {
+  with Journal = new_journal() {
+    begin([])
+    run([term_loan], "15 16:40:00")
+    remove(file_of("loan", 1))
+    run([each(term_loan, bare_term_loan)], "15 17:00:00")
+    expect Teller.sent() == ["15 16:30:00 term loan 500"]
+    expect_fault_in(file_of("loan", 1))
   }
 }

@@ -31,7 +31,8 @@ test "a rename between retries keeps the count and the wait" {
     "15 16:30:15 term loan 500",
     "15 16:30:35 term loan 500",
   ]
-  expect Journal.records.map(record => Int(record.attempt)) == [1, 2, 3, 4]
+  attempts = Journal.records.filter(record => record.state is not :link(..))
+  expect attempts.map(record => Int(record.attempt)) == [1, 2, 3, 4]
   expect report([term_loan]) is [Sweep { attempts: 4, status: :swept(..), .. }]
 }
 
