@@ -343,7 +343,7 @@ fn status_of(history: [Record], deadline: Moment?, now: Moment, timing: Timing) 
   }
 
   var last_failure: Text? = none
-  for record in history.sorted_by(record => record.attempt) {
+  for record in history.sorted_by(record => (record.attempt, record.at)) {
     if record.status(now, timing) is some(status) { return status }
     if record.state is :settled(_, :failed(reason)) | :no_balance(reason) { last_failure = reason }
   }

@@ -47,7 +47,7 @@ fn next_attempt(history: [Record], window: Window, timing: Timing, now: Moment) 
 
   // A sweep that has only failed gets a full wait, and is given up only if that reaches the cutoff.
   spec wait = timing.wait_after(history.size)
-  claim if history.max_by(record => record.attempt) is some(latest)
+  claim if history.max_by(record => (record.attempt, record.at)) is some(latest)
       and history.all(record => not may_have_swept(record) and record.state is not :no_surplus) {
     due = max(max(now, window.opens), latest.at + wait)
     if due < window.cutoff { result == due } else { result is none }
@@ -61,6 +61,6 @@ fn next_attempt(history: [Record], window: Window, timing: Timing, now: Moment) 
 
 // Returns when the attempt after these falls due, which may be long past.
 fn due_time(history: [Record], window: Window, timing: Timing) -> Moment {
-  latest = history.max_by(record => record.attempt) else return window.opens
+  latest = history.max_by(record => (record.attempt, record.at)) else return window.opens
   max(window.opens, latest.at + timing.wait_after(history.size))
 }

@@ -3,15 +3,17 @@
 
 import clock { FakeClock }
 import sim
-import sweeps { FakeJournal, Journal, Outcome, Record, Rule, Sweep, Unconfirmed }
+import sweeps { FakeJournal, Journal, Outcome, Record, Rule, State, Sweep, Transfer, Unconfirmed }
 import tasks
+import ../helpers { sample_transfer }
 import ./desk {
-  FakeTeller, Plan, Teller, at, bare_term_loan, begin, loan, monday, never_arrived, no_answer,
-  report, rest, run, term_loan, with_plans,
+  FakeTeller, Plan, Teller, at, bare_term_loan, begin, loan, march, monday, never_arrived,
+  no_answer, report, rest, run, term_loan, with_plans,
 }
 
 with Clock = FakeClock.new(), Journal = FakeJournal {}, Teller = FakeTeller.new()
 
+const busy = Outcome.failed("busy")
 const senior_loan = Plan { ..loan, name: "senior loan", former_names: ["term loan"] }
 
 fn chased_by(plans: [Plan]) -> List<Unconfirmed> {
@@ -54,13 +56,15 @@ test "an unconfirmed transfer is chased, found and retried by the rule that give
     is [Sweep { rule: "senior loan", attempts: 2, status: :swept(..), findings: [_] }]
 }
 
-type SlowJournal { write_time: Duration }
+// Stores nothing under the name that's `refused`.
+type SlowJournal { write_time: Duration, refused: Text? = none }
 
 SlowJournal is Journal {
   forward read_sweep, read_date, add_finding
 
   fn add(self, record: Record) -> Journal.add {
     _ = tasks.sleep(@write_time)
+    if record.rule == @refused { return :down("offline") }
     if Journal.add(record) is :added { :added } else { :taken }
   }
 
@@ -82,7 +86,7 @@ test "schedulers that each have the other's name as their oldest sweep once" {
 }
 
 test "a surplus holds a fixed sweep back once, though its rule has left out its oldest name" {
-  outcome = each(Outcome.accepted("ok"), no_answer, Outcome.failed("busy"))
+  outcome = each(Outcome.accepted("ok"), no_answer, busy)
   begin([outcome])
   run([term_loan], "15 16:30:01")
   if outcome is :accepted(_) { Teller.set_balance(4500) }
@@ -118,7 +122,7 @@ test "whatever names its rules give, a transfer is the sweep of each that gives 
     earlier = Teller.sent().size
     outcome: Outcome = match restart.answer {
       :accepted => :accepted("ok")
-      :refused => :failed("busy")
+      :refused => busy
       :lost | :lost_and_found => no_answer
     }
 
@@ -177,7 +181,7 @@ fn rival_plans() -> List<Plan> {
 }
 
 test "rivals that give each other's names see a sweep through, in whatever order they go" {
-  begin([Outcome.failed("busy")])
+  begin([busy])
   rivals = rival_plans()
   at("15 16:58:00")
   simulate(only: [], () => _ = tasks.map(rivals, plan => run([plan], "15 17:00:00")))
@@ -189,7 +193,7 @@ test "rivals that give each other's names see a sweep through, in whatever order
 }
 
 test "whatever fails, rivals that give each other's names repeat no sweep, and hide none" {
-  begin([Outcome.failed("busy")])
+  begin([busy])
   rivals = rival_plans()
   at("15 16:59:30")
   simulate(() => sim.with_crashes(() => {
@@ -202,5 +206,131 @@ test "whatever fails, rivals that give each other's names repeat no sweep, and h
     expect Teller.sent().size < 2
       or report([plan])
         .any(sweep => sweep.rule == plan.name and sweep.status is :swept(..) | :unconfirmed(..))
+  }
+}
+
+test "a rule that leaves out the oldest name carries on with the sweep's count and wait" {
+  begin([busy, busy, no_answer, no_answer])
+  run([loan], "15 16:30:06")
+  run([term_loan], "15 16:40:00")
+  find_as("term loan", 3, [bare_term_loan])
+  run([bare_term_loan], "15 16:45:00")
+
+  // A repeat of that finding doesn't settle the retry.
+  find_as("term loan", 3, [bare_term_loan])
+  run([bare_term_loan], "15 17:00:00")
+  expect Teller.sent()[2..] == ["15 16:30:15 term loan 500", "15 16:40:20 term loan 500"]
+  expect chased_by([bare_term_loan]) is [Unconfirmed { attempt: 4, .. }]
+  expect report([bare_term_loan]) is [Sweep { attempts: 4, findings: [_], .. }]
+}
+
+test "where two rules could own a transfer, neither sends again, and it's chased once" {
+  begin([no_answer])
+  run([term_loan], "15 16:40:00")
+  plans = each([loan, senior_loan], [senior_loan, loan])
+  run(plans, "15 17:00:00")
+  expect Teller.sent().size == 1
+  expect report(plans).map(sweep => sweep.status is :unconfirmed(..)) == [true, true]
+  expect chased_by(plans) is [Unconfirmed { rule: "senior loan", .. }]
+}
+
+test "a rule that gives no name that a transfer was sent or recorded under is a new one" {
+  begin([])
+  run([Plan { ..senior_loan, former_names: ["loan", "term loan"] }], "15 16:40:00")
+  run([bare_term_loan], "15 17:00:00")
+  expect Teller.sent() == ["15 16:30:00 senior loan 500", "15 16:40:00 term loan 500"]
+}
+
+test "an attempt isn't sent if its link can't be stored, and is then retried" {
+  begin([])
+  with Journal = SlowJournal { write_time: 0s, refused: "term loan" } {
+    run([term_loan], "15 16:30:01")
+  }
+
+  run([term_loan], "15 17:00:00")
+  expect Teller.sent() == ["15 16:30:05 term loan 500"]
+  expect report([senior_loan]) is [Sweep { attempts: 2, status: :swept(..), .. }]
+}
+
+test "a rival that gave way doesn't shorten the wait after a refusal, or give a miss its reason" {
+  begin([busy])
+  rivals = [term_loan, Plan { ..loan, former_names: ["term loan"] }]
+  at("15 16:59:49.5")
+  with Journal = SlowJournal { write_time: 5ms } {
+    _ = tasks.map(rivals, plan => run([plan], "15 17:00:00"))
+  }
+
+  expect Teller.sent() == ["15 16:59:50 term loan 500"]
+  for plan in rivals {
+    expect report([plan]) is [Sweep { status: :missed(some("busy")), .. }]
+  }
+}
+
+fn record_of(name: Str, attempt: Int, state: State) -> Record {
+  Record { rule: name, date: monday, attempt, at: Clock.now(), state }
+}
+
+test "of rivals' attempts with one number, a finding goes to the one that was sent with its name" {
+  begin([])
+  for (recorded_as, sent_as) in [("loan", "term loan"), ("term loan", "loan")] {
+    transfer = Transfer { ..sample_transfer(), rule: sent_as }
+    _ = Journal.add(record_of(recorded_as, 1, :settled(transfer, no_answer)))
+    _ = Journal.add(record_of(sent_as, 2, :link(recorded_as, 1)))
+  }
+
+  (named, other) = each(("loan", "term loan"), ("term loan", "loan"))
+  for _ in 0..2 { find_as(named, 1, [term_loan]) }
+  expect chased_by([term_loan]) is [doubt] and doubt.transfer.rule == other
+  expect find_as("term loan", 2, [term_loan]) fails :no_such_attempt
+}
+
+test "a scheduler that stalls until a rival's attempt is settled sends nothing with its number" {
+  begin([no_answer])
+  _ = tasks.all(
+    () => {
+      with Journal = SlowJournal { write_time: 10s } { run([term_loan], "15 16:30:01") }
+    },
+    () => {
+      run([bare_term_loan], "15 16:30:01")
+      find_as("term loan", 1, [])
+    },
+  )
+
+  expect Teller.sent() == ["15 16:30:00 term loan 500"]
+}
+
+// Stands for staff who ask the bank, and record its reply under the name on the transfer. They know
+// that its first transfer got no answer, and wasn't executed.
+fn chase_until_cutoff(plan: Plan) {
+  while Clock.now() < march("15 17:00:00") {
+    _ = tasks.sleep(20s)
+    for doubt in chased_by([plan]) catch _ { [] } {
+      if doubt.reason == "no answer" {
+        find_as(doubt.transfer.rule, doubt.attempt, [plan]) catch _ {}
+      }
+    }
+  }
+}
+
+fn play_with_staff(rivals: [Plan]) {
+  tasks.each_index(3, role => {
+    if role < 2 {
+      run([rivals[role]], "15 17:00:00") catch _ {}
+    } else {
+      chase_until_cutoff(rivals[0])
+    }
+  })
+}
+
+test "rivals that give each other's names make a finding's retry once, whatever fails" {
+  begin([no_answer])
+  rivals = rival_plans()
+  at("15 16:59:00")
+  if each(false, true) {
+    simulate(() => sim.with_crashes(() => play_with_staff(rivals)))
+    expect Teller.sent().size <= 2
+  } else {
+    simulate(only: [], () => play_with_staff(rivals))
+    expect Teller.sent().size == 2
   }
 }
