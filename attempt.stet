@@ -42,6 +42,10 @@ pub fn Attempt.begin(
   aliases: [Alias] = [],
   earlier: [Record] = [],
 ) -> Attempt? {
+  claim if result is some(attempt) and attempt.is_linked {
+    every alias in aliases { add_links(alias) returned true }
+  }
+
   // The links share the record's turn, so that no wait in line uses up the attempt's time to start.
   (recorded_at, is_linked) = try in_turn_to_add(() => {
     at = Clock.now()
@@ -67,6 +71,16 @@ fn in_turn_to_add<R: Owned>(add: fn() -> R?) -> R? {
 // A name's numbers have no gaps, so any that are free below the attempt's get links to the earlier
 // attempts. A rule that gives only that name then carries on with the sweep's count.
 fn add_links(alias: Alias, attempt: Record, earlier: [Record]) -> Bool {
+  claim before Journal.add(link) {
+    (link.rule, link.date) == (alias.name, attempt.date) and link.state is :link(..)
+  }
+
+  claim if result {
+    last Journal.add(link) returned :added
+      and link.state == :link(attempt.rule, attempt.attempt)
+      and link.attempt >= attempt.attempt
+  }
+
   var number = alias.size + 1
   loop {
     is_last = number >= attempt.attempt

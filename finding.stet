@@ -41,7 +41,8 @@ pub fn Scheduler.record_finding(
   claim never uses Journal.add
   claim never uses Journal.update
   claim before Journal.add_finding(given) {
-    @present_name(given.rule) == @present_name(rule)
+    last Scheduler.names_holding(_, rule, date, attempt) returned names
+      and names.has(given.rule)
       and (given.date, given.attempt) == (date, attempt)
       and (given.verdict, given.recorded_by) == (verdict, recorded_by)
   }
@@ -57,12 +58,15 @@ pub fn Scheduler.record_finding(
 
   // Unless it's blank, the finding is offered to the journal if the attempt can take it under the
   // name that's given, or under just one of the rule's names.
-  claim refusal_under called == not (recorded_by.is_blank() or verdict.detail().is_blank())
-  claim not refusal_under called
-    or refusal_under failed _
-    or every name in @names_of(rule) { refusal_under(name) returned _ }
+  claim Scheduler.names_holding called
+    == not (recorded_by.is_blank() or verdict.detail().is_blank())
+  claim not Scheduler.names_holding called
+    or read_stored failed _
+    or (last Scheduler.names_holding returned names
+      and every name in names { refusal_under(name) returned _ })
+
   claim Journal.add_finding called
-    or refusal_under failed _
+    or read_stored failed _
     or not refusal_under returned none
     or (not refusal_under(rule) returned none
       and refusal_under.calls.count(call => call.result is some(none)) > 1)
@@ -79,6 +83,7 @@ pub fn Scheduler.record_finding(
   for at, name in names {
     invariant every done in names[..at] { refusal_under(done) returned _ }
     invariant every refusal_under(asked) returned answer { answer is not none or takers.has(asked) }
+    invariant every taker in takers { names.has(taker) and refusal_under(taker) returned none }
     invariant takers.size == refusal_under.calls.count(call => call.result is some(none))
 
     match refusal_under(name, date, attempt, now, @timing) {
@@ -88,16 +93,8 @@ pub fn Scheduler.record_finding(
     }
   }
 
-  // A rule that was renamed without giving its former name may have this number under both. Then
-  // only the name that's given can say which attempt is meant: the one that was sent with it, or
-  // else the one that's recorded under it.
   if takers.is_empty() { fail refusal }
-  if takers.size > 1 {
-    senders = takers.filter(name => was_sent_as(rule, name, date, attempt))
-    takers = if senders.size == 1 { senders } else { takers.filter(name => name == rule) }
-  }
-
-  recorded_as = takers.first() else fail :no_such_attempt
+  recorded_as = choose_taker(takers, rule, date, attempt) else fail :no_such_attempt
 
   // A repeat goes to the journal too, since a finding that can be read may not be durable yet.
   finding = Finding { rule: recorded_as, date, attempt, verdict, recorded_by, at: Clock.now() }
@@ -112,6 +109,24 @@ pub fn Scheduler.record_finding(
 // the rule follows no links, as it lists each attempt under its record's own name.
 fn Scheduler.names_holding(self, rule: Str, date: Date, attempt: Int) -> List<Text>
     fails FindingError {
+  claim fails == read_stored failed _
+  claim if succeeds {
+    every name in @names_of(rule) { result.has(name) }
+  }
+
+  // Any other name is one that a link under the rule's names gives for this attempt.
+  claim if succeeds {
+    every name in result {
+      @names_of(rule).has(name) or any read_stored(asked, day) returned answer {
+        @names_of(rule).has(asked)
+          and day == date
+          and answer.0.any(
+            record => record.state is :link(other, number) and (other, number) == (name, attempt)
+          )
+      }
+    }
+  }
+
   own = @names_of(rule)
   if not @places.has(rule) { return own }
 
@@ -123,6 +138,22 @@ fn Scheduler.names_holding(self, rule: Str, date: Date, attempt: Int) -> List<Te
   }
 
   names
+}
+
+// A sweep may have one attempt number under two names. Then only the name that's given can say
+// which is meant: the one that was sent with it, or else the one that's recorded under it.
+fn choose_taker(takers: [Text], given: Str, date: Date, attempt: Int) -> Text? fails FindingError {
+  claim if succeeds and result is some(name) { takers.has(name) }
+  claim if succeeds and result is none { takers.size != 1 and not takers.has(given) }
+
+  if takers is [only] { return only }
+
+  var senders = List<Text>()
+  for name in takers {
+    if was_sent_as(given, name, date, attempt) { senders.push(name) }
+  }
+
+  if senders is [sender] { sender } else if takers.has(given) { given } else { none }
 }
 
 fn was_sent_as(name: Str, recorded_as: Str, date: Date, attempt: Int) -> Bool fails FindingError {

@@ -14,21 +14,72 @@ fn Record.target(self) -> RecordKey? {
   if @state is :link(name, attempt) { (name, @date, attempt) } else { none }
 }
 
+fn Record.links_to(self, sweep: SweepKey) -> Bool {
+  @state is :link(name, _) and (name, @date) == (sweep.rule, sweep.date)
+}
+
 // Returns the attempts that the links among these records lead to, apart from any that are among
 // them too, or none if the journal can't be read.
 fn follow_links(records: [Record]) -> List<Record>? {
-  links = records.filter_map(record => record.target())
-  if links.is_empty() { return [] }
-
-  known = Set.of(records.map(record => record.key()))
-  wanted = Set.of(links.filter(key => not known.has(key)))
-  var attempts = List<Record>()
-  for sweep in Set.of(wanted.keys().map(((rule, date, _)) => SweepKey { rule, date })) {
-    history = try read_history(sweep.rule, sweep.date)
-    attempts.append(history.filter(record => wanted.has(record.key())))
+  claim before read_histories(sweeps) {
+    sweeps.all(sweep => records.any(link => link.links_to(sweep)))
   }
 
-  attempts
+  // Each link is followed, and nothing else is returned.
+  claim if result is some(attempts) {
+    last read_histories(sweeps) returned some(stored) and every link in records {
+      if link.target() is some(key) and not records.any(record => record.key() == key) {
+        sweeps.has(SweepKey { rule: key.0, date: key.1 })
+          and stored.all(record => record.key() != key or attempts.has(record))
+      }
+    }
+  }
+
+  claim if result is some(attempts) {
+    last read_histories returned some(stored) and every record in attempts {
+      stored.has(record) and records.any(link => link.target() == record.key())
+    }
+  }
+
+  wanted = missing_targets(records)
+  (try read_histories(sweeps_holding(wanted))).filter(record => wanted.has(record.key()))
+}
+
+fn missing_targets(records: [Record]) -> Set<RecordKey> {
+  claim every key: RecordKey {
+    result.has(key)
+      == (records.any(link => link.target() == key)
+        and not records.any(record => record.key() == key))
+  }
+
+  var targets = Set<RecordKey>()
+  for link in records {
+    if link.target() is some(key) { targets.add(key) }
+  }
+
+  if targets.is_empty() { return targets }
+  for at, record in records {
+    invariant every key: RecordKey {
+      targets.has(key)
+        == (records.any(link => link.target() == key)
+          and not records[..at].any(seen => seen.key() == key))
+    }
+
+    _ = targets.swap_remove(record.key())
+  }
+
+  targets
+}
+
+fn sweeps_holding(keys: Set<RecordKey>) -> List<SweepKey> {
+  claim every key in keys { result.has(SweepKey { rule: key.0, date: key.1 }) }
+  claim every sweep in result {
+    any key in keys { (key.0, key.1) == (sweep.rule, sweep.date) }
+  }
+
+  var sweeps = Set<SweepKey>()
+  for key in keys { sweeps.add(SweepKey { rule: key.0, date: key.1 }) }
+  sweeps.keys()
 }
 
 // Returns why an attempt that's on record mustn't be sent, or none if it may be.
@@ -36,6 +87,16 @@ fn follow_links(records: [Record]) -> List<Record>? {
 // Schedulers that record a sweep under different names don't compete for one key. But each stores
 // its links before it looks again, so at least one of them sees the other.
 fn Rule.reason_to_give_way(self, attempt: Attempt, last_look: Moment) -> Str? {
+  claim if result is none {
+    attempt.is_linked
+      and (@names().size == 1
+        or (last Rule.read_attempts(_, attempt.transfer.date) returned some(history)
+          and history.records.all(record => {
+            not may_have_swept(record)
+              or (record.rule, record.attempt) == (attempt.recorded_as, attempt.number)
+          })))
+  }
+
   if not attempt.is_linked {
     return "the attempt couldn't be recorded under all its names"
   }
@@ -70,6 +131,18 @@ fn Record.is_rival_of(self, attempt: Attempt) -> Bool {
 type Heirs = Map<RecordKey, List<Text>>
 
 fn Scheduler.heirs_among(self, records: [Record]) -> Heirs {
+  claim every record in records {
+    if record.target() is some(key) and @places.has(record.rule) {
+      result.get(key) is some(names) and names.has(@present_name(record.rule))
+    }
+  }
+
+  claim every key, names in result {
+    every name in names {
+      records.any(record => record.target() == key and @present_name(record.rule) == name)
+    }
+  }
+
   var heirs = Heirs()
   for record in records {
     if record.target() is some(key) and @places.has(record.rule) {
@@ -83,6 +156,14 @@ fn Scheduler.heirs_among(self, records: [Record]) -> Heirs {
 // Returns the names to report an attempt under. A name that no rule here has had is used only if no
 // rule has a link to the attempt.
 fn Scheduler.owners(self, key: RecordKey, heirs: Heirs) -> List<Text> {
+  spec linked = heirs.get(key) else []
+  claim not result.is_empty()
+  claim every name: Text {
+    result.has(name)
+      == (linked.has(name)
+        or (name == @present_name(key.0) and (@places.has(key.0) or linked.is_empty())))
+  }
+
   var names = copy (heirs.get(key) else [])
   if names.is_empty() or @places.has(key.0) { names.push_unique(@present_name(key.0)) }
   names

@@ -11,47 +11,43 @@ const time_to_give_way = 1s
 // one that's being attempted. Their links to those records come too, since they say whose sweep
 // has been made. Returns none if the journal can't be read.
 fn read_payments(sweeps: [SweepKey], own: SweepKey) -> List<Record>? {
-  claim Journal.read_sweep(own.rule, own.date) never called
+  claim before read_histories(asked) { not asked.has(own) }
 
-  // Every other sweep is looked up, and nothing that it may have sent is left out.
-  claim if result is not none {
-    every sweep in sweeps {
-      sweep == own or read_history(sweep.rule, sweep.date) returned some(_)
-    }
-  }
-
+  // Every other sweep is looked up, and its links are followed. Nothing else is listed, since it
+  // would pass for a fixed sweep that's no longer owed.
   claim if result is some(found) {
-    every read_history returned answer {
-      answer is some(history) and every record in history {
-        if may_have_swept(record) { found.has(record) }
+    last follow_links(given) returned some(linked)
+      and any read_histories(asked) returned some(records) {
+        asked == sweeps.filter(sweep => sweep != own)
+          and given == records.filter(record => not record.links_to(own))
+          and found == payments_among(given + linked)
       }
-    }
   }
 
-  // Nothing else is listed, since it would pass for a fixed sweep that's no longer owed.
-  claim before read_history(name, day) {
-    sweeps.any(sweep => sweep.rule == name and sweep.date == day)
+  records = (try read_histories(sweeps.filter(sweep => sweep != own))).filter(
+    record => not record.links_to(own)
+  )
+  payments_among(records + try follow_links(records))
+}
+
+// Returns the records of transfers that may have been made, and the links to those.
+fn payments_among(records: [Record]) -> List<Record> {
+  claim every record in records {
+    if may_have_swept(record) { result.has(record) }
   }
 
-  claim if result is some(found) {
-    every record in found {
-      may_have_swept(record) and any read_history returned some(history) { history.has(record) }
-    }
+  claim every record in result {
+    records.has(record)
+      and (may_have_swept(record)
+        or records.any(other => may_have_swept(other) and record.target() == other.key()))
   }
 
-  var records = List<Record>()
-  for sweep in sweeps {
-    if sweep == own { continue }
-    for record in try read_history(sweep.rule, sweep.date) {
-      is_link_to_own =
-        record.state is :link(name, _) and (name, record.date) == (own.rule, own.date)
-      if not is_link_to_own { records.push(record) }
-    }
-  }
-
-  records.append(try follow_links(records))
   payments = records.filter(record => record.state.payment() is not none)
   paid = Set.of(payments.map(record => record.key()))
+  prove every key in paid {
+    records.any(other => may_have_swept(other) and other.key() == key)
+  }
+
   payments + records.filter(record => record.target() is some(key) and paid.has(key))
 }
 

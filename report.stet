@@ -52,41 +52,26 @@ pub fn Scheduler.report(self, date: Date) -> List<Sweep> fails JournalUnreadable
   claim before Journal.read_date(asked) { asked == date }
   claim succeeds == Journal.read_date returned :records(_, _)
 
-  // While the banks are open, no attempted sweep is left out.
+  // While the banks are open, no attempt is left out, for any rule that owns it.
   claim if succeeds and every _, bank in @banks { bank.is_open(date) } {
-    last Journal.read_date returned :records(stored, _) and every record in stored {
-      result.any(sweep => sweep.rule == @present_name(record.rule))
+    last read_records(date) returned answer and every record in answer.0 {
+      record.state is :link(..) or every name in @owners(record.key(), @heirs_among(answer.0)) {
+        result.any(sweep => sweep.rule == name)
+      }
     }
   }
 
   now = read_clock()
   (records, findings) = read_records(date)
   heirs = @heirs_among(records)
-  var findings_by_rule = Map<Text, List<Finding>>()
-  for finding in findings.sorted_by(finding => finding.attempt) {
-    for name in @owners(finding.key(), heirs) {
-      findings_by_rule.get_or_insert(name, []).push(finding)
-    }
-  }
-
-  // The journal may also know of rules that this scheduler doesn't have.
-  var histories = Map<Text, List<Record>>()
-  for rule in @rules { histories[rule.name] = [] }
-  for at, record in records {
-    invariant every seen in records[..at] {
-      histories.get(@present_name(seen.rule)) is some(own) and not own.is_empty()
-    }
-
-    if record.state is :link(..) { continue }
-    for name in @owners(record.key(), heirs) { histories.get_or_insert(name, []).push(record) }
-  }
+  histories = @attempts_by_rule(records, heirs)
+  findings_by_rule = @findings_by_rule(findings, heirs)
 
   var sweeps = List<Sweep>()
   for name, history in histories {
     invariant if every _, bank in @banks { bank.is_open(date) } {
-      every seen in records {
-        _rest.has(@present_name(seen.rule))
-          or sweeps.any(sweep => sweep.rule == @present_name(seen.rule))
+      every done, attempts in histories {
+        _rest.has(done) or attempts.is_empty() or sweeps.any(sweep => sweep.rule == done)
       }
     }
 
@@ -94,13 +79,49 @@ pub fn Scheduler.report(self, date: Date) -> List<Sweep> fails JournalUnreadable
     spec earlier = sweeps
     sweeps.append(own)
     prove every sweep in earlier { sweeps.has(sweep) }
-    prove every seen in records { @present_name(seen.rule) != name or not history.is_empty() }
     prove if not history.is_empty() and every _, bank in @banks { bank.is_open(date) } {
       sweeps[earlier.size].rule == name
     }
   }
 
   sweeps.sorted_by(sweep => sweep.rule[..])
+}
+
+// Has each rule that's put, and any other that the journal knows of.
+fn Scheduler.attempts_by_rule(self, records: [Record], heirs: Heirs) -> Map<Text, List<Record>> {
+  claim every record in records {
+    record.state is :link(..) or every name in @owners(record.key(), heirs) {
+      result.get(name) is some(own) and not own.is_empty()
+    }
+  }
+
+  var histories = Map<Text, List<Record>>()
+  for rule in @rules { histories[rule.name] = [] }
+  for record in records {
+    if record.state is not :link(..) {
+      add_to_each(edit histories, @owners(record.key(), heirs), record)
+    }
+  }
+
+  histories
+}
+
+fn add_to_each<T: Copy + Owned>(edit lists: Map<Text, List<T>>, names: [Text], item: T) {
+  claim every name: Text {
+    (lists.get(name) is some(list) and not list.is_empty())
+      == (names.has(name) or ((old lists).get(name) is some(earlier) and not earlier.is_empty()))
+  }
+
+  for name in names { lists.get_or_insert(name, []).push(item) }
+}
+
+fn Scheduler.findings_by_rule(self, findings: [Finding], heirs: Heirs) -> Map<Text, List<Finding>> {
+  var by_rule = Map<Text, List<Finding>>()
+  for finding in findings.sorted_by(finding => finding.attempt) {
+    add_to_each(edit by_rule, @owners(finding.key(), heirs), finding)
+  }
+
+  by_rule
 }
 
 // Returns what a date's report says about one rule, if anything.
@@ -163,9 +184,10 @@ pub fn Scheduler.unconfirmed(self, first: Date, last: Date) -> List<Unconfirmed>
     every date in first.through(last) { read_records(date) returned _ }
   }
 
-  claim before Scheduler.unconfirmed_among(scheduler, given, time) {
+  claim before Scheduler.unconfirmed_among(scheduler, given, heirs, time) {
     last read_records returned answer
       and given == answer.0
+      and identical(heirs, @heirs_among(given))
       and read_clock returned time
       and identical(scheduler, self)
   }
@@ -174,22 +196,30 @@ pub fn Scheduler.unconfirmed(self, first: Date, last: Date) -> List<Unconfirmed>
   var sweeps = List<Unconfirmed>()
   for date in first.through(last) {
     (records, _) = read_records(date)
-    sweeps.append(@unconfirmed_among(records, now))
+    sweeps.append(@unconfirmed_among(records, @heirs_among(records), now))
   }
 
   sweeps
 }
 
-fn Scheduler.unconfirmed_among(self, records: [Record], now: Moment) -> List<Unconfirmed> {
+fn Scheduler.unconfirmed_among(
+  self,
+  records: [Record],
+  heirs: Heirs,
+  now: Moment,
+) -> List<Unconfirmed> {
   claim every record in records {
-    if is_unconfirmed(record, now, @timing) { result.any(sweep => @is_listed_as(record, sweep)) }
+    if is_unconfirmed(record, now, @timing) {
+      result.any(sweep => @is_listed_as(record, heirs, sweep))
+    }
   }
 
   claim every sweep in result {
-    records.any(record => is_unconfirmed(record, now, @timing) and @is_listed_as(record, sweep))
+    records.any(
+      record => is_unconfirmed(record, now, @timing) and @is_listed_as(record, heirs, sweep)
+    )
   }
 
-  heirs = @heirs_among(records)
   sweeps = records.filter_map(record => {
     :unconfirmed(transfer, reason) = try record.status(now, @timing) else return none
 
@@ -370,8 +400,11 @@ spec fn is_unconfirmed(record: Record, now: Moment, timing: Timing) -> Bool {
     or (record.state is :submitting(_) and now - record.at >= timing.time_limit + 5m)
 }
 
-spec fn Scheduler.is_listed_as(self, record: Record, sweep: Unconfirmed) -> Bool {
-  sweep.rule == @present_name(record.rule)
+spec fn Scheduler.is_listed_as(self, record: Record, heirs: Heirs, sweep: Unconfirmed) -> Bool {
+  owners = @owners(record.key(), heirs)
+  sender = @present_name(sweep.transfer.rule)
+  owners.has(sweep.rule)
+    and (sweep.rule == sender or not owners.has(sender))
     and transfer_of(record) == sweep.transfer
     and record.attempt == sweep.attempt
 }

@@ -35,12 +35,19 @@ fn Rule.advance(
 
   // It has the next number to itself.
   claim before Attempt.submit(attempt) {
+    last Attempt.begin(_, name, number) returned _
+      and any Journal.add(added) returned :added {
+        (added.rule, added.date, added.attempt) == (name, date, number)
+          and (name, number) == (attempt.recorded_as, attempt.number)
+          and added.state == :submitting(attempt.transfer)
+          and added.at == attempt.recorded_at
+      }
+  }
+
+  claim before Attempt.begin(_, name, number, aliases) {
     last Rule.read_attempts(_, date) returned some(history)
-      and last Journal.add(added) returned :added
-      and (added.rule, added.date, added.attempt) == (history.name, date, history.next_number)
-      and added.rule == attempt.recorded_as
-      and added.state == :submitting(attempt.transfer)
-      and added.at == attempt.recorded_at
+      and (name, number) == (history.name, history.next_number)
+      and aliases == history.aliases
   }
 
   // An attempt is made only when the rule's own window and records say that one is due.
@@ -53,6 +60,11 @@ fn Rule.advance(
 
   claim before Rule.make_attempt {
     any next_attempt(_, _, _, time) returned due { due == time }
+  }
+
+  // Nor is one made out of turn.
+  claim before Rule.make_attempt(_, window, history) {
+    due_time(history.records, window, timing) <= turn
   }
 
   // A surplus allows for all the account's rules, and the search for more ends by the cutoff.
@@ -122,17 +134,32 @@ data History {
 
 // Reads the attempts that are recorded under the rule's names, or have a link there.
 fn Rule.read_attempts(self, date: Date) -> History? {
+  claim if result is some(history) {
+    last Rule.read_names(_, date) returned some(own)
+      and last follow_links(own.records) returned some(linked)
+      and history.records == (own.records + linked).filter(record => record.state is not :link(..))
+  }
+
+  // The next attempt can be found by the name that it's sent with, and by the oldest.
+  claim if result is some(history) {
+    every name in [@name[..], @oldest_name()] {
+      name == history.name or history.aliases.any(alias => alias.name == name)
+    }
+  }
+
   own = try @read_names(date)
   linked = try follow_links(own.records)
 
   var aliases = List<Alias>()
-  for name in [@oldest_name(), @name] {
-    size = own.records.count(record => record.rule == name)
-    if name != own.name { aliases.push_unique(Alias { name, size }) }
-  }
+  if @oldest_name() != own.name { aliases.push(own.alias(@oldest_name())) }
+  if @name != own.name and @name != @oldest_name() { aliases.push(own.alias(@name)) }
 
   records = (own.records + linked).filter(record => record.state is not :link(..))
   History { ..own, records, aliases }
+}
+
+fn History.alias(self, name: Str) -> Alias {
+  Alias { name, size: @records.count(record => record.rule == name) }
 }
 
 // A sweep is recorded under its rule's oldest name. Schedulers from before and after a rename both
@@ -215,6 +242,22 @@ fn read_history(rule: Str, date: Date) -> List<Record>? {
   apply_findings(history, findings)
 }
 
+// Returns all these sweeps' records, with their findings applied.
+fn read_histories(sweeps: [SweepKey]) -> List<Record>? {
+  claim before read_history(name, day) {
+    sweeps.any(sweep => sweep.rule == name and sweep.date == day)
+  }
+
+  claim if result is some(records) {
+    records == read_history.calls.flat_map(call => (call.result else none) else [])
+      and every sweep in sweeps { read_history(sweep.rule, sweep.date) returned some(_) }
+  }
+
+  var records = List<Record>()
+  for sweep in sweeps { records.append(try read_history(sweep.rule, sweep.date)) }
+  records
+}
+
 // Returns false if no attempt was recorded.
 fn Rule.make_attempt(
   self,
@@ -258,6 +301,11 @@ fn Rule.make_attempt(
   }
 
   claim before Attempt.submit(attempt) { attempt.transfer.rule == @name }
+
+  // It's sent only if it found no rival, in a look that came after its record and its links.
+  claim before Attempt.submit(attempt) {
+    last Rule.reason_to_give_way(_, checked) returned none and identical(checked, attempt)
+  }
 
   // The outflow is read again only once this attempt is on record, and compared with the first.
   claim before Rule.has_same_outflow(_, earlier) {
