@@ -123,8 +123,11 @@ fn Rule.reason_to_give_way(self, attempt: Attempt, last_look: Moment) -> Str? {
 // one number, and a finding about one could settle the other.
 fn Record.is_rival_of(self, attempt: Attempt) -> Bool {
   if (@rule, @attempt) == (attempt.recorded_as, attempt.number) { return false }
-  if @state is :settled(_, :failed(reason)) and reason == gave_way { return false }
-  not @state.can_retry() or @attempt >= attempt.number
+  if @state is :settled(_, :failed(reason)) {
+    reason != gave_way and @attempt >= attempt.number
+  } else {
+    not @state.can_retry()
+  }
 }
 
 // For each attempt, the present names of the rules that have a link to it.

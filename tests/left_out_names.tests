@@ -3,7 +3,9 @@
 
 import clock { FakeClock }
 import sim
-import sweeps { FakeJournal, Journal, Outcome, Record, Rule, State, Sweep, Transfer, Unconfirmed }
+import sweeps {
+  AmountRule, FakeJournal, Journal, Outcome, Record, Rule, State, Sweep, Transfer, Unconfirmed,
+}
 import tasks
 import ../helpers { sample_transfer }
 import ./desk {
@@ -333,4 +335,26 @@ test "rivals that give each other's names make a finding's retry once, whatever 
     simulate(only: [], () => play_with_staff(rivals))
     expect Teller.sent().size == 2
   }
+}
+
+test "a rival that can't read the balance doesn't make a surplus give way" {
+  begin([])
+  _ = tasks.all(
+    () => {
+      with Journal = SlowJournal { write_time: 5ms } {
+        run([Plan { name: "spare", former_names: ["rest"] }], "15 17:00:00")
+      }
+    },
+    () => with_plans([], scheduler => {
+      amount = AmountRule.surplus(1000, _ => {
+        _ = tasks.sleep(2ms)
+        :unavailable("offline")
+      })
+
+      scheduler.put_rule(Rule { ..Plan { name: "spare" }.rule(), amount })
+      scheduler.run_until(march("15 17:00:00"))
+    }),
+  )
+
+  expect Teller.sent() == ["15 16:30:00 spare 4000"]
 }
