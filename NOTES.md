@@ -49,7 +49,7 @@ None.
 - A rule that sweeps an account into itself is refused.
 - A rule's sweep is the same one under all its names. A rename in the middle of a day keeps its count of attempts, its wait, and what's held back for it.
 - A transfer counts for each rule that gives the name it was sent with, or one that it's recorded under. So do its sweep's earlier attempts, in the count and the wait. If two rules own it, neither sends again that date and both report it, but it's chased once, under the one that gives the name it was sent with.
-- If two schedulers begin one sweep under different names at once, one or both give way, which counts as a failed attempt. The one that goes on waits for that, for up to the time limit. An attempt also fails, unsent, if the journal can't store or read its rule's other names just after recording it. One that's cut off by a crash before then is chased under the name that it's recorded under.
+- If two schedulers begin one sweep under different names at once, one or both give way, which counts as a failed attempt. The one that goes on waits for that, for up to the time limit. An attempt also fails, unsent, if the journal can't store or read its rule's other names just after recording it. Until an attempt has its links, as after such a fault or a crash, a scheduler that lacks the name it's recorded under lists it under that name.
 - `Scheduler.rule` finds a rule only by its present name.
 - If a rule is replaced by one that leaves out some of its names, the scheduler still looks for its sweeps under them, until it's restarted or another rule is given that name.
 - A finding's own `rule` is the name that its attempt is recorded under, whichever name it was given under. A scheduler that doesn't have the rule lists the sweep under that name too.

@@ -12,6 +12,10 @@ pub const time_to_start = 5m
 // An outcome that still isn't stored after this many tries is logged instead.
 const max_update_tries = 6
 
+// A rival may be storing a record with a link's key, so a link gets a few quick tries.
+const max_link_tries = 6
+const wait_between_link_tries = 150ms
+
 // A canceled task has only 5 s for all its tries.
 const wait_when_canceled = 500ms
 
@@ -81,7 +85,7 @@ fn add_links(alias: Alias, attempt: Record, earlier: [Record]) -> Bool {
       and link.attempt >= attempt.attempt
   }
 
-  var number = alias.size + 1
+  var number = alias.size + 1, tries = 1
   loop {
     is_last = number >= attempt.attempt
     target = earlier.first_where(record => not is_last and record.attempt == number) else attempt
@@ -89,6 +93,10 @@ fn add_links(alias: Alias, attempt: Record, earlier: [Record]) -> Bool {
     match store(Record { ..attempt, rule: alias.name, attempt: number, state }) {
       :added if is_last => return true
       :added | :taken => number += 1
+      :down(_) if tries < max_link_tries => {
+        tries += 1
+        if tasks.sleep(wait_between_link_tries) is not :woke { return false }
+      }
       else => return false
     }
   }

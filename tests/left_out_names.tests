@@ -58,15 +58,15 @@ test "an unconfirmed transfer is chased, found and retried by the rule that give
     is [Sweep { rule: "senior loan", attempts: 2, status: :swept(..), findings: [_] }]
 }
 
-// Stores nothing under the name that's `refused`.
-type SlowJournal { write_time: Duration, refused: Text? = none }
+// Stores no link until the time that it's `busy_until`.
+type SlowJournal { write_time: Duration, busy_until: Text = "15 00:00:00" }
 
 SlowJournal is Journal {
   forward read_sweep, read_date, add_finding
 
   fn add(self, record: Record) -> Journal.add {
     _ = tasks.sleep(@write_time)
-    if record.rule == @refused { return :down("offline") }
+    if record.state is :link(..) and Clock.now() < march(@busy_until) { return :down("busy") }
     if Journal.add(record) is :added { :added } else { :taken }
   }
 
@@ -245,13 +245,23 @@ test "a rule that gives no name that a transfer was sent or recorded under is a 
 
 test "an attempt isn't sent if its link can't be stored, and is then retried" {
   begin([])
-  with Journal = SlowJournal { write_time: 0s, refused: "term loan" } {
+  with Journal = SlowJournal { write_time: 0s, busy_until: "15 17:00:00" } {
     run([term_loan], "15 16:30:01")
   }
 
   run([term_loan], "15 17:00:00")
   expect Teller.sent() == ["15 16:30:05 term loan 500"]
   expect report([senior_loan]) is [Sweep { attempts: 2, status: :swept(..), .. }]
+}
+
+// The folder journal is busy while another process is saving a record with the same key.
+test "a link that meets a busy journal is tried again, and doesn't cost the attempt" {
+  begin([])
+  with Journal = SlowJournal { write_time: 0s, busy_until: "15 16:30:00.3" } {
+    run([term_loan], "15 17:00:00")
+  }
+
+  expect report([senior_loan]) is [Sweep { attempts: 1, status: :swept(..), .. }]
 }
 
 test "a rival that gave way doesn't shorten the wait after a refusal, or give a miss its reason" {
