@@ -50,6 +50,10 @@ pub fn Attempt.begin(
     every alias in aliases { add_links(alias) returned true }
   }
 
+  claim before add_links(_, target) {
+    (target.rule, target.date, target.attempt) == (recorded_as, transfer.date, number)
+  }
+
   // The links share the record's turn, so that no wait in line uses up the attempt's time to start.
   (recorded_at, is_linked) = try in_turn_to_add(() => {
     at = Clock.now()

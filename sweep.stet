@@ -212,6 +212,8 @@ fn Rule.read_names(self, date: Date) -> History? {
     }
 
     records = try read_history(name, date)
+
+    // Of names with as many records, the first whose last one is an attempt is chosen.
     next_number = records.size + 1
     if next_number > history.next_number or (next_number == history.next_number and ends_in_link) {
       history.name = name

@@ -40,7 +40,6 @@ fn Turns.is_first_next(self, now: Moment, end: Moment, timing: Timing) -> Bool {
   first = @firsts.peek() else return false
   other = @others.peek() else return true
   if first.at <= other.at { return is_sooner(first, other) }
-
   if first.at > now or first.at >= end { return false }
 
   // An attempt may take the time limit to read a balance, and again to submit.
