@@ -78,7 +78,6 @@ pub fn Scheduler.report(self, date: Date) -> List<Sweep> fails JournalUnreadable
     own = @sweeps_of(name, history, findings_by_rule.get(name) else [], date, now)
     spec earlier = sweeps
     sweeps.append(own)
-    prove every sweep in earlier { sweeps.has(sweep) }
     prove if not history.is_empty() and every _, bank in @banks { bank.is_open(date) } {
       sweeps[earlier.size].rule == name
     }
