@@ -1,7 +1,8 @@
 # Notes
 
 ## Open questions about the spec
-None.
+- **How far does rule 14 go?** Retries that fell due before a rule could still use up its lead, so near the cutoff its first attempt goes ahead of them, though that's out of order. It still waits for a retry that's already running, or that wins a tie, so a lead of under twice the time limit isn't safe. Nor is a run of a few seconds, since every account waits between runs for the slowest attempt.
+- **Should a run go on past its end to finish reading a surplus's 8 dates?** It doesn't. A try that reaches the time limit counts as a journal that can't be read, and the next run starts again. So if the dates always take longer than both that limit and a run, the surplus is missed (bug 4 in REVIEWS.md).
 
 ## Rules that must always hold
 1. No sweep is executed twice for one business date, even after a restart or a rename, or by schedulers from before and after a rename, or by any rules that give the name it was sent with.
