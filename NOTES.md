@@ -44,7 +44,7 @@
 - Rules with the same source account take turns in the order that they fell due, however the day is cut into runs. A first attempt falls due at its rule's start, and a retry at the end of its wait. In a tie the longest lead goes first, and then the first added. But a first attempt that's due also goes ahead of retries that fell due before it, once the time until the cutoff is no more than twice the time limit for each of the account's first attempts that are due. So the balance that an action reads has to reflect transfers that the bank has accepted. Two schedulers on one journal never repeat a sweep, but don't take turns with each other. If one finds that the other drew on the account while it was working out a surplus, its attempt counts as failed, and nothing is sent.
 - Nothing is submitted while the journal can't be read or written. That's logged, and tried again until the cutoff. A surplus also needs all the records and findings of that date and the 7 before, so one that's damaged can stop every surplus sweep for that long.
 - If a crash or a journal fault comes between recording an attempt and recording its outcome, the sweep becomes unconfirmed, even if nothing was sent. An outcome gets six tries at being stored, which take about 2.5 minutes by default. After that it's logged, and even a plain refusal becomes unconfirmed.
-- A run waits for its slowest attempt, so `run_until` may return late, and a slow bank holds up the others between runs. An account that had an attempt due before the end gets at least one, even if the end has already come, or finding it takes until after the end. One that's due just at the end is left for the next run. If it's canceled, it interrupts and settles them, and fails. An outcome that the journal hasn't stored 5 s after the cancel is logged, and its sweep becomes unconfirmed.
+- A run waits for its slowest attempt, so `run_until` may return late, and a slow bank holds up the others between runs. An account that had an attempt due before the end gets at least one, even if the end has already come, or finding it takes until after the end. One that's due just at the end is left for the next run. A run that's canceled interrupts and settles its attempts, and fails. An outcome that the journal hasn't stored 5 s after the cancel is logged, and its sweep becomes unconfirmed.
 - A report judges past dates by the present banks and rules. A holiday that's added later clears that date's misses. A sweep that was never attempted is listed only if its rule is put, and due on that date. A transfer that was or may have been made is always listed.
 - If a failed sweep's rule now has a bank that's closed on that date, but the bank that last refused it is put and open, that bank judges it.
 - A rule that sweeps an account into itself is refused.

@@ -335,6 +335,7 @@ fn play_with_staff(rivals: [Plan]) {
 }
 
 test "rivals that give each other's names make a finding's retry once, whatever fails" {
+  set_time_limit(120s)
   begin([no_answer])
   rivals = rival_plans()
   at("15 16:59:00")

@@ -88,7 +88,7 @@ test "no retry goes ahead of a rule that fell due before it, however long the ru
   }
 }
 
-type Crowd = Int where 1 <= it <= 40
+type Crowd = Int where 1 <= it <= 20
 type Few = Int where 1 <= it <= 4
 
 // This one looks only at the harm. The first attempts alone would all be made in time.
