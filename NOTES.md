@@ -1,25 +1,22 @@
 # Notes
 
-## Open questions about the spec
-- **How far does rule 14 go?** Retries that fell due before a rule could still use up its lead, so near the cutoff its first attempt goes ahead of them, though that's out of order. It still waits for a retry that's already running, or that wins a tie, so a lead of under twice the time limit isn't safe. Nor is a run of a few seconds, since every account waits between runs for the slowest attempt.
-- **Should a run go on past its end to finish reading a surplus's 8 dates?** It doesn't. A try that reaches the time limit counts as a journal that can't be read, and the next run starts again. So if the dates always take longer than both that limit and a run, the surplus is missed (bug 4 in REVIEWS.md).
-
 ## Rules that must always hold
-1. No sweep is executed twice for one business date, even after a restart or a rename, or by schedulers from before and after a rename, or by any rules that give the name it was sent with.
+These go by the system clock and by the banks as they're put, and assume that the journal loses nothing and that actions and findings tell the truth. README.md's "Limits" says what happens otherwise.
+
+1. No sweep is executed twice for one business date by rules that give the name it was sent or recorded under. That holds across restarts and renames, and among schedulers that share a journal and a time limit. A transfer from before links counts only under the name it's recorded under.
 2. A submission that the bank accepted is never retried.
 3. No attempt starts at or after the bank's local cutoff for that date.
-4. A missed sweep is reported, and isn't carried into the next day.
-5. On a date when a bank is closed, its rules neither run nor count as missed.
-6. A failed submission is retried, with growing waits, for as long as there's time.
-7. A sweep of a surplus never takes the balance that was to be kept, even if the bank goes on to execute every transfer that's held back. Schedulers that run together need the same rules to keep a reserve.
-8. A surplus leaves enough for the reserve and for every fixed sweep that's ahead of it that day.
-9. A sweep that was attempted on a date when its bank is open is always in that date's report.
-10. A finding settles only the attempt that it names. No true finding, however late or often repeated, lets a sweep be executed twice or after its cutoff.
-11. Journals that were already written still open, and their unconfirmed sweeps take findings.
-12. A renamed rule's past reports are as they were, apart from its name.
-13. No two rules that are put share a name, present or former.
-14. Other rules' retries never keep a rule that's due from its first attempt.
-15. A journal that nobody has harmed is never called damaged, even while it's being written.
+4. A missed sweep isn't carried into the next day.
+5. On a date when its bank is open, a sweep is in the report if it was attempted, or if its rule is put and was due.
+6. On a date when a bank is closed, its rules neither run nor count as missed.
+7. A failed submission is retried for as long as there's time. The waits grow, except in a history that was split between names.
+8. A surplus leaves enough for the reserve, for the account's unconfirmed transfers of that date and the 7 before, and for every fixed sweep that's ahead of it and has no such transfer yet. Schedulers that run together need the same rules for this.
+9. A finding settles only the attempt that it names. However late it comes or often it's repeated, it breaks none of these rules.
+10. Journals that were already written still open, and their unconfirmed sweeps take findings.
+11. If a renamed rule gives all its names, its past reports are as they were, apart from its name.
+12. No two rules that are put share a name, present or former.
+13. Near the cutoff, a first attempt that's due goes ahead of other rules' retries, except one that's already running or wins a tie.
+14. A journal that nobody has harmed is never called damaged by this version, even while it's being written.
 
 ## Other rules
 - The bank that holds the source account alone sets the calendar and the cutoff. The receiving bank's aren't consulted.
