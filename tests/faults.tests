@@ -5,6 +5,7 @@ import sweeps { FakeJournal, Journal, Outcome, Rule, Scheduler, Transfer, Verdic
 import tasks
 import ../helpers { date, london, sample_rule, utc, wait_until }
 import ./fake_bank { BankApi, FakeBank, ask_balance, send }
+import ./faulty_journal { FaultyJournal }
 
 with Journal = FakeJournal {}, BankApi = FakeBank { opening_balance: 5000, refusals_left: 2 }
 
@@ -193,24 +194,13 @@ test "a run that's canceled at any point can be taken up again" {
   expect_a_true_report()
 }
 
-// Is slow to store a record, so that the cutoff can pass between the decision and the submission.
-type SlowJournal { delay: Duration }
-
-SlowJournal is Journal {
-  forward read_sweep, read_date, update, add_finding
-
-  fn add(self, record: sweeps.Record) -> Journal.add {
-    _ = tasks.sleep(@delay)
-    if Journal.add(record) is :added { :added } else { :taken }
-  }
-}
-
+// The cutoff can pass between the decision and the submission.
 test "a slow journal never makes a submission late" {
   sim.set_max_delay(0ms)
   BankApi.refusals_left = 0
   delay = each(9999ms, 10s, 20s)
   wait_until("2027-03-01 16:59:50")
-  with Journal = SlowJournal { delay } { run_past_cutoff() }
+  with Journal = FaultyJournal { add_time: delay } { run_past_cutoff() }
 
   expect BankApi.received.size == if delay < 10s { 2 } else { 0 }
   expect_a_true_report()
@@ -218,7 +208,7 @@ test "a slow journal never makes a submission late" {
 
 test "an attempt's 5 minutes to start don't include its wait for a turn to write" {
   BankApi.refusals_left = 0
-  with Journal = SlowJournal { delay: 25s } {
+  with Journal = FaultyJournal { add_time: 25s } {
     with_scheduler(scheduler => {
       scheduler.put_bank(london())
       for number in 0..250 { scheduler.put_rule(sample_rule("rule {number}", send)) }

@@ -9,6 +9,7 @@ import ./desk {
   FakeTeller, Plan, Teller, at, begin, find, loan, march, monday, never_arrived, no_answer, report,
   rest, run, to_chase, tuesday, with_plans,
 }
+import ./faulty_journal { FaultyJournal }
 
 with Clock = FakeClock.new(), Journal = FakeJournal {}, Teller = FakeTeller.new()
 
@@ -91,47 +92,22 @@ test "a fixed rule's earlier transfer and today's are each held back once, and n
   expect Teller.sent() == ["15 16:30:00 loan 500", "16 16:30:00 loan 500", "16 16:30:00 rest 3000"]
 }
 
-// Can't read one date.
-type GappedJournal { gap: Date }
-
-GappedJournal is Journal {
-  forward read_sweep, add, update, add_finding
-
-  fn read_date(self, day: Date) -> Journal.read_date {
-    if day != @gap and Journal.read_date(day) is :records(records, findings) {
-      return :records(records, findings)
-    }
-
-    :down("damaged")
-  }
-}
-
 test "no surplus is sent if one of the 7 dates before can't be read" {
   begin([])
   day = each(7..=15)
-  with Journal = GappedJournal { gap: Date { ..monday, day } } { run([rest, loan], "15 17:00:00") }
+  with Journal = FaultyJournal { damaged_date: Date { ..monday, day } } {
+    run([rest, loan], "15 17:00:00")
+  }
+
   expect Teller.sent()
     == if day == 7 { [first_sent, "15 16:30:00 loan 500"] } else { ["15 16:30:00 loan 500"] }
 }
 
-// Takes 25 s to read a date, so the time limit has room for only two.
-type SlowJournal {}
-
-SlowJournal is Journal {
-  forward read_sweep, add, update, add_finding
-
-  fn read_date(self, day: Date) -> Journal.read_date {
-    if tasks.sleep(25s) is :woke and Journal.read_date(day) is :records(records, findings) {
-      return :records(records, findings)
-    }
-
-    :down("no answer")
-  }
-}
-
 test "dates that are too slow to read in one try are read over several" {
   begin([])
-  with Journal = SlowJournal {} { run([rest], "15 17:00:00") }
+
+  // The time limit has room for only two dates.
+  with Journal = FaultyJournal { date_read_time: 25s } { run([rest], "15 17:00:00") }
   expect report() is [Sweep { attempts: 1, status: :swept(Transfer { amount: 4000, .. }, _), .. }]
 }
 

@@ -4,6 +4,7 @@ import clock { FakeClock }
 import sweeps { FakeJournal, Journal, Outcome, Record }
 import tasks
 import ./desk { FakeTeller, Plan, Teller, at, begin, loan, march, rest, run, with_plans }
+import ./faulty_journal { FaultyJournal }
 
 with Clock = FakeClock.new(), Journal = FakeJournal {}, Teller = FakeTeller.new()
 
@@ -63,21 +64,10 @@ test "whenever a run is called, it makes an attempt exactly if one fell due befo
   })
 }
 
-// Stores nothing under one name.
-type PickyJournal { refused: Text }
-
-PickyJournal is Journal {
-  forward read_sweep, read_date, update, add_finding
-
-  fn add(self, record: Record) -> Journal.add {
-    if record.rule != @refused and Journal.add(record) is :added { :added } else { :down("no") }
-  }
-}
-
 test "an attempt that couldn't be recorded isn't the one that an account is owed" {
   begin([])
   at("15 16:40:00")
-  with Journal = PickyJournal { refused: "fees" } {
+  with Journal = FaultyJournal { refused_name: "fees" } {
     run([Plan { ..loan, name: "fees" }, loan], each("15 16:40:00", "15 16:35:00"))
   }
 

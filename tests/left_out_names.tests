@@ -12,6 +12,7 @@ import ./desk {
   FakeTeller, Plan, Teller, at, bare_term_loan, begin, loan, march, monday, never_arrived,
   no_answer, report, rest, run, term_loan, with_plans,
 }
+import ./faulty_journal { FaultyJournal, slow_to_write }
 
 with Clock = FakeClock.new(), Journal = FakeJournal {}, Teller = FakeTeller.new()
 
@@ -58,28 +59,10 @@ test "an unconfirmed transfer is chased, found and retried by the rule that give
     is [Sweep { rule: "senior loan", attempts: 2, status: :swept(..), findings: [_] }]
 }
 
-// Stores no link until the time that it's `busy_until`.
-type SlowJournal { write_time: Duration, busy_until: Text = "15 00:00:00" }
-
-SlowJournal is Journal {
-  forward read_sweep, read_date, add_finding
-
-  fn add(self, record: Record) -> Journal.add {
-    _ = tasks.sleep(@write_time)
-    if record.state is :link(..) and Clock.now() < march(@busy_until) { return :down("busy") }
-    if Journal.add(record) is :added { :added } else { :taken }
-  }
-
-  fn update(self, record: Record) -> Journal.update {
-    _ = tasks.sleep(@write_time)
-    if Journal.update(record) is :updated { :updated } else { :down("no answer") }
-  }
-}
-
 test "schedulers that each have the other's name as their oldest sweep once" {
   begin([])
   rivals = [term_loan, Plan { ..loan, former_names: ["term loan"] }]
-  with Journal = SlowJournal { write_time: each(5ms, 0ms, 3s) } {
+  with Journal = slow_to_write(each(5ms, 0ms, 3s)) {
     _ = tasks.map(rivals, plan => run([plan], "16 00:00:00"))
   }
 
@@ -245,7 +228,7 @@ test "a rule that gives no name that a transfer was sent or recorded under is a 
 
 test "an attempt isn't sent if its link can't be stored, and is then retried" {
   begin([])
-  with Journal = SlowJournal { write_time: 0s, busy_until: "15 17:00:00" } {
+  with Journal = FaultyJournal { refuses_links_until: march("15 17:00:00") } {
     run([term_loan], "15 16:30:01")
   }
 
@@ -257,7 +240,7 @@ test "an attempt isn't sent if its link can't be stored, and is then retried" {
 // The folder journal is busy while another process is saving a record with the same key.
 test "a link that meets a busy journal is tried again, and doesn't cost the attempt" {
   begin([])
-  with Journal = SlowJournal { write_time: 0s, busy_until: "15 16:30:00.3" } {
+  with Journal = FaultyJournal { refuses_links_until: march("15 16:30:00.3") } {
     run([term_loan], "15 17:00:00")
   }
 
@@ -268,9 +251,7 @@ test "a rival that gave way doesn't shorten the wait after a refusal, or give a 
   begin([busy])
   rivals = [term_loan, Plan { ..loan, former_names: ["term loan"] }]
   at("15 16:59:49.5")
-  with Journal = SlowJournal { write_time: 5ms } {
-    _ = tasks.map(rivals, plan => run([plan], "15 17:00:00"))
-  }
+  with Journal = slow_to_write(5ms) { _ = tasks.map(rivals, plan => run([plan], "15 17:00:00")) }
 
   expect Teller.sent() == ["15 16:59:50 term loan 500"]
   for plan in rivals {
@@ -300,7 +281,7 @@ test "a scheduler that stalls until a rival's attempt is settled sends nothing w
   begin([no_answer])
   _ = tasks.all(
     () => {
-      with Journal = SlowJournal { write_time: 10s } { run([term_loan], "15 16:30:01") }
+      with Journal = slow_to_write(10s) { run([term_loan], "15 16:30:01") }
     },
     () => {
       run([bare_term_loan], "15 16:30:01")
@@ -352,7 +333,7 @@ test "a rival that can't read the balance doesn't make a surplus give way" {
   begin([])
   _ = tasks.all(
     () => {
-      with Journal = SlowJournal { write_time: 5ms } {
+      with Journal = slow_to_write(5ms) {
         run([Plan { name: "spare", former_names: ["rest"] }], "15 17:00:00")
       }
     },

@@ -8,6 +8,7 @@ import sweeps {
 import tasks
 import time { Date }
 import ../helpers { accept, date, london, sample_rule, sample_transfer, utc, wait_until }
+import ./faulty_journal { FaultyJournal }
 
 with Journal = FakeJournal {}
 
@@ -154,22 +155,9 @@ test "an attempt with no outcome is under way for the time limit and 5 more minu
   ) == [Status.under_way(transfer)]
 }
 
-// Reads a date's records at once, and takes an hour to hand them over.
-type LaggingJournal {}
-
-LaggingJournal is Journal {
-  forward read_sweep, add, update, add_finding
-
-  fn read_date(self, day: Date) -> Journal.read_date {
-    :records(records, findings) = Journal.read_date(day) else return :down("no answer")
-    _ = tasks.sleep(1h)
-    :records(records, findings)
-  }
-}
-
 test "a sweep that's made while a report waits for its records doesn't show as missed" {
   wait_until("2027-03-01 16:15:00")
-  with Journal = LaggingJournal {} {
+  with Journal = FaultyJournal { date_read_time: 1h } {
     with_scheduler(scheduler => {
       scheduler.put_bank(london())
       scheduler.put_rule(sample_rule("daily", accept))

@@ -7,6 +7,7 @@ import tasks
 import time { Date }
 import ../helpers { date, london, sample_rule, utc, wait_until }
 import ./fake_bank { BankApi, FakeBank, ask_balance, send }
+import ./faulty_journal { FaultyJournal }
 
 with Journal = FakeJournal {}, BankApi = FakeBank { opening_balance: 5000 }
 
@@ -134,27 +135,8 @@ test "only fixed amounts are swept until the date's records can be read" {
   expect sent() == ["dropped 500", "rent 700", "second 2800"]
 }
 
-// Takes an hour to read a date, until the London cutoff.
-type StuckJournal {}
-
-StuckJournal is Journal {
-  forward read_sweep, add, update, add_finding
-
-  fn read_date(self, day: Date) -> Journal.read_date {
-    if Clock.now() < utc("2027-03-01 17:00:00") and tasks.sleep(1h) is not :woke {
-      return :down("no answer")
-    }
-
-    if Journal.read_date(day) is :records(records, findings) {
-      :records(records, findings)
-    } else {
-      :down("no answer")
-    }
-  }
-}
-
 test "a read of the date's records that hangs doesn't cost the account its fixed sweeps" {
-  with Journal = StuckJournal {} {
+  with Journal = FaultyJournal { date_read_time: 1h } {
     expect run([second, Plan { name: "rent", fixed: 700 }]) is [:swept(..), :missed(none)]
   }
 }
@@ -172,23 +154,13 @@ test "a run reads each date's records once a day, however many accounts it has" 
   ]
 }
 
-// Reads through a date's records, and then meets one that's damaged.
-type DamagedJournal { delay: Duration }
-
-DamagedJournal is Journal {
-  forward read_sweep, add, update, add_finding
-
-  fn read_date(self, day: Date) -> Journal.read_date {
-    _ = Journal.read_date(day)
-    _ = tasks.sleep(@delay)
-    :down("damaged")
-  }
-}
-
 // Returns how often the date is read, apart from the report, by a run that ends at `end`.
 fn reads_of_damaged_date(accounts: Size, delay: Duration, end: Str) -> Int {
   plans = List.filled_by(accounts, number => Plan { name: "rule {number}", account: "{number}" })
-  with Journal = DamagedJournal { delay } { expect run(plans, end) fails JournalUnreadable { .. } }
+  with Journal = FaultyJournal { date_read_time: delay, damaged_date: date("2027-03-01") } {
+    expect run(plans, end) fails JournalUnreadable { .. }
+  }
+
   Journal.read_date.calls.size - 1
 }
 

@@ -5,29 +5,12 @@ import tasks
 import time { Date }
 import ../helpers { london, sample_rule, utc, wait_until }
 import ./fake_bank { BankApi, FakeBank, ask_balance, send }
+import ./faulty_journal { FaultyJournal }
 
 with Journal = FakeJournal {}, BankApi = FakeBank {}
 
-// Takes time to read a sweep, as a database across a network does, and never manages a whole date.
-type RemoteJournal { delay: Duration }
-
-RemoteJournal is Journal {
-  forward add, update, add_finding
-
-  fn read_date(self, _date: Date) -> Journal.read_date {
-    _ = tasks.sleep(forever)
-    :down("no answer")
-  }
-
-  fn read_sweep(self, rule: Str, date: Date) -> Journal.read_sweep {
-    _ = tasks.sleep(@delay)
-    :records(records, findings) = Journal.read_sweep(rule, date) else return :down("no answer")
-    :records(records, findings)
-  }
-}
-
 // Runs this many fixed rules of one account until they've all been swept, or the cutoff has passed.
-// A surplus rule needs the whole date's records, so it uses up time without making an attempt.
+// A surplus rule needs whole dates, which never come, so it uses up time and makes no attempt.
 fn run_in_a_loop(
   rule_count: Size,
   read_time: Duration,
@@ -35,7 +18,7 @@ fn run_in_a_loop(
   has_surplus_first: Bool = false,
 ) {
   wait_until("2027-03-01 16:30:00")
-  with Journal = RemoteJournal { delay: read_time } {
+  with Journal = FaultyJournal { sweep_read_time: read_time, date_read_time: forever } {
     with_scheduler(scheduler => {
       scheduler.put_bank(london())
       from = Account { bank: "London", number: "main" }
