@@ -7,11 +7,11 @@ import sweeps {
 import tasks
 import ../helpers { date, sample_transfer }
 import ./desk {
-  FakeTeller, Plan, Teller, at, begin, find, loan, march, monday, never_arrived, no_answer, report,
-  run, to_chase, tuesday,
+  Plan, at, begin, find, loan, march, monday, never_arrived, report, run, to_chase, tuesday,
 }
+import ./fake_bank { BankApi, FakeBank, busy, no_answer, send, sent }
 
-with Clock = FakeClock.new(), Journal = FakeJournal {}, Teller = FakeTeller.new()
+with Clock = FakeClock.new(), Journal = FakeJournal {}, BankApi = FakeBank {}
 
 fn described(sweeps: [Unconfirmed]) -> List<Text> {
   sweeps.map(sweep => {
@@ -51,14 +51,12 @@ test "an attempt that a crash left behind is under way, and then chased, and the
     },
   )
 
-  expect Teller.sent() == ["15 16:36:05 loan 500"]
+  expect sent() == ["15 16:36:05 loan 500"]
   expect report() is [Sweep { attempts: 2, status: :swept(..), .. }]
 }
 
 test "the list is by date and then rule name, and includes both its dates" {
-  begin(
-    [no_answer, :failed("busy"), :accepted("ok"), :abandoned("cut off")] + List.filled(6, no_answer)
-  )
+  begin([no_answer, busy, :accepted("ok"), :abandoned("cut off")] + List.filled(6, no_answer))
   run([Plan { ..loan, name: "tax" }, loan, Plan { ..loan, name: "rent" }], "17 17:00:00")
 
   expect described(to_chase(date("2027-03-01"), tuesday)) == [

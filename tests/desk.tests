@@ -1,4 +1,4 @@
-// The setting for the tests of findings. It's Monday 2027-03-15 in London, where the cutoff is
+// The setting that most tests share. It's Monday 2027-03-15 in London, where the cutoff is
 // 17:00. "loan" is a fixed 500, and "rest" is a surplus that keeps 1000 in the same account.
 
 import sim
@@ -6,31 +6,15 @@ import sweeps {
   Account, Outcome, Rule, Scheduler, Sweep, Transfer, Unconfirmed, Verdict, with_scheduler,
 }
 import time { Date }
-import zone
 import ../helpers { london, sample_rule, utc, wait_until }
+import ./fake_bank { BankApi, FakeBank, ask_balance, send }
+
+// This only lets the functions below reach the fields of the FakeBank that their test provides.
+with BankApi = FakeBank {}
 
 pub const monday = Date { year: 2027, month: 3, day: 15 }
 pub const tuesday = Date { year: 2027, month: 3, day: 16 }
 pub const never_arrived = Verdict.not_executed("never arrived")
-pub const no_answer = Outcome.abandoned("no answer")
-
-pub shared port Teller = FakeTeller { answer, balance, set_balance, answer_with, sent }
-
-// Gives the answers that it's told to, in order, and then accepts. Its balance changes only if set.
-pub type FakeTeller { held: Int = 5000, answers: List<Outcome> = [], lines: List<Text> = [] }
-
-pub fn FakeTeller.new() -> FakeTeller { FakeTeller {} }
-pub fn FakeTeller.balance(self) -> Int { @held }
-pub fn FakeTeller.set_balance(edit self, balance: Int) { @held = balance }
-pub fn FakeTeller.answer_with(edit self, answers: [Outcome]) { @answers.extend(answers) }
-
-// Gives the day of the month, the time, the rule and the amount of each transfer.
-pub fn FakeTeller.sent(self) -> List<Text> { @lines }
-
-pub fn FakeTeller.answer(edit self, transfer: Transfer, now: Moment) -> Outcome {
-  @lines.push("{zone.format("%d %T", now)} {transfer.rule} {transfer.amount}")
-  if @answers.is_empty() { :accepted("ok") } else { @answers.remove(0) }
-}
 
 // A rule with no fixed amount sweeps the surplus over 1000.
 pub data Plan {
@@ -52,15 +36,11 @@ pub const bare_term_loan = Plan { ..loan, name: "term loan" }
 
 pub fn Plan.rule(self) -> Rule {
   Rule {
-    ..sample_rule(@name, transfer => Teller.answer(transfer, Clock.now())),
+    ..sample_rule(@name, send),
     former_names: @former_names,
     from: Account { bank: "London", number: @account },
     currency: @currency,
-    amount: if @fixed is some(fixed) {
-      :fixed(fixed)
-    } else {
-      :surplus(1000, _ => :available(Teller.balance()))
-    },
+    amount: if @fixed is some(fixed) { :fixed(fixed) } else { :surplus(1000, ask_balance) },
     minutes_before_cutoff: @lead,
     last_date: @last_date,
   }
@@ -73,7 +53,7 @@ pub fn at(time: Str) { wait_until("2027-03-{time}") }
 // Goes to Monday afternoon, with every task on time. The bank's first answers will be these.
 pub fn begin(answers: [Outcome]) {
   sim.set_max_delay(0ms)
-  Teller.answer_with(answers)
+  BankApi.answers.extend(answers)
   at("15 16:00:00")
 }
 

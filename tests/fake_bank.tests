@@ -2,19 +2,26 @@
 
 import sim
 import sweeps { Account, Balance, Outcome, Transfer }
+import zone
+
+pub const busy = Outcome.failed("busy")
+pub const no_answer = Outcome.abandoned("no answer")
+
+// Only a simulation's faults give this, so a test can tell it from an answer that it asked for.
+const lost = Outcome.abandoned("the call was lost")
 
 pub port BankApi {
-  send(transfer: Transfer) within 20s -> executed | refused | silent
+  send(transfer: Transfer) within 20s -> Outcome
   get_balance(account: Account) within 20s -> Int
 }
 
 pub data Call { at: Moment, transfer: Transfer }
 
 pub shared type FakeBank {
-  pub refusals_left: Int = 0,
-  // After the refusals, this many transfers get no answer. The bank may execute them at any time.
-  pub silences_left: Int = 0,
-  pub opening_balance: Int = 0,  // of each account
+  // It gives these in order, and then accepts. It executes only what it accepts.
+  pub answers: List<Outcome> = [],
+  pub opening_balance: Int = 5000,  // of each account
+  pub stated_balance: Int? = none,  // If there's one, it's given whatever has been executed.
   pub received: List<Call> = [],
   pub executed: List<Call> = [],
 }
@@ -23,22 +30,15 @@ pub FakeBank is BankApi {
   fn send(edit self, transfer: Transfer) -> BankApi.send {
     call = Call { at: Clock.now(), transfer }
     @received.push(call)
-    if @refusals_left > 0 {
-      @refusals_left -= 1
-      return :refused
-    }
+    if @answers.is_empty() and sim.should_fail("answer a transfer") { return :ok(lost) }
 
-    if @silences_left > 0 {
-      @silences_left -= 1
-      return :silent
-    }
-
-    if sim.should_fail("answer a transfer") { return :silent }
-    @executed.push(call)
-    :executed
+    answer = if @answers.is_empty() { Outcome.accepted("ok") } else { @answers.remove(0) }
+    if answer is :accepted(_) { @executed.push(call) }
+    :ok(answer)
   }
 
   fn get_balance(self, account: Account) -> BankApi.get_balance {
+    if @stated_balance is some(balance) { return :ok(balance) }
     paid = @executed.filter(call => call.transfer.from == account).sum(call => call.transfer.amount)
     :ok(@opening_balance - paid)
   }
@@ -46,9 +46,9 @@ pub FakeBank is BankApi {
 
 pub fn send(transfer: Transfer) -> Outcome {
   match BankApi.send(transfer) {
-    :executed | :cut_short(:executed) => :accepted("ok")
-    :refused => :failed("refused")
-    else => :abandoned("no answer")
+    :ok(answer) => answer
+    :cut_short(:ok(:accepted(confirmation))) => :accepted(confirmation)
+    else => lost
   }
 }
 
@@ -58,4 +58,15 @@ pub fn ask_balance(account: Account) -> Balance {
   } else {
     :unavailable("no answer")
   }
+}
+
+// This only lets the functions below reach the fields of the FakeBank that their test provides.
+with BankApi = FakeBank {}
+
+// These give the day of the month, the time, the rule and the amount of each transfer.
+pub fn sent() -> List<Text> { BankApi.received.map(call => call.line()) }
+pub fn executed() -> List<Text> { BankApi.executed.map(call => call.line()) }
+
+fn Call.line(self) -> Text {
+  "{zone.format("%d %T", @at)} {@transfer.rule} {@transfer.amount}"
 }

@@ -4,10 +4,10 @@ import sim
 import sweeps { FakeJournal, Journal, Outcome, Rule, Scheduler, Transfer, Verdict, with_scheduler }
 import tasks
 import ../helpers { date, london, sample_rule, utc, wait_until }
-import ./fake_bank { BankApi, FakeBank, ask_balance, send }
+import ./fake_bank { BankApi, FakeBank, ask_balance, busy, no_answer, send }
 import ./faulty_journal { FaultyJournal }
 
-with Journal = FakeJournal {}, BankApi = FakeBank { opening_balance: 5000, refusals_left: 2 }
+with Journal = FakeJournal {}, BankApi = FakeBank { answers: [busy, busy] }
 
 fn set_up(edit scheduler: Scheduler) {
   scheduler.put_bank(london())
@@ -114,8 +114,7 @@ fn run_rivals_and_staff() {
 
 test "whatever fails, true findings repeat no sweep, make none late, and leave the reserve" {
   set_time_limit(120s)
-  BankApi.refusals_left = 0
-  BankApi.silences_left = 3
+  BankApi.answers = [no_answer, no_answer, no_answer]
   wait_until("2027-03-01 16:52:00")
 
   // A request that reaches the bank after it said that nothing had come makes that finding untrue.
@@ -135,8 +134,7 @@ test "whatever fails, true findings repeat no sweep, make none late, and leave t
 }
 
 test "rival schedulers make each retry once, when several staff record its finding" {
-  BankApi.refusals_left = 0
-  BankApi.silences_left = 3
+  BankApi.answers = [no_answer, no_answer, no_answer]
   wait_until("2027-03-01 16:52:00")
   simulate(only: [], run_rivals_and_staff)
   expect BankApi.received.size == 5 and Journal.findings.size == 3
@@ -177,7 +175,7 @@ test "however schedulers come and go, one that stays sees the sweep through" (
   refusals: Refusals,
   is_surplus: Bool,
 ) {
-  BankApi.refusals_left = refusals
+  BankApi.answers = List.filled(refusals, busy)
   spans = visits.map(((start, length)) => (start, start + length)) + [(arrival, 1800)]
   _ = tasks.map(spans, ((start, end)) => run_slow_rule(start, end, is_surplus))
   expect BankApi.received.size == refusals + 1 and BankApi.executed.size == 1
@@ -197,7 +195,7 @@ test "a run that's canceled at any point can be taken up again" {
 // The cutoff can pass between the decision and the submission.
 test "a slow journal never makes a submission late" {
   sim.set_max_delay(0ms)
-  BankApi.refusals_left = 0
+  BankApi.answers = []
   delay = each(9999ms, 10s, 20s)
   wait_until("2027-03-01 16:59:50")
   with Journal = FaultyJournal { add_time: delay } { run_past_cutoff() }
@@ -207,7 +205,7 @@ test "a slow journal never makes a submission late" {
 }
 
 test "an attempt's 5 minutes to start don't include its wait for a turn to write" {
-  BankApi.refusals_left = 0
+  BankApi.answers = []
   with Journal = FaultyJournal { add_time: 25s } {
     with_scheduler(scheduler => {
       scheduler.put_bank(london())
@@ -253,7 +251,7 @@ CrampedJournal is Journal {
 }
 
 test "rules that fall due together don't overwhelm the journal" {
-  BankApi.refusals_left = 0
+  BankApi.answers = []
   wait_until("2027-03-01 16:59:30")
   with Writes = WriteCount {}, Journal = CrampedJournal {} {
     with_scheduler(scheduler => {

@@ -7,12 +7,10 @@ import sweeps {
 }
 import tasks
 import ../helpers { sample_transfer }
-import ./desk {
-  FakeTeller, Teller, at, begin, find, loan, march, monday, never_arrived, no_answer, report, run,
-  tuesday,
-}
+import ./desk { at, begin, find, loan, march, monday, never_arrived, report, run, tuesday }
+import ./fake_bank { BankApi, FakeBank, busy, no_answer, send, sent }
 
-with Clock = FakeClock.new(), Journal = FakeJournal {}, Teller = FakeTeller.new()
+with Clock = FakeClock.new(), Journal = FakeJournal {}, BankApi = FakeBank {}
 
 const ref1 = Verdict.executed("REF1")
 
@@ -25,7 +23,7 @@ test "a sweep that's found executed is swept, and that's final" {
   abandon_loan()
   find("loan", 1, ref1)
   run([loan], "15 18:00:00")
-  expect Teller.sent() == ["15 16:30:00 loan 500"]
+  expect sent() == ["15 16:30:00 loan 500"]
 
   first = report([loan])
   expect first is [Sweep { attempts: 1, status: :swept(Transfer { amount: 500, .. }, "REF1"), .. }]
@@ -98,7 +96,7 @@ test "an outcome that's stored after a finding counts only if it's an acceptance
   at("15 17:00:00")
   verdict = each(ref1, never_arrived)
   find("loan", 1, verdict)
-  outcome = each(Outcome.accepted("LATE"), Outcome.failed("busy"), no_answer)
+  outcome = each(Outcome.accepted("LATE"), busy, no_answer)
   expect Journal.update(loan_record(:settled(transfer, outcome))) == :updated
 
   find("loan", 1, verdict, "desk 2")

@@ -6,11 +6,11 @@ import sweeps { Account, FakeJournal, Journal, Outcome, Rule, Sweep, Transfer, w
 import tasks
 import zone
 import ../helpers { date, london, sample_rule, utc, wait_until }
-import ./fake_bank { BankApi, FakeBank, ask_balance, send }
+import ./fake_bank { BankApi, FakeBank, ask_balance, busy, no_answer, send }
 
 // The default clock is a few microseconds past each second, which would break the model's ties.
 with Clock = FakeClock.new()
-with Journal = FakeJournal {}, BankApi = FakeBank { opening_balance: 5000 }
+with Journal = FakeJournal {}, BankApi = FakeBank {}
 
 // A rule with no fixed amount sweeps the surplus over 1000.
 data Plan {
@@ -31,9 +31,9 @@ const rest = Plan { name: "rest" }
 fn submit(plan: Plan, transfer: Transfer) -> Outcome {
   earlier = BankApi.received.count(call => call.transfer.rule == plan.name)
   if earlier < plan.refusals {
-    BankApi.refusals_left = 1
+    BankApi.answers = [busy]
   } else if not plan.is_answered {
-    BankApi.silences_left = 1
+    BankApi.answers = [no_answer]
   }
 
   send(transfer)
@@ -167,7 +167,7 @@ fn run_rivals() {
 }
 
 test "whatever fails, schedulers that share a journal leave room for a fixed sweep" {
-  BankApi.refusals_left = 1
+  BankApi.answers = [busy]
   wait_until("2027-03-15 16:59:30")
   simulate(() => sim.with_crashes(() => run_rivals() catch _ {}))
   expect BankApi.received.all(call => call.transfer.rule == "loan" or call.transfer.amount <= 3500)

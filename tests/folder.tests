@@ -8,7 +8,7 @@ import sweeps {
 import system { FakeDisk, Fs }
 import tasks
 import ../helpers { date, london, sample_rule, sample_transfer, utc, wait_until }
-import ./fake_bank { BankApi, FakeBank, send }
+import ./fake_bank { BankApi, FakeBank, busy, no_answer, send }
 
 with BankApi = FakeBank {}, Fs, Disk, FileInfo, FileControl = FakeDisk.new()
 
@@ -159,7 +159,7 @@ fn path_of_attempt(attempt: Int) -> Path {
 
 test "removing a refusal's record doesn't hide the acceptance that followed it" {
   io.make_folders("journal")
-  BankApi.refusals_left = 1
+  BankApi.answers = [busy]
   wait_until("2027-03-01 16:59:00")
   tasks.limit_waits(20s, () => _ = run_and_report()) catch _ {}
   io.remove(path_of_attempt(1))
@@ -251,7 +251,7 @@ test "a folder that goes after a sweep's records were read isn't made again" {
 
 test "a bad disk, a crash or a power cut never repeats a sweep" {
   io.make_folders("journal")
-  BankApi.refusals_left = 1
+  BankApi.answers = [busy]
   wait_until("2027-03-01 16:59:00")
   simulate(
     () => sim.with_crashes(() => tasks.limit_waits(20s, () => _ = run_and_report()) catch _ {})

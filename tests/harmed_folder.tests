@@ -10,14 +10,12 @@ import system { FakeDisk, FakeLog }
 import time { Date }
 import ../helpers { sample_transfer }
 import ./desk {
-  FakeTeller, Teller, at, bare_term_loan, begin, find, loan, monday, never_arrived, no_answer,
-  report, run, term_loan, to_chase,
+  at, bare_term_loan, begin, find, loan, monday, never_arrived, report, run, term_loan, to_chase,
 }
+import ./fake_bank { BankApi, FakeBank, busy, no_answer, send, sent }
 
-with Clock = FakeClock.new(), Teller = FakeTeller.new(), Log = FakeLog {}
+with Clock = FakeClock.new(), BankApi = FakeBank {}, Log = FakeLog {}
 with Fs, Disk, FileInfo, FileControl = FakeDisk.new()
-
-const busy = Outcome.failed("busy")
 
 fn new_journal() -> FolderJournal {
   io.make_folders("journal")
@@ -40,7 +38,7 @@ fn expect_fault_in(file: Str, date: Date = monday) {
 
 test "Friday's record in Monday's place is a fault, and doesn't repeat the sweep" {
   with Journal = new_journal() {
-    Teller.answer_with([busy])
+    BankApi.answers.extend([busy])
     at("12 16:00:00")
     run([loan], "12 16:30:01")
     begin([])
@@ -50,7 +48,7 @@ test "Friday's record in Monday's place is a fault, and doesn't repeat the sweep
     right = contents_of(file)
     overwrite(file, contents_of(file_of("loan", 1, "2027-03-12")))
     run([loan], "15 17:00:00")
-    expect Teller.sent() == ["12 16:30:00 loan 500", "15 16:30:00 loan 500"]
+    expect sent() == ["12 16:30:00 loan 500", "15 16:30:00 loan 500"]
     expect Log.lines.any(line => line.contains(file))
     expect_fault_in(file)
 
@@ -219,7 +217,7 @@ test "a lost record that a link leads to is a fault, and doesn't repeat the swee
     run([term_loan], "15 16:40:00")
     remove(file_of("loan", 1))
     run([each(term_loan, bare_term_loan)], "15 17:00:00")
-    expect Teller.sent() == ["15 16:30:00 term loan 500"]
+    expect sent() == ["15 16:30:00 term loan 500"]
     expect_fault_in(file_of("loan", 1))
   }
 }

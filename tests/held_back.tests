@@ -6,12 +6,13 @@ import tasks
 import time { Date }
 import ../helpers { accept, date, london, sample_rule }
 import ./desk {
-  FakeTeller, Plan, Teller, at, begin, find, loan, march, monday, never_arrived, no_answer, report,
-  rest, run, to_chase, tuesday, with_plans,
+  Plan, at, begin, find, loan, march, monday, never_arrived, report, rest, run, to_chase, tuesday,
+  with_plans,
 }
+import ./fake_bank { BankApi, FakeBank, busy, no_answer, send, sent }
 import ./faulty_journal { FaultyJournal }
 
-with Clock = FakeClock.new(), Journal = FakeJournal {}, Teller = FakeTeller.new()
+with Clock = FakeClock.new(), Journal = FakeJournal {}, BankApi = FakeBank { stated_balance: 5000 }
 
 // Monday's 4000 is abandoned. The same run goes on through Tuesday, when the account holds
 // `balance`, and a finding may be recorded at 16:31.
@@ -21,7 +22,7 @@ fn run_two_days(balance: Int, verdict: Verdict? = none) {
     () => run([rest], "16 17:00:00"),
     () => {
       at("16 09:00:00")
-      Teller.set_balance(balance)
+      BankApi.stated_balance = balance
       at("16 16:31:00")
       if verdict is some(found) { find("rest", 1, found) }
     },
@@ -32,7 +33,7 @@ const first_sent = "15 16:30:00 rest 4000"
 
 test "a surplus doesn't send again what it may have sent the day before" {
   run_two_days(5000)
-  expect Teller.sent() == [first_sent]
+  expect sent() == [first_sent]
   expect report([rest], tuesday) == [
     Sweep {
       rule: "rest",
@@ -44,17 +45,17 @@ test "a surplus doesn't send again what it may have sent the day before" {
 
 test "what has come in since is still swept" {
   run_two_days(6000)
-  expect Teller.sent() == [first_sent, "16 16:30:00 rest 1000"]
+  expect sent() == [first_sent, "16 16:30:00 rest 1000"]
 }
 
 test "a transfer that's found not executed is released at the next attempt" {
   run_two_days(5000, never_arrived)
-  expect Teller.sent() == [first_sent, "16 16:31:15 rest 4000"]
+  expect sent() == [first_sent, "16 16:31:15 rest 4000"]
 }
 
 test "a transfer that's found executed is released at the next attempt" {
   run_two_days(3000, :executed("REF1"))
-  expect Teller.sent() == [first_sent, "16 16:31:15 rest 2000"]
+  expect sent() == [first_sent, "16 16:31:15 rest 2000"]
 }
 
 test "a dropped or moved rule's transfer is held back for 7 calendar days, and then still chased" {
@@ -63,7 +64,7 @@ test "a dropped or moved rule's transfer is held back for 7 calendar days, and t
   moved = Plan { ..loan, account: "other" }
   run(if each(false, true) { [moved, rest] } else { [rest] }, "23 17:00:00")
 
-  expect Teller.sent().filter(line => line.contains("rest"))
+  expect sent().filter(line => line.contains("rest"))
     == ["16", "17", "18", "19", "22"].map(day => "{day} 16:30:00 rest 3500")
       + ["23 16:30:00 rest 4000"]
   expect to_chase(monday, date("2027-03-23")).map(sweep => sweep.transfer.rule) == ["loan"]
@@ -75,21 +76,21 @@ test "an earlier transfer whose outcome was never stored is held back too" {
   for _ in 0..6 { Journal.update.answer_next(:down("offline")) }
   run([loan], "16 00:00:00")
   run([rest], "16 17:00:00")
-  expect Teller.sent() == ["15 16:30:00 loan 500", "16 16:30:00 rest 3500"]
+  expect sent() == ["15 16:30:00 loan 500", "16 16:30:00 rest 3500"]
 }
 
 test "an earlier transfer in another currency stops a surplus, but not another account's" {
   begin([no_answer])
   run([Plan { ..loan, currency: "EUR" }], "16 00:00:00")
   run([rest, Plan { name: "other", account: "other" }], "16 17:00:00")
-  expect Teller.sent() == ["15 16:30:00 loan 500", "16 16:30:00 other 4000"]
+  expect sent() == ["15 16:30:00 loan 500", "16 16:30:00 other 4000"]
 }
 
 test "a fixed rule's earlier transfer and today's are each held back once, and neither is reduced" {
-  begin([no_answer, each(no_answer, :failed("busy"))])
+  begin([no_answer, each(no_answer, busy)])
   run([loan], "16 00:00:00")
   run([loan, rest], "16 16:30:01")
-  expect Teller.sent() == ["15 16:30:00 loan 500", "16 16:30:00 loan 500", "16 16:30:00 rest 3000"]
+  expect sent() == ["15 16:30:00 loan 500", "16 16:30:00 loan 500", "16 16:30:00 rest 3000"]
 }
 
 test "no surplus is sent if one of the 7 dates before can't be read" {
@@ -99,7 +100,7 @@ test "no surplus is sent if one of the 7 dates before can't be read" {
     run([rest, loan], "15 17:00:00")
   }
 
-  expect Teller.sent()
+  expect sent()
     == if day == 7 { [first_sent, "15 16:30:00 loan 500"] } else { ["15 16:30:00 loan 500"] }
 }
 
@@ -128,7 +129,7 @@ test "a date that was read for a bank where it had ended is read again for one w
   })
 
   expect Journal.records[0].date == tuesday
-  expect Teller.sent() == [first_sent]
+  expect sent() == [first_sent]
 }
 
 test "dates that were read while the clock was days ahead are read again" {
@@ -136,7 +137,7 @@ test "dates that were read while the clock was days ahead are read again" {
   Clock.jump_after(30s, 48h + 30m)
   Clock.jump_after(2m, -48h - 30m)
   run([rest], "18 17:00:00")
-  expect Teller.sent() == ["17 16:31:00 rest 4000", first_sent]
+  expect sent() == ["17 16:31:00 rest 4000", first_sent]
 }
 
 // The rest plays drawn days, and compares each day's transfers with books that it keeps itself.
@@ -181,7 +182,7 @@ fn Books.hear(edit self, choice: Choice, is_executed: Bool, suffixes: [Choice]) 
 
 fn Books.send(edit self, rule: Str, day: Int, amount: Int, is_answered: Bool) {
   @sent.push("{day} 16:30:00 {rule} {amount}")
-  Teller.answer_with([if is_answered { :accepted("ok") } else { no_answer }])
+  BankApi.answers.extend([if is_answered { :accepted("ok") } else { no_answer }])
   if is_answered { @balance -= amount } else { @doubts.push(Doubt { rule, day, amount }) }
 }
 
@@ -208,14 +209,14 @@ test "each day's surplus is what's left if the bank executes all of the last 7 d
       if drawn.loan == :moved { books.balance += 500 }
     }
 
-    Teller.set_balance(books.balance)
+    BankApi.stated_balance = books.balance
     at_risk = books.doubts.filter(doubt => day - doubt.day <= 7).sum(doubt => doubt.amount)
     spare = books.balance - at_risk - 1000
     if spare > 0 { books.send(surplus.name, day, spare, drawn.is_rest_answered) }
 
     at("{day} 16:29:00")
     run(plans + [surplus], "{day} 16:30:01")
-    expect Teller.sent() == books.sent
+    expect sent() == books.sent
     expect to_chase(monday, Date { ..monday, day }).map(sweep => Int(sweep.transfer.amount))
       == books.doubts.map(doubt => doubt.amount)
   }

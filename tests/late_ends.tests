@@ -3,10 +3,11 @@
 import clock { FakeClock }
 import sweeps { FakeJournal, Journal, Outcome, Record }
 import tasks
-import ./desk { FakeTeller, Plan, Teller, at, begin, loan, march, rest, run, with_plans }
+import ./desk { Plan, at, begin, loan, march, rest, run, with_plans }
+import ./fake_bank { BankApi, FakeBank, busy, no_answer, send, sent }
 import ./faulty_journal { FaultyJournal }
 
-with Clock = FakeClock.new(), Journal = FakeJournal {}, Teller = FakeTeller.new()
+with Clock = FakeClock.new(), Journal = FakeJournal {}, BankApi = FakeBank { stated_balance: 5000 }
 
 test "a caller that keeps asking for a run until the present gets its sweep" {
   begin([])
@@ -18,23 +19,23 @@ test "a caller that keeps asking for a run until the present gets its sweep" {
     }
   })
 
-  expect Teller.sent() == ["15 16:30:05 loan 500"]
+  expect sent() == ["15 16:30:05 loan 500"]
 }
 
 test "a run whose end has passed sends only what was due before it" {
   begin([])
   at("15 16:40:00")
   run([loan], "15 16:20:00")
-  expect Teller.sent() == []
+  expect sent() == []
   run([loan], "15 16:35:00")
-  expect Teller.sent() == ["15 16:40:00 loan 500"]
+  expect sent() == ["15 16:40:00 loan 500"]
 }
 
 test "a run whose end has passed sends nothing at the cutoff, or for the day before" {
   begin([])
   at(each("15 17:00:00", "16 16:40:00"))
   run([loan], "15 16:35:00")
-  expect Teller.sent() == []
+  expect sent() == []
 }
 
 // These count from 16:59:00, when the rule's one minute begins.
@@ -49,7 +50,7 @@ test "whenever a run is called, it makes an attempt exactly if one fell due befo
   end: Tick,
   is_surplus: Bool,
 ) {
-  begin(List.filled(refusals, Outcome.failed("busy")))
+  begin(List.filled(refusals, busy))
   due = moment_of([0, 1, 3, 7][refusals])
   plan = if is_surplus { rest } else { loan }
   with_plans([Plan { ..plan, lead: 1 }], scheduler => {
@@ -60,7 +61,7 @@ test "whenever a run is called, it makes an attempt exactly if one fell due befo
     _ = tasks.sleep(moment_of(call) - Clock.now())
     is_owed = due < moment_of(end) and Clock.now() < march("15 17:00:00")
     scheduler.run_until(moment_of(end))
-    expect Teller.sent().size == refusals + if is_owed { 1 } else { 0 }
+    expect sent().size == refusals + if is_owed { 1 } else { 0 }
   })
 }
 
@@ -71,5 +72,5 @@ test "an attempt that couldn't be recorded isn't the one that an account is owed
     run([Plan { ..loan, name: "fees" }, loan], each("15 16:40:00", "15 16:35:00"))
   }
 
-  expect Teller.sent() == ["15 16:40:00 loan 500"]
+  expect sent() == ["15 16:40:00 loan 500"]
 }

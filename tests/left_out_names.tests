@@ -9,14 +9,14 @@ import sweeps {
 import tasks
 import ../helpers { sample_transfer }
 import ./desk {
-  FakeTeller, Plan, Teller, at, bare_term_loan, begin, loan, march, monday, never_arrived,
-  no_answer, report, rest, run, term_loan, with_plans,
+  Plan, at, bare_term_loan, begin, loan, march, monday, never_arrived, report, rest, run, term_loan,
+  with_plans,
 }
+import ./fake_bank { BankApi, FakeBank, busy, no_answer, send, sent }
 import ./faulty_journal { FaultyJournal, slow_to_write }
 
-with Clock = FakeClock.new(), Journal = FakeJournal {}, Teller = FakeTeller.new()
+with Clock = FakeClock.new(), Journal = FakeJournal {}, BankApi = FakeBank { stated_balance: 5000 }
 
-const busy = Outcome.failed("busy")
 const senior_loan = Plan { ..loan, name: "senior loan", former_names: ["term loan"] }
 
 fn chased_by(plans: [Plan]) -> List<Unconfirmed> {
@@ -39,7 +39,7 @@ test "a restart without the oldest name doesn't repeat the sweep, or report it a
 
   run([heir], "16 18:00:00")
   expect report([heir]) == first
-  expect Teller.sent() == ["15 16:30:00 term loan 500", "16 16:30:00 {heir.name} 500"]
+  expect sent() == ["15 16:30:00 term loan 500", "16 16:30:00 {heir.name} 500"]
 }
 
 test "an unconfirmed transfer is chased, found and retried by the rule that gives its name" {
@@ -54,7 +54,7 @@ test "an unconfirmed transfer is chased, found and retried by the rule that give
     },
   )
 
-  expect Teller.sent() == ["15 16:30:00 term loan 500", "15 16:45:05 senior loan 500"]
+  expect sent() == ["15 16:30:00 term loan 500", "15 16:45:05 senior loan 500"]
   expect report([senior_loan])
     is [Sweep { rule: "senior loan", attempts: 2, status: :swept(..), findings: [_] }]
 }
@@ -66,7 +66,7 @@ test "schedulers that each have the other's name as their oldest sweep once" {
     _ = tasks.map(rivals, plan => run([plan], "16 00:00:00"))
   }
 
-  expect Teller.sent().size == 1
+  expect sent().size == 1
   for plan in rivals { expect report([plan]) is [Sweep { status: :swept(..), .. }] }
 }
 
@@ -74,9 +74,9 @@ test "a surplus holds a fixed sweep back once, though its rule has left out its 
   outcome = each(Outcome.accepted("ok"), no_answer, busy)
   begin([outcome])
   run([term_loan], "15 16:30:01")
-  if outcome is :accepted(_) { Teller.set_balance(4500) }
+  if outcome is :accepted(_) { BankApi.stated_balance = 4500 }
   run([each(senior_loan, bare_term_loan), rest], "15 16:30:02")
-  expect Teller.sent() is [_, "15 16:30:01 rest 3500"]
+  expect sent() is [_, "15 16:30:01 rest 3500"]
 }
 
 type Letter = a | b | c | d
@@ -104,26 +104,17 @@ test "whatever names its rules give, a transfer is the sweep of each that gives 
     has_sent = senders.any(sender => plan.gives(sender.name))
     is_new =
       not senders.any(sender => (sender.former_names + [sender.name]).any(name => plan.gives(name)))
-    earlier = Teller.sent().size
+    earlier = sent().size
     outcome: Outcome = match restart.answer {
       :accepted => :accepted("ok")
       :refused => busy
       :lost | :lost_and_found => no_answer
     }
 
-    with_plans([], scheduler => {
-      scheduler.put_rule(Rule {
-        ..plan.rule(),
-        submit: transfer => {
-          _ = Teller.answer(transfer, Clock.now())
-          outcome
-        },
-      })
+    BankApi.answers = [outcome]
+    with_plans([plan], scheduler => scheduler.run_until(Clock.now()))
 
-      scheduler.run_until(Clock.now())
-    })
-
-    if Teller.sent().size == earlier {
+    if sent().size == earlier {
       expect not is_new
     } else if restart.answer == :lost_and_found {
       expect not has_sent
@@ -170,7 +161,7 @@ test "rivals that give each other's names see a sweep through, in whatever order
   rivals = rival_plans()
   at("15 16:58:00")
   simulate(only: [], () => _ = tasks.map(rivals, plan => run([plan], "15 17:00:00")))
-  expect Teller.sent().size == 2
+  expect sent().size == 2
   for plan in rivals {
     expect report([plan]).filter(sweep => sweep.rule == plan.name)
       is [Sweep { status: :swept(..), .. }]
@@ -185,10 +176,10 @@ test "whatever fails, rivals that give each other's names repeat no sweep, and h
     _ = tasks.map(rivals, plan => run([plan], "15 17:00:00") catch _ {})
   }))
 
-  expect Teller.sent().size <= 2
+  expect sent().size <= 2
   at("15 17:30:00")
   for plan in rivals {
-    expect Teller.sent().size < 2
+    expect sent().size < 2
       or report([plan])
         .any(sweep => sweep.rule == plan.name and sweep.status is :swept(..) | :unconfirmed(..))
   }
@@ -204,7 +195,7 @@ test "a rule that leaves out the oldest name carries on with the sweep's count a
   // A repeat of that finding doesn't settle the retry.
   find_as("term loan", 3, [bare_term_loan])
   run([bare_term_loan], "15 17:00:00")
-  expect Teller.sent()[2..] == ["15 16:30:15 term loan 500", "15 16:40:20 term loan 500"]
+  expect sent()[2..] == ["15 16:30:15 term loan 500", "15 16:40:20 term loan 500"]
   expect chased_by([bare_term_loan]) is [Unconfirmed { attempt: 4, .. }]
   expect report([bare_term_loan]) is [Sweep { attempts: 4, findings: [_], .. }]
 }
@@ -214,7 +205,7 @@ test "where two rules could own a transfer, neither sends again, and it's chased
   run([term_loan], "15 16:40:00")
   plans = each([loan, senior_loan], [senior_loan, loan])
   run(plans, "15 17:00:00")
-  expect Teller.sent().size == 1
+  expect sent().size == 1
   expect report(plans).map(sweep => sweep.status is :unconfirmed(..)) == [true, true]
   expect chased_by(plans) is [Unconfirmed { rule: "senior loan", .. }]
 }
@@ -223,7 +214,7 @@ test "a rule that gives no name that a transfer was sent or recorded under is a 
   begin([])
   run([Plan { ..senior_loan, former_names: ["loan", "term loan"] }], "15 16:40:00")
   run([bare_term_loan], "15 17:00:00")
-  expect Teller.sent() == ["15 16:30:00 senior loan 500", "15 16:40:00 term loan 500"]
+  expect sent() == ["15 16:30:00 senior loan 500", "15 16:40:00 term loan 500"]
 }
 
 test "an attempt isn't sent if its link can't be stored, and is then retried" {
@@ -233,7 +224,7 @@ test "an attempt isn't sent if its link can't be stored, and is then retried" {
   }
 
   run([term_loan], "15 17:00:00")
-  expect Teller.sent() == ["15 16:30:05 term loan 500"]
+  expect sent() == ["15 16:30:05 term loan 500"]
   expect report([senior_loan]) is [Sweep { attempts: 2, status: :swept(..), .. }]
 }
 
@@ -253,7 +244,7 @@ test "a rival that gave way doesn't shorten the wait after a refusal, or give a 
   at("15 16:59:49.5")
   with Journal = slow_to_write(5ms) { _ = tasks.map(rivals, plan => run([plan], "15 17:00:00")) }
 
-  expect Teller.sent() == ["15 16:59:50 term loan 500"]
+  expect sent() == ["15 16:59:50 term loan 500"]
   for plan in rivals {
     expect report([plan]) is [Sweep { status: :missed(some("busy")), .. }]
   }
@@ -289,7 +280,7 @@ test "a scheduler that stalls until a rival's attempt is settled sends nothing w
     },
   )
 
-  expect Teller.sent() == ["15 16:30:00 term loan 500"]
+  expect sent() == ["15 16:30:00 term loan 500"]
 }
 
 // Stands for staff who ask the bank, and record its reply under the name on the transfer. They know
@@ -322,10 +313,10 @@ test "rivals that give each other's names make a finding's retry once, whatever 
   at("15 16:59:00")
   if each(false, true) {
     simulate(() => sim.with_crashes(() => play_with_staff(rivals)))
-    expect Teller.sent().size <= 2
+    expect sent().size <= 2
   } else {
     simulate(only: [], () => play_with_staff(rivals))
-    expect Teller.sent().size == 2
+    expect sent().size == 2
   }
 }
 
@@ -348,5 +339,5 @@ test "a rival that can't read the balance doesn't make a surplus give way" {
     }),
   )
 
-  expect Teller.sent() == ["15 16:30:00 spare 4000"]
+  expect sent() == ["15 16:30:00 spare 4000"]
 }

@@ -5,10 +5,9 @@ import sim
 import sweeps { Account, FakeJournal, Journal, Rule, Scheduler, Verdict, with_scheduler }
 import tasks
 import ../helpers { date, london, sample_rule, utc, wait_until }
-import ./fake_bank { BankApi, FakeBank, ask_balance, send }
+import ./fake_bank { BankApi, FakeBank, ask_balance, busy, no_answer, send }
 
-with Journal = FakeJournal {},
-  BankApi = FakeBank { opening_balance: 5000, refusals_left: 1, silences_left: 2 }
+with Journal = FakeJournal {}, BankApi = FakeBank { answers: [busy, no_answer, no_answer] }
 
 // The two rules pay different accounts, which is how the bank tells their transfers apart.
 fn set_up(edit scheduler: Scheduler, is_renamed: Bool) {

@@ -3,11 +3,12 @@
 import clock { FakeClock }
 import sweeps { FakeJournal, Journal, Sweep, Verdict, with_scheduler }
 import ./desk {
-  FakeTeller, Plan, Teller, bare_term_loan, begin, loan, monday, never_arrived, no_answer, report,
-  rest, run, term_loan, to_chase, tuesday, with_plans,
+  Plan, bare_term_loan, begin, loan, monday, never_arrived, report, rest, run, term_loan, to_chase,
+  tuesday, with_plans,
 }
+import ./fake_bank { BankApi, FakeBank, busy, no_answer, send, sent }
 
-with Clock = FakeClock.new(), Journal = FakeJournal {}, Teller = FakeTeller.new()
+with Clock = FakeClock.new(), Journal = FakeJournal {}, BankApi = FakeBank { stated_balance: 5000 }
 
 const ref1 = Verdict.executed("REF1")
 
@@ -77,7 +78,7 @@ test "no finding is recorded while one of the rule's names can't be read" {
 }
 
 test "of two attempts with one number, a finding goes to the one that's unconfirmed" {
-  begin(each([no_answer, :failed("busy")], [:failed("busy"), no_answer]))
+  begin(each([no_answer, busy], [busy, no_answer]))
   run([loan], "15 16:30:01")
   run([bare_term_loan], "15 16:30:02")
   find_as(each("loan", "term loan"), ref1)

@@ -4,11 +4,11 @@ import clock { FakeClock }
 import sweeps { FakeJournal, Journal, Outcome, Sweep, Transfer }
 import time { Date }
 import ./desk {
-  FakeTeller, Plan, Teller, bare_term_loan, begin, find, loan, monday, no_answer, report, rest, run,
-  term_loan, tuesday,
+  Plan, bare_term_loan, begin, find, loan, monday, report, rest, run, term_loan, tuesday,
 }
+import ./fake_bank { BankApi, FakeBank, busy, no_answer, send, sent }
 
-with Clock = FakeClock.new(), Journal = FakeJournal {}, Teller = FakeTeller.new()
+with Clock = FakeClock.new(), Journal = FakeJournal {}, BankApi = FakeBank { stated_balance: 5000 }
 
 test "a past sweep is reported under the present name, and its transfer keeps its own" {
   begin([:accepted("REF1")])
@@ -23,7 +23,7 @@ test "a past sweep is reported under the present name, and its transfer keeps it
   ]
 
   run([term_loan], "16 17:00:00")
-  expect Teller.sent() == ["15 16:30:00 loan 500", "16 16:30:00 term loan 500"]
+  expect sent() == ["15 16:30:00 loan 500", "16 16:30:00 term loan 500"]
   expect report([term_loan], tuesday) is [
     Sweep {
       rule: "term loan",
@@ -74,7 +74,7 @@ test "giving the former name mends the history of a rule that was renamed withou
 }
 
 test "a sweep that failed under one name and was made under the other isn't missed" {
-  begin([:failed("busy"), :failed("busy")])
+  begin([busy, busy])
   run([loan], "15 16:30:10")
   run([bare_term_loan], "15 17:00:00")
   expect report([term_loan]) is [Sweep { attempts: 3, status: :swept(..), .. }]
@@ -92,9 +92,9 @@ test "a sweep that was made under both names is reported twice, as it was" {
 
 test "nothing to sweep under one name doesn't hide a transfer under the other" {
   begin([])
-  Teller.set_balance(1000)
+  BankApi.stated_balance = 1000
   run([rest], "15 16:40:00")
-  Teller.set_balance(5000)
+  BankApi.stated_balance = 5000
   run([Plan { name: "spare" }], "15 17:00:00")
   expect report([Plan { name: "spare", former_names: ["rest"] }])
     is [Sweep { status: :nothing_to_sweep, .. }, Sweep { status: :swept(..), .. }]

@@ -4,20 +4,19 @@ import clock { FakeClock }
 import sweeps { FakeJournal, Journal, Outcome, Rule, Sweep, Transfer }
 import tasks
 import ./desk {
-  FakeTeller, Plan, Teller, at, bare_term_loan, begin, loan, march, monday, never_arrived,
-  no_answer, report, rest, run, term_loan, with_plans,
+  Plan, at, bare_term_loan, begin, loan, march, monday, never_arrived, report, rest, run, term_loan,
+  with_plans,
 }
+import ./fake_bank { BankApi, FakeBank, busy, no_answer, send, sent }
 
-with Clock = FakeClock.new(), Journal = FakeJournal {}, Teller = FakeTeller.new()
-
-const busy = Outcome.failed("busy")
+with Clock = FakeClock.new(), Journal = FakeJournal {}, BankApi = FakeBank { stated_balance: 5000 }
 
 test "a sweep that may have been made isn't made again under another name" {
   begin([each(Outcome.accepted("ok"), no_answer)])
   (before, after) = each((loan, term_loan), (term_loan, loan), (bare_term_loan, term_loan))
   run([before], "15 16:40:00")
   run([after], "15 17:00:00")
-  expect Teller.sent() == ["15 16:30:00 {before.name} 500"]
+  expect sent() == ["15 16:30:00 {before.name} 500"]
 }
 
 test "a rename between retries keeps the count and the wait" {
@@ -25,7 +24,7 @@ test "a rename between retries keeps the count and the wait" {
   before = each(loan, bare_term_loan)
   run([before], "15 16:30:06")
   run([term_loan], "15 17:00:00")
-  expect Teller.sent() == [
+  expect sent() == [
     "15 16:30:00 {before.name} 500",
     "15 16:30:05 {before.name} 500",
     "15 16:30:15 term loan 500",
@@ -49,18 +48,18 @@ test "an attempt that's found not executed is retried under the present name" {
     },
   )
 
-  expect Teller.sent() is [_, "15 16:40:05 term loan 500"]
+  expect sent() is [_, "15 16:40:05 term loan 500"]
 }
 
 test "a surplus that found nothing isn't tried again after a rename" {
   begin([])
   spare = Plan { name: "spare", former_names: ["rest"] }
   (before, after) = each((rest, spare), (spare, rest))
-  Teller.set_balance(1000)
+  BankApi.stated_balance = 1000
   run([before], "15 16:40:00")
-  Teller.set_balance(5000)
+  BankApi.stated_balance = 5000
   run([after], "15 17:00:00")
-  expect Teller.sent() == []
+  expect sent() == []
 }
 
 test "nothing is submitted while one of the rule's names can't be read" {
@@ -68,14 +67,14 @@ test "nothing is submitted while one of the rule's names can't be read" {
   if each(false, true) { Journal.read_sweep.answer_next(:records([], [])) }
   Journal.read_sweep.answer_next(:down("offline"))
   run([term_loan], "15 17:00:00")
-  expect Teller.sent() == ["15 16:30:05 term loan 500"]
+  expect sent() == ["15 16:30:05 term loan 500"]
 }
 
 test "a former name that was never used changes nothing" {
   begin([])
   fees = Plan { ..loan, name: "fees", former_names: ["charges"] }
   run([fees], "15 17:00:00")
-  expect Teller.sent() == ["15 16:30:00 fees 500"]
+  expect sent() == ["15 16:30:00 fees 500"]
   expect report([fees])
     is [Sweep { rule: "fees", attempts: 1, status: :swept(Transfer { rule: "fees", .. }, _), .. }]
 }
@@ -88,7 +87,7 @@ test "schedulers from before and after a rename make each attempt once" {
     _ = tasks.map([loan, term_loan, senior], plan => run([plan], "15 17:00:00"))
   })
 
-  expect Teller.sent().size == 3
+  expect sent().size == 3
   expect report([each(loan, term_loan, senior)]) is [Sweep { attempts: 3, status: :swept(..), .. }]
 }
 
@@ -98,33 +97,33 @@ test "a rule that's renamed on a live scheduler keeps its turn ahead of a surplu
     scheduler.put_rule(term_loan.rule())
     scheduler.put_rule(Rule {
       ..rest.rule(),
-      amount: :surplus(1000, _ => :available(5000 - 500 * Teller.sent().size)),
+      amount: :surplus(1000, _ => :available(5000 - 500 * sent().size)),
     })
 
     scheduler.run_until(march("15 17:00:00"))
     expect scheduler.report(monday).map(sweep => sweep.rule) == ["rest", "term loan"]
   })
 
-  expect Teller.sent() == ["15 16:30:00 term loan 500", "15 16:30:00 rest 3500"]
+  expect sent() == ["15 16:30:00 term loan 500", "15 16:30:00 rest 3500"]
 }
 
 test "a surplus holds a fixed sweep back once until it's made, whichever name it was sent under" {
   outcome = each(Outcome.accepted("ok"), no_answer, busy)
   begin([outcome, busy])
   run([each(loan, term_loan, bare_term_loan)], "15 16:30:01")
-  if outcome is :accepted(_) { Teller.set_balance(4500) }
+  if outcome is :accepted(_) { BankApi.stated_balance = 4500 }
 
   undone = Plan { ..loan, former_names: ["loan", "term loan"] }
   run([each(term_loan, undone), rest], "15 16:30:02")
-  expect Teller.sent() is [_, "15 16:30:01 rest 3500"]
+  expect sent() is [_, "15 16:30:01 rest 3500"]
 }
 
 test "a renamed surplus holds back its own transfer of the day before" {
   begin([no_answer])
   run([rest], "16 09:00:00")
-  Teller.set_balance(6000)
+  BankApi.stated_balance = 6000
   run([Plan { name: "spare", former_names: ["rest"] }], "16 17:00:00")
-  expect Teller.sent() == ["15 16:30:00 rest 4000", "16 16:30:00 spare 1000"]
+  expect sent() == ["15 16:30:00 rest 4000", "16 16:30:00 spare 1000"]
 }
 
 test "renamed surpluses that see each other don't both give way" {
@@ -137,7 +136,7 @@ test "renamed surpluses that see each other don't both give way" {
     _ = tasks.all(() => run(plans, "15 17:00:00"), () => run(plans.reversed(), "15 17:00:00"))
   })
 
-  expect Teller.sent().size == 1
+  expect sent().size == 1
 }
 
 test "a replacement that leaves out the oldest name doesn't repeat or lose the day's sweep" {
@@ -156,11 +155,11 @@ test "a replacement that leaves out the oldest name doesn't repeat or lose the d
 
   // Nor does a restart on a later day.
   run([heir], "16 17:00:00")
-  expect Teller.sent() == ["15 16:30:00 term loan 500", "16 16:30:00 {heir.name} 500"]
+  expect sent() == ["15 16:30:00 term loan 500", "16 16:30:00 {heir.name} 500"]
 }
 
 test "a name that was left out can be given to a new rule, whose sweeps are its own" {
   begin([])
   run([term_loan, bare_term_loan, Plan { ..loan, lead: 40 }], "15 17:00:00")
-  expect Teller.sent() == ["15 16:20:00 loan 500", "15 16:30:00 term loan 500"]
+  expect sent() == ["15 16:20:00 loan 500", "15 16:30:00 term loan 500"]
 }

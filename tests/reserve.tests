@@ -6,10 +6,10 @@ import sweeps { Account, FakeJournal, Journal, JournalUnreadable, Rule, Status, 
 import tasks
 import time { Date }
 import ../helpers { date, london, sample_rule, utc, wait_until }
-import ./fake_bank { BankApi, FakeBank, ask_balance, send }
+import ./fake_bank { BankApi, FakeBank, ask_balance, busy, no_answer, send }
 import ./faulty_journal { FaultyJournal }
 
-with Journal = FakeJournal {}, BankApi = FakeBank { opening_balance: 5000 }
+with Journal = FakeJournal {}, BankApi = FakeBank {}
 
 // A rule with no fixed amount sweeps the surplus over 1000.
 data Plan { name: Text, fixed: Int? = none, currency: Text = "GBP", account: Text = "main" }
@@ -40,7 +40,7 @@ fn sent() -> List<Text> {
 }
 
 test "a surplus that an unconfirmed transfer may yet take isn't swept again" {
-  BankApi.silences_left = 1
+  BankApi.answers = [no_answer]
   if each(false, true) { _ = run([first, second], "2027-03-01 16:30:01") }
   expect run([first, second])
     is [:unconfirmed(..), :missed(some("an unconfirmed transfer may take the surplus"))]
@@ -48,20 +48,20 @@ test "a surplus that an unconfirmed transfer may yet take isn't swept again" {
 }
 
 test "what's above both the reserve and the unconfirmed transfers is still swept" {
-  BankApi.silences_left = 2
+  BankApi.answers = [no_answer, no_answer]
   _ = run([Plan { name: "rent", fixed: 500 }, Plan { name: "tax", fixed: 700 }, second])
   expect sent() == ["rent 500", "tax 700", "second 2800"]
 }
 
 test "a transfer that was refused holds nothing back" {
-  BankApi.refusals_left = 1
+  BankApi.answers = [busy]
   _ = run([first, second])
   expect sent() == ["first 4000", "second 4000"]
   expect BankApi.executed.size == 1
 }
 
 test "a transfer whose outcome couldn't be recorded is held back too" {
-  BankApi.silences_left = 1
+  BankApi.answers = [no_answer]
   for _ in 0..6 { Journal.update.answer_next(:down("offline")) }
   _ = run([first, second])
   expect Journal.records[0].state is :submitting(_)
@@ -69,32 +69,32 @@ test "a transfer whose outcome couldn't be recorded is held back too" {
 }
 
 test "a fixed amount isn't held back" {
-  BankApi.silences_left = 1
+  BankApi.answers = [no_answer]
   _ = run([first, Plan { name: "rent", fixed: 500 }])
   expect sent() == ["first 4000", "rent 500"]
 }
 
 test "no surplus is swept while a transfer in another currency is unconfirmed" {
-  BankApi.silences_left = 1
+  BankApi.answers = [no_answer]
   _ = run([Plan { name: "euros", fixed: 1, currency: "EUR" }, second])
   expect sent() == ["euros 1"]
 }
 
 test "a transfer in the rule's own currency holds back only its amount" {
-  BankApi.silences_left = 1
+  BankApi.answers = [no_answer]
   _ = run([Plan { name: "euros", fixed: 1, currency: "EUR" }, Plan { ..second, currency: "EUR" }])
   expect sent() == ["euros 1", "second 3999"]
 }
 
 test "unconfirmed transfers may add up to more than an Int holds" {
-  BankApi.silences_left = 2
+  BankApi.answers = [no_answer, no_answer]
   most = Int.max_value()
   _ = run([Plan { name: "a", fixed: most }, Plan { name: "b", fixed: most }, second])
   expect sent() == ["a {most}", "b {most}"]
 }
 
 test "an unconfirmed transfer is held back for only 7 days after its own date" {
-  BankApi.silences_left = 1
+  BankApi.answers = [no_answer]
   _ = run([first, second], "2027-03-10 00:00:00")
   expect BankApi.executed.map(call => (call.transfer.date, call.transfer.amount))
     == [(date("2027-03-09"), 4000)]
@@ -102,7 +102,7 @@ test "an unconfirmed transfer is held back for only 7 days after its own date" {
 
 test "no surplus is swept until the account's other records can be read" {
   sim.set_max_delay(0ms)
-  BankApi.silences_left = 1
+  BankApi.answers = [no_answer]
   _ = run([first], "2027-03-01 16:31:00")
 
   // The first read is of the rule's own records.
@@ -113,7 +113,7 @@ test "no surplus is swept until the account's other records can be read" {
 }
 
 test "an unconfirmed transfer stays with its account, even if its rule is dropped or moved" {
-  BankApi.silences_left = 1
+  BankApi.answers = [no_answer]
   is_outcome_lost = each(false, true)
   if is_outcome_lost {
     for _ in 0..6 { Journal.update.answer_next(:down("offline")) }
@@ -128,7 +128,7 @@ test "an unconfirmed transfer stays with its account, even if its rule is droppe
 
 test "only fixed amounts are swept until the date's records can be read" {
   sim.set_max_delay(0ms)
-  BankApi.silences_left = 1
+  BankApi.answers = [no_answer]
   _ = run([Plan { name: "dropped", fixed: 500 }], "2027-03-01 16:31:00")
   Journal.read_date.answer_next(each(:down("offline"), :timed_out))
   _ = run([second, Plan { name: "rent", fixed: 700 }])
@@ -196,7 +196,7 @@ test "schedulers that start on different rules at once sweep the surplus once" {
 }
 
 test "whatever fails, schedulers that share a journal leave the reserve" {
-  BankApi.refusals_left = 1
+  BankApi.answers = [busy]
   wait_until("2027-03-01 16:59:30")
   simulate(() => sim.with_crashes(() => {
     _ = tasks.all(() => run([first, second]), () => run([second, first])) catch _ { return }

@@ -3,12 +3,10 @@
 import clock { FakeClock }
 import sweeps { FakeJournal, Journal, Outcome, Sweep, Transfer }
 import tasks
-import ./desk {
-  FakeTeller, Plan, Teller, at, begin, find, loan, monday, never_arrived, no_answer, report, rest,
-  run, tuesday,
-}
+import ./desk { Plan, at, begin, find, loan, monday, never_arrived, report, rest, run, tuesday }
+import ./fake_bank { BankApi, FakeBank, busy, no_answer, send, sent }
 
-with Clock = FakeClock.new(), Journal = FakeJournal {}, Teller = FakeTeller.new()
+with Clock = FakeClock.new(), Journal = FakeJournal {}, BankApi = FakeBank { stated_balance: 5000 }
 
 test "a run acts on another scheduler's finding, which settles no later attempt" {
   begin([no_answer, no_answer])
@@ -23,7 +21,7 @@ test "a run acts on another scheduler's finding, which settles no later attempt"
     },
   )
 
-  expect Teller.sent() == ["15 16:30:00 loan 500", "15 16:40:05 loan 500"]
+  expect sent() == ["15 16:30:00 loan 500", "15 16:40:05 loan 500"]
   expect report() is [Sweep { attempts: 2, status: :unconfirmed(..), findings: [_], .. }]
 }
 
@@ -41,7 +39,7 @@ fn run_with_finding_at(time: Str) {
 test "a finding whose wait ends just before the cutoff gets a retry" {
   begin([no_answer])
   run_with_finding_at("15 16:59:54")
-  expect Teller.sent() == ["15 16:30:00 loan 500", "15 16:59:59 loan 500", "16 16:30:00 loan 500"]
+  expect sent() == ["15 16:30:00 loan 500", "15 16:59:59 loan 500", "16 16:30:00 loan 500"]
   expect report() is [Sweep { attempts: 2, status: :swept(..), .. }]
 }
 
@@ -57,19 +55,19 @@ test "a finding whose wait lasts until the cutoff leaves the sweep pending, and 
     },
   )
 
-  expect Teller.sent() == ["15 16:30:00 loan 500", "16 16:30:00 loan 500"]
+  expect sent() == ["15 16:30:00 loan 500", "16 16:30:00 loan 500"]
 }
 
 test "a finding on the next day makes a miss, which isn't carried over" {
   begin([no_answer])
   run_with_finding_at("16 09:00:00")
-  expect Teller.sent() == ["15 16:30:00 loan 500", "16 16:30:00 loan 500"]
+  expect sent() == ["15 16:30:00 loan 500", "16 16:30:00 loan 500"]
   expect report([loan]) is [Sweep { attempts: 1, status: :missed(some("never arrived")), .. }]
   expect report([loan], tuesday) is [Sweep { status: :swept(..), findings: [], .. }]
 }
 
 test "the wait after a finding grows with the attempts, and each finding is reported in order" {
-  begin([:failed("busy"), no_answer, no_answer])
+  begin([busy, no_answer, no_answer])
   _ = tasks.all(
     () => run([loan], "15 17:00:00"),
     () => {
@@ -80,7 +78,7 @@ test "the wait after a finding grows with the attempts, and each finding is repo
     },
   )
 
-  expect Teller.sent()
+  expect sent()
     == ["16:30:00", "16:30:05", "16:40:11", "16:50:22"].map(time => "15 {time} loan 500")
 
   Journal.findings.reverse()
@@ -96,16 +94,16 @@ test "a fixed sweep that's found not executed is held back as owed, and only on 
 
   // "loan" has 6 retries before 16:50, and 2 after it.
   refusal = Outcome.failed("refused")
-  Teller.answer_with(List.filled(6, refusal) + [:accepted("ok"), refusal, refusal])
+  BankApi.answers.extend(List.filled(6, refusal) + [:accepted("ok"), refusal, refusal])
   run(plans, "15 17:00:00")
   expect report(plans) is [
     Sweep { status: :missed(_), .. },
     Sweep { status: :swept(Transfer { amount: 3500, .. }, _), .. },
   ]
 
-  Teller.set_balance(1500)
+  BankApi.stated_balance = 1500
   run(plans, "16 17:00:00")
-  expect Teller.sent().filter(line => line.contains("rest"))
+  expect sent().filter(line => line.contains("rest"))
     == ["15 16:50:00 rest 3500", "16 16:50:00 rest 500"]
 }
 
@@ -114,7 +112,7 @@ test "a fixed sweep that's found executed is no longer held back" {
   plans = [loan, Plan { ..rest, lead: 10 }]
   run(plans, "15 16:40:00")
   find("loan", 1, :executed("REF1"))
-  Teller.set_balance(4500)
+  BankApi.stated_balance = 4500
   run(plans, "15 17:00:00")
-  expect Teller.sent() == ["15 16:30:00 loan 500", "15 16:50:00 rest 3500"]
+  expect sent() == ["15 16:30:00 loan 500", "15 16:50:00 rest 3500"]
 }

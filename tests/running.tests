@@ -8,7 +8,7 @@ import sweeps {
 import tasks
 import zone { Offset, Zone }
 import ../helpers { date, london, sample_rule, utc, wait_until }
-import ./fake_bank { BankApi, Call, FakeBank, ask_balance, send }
+import ./fake_bank { BankApi, Call, FakeBank, ask_balance, busy, no_answer, send }
 
 with Clock = FakeClock.new(), Journal = FakeJournal {}, BankApi = FakeBank {}
 
@@ -51,7 +51,7 @@ test "nothing runs on a holiday" {
 
 test "failures are retried with growing waits, which a restart doesn't reset" {
   sim.set_max_delay(0ms)
-  BankApi.refusals_left = 4
+  BankApi.answers = List.filled(4, busy)
   run_daily_until("2027-03-01 16:30:20")
   run_daily_until("2027-03-01 18:00:00")
   expect times(BankApi.received, "%T")
@@ -68,7 +68,7 @@ test "a sweep goes ahead as soon as the journal is back" {
 }
 
 test "retries end at the cutoff, and the next day sweeps only its own amount" {
-  BankApi.refusals_left = 11
+  BankApi.answers = List.filled(11, busy)
   run_daily_until("2027-03-03 00:00:00")
   expect times(BankApi.received.last_items(2)) == ["daily Mon 16:55", "daily Tue 16:30"]
   expect BankApi.executed.map(call => (call.transfer.date, call.transfer.amount))
@@ -143,7 +143,6 @@ test "a bank that hangs holds up no other account" {
 }
 
 test "rules for one account take turns, in order, so its surplus is swept once" {
-  BankApi.opening_balance = 5000
   wait_until(each("2027-03-01 16:00:00", "2027-03-01 16:45:00"))
   with_scheduler(scheduler => {
     scheduler.put_bank(london())
@@ -165,7 +164,6 @@ test "rules for one account take turns, in order, so its surplus is swept once" 
 }
 
 test "an account's rules keep their order after the machine has slept into the next day" {
-  BankApi.opening_balance = 5000
   wait_until("2027-03-01 16:25:00")
   Clock.jump_after(30s, 24h + 20m)
   with_scheduler(scheduler => {

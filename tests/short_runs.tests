@@ -4,7 +4,7 @@ import sweeps { Account, AmountRule, FakeJournal, Journal, Rule, with_scheduler 
 import tasks
 import time { Date }
 import ../helpers { london, sample_rule, utc, wait_until }
-import ./fake_bank { BankApi, FakeBank, ask_balance, send }
+import ./fake_bank { BankApi, FakeBank, ask_balance, busy, no_answer, send }
 import ./faulty_journal { FaultyJournal }
 
 with Journal = FakeJournal {}, BankApi = FakeBank {}

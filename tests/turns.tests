@@ -4,17 +4,19 @@
 import clock { FakeClock }
 import sweeps { FakeJournal, Journal, Outcome, Record, Rule, Transfer }
 import tasks
-import ./desk { FakeTeller, Plan, Teller, at, begin, loan, march, with_plans }
+import ./desk { Plan, at, begin, loan, march, with_plans }
+import ./fake_bank { BankApi, FakeBank, busy, no_answer, send, sent }
 
-with Clock = FakeClock.new(), Journal = FakeJournal {}, Teller = FakeTeller.new()
+with Clock = FakeClock.new(), Journal = FakeJournal {}, BankApi = FakeBank {}
 
 // A rule whose bank takes this long to refuse it, every time.
 data Refused { delay: Duration, lead: Int = 30 }
 
 fn refuse_after(delay: Duration, transfer: Transfer) -> Outcome {
-  _ = Teller.answer(transfer, Clock.now())
+  BankApi.answers = [busy]
+  answer = send(transfer)
   _ = tasks.sleep(delay)
-  :failed("busy")
+  answer
 }
 
 // Puts these rules, named by their places, and then `plans`. Runs follow one another until `end`.
@@ -36,15 +38,14 @@ fn run_in_a_loop(refused: [Refused], plans: [Plan], length: Duration, end: Str =
 test "a rule behind eight slow refusals is swept before any of them is retried" {
   begin([])
   run_in_a_loop(List.filled(8, Refused { delay: 50s }), [loan], each(1h, 5m, 1m))
-  expect Teller.sent()[8] == "15 16:36:40 loan 500"
+  expect sent()[8] == "15 16:36:40 loan 500"
 }
 
 test "runs of a minute reach the rule behind a hundred refusals" {
   begin([])
   run_in_a_loop(List.filled(100, Refused { delay: 3s }), [loan], 1m, "15 16:40:00")
-  expect Teller.sent()[100] == "15 16:35:00 loan 500"
-  expect Teller.sent()[..100].map(line => copy line[12..])
-    == List.filled_by(100, place => "{place} 500")
+  expect sent()[100] == "15 16:35:00 loan 500"
+  expect sent()[..100].map(line => copy line[12..]) == List.filled_by(100, place => "{place} 500")
 }
 
 test "a retry that fell due earlier goes first, unless that could cost a rule its first attempt" {
@@ -54,7 +55,7 @@ test "a retry that fell due earlier goes first, unless that could cost a rule it
   (lead, sent_at) = each((30, "16:39:10"), (2, "16:58:20"))
   crowd = List.filled(12, Refused { delay: 50s, lead: 60 })
   run_in_a_loop(crowd, [Plan { ..loan, lead }], each(1h, 1m))
-  expect Teller.sent().filter(line => line.contains("loan")) == ["15 {sent_at} loan 500"]
+  expect sent().filter(line => line.contains("loan")) == ["15 {sent_at} loan 500"]
 }
 
 type Seconds = Int where 0 <= it <= 59
