@@ -1,15 +1,13 @@
 // The list of unconfirmed sweeps that staff have to ask the bank about.
 
 import clock { FakeClock }
-import sweeps {
-  FakeJournal, Journal, JournalUnreadable, Outcome, Record, Sweep, Transfer, Unconfirmed,
-}
+import sweeps { FakeJournal, Journal, JournalUnreadable, Sweep, Transfer, Unconfirmed }
 import tasks
 import ../helpers { date, sample_transfer }
 import ./desk {
-  Plan, at, begin, find, loan, march, monday, never_arrived, report, run, to_chase, tuesday,
+  Plan, at, begin, find, loan, monday, never_arrived, record_of, report, run, to_chase, tuesday,
 }
-import ./fake_bank { BankApi, FakeBank, busy, no_answer, send, sent }
+import ./fake_bank { BankApi, FakeBank, busy, no_answer, sent }
 
 with Clock = FakeClock.new(), Journal = FakeJournal {}, BankApi = FakeBank {}
 
@@ -23,15 +21,7 @@ test "an attempt that a crash left behind is under way, and then chased, and the
   begin([])
   transfer = Transfer { ..sample_transfer(), rule: "loan", date: monday }
   at("15 16:30:00")
-  Journal.records = [
-    Record {
-      rule: "loan",
-      date: monday,
-      attempt: 1,
-      at: Clock.now(),
-      state: :submitting(transfer),
-    },
-  ]
+  Journal.records = [record_of("loan", 1, :submitting(transfer))]
 
   _ = tasks.all(
     () => run([loan], "15 17:00:00"),

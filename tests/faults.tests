@@ -61,11 +61,11 @@ test "three schedulers that share a journal execute each sweep once" {
 // Stands for staff who tell the truth. Every 20 s they ask the bank about what there is to chase,
 // and then record all that they've ever been told, however old it is.
 fn chase_until(end: Moment) {
-  monday = date("2027-03-01")
+  today = date("2027-03-01")
   var replies = List<(Text, Int, Verdict)>()
   with_scheduler(scheduler => {
     while Clock.now() < end {
-      for sweep in scheduler.unconfirmed(monday, monday) catch _ { [] } {
+      for sweep in scheduler.unconfirmed(today, today) catch _ { [] } {
         rule = sweep.transfer.rule
         was_executed = BankApi.executed.any(call => call.transfer.rule == rule)
         verdict: Verdict = if was_executed { :executed("ok") } else { :not_executed("lost") }
@@ -74,7 +74,7 @@ fn chase_until(end: Moment) {
 
       _ = tasks.sleep(20s)
       for (rule, attempt, verdict) in replies {
-        scheduler.record_finding(rule, monday, attempt, "desk", verdict) catch e {
+        scheduler.record_finding(rule, today, attempt, "desk", verdict) catch e {
           expect e is :journal_fault(_) | :already_found(_) | :not_unconfirmed
         }
       }

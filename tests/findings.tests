@@ -2,17 +2,17 @@
 
 import clock { FakeClock }
 import sweeps {
-  FakeJournal, Finding, FindingError, Journal, Outcome, Record, State, Status, Sweep, Transfer,
-  Verdict, with_scheduler,
+  FakeJournal, Finding, FindingError, Journal, Outcome, State, Status, Sweep, Transfer, Verdict,
+  with_scheduler,
 }
 import tasks
 import ../helpers { sample_transfer }
-import ./desk { at, begin, find, loan, march, monday, never_arrived, report, run, tuesday }
-import ./fake_bank { BankApi, FakeBank, busy, no_answer, send, sent }
+import ./desk {
+  at, begin, find, loan, march, monday, never_arrived, record_of, ref1, report, run, tuesday,
+}
+import ./fake_bank { BankApi, FakeBank, busy, no_answer, sent }
 
 with Clock = FakeClock.new(), Journal = FakeJournal {}, BankApi = FakeBank {}
-
-const ref1 = Verdict.executed("REF1")
 
 fn abandon_loan() {
   begin([no_answer])
@@ -63,23 +63,15 @@ test "a finding needs a name, a text, and an attempt of that rule on that date" 
   expect Journal.findings.is_empty()
 }
 
-fn loan_record(state: State) -> Record {
-  Record { rule: "loan", date: monday, attempt: 1, at: march("15 16:30:00"), state }
-}
-
 test "an attempt that was never unconfirmed takes no finding" {
   at("15 17:00:00")
-  Journal.records = [
-    loan_record(
-      each(
-        State.settled(sample_transfer(), :accepted("REF1")),
-        State.settled(sample_transfer(), :failed("never arrived")),
-        State.no_balance("offline"),
-        State.no_surplus,
-      )
-    ),
-  ]
-
+  state = each(
+    State.settled(sample_transfer(), :accepted("REF1")),
+    State.settled(sample_transfer(), :failed("never arrived")),
+    State.no_balance("offline"),
+    State.no_surplus,
+  )
+  Journal.records = [record_of("loan", 1, state)]
   expect find("loan", 1, each(ref1, never_arrived)) fails :not_unconfirmed
   expect Journal.findings.is_empty()
 }
@@ -92,12 +84,12 @@ test "the last attempt of a sweep that was refused all day takes no finding" {
 
 test "an outcome that's stored after a finding counts only if it's an acceptance" {
   transfer = sample_transfer()
-  Journal.records = [loan_record(:submitting(transfer))]
+  Journal.records = [record_of("loan", 1, :submitting(transfer))]
   at("15 17:00:00")
   verdict = each(ref1, never_arrived)
   find("loan", 1, verdict)
   outcome = each(Outcome.accepted("LATE"), busy, no_answer)
-  expect Journal.update(loan_record(:settled(transfer, outcome))) == :updated
+  expect Journal.update(record_of("loan", 1, :settled(transfer, outcome))) == :updated
 
   find("loan", 1, verdict, "desk 2")
   expect find("loan", 1, :executed("LATE")) fails :already_found(_)
@@ -140,7 +132,7 @@ fn insist(verdict: Verdict) -> Bool {
 }
 
 test "of findings that come at once, only those with the verdict that's kept succeed" {
-  Journal.records = [loan_record(:settled(sample_transfer(), no_answer))]
+  Journal.records = [record_of("loan", 1, :settled(sample_transfer(), no_answer))]
   verdicts = [ref1, never_arrived, ref1, :executed("REF2")]
   taken = simulate(() => tasks.map(verdicts, verdict => insist(verdict)))
   [kept] = Journal.findings else panic("an attempt has one finding")

@@ -1,174 +1,117 @@
 // A surplus leaves enough for the reserve, and for every fixed sweep that's ahead of it that day.
 
-import clock { FakeClock }
 import sim
-import sweeps { Account, FakeJournal, Journal, Outcome, Rule, Sweep, Transfer, with_scheduler }
+import sweeps { FakeJournal, Journal, Sweep }
 import tasks
-import zone
-import ../helpers { date, london, sample_rule, utc, wait_until }
-import ./fake_bank { BankApi, FakeBank, ask_balance, busy, no_answer, send }
+import ./desk { Plan, at, friday, loan, march, monday, monday_afternoon, rest, run, run_and_report }
+import ./fake_bank { BankApi, FakeBank, busy, executed, no_answer }
 
-// The default clock is a few microseconds past each second, which would break the model's ties.
-with Clock = FakeClock.new()
-with Journal = FakeJournal {}, BankApi = FakeBank {}
-
-// A rule with no fixed amount sweeps the surplus over 1000.
-data Plan {
-  name: Text,
-  fixed: Int? = none,
-  lead: Int = 30,
-  account: Text = "main",
-  currency: Text = "GBP",
-  last_date: Text = "2027-03-15",
-  refusals: Int = 0,
-  is_answered: Bool = true,  // once the refusals are over
-}
-
-const loan = Plan { name: "loan", fixed: 500 }
-const rest = Plan { name: "rest" }
-
-// The fake bank answers at once, so no other rule's transfer comes between these lines.
-fn submit(plan: Plan, transfer: Transfer) -> Outcome {
-  earlier = BankApi.received.count(call => call.transfer.rule == plan.name)
-  if earlier < plan.refusals {
-    BankApi.answers = [busy]
-  } else if not plan.is_answered {
-    BankApi.answers = [no_answer]
-  }
-
-  send(transfer)
-}
-
-// Stands for a process that runs until `end` on Monday 2027-03-15, and then reports.
-fn run(plans: [Plan], end: Str = "17:00:00") -> List<Sweep> {
-  wait_until("2027-03-15 16:00:00")
-  with_scheduler(scheduler => {
-    scheduler.put_bank(london())
-    for plan in plans {
-      scheduler.put_rule(Rule {
-        ..sample_rule(plan.name, transfer => submit(plan, transfer)),
-        from: Account { bank: "London", number: plan.account },
-        currency: plan.currency,
-        amount: if plan.fixed is some(fixed) { :fixed(fixed) } else { :surplus(1000, ask_balance) },
-        minutes_before_cutoff: plan.lead,
-        last_date: date(plan.last_date),
-      })
-    }
-
-    scheduler.run_until(utc("2027-03-15 {end}"))
-    scheduler.report(date("2027-03-15"))
-  })
-}
-
-fn executed() -> List<Text> {
-  BankApi.executed.map(call => {
-    "{zone.format("%T", call.at)} {call.transfer.rule} {call.transfer.amount}"
-  })
-}
+with Clock = monday_afternoon(), Journal = FakeJournal {}, BankApi = FakeBank {}
 
 test "a fixed sweep that's refused once doesn't take the account below its reserve" {
   sim.set_max_delay(0ms)
-  _ = run([Plan { ..loan, refusals: 1 }, rest])
-  expect executed() == ["16:30:00 rest 3500", "16:30:05 loan 500"]
+  run([Plan { ..loan, refusals: 1 }, rest])
+  expect executed() == ["15 16:30:00 rest 3500", "15 16:30:05 loan 500"]
 }
 
 test "a fixed sweep that's refused all day is held back, and the surplus isn't topped up" {
   sim.set_max_delay(0ms)
-  expect run([Plan { ..loan, refusals: 99 }, rest])
+  expect run_and_report([Plan { ..loan, refusals: 99 }, rest])
     is [Sweep { attempts: 11, status: :missed(_), .. }, Sweep { attempts: 1, .. }]
-  expect executed() == ["16:30:00 rest 3500"]
+  expect executed() == ["15 16:30:00 rest 3500"]
 }
 
 test "a fixed sweep that gets no answer is held back once" {
   sim.set_max_delay(0ms)
-  _ = run([Plan { ..loan, is_answered: false }, rest])
-  expect executed() == ["16:30:00 rest 3500"]
+  run([Plan { ..loan, is_answered: false }, rest])
+  expect executed() == ["15 16:30:00 rest 3500"]
 }
 
 test "a surplus that leaves nothing fails, and has nothing to sweep once the fixed one is made" {
   sim.set_max_delay(0ms)
   BankApi.opening_balance = 1400
-  expect run([Plan { ..loan, refusals: 1 }, rest])
+  expect run_and_report([Plan { ..loan, refusals: 1 }, rest])
     is [_, Sweep { attempts: 2, status: :nothing_to_sweep, .. }]
   expect BankApi.received.all(call => call.transfer.rule == "loan")
-  expect executed() == ["16:30:05 loan 500"]
+  expect executed() == ["15 16:30:05 loan 500"]
 }
 
 test "a fixed sweep that takes all the surplus, or is in another currency, is given as the reason" {
   (balance, currency) = each((1001, "GBP"), (1500, "GBP"), (5000, "EUR"))
   BankApi.opening_balance = balance
-  expect run([Plan { ..loan, currency, refusals: 99 }, rest])[1].status
+  expect run_and_report([Plan { ..loan, currency, refusals: 99 }, rest])[1].status
     == :missed("a fixed sweep is still to be made")
 }
 
 test "an unconfirmed transfer that's held back too is also given as a reason" {
   BankApi.opening_balance = each(1400, 2000)
   tax = Plan { ..loan, name: "tax", is_answered: false }
-  expect run([Plan { ..loan, refusals: 99 }, tax, rest])[1].status == :missed(
+  expect run_and_report([Plan { ..loan, refusals: 99 }, tax, rest])[1].status == :missed(
     "an unconfirmed transfer may take the surplus, and a fixed sweep is still to be made"
   )
 }
 
 test "a balance at the reserve is nothing to sweep, though a fixed sweep is still to be made" {
   BankApi.opening_balance = 1000
-  expect run([Plan { ..loan, refusals: 99 }, rest])
+  expect run_and_report([Plan { ..loan, refusals: 99 }, rest])
     is [_, Sweep { attempts: 1, status: :nothing_to_sweep, .. }]
 }
 
 test "a fixed sweep whose turn comes later isn't held back" {
   sim.set_max_delay(0ms)
-  _ = run([Plan { ..loan, lead: 10 }, rest])
-  expect executed() == ["16:30:00 rest 4000", "16:50:00 loan 500"]
+  run([Plan { ..loan, lead: 10 }, rest])
+  expect executed() == ["15 16:30:00 rest 4000", "15 16:50:00 loan 500"]
 }
 
 test "a fixed rule that has ended isn't held back" {
   sim.set_max_delay(0ms)
-  _ = run([Plan { ..loan, last_date: "2027-03-12" }, rest])
-  expect executed() == ["16:30:00 rest 4000"]
+  run([Plan { ..loan, last_date: friday }, rest])
+  expect executed() == ["15 16:30:00 rest 4000"]
 }
 
 test "a fixed sweep that couldn't even be tried is held back" {
   sim.set_max_delay(0ms)
   Journal.add.answer_next(:down("offline"))
-  _ = run([loan, rest])
-  expect executed() == ["16:30:00 rest 3500", "16:30:05 loan 500"]
+  run([loan, rest])
+  expect executed() == ["15 16:30:00 rest 3500", "15 16:30:05 loan 500"]
 }
 
 test "a fixed sweep that has no retry left is held back" {
   sim.set_max_delay(0ms)
   refused = Plan { ..loan, refusals: 99 }
-  _ = run([refused], "16:58:00")
-  _ = run([refused, rest])
-  expect executed() == ["16:58:00 rest 3500"]
+  run([refused], "15 16:58:00")
+  run([refused, rest])
+  expect executed() == ["15 16:58:00 rest 3500"]
 }
 
 test "a fixed sweep that was sent from the rule's earlier account isn't held back" {
-  _ = run([Plan { ..loan, account: "other", is_answered: each(true, false) }], "16:31:00")
-  _ = run([loan, rest])
+  run([Plan { ..loan, account: "other", is_answered: each(true, false) }], "15 16:31:00")
+  run([loan, rest])
   expect BankApi.received.map(call => call.transfer.amount) == [500, 4000]
 }
 
 test "fixed sweeps may add up to more than an Int holds" {
   huge = Plan { ..loan, fixed: Int.max_value(), refusals: 99 }
-  _ = run([huge, Plan { ..huge, name: "tax" }, rest])
+  run([huge, Plan { ..huge, name: "tax" }, rest])
   expect executed() == []
 }
 
 test "a retry that's due just as a shorter lead begins goes first" {
   sim.set_max_delay(0ms)
-  wait_until("2027-03-15 16:57:25")
-  _ = run([Plan { name: "short", lead: 2 }, Plan { name: "long", lead: 3, refusals: 3 }])
-  expect executed() == ["16:58:00 long 4000"]
+  at("15 16:57:25")
+  run([Plan { name: "short", lead: 2 }, Plan { name: "long", lead: 3, refusals: 3 }])
+  expect executed() == ["15 16:58:00 long 4000"]
 }
 
-// Two schedulers with the same rules, whose bank refuses the first transfer.
+// Two schedulers with the same rules. They end on Monday, since the clock may jump a day.
 fn run_rivals() {
-  _ = tasks.all(() => run([loan, rest]), () => run([loan, rest]))
+  plans = [loan, rest].map(plan => Plan { ..plan, last_date: monday })
+  _ = tasks.all(() => run_and_report(plans), () => run_and_report(plans))
 }
 
 test "whatever fails, schedulers that share a journal leave room for a fixed sweep" {
   BankApi.answers = [busy]
-  wait_until("2027-03-15 16:59:30")
+  at("15 16:59:30")
   simulate(() => sim.with_crashes(() => run_rivals() catch _ {}))
   expect BankApi.received.all(call => call.transfer.rule == "loan" or call.transfer.amount <= 3500)
 }
@@ -191,7 +134,7 @@ fn DrawnRule.plan(self, take name: Text) -> Plan {
     lead: @lead,
     account: if @oddity is some(:other_account) { "other" } else { "main" },
     currency: if @oddity is some(:other_currency) { "EUR" } else { "GBP" },
-    last_date: if @oddity is some(:has_ended) { "2027-03-12" } else { "2027-03-15" },
+    last_date: if @oddity is some(:has_ended) { friday } else { monday },
     refusals: @refusals,
     is_answered: @oddity is not some(:no_answer),
   }
@@ -229,7 +172,7 @@ fn expected_amount(sweeps: [ModelSweep], turn: Size, opening_balance: Int) -> In
 // Returns the second, the rule and the amount of each submission.
 fn expected_calls(plans: [Plan], opening_balance: Int, start: Second) -> List<(Int, Text, Int)> {
   var sweeps = plans
-    .filter(plan => plan.last_date == "2027-03-15")
+    .filter(plan => plan.last_date == monday)
     .sorted_by(plan => -plan.lead)
     .map(plan => ModelSweep { plan, next_second: max(start, 180 - 60 * plan.lead), stage: :trying })
 
@@ -266,9 +209,9 @@ test "each submission agrees with a plain model, whatever the rules and refusals
   sim.set_max_delay(0ms)
   plans = List.filled_by(rules.size, index => rules[index].plan("rule {index}"))
   BankApi.opening_balance = 1000 + 200 * above_reserve
-  first_second = utc("2027-03-15 16:57:00")
+  first_second = march("15 16:57:00")
   _ = tasks.sleep(first_second + 1s * start - Clock.now())
-  _ = run(plans)
+  run(plans)
 
   calls = BankApi.received.map(call => {
     ((call.at - first_second).seconds(), call.transfer.rule, Int(call.transfer.amount))
@@ -286,7 +229,7 @@ test "an account whose surplus goes last ends the day with its reserve" (
     Plan { ..rules[index].plan("rule {index}"), lead: 1, fixed: 100 * (rules[index].fixed else 1) }
   })
 
-  _ = run(plans + [Plan { ..rest, lead: 1, refusals }])
+  run(plans + [Plan { ..rest, lead: 1, refusals }])
 
   // The bank goes on to execute each transfer that it didn't refuse.
   var balance = 5000

@@ -8,7 +8,7 @@ import sweeps {
 import system { FakeDisk, Fs }
 import tasks
 import ../helpers { date, london, sample_rule, sample_transfer, utc, wait_until }
-import ./fake_bank { BankApi, FakeBank, busy, no_answer, send }
+import ./fake_bank { BankApi, FakeBank, busy, send }
 
 with BankApi = FakeBank {}, Fs, Disk, FileInfo, FileControl = FakeDisk.new()
 

@@ -5,14 +5,14 @@ import codec
 import grants
 import io
 import sha256
-import sweeps { Finding, FolderJournal, Journal, JournalUnreadable, Outcome, Record, State, Sweep }
+import sweeps { Finding, FolderJournal, Journal, JournalUnreadable, Record, State, Sweep }
 import system { FakeDisk, FakeLog }
 import time { Date }
 import ../helpers { sample_transfer }
 import ./desk {
   at, bare_term_loan, begin, find, loan, monday, never_arrived, report, run, term_loan, to_chase,
 }
-import ./fake_bank { BankApi, FakeBank, busy, no_answer, send, sent }
+import ./fake_bank { BankApi, FakeBank, busy, no_answer, sent }
 
 with Clock = FakeClock.new(), BankApi = FakeBank {}, Log = FakeLog {}
 with Fs, Disk, FileInfo, FileControl = FakeDisk.new()

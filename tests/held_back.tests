@@ -1,7 +1,7 @@
 // A transfer that has no finding is held back from its account's surpluses for 7 more days.
 
 import clock { FakeClock }
-import sweeps { Bank, FakeJournal, Journal, Record, Rule, Sweep, Transfer, Verdict, with_scheduler }
+import sweeps { Bank, FakeJournal, Journal, Rule, Sweep, Transfer, Verdict, with_scheduler }
 import tasks
 import time { Date }
 import ../helpers { accept, date, london, sample_rule }
@@ -9,7 +9,7 @@ import ./desk {
   Plan, at, begin, find, loan, march, monday, never_arrived, report, rest, run, to_chase, tuesday,
   with_plans,
 }
-import ./fake_bank { BankApi, FakeBank, busy, no_answer, send, sent }
+import ./fake_bank { BankApi, FakeBank, busy, no_answer, sent }
 import ./faulty_journal { FaultyJournal }
 
 with Clock = FakeClock.new(), Journal = FakeJournal {}, BankApi = FakeBank { stated_balance: 5000 }

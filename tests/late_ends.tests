@@ -1,10 +1,10 @@
 // A run whose end has already come still makes an attempt that fell due before that end.
 
 import clock { FakeClock }
-import sweeps { FakeJournal, Journal, Outcome, Record }
+import sweeps { FakeJournal, Journal }
 import tasks
 import ./desk { Plan, at, begin, loan, march, rest, run, with_plans }
-import ./fake_bank { BankApi, FakeBank, busy, no_answer, send, sent }
+import ./fake_bank { BankApi, FakeBank, busy, sent }
 import ./faulty_journal { FaultyJournal }
 
 with Clock = FakeClock.new(), Journal = FakeJournal {}, BankApi = FakeBank { stated_balance: 5000 }

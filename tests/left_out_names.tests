@@ -3,31 +3,17 @@
 
 import clock { FakeClock }
 import sim
-import sweeps {
-  AmountRule, FakeJournal, Journal, Outcome, Record, Rule, State, Sweep, Transfer, Unconfirmed,
-}
+import sweeps { AmountRule, FakeJournal, Journal, Outcome, Rule, Sweep, Transfer, Unconfirmed }
 import tasks
 import ../helpers { sample_transfer }
 import ./desk {
-  Plan, at, bare_term_loan, begin, loan, march, monday, never_arrived, report, rest, run, term_loan,
-  with_plans,
+  Plan, at, bare_term_loan, begin, chased_by, find_as, loan, march, never_arrived, record_of,
+  report, rest, run, senior_loan, term_loan, with_plans,
 }
-import ./fake_bank { BankApi, FakeBank, busy, no_answer, send, sent }
+import ./fake_bank { BankApi, FakeBank, busy, no_answer, sent }
 import ./faulty_journal { FaultyJournal, slow_to_write }
 
 with Clock = FakeClock.new(), Journal = FakeJournal {}, BankApi = FakeBank { stated_balance: 5000 }
-
-const senior_loan = Plan { ..loan, name: "senior loan", former_names: ["term loan"] }
-
-fn chased_by(plans: [Plan]) -> List<Unconfirmed> {
-  with_plans(plans, scheduler => scheduler.unconfirmed(monday, monday))
-}
-
-fn find_as(name: Str, attempt: Int, plans: [Plan]) {
-  with_plans(plans, scheduler => {
-    scheduler.record_finding(name, monday, attempt, "desk", never_arrived)
-  })
-}
 
 test "a restart without the oldest name doesn't repeat the sweep, or report it as missed" {
   begin([:accepted("REF1")])
@@ -50,7 +36,7 @@ test "an unconfirmed transfer is chased, found and retried by the rule that give
     () => {
       at("15 16:45:00")
       expect chased_by([senior_loan]) is [Unconfirmed { rule: "senior loan", attempt: 1, .. }]
-      find_as("senior loan", 1, [senior_loan])
+      find_as([senior_loan], "senior loan", 1, never_arrived)
     },
   )
 
@@ -123,7 +109,7 @@ test "whatever names its rules give, a transfer is the sweep of each that gives 
       heir = Plan { ..loan, name: "heir", former_names: [plan.name] }
       [doubt] =
         chased_by([heir]).filter(sweep => sweep.rule == "heir") else panic("it's not listed")
-      find_as("heir", doubt.attempt, [heir])
+      find_as([heir], "heir", doubt.attempt, never_arrived)
       expect chased_by([plan]).all(sweep => sweep.rule != plan.name)
     } else {
       expect not has_sent
@@ -189,11 +175,11 @@ test "a rule that leaves out the oldest name carries on with the sweep's count a
   begin([busy, busy, no_answer, no_answer])
   run([loan], "15 16:30:06")
   run([term_loan], "15 16:40:00")
-  find_as("term loan", 3, [bare_term_loan])
+  find_as([bare_term_loan], "term loan", 3, never_arrived)
   run([bare_term_loan], "15 16:45:00")
 
   // A repeat of that finding doesn't settle the retry.
-  find_as("term loan", 3, [bare_term_loan])
+  find_as([bare_term_loan], "term loan", 3, never_arrived)
   run([bare_term_loan], "15 17:00:00")
   expect sent()[2..] == ["15 16:30:15 term loan 500", "15 16:40:20 term loan 500"]
   expect chased_by([bare_term_loan]) is [Unconfirmed { attempt: 4, .. }]
@@ -250,10 +236,6 @@ test "a rival that gave way doesn't shorten the wait after a refusal, or give a 
   }
 }
 
-fn record_of(name: Str, attempt: Int, state: State) -> Record {
-  Record { rule: name, date: monday, attempt, at: Clock.now(), state }
-}
-
 test "of rivals' attempts with one number, a finding goes to the one that was sent with its name" {
   begin([])
   for (recorded_as, sent_as) in [("loan", "term loan"), ("term loan", "loan")] {
@@ -263,9 +245,9 @@ test "of rivals' attempts with one number, a finding goes to the one that was se
   }
 
   (named, other) = each(("loan", "term loan"), ("term loan", "loan"))
-  for _ in 0..2 { find_as(named, 1, [term_loan]) }
+  for _ in 0..2 { find_as([term_loan], named, 1, never_arrived) }
   expect chased_by([term_loan]) is [doubt] and doubt.transfer.rule == other
-  expect find_as("term loan", 2, [term_loan]) fails :no_such_attempt
+  expect find_as([term_loan], "term loan", 2, never_arrived) fails :no_such_attempt
 }
 
 test "a scheduler that stalls until a rival's attempt is settled sends nothing with its number" {
@@ -276,7 +258,7 @@ test "a scheduler that stalls until a rival's attempt is settled sends nothing w
     },
     () => {
       run([bare_term_loan], "15 16:30:01")
-      find_as("term loan", 1, [])
+      find_as([], "term loan", 1, never_arrived)
     },
   )
 
@@ -290,7 +272,7 @@ fn chase_until_cutoff(plan: Plan) {
     _ = tasks.sleep(20s)
     for doubt in chased_by([plan]) catch _ { [] } {
       if doubt.reason == "no answer" {
-        find_as(doubt.transfer.rule, doubt.attempt, [plan]) catch _ {}
+        find_as([plan], doubt.transfer.rule, doubt.attempt, never_arrived) catch _ {}
       }
     }
   }

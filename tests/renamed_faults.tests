@@ -31,11 +31,11 @@ fn executed_to(account: Account) -> Int {
 
 // Records the truth about each sweep, under the name that this scheduler lists.
 fn chase(scheduler: Scheduler) {
-  monday = date("2027-03-01")
-  for sweep in scheduler.unconfirmed(monday, monday) catch _ { [] } {
+  today = date("2027-03-01")
+  for sweep in scheduler.unconfirmed(today, today) catch _ { [] } {
     was_executed = executed_to(sweep.transfer.to) > 0
     verdict: Verdict = if was_executed { :executed("ok") } else { :not_executed("lost") }
-    scheduler.record_finding(sweep.rule, monday, sweep.attempt, "desk", verdict) catch e {
+    scheduler.record_finding(sweep.rule, today, sweep.attempt, "desk", verdict) catch e {
       expect e is :journal_fault(_) | :already_found(_) | :not_unconfirmed
     }
   }

@@ -1,45 +1,38 @@
 // Chasing a renamed rule's sweeps, and recording findings about them.
 
 import clock { FakeClock }
-import sweeps { FakeJournal, Journal, Sweep, Verdict, with_scheduler }
+import sweeps { FakeJournal, Journal, Sweep, Unconfirmed, with_scheduler }
 import ./desk {
-  Plan, bare_term_loan, begin, loan, monday, never_arrived, report, rest, run, term_loan, to_chase,
-  tuesday, with_plans,
+  Plan, bare_term_loan, begin, chased_by, find_as, loan, monday, never_arrived, ref1, report, rest,
+  run, term_loan, to_chase, tuesday,
 }
-import ./fake_bank { BankApi, FakeBank, busy, no_answer, send, sent }
+import ./fake_bank { BankApi, FakeBank, busy, no_answer }
 
 with Clock = FakeClock.new(), Journal = FakeJournal {}, BankApi = FakeBank { stated_balance: 5000 }
 
-const ref1 = Verdict.executed("REF1")
-
 // Gives each sweep's name, its attempt, and the name on its transfer.
-fn chased_by(plans: [Plan]) -> List<(Text, Int, Text)> {
-  with_plans(plans, scheduler => scheduler.unconfirmed(monday, monday))
-    .map(sweep => (sweep.rule, Int(sweep.attempt), sweep.transfer.rule))
-}
-
-fn find_as(name: Str, verdict: Verdict, plan: Plan = term_loan, attempt: Int = 1) {
-  with_plans([plan], scheduler => scheduler.record_finding(name, monday, attempt, "desk", verdict))
+fn names_in(sweeps: [Unconfirmed]) -> List<(Text, Int, Text)> {
+  sweeps.map(sweep => (sweep.rule, Int(sweep.attempt), sweep.transfer.rule))
 }
 
 test "a sweep is chased under the present name, and takes one finding under any name" {
   begin([no_answer])
   run([loan], "16 09:00:00")
-  expect chased_by([term_loan]) is [("term loan", 1, "loan")]
+  expect names_in(chased_by([term_loan])) is [("term loan", 1, "loan")]
 
-  find_as("term loan", ref1)
+  find_as([term_loan], "term loan", 1, ref1)
   first = report([term_loan])
   expect first is [Sweep { rule: "term loan", status: :swept(_, "REF1"), findings: [_], .. }]
 
-  find_as("loan", ref1)
-  expect find_as("loan", :executed("REF2")) fails :already_found(_)
+  find_as([term_loan], "loan", 1, ref1)
+  expect find_as([term_loan], "loan", 1, :executed("REF2")) fails :already_found(_)
   expect report([term_loan]) == first and chased_by([term_loan]) == []
 }
 
 test "the list to chase is ordered by the present names" {
   begin([no_answer, no_answer])
   run([loan, rest], "16 09:00:00")
-  expect chased_by([term_loan, rest]) is [("rest", 1, "rest"), ("term loan", 1, "loan")]
+  expect names_in(chased_by([term_loan, rest])) is [("rest", 1, "rest"), ("term loan", 1, "loan")]
 }
 
 test "a scheduler with no rules takes each finding under the name that it listed" {
@@ -63,9 +56,9 @@ test "a refusal is the same under any name, wherever the attempt is recorded" {
   begin([])
   run([each(loan, bare_term_loan)], "15 17:00:00")
   name = each("loan", "term loan")
-  expect find_as(name, ref1) fails :not_unconfirmed
-  expect find_as(name, ref1, attempt: 2) fails :no_such_attempt
-  expect find_as("rest", ref1) fails :no_such_attempt
+  expect find_as([term_loan], name, 1, ref1) fails :not_unconfirmed
+  expect find_as([term_loan], name, 2, ref1) fails :no_such_attempt
+  expect find_as([term_loan], "rest", 1, ref1) fails :no_such_attempt
 }
 
 test "no finding is recorded while one of the rule's names can't be read" {
@@ -73,7 +66,7 @@ test "no finding is recorded while one of the rule's names can't be read" {
   run([loan], "15 17:00:00")
   Journal.read_sweep.answer_next(:records(Journal.records, []))
   Journal.read_sweep.answer_next(:down("offline"))
-  expect find_as("term loan", ref1) fails :journal_fault("offline")
+  expect find_as([term_loan], "term loan", 1, ref1) fails :journal_fault("offline")
   expect Journal.findings.is_empty()
 }
 
@@ -81,7 +74,7 @@ test "of two attempts with one number, a finding goes to the one that's unconfir
   begin(each([no_answer, busy], [busy, no_answer]))
   run([loan], "15 16:30:01")
   run([bare_term_loan], "15 16:30:02")
-  find_as(each("loan", "term loan"), ref1)
+  find_as([term_loan], each("loan", "term loan"), 1, ref1)
   expect report([term_loan]) is [Sweep { attempts: 2, status: :swept(_, "REF1"), .. }]
 }
 
@@ -90,10 +83,11 @@ test "if both are unconfirmed, a finding settles only the one that was sent unde
   run([loan], "15 16:40:00")
   run([bare_term_loan], "15 17:00:00")
   senior = Plan { ..loan, name: "senior loan", former_names: ["loan", "term loan"] }
-  expect chased_by([senior]) is [("senior loan", 1, "loan"), ("senior loan", 1, "term loan")]
-  expect find_as("senior loan", ref1, senior) fails :no_such_attempt
+  expect names_in(chased_by([senior]))
+    is [("senior loan", 1, "loan"), ("senior loan", 1, "term loan")]
+  expect find_as([senior], "senior loan", 1, ref1) fails :no_such_attempt
 
   (named, other) = each(("loan", "term loan"), ("term loan", "loan"))
-  for _ in 0..2 { find_as(named, never_arrived, senior) }
-  expect chased_by([senior]) is [(_, 1, sent_as)] and sent_as == other
+  for _ in 0..2 { find_as([senior], named, 1, never_arrived) }
+  expect names_in(chased_by([senior])) is [(_, 1, sent_as)] and sent_as == other
 }

@@ -6,7 +6,7 @@ import time { Date }
 import ./desk {
   Plan, bare_term_loan, begin, find, loan, monday, report, rest, run, term_loan, tuesday,
 }
-import ./fake_bank { BankApi, FakeBank, busy, no_answer, send, sent }
+import ./fake_bank { BankApi, FakeBank, busy, no_answer, sent }
 
 with Clock = FakeClock.new(), Journal = FakeJournal {}, BankApi = FakeBank { stated_balance: 5000 }
 

@@ -4,10 +4,10 @@ import clock { FakeClock }
 import sweeps { FakeJournal, Journal, Outcome, Rule, Sweep, Transfer }
 import tasks
 import ./desk {
-  Plan, at, bare_term_loan, begin, loan, march, monday, never_arrived, report, rest, run, term_loan,
-  with_plans,
+  Plan, at, bare_term_loan, begin, find_as, loan, march, monday, never_arrived, report, rest, run,
+  senior_loan, term_loan, with_plans,
 }
-import ./fake_bank { BankApi, FakeBank, busy, no_answer, send, sent }
+import ./fake_bank { BankApi, FakeBank, busy, no_answer, sent }
 
 with Clock = FakeClock.new(), Journal = FakeJournal {}, BankApi = FakeBank { stated_balance: 5000 }
 
@@ -42,9 +42,7 @@ test "an attempt that's found not executed is retried under the present name" {
     () => run([term_loan], "15 17:00:00"),
     () => {
       at("15 16:40:00")
-      with_plans([term_loan], scheduler => {
-        scheduler.record_finding(each("loan", "term loan"), monday, 1, "desk 1", never_arrived)
-      })
+      find_as([term_loan], each("loan", "term loan"), 1, never_arrived)
     },
   )
 
@@ -141,7 +139,7 @@ test "renamed surpluses that see each other don't both give way" {
 
 test "a replacement that leaves out the oldest name doesn't repeat or lose the day's sweep" {
   begin([no_answer])
-  heir = each(bare_term_loan, Plan { ..loan, name: "senior loan", former_names: ["term loan"] })
+  heir = each(bare_term_loan, senior_loan)
   with_plans([term_loan], scheduler => {
     scheduler.run_until(march("15 16:40:00"))
     scheduler.put_rule(heir.rule())

@@ -6,7 +6,6 @@ import sweeps {
   Timing, Transfer, with_scheduler,
 }
 import tasks
-import time { Date }
 import ../helpers { accept, date, london, sample_rule, sample_transfer, utc, wait_until }
 import ./faulty_journal { FaultyJournal }
 

@@ -4,7 +4,7 @@ import clock { FakeClock }
 import sweeps { FakeJournal, Journal, Outcome, Sweep, Transfer }
 import tasks
 import ./desk { Plan, at, begin, find, loan, monday, never_arrived, report, rest, run, tuesday }
-import ./fake_bank { BankApi, FakeBank, busy, no_answer, send, sent }
+import ./fake_bank { BankApi, FakeBank, busy, no_answer, sent }
 
 with Clock = FakeClock.new(), Journal = FakeJournal {}, BankApi = FakeBank { stated_balance: 5000 }
 

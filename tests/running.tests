@@ -8,7 +8,7 @@ import sweeps {
 import tasks
 import zone { Offset, Zone }
 import ../helpers { date, london, sample_rule, utc, wait_until }
-import ./fake_bank { BankApi, Call, FakeBank, ask_balance, busy, no_answer, send }
+import ./fake_bank { BankApi, Call, FakeBank, ask_balance, busy, send }
 
 with Clock = FakeClock.new(), Journal = FakeJournal {}, BankApi = FakeBank {}
 

@@ -1,10 +1,8 @@
 // A program calls `run_until` in a loop. Each call starts again from an account's first rule.
 
 import sweeps { Account, AmountRule, FakeJournal, Journal, Rule, with_scheduler }
-import tasks
-import time { Date }
 import ../helpers { london, sample_rule, utc, wait_until }
-import ./fake_bank { BankApi, FakeBank, ask_balance, busy, no_answer, send }
+import ./fake_bank { BankApi, FakeBank, ask_balance, send }
 import ./faulty_journal { FaultyJournal }
 
 with Journal = FakeJournal {}, BankApi = FakeBank {}

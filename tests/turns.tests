@@ -5,7 +5,7 @@ import clock { FakeClock }
 import sweeps { FakeJournal, Journal, Outcome, Record, Rule, Transfer }
 import tasks
 import ./desk { Plan, at, begin, loan, march, with_plans }
-import ./fake_bank { BankApi, FakeBank, busy, no_answer, send, sent }
+import ./fake_bank { BankApi, FakeBank, busy, send, sent }
 
 with Clock = FakeClock.new(), Journal = FakeJournal {}, BankApi = FakeBank {}
 
