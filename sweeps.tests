@@ -66,7 +66,7 @@ test "a rule that would replace two is refused for a present name, and not a for
 
 type Letter = a | b | c | d | e
 
-// The model searches a plain list, as the ticket words it.
+// The model searches a plain list, where the scheduler has an index of names.
 test "putting rules agrees with a plain model" (puts: [(Letter, [Letter?; 2]); 8]) {
   with_scheduler(scheduler => {
     scheduler.put_bank(london())

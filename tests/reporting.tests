@@ -1,4 +1,5 @@
-// The simulated clock starts on Monday 2027-03-01, just after 09:00 UTC.
+// What a report says of each sweep. The simulated clock starts on Monday 2027-03-01, just after
+// 09:00 UTC.
 
 import sim
 import sweeps {

@@ -1,4 +1,5 @@
-// The simulated clock starts on Monday 2027-03-01, just after 09:00 UTC.
+// When a rule runs, by its bank's calendar, its waits and the clock. The simulated clock starts on
+// Monday 2027-03-01, just after 09:00 UTC.
 
 import clock { FakeClock }
 import sim
@@ -8,7 +9,7 @@ import sweeps {
 import tasks
 import zone { Offset, Zone }
 import ../helpers { date, london, sample_rule, utc, wait_until }
-import ./fake_bank { BankApi, Call, FakeBank, ask_balance, busy, send }
+import ./fake_bank { BankApi, Call, FakeBank, busy, send }
 
 with Clock = FakeClock.new(), Journal = FakeJournal {}, BankApi = FakeBank {}
 
@@ -140,79 +141,6 @@ test "a bank that hangs holds up no other account" {
   })
 
   expect times(BankApi.executed) == ["daily Mon 16:59"]
-}
-
-test "rules for one account take turns, in order, so its surplus is swept once" {
-  wait_until(each("2027-03-01 16:00:00", "2027-03-01 16:45:00"))
-  with_scheduler(scheduler => {
-    scheduler.put_bank(london())
-    rule = Rule { ..sample_rule("first", send), amount: :surplus(1000, ask_balance) }
-    scheduler.put_rule(rule)
-    scheduler.put_rule(Rule { ..rule, name: "second" })
-    scheduler.put_rule(Rule {
-      ..rule,
-      name: "early",
-      amount: :fixed(500),
-      minutes_before_cutoff: 40,
-    })
-
-    scheduler.run_until(utc("2027-03-01 18:00:00"))
-  })
-
-  expect BankApi.executed.map(call => "{call.transfer.rule} {call.transfer.amount}")
-    == ["early 500", "first 3500"]
-}
-
-test "an account's rules keep their order after the machine has slept into the next day" {
-  wait_until("2027-03-01 16:25:00")
-  Clock.jump_after(30s, 24h + 20m)
-  with_scheduler(scheduler => {
-    scheduler.put_bank(london())
-    rule = Rule { ..sample_rule("rent", send), minutes_before_cutoff: 40 }
-    scheduler.put_rule(rule)
-    scheduler.put_rule(Rule {
-      ..rule,
-      name: "surplus",
-      amount: :surplus(1000, ask_balance),
-      minutes_before_cutoff: 30,
-    })
-
-    scheduler.run_until(utc("2027-03-02 17:00:00"))
-  })
-
-  expect BankApi.executed.map(call => "{call.transfer.rule} {call.transfer.amount}")
-    == ["rent 500", "rent 500", "surplus 3000"]
-}
-
-type Lead = Int where 1 <= it <= 30
-
-test "whenever a day is slept through, the longest lead goes first, and then the first added" (
-  leads: [Lead; 4],
-  minutes_left_at_sleep: Lead,
-  minutes_left_at_waking: Lead,
-) {
-  sim.set_max_delay(0ms)
-  wait_until("2027-03-01 16:00:00")
-
-  // The jump comes just before a minute is up, which is when the scheduler next looks.
-  Clock.jump_after(
-    1h - 1m * minutes_left_at_sleep - 1s,
-    24h + 1m * (minutes_left_at_sleep - minutes_left_at_waking),
-  )
-
-  with_scheduler(scheduler => {
-    scheduler.put_bank(london())
-    rule = sample_rule("daily", send)
-    for index, lead in leads {
-      scheduler.put_rule(Rule { ..rule, name: "{index}", minutes_before_cutoff: lead })
-    }
-
-    scheduler.run_until(utc("2027-03-02 17:00:00"))
-  })
-
-  on_tuesday = BankApi.executed.filter(call => call.transfer.date == date("2027-03-02"))
-  expect on_tuesday.map(call => call.transfer.rule)
-    == [0, 1, 2, 3].sorted_by(index => (-leads[index], index)).map(index => "{index}")
 }
 
 test "setting the clock back doesn't repeat a sweep" {

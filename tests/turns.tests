@@ -2,12 +2,88 @@
 // runs.
 
 import clock { FakeClock }
-import sweeps { FakeJournal, Journal, Outcome, Record, Rule, Transfer }
+import sim
+import sweeps { FakeJournal, Journal, Outcome, Record, Rule, Transfer, with_scheduler }
 import tasks
-import ./desk { Plan, at, begin, loan, march, with_plans }
-import ./fake_bank { BankApi, FakeBank, busy, send, sent }
+import ../helpers { date, london, sample_rule, utc, wait_until }
+import ./desk { Plan, at, begin, loan, march, rest, run, with_plans }
+import ./fake_bank { BankApi, FakeBank, ask_balance, busy, send, sent }
+import ./faulty_journal { FaultyJournal }
 
 with Clock = FakeClock.new(), Journal = FakeJournal {}, BankApi = FakeBank {}
+
+test "rules for one account take turns, in order, so its surplus is swept once" {
+  wait_until(each("2027-03-01 16:00:00", "2027-03-01 16:45:00"))
+  with_scheduler(scheduler => {
+    scheduler.put_bank(london())
+    rule = Rule { ..sample_rule("first", send), amount: :surplus(1000, ask_balance) }
+    scheduler.put_rule(rule)
+    scheduler.put_rule(Rule { ..rule, name: "second" })
+    scheduler.put_rule(Rule {
+      ..rule,
+      name: "early",
+      amount: :fixed(500),
+      minutes_before_cutoff: 40,
+    })
+
+    scheduler.run_until(utc("2027-03-01 18:00:00"))
+  })
+
+  expect BankApi.executed.map(call => "{call.transfer.rule} {call.transfer.amount}")
+    == ["early 500", "first 3500"]
+}
+
+test "an account's rules keep their order after the machine has slept into the next day" {
+  wait_until("2027-03-01 16:25:00")
+  Clock.jump_after(30s, 24h + 20m)
+  with_scheduler(scheduler => {
+    scheduler.put_bank(london())
+    rule = Rule { ..sample_rule("rent", send), minutes_before_cutoff: 40 }
+    scheduler.put_rule(rule)
+    scheduler.put_rule(Rule {
+      ..rule,
+      name: "surplus",
+      amount: :surplus(1000, ask_balance),
+      minutes_before_cutoff: 30,
+    })
+
+    scheduler.run_until(utc("2027-03-02 17:00:00"))
+  })
+
+  expect BankApi.executed.map(call => "{call.transfer.rule} {call.transfer.amount}")
+    == ["rent 500", "rent 500", "surplus 3000"]
+}
+
+type Minutes = Int where 1 <= it <= 30
+
+test "whenever a day is slept through, the longest lead goes first, and then the first added" (
+  leads: [Minutes; 4],
+  minutes_left_at_sleep: Minutes,
+  minutes_left_at_waking: Minutes,
+) {
+  sim.set_max_delay(0ms)
+  wait_until("2027-03-01 16:00:00")
+
+  // The jump comes just before a minute is up, which is when the scheduler next looks.
+  Clock.jump_after(
+    1h - 1m * minutes_left_at_sleep - 1s,
+    24h + 1m * (minutes_left_at_sleep - minutes_left_at_waking),
+  )
+
+  with_scheduler(scheduler => {
+    scheduler.put_bank(london())
+    rule = sample_rule("daily", send)
+    for index, lead in leads {
+      scheduler.put_rule(Rule { ..rule, name: "{index}", minutes_before_cutoff: lead })
+    }
+
+    scheduler.run_until(utc("2027-03-02 17:00:00"))
+  })
+
+  on_tuesday = BankApi.executed.filter(call => call.transfer.date == date("2027-03-02"))
+  expect on_tuesday.map(call => call.transfer.rule)
+    == [0, 1, 2, 3].sorted_by(index => (-leads[index], index)).map(index => "{index}")
+}
 
 // A rule whose bank takes this long to refuse it, every time.
 data Refused { delay: Duration, lead: Int = 30 }
@@ -106,4 +182,110 @@ test "however many retries are overdue, each rule gets its first attempt" (
   late = List.filled(latecomers, Refused { delay: 1s * delay, lead: latecomers + lead })
   run_in_a_loop(early + late, [], 1s * length)
   expect Journal.records.count(record => record.attempt == 1) == crowd + latecomers
+}
+
+// Runs this many fixed rules until they've all been swept, or the cutoff has passed. A surplus rule
+// needs whole dates, which never come, so it uses up time and makes no attempt.
+fn sweep_with_slow_reads(
+  rule_count: Size,
+  read_time: Duration,
+  run_length: Duration,
+  has_surplus_first: Bool = false,
+) {
+  at("15 16:30:00")
+  fixed = List.filled_by(rule_count, number => Plan { ..loan, name: "{number}" })
+  with Journal = FaultyJournal { sweep_read_time: read_time, date_read_time: forever } {
+    with_plans(if has_surplus_first { [rest] + fixed } else { fixed }, scheduler => {
+      while BankApi.executed.size < rule_count and Clock.now() < march("15 17:00:00") {
+        scheduler.run_until(Clock.now() + run_length)
+      }
+    })
+  }
+}
+
+test "runs of a second reach the last of an account's hundred rules" {
+  sweep_with_slow_reads(100, 20ms, 1s)
+  expect BankApi.executed.size == 100
+}
+
+type RuleCount = Int where 1 <= it <= 12
+type Milliseconds = Int where 1 <= it <= 2000
+
+test "however short the runs are, each sweep is executed once and in order" (
+  rule_count: RuleCount,
+  read_time: Milliseconds,
+  run_length: Milliseconds,
+  has_surplus_first: Bool,
+) {
+  sweep_with_slow_reads(rule_count, 1ms * read_time, 1ms * run_length, has_surplus_first)
+  expect BankApi.executed.map(call => call.transfer.rule)
+    == List.filled_by(rule_count, number => "{number}")
+}
+
+// The rest are about a run whose end has already come. Each account that was due gets one turn.
+
+test "a caller that keeps asking for a run until the present gets its sweep" {
+  begin([])
+  at("15 16:00:05")
+  with_plans([loan], scheduler => {
+    while Clock.now() < march("15 17:01:00") {
+      scheduler.run_until(Clock.now())
+      _ = tasks.sleep(10s)
+    }
+  })
+
+  expect sent() == ["15 16:30:05 loan 500"]
+}
+
+test "a run whose end has passed sends only what was due before it" {
+  begin([])
+  at("15 16:40:00")
+  run([loan], "15 16:20:00")
+  expect sent() == []
+  run([loan], "15 16:35:00")
+  expect sent() == ["15 16:40:00 loan 500"]
+}
+
+test "a run whose end has passed sends nothing at the cutoff, or for the day before" {
+  begin([])
+  at(each("15 17:00:00", "16 16:40:00"))
+  run([loan], "15 16:35:00")
+  expect sent() == []
+}
+
+// These count from 16:59:00, when the rule's one minute begins.
+type Tick = Int where -2 <= it <= 13
+type Refusals = Int where 0 <= it <= 3
+
+fn moment_of(tick: Int) -> Moment { march("15 16:59:00") + 5s * tick }
+
+test "whenever a run is called, it makes an attempt exactly if one fell due before its end" (
+  refusals: Refusals,
+  call: Tick,
+  end: Tick,
+  is_surplus: Bool,
+) {
+  begin(List.filled(refusals, busy))
+  due = moment_of([0, 1, 3, 7][refusals])
+  plan = if is_surplus { rest } else { loan }
+  with_plans([Plan { ..plan, lead: 1 }], scheduler => {
+    if refusals > 0 {
+      scheduler.run_until(moment_of([0, 1, 3][refusals - 1]) + 1ms)
+    }
+
+    _ = tasks.sleep(moment_of(call) - Clock.now())
+    is_owed = due < moment_of(end) and Clock.now() < march("15 17:00:00")
+    scheduler.run_until(moment_of(end))
+    expect sent().size == refusals + if is_owed { 1 } else { 0 }
+  })
+}
+
+test "an attempt that couldn't be recorded isn't the one that an account is owed" {
+  begin([])
+  at("15 16:40:00")
+  with Journal = FaultyJournal { refused_name: "fees" } {
+    run([Plan { ..loan, name: "fees" }, loan], each("15 16:40:00", "15 16:35:00"))
+  }
+
+  expect sent() == ["15 16:40:00 loan 500"]
 }
