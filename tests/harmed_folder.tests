@@ -1,35 +1,25 @@
-// What runs, reports and the list to chase make of a folder journal that's been harmed by hand.
+// What runs, reports and the list to chase make of a folder journal whose files have been damaged,
+// misplaced or lost.
 
 import clock { FakeClock }
-import codec
-import grants
+import file_details
 import io
-import sha256
-import sweeps { Finding, FolderJournal, Journal, JournalUnreadable, Record, State, Sweep }
+import sweeps { Finding, Journal, JournalUnreadable, Record, State, Sweep }
 import system { FakeDisk, FakeLog }
+import tasks
 import time { Date }
 import ../helpers { sample_transfer }
 import ./desk {
-  at, bare_term_loan, begin, find, loan, monday, never_arrived, report, run, term_loan, to_chase,
+  at, bare_term_loan, begin, find, loan, monday, record_of, report, run, term_loan, to_chase,
 }
 import ./fake_bank { BankApi, FakeBank, busy, no_answer, sent }
+import ./journal_files {
+  contents_of, file_of, finding_of, new_journal, open_journal, overwrite, remove,
+  run_loan_in_folder,
+}
 
 with Clock = FakeClock.new(), BankApi = FakeBank {}, Log = FakeLog {}
 with Fs, Disk, FileInfo, FileControl = FakeDisk.new()
-
-fn new_journal() -> FolderJournal {
-  io.make_folders("journal")
-  FolderJournal(grants.writable("journal"))
-}
-
-// Returns a file's name within the journal.
-fn file_of(rule: Str, attempt: Int, folder: Str = "2027-03-15") -> Text {
-  "{folder}/{codec.hex(sha256.sha256(rule))}-{attempt}.json"
-}
-
-fn contents_of(file: Str) -> List<u8> { Fs.files["journal/{file}"] }
-fn remove(file: Str) { _ = Fs.files.swap_remove("journal/{file}") }
-fn overwrite(file: Str, contents: [u8]) { Fs.files["journal/{file}"] = copy contents }
 
 fn expect_fault_in(file: Str, date: Date = monday) {
   expect report([loan], date) fails JournalUnreadable { reason } and reason.contains(file)
@@ -75,16 +65,7 @@ fn Place.file(self) -> Text {
   file_of(@rule, @attempt, if @is_finding { "{@date()}-findings" } else { "{@date()}" })
 }
 
-fn Place.finding(self) -> Finding {
-  Finding {
-    rule: @rule,
-    date: @date(),
-    attempt: @attempt,
-    verdict: never_arrived,
-    recorded_by: "desk 1",
-    at: Clock.now(),
-  }
-}
+fn Place.finding(self) -> Finding { Finding { ..finding_of(@rule, @attempt), date: @date() } }
 
 // Gives each of these sweeps this many attempts, with a finding for each. Returns all their places.
 fn fill(rules: [Text], days: [Int], attempts: Int) -> List<Place> {
@@ -220,4 +201,113 @@ test "a lost record that a link leads to is a fault, and doesn't repeat the swee
     expect sent() == ["15 16:30:00 term loan 500"]
     expect_fault_in(file_of("loan", 1))
   }
+}
+
+test "a record that can't be opened isn't taken for one that's absent" {
+  with Journal = new_journal() {
+    record = record_of("loan", 1, :no_surplus)
+    expect Journal.add(record) == :added
+    for name in io.list_names("journal/2027-03-15") {
+      io.remove("journal/2027-03-15/{name}")
+      io.make_folders("journal/2027-03-15/{name}")
+    }
+
+    expect Journal.read_sweep("loan", record.date) is :down(_)
+  }
+}
+
+test "a damaged record stops its sweep and its report" {
+  with Journal = new_journal() { _ = Journal.add(record_of("loan", 1, :no_surplus)) }
+  for _, edit contents in Fs.files { contents.truncate(10) }
+
+  at("15 16:59:50")
+  expect run_loan_in_folder() fails JournalUnreadable { .. }
+  expect BankApi.received.is_empty()
+}
+
+test "removing a refusal's record doesn't hide the acceptance that followed it" {
+  io.make_folders("journal")
+  BankApi.answers = [busy]
+  at("15 16:59:00")
+  tasks.limit_waits(20s, () => _ = run_loan_in_folder()) catch _ {}
+  remove(file_of("loan", 1))
+
+  expect run_loan_in_folder() fails JournalUnreadable { reason } and reason.contains("-1.json")
+  expect BankApi.executed.size == 1
+}
+
+type Harm = removed | cut_short | emptied
+
+test "harm to any one of a sweep's earlier records is a fault, and not a shorter history" {
+  io.make_folders("journal")
+  count = each(2..=4)
+  with Journal = open_journal() {
+    for attempt in 1..=count {
+      expect Journal.add(record_of("loan", attempt, :no_balance("offline"))) == :added
+    }
+
+    file = file_of("loan", each(1..count))
+    match each(Harm.all) {
+      :removed => remove(file)
+      :cut_short => overwrite(file, contents_of(file).first_items(40))
+      :emptied => overwrite(file, "")
+    }
+
+    expect Journal.read_sweep("loan", monday) is :down(_)
+  }
+}
+
+test "a damaged finding is a fault, and not an attempt with no finding" {
+  with Journal = new_journal() {
+    finding = finding_of("loan", 1)
+    expect Journal.add(record_of("loan", 1, :submitting(sample_transfer()))) == :added
+    expect Journal.add_finding(finding) is :stored(_)
+    for name in io.list_names("journal/2027-03-15-findings") {
+      io.save("journal/2027-03-15-findings/{name}", each("", "\{}"))
+    }
+
+    expect Journal.read_sweep("loan", finding.date) is :down(_)
+    expect Journal.read_date(finding.date) is :down(_)
+    expect Journal.add_finding(finding) is :down(_)
+  }
+}
+
+test "a finding whose record has been removed isn't left for a new attempt" {
+  with Journal = new_journal() {
+    expect Journal.add(record_of("loan", 1, :submitting(sample_transfer()))) == :added
+    expect Journal.add_finding(finding_of("loan", 1)) is :stored(_)
+    remove(file_of("loan", 1))
+    expect Journal.read_sweep("loan", monday) is :down(_)
+  }
+}
+
+test "without its folder, nothing is submitted or reported as missed" {
+  at("15 16:59:50")
+  expect run_loan_in_folder() fails JournalUnreadable { .. }
+  expect BankApi.received.is_empty()
+}
+
+test "a link to a folder that has gone isn't taken for an empty journal" {
+  io.make_folders("disk/journal")
+  file_details.make_symlink("disk/journal", "journal")
+  at("15 16:59:50")
+  expect run_loan_in_folder() is [Sweep { status: :swept(..), .. }]
+
+  io.rename("disk", "unmounted")
+  expect run_loan_in_folder() fails JournalUnreadable { .. }
+  with Journal = open_journal() { expect Journal.read_sweep("loan", monday) is :down(_) }
+}
+
+test "a folder that goes after a sweep's records were read isn't made again" {
+  with Journal = new_journal() {
+    record = record_of("loan", 1, :no_surplus)
+    expect Journal.read_sweep("loan", record.date) == :records([], [])
+    io.rename("journal", "unmounted")
+    expect Journal.read_sweep("loan", record.date) is :down(_)
+    expect Journal.add(record) is :down(_)
+    expect Journal.update(record) is :down(_)
+    expect Journal.add_finding(finding_of("loan", 1)) is :down(_)
+  }
+
+  expect not io.exists("journal")
 }
