@@ -1,10 +1,13 @@
 // A surplus leaves enough for the reserve, and for every fixed sweep that's ahead of it that day.
 
 import sim
-import sweeps { FakeJournal, Journal, Sweep }
+import sweeps { FakeJournal, Journal, Outcome, Sweep, Transfer }
 import tasks
-import ./desk { Plan, at, friday, loan, march, monday, monday_afternoon, rest, run, run_and_report }
-import ./fake_bank { BankApi, FakeBank, busy, executed, no_answer }
+import ./desk {
+  Plan, at, begin, find, friday, loan, march, monday, monday_afternoon, never_arrived, report, rest,
+  run, run_and_report,
+}
+import ./fake_bank { BankApi, FakeBank, busy, executed, no_answer, sent }
 
 with Clock = monday_afternoon(), Journal = FakeJournal {}, BankApi = FakeBank {}
 
@@ -88,6 +91,39 @@ test "a fixed sweep that was sent from the rule's earlier account isn't held bac
   run([Plan { ..loan, account: "other", is_answered: each(true, false) }], "15 16:31:00")
   run([loan, rest])
   expect BankApi.received.map(call => call.transfer.amount) == [500, 4000]
+}
+
+test "a fixed sweep that's found not executed is held back as owed, and only on its own date" {
+  begin([no_answer])
+  BankApi.stated_balance = 5000
+  plans = [Plan { ..loan, last_date: monday }, Plan { ..rest, lead: 10 }]
+  run(plans, "15 16:40:00")
+  find("loan", 1, never_arrived)
+
+  // "loan" has 6 retries before 16:50, and 2 after it.
+  refusal = Outcome.failed("refused")
+  BankApi.answers.extend(List.filled(6, refusal) + [:accepted("ok"), refusal, refusal])
+  run(plans, "15 17:00:00")
+  expect report(plans) is [
+    Sweep { status: :missed(_), .. },
+    Sweep { status: :swept(Transfer { amount: 3500, .. }, _), .. },
+  ]
+
+  BankApi.stated_balance = 1500
+  run(plans, "16 17:00:00")
+  expect sent().filter(line => line.contains("rest"))
+    == ["15 16:50:00 rest 3500", "16 16:50:00 rest 500"]
+}
+
+test "a fixed sweep that's found executed is no longer held back" {
+  begin([no_answer])
+  BankApi.stated_balance = 5000
+  plans = [loan, Plan { ..rest, lead: 10 }]
+  run(plans, "15 16:40:00")
+  find("loan", 1, :executed("REF1"))
+  BankApi.stated_balance = 4500
+  run(plans, "15 17:00:00")
+  expect sent() == ["15 16:30:00 loan 500", "15 16:50:00 rest 3500"]
 }
 
 test "fixed sweeps may add up to more than an Int holds" {

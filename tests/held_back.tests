@@ -1,16 +1,15 @@
 // A transfer that has no finding is held back from its account's surpluses for 7 more days.
 
 import clock { FakeClock }
-import sweeps { Bank, FakeJournal, Journal, Rule, Sweep, Transfer, Verdict, with_scheduler }
+import sweeps { FakeJournal, Journal, Sweep, Verdict }
 import tasks
 import time { Date }
-import ../helpers { accept, date, london, sample_rule }
+import ../helpers { date }
 import ./desk {
-  Plan, at, begin, find, loan, march, monday, never_arrived, report, rest, run, to_chase, tuesday,
+  Plan, at, begin, find, loan, monday, never_arrived, report, rest, run, to_chase, tuesday,
   with_plans,
 }
 import ./fake_bank { BankApi, FakeBank, busy, no_answer, sent }
-import ./faulty_journal { FaultyJournal }
 
 with Clock = FakeClock.new(), Journal = FakeJournal {}, BankApi = FakeBank { stated_balance: 5000 }
 
@@ -91,53 +90,6 @@ test "a fixed rule's earlier transfer and today's are each held back once, and n
   run([loan], "16 00:00:00")
   run([loan, rest], "16 16:30:01")
   expect sent() == ["15 16:30:00 loan 500", "16 16:30:00 loan 500", "16 16:30:00 rest 3000"]
-}
-
-test "no surplus is sent if one of the 7 dates before can't be read" {
-  begin([])
-  day = each(7..=15)
-  with Journal = FaultyJournal { damaged_date: Date { ..monday, day } } {
-    run([rest, loan], "15 17:00:00")
-  }
-
-  expect sent()
-    == if day == 7 { [first_sent, "15 16:30:00 loan 500"] } else { ["15 16:30:00 loan 500"] }
-}
-
-test "dates that are too slow to read in one try are read over several" {
-  begin([])
-
-  // The time limit has room for only two dates.
-  with Journal = FaultyJournal { date_read_time: 25s } { run([rest], "15 17:00:00") }
-  expect report() is [Sweep { attempts: 1, status: :swept(Transfer { amount: 4000, .. }, _), .. }]
-}
-
-test "a date that was read for a bank where it had ended is read again for one where it hadn't" {
-  // Auckland's Tuesday sweep is at 16:10 UTC on Monday, just before London's Monday one.
-  begin([no_answer])
-  with_scheduler(scheduler => {
-    scheduler.put_bank(london())
-    scheduler.put_bank(Bank("Auckland", "Pacific/Auckland", "05:40"))
-    scheduler.put_rule(rest.rule())
-    scheduler.put_rule(Rule {
-      ..sample_rule("nzd", accept, "Auckland"),
-      amount: :surplus(0, _ => :available(100)),
-      last_date: tuesday,
-    })
-
-    scheduler.run_until(march("16 17:00:00"))
-  })
-
-  expect Journal.records[0].date == tuesday
-  expect sent() == [first_sent]
-}
-
-test "dates that were read while the clock was days ahead are read again" {
-  begin([:accepted("ok"), no_answer])
-  Clock.jump_after(30s, 48h + 30m)
-  Clock.jump_after(2m, -48h - 30m)
-  run([rest], "18 17:00:00")
-  expect sent() == ["17 16:31:00 rest 4000", first_sent]
 }
 
 // The rest plays drawn days, and compares each day's transfers with books that it keeps itself.

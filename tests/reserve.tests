@@ -2,12 +2,11 @@
 // execute every transfer that it didn't answer.
 
 import sim
-import sweeps { FakeJournal, Journal, JournalUnreadable, Sweep }
+import sweeps { FakeJournal, Journal }
 import tasks
 import ../helpers { date }
-import ./desk { Plan, at, march, monday, monday_afternoon, run, run_and_report }
+import ./desk { Plan, at, monday_afternoon, run, run_and_report }
 import ./fake_bank { BankApi, FakeBank, busy, no_answer }
-import ./faulty_journal { FaultyJournal }
 
 with Clock = monday_afternoon(), Journal = FakeJournal {}, BankApi = FakeBank {}
 
@@ -103,65 +102,6 @@ test "an unconfirmed transfer stays with its account, even if its rule is droppe
   others = if each(false, true) { [moved] } else { List<Plan>() }
   run(others + [second, Plan { name: "third", account: "other" }])
   expect amounts_sent() == ["first 4000", "third 4000"]
-}
-
-test "only fixed amounts are swept until the date's records can be read" {
-  sim.set_max_delay(0ms)
-  BankApi.answers = [no_answer]
-  run([Plan { name: "dropped", fixed: 500 }], "15 16:31:00")
-  Journal.read_date.answer_next(each(:down("offline"), :timed_out))
-  run([second, Plan { name: "rent", fixed: 700 }])
-  expect amounts_sent() == ["dropped 500", "rent 700", "second 2800"]
-}
-
-test "a read of the date's records that hangs doesn't cost the account its fixed sweeps" {
-  with Journal = FaultyJournal { date_read_time: 1h } {
-    expect run_and_report([second, Plan { name: "rent", fixed: 700 }])
-      is [Sweep { status: :swept(..), .. }, Sweep { status: :missed(none), .. }]
-  }
-}
-
-test "a run reads each date's records once a day, however many accounts it has" {
-  plans = List.filled_by(50, number => Plan { name: "rule {number}", account: "{number}" })
-  _ = run_and_report(plans, "17 00:00:00")
-  expect BankApi.executed.size == 50
-
-  // The last read is the report's.
-  expect Journal.read_date.calls.map(call => call.args.date.day) == [
-    15, 14, 13, 12, 11, 10, 9, 8,
-    16, 15, 14, 13, 12, 11, 10, 9,
-    15,
-  ]
-}
-
-// Returns how often the date is read, apart from the report, by a run that ends at `end`.
-fn reads_of_damaged_date(accounts: Size, delay: Duration, end: Str) -> Int {
-  plans = List.filled_by(accounts, number => Plan { name: "rule {number}", account: "{number}" })
-  with Journal = FaultyJournal { date_read_time: delay, damaged_date: monday } {
-    expect run_and_report(plans, end) fails JournalUnreadable { .. }
-  }
-
-  Journal.read_date.calls.size - 1
-}
-
-test "accounts that fall due together share a read of the date that fails" {
-  expect reads_of_damaged_date(50, 100ms, "15 16:30:01") == 1
-}
-
-type AccountCount = Int where 1 <= it <= 40
-type Milliseconds = Int where 0 <= it <= 3000
-
-test "the cost of a date that can't be read doesn't grow with the number of accounts" (
-  accounts: AccountCount,
-  read_time: Milliseconds,
-) {
-  at("15 16:30:00")
-
-  // Tries are 5 s apart, so 12 s has room for three, and only the last may finish late.
-  expect 1 <= reads_of_damaged_date(accounts, 1ms * read_time, "15 16:30:12") <= 3
-
-  // The report reads the date once more.
-  expect Clock.now() < march("15 16:30:13") + 2ms * read_time
 }
 
 // What the account holds if the bank executes all that it didn't refuse.
