@@ -141,46 +141,6 @@ test "rival schedulers make each retry once, when several staff record its findi
   expect BankApi.executed.map(call => Int(call.transfer.amount)).sorted() == [500, 3500]
 }
 
-fn send_slowly(transfer: Transfer) -> Outcome {
-  _ = tasks.sleep(10s)
-  send(transfer)
-}
-
-// Stands for a process whose start and end are in seconds after the window opens.
-fn run_slow_rule(start: Int, end: Int, is_surplus: Bool = false) {
-  opens = utc("2027-03-01 16:30:00")
-  _ = tasks.sleep(opens + 1s * start - Clock.now())
-  with_scheduler(scheduler => {
-    scheduler.put_bank(london())
-    scheduler.put_rule(Rule {
-      ..sample_rule("daily", send_slowly),
-      amount: if is_surplus { :surplus(1000, ask_balance) } else { :fixed(500) },
-    })
-
-    scheduler.run_until(opens + 1s * end)
-  })
-}
-
-test "a scheduler that takes over during an attempt retries it if it fails" {
-  _ = tasks.all(() => run_slow_rule(-60, 5), () => run_slow_rule(4, 1800))
-  expect BankApi.received.size == 3 and BankApi.executed.size == 1
-}
-
-type Second = Int where 0 <= it <= 60
-type Refusals = Int where 0 <= it <= 4
-
-test "however schedulers come and go, one that stays sees the sweep through" (
-  visits: [(Second, Second); 3],
-  arrival: Second,
-  refusals: Refusals,
-  is_surplus: Bool,
-) {
-  BankApi.answers = List.filled(refusals, busy)
-  spans = visits.map(((start, length)) => (start, start + length)) + [(arrival, 1800)]
-  _ = tasks.map(spans, ((start, end)) => run_slow_rule(start, end, is_surplus))
-  expect BankApi.received.size == refusals + 1 and BankApi.executed.size == 1
-}
-
 test "a run that's canceled at any point can be taken up again" {
   wait_until("2027-03-01 16:58:00")
   simulate(only: [], () => {

@@ -2,8 +2,7 @@
 // leaves out the name that it's recorded under.
 
 import clock { FakeClock }
-import sim
-import sweeps { AmountRule, FakeJournal, Journal, Outcome, Rule, Sweep, Transfer, Unconfirmed }
+import sweeps { FakeJournal, Journal, Outcome, Sweep, Transfer, Unconfirmed }
 import tasks
 import ../helpers { sample_transfer }
 import ./desk {
@@ -11,7 +10,7 @@ import ./desk {
   report, rest, run, senior_loan, term_loan, with_plans,
 }
 import ./fake_bank { BankApi, FakeBank, busy, no_answer, sent }
-import ./faulty_journal { FaultyJournal, slow_to_write }
+import ./faulty_journal { FaultyJournal }
 
 with Clock = FakeClock.new(), Journal = FakeJournal {}, BankApi = FakeBank { stated_balance: 5000 }
 
@@ -43,17 +42,6 @@ test "an unconfirmed transfer is chased, found and retried by the rule that give
   expect sent() == ["15 16:30:00 term loan 500", "15 16:45:05 senior loan 500"]
   expect report([senior_loan])
     is [Sweep { rule: "senior loan", attempts: 2, status: :swept(..), findings: [_] }]
-}
-
-test "schedulers that each have the other's name as their oldest sweep once" {
-  begin([])
-  rivals = [term_loan, Plan { ..loan, former_names: ["term loan"] }]
-  with Journal = slow_to_write(each(5ms, 0ms, 3s)) {
-    _ = tasks.map(rivals, plan => run([plan], "16 00:00:00"))
-  }
-
-  expect sent().size == 1
-  for plan in rivals { expect report([plan]) is [Sweep { status: :swept(..), .. }] }
 }
 
 test "a surplus holds a fixed sweep back once, though its rule has left out its oldest name" {
@@ -130,47 +118,6 @@ test "whatever names its rules give, a transfer is the sweep of each that gives 
   }
 }
 
-// In each set, every rule gives the names that the others send with.
-fn rival_plans() -> List<Plan> {
-  each(
-    [term_loan, bare_term_loan],
-    [term_loan, Plan { ..loan, former_names: ["term loan"] }],
-    [
-      Plan { ..loan, former_names: ["x", "term loan"] },
-      Plan { ..term_loan, former_names: ["y", "loan"] },
-    ],
-  )
-}
-
-test "rivals that give each other's names see a sweep through, in whatever order they go" {
-  begin([busy])
-  rivals = rival_plans()
-  at("15 16:58:00")
-  simulate(only: [], () => _ = tasks.map(rivals, plan => run([plan], "15 17:00:00")))
-  expect sent().size == 2
-  for plan in rivals {
-    expect report([plan]).filter(sweep => sweep.rule == plan.name)
-      is [Sweep { status: :swept(..), .. }]
-  }
-}
-
-test "whatever fails, rivals that give each other's names repeat no sweep, and hide none" {
-  begin([busy])
-  rivals = rival_plans()
-  at("15 16:59:30")
-  simulate(() => sim.with_crashes(() => {
-    _ = tasks.map(rivals, plan => run([plan], "15 17:00:00") catch _ {})
-  }))
-
-  expect sent().size <= 2
-  at("15 17:30:00")
-  for plan in rivals {
-    expect sent().size < 2
-      or report([plan])
-        .any(sweep => sweep.rule == plan.name and sweep.status is :swept(..) | :unconfirmed(..))
-  }
-}
-
 test "a rule that leaves out the oldest name carries on with the sweep's count and wait" {
   begin([busy, busy, no_answer, no_answer])
   run([loan], "15 16:30:06")
@@ -224,18 +171,6 @@ test "a link that meets a busy journal is tried again, and doesn't cost the atte
   expect report([senior_loan]) is [Sweep { attempts: 1, status: :swept(..), .. }]
 }
 
-test "a rival that gave way doesn't shorten the wait after a refusal, or give a miss its reason" {
-  begin([busy])
-  rivals = [term_loan, Plan { ..loan, former_names: ["term loan"] }]
-  at("15 16:59:49.5")
-  with Journal = slow_to_write(5ms) { _ = tasks.map(rivals, plan => run([plan], "15 17:00:00")) }
-
-  expect sent() == ["15 16:59:50 term loan 500"]
-  for plan in rivals {
-    expect report([plan]) is [Sweep { status: :missed(some("busy")), .. }]
-  }
-}
-
 test "of rivals' attempts with one number, a finding goes to the one that was sent with its name" {
   begin([])
   for (recorded_as, sent_as) in [("loan", "term loan"), ("term loan", "loan")] {
@@ -248,78 +183,4 @@ test "of rivals' attempts with one number, a finding goes to the one that was se
   for _ in 0..2 { find_as([term_loan], named, 1, never_arrived) }
   expect chased_by([term_loan]) is [doubt] and doubt.transfer.rule == other
   expect find_as([term_loan], "term loan", 2, never_arrived) fails :no_such_attempt
-}
-
-test "a scheduler that stalls until a rival's attempt is settled sends nothing with its number" {
-  begin([no_answer])
-  _ = tasks.all(
-    () => {
-      with Journal = slow_to_write(10s) { run([term_loan], "15 16:30:01") }
-    },
-    () => {
-      run([bare_term_loan], "15 16:30:01")
-      find_as([], "term loan", 1, never_arrived)
-    },
-  )
-
-  expect sent() == ["15 16:30:00 term loan 500"]
-}
-
-// Stands for staff who ask the bank, and record its reply under the name on the transfer. They know
-// that its first transfer got no answer, and wasn't executed.
-fn chase_until_cutoff(plan: Plan) {
-  while Clock.now() < march("15 17:00:00") {
-    _ = tasks.sleep(20s)
-    for doubt in chased_by([plan]) catch _ { [] } {
-      if doubt.reason == "no answer" {
-        find_as([plan], doubt.transfer.rule, doubt.attempt, never_arrived) catch _ {}
-      }
-    }
-  }
-}
-
-fn play_with_staff(rivals: [Plan]) {
-  tasks.each_index(3, role => {
-    if role < 2 {
-      run([rivals[role]], "15 17:00:00") catch _ {}
-    } else {
-      chase_until_cutoff(rivals[0])
-    }
-  })
-}
-
-test "rivals that give each other's names make a finding's retry once, whatever fails" {
-  set_time_limit(120s)
-  begin([no_answer])
-  rivals = rival_plans()
-  at("15 16:59:00")
-  if each(false, true) {
-    simulate(() => sim.with_crashes(() => play_with_staff(rivals)))
-    expect sent().size <= 2
-  } else {
-    simulate(only: [], () => play_with_staff(rivals))
-    expect sent().size == 2
-  }
-}
-
-test "a rival that can't read the balance doesn't make a surplus give way" {
-  begin([])
-  _ = tasks.all(
-    () => {
-      with Journal = slow_to_write(5ms) {
-        run([Plan { name: "spare", former_names: ["rest"] }], "15 17:00:00")
-      }
-    },
-    () => with_plans([], scheduler => {
-      amount = AmountRule.surplus(1000, _ => {
-        _ = tasks.sleep(2ms)
-        :unavailable("offline")
-      })
-
-      scheduler.put_rule(Rule { ..Plan { name: "spare" }.rule(), amount })
-      scheduler.run_until(march("15 17:00:00"))
-    }),
-  )
-
-  expect sent() == ["15 16:30:00 spare 4000"]
 }

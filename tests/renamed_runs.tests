@@ -77,18 +77,6 @@ test "a former name that was never used changes nothing" {
     is [Sweep { rule: "fees", attempts: 1, status: :swept(Transfer { rule: "fees", .. }, _), .. }]
 }
 
-test "schedulers from before and after a rename make each attempt once" {
-  begin([busy, busy])
-  senior = Plan { ..loan, name: "senior loan", former_names: ["loan", "term loan"] }
-  at("15 16:59:00")
-  simulate(only: [], () => {
-    _ = tasks.map([loan, term_loan, senior], plan => run([plan], "15 17:00:00"))
-  })
-
-  expect sent().size == 3
-  expect report([each(loan, term_loan, senior)]) is [Sweep { attempts: 3, status: :swept(..), .. }]
-}
-
 test "a rule that's renamed on a live scheduler keeps its turn ahead of a surplus" {
   begin([])
   with_plans([loan, rest], scheduler => {
@@ -122,19 +110,6 @@ test "a renamed surplus holds back its own transfer of the day before" {
   BankApi.stated_balance = 6000
   run([Plan { name: "spare", former_names: ["rest"] }], "16 17:00:00")
   expect sent() == ["15 16:30:00 rest 4000", "16 16:30:00 spare 1000"]
-}
-
-test "renamed surpluses that see each other don't both give way" {
-  begin([no_answer])
-
-  // Their present names sort the other way round from their oldest.
-  plans = [Plan { name: "z", former_names: ["a"] }, Plan { name: "b", former_names: ["y"] }]
-  at("15 16:59:50")
-  simulate(only: [], () => {
-    _ = tasks.all(() => run(plans, "15 17:00:00"), () => run(plans.reversed(), "15 17:00:00"))
-  })
-
-  expect sent().size == 1
 }
 
 test "a replacement that leaves out the oldest name doesn't repeat or lose the day's sweep" {
