@@ -1,13 +1,12 @@
-// A transfer is the sweep of each rule that gives the name it was sent with, even if that rule
-// leaves out the name that it's recorded under.
+// A link makes a transfer the sweep of each rule that gives the name it was sent with, even if that
+// rule leaves out the name that it's recorded under.
 
 import clock { FakeClock }
-import sweeps { FakeJournal, Journal, Outcome, Sweep, Transfer, Unconfirmed }
+import sweeps { FakeJournal, Journal, Outcome, Sweep, Unconfirmed }
 import tasks
-import ../helpers { sample_transfer }
 import ./desk {
-  Plan, at, bare_term_loan, begin, chased_by, find_as, loan, march, never_arrived, record_of,
-  report, rest, run, senior_loan, term_loan, with_plans,
+  Plan, at, bare_term_loan, begin, chased_by, find_as, loan, march, monday, never_arrived, report,
+  rest, run, senior_loan, term_loan, with_plans,
 }
 import ./fake_bank { BankApi, FakeBank, busy, no_answer, sent }
 import ./faulty_journal { FaultyJournal }
@@ -16,15 +15,16 @@ with Clock = FakeClock.new(), Journal = FakeJournal {}, BankApi = FakeBank { sta
 
 test "a restart without the oldest name doesn't repeat the sweep, or report it as missed" {
   begin([:accepted("REF1")])
-  heir = each(senior_loan, bare_term_loan)
+  successor = each(senior_loan, bare_term_loan)
   run([term_loan], "15 16:40:00")
-  if each(true, false) { run([heir], "15 18:00:00") } else { at("16 09:00:00") }
-  first = report([heir])
-  expect first is [Sweep { rule, attempts: 1, status: :swept(_, "REF1"), .. }] and rule == heir.name
+  if each(true, false) { run([successor], "15 18:00:00") } else { at("16 09:00:00") }
+  first = report([successor])
+  expect first is [Sweep { rule, attempts: 1, status: :swept(_, "REF1"), .. }]
+    and rule == successor.name
 
-  run([heir], "16 18:00:00")
-  expect report([heir]) == first
-  expect sent() == ["15 16:30:00 term loan 500", "16 16:30:00 {heir.name} 500"]
+  run([successor], "16 18:00:00")
+  expect report([successor]) == first
+  expect sent() == ["15 16:30:00 term loan 500", "16 16:30:00 {successor.name} 500"]
 }
 
 test "an unconfirmed transfer is chased, found and retried by the rule that gives its name" {
@@ -71,13 +71,13 @@ test "whatever names its rules give, a transfer is the sweep of each that gives 
   begin([])
 
   // These sent the transfers that were, or may have been, made.
-  var senders = List<Plan>()
+  var have_sent = List<Plan>()
   for index, restart in restarts {
     at("15 16:{30 + 5 * index}:01")
     plan = restart.plan()
-    has_sent = senders.any(sender => plan.gives(sender.name))
+    has_sent = have_sent.any(other => plan.gives(other.name))
     is_new =
-      not senders.any(sender => (sender.former_names + [sender.name]).any(name => plan.gives(name)))
+      not have_sent.any(other => (other.former_names + [other.name]).any(name => plan.gives(name)))
     earlier = sent().size
     outcome: Outcome = match restart.answer {
       :accepted => :accepted("ok")
@@ -94,14 +94,14 @@ test "whatever names its rules give, a transfer is the sweep of each that gives 
       expect not has_sent
 
       // It's chased and found by a rule that gives no other name.
-      heir = Plan { ..loan, name: "heir", former_names: [plan.name] }
-      [doubt] =
-        chased_by([heir]).filter(sweep => sweep.rule == "heir") else panic("it's not listed")
-      find_as([heir], "heir", doubt.attempt, never_arrived)
+      successor = Plan { ..loan, name: "successor", former_names: [plan.name] }
+      [doubt] = chased_by([successor]).filter(sweep => sweep.rule == "successor")
+        else panic("it's not listed")
+      find_as([successor], "successor", doubt.attempt, never_arrived)
       expect chased_by([plan]).all(sweep => sweep.rule != plan.name)
     } else {
       expect not has_sent
-      if restart.answer != :refused { senders.push(plan) }
+      if restart.answer != :refused { have_sent.push(plan) }
     }
   }
 
@@ -109,10 +109,9 @@ test "whatever names its rules give, a transfer is the sweep of each that gives 
   for restart in restarts {
     plan = restart.plan()
     reported = report([plan]).filter(sweep => sweep.rule == plan.name)
-    for sender in senders.filter(sender => plan.gives(sender.name)) {
+    for other in have_sent.filter(other => plan.gives(other.name)) {
       expect reported.any(
-        sweep => sweep.status is :swept(sent, _) | :unconfirmed(sent, _)
-          and sent.rule == sender.name
+        sweep => sweep.status is :swept(sent, _) | :unconfirmed(sent, _) and sent.rule == other.name
       )
     }
   }
@@ -131,23 +130,6 @@ test "a rule that leaves out the oldest name carries on with the sweep's count a
   expect sent()[2..] == ["15 16:30:15 term loan 500", "15 16:40:20 term loan 500"]
   expect chased_by([bare_term_loan]) is [Unconfirmed { attempt: 4, .. }]
   expect report([bare_term_loan]) is [Sweep { attempts: 4, findings: [_], .. }]
-}
-
-test "where two rules could own a transfer, neither sends again, and it's chased once" {
-  begin([no_answer])
-  run([term_loan], "15 16:40:00")
-  plans = each([loan, senior_loan], [senior_loan, loan])
-  run(plans, "15 17:00:00")
-  expect sent().size == 1
-  expect report(plans).map(sweep => sweep.status is :unconfirmed(..)) == [true, true]
-  expect chased_by(plans) is [Unconfirmed { rule: "senior loan", .. }]
-}
-
-test "a rule that gives no name that a transfer was sent or recorded under is a new one" {
-  begin([])
-  run([Plan { ..senior_loan, former_names: ["loan", "term loan"] }], "15 16:40:00")
-  run([bare_term_loan], "15 17:00:00")
-  expect sent() == ["15 16:30:00 senior loan 500", "15 16:40:00 term loan 500"]
 }
 
 test "an attempt isn't sent if its link can't be stored, and is then retried" {
@@ -171,16 +153,27 @@ test "a link that meets a busy journal is tried again, and doesn't cost the atte
   expect report([senior_loan]) is [Sweep { attempts: 1, status: :swept(..), .. }]
 }
 
-test "of rivals' attempts with one number, a finding goes to the one that was sent with its name" {
-  begin([])
-  for (recorded_as, sent_as) in [("loan", "term loan"), ("term loan", "loan")] {
-    transfer = Transfer { ..sample_transfer(), rule: sent_as }
-    _ = Journal.add(record_of(recorded_as, 1, :settled(transfer, no_answer)))
-    _ = Journal.add(record_of(sent_as, 2, :link(recorded_as, 1)))
-  }
+test "a replacement that leaves out the oldest name doesn't repeat or lose the day's sweep" {
+  begin([no_answer])
+  successor = each(bare_term_loan, senior_loan)
+  with_plans([term_loan], scheduler => {
+    scheduler.run_until(march("15 16:40:00"))
+    scheduler.put_rule(successor.rule())
+    expect scheduler.rule(successor.name)?.former_names == successor.former_names
 
-  (named, other) = each(("loan", "term loan"), ("term loan", "loan"))
-  for _ in 0..2 { find_as([term_loan], named, 1, never_arrived) }
-  expect chased_by([term_loan]) is [doubt] and doubt.transfer.rule == other
-  expect find_as([term_loan], "term loan", 2, never_arrived) fails :no_such_attempt
+    scheduler.run_until(march("16 16:40:00"))
+    scheduler.record_finding(successor.name, monday, 1, "desk 1", :executed("REF1"))
+    expect scheduler.report(monday) is [Sweep { rule, status: :swept(_, "REF1"), .. }]
+      and rule == successor.name
+  })
+
+  // Nor does a restart on a later day.
+  run([successor], "16 17:00:00")
+  expect sent() == ["15 16:30:00 term loan 500", "16 16:30:00 {successor.name} 500"]
+}
+
+test "a name that was left out can be given to a new rule, whose sweeps are its own" {
+  begin([])
+  run([term_loan, bare_term_loan, Plan { ..loan, lead: 40 }], "15 17:00:00")
+  expect sent() == ["15 16:20:00 loan 500", "15 16:30:00 term loan 500"]
 }

@@ -1,12 +1,13 @@
-// Chasing a renamed rule's sweeps, and recording findings about them.
+// Which rule owns an attempt when it has had several names, and so chases it and takes its finding.
 
 import clock { FakeClock }
-import sweeps { FakeJournal, Journal, Sweep, Unconfirmed, with_scheduler }
+import sweeps { FakeJournal, Journal, Sweep, Transfer, Unconfirmed, with_scheduler }
+import ../helpers { sample_transfer }
 import ./desk {
-  Plan, bare_term_loan, begin, chased_by, find_as, loan, monday, never_arrived, ref1, report, rest,
-  run, term_loan, to_chase, tuesday,
+  Plan, bare_term_loan, begin, chased_by, find_as, loan, monday, never_arrived, record_of, ref1,
+  report, rest, run, senior_loan, term_loan, to_chase, tuesday,
 }
-import ./fake_bank { BankApi, FakeBank, busy, no_answer }
+import ./fake_bank { BankApi, FakeBank, busy, no_answer, sent }
 
 with Clock = FakeClock.new(), Journal = FakeJournal {}, BankApi = FakeBank { stated_balance: 5000 }
 
@@ -70,6 +71,23 @@ test "no finding is recorded while one of the rule's names can't be read" {
   expect Journal.findings.is_empty()
 }
 
+test "where two rules could own a transfer, neither sends again, and it's chased once" {
+  begin([no_answer])
+  run([term_loan], "15 16:40:00")
+  plans = each([loan, senior_loan], [senior_loan, loan])
+  run(plans, "15 17:00:00")
+  expect sent().size == 1
+  expect report(plans).map(sweep => sweep.status is :unconfirmed(..)) == [true, true]
+  expect chased_by(plans) is [Unconfirmed { rule: "senior loan", .. }]
+}
+
+test "a rule that gives no name that a transfer was sent or recorded under is a new one" {
+  begin([])
+  run([Plan { ..senior_loan, former_names: ["loan", "term loan"] }], "15 16:40:00")
+  run([bare_term_loan], "15 17:00:00")
+  expect sent() == ["15 16:30:00 senior loan 500", "15 16:40:00 term loan 500"]
+}
+
 test "of two attempts with one number, a finding goes to the one that's unconfirmed" {
   begin(each([no_answer, busy], [busy, no_answer]))
   run([loan], "15 16:30:01")
@@ -90,4 +108,18 @@ test "if both are unconfirmed, a finding settles only the one that was sent unde
   (named, other) = each(("loan", "term loan"), ("term loan", "loan"))
   for _ in 0..2 { find_as([senior], named, 1, never_arrived) }
   expect names_in(chased_by([senior])) is [(_, 1, sent_as)] and sent_as == other
+}
+
+test "of rivals' attempts with one number, a finding goes to the one that was sent with its name" {
+  begin([])
+  for (recorded_as, sent_as) in [("loan", "term loan"), ("term loan", "loan")] {
+    transfer = Transfer { ..sample_transfer(), rule: sent_as }
+    _ = Journal.add(record_of(recorded_as, 1, :settled(transfer, no_answer)))
+    _ = Journal.add(record_of(sent_as, 2, :link(recorded_as, 1)))
+  }
+
+  (named, other) = each(("loan", "term loan"), ("term loan", "loan"))
+  for _ in 0..2 { find_as([term_loan], named, 1, never_arrived) }
+  expect chased_by([term_loan]) is [doubt] and doubt.transfer.rule == other
+  expect find_as([term_loan], "term loan", 2, never_arrived) fails :no_such_attempt
 }
