@@ -4,6 +4,7 @@ import sim
 import sweeps { FakeJournal, Journal, Outcome, Rule, Scheduler, Transfer, Verdict, with_scheduler }
 import tasks
 import ../helpers { date, london, sample_rule, utc, wait_until }
+import ./desk { Plan, at, run_and_report }
 import ./fake_bank { BankApi, FakeBank, ask_balance, busy, no_answer, send }
 import ./faulty_journal { FaultyJournal }
 
@@ -139,6 +140,30 @@ test "rival schedulers make each retry once, when several staff record its findi
   simulate(only: [], run_rivals_and_staff)
   expect BankApi.received.size == 5 and Journal.findings.size == 3
   expect BankApi.executed.map(call => Int(call.transfer.amount)).sorted() == [500, 3500]
+}
+
+// What the account holds if the bank executes all that it didn't refuse.
+fn lowest_balance(refusals: Size) -> Int {
+  5000 - BankApi.received[min(refusals, BankApi.received.size)..].sum(call => call.transfer.amount)
+}
+
+fn run_rival_surpluses() {
+  (first, second) = (Plan { name: "first" }, Plan { name: "second" })
+  _ = tasks.all(() => run_and_report([first, second]), () => run_and_report([second, first]))
+}
+
+test "schedulers that start on different rules at once sweep the surplus once" {
+  BankApi.answers = []
+  at("15 16:58:00")
+  simulate(only: [], run_rival_surpluses)
+  expect lowest_balance(0) == 1000
+}
+
+test "whatever fails, schedulers that share a journal leave the reserve" {
+  BankApi.answers = [busy]
+  at("15 16:59:30")
+  simulate(() => sim.with_crashes(() => run_rival_surpluses() catch _ {}))
+  expect lowest_balance(1) >= 1000
 }
 
 test "a run that's canceled at any point can be taken up again" {

@@ -160,6 +160,13 @@ test "a record that a listing missed is read, if a later record or a finding sho
   }
 }
 
+test "a date whose folder can't be listed isn't taken for an empty one" {
+  io.make_folders("journal")
+  write_attempts()
+  Fs.list.answer_next(:failed(:too_many))
+  with Journal = open_journal() { expect Journal.read_date(monday) is :down(_) }
+}
+
 test "a power cut doesn't leave a finding without its record, even one that was never confirmed" {
   with Journal = new_journal() {
     Disk.syncs_before_failure = each(0..6)

@@ -3,9 +3,8 @@
 
 import sim
 import sweeps { FakeJournal, Journal }
-import tasks
 import ../helpers { date }
-import ./desk { Plan, at, monday_afternoon, run, run_and_report }
+import ./desk { Plan, monday_afternoon, run, run_and_report }
 import ./fake_bank { BankApi, FakeBank, busy, no_answer }
 
 with Clock = monday_afternoon(), Journal = FakeJournal {}, BankApi = FakeBank {}
@@ -102,27 +101,4 @@ test "an unconfirmed transfer stays with its account, even if its rule is droppe
   others = if each(false, true) { [moved] } else { List<Plan>() }
   run(others + [second, Plan { name: "third", account: "other" }])
   expect amounts_sent() == ["first 4000", "third 4000"]
-}
-
-// What the account holds if the bank executes all that it didn't refuse.
-fn lowest_balance(refusals: Size) -> Int {
-  5000 - BankApi.received[min(refusals, BankApi.received.size)..].sum(call => call.transfer.amount)
-}
-
-fn run_rivals() {
-  _ = tasks.all(() => run_and_report([first, second]), () => run_and_report([second, first]))
-}
-
-test "schedulers that start on different rules at once sweep the surplus once" {
-  at("15 16:58:00")
-  simulate(only: [], run_rivals)
-  expect lowest_balance(0) == 1000
-}
-
-test "whatever fails, schedulers that share a journal leave the reserve" {
-  BankApi.answers = [busy]
-  at("15 16:59:30")
-  simulate(() => sim.with_crashes(() => run_rivals() catch _ {}))
-
-  expect lowest_balance(1) >= 1000
 }
