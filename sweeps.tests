@@ -64,6 +64,19 @@ test "a rule that would replace two is refused for a present name, and not a for
   })
 }
 
+test "a refusal prints as words" {
+  with_scheduler(scheduler => {
+    loan = named("loan")
+    expect scheduler.put_rule(loan) fails e and "{e}" == "no bank named London has been added"
+    scheduler.put_bank(london())
+    expect scheduler.put_rule(Rule { ..loan, to: loan.from }) fails e
+      and "{e}" == "the rule loan sweeps an account into itself"
+    scheduler.put_rule(named("term loan", ["loan"]))
+    expect scheduler.put_rule(loan) fails e
+      and "{e}" == "loan is another rule's name, or one of its former names"
+  })
+}
+
 type Letter = a | b | c | d | e
 
 // The model searches a plain list, where the scheduler has an index of names.

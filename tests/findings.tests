@@ -143,6 +143,11 @@ test "an error prints as words" {
   expect "{FindingError.under_way}" == "the attempt is still under way"
   expect "{FindingError.journal_fault("offline")}"
     == "the journal didn't work, so try again: offline"
+
+  abandon_loan()
+  find("loan", 1, ref1)
+  expect find("loan", 1, never_arrived, "desk 2") fails e
+    and "{e}" == "desk 1 has already recorded a different finding"
 }
 
 // The rest are about what a run does once an attempt has been found not executed.

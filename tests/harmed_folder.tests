@@ -10,7 +10,8 @@ import tasks
 import time { Date }
 import ../helpers { sample_transfer }
 import ./desk {
-  at, bare_term_loan, begin, find, loan, monday, record_of, report, run, term_loan, to_chase,
+  at, bare_term_loan, begin, find, friday, loan, monday, record_of, report, rest, run, term_loan,
+  to_chase,
 }
 import ./fake_bank { BankApi, FakeBank, busy, no_answer, sent }
 import ./journal_files {
@@ -200,6 +201,28 @@ test "a lost record that a link leads to is a fault, and doesn't repeat the swee
     run([each(term_loan, bare_term_loan)], "15 17:00:00")
     expect sent() == ["15 16:30:00 term loan 500"]
     expect_fault_in(file_of("loan", 1))
+  }
+}
+
+test "a record that was lost on Friday stops Monday's surplus until it's back, and nothing else" {
+  with Journal = new_journal() {
+    BankApi.answers = [busy, busy]
+    BankApi.stated_balance = 4500
+    at("12 16:00:00")
+    run([loan], "12 16:30:06")
+    file = file_of("loan", 1, "2027-03-12")
+    contents = contents_of(file)
+    remove(file)
+
+    begin([])
+    run([loan, rest], "15 16:40:00")
+    expect sent()[2..] == ["15 16:30:00 loan 500"]
+    expect report([loan, rest])[1] == Sweep { rule: "rest", attempts: 0, status: :pending }
+    expect_fault_in(file, friday)
+
+    overwrite(file, contents)
+    run([loan, rest])
+    expect sent()[3..] == ["15 16:40:00 rest 3500"]
   }
 }
 

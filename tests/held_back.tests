@@ -1,13 +1,13 @@
 // A transfer that has no finding is held back from its account's surpluses for 7 more days.
 
 import clock { FakeClock }
-import sweeps { FakeJournal, Journal, Sweep, Verdict }
+import sweeps { Account, FakeJournal, Journal, Sweep, Transfer, Verdict }
 import tasks
 import time { Date }
-import ../helpers { date }
+import ../helpers { date, sample_transfer }
 import ./desk {
-  Plan, at, begin, find, loan, monday, never_arrived, report, rest, run, to_chase, tuesday,
-  with_plans,
+  Plan, at, begin, find, loan, monday, never_arrived, record_of, report, rest, run, to_chase,
+  tuesday, with_plans,
 }
 import ./fake_bank { BankApi, FakeBank, busy, no_answer, sent }
 
@@ -76,6 +76,21 @@ test "an earlier transfer whose outcome was never stored is held back too" {
   run([loan], "16 00:00:00")
   run([rest], "16 17:00:00")
   expect sent() == ["15 16:30:00 loan 500", "16 16:30:00 rest 3500"]
+}
+
+test "a renamed rule's transfer from before links is held back" {
+  transfer = Transfer {
+    ..sample_transfer(),
+    rule: "term loan",
+    date: monday,
+    from: Account { bank: "London", number: "main" },
+  }
+
+  Journal.records = [record_of("loan", 1, :settled(transfer, no_answer))]
+  begin([])
+  at("16 09:00:00")
+  run([rest], "16 17:00:00")
+  expect sent() == ["16 16:30:00 rest 3500"]
 }
 
 test "an earlier transfer in another currency stops a surplus, but not another account's" {

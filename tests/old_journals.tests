@@ -5,9 +5,9 @@ import io
 import sweeps { Journal, Record, Sweep, with_scheduler }
 import system { FakeDisk }
 import ../helpers { date, sample_transfer }
-import ./desk { Plan, loan, march, record_of, report, run }
-import ./fake_bank { BankApi, FakeBank }
-import ./journal_files { open_journal }
+import ./desk { Plan, at, loan, march, record_of, report, run, run_and_report, senior_loan }
+import ./fake_bank { BankApi, FakeBank, sent }
+import ./journal_files { file_of, new_journal, open_journal, overwrite }
 
 with BankApi = FakeBank {}, Fs, Disk, FileInfo, FileControl = FakeDisk.new()
 
@@ -52,3 +52,21 @@ test "an unconfirmed sweep that the first version saved takes a finding" {
 }
 
 const first_version_record: [u8] = embed "old_journals/first_version_record.json"
+
+// "term loan", formerly "loan", got no answer, and was then found executed.
+const renamed_record: [u8] = embed "old_journals/renamed_record.json"
+const renamed_link: [u8] = embed "old_journals/renamed_link.json"
+const renamed_finding: [u8] = embed "old_journals/renamed_finding.json"
+
+test "a link and a finding that were saved still count for a rule without the oldest name" {
+  with Journal = new_journal() {
+    overwrite(file_of("loan", 1), renamed_record)
+    overwrite(file_of("term loan", 1), renamed_link)
+    overwrite(file_of("loan", 1, "2027-03-15-findings"), renamed_finding)
+    at("15 16:35:00")
+    expect run_and_report([senior_loan])
+      is [Sweep { rule: "senior loan", attempts: 1, status: :swept(_, "REF1"), .. }]
+  }
+
+  expect sent() == []
+}

@@ -81,6 +81,21 @@ test "where two rules could own a transfer, neither sends again, and it's chased
   expect chased_by(plans) is [Unconfirmed { rule: "senior loan", .. }]
 }
 
+test "two rules that own a transfer share its one finding" {
+  begin([no_answer])
+  run([term_loan], "15 16:40:00")
+  plans = [loan, bare_term_loan]
+  find_as(plans, "loan", 1, ref1)
+  find_as(plans, "term loan", 1, ref1)
+  expect find_as(plans, "term loan", 1, :executed("REF2")) fails :already_found(_)
+
+  run(plans)
+  expect sent() == ["15 16:30:00 term loan 500"] and chased_by(plans) == []
+  [first, second] = report(plans) else panic("there are two rules")
+  expect first is Sweep { rule: "loan", attempts: 1, status: :swept(_, "REF1"), findings: [_] }
+  expect second == Sweep { ..first, rule: "term loan" }
+}
+
 test "a rule that gives no name that a transfer was sent or recorded under is a new one" {
   begin([])
   run([Plan { ..senior_loan, former_names: ["loan", "term loan"] }], "15 16:40:00")

@@ -7,10 +7,10 @@ import tasks
 import ../helpers { london, sample_rule, utc }
 import ./desk {
   Plan, at, bare_term_loan, begin, chased_by, find_as, loan, march, never_arrived, report, run,
-  term_loan, with_plans,
+  run_and_report, term_loan, with_plans,
 }
 import ./fake_bank { BankApi, FakeBank, ask_balance, busy, no_answer, send, sent }
-import ./faulty_journal { slow_to_write }
+import ./faulty_journal { FaultyJournal, slow_to_write }
 
 with Clock = FakeClock.new(), Journal = FakeJournal {}, BankApi = FakeBank { stated_balance: 5000 }
 
@@ -116,6 +116,24 @@ test "a scheduler that stalls until a rival's attempt is settled sends nothing w
   )
 
   expect sent() == ["15 16:30:00 term loan 500"]
+}
+
+test "an attempt gives way to a rival's with its number, even one that was refused" {
+  begin([busy])
+  _ = tasks.all(
+    () => {
+      with Journal = FaultyJournal { add_time: 10s } {
+        expect run_and_report([term_loan], "15 16:30:05")
+          == [Sweep { rule: "term loan", attempts: 2, status: :pending }]
+      }
+    },
+    () => {
+      at("15 16:30:01")
+      run([bare_term_loan], "15 16:30:02")
+    },
+  )
+
+  expect sent() == ["15 16:30:01 term loan 500"]
 }
 
 // Stands for staff who ask the bank, and record its reply under the name on the transfer. They know

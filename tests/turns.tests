@@ -289,3 +289,19 @@ test "an attempt that couldn't be recorded isn't the one that an account is owed
 
   expect sent() == ["15 16:40:00 loan 500"]
 }
+
+test "each run whose end has passed gives each account one turn, in order" {
+  begin([])
+  at("15 16:40:00")
+  plans = [
+    loan,
+    Plan { ..loan, name: "tax", lead: 40 },
+    Plan { ..loan, name: "fees", account: "other" },
+  ]
+  run(plans, "15 16:35:00")
+  expect sent().sorted() == ["15 16:40:00 fees 500", "15 16:40:00 tax 500"]
+  for _ in 0..2 {
+    run(plans, "15 16:35:00")
+    expect sent()[2..] == ["15 16:40:00 loan 500"]
+  }
+}
