@@ -2,8 +2,7 @@
 
 import semaphore { Semaphore, with_permit }
 import tasks
-import time { Date }
-import ./sweeps { AttemptNumber, Journal, Outcome, Record, Rule, State, Timing, Transfer }
+import ./sweeps { Journal, Outcome, Record, RecordKey, Rule, State, Timing, Transfer }
 
 // An action never starts once its attempt has been on record for this long. So after this and the
 // time limit, nothing more can be sent, and what the bank says about the attempt will stay true.
@@ -28,48 +27,40 @@ pub shared port Updates = Semaphore
 // The right to submit a transfer. Only `begin` makes one, and only `settle` finishes one.
 pub unique type Attempt {
   pub readonly transfer: Transfer,
-  pub readonly recorded_as: Text,  // one of its rule's names
-  pub readonly number: AttemptNumber,
+  pub readonly key: RecordKey,  // under one of its rule's names
   pub readonly recorded_at: Moment,
-  pub readonly is_linked: Bool,  // whether each of its aliases has a link to it
+  pub readonly is_linked: Bool,  // whether all the links to it were stored
 } must finish
 
-// A name that needs a link to an attempt, and how many records it had on that date.
-pub data Alias { name: Text, size: Size }
-
 // Returns none if another scheduler has made this attempt, or if the journal couldn't record it.
-// `earlier` holds the sweep's other attempts.
+// `link_keys` has the first free key under each name that needs a link to it, and `earlier` holds
+// the sweep's other attempts.
 pub fn Attempt.begin(
   take transfer: Transfer,
-  recorded_as: Str,
-  number: AttemptNumber,
-  aliases: [Alias] = [],
+  take key: RecordKey,
+  link_keys: [RecordKey] = [],
   earlier: [Record] = [],
 ) -> Attempt? {
   claim if result is some(attempt) and attempt.is_linked {
-    every alias in aliases { add_links(alias) returned true }
+    every free in link_keys { add_links(free) returned true }
   }
 
-  claim before add_links(_, target) {
-    (target.rule, target.date, target.attempt) == (recorded_as, transfer.date, number)
-  }
+  claim before add_links(_, target) { target.key() == key }
 
   // The links share the record's turn, so that no wait in line uses up the attempt's time to start.
   (recorded_at, is_linked) = try in_turn_to_add(() => {
     at = Clock.now()
-    date = transfer.date
-    record = Record { rule: recorded_as, date, attempt: number, at, state: :submitting(transfer) }
+    record = key.record(at, :submitting(transfer))
     if store(record) is not :added { return none }
-    (at, aliases.all(alias => add_links(alias, record, earlier)))
+    (at, link_keys.all(free => add_links(free, record, earlier)))
   })
 
-  Attempt { transfer, recorded_as, number, recorded_at, is_linked }
+  Attempt { transfer, key, recorded_at, is_linked }
 }
 
 // Returns whether it was this call that stored the record.
-pub fn add_record(rule: Str, date: Date, attempt: AttemptNumber, state: State) -> Bool {
-  in_turn_to_add(() => store(Record { rule, date, attempt, at: Clock.now(), state }))
-    is some(:added)
+pub fn add_record(key: RecordKey, state: State) -> Bool {
+  in_turn_to_add(() => store(key.record(Clock.now(), state))) is some(:added)
 }
 
 fn in_turn_to_add<R: Owned>(add: fn() -> R?) -> R? {
@@ -78,9 +69,9 @@ fn in_turn_to_add<R: Owned>(add: fn() -> R?) -> R? {
 
 // A name's numbers have no gaps, so any that are free below the attempt's get links to the earlier
 // attempts. A rule that gives only that name then carries on with the sweep's count.
-fn add_links(alias: Alias, attempt: Record, earlier: [Record]) -> Bool {
+fn add_links(first_free: RecordKey, attempt: Record, earlier: [Record]) -> Bool {
   claim before Journal.add(link) {
-    (link.rule, link.date) == (alias.name, attempt.date) and link.state is :link(..)
+    (link.rule, link.date) == (first_free.rule, attempt.date) and link.state is :link(..)
   }
 
   claim if result {
@@ -89,12 +80,12 @@ fn add_links(alias: Alias, attempt: Record, earlier: [Record]) -> Bool {
       and link.attempt >= attempt.attempt
   }
 
-  var number = alias.size + 1, tries = 1
+  var number = first_free.attempt, tries = 1
   loop {
     is_last = number >= attempt.attempt
     target = earlier.first_where(record => not is_last and record.attempt == number) else attempt
     state = State.link(target.rule, target.attempt)
-    match store(Record { ..attempt, rule: alias.name, attempt: number, state }) {
+    match store(Record { ..attempt, rule: first_free.rule, attempt: number, state }) {
       :added if is_last => return true
       :added | :taken => number += 1
       :down(_) if tries < max_link_tries => {
@@ -181,18 +172,11 @@ fn call_action(rule: Rule, transfer: Transfer) -> Outcome { rule.submit(transfer
 pub fn Attempt.settle(take self, outcome: Outcome, timing: Timing) {
   claim Journal.add never called
   claim before Journal.update(stored) {
-    (stored.rule, stored.date, stored.attempt) == (@recorded_as, @transfer.date, @number)
-      and stored.state == :settled(@transfer, outcome)
+    stored.key() == @key and stored.state == :settled(@transfer, outcome)
   }
 
-  Attempt { transfer, recorded_as, number, .. } = take self
-  record = Record {
-    rule: recorded_as,
-    date: transfer.date,
-    attempt: number,
-    at: Clock.now(),
-    state: :settled(transfer, outcome),
-  }
+  Attempt { transfer, key, .. } = take self
+  record = key.record(Clock.now(), :settled(transfer, outcome))
 
   for tries in 1..=max_update_tries {
     if as_cleanup(() => update_record(record)) { return }

@@ -1,17 +1,21 @@
 import runs
 import sim
 import system { FakeLog }
-import ./helpers { accept, sample_rule, sample_transfer }
+import ./helpers { accept, date, sample_rule, sample_transfer }
 import ./sweeps { FakeJournal, State }
 
 with Journal = FakeJournal {}, Log = FakeLog {}
 with Adds = Semaphore.new(1), Updates = Semaphore.new(1)
 
+fn first_key() -> RecordKey {
+  RecordKey { rule: "daily", date: date("2027-03-01"), attempt: 1 }
+}
+
 // Makes the first attempt, with `time_left` until the cutoff.
 fn attempt_with(time_left: Duration, action: scope concurrent fn(Transfer) -> Outcome) {
   cutoff = Clock.now() + time_left
   runs.keeping(() => {
-    attempt = Attempt.begin(sample_transfer(), "daily", 1) else return
+    attempt = Attempt.begin(sample_transfer(), first_key()) else return
     outcome = attempt.submit(sample_rule("daily", transfer => action(transfer)), cutoff, 1m)
     attempt.settle(outcome, Timing {})
   })
@@ -61,7 +65,7 @@ test "the action doesn't start once its attempt has been on record for 5 minutes
   sim.set_max_delay(0ms)
   delay = each(5m - 1ms, 5m, 20m)
   runs.keeping(() => {
-    attempt = Attempt.begin(sample_transfer(), "daily", 1) else panic("it wasn't recorded")
+    attempt = Attempt.begin(sample_transfer(), first_key()) else panic("it wasn't recorded")
     _ = tasks.sleep(Journal.records[0].at + delay - Clock.now())
     outcome = attempt.submit(sample_rule("daily", accept), Clock.now() + 30m, 1m)
     attempt.settle(outcome, Timing {})
@@ -102,7 +106,7 @@ test "an attempt is settled even if its caller is canceled" {
 
 test "an attempt whose caller is canceled before the action fails, and so can be retried" {
   runs.keeping(() => {
-    attempt = Attempt.begin(sample_transfer(), "daily", 1) else panic("it wasn't recorded")
+    attempt = Attempt.begin(sample_transfer(), first_key()) else panic("it wasn't recorded")
     rule = sample_rule("daily", must_not_run)
     outcome = tasks.limit_waits(0s, () => attempt.submit(rule, Clock.now() + 30m, 1m))
     attempt.settle(outcome, Timing {})
@@ -142,7 +146,7 @@ test "whenever a cancel comes, an outcome is stored unless all six tries fail" (
 test "the waits between tries at storing an outcome are the scheduler's own" {
   sim.set_max_delay(0ms)
   for _ in 0..3 { Journal.update.answer_next(:down("offline")) }
-  attempt = Attempt.begin(sample_transfer(), "daily", 1) else panic("it wasn't recorded")
+  attempt = Attempt.begin(sample_transfer(), first_key()) else panic("it wasn't recorded")
   start = Clock.now()
   attempt.settle(:accepted("ok"), Timing { first_wait: 2s, longest_wait: 7s })
   expect (Clock.now() - start).seconds() == 2 + 4 + 7

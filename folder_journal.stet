@@ -44,11 +44,14 @@ pub FolderJournal is Journal {
 }
 
 // A rule's name is hashed, since it may be long, hold a slash, or differ from another only by case.
-fn file_name(folder: Str, rule: Str, attempt: AttemptNumber) -> Text {
-  "{folder}/{codec.hex(sha256.sha256(rule))}-{attempt}.json"
+fn RecordKey.file_in(self, folder: Str) -> Text {
+  "{folder}/{codec.hex(sha256.sha256(@rule))}-{@attempt}.json"
 }
 
-// Whether `file_name` could have given a file in a folder this name.
+fn RecordKey.record_file(self) -> Text { @file_in("{@date}") }
+fn RecordKey.finding_file(self) -> Text { @file_in(findings_folder(@date)) }
+
+// Whether `file_in` could have given a file in a folder this name.
 fn is_journal_file(name: Str) -> Bool {
   (hash, some(rest)) = name.cut('-') else return false
   digits = rest.strip_suffix(".json") else return false
@@ -65,11 +68,11 @@ fn findings_folder(date: Date) -> Text { "{date}-findings" }
 trait Filed { file_name(self) -> Text }
 
 Record is Filed {
-  fn file_name(self) -> Text { file_name("{@date}", @rule, @attempt) }
+  fn file_name(self) -> Text { @key().record_file() }
 }
 
 Finding is Filed {
-  fn file_name(self) -> Text { file_name(findings_folder(@date), @rule, @attempt) }
+  fn file_name(self) -> Text { @key().finding_file() }
 }
 
 data DamagedFile { name: Text, reason: Text }
@@ -108,21 +111,19 @@ fn FolderJournal.load_sweep(self, rule: Str, date: Date) -> List<Record> {
   // Attempts are numbered from 1, with no gaps.
   var records = List<Record>()
   loop {
-    attempt = records.size + 1
-    name = file_name("{date}", rule, attempt)
+    key = RecordKey { rule, date, attempt: records.size + 1 }
+    name = key.record_file()
     record = @load<Record>(name) catch io.Error { reason: :missing, .. } {
       // A longer gap goes unseen, since listing a busy date's folder for each read is too slow.
-      is_expected = @folder.readable.exists(file_name("{date}", rule, attempt + 1))
-        or @folder.readable.exists(file_name(findings_folder(date), rule, attempt))
+      is_expected = @folder.readable.exists(
+        RecordKey { ..key, attempt: key.attempt + 1 }.record_file()
+      ) or @folder.readable.exists(key.finding_file())
       if not is_expected { return records }
       @load_expected(name)
     }
 
     // If a link led nowhere, its attempt would be made again.
-    if record.state is :link(other, number) {
-      _ = @load_expected(file_name("{date}", other, number))
-    }
-
+    if record.target() is some(target) { _ = @load_expected(target.record_file()) }
     records.push(record)
   }
 }
@@ -132,25 +133,25 @@ fn FolderJournal.load_date(self, date: Date) -> (List<Record>, List<Finding>) {
   findings = @load_folder<Finding>(findings_folder(date))
 
   // Each finding and link has a record, and each record has all those before it.
-  var loaded = Set.of(records.map(record => (record.rule, record.attempt)))
-  var expected = findings.map(finding => (finding.rule, finding.attempt))
-    + records.flat_map(record => record.written_after())
-  while expected.pop() is some((rule, attempt)) {
-    if loaded.has((rule, attempt)) { continue }
-    record = @load_expected(file_name("{date}", rule, attempt))
-    loaded.add((rule, attempt))
-    expected.append(record.written_after())
+  var loaded = Set.of(records.map(record => record.key()))
+  var expected =
+    findings.map(finding => finding.key()) + records.flat_map(record => record.prerequisites())
+  while expected.pop() is some(key) {
+    if loaded.has(key) { continue }
+    record = @load_expected(key.record_file())
+    loaded.add(key)
+    expected.append(record.prerequisites())
     records.push(record)
   }
 
   (records, findings)
 }
 
-// Returns the rule and attempt of each record that has to be stored before this one can be.
-fn Record.written_after(self) -> List<(Text, AttemptNumber)> {
-  var keys = List<(Text, AttemptNumber)>()
-  if @attempt > 1 { keys.push((@rule, @attempt - 1)) }
-  if @state is :link(rule, attempt) { keys.push((rule, attempt)) }
+// Returns the key of each record that has to be stored before this one can be.
+fn Record.prerequisites(self) -> List<RecordKey> {
+  var keys = List<RecordKey>()
+  if @attempt > 1 { keys.push(RecordKey { ..@key(), attempt: @attempt - 1 }) }
+  if @target() is some(target) { keys.push(target) }
   keys
 }
 
@@ -160,7 +161,7 @@ fn FolderJournal.load_findings(self, rule: Str, date: Date, attempts: Size) -> L
 
   var findings = List<Finding>()
   for attempt in 1..=attempts {
-    name = file_name(folder, rule, attempt)
+    name = RecordKey { rule, date, attempt }.file_in(folder)
     findings.push(@load<Finding>(name) catch io.Error { reason: :missing, .. } { continue })
   }
 
@@ -182,7 +183,7 @@ fn FolderJournal.save_finding(self, finding: Finding) -> Finding {
   @check_present()
 
   // Its record may not be durable yet, and would seem to have been removed after a power cut.
-  @folder.sync_parent(file_name("{finding.date}", finding.rule, finding.attempt))
+  @folder.sync_parent(finding.key().record_file())
   @folder.make_folders(findings_folder(finding.date))
   name = finding.file_name()
   @folder.save_new(name, json.encode(finding)) catch io.Error { reason: :exists, .. } {

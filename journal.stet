@@ -33,7 +33,22 @@ pub data Finding {
   at: Moment,
 }
 
-fn Finding.key(self) -> RecordKey { (@rule, @date, @attempt) }
+// Says where a record is kept, and which record a finding or a link is about.
+internal data RecordKey { rule: Text, date: Date, attempt: AttemptNumber }
+
+// Stands for all the records that one name has on one date.
+data SweepKey { rule: Text, date: Date }
+
+internal fn Record.key(self) -> RecordKey {
+  RecordKey { rule: @rule, date: @date, attempt: @attempt }
+}
+
+fn Finding.key(self) -> RecordKey { RecordKey { rule: @rule, date: @date, attempt: @attempt } }
+fn RecordKey.sweep(self) -> SweepKey { SweepKey { rule: @rule, date: @date } }
+
+internal fn RecordKey.record(self, at: Moment, take state: State) -> Record {
+  Record { rule: @rule, date: @date, attempt: @attempt, at, state }
+}
 
 // Durable storage, such as a database table each for records and findings, with the key as its
 // primary key. `down` holds the reason that a call didn't work. Lists may be in any order.

@@ -7,11 +7,9 @@ part of sweeps
 // The reason that's recorded for an attempt which wasn't sent because of a rival's.
 const gave_way = "another scheduler was attempting the same sweep"
 
-type RecordKey = (Text, Date, Int)
-
 // Returns the key of the attempt that this links to, or none if it's an attempt itself.
 fn Record.target(self) -> RecordKey? {
-  if @state is :link(name, attempt) { (name, @date, attempt) } else { none }
+  if @state is :link(name, attempt) { RecordKey { rule: name, date: @date, attempt } } else { none }
 }
 
 fn Record.links_to(self, sweep: SweepKey) -> Bool {
@@ -29,7 +27,7 @@ fn follow_links(records: [Record]) -> List<Record>? {
   claim if result is some(attempts) {
     last read_histories(sweeps) returned some(stored) and every link in records {
       if link.target() is some(key) and not records.any(record => record.key() == key) {
-        sweeps.has(SweepKey { rule: key.0, date: key.1 })
+        sweeps.has(key.sweep())
           and stored.all(record => record.key() != key or attempts.has(record))
       }
     }
@@ -72,13 +70,13 @@ fn missing_targets(records: [Record]) -> Set<RecordKey> {
 }
 
 fn sweeps_holding(keys: Set<RecordKey>) -> List<SweepKey> {
-  claim every key in keys { result.has(SweepKey { rule: key.0, date: key.1 }) }
+  claim every key in keys { result.has(key.sweep()) }
   claim every sweep in result {
-    any key in keys { (key.0, key.1) == (sweep.rule, sweep.date) }
+    any key in keys { key.sweep() == sweep }
   }
 
   var sweeps = Set<SweepKey>()
-  for key in keys { sweeps.add(SweepKey { rule: key.0, date: key.1 }) }
+  for key in keys { sweeps.add(key.sweep()) }
   sweeps.keys()
 }
 
@@ -92,8 +90,7 @@ fn Rule.reason_to_give_way(self, attempt: Attempt, last_look: Moment) -> Str? {
       and (@names().size == 1
         or (last Rule.read_attempts(_, attempt.transfer.date) returned some(history)
           and history.records.all(record => {
-            not may_have_swept(record)
-              or (record.rule, record.attempt) == (attempt.recorded_as, attempt.number)
+            not may_have_swept(record) or record.key() == attempt.key
           })))
   }
 
@@ -111,8 +108,7 @@ fn Rule.reason_to_give_way(self, attempt: Attempt, last_look: Moment) -> Str? {
 
     // Two attempts that see each other mustn't both give way, or they might do so until the cutoff.
     // So the one whose record's name comes first waits for the other to be settled.
-    is_first =
-      rivals.all(rival => rival.state is :submitting(_) and rival.rule > attempt.recorded_as)
+    is_first = rivals.all(rival => rival.state is :submitting(_) and rival.rule > attempt.key.rule)
     if not is_first or Clock.now() >= last_look or tasks.sleep(time_to_give_way) is not :woke {
       return gave_way
     }
@@ -122,9 +118,9 @@ fn Rule.reason_to_give_way(self, attempt: Attempt, last_look: Moment) -> Str? {
 // Even a failure is a rival if its number is as high. Otherwise two transfers could be sent with
 // one number, and a finding about one could settle the other.
 fn Record.is_rival_of(self, attempt: Attempt) -> Bool {
-  if (@rule, @attempt) == (attempt.recorded_as, attempt.number) { return false }
+  if @key() == attempt.key { return false }
   if @state is :settled(_, :failed(reason)) {
-    reason != gave_way and @attempt >= attempt.number
+    reason != gave_way and @attempt >= attempt.key.attempt
   } else {
     not @state.can_retry()
   }
@@ -164,10 +160,10 @@ fn Scheduler.owners(self, key: RecordKey, heirs: Heirs) -> List<Text> {
   claim every name: Text {
     result.has(name)
       == (linked.has(name)
-        or (name == @present_name(key.0) and (@places.has(key.0) or linked.is_empty())))
+        or (name == @present_name(key.rule) and (@places.has(key.rule) or linked.is_empty())))
   }
 
   var names = copy (heirs.get(key) else [])
-  if names.is_empty() or @places.has(key.0) { names.push_unique(@present_name(key.0)) }
+  if names.is_empty() or @places.has(key.rule) { names.push_unique(@present_name(key.rule)) }
   names
 }

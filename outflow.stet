@@ -73,8 +73,6 @@ fn Rule.has_same_outflow(self, earlier: [Record], sweeps: [SweepKey], own: Sweep
   latest.all(record => not record.draws_on(@from) or known.has(record.key()))
 }
 
-fn Record.key(self) -> RecordKey { (@rule, @date, @attempt) }
-
 fn Record.draws_on(self, account: Account) -> Bool {
   @state.payment() is some(transfer) and transfer.from == account
 }
@@ -139,9 +137,12 @@ fn still_owed(sweeps: [FixedSweep], payments: [Record]) -> List<Transfer> {
     if is_owed(sweep, payments) { result.has(sweep.transfer) }
   }
 
-  paid = Set.of(payments.map(record => (record.rule, record.date)))
+  paid = Set.of(payments.map(record => record.key().sweep()))
   sweeps
-    .filter(sweep => not sweep.names.any(name => paid.has((name, sweep.transfer.date))))
+    .filter(sweep => not sweep.names.any(name => paid.has(SweepKey {
+      rule: name,
+      date: sweep.transfer.date,
+    })))
     .map(sweep => sweep.transfer)
 }
 

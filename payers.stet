@@ -8,8 +8,6 @@ part of sweeps
 // after.
 const days_held_back = 7
 
-data SweepKey { rule: Text, date: Date }
-
 // For each account, the names of the rules whose transfers from it were unconfirmed or under way
 // when the date was read.
 type DatePayers = Map<Account, List<Text>>

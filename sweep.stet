@@ -35,19 +35,18 @@ fn Rule.advance(
 
   // It has the next number to itself.
   claim before Attempt.submit(attempt) {
-    last Attempt.begin(_, name, number) returned _
+    last Attempt.begin(_, key) returned _
       and any Journal.add(added) returned :added {
-        (added.rule, added.date, added.attempt) == (name, date, number)
-          and (name, number) == (attempt.recorded_as, attempt.number)
+        (added.key(), added.date) == (key, date)
+          and key == attempt.key
           and added.state == :submitting(attempt.transfer)
           and added.at == attempt.recorded_at
       }
   }
 
-  claim before Attempt.begin(_, name, number, aliases) {
+  claim before Attempt.begin(_, key, link_keys) {
     last Rule.read_attempts(_, date) returned some(history)
-      and (name, number) == (history.name, history.next_number)
-      and aliases == history.aliases
+      and (key, link_keys) == (history.next_key, history.link_keys)
   }
 
   // An attempt is made only when the rule's own window and records say that one is due.
@@ -124,13 +123,8 @@ fn next_look(window: Window, timing: Timing) -> Moment {
   min(Clock.now() + timing.first_wait, window.cutoff)
 }
 
-// A sweep's records, and the name, number and aliases to give its next one.
-data History {
-  records: List<Record>,
-  name: Text,
-  next_number: AttemptNumber,
-  aliases: List<Alias> = [],
-}
+// A sweep's records, and the keys to give its next one and the links to that.
+data History { records: List<Record>, next_key: RecordKey, link_keys: List<RecordKey> = [] }
 
 // Reads the attempts that are recorded under the rule's names, or have a link there.
 fn Rule.read_attempts(self, date: Date) -> History? {
@@ -140,26 +134,30 @@ fn Rule.read_attempts(self, date: Date) -> History? {
       and history.records == (own.records + linked).filter(record => record.state is not :link(..))
   }
 
+  claim if result is some(history) { history.next_key.date == date }
+
   // The next attempt can be found by the name that it's sent with, and by the oldest.
   claim if result is some(history) {
     every name in [@name[..], @oldest_name()] {
-      name == history.name or history.aliases.any(alias => alias.name == name)
+      name == history.next_key.rule or history.link_keys.any(key => key.rule == name)
     }
   }
 
   own = try @read_names(date)
   linked = try follow_links(own.records)
 
-  var aliases = List<Alias>()
-  if @oldest_name() != own.name { aliases.push(own.alias(@oldest_name())) }
-  if @name != own.name and @name != @oldest_name() { aliases.push(own.alias(@name)) }
+  var link_keys = List<RecordKey>()
+  if @oldest_name() != own.next_key.rule { link_keys.push(own.first_free_key(@oldest_name())) }
+  if @name != own.next_key.rule and @name != @oldest_name() {
+    link_keys.push(own.first_free_key(@name))
+  }
 
   records = (own.records + linked).filter(record => record.state is not :link(..))
-  History { ..own, records, aliases }
+  History { ..own, records, link_keys }
 }
 
-fn History.alias(self, name: Str) -> Alias {
-  Alias { name, size: @records.count(record => record.rule == name) }
+fn History.first_free_key(self, name: Str) -> RecordKey {
+  RecordKey { ..@next_key, rule: name, attempt: @records.count(record => record.rule == name) + 1 }
 }
 
 // A sweep is recorded under its rule's oldest name. Schedulers from before and after a rename both
@@ -167,9 +165,11 @@ fn History.alias(self, name: Str) -> Alias {
 // was begun under another name, before the rule was given its former ones, carries on there.
 fn Rule.read_names(self, date: Date) -> History? {
   claim if result is some(history) {
-    @has_name(history.name)
+    @has_name(history.next_key.rule)
+      and history.next_key.date == date
       and any Journal.read_sweep(asked, day) returned :records(stored, _) {
-        (asked, day) == (history.name, date) and history.next_number == stored.size + 1
+        (asked, day) == (history.next_key.rule, date)
+          and history.next_key.attempt == stored.size + 1
       }
   }
 
@@ -188,17 +188,24 @@ fn Rule.read_names(self, date: Date) -> History? {
     }
   }
 
-  claim if result is some(history) { history.name == @oldest_name() or history.next_number > 1 }
+  claim if result is some(history) {
+    history.next_key.rule == @oldest_name() or history.next_key.attempt > 1
+  }
 
-  var history = History { records: [], name: @oldest_name(), next_number: 1 }
+  var history = History {
+    records: [],
+    next_key: RecordKey { rule: @oldest_name(), date, attempt: 1 },
+  }
+
   var ends_in_link = false
   names = @names()
   for at, name in names {
     invariant if at == 0 {
-      history.name == @oldest_name() and history.next_number == 1
+      history.next_key.rule == @oldest_name() and history.next_key.attempt == 1
     } else {
       any Journal.read_sweep(asked, day) returned :records(stored, _) {
-        (asked, day) == (history.name, date) and history.next_number == stored.size + 1
+        (asked, day) == (history.next_key.rule, date)
+          and history.next_key.attempt == stored.size + 1
       }
     }
 
@@ -215,9 +222,9 @@ fn Rule.read_names(self, date: Date) -> History? {
 
     // Of names with as many records, the first whose last one is an attempt is chosen.
     next_number = records.size + 1
-    if next_number > history.next_number or (next_number == history.next_number and ends_in_link) {
-      history.name = name
-      history.next_number = next_number
+    if next_number > history.next_key.attempt
+        or (next_number == history.next_key.attempt and ends_in_link) {
+      history.next_key = RecordKey { rule: name, date, attempt: next_number }
       ends_in_link =
         records.any(record => record.attempt == records.size and record.state is :link(..))
     }
@@ -280,7 +287,7 @@ fn Rule.make_attempt(
   // The records come first, so that the balance shows each transfer that they call accepted.
   claim before read_balance { read_payments returned some(_) }
   claim before read_payments(sweeps, skipped) {
-    (sweeps, skipped.rule, skipped.date) == (related, history.name, window.date)
+    (sweeps, skipped) == (related, history.next_key.sweep())
       and (not read_balance called or Journal.add called)
   }
 
@@ -321,7 +328,7 @@ fn Rule.make_attempt(
     if Attempt.submit called { Attempt.submit returned outcome } else { outcome is :failed(_) }
   }
 
-  own = SweepKey { rule: history.name, date: window.date }
+  own = history.next_key.sweep()
   var payments = List<Record>()
   amount = match @amount {
     :fixed(fixed) => fixed
@@ -339,15 +346,14 @@ fn Rule.make_attempt(
         :sweep(spare) => spare
 
         // If this record is lost, the attempt is just made again.
-        :skip(state) => return add_record(own.rule, own.date, history.next_number, state)
+        :skip(state) => return add_record(history.next_key, state)
       }
     }
   }
 
   transfer = @transfer(window.date, amount)
-  attempt = Attempt.begin(
-    transfer, history.name, history.next_number, history.aliases, history.records,
-  ) else return false
+  attempt =
+    Attempt.begin(transfer, history.next_key, history.link_keys, history.records) else return false
 
   last_look = min(attempt.recorded_at + timing.time_limit, window.cutoff)
   if @reason_to_give_way(attempt, last_look) is some(reason) {

@@ -22,15 +22,17 @@ pub FakeJournal is Journal {
 
   fn add(edit self, record: Record) -> Journal.add {
     if sim.should_fail("add") { return :down("simulated") }
-    if @records.any(other => has_same_key(other, record)) { return :taken }
+    key = record.key()
+    if @records.any(other => other.key() == key) { return :taken }
     @records.push(record)
     if sim.should_fail("confirm an add") { :down("simulated") } else { :added }
   }
 
   fn update(edit self, record: Record) -> Journal.update {
     if sim.should_fail("update") { return :down("simulated") }
+    key = record.key()
     for edit other in @records {
-      if has_same_key(other, record) { other = record }
+      if other.key() == key { other = record }
     }
 
     :updated
@@ -45,8 +47,4 @@ pub FakeJournal is Journal {
     @findings.push(finding)
     if sim.should_fail("confirm a finding") { :down("simulated") } else { :stored(finding) }
   }
-}
-
-fn has_same_key(a: Record, b: Record) -> Bool {
-  (a.rule, a.date, a.attempt) == (b.rule, b.date, b.attempt)
 }

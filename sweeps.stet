@@ -29,7 +29,7 @@ import time { Date, TimeOfDay }
 import tzdata
 import zone { LocalTime, Zone }
 import ./attempt {
-  Adds, Alias, Attempt, Updates, add_record, max_writes_of_each_kind, read_clock, time_to_start,
+  Adds, Attempt, Updates, add_record, max_writes_of_each_kind, read_clock, time_to_start,
 }
 
 // Holds the banks and the rules. What has happened to each sweep is in the Journal.
