@@ -42,7 +42,7 @@ pub fn Attempt.begin(
   earlier: [Record] = [],
 ) -> Attempt? {
   claim if result is some(attempt) and attempt.is_linked {
-    every free in link_keys { add_links(free) returned true }
+    last Journal.add returned :added and every free in link_keys { add_links(free) returned true }
   }
 
   claim before add_links(_, target) { target.key() == key }

@@ -19,13 +19,13 @@ fn Record.links_to(self, sweep: SweepKey) -> Bool {
 // Returns the attempts that the links among these records lead to, apart from any that are among
 // them too, or none if the journal can't be read.
 fn follow_links(records: [Record]) -> List<Record>? {
-  claim before read_histories(sweeps) {
+  claim before read_sweeps(sweeps) {
     sweeps.all(sweep => records.any(link => link.links_to(sweep)))
   }
 
   // Each link is followed, and nothing else is returned.
   claim if result is some(attempts) {
-    last read_histories(sweeps) returned some(stored) and every link in records {
+    last read_sweeps(sweeps) returned some(stored) and every link in records {
       if link.target() is some(key) and not records.any(record => record.key() == key) {
         sweeps.has(key.sweep())
           and stored.all(record => record.key() != key or attempts.has(record))
@@ -34,13 +34,13 @@ fn follow_links(records: [Record]) -> List<Record>? {
   }
 
   claim if result is some(attempts) {
-    last read_histories returned some(stored) and every record in attempts {
+    last read_sweeps returned some(stored) and every record in attempts {
       stored.has(record) and records.any(link => link.target() == record.key())
     }
   }
 
   wanted = missing_targets(records)
-  (try read_histories(sweeps_holding(wanted))).filter(record => wanted.has(record.key()))
+  (try read_sweeps(sweeps_holding(wanted))).filter(record => wanted.has(record.key()))
 }
 
 fn missing_targets(records: [Record]) -> Set<RecordKey> {
@@ -88,8 +88,8 @@ fn Rule.reason_to_give_way(self, attempt: Attempt, last_look: Moment) -> Str? {
   claim if result is none {
     attempt.is_linked
       and (@names().size == 1
-        or (last Rule.read_attempts(_, attempt.transfer.date) returned some(history)
-          and history.records.all(record => {
+        or (last Rule.read_history(_, attempt.transfer.date) returned some(history)
+          and history.attempts.all(record => {
             not may_have_swept(record) or record.key() == attempt.key
           })))
   }
@@ -102,8 +102,8 @@ fn Rule.reason_to_give_way(self, attempt: Attempt, last_look: Moment) -> Str? {
   if @names().size == 1 { return none }
 
   loop {
-    history = @read_attempts(attempt.transfer.date) else return "the journal couldn't be read"
-    rivals = history.records.filter(record => record.is_rival_of(attempt))
+    history = @read_history(attempt.transfer.date) else return "the journal couldn't be read"
+    rivals = history.attempts.filter(record => record.is_rival_of(attempt))
     if rivals.is_empty() { return none }
 
     // Two attempts that see each other mustn't both give way, or they might do so until the cutoff.

@@ -11,20 +11,20 @@ const time_to_give_way = 1s
 // one that's being attempted. Their links to those records come too, since they say whose sweep
 // has been made. Returns none if the journal can't be read.
 fn read_payments(sweeps: [SweepKey], own: SweepKey) -> List<Record>? {
-  claim before read_histories(asked) { not asked.has(own) }
+  claim before read_sweeps(asked) { not asked.has(own) }
 
   // Every other sweep is looked up, and its links are followed. Nothing else is listed, since it
   // would pass for a fixed sweep that's no longer owed.
   claim if result is some(found) {
     last follow_links(given) returned some(linked)
-      and any read_histories(asked) returned some(records) {
+      and any read_sweeps(asked) returned some(records) {
         asked == sweeps.filter(sweep => sweep != own)
           and given == records.filter(record => not record.links_to(own))
           and found == payments_among(given + linked)
       }
   }
 
-  records = (try read_histories(sweeps.filter(sweep => sweep != own))).filter(
+  records = (try read_sweeps(sweeps.filter(sweep => sweep != own))).filter(
     record => not record.links_to(own)
   )
   payments_among(records + try follow_links(records))

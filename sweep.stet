@@ -26,11 +26,7 @@ fn Rule.advance(
   // Under each of the rule's names, a submission follows only attempts that moved no money, or were
   // found not to have.
   claim before Attempt.submit {
-    every name in @names() {
-      any Journal.read_sweep(asked, day) returned :records(stored, findings) {
-        (asked, day) == (name, date) and stored.all(record => is_known_not_swept(record, findings))
-      }
-    }
+    every name in @names() { was_read_as_not_swept(name, date) }
   }
 
   // It has the next number to itself.
@@ -45,16 +41,16 @@ fn Rule.advance(
   }
 
   claim before Attempt.begin(_, key, link_keys) {
-    last Rule.read_attempts(_, date) returned some(history)
+    last Rule.read_history(_, date) returned some(history)
       and (key, link_keys) == (history.next_key, history.link_keys)
   }
 
   // An attempt is made only when the rule's own window and records say that one is due.
   claim before next_attempt(records, span, waits, now_given) {
-    last Rule.read_attempts returned some(history)
+    last Rule.read_history returned some(history)
       and last Rule.window returned some(window)
       and last read_clock returned time
-      and (records, span, waits, now_given) == (history.records, window, timing, time)
+      and (records, span, waits, now_given) == (history.attempts, window, timing, time)
   }
 
   claim before Rule.make_attempt {
@@ -63,7 +59,7 @@ fn Rule.advance(
 
   // Nor is one made out of turn.
   claim before Rule.make_attempt(_, window, history) {
-    due_time(history.records, window, timing) <= turn
+    due_time(history.attempts, window, timing) <= turn
   }
 
   // A surplus allows for all the account's rules, and the search for more ends by the cutoff.
@@ -91,18 +87,18 @@ fn Rule.advance(
   if Clock.now() < window.opens { return :waiting(window.opens) }
   if Clock.now() >= window.cutoff { return :over }
 
-  history = @read_attempts(date) else return :waiting(next_look(window, timing))
+  history = @read_history(date) else return :waiting(next_look(window, timing))
 
   // A finding may come at any time. So may a failure, from another scheduler that then stops.
-  if history.records.any(record => record.state is :submitting(_) | :settled(_, :abandoned(_))) {
+  if history.attempts.any(record => record.state is :submitting(_) | :settled(_, :abandoned(_))) {
     return :following(next_look(window, timing))
   }
 
   now = read_clock()
-  start = next_attempt(history.records, window, timing, now) else return :over
-  due = due_time(history.records, window, timing)
+  start = next_attempt(history.attempts, window, timing, now) else return :over
+  due = due_time(history.attempts, window, timing)
   if start > now or due > turn {
-    return if history.records.is_empty() { :waiting(due) } else { :following(due) }
+    return if history.attempts.is_empty() { :waiting(due) } else { :following(due) }
   }
 
   related = @related_sweeps(account_rules, bank, date, min(timing.time_limit, window.cutoff - now))
@@ -121,150 +117,6 @@ fn Rule.advance(
 
 fn next_look(window: Window, timing: Timing) -> Moment {
   min(Clock.now() + timing.first_wait, window.cutoff)
-}
-
-// A sweep's records, and the keys to give its next one and the links to that.
-data History { records: List<Record>, next_key: RecordKey, link_keys: List<RecordKey> = [] }
-
-// Reads the attempts that are recorded under the rule's names, or have a link there.
-fn Rule.read_attempts(self, date: Date) -> History? {
-  claim if result is some(history) {
-    last Rule.read_names(_, date) returned some(own)
-      and last follow_links(own.records) returned some(linked)
-      and history.records == (own.records + linked).filter(record => record.state is not :link(..))
-  }
-
-  claim if result is some(history) { history.next_key.date == date }
-
-  // The next attempt can be found by the name that it's sent with, and by the oldest.
-  claim if result is some(history) {
-    every name in [@name[..], @oldest_name()] {
-      name == history.next_key.rule or history.link_keys.any(key => key.rule == name)
-    }
-  }
-
-  own = try @read_names(date)
-  linked = try follow_links(own.records)
-
-  var link_keys = List<RecordKey>()
-  if @oldest_name() != own.next_key.rule { link_keys.push(own.first_free_key(@oldest_name())) }
-  if @name != own.next_key.rule and @name != @oldest_name() {
-    link_keys.push(own.first_free_key(@name))
-  }
-
-  records = (own.records + linked).filter(record => record.state is not :link(..))
-  History { ..own, records, link_keys }
-}
-
-fn History.first_free_key(self, name: Str) -> RecordKey {
-  RecordKey { ..@next_key, rule: name, attempt: @records.count(record => record.rule == name) + 1 }
-}
-
-// A sweep is recorded under its rule's oldest name. Schedulers from before and after a rename both
-// know that one, so they ask the journal for the same keys, and only one gets each. A sweep that
-// was begun under another name, before the rule was given its former ones, carries on there.
-fn Rule.read_names(self, date: Date) -> History? {
-  claim if result is some(history) {
-    @has_name(history.next_key.rule)
-      and history.next_key.date == date
-      and any Journal.read_sweep(asked, day) returned :records(stored, _) {
-        (asked, day) == (history.next_key.rule, date)
-          and history.next_key.attempt == stored.size + 1
-      }
-  }
-
-  // The records are exactly those of the rule's names, and every name is read.
-  claim before read_history(name, day) { @has_name(name) and day == date }
-  claim if result is some(history) {
-    history.records == read_history.calls.flat_map(call => (call.result else none) else [])
-      and every name in @names() { read_history(name, date) returned some(_) }
-  }
-
-  claim if result is some(history) and history.records.all(record => not may_have_swept(record)) {
-    every name in @names() {
-      any Journal.read_sweep(asked, day) returned :records(stored, findings) {
-        (asked, day) == (name, date) and stored.all(record => is_known_not_swept(record, findings))
-      }
-    }
-  }
-
-  claim if result is some(history) {
-    history.next_key.rule == @oldest_name() or history.next_key.attempt > 1
-  }
-
-  var history = History {
-    records: [],
-    next_key: RecordKey { rule: @oldest_name(), date, attempt: 1 },
-  }
-
-  var ends_in_link = false
-  names = @names()
-  for at, name in names {
-    invariant if at == 0 {
-      history.next_key.rule == @oldest_name() and history.next_key.attempt == 1
-    } else {
-      any Journal.read_sweep(asked, day) returned :records(stored, _) {
-        (asked, day) == (history.next_key.rule, date)
-          and history.next_key.attempt == stored.size + 1
-      }
-    }
-
-    invariant if history.records.all(record => not may_have_swept(record)) {
-      every done in names[..at] {
-        any Journal.read_sweep(asked, day) returned :records(stored, findings) {
-          (asked, day) == (done, date)
-            and stored.all(record => is_known_not_swept(record, findings))
-        }
-      }
-    }
-
-    records = try read_history(name, date)
-
-    // Of names with as many records, the first whose last one is an attempt is chosen.
-    next_number = records.size + 1
-    if next_number > history.next_key.attempt
-        or (next_number == history.next_key.attempt and ends_in_link) {
-      history.next_key = RecordKey { rule: name, date, attempt: next_number }
-      ends_in_link =
-        records.any(record => record.attempt == records.size and record.state is :link(..))
-    }
-
-    history.records.append(records)
-  }
-
-  history
-}
-
-// Returns the records that one name has for a date, with their findings applied.
-fn read_history(rule: Str, date: Date) -> List<Record>? {
-  claim if result is some(counted) {
-    last Journal.read_sweep(rule, date) returned :records(stored, found)
-      and all_count_as(stored, found, counted)
-  }
-
-  answer = Journal.read_sweep(rule, date)
-  :records(history, findings) = answer else {
-    if answer is not :canceled { Log.line("couldn't read the records of {rule}: {answer}") }
-    return none
-  }
-
-  apply_findings(history, findings)
-}
-
-// Returns all these sweeps' records, with their findings applied.
-fn read_histories(sweeps: [SweepKey]) -> List<Record>? {
-  claim before read_history(name, day) {
-    sweeps.any(sweep => sweep.rule == name and sweep.date == day)
-  }
-
-  claim if result is some(records) {
-    records == read_history.calls.flat_map(call => (call.result else none) else [])
-      and every sweep in sweeps { read_history(sweep.rule, sweep.date) returned some(_) }
-  }
-
-  var records = List<Record>()
-  for sweep in sweeps { records.append(try read_history(sweep.rule, sweep.date)) }
-  records
 }
 
 // Returns false if no attempt was recorded.
@@ -353,7 +205,7 @@ fn Rule.make_attempt(
 
   transfer = @transfer(window.date, amount)
   attempt =
-    Attempt.begin(transfer, history.next_key, history.link_keys, history.records) else return false
+    Attempt.begin(transfer, history.next_key, history.link_keys, history.attempts) else return false
 
   last_look = min(attempt.recorded_at + timing.time_limit, window.cutoff)
   if @reason_to_give_way(attempt, last_look) is some(reason) {

@@ -5,6 +5,7 @@ pub module
 part bank
 part finding
 part folder_journal
+part history
 part journal
 part link
 part outflow

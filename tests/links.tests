@@ -132,6 +132,18 @@ test "a rule that leaves out the oldest name carries on with the sweep's count a
   expect report([bare_term_loan]) is [Sweep { attempts: 4, findings: [_], .. }]
 }
 
+test "a sweep stays under the name that has its attempts, and not one that only links to them" {
+  begin([busy])
+  run([Plan { name: "spare", former_names: ["rest"] }], "15 16:30:01")
+
+  // Its oldest name is the one with the link. What it finds is recorded with no link at all.
+  BankApi.stated_balance = 1000
+  run([Plan { ..rest, former_names: ["spare"] }], "15 16:31:00")
+  BankApi.stated_balance = 5000
+  run([rest])
+  expect sent() == ["15 16:30:00 spare 4000"]
+}
+
 test "an attempt isn't sent if its link can't be stored, and is then retried" {
   begin([])
   with Journal = FaultyJournal { refuses_links_until: march("15 17:00:00") } {
