@@ -120,9 +120,7 @@ fn Scheduler.names_holding(self, rule: Str, date: Date, attempt: Int) -> List<Te
       @names_of(rule).has(name) or any read_stored(asked, day) returned answer {
         @names_of(rule).has(asked)
           and day == date
-          and answer.0.any(
-            record => record.state is :link(other, number) and (other, number) == (name, attempt)
-          )
+          and answer.0.links.any(link => (link.target.rule, link.target.attempt) == (name, attempt))
       }
     }
   }
@@ -132,8 +130,8 @@ fn Scheduler.names_holding(self, rule: Str, date: Date, attempt: Int) -> List<Te
 
   var names = own
   for name in own {
-    for record in read_stored(name, date).0 {
-      if record.state is :link(other, number) and number == attempt { names.push_unique(other) }
+    for link in read_stored(name, date).0.links {
+      if link.target.attempt == attempt { names.push_unique(link.target.rule) }
     }
   }
 
@@ -157,16 +155,16 @@ fn choose_taker(takers: [Text], given: Str, date: Date, attempt: Int) -> Text? f
 }
 
 fn was_sent_as(name: Str, recorded_as: Str, date: Date, attempt: Int) -> Bool fails FindingError {
-  read_stored(recorded_as, date).0.any(record => {
+  read_stored(recorded_as, date).0.attempts.any(record => {
     record.attempt == attempt
       and record.state is :submitting(transfer) | :settled(transfer, _)
       and transfer.rule == name
   })
 }
 
-fn read_stored(name: Str, date: Date) -> (List<Record>, List<Finding>) fails FindingError {
+fn read_stored(name: Str, date: Date) -> (Records, List<Finding>) fails FindingError {
   match Journal.read_sweep(name, date) {
-    :records(history, findings) => (history, findings)
+    :records(records, findings) => (Records(records), findings)
     :down(reason) => fail :journal_fault(reason)
     :timed_out | :canceled | :malformed | :cut_short(_) => fail :journal_fault("no answer")
   }
@@ -191,9 +189,9 @@ fn refusal_under(name: Str, date: Date, attempt: Int, now: Moment, timing: Timin
       and stored.all(record => record.attempt != attempt or is_unconfirmed(record, now, timing)))
   }
 
-  (history, findings) = read_stored(name, date)
-  target = history.first_where(record => record.attempt == attempt) else return :no_such_attempt
-  if target.state is :link(..) { return :no_such_attempt }
+  (records, findings) = read_stored(name, date)
+  target =
+    records.attempts.first_where(record => record.attempt == attempt) else return :no_such_attempt
   if findings.any(finding => finding.attempt == attempt) { return none }
   match target.status(now, timing) {
     some(:unconfirmed(..)) => none

@@ -4,7 +4,8 @@ part of sweeps
 
 // `attempts` are those under the rule's names, and those that the links there lead to. The next one
 // is to be recorded at `next_key`, with a link to it at each of `link_keys`.
-data History { attempts: List<Record>, next_key: RecordKey, link_keys: List<RecordKey> }
+type History { attempts: List<Record>, next_key: RecordKey, link_keys: List<RecordKey> }
+  claim every record in @attempts { record.state is not :link(..) }
 
 // Returns none if the journal can't be read.
 fn Rule.read_history(self, date: Date) -> History? {
@@ -13,7 +14,7 @@ fn Rule.read_history(self, date: Date) -> History? {
     last read_under_each(names, day) returned some(own)
       and (names, day) == (@names(), date)
       and last follow_links(own.0) returned some(linked)
-      and history.attempts == (own.0 + linked).filter(record => record.state is not :link(..))
+      and history.attempts == own.0.attempts + linked
   }
 
   // The next attempt gets the first free key under one of the rule's names. If it's the sweep's
@@ -44,8 +45,7 @@ fn Rule.read_history(self, date: Date) -> History? {
     .map(end => end.free_key)
     .filter(key => key.rule != next_key.rule and (key.rule == @name or key.rule == @oldest_name()))
 
-  attempts = (records + linked).filter(record => record.state is not :link(..))
-  History { attempts, next_key, link_keys }
+  History { attempts: records.attempts + linked, next_key, link_keys }
 }
 
 // Where one name's records for a date end.
@@ -53,14 +53,14 @@ type NameEnd { free_key: RecordKey, ends_in_link: Bool }
   claim if @ends_in_link { @free_key.attempt > 1 }
 
 // Returns all these names' records, and where each name's end.
-fn read_under_each(names: [Text], date: Date) -> (List<Record>, List<NameEnd>)? {
+fn read_under_each(names: [Text], date: Date) -> (Records, List<NameEnd>)? {
   claim before read_sweep(sweep) { names.has(sweep.rule) and sweep.date == date }
   claim if result is some((all, _)) {
-    all == read_sweep.calls.flat_map(call => (call.result else none) else [])
+    is_all_that_was_read(all)
       and every name in names { read_sweep(SweepKey { rule: name, date }) returned some(_) }
   }
 
-  claim if result is some((all, _)) and all.all(record => not may_have_swept(record)) {
+  claim if result is some((all, _)) and all.attempts.all(record => not may_have_swept(record)) {
     every name in names { was_read_as_not_swept(name, date) }
   }
 
@@ -70,20 +70,20 @@ fn read_under_each(names: [Text], date: Date) -> (List<Record>, List<NameEnd>)? 
     }
   }
 
-  var all = List<Record>(), ends = List<NameEnd>()
+  var all = Records {}, ends = List<NameEnd>()
   for at, name in names {
-    invariant if all.all(record => not may_have_swept(record)) {
+    invariant if all.attempts.all(record => not may_have_swept(record)) {
       every done in names[..at] { was_read_as_not_swept(done, date) }
     }
 
     records = try read_sweep(SweepKey { rule: name, date })
     ends.push(NameEnd {
-      free_key: RecordKey { rule: name, date, attempt: records.size + 1 },
-      ends_in_link: records.any(
-        record => record.attempt == records.size and record.state is :link(..)
-      ),
+      free_key: RecordKey { rule: name, date, attempt: records.size() + 1 },
+      ends_in_link: records.links.any(link => link.key.attempt == records.size()),
     })
 
+    prove records.attempts.any(record => may_have_swept(record))
+      or was_read_as_not_swept(name, date)
     all.append(records)
   }
 
@@ -116,10 +116,19 @@ fn choose_next_key(ends: [NameEnd]) -> RecordKey {
 }
 
 // Returns a sweep's records, with their findings applied, or none if the journal can't be read.
-fn read_sweep(sweep: SweepKey) -> List<Record>? {
-  claim if result is some(counted) {
+fn read_sweep(sweep: SweepKey) -> Records? {
+  claim if result is some(parted) {
     last Journal.read_sweep(sweep.rule, sweep.date) returned :records(stored, found)
+      and last apply_findings returned counted
       and all_count_as(stored, found, counted)
+      and parted == Records(counted)
+  }
+
+  claim if result is some(parted) {
+    last Journal.read_sweep(sweep.rule, sweep.date) returned :records(stored, found)
+      and parted.size() == stored.size
+      and (parted.attempts.any(record => may_have_swept(record))
+        or stored.all(record => is_known_not_swept(record, found)))
   }
 
   answer = Journal.read_sweep(sweep.rule, sweep.date)
@@ -131,19 +140,23 @@ fn read_sweep(sweep: SweepKey) -> List<Record>? {
     return none
   }
 
-  apply_findings(records, findings)
+  Records(apply_findings(records, findings))
 }
 
-fn read_sweeps(sweeps: [SweepKey]) -> List<Record>? {
+fn read_sweeps(sweeps: [SweepKey]) -> Records? {
   claim before read_sweep(asked) { sweeps.has(asked) }
   claim if result is some(records) {
-    records == read_sweep.calls.flat_map(call => (call.result else none) else [])
-      and every sweep in sweeps { read_sweep(sweep) returned some(_) }
+    is_all_that_was_read(records) and every sweep in sweeps { read_sweep(sweep) returned some(_) }
   }
 
-  var records = List<Record>()
+  var records = Records {}
   for sweep in sweeps { records.append(try read_sweep(sweep)) }
   records
+}
+
+spec fn is_all_that_was_read(records: Records) -> Bool {
+  records.attempts == read_sweep.calls.flat_map(call => (call.result else none)?.attempts else [])
+    and records.links == read_sweep.calls.flat_map(call => (call.result else none)?.links else [])
 }
 
 spec fn is_first_free(key: RecordKey) -> Bool {

@@ -12,55 +12,100 @@ fn Record.target(self) -> RecordKey? {
   if @state is :link(name, attempt) { RecordKey { rule: name, date: @date, attempt } } else { none }
 }
 
-fn Record.links_to(self, sweep: SweepKey) -> Bool {
-  @state is :link(name, _) and (name, @date) == (sweep.rule, sweep.date)
+data Link { key: RecordKey, target: RecordKey }
+
+// The journal keeps links among the records. Each read parts them here, so that no other code can
+// take a link for an attempt.
+type Records { attempts: List<Record> = [], links: List<Link> = [] }
+  claim every record in @attempts { record.state is not :link(..) }
+
+fn Records.new(take stored: List<Record>) -> Records {
+  claim result.attempts == stored.filter(record => record.state is not :link(..))
+  claim every link: Link {
+    result.links.has(link)
+      == stored.any(record => record.key() == link.key and record.target() == link.target)
+  }
+
+  claim result.size() == stored.size
+
+  links = stored.filter_map(record => {
+    target = try record.target()
+    Link { key: record.key(), target }
+  })
+
+  stored.retain(record => record.state is not :link(..))
+  Records { attempts: stored, links }
 }
 
-// Returns the attempts that the links among these records lead to, apart from any that are among
-// them too, or none if the journal can't be read.
-fn follow_links(records: [Record]) -> List<Record>? {
+fn Records.size(self) -> Int { @attempts.size + @links.size }
+
+// Returns the sweeps that have an attempt or a link here.
+fn Records.sweeps(self) -> Set<SweepKey> {
+  claim every sweep: SweepKey {
+    result.has(sweep)
+      == (@attempts.any(record => (record.rule, record.date) == (sweep.rule, sweep.date))
+        or @links.any(link => (link.key.rule, link.key.date) == (sweep.rule, sweep.date)))
+  }
+
+  var sweeps = Set<SweepKey>()
+  for record in @attempts { sweeps.add(record.key().sweep()) }
+  for link in @links { sweeps.add(link.key.sweep()) }
+  sweeps
+}
+
+fn Records.append(edit self, take other: Records) {
+  claim @attempts == old @attempts + other.attempts and @links == old @links + other.links
+  claim @attempts.all(record => not may_have_swept(record))
+    == ((old @attempts).all(record => not may_have_swept(record))
+      and other.attempts.all(record => not may_have_swept(record)))
+
+  @attempts.append(take other.attempts)
+  @links.append(take other.links)
+}
+
+// Returns the attempts that these links lead to, apart from any that are here already, or none if
+// the journal can't be read.
+fn follow_links(records: Records) -> List<Record>? {
   claim before read_sweeps(sweeps) {
-    sweeps.all(sweep => records.any(link => link.links_to(sweep)))
+    sweeps.all(sweep => records.links.any(link => link.target.sweep() == sweep))
   }
 
   // Each link is followed, and nothing else is returned.
   claim if result is some(attempts) {
-    last read_sweeps(sweeps) returned some(stored) and every link in records {
-      if link.target() is some(key) and not records.any(record => record.key() == key) {
-        sweeps.has(key.sweep())
-          and stored.all(record => record.key() != key or attempts.has(record))
+    last read_sweeps(sweeps) returned some(stored) and every link in records.links {
+      if not records.attempts.any(record => record.key() == link.target) {
+        sweeps.has(link.target.sweep())
+          and stored.attempts.all(record => record.key() != link.target or attempts.has(record))
       }
     }
   }
 
   claim if result is some(attempts) {
     last read_sweeps returned some(stored) and every record in attempts {
-      stored.has(record) and records.any(link => link.target() == record.key())
+      stored.attempts.has(record) and records.links.any(link => link.target == record.key())
     }
   }
 
   wanted = missing_targets(records)
-  (try read_sweeps(sweeps_holding(wanted))).filter(record => wanted.has(record.key()))
+  (try read_sweeps(sweeps_holding(wanted))).attempts.filter(record => wanted.has(record.key()))
 }
 
-fn missing_targets(records: [Record]) -> Set<RecordKey> {
+fn missing_targets(records: Records) -> Set<RecordKey> {
   claim every key: RecordKey {
     result.has(key)
-      == (records.any(link => link.target() == key)
-        and not records.any(record => record.key() == key))
+      == (records.links.any(link => link.target == key)
+        and not records.attempts.any(record => record.key() == key))
   }
 
   var targets = Set<RecordKey>()
-  for link in records {
-    if link.target() is some(key) { targets.add(key) }
-  }
-
+  for link in records.links { targets.add(link.target) }
   if targets.is_empty() { return targets }
-  for at, record in records {
+
+  for at, record in records.attempts {
     invariant every key: RecordKey {
       targets.has(key)
-        == (records.any(link => link.target() == key)
-          and not records[..at].any(seen => seen.key() == key))
+        == (records.links.any(link => link.target == key)
+          and not records.attempts[..at].any(seen => seen.key() == key))
     }
 
     _ = targets.swap_remove(record.key())
@@ -122,30 +167,30 @@ fn Record.is_rival_of(self, attempt: Attempt) -> Bool {
   if @state is :settled(_, :failed(reason)) {
     reason != gave_way and @attempt >= attempt.key.attempt
   } else {
-    not @state.can_retry()
+    not @state.is_failure()
   }
 }
 
 // For each attempt, the present names of the rules that have a link to it.
 type Heirs = Map<RecordKey, List<Text>>
 
-fn Scheduler.heirs_among(self, records: [Record]) -> Heirs {
-  claim every record in records {
-    if record.target() is some(key) and @places.has(record.rule) {
-      result.get(key) is some(names) and names.has(@present_name(record.rule))
+fn Scheduler.heirs_among(self, links: [Link]) -> Heirs {
+  claim every link in links {
+    if @places.has(link.key.rule) {
+      result.get(link.target) is some(names) and names.has(@present_name(link.key.rule))
     }
   }
 
   claim every key, names in result {
     every name in names {
-      records.any(record => record.target() == key and @present_name(record.rule) == name)
+      links.any(link => link.target == key and @present_name(link.key.rule) == name)
     }
   }
 
   var heirs = Heirs()
-  for record in records {
-    if record.target() is some(key) and @places.has(record.rule) {
-      heirs.get_or_insert(key, []).push_unique(@present_name(record.rule))
+  for link in links {
+    if @places.has(link.key.rule) {
+      heirs.get_or_insert(link.target, []).push_unique(@present_name(link.key.rule))
     }
   }
 

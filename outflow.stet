@@ -10,7 +10,7 @@ const time_to_give_way = 1s
 // Reads the records of what these sweeps may have sent, even from another account, apart from the
 // one that's being attempted. Their links to those records come too, since they say whose sweep
 // has been made. Returns none if the journal can't be read.
-fn read_payments(sweeps: [SweepKey], own: SweepKey) -> List<Record>? {
+fn read_payments(sweeps: [SweepKey], own: SweepKey) -> Records? {
   claim before read_sweeps(asked) { not asked.has(own) }
 
   // Every other sweep is looked up, and its links are followed. Nothing else is listed, since it
@@ -19,43 +19,43 @@ fn read_payments(sweeps: [SweepKey], own: SweepKey) -> List<Record>? {
     last follow_links(given) returned some(linked)
       and any read_sweeps(asked) returned some(records) {
         asked == sweeps.filter(sweep => sweep != own)
-          and given == records.filter(record => not record.links_to(own))
-          and found == payments_among(given + linked)
+          and given.attempts == records.attempts
+          and given.links == records.links.filter(link => link.target.sweep() != own)
+          and found == payments_among(given.attempts + linked, given.links)
       }
   }
 
-  records = (try read_sweeps(sweeps.filter(sweep => sweep != own))).filter(
-    record => not record.links_to(own)
-  )
-  payments_among(records + try follow_links(records))
+  var records = try read_sweeps(sweeps.filter(sweep => sweep != own))
+  records.links.retain(link => link.target.sweep() != own)
+  linked = try follow_links(records)
+  payments_among(records.attempts + linked, records.links)
 }
 
-// Returns the records of transfers that may have been made, and the links to those.
-fn payments_among(records: [Record]) -> List<Record> {
-  claim every record in records {
-    if may_have_swept(record) { result.has(record) }
+// Returns the attempts whose transfers may have been made, and the links to those.
+fn payments_among(attempts: [Record], links: [Link]) -> Records {
+  claim every record: Record {
+    result.attempts.has(record) == (attempts.has(record) and may_have_swept(record))
   }
 
-  claim every record in result {
-    records.has(record)
-      and (may_have_swept(record)
-        or records.any(other => may_have_swept(other) and record.target() == other.key()))
+  claim every link in result.links {
+    links.has(link)
+      and attempts.any(record => may_have_swept(record) and link.target == record.key())
   }
 
-  payments = records.filter(record => record.state.payment() is not none)
+  payments = attempts.filter(record => record.state.payment() is not none)
   paid = Set.of(payments.map(record => record.key()))
   prove every key in paid {
-    records.any(other => may_have_swept(other) and other.key() == key)
+    attempts.any(other => may_have_swept(other) and other.key() == key)
   }
 
-  payments + records.filter(record => record.target() is some(key) and paid.has(key))
+  Records { attempts: payments, links: links.filter(link => paid.has(link.target)) }
 }
 
 // Returns false if the account has a transfer that `earlier` didn't have, or if the journal can't
 // be read.
 fn Rule.has_same_outflow(self, earlier: [Record], sweeps: [SweepKey], own: SweepKey) -> Bool {
   claim result
-    == (last read_payments returned some(found) and found.all(record => {
+    == (last read_payments returned some(found) and found.attempts.all(record => {
       not may_have_drawn_on(@from, record) or earlier.any(other => is_same_attempt(other, record))
     }))
 
@@ -64,13 +64,13 @@ fn Rule.has_same_outflow(self, earlier: [Record], sweeps: [SweepKey], own: Sweep
 
   // Two attempts that see each other mustn't both give way, or they might do so until the cutoff.
   // So the one whose record's name comes first waits for the other to be settled, and looks again.
-  rivals = latest.filter(record => record.draws_on(@from) and not known.has(record.key()))
+  rivals = latest.attempts.filter(record => record.draws_on(@from) and not known.has(record.key()))
   if not rivals.is_empty() and rivals.all(record => record.rule > own.rule) {
     _ = tasks.sleep(time_to_give_way)
     latest = read_payments(sweeps, own) else return false
   }
 
-  latest.all(record => not record.draws_on(@from) or known.has(record.key()))
+  latest.attempts.all(record => not record.draws_on(@from) or known.has(record.key()))
 }
 
 fn Record.draws_on(self, account: Account) -> Bool {
@@ -131,19 +131,19 @@ fn fixed_sweeps(rules: [Rule], bank: Bank, date: Date) -> List<FixedSweep> {
 }
 
 // Leaves out each sweep whose rule has a transfer for the same date that's accepted or unconfirmed.
-fn still_owed(sweeps: [FixedSweep], payments: [Record]) -> List<Transfer> {
+fn still_owed(sweeps: [FixedSweep], payments: Records) -> List<Transfer> {
   claim total_of(result) == owed_total(sweeps, payments)
   claim every sweep in sweeps {
     if is_owed(sweep, payments) { result.has(sweep.transfer) }
   }
 
-  paid = Set.of(payments.map(record => record.key().sweep()))
-  sweeps
-    .filter(sweep => not sweep.names.any(name => paid.has(SweepKey {
-      rule: name,
-      date: sweep.transfer.date,
-    })))
-    .map(sweep => sweep.transfer)
+  paid = payments.sweeps()
+  prove every sweep in sweeps { sweep.is_among(paid) != is_owed(sweep, payments) }
+  sweeps.filter(sweep => not sweep.is_among(paid)).map(sweep => sweep.transfer)
+}
+
+fn FixedSweep.is_among(self, sweeps: Set<SweepKey>) -> Bool {
+  @names.any(rule => sweeps.has(SweepKey { rule, date: @transfer.date }))
 }
 
 // Returns how much of `surplus` would be left if the bank executed these transfers. One in another
@@ -175,12 +175,14 @@ spec fn unconfirmed_total(account: Account, records: [Record]) -> Int {
   })
 }
 
-spec fn owed_total(sweeps: [FixedSweep], payments: [Record]) -> Int {
+spec fn owed_total(sweeps: [FixedSweep], payments: Records) -> Int {
   sweeps.sum(sweep => if is_owed(sweep, payments) { sweep.transfer.amount } else { 0 })
 }
 
-spec fn is_owed(sweep: FixedSweep, payments: [Record]) -> Bool {
-  not payments.any(record => sweep.names.has(record.rule) and record.date == sweep.transfer.date)
+spec fn is_owed(sweep: FixedSweep, payments: Records) -> Bool {
+  date = sweep.transfer.date
+  not payments.attempts.any(record => sweep.names.has(record.rule) and record.date == date)
+    and not payments.links.any(link => sweep.names.has(link.key.rule) and link.key.date == date)
 }
 
 spec fn is_unconfirmed_in_other_currency(record: Record, account: Account, currency: Str) -> Bool {

@@ -54,8 +54,8 @@ pub fn Scheduler.report(self, date: Date) -> List<Sweep> fails JournalUnreadable
 
   // While the banks are open, no attempt is left out, for any rule that owns it.
   claim if succeeds and every _, bank in @banks { bank.is_open(date) } {
-    last read_records(date) returned answer and every record in answer.0 {
-      record.state is :link(..) or every name in @owners(record.key(), @heirs_among(answer.0)) {
+    last read_records(date) returned answer and every record in answer.0.attempts {
+      every name in @owners(record.key(), @heirs_among(answer.0.links)) {
         result.any(sweep => sweep.rule == name)
       }
     }
@@ -63,8 +63,8 @@ pub fn Scheduler.report(self, date: Date) -> List<Sweep> fails JournalUnreadable
 
   now = read_clock()
   (records, findings) = read_records(date)
-  heirs = @heirs_among(records)
-  histories = @attempts_by_rule(records, heirs)
+  heirs = @heirs_among(records.links)
+  histories = @attempts_by_rule(records.attempts, heirs)
   findings_by_rule = @findings_by_rule(findings, heirs)
 
   var sweeps = List<Sweep>()
@@ -89,7 +89,7 @@ pub fn Scheduler.report(self, date: Date) -> List<Sweep> fails JournalUnreadable
 // Has each rule that's put, and any other that the journal knows of.
 fn Scheduler.attempts_by_rule(self, records: [Record], heirs: Heirs) -> Map<Text, List<Record>> {
   claim every record in records {
-    record.state is :link(..) or every name in @owners(record.key(), heirs) {
+    every name in @owners(record.key(), heirs) {
       result.get(name) is some(own) and not own.is_empty()
     }
   }
@@ -97,9 +97,7 @@ fn Scheduler.attempts_by_rule(self, records: [Record], heirs: Heirs) -> Map<Text
   var histories = Map<Text, List<Record>>()
   for rule in @rules { histories[rule.name] = [] }
   for record in records {
-    if record.state is not :link(..) {
-      add_to_each(edit histories, @owners(record.key(), heirs), record)
-    }
+    add_to_each(edit histories, @owners(record.key(), heirs), record)
   }
 
   histories
@@ -158,7 +156,7 @@ fn separate_sweeps(history: [Record], findings: [Finding]) -> List<(List<Record>
   claim not result.is_empty()
   claim history.is_empty() or result.all(sweep => not sweep.0.is_empty())
 
-  ended = history.filter(record => not record.state.can_retry())
+  ended = history.filter(record => not record.state.is_failure())
   if ended.all(record => record.rule == ended[0].rule) { return [(copy history, copy findings)] }
 
   names = Set.of(history.map(record => record.rule)).keys().sorted()
@@ -185,8 +183,8 @@ pub fn Scheduler.unconfirmed(self, first: Date, last: Date) -> List<Unconfirmed>
 
   claim before Scheduler.unconfirmed_among(scheduler, given, heirs, time) {
     last read_records returned answer
-      and given == answer.0
-      and identical(heirs, @heirs_among(given))
+      and given == answer.0.attempts
+      and identical(heirs, @heirs_among(answer.0.links))
       and read_clock returned time
       and identical(scheduler, self)
   }
@@ -195,7 +193,7 @@ pub fn Scheduler.unconfirmed(self, first: Date, last: Date) -> List<Unconfirmed>
   var sweeps = List<Unconfirmed>()
   for date in first.through(last) {
     (records, _) = read_records(date)
-    sweeps.append(@unconfirmed_among(records, @heirs_among(records), now))
+    sweeps.append(@unconfirmed_among(records.attempts, @heirs_among(records.links), now))
   }
 
   sweeps
@@ -233,15 +231,17 @@ fn Scheduler.unconfirmed_among(
 }
 
 // Returns a date's records, with its findings applied, and those findings.
-fn read_records(date: Date) -> (List<Record>, List<Finding>) fails JournalUnreadable {
+fn read_records(date: Date) -> (Records, List<Finding>) fails JournalUnreadable {
   claim if succeeds {
     last Journal.read_date(date) returned :records(stored, found)
-      and all_count_as(stored, found, result.0)
+      and last apply_findings returned counted
+      and all_count_as(stored, found, counted)
+      and result.0 == Records(counted)
       and result.1 == found
   }
 
   match Journal.read_date(date) {
-    :records(records, findings) => (apply_findings(records, findings), findings)
+    :records(records, findings) => (Records(apply_findings(records, findings)), findings)
     :down(reason) => fail JournalUnreadable { reason }
     :timed_out | :canceled | :malformed => fail JournalUnreadable { reason: "no answer" }
   }

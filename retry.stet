@@ -19,10 +19,11 @@ internal fn Timing.wait_after(self, failures: Int) -> Duration {
   backoff.delay_after(failures, @first_wait, @longest_wait)
 }
 
-fn State.can_retry(self) -> Bool {
+// Whether this is an attempt that moved no money, and so may be followed by another.
+fn State.is_failure(self) -> Bool {
   match self {
-    :settled(_, :failed(_)) | :no_balance(_) | :link(..) => true
-    :submitting(_) | :settled(_, :accepted(_) | :abandoned(_)) | :no_surplus => false
+    :settled(_, :failed(_)) | :no_balance(_) => true
+    :submitting(_) | :settled(_, :accepted(_) | :abandoned(_)) | :no_surplus | :link(..) => false
   }
 }
 
@@ -37,30 +38,32 @@ spec fn may_have_swept(record: Record) -> Bool {
 
 // Returns when the next attempt should start, which is `now` if it's due, or none if the sweep gets
 // no more attempts.
-fn next_attempt(history: [Record], window: Window, timing: Timing, now: Moment) -> Moment? {
-  claim if history.any(record => may_have_swept(record) or record.state is :no_surplus) {
+fn next_attempt(attempts: [Record], window: Window, timing: Timing, now: Moment) -> Moment? {
+  proved require attempts.all(record => record.state is not :link(..))
+
+  claim if attempts.any(record => may_have_swept(record) or record.state is :no_surplus) {
     result is none
   }
 
   claim if result is some(start) { now <= start and window.opens <= start < window.cutoff }
-  claim if history.is_empty() and window.opens <= now < window.cutoff { result == now }
+  claim if attempts.is_empty() and window.opens <= now < window.cutoff { result == now }
 
   // A sweep that has only failed gets a full wait, and is given up only if that reaches the cutoff.
-  spec wait = timing.wait_after(history.size)
-  claim if history.max_by(record => (record.attempt, record.at)) is some(latest)
-      and history.all(record => not may_have_swept(record) and record.state is not :no_surplus) {
+  spec wait = timing.wait_after(attempts.size)
+  claim if attempts.max_by(record => (record.attempt, record.at)) is some(latest)
+      and attempts.all(record => not may_have_swept(record) and record.state is not :no_surplus) {
     due = max(max(now, window.opens), latest.at + wait)
     if due < window.cutoff { result == due } else { result is none }
   }
 
-  if not history.all(record => record.state.can_retry()) { return none }
+  if not attempts.all(record => record.state.is_failure()) { return none }
 
-  start = max(now, due_time(history, window, timing))
+  start = max(now, due_time(attempts, window, timing))
   if start < window.cutoff { start } else { none }
 }
 
 // Returns when the attempt after these falls due, which may be long past.
-fn due_time(history: [Record], window: Window, timing: Timing) -> Moment {
-  latest = history.max_by(record => (record.attempt, record.at)) else return window.opens
-  max(window.opens, latest.at + timing.wait_after(history.size))
+fn due_time(attempts: [Record], window: Window, timing: Timing) -> Moment {
+  latest = attempts.max_by(record => (record.attempt, record.at)) else return window.opens
+  max(window.opens, latest.at + timing.wait_after(attempts.size))
 }

@@ -151,10 +151,17 @@ fn Rule.make_attempt(
     (sent.from, sent.to, sent.currency) == (@from, @to, @currency) and match @amount {
       :fixed(amount) => sent.amount == amount
       :surplus(reserve, _) => last read_balance returned :available(balance)
-        and last Rule.has_same_outflow(_, seen) returned true
-        and balance - sent.amount - unconfirmed_total(@from, seen) - owed_total(fixed_ahead, seen)
+        and last Rule.has_same_outflow(_, compared) returned true
+        and last still_owed(_, seen) returned _
+        and compared == seen.attempts
+        and balance
+            - sent.amount
+            - unconfirmed_total(@from, seen.attempts)
+            - owed_total(fixed_ahead, seen)
           == reserve
-        and seen.all(record => not is_unconfirmed_in_other_currency(record, @from, @currency))
+        and seen.attempts.all(
+          record => not is_unconfirmed_in_other_currency(record, @from, @currency)
+        )
         and fixed_ahead.all(
           fixed => fixed.transfer.currency == @currency or not is_owed(fixed, seen)
         )
@@ -172,7 +179,7 @@ fn Rule.make_attempt(
   claim before Rule.has_same_outflow(_, earlier) {
     last Journal.add returned :added
       and last read_payments returned some(first)
-      and earlier == first
+      and earlier == first.attempts
   }
 
   // What's recorded is what the submission gave, or a failure if there was none.
@@ -181,7 +188,7 @@ fn Rule.make_attempt(
   }
 
   own = history.next_key.sweep()
-  var payments = List<Record>()
+  var payments = Records {}
   amount = match @amount {
     :fixed(fixed) => fixed
     :surplus(reserve, ask) => {
@@ -192,7 +199,7 @@ fn Rule.make_attempt(
       balance = read_balance(@from, min(timing.time_limit, time_left), ask)
 
       // Both come from one read, so a fixed sweep that's under way is held back exactly once.
-      unconfirmed = unconfirmed_transfers(@from, payments)
+      unconfirmed = unconfirmed_transfers(@from, payments.attempts)
       owed = still_owed(fixed_ahead, payments)
       match surplus_to_sweep(balance, reserve, @currency, unconfirmed, owed) {
         :sweep(spare) => spare
@@ -215,7 +222,7 @@ fn Rule.make_attempt(
 
   // Another scheduler may be attempting one of the account's other rules. Each records its attempt
   // before it looks again, so at least one of them sees the other.
-  if @amount is :surplus(..) and not @has_same_outflow(payments, related, own) {
+  if @amount is :surplus(..) and not @has_same_outflow(payments.attempts, related, own) {
     attempt.settle(:failed("the account's balance may have changed"), timing)
     return true
   }
