@@ -252,6 +252,10 @@ spec fn counts_as(stored: Record, findings: [Finding], counted: Record) -> Bool 
   }
 }
 
+spec fn is_same_attempt(a: Record, b: Record) -> Bool {
+  a.rule == b.rule and a.date == b.date and a.attempt == b.attempt
+}
+
 spec fn is_about(finding: Finding, record: Record) -> Bool {
   finding.rule == record.rule and finding.date == record.date and finding.attempt == record.attempt
 }

@@ -4,9 +4,6 @@
 
 part of sweeps
 
-// The reason that's recorded for an attempt which wasn't sent because of a rival's.
-const gave_way = "another scheduler was attempting the same sweep"
-
 // Returns the key of the attempt that this links to, or none if it's an attempt itself.
 fn Record.target(self) -> RecordKey? {
   if @state is :link(name, attempt) { RecordKey { rule: name, date: @date, attempt } } else { none }
@@ -123,52 +120,6 @@ fn sweeps_holding(keys: Set<RecordKey>) -> List<SweepKey> {
   var sweeps = Set<SweepKey>()
   for key in keys { sweeps.add(key.sweep()) }
   sweeps.keys()
-}
-
-// Returns why an attempt that's on record mustn't be sent, or none if it may be.
-//
-// Schedulers that record a sweep under different names don't compete for one key. But each stores
-// its links before it looks again, so at least one of them sees the other.
-fn Rule.reason_to_give_way(self, attempt: Attempt, last_look: Moment) -> Str? {
-  claim if result is none {
-    attempt.is_linked
-      and (@names().size == 1
-        or (last Rule.read_history(_, attempt.transfer.date) returned some(history)
-          and history.attempts.all(record => {
-            not may_have_swept(record) or record.key() == attempt.key
-          })))
-  }
-
-  if not attempt.is_linked {
-    return "the attempt couldn't be recorded under all its names"
-  }
-
-  // With one name, a rival's link would have taken this attempt's number.
-  if @names().size == 1 { return none }
-
-  loop {
-    history = @read_history(attempt.transfer.date) else return "the journal couldn't be read"
-    rivals = history.attempts.filter(record => record.is_rival_of(attempt))
-    if rivals.is_empty() { return none }
-
-    // Two attempts that see each other mustn't both give way, or they might do so until the cutoff.
-    // So the one whose record's name comes first waits for the other to be settled.
-    is_first = rivals.all(rival => rival.state is :submitting(_) and rival.rule > attempt.key.rule)
-    if not is_first or Clock.now() >= last_look or tasks.sleep(time_to_give_way) is not :woke {
-      return gave_way
-    }
-  }
-}
-
-// Even a failure is a rival if its number is as high. Otherwise two transfers could be sent with
-// one number, and a finding about one could settle the other.
-fn Record.is_rival_of(self, attempt: Attempt) -> Bool {
-  if @key() == attempt.key { return false }
-  if @state is :settled(_, :failed(reason)) {
-    reason != gave_way and @attempt >= attempt.key.attempt
-  } else {
-    not @state.is_failure()
-  }
 }
 
 // For each attempt, the present names of the rules that have a link to it.

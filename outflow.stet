@@ -5,7 +5,8 @@
 
 part of sweeps
 
-const time_to_give_way = 1s
+// The sweeps that a surplus depends on, and what they had paid just before its balance was read.
+data Outflow { sweeps: [SweepKey], payments: Records }
 
 // Reads the records of what these sweeps may have sent, even from another account, apart from the
 // one that's being attempted. Their links to those records come too, since they say whose sweep
@@ -49,32 +50,6 @@ fn payments_among(attempts: [Record], links: [Link]) -> Records {
   }
 
   Records { attempts: payments, links: links.filter(link => paid.has(link.target)) }
-}
-
-// Returns false if the account has a transfer that `earlier` didn't have, or if the journal can't
-// be read.
-fn Rule.has_same_outflow(self, earlier: [Record], sweeps: [SweepKey], own: SweepKey) -> Bool {
-  claim result
-    == (last read_payments returned some(found) and found.attempts.all(record => {
-      not may_have_drawn_on(@from, record) or earlier.any(other => is_same_attempt(other, record))
-    }))
-
-  known = Set.of(earlier.map(record => record.key()))
-  var latest = read_payments(sweeps, own) else return false
-
-  // Two attempts that see each other mustn't both give way, or they might do so until the cutoff.
-  // So the one whose record's name comes first waits for the other to be settled, and looks again.
-  rivals = latest.attempts.filter(record => record.draws_on(@from) and not known.has(record.key()))
-  if not rivals.is_empty() and rivals.all(record => record.rule > own.rule) {
-    _ = tasks.sleep(time_to_give_way)
-    latest = read_payments(sweeps, own) else return false
-  }
-
-  latest.attempts.all(record => not record.draws_on(@from) or known.has(record.key()))
-}
-
-fn Record.draws_on(self, account: Account) -> Bool {
-  @state.payment() is some(transfer) and transfer.from == account
 }
 
 // Returns the transfer, unless it certainly wasn't made.
@@ -162,6 +137,25 @@ fn spare_part(surplus: Amount, currency: Str, transfers: [Transfer]) -> Amount? 
   spare
 }
 
+// Whether exactly the reserve is left if the bank executes `sent`, each of its account's
+// unconfirmed transfers, and each of these fixed sweeps that's still owed.
+spec fn leaves_just(
+  reserve: Int,
+  balance: Int,
+  sent: Transfer,
+  payments: Records,
+  fixed_ahead: [FixedSweep],
+) -> Bool {
+  held_back = unconfirmed_total(sent.from, payments.attempts) + owed_total(fixed_ahead, payments)
+  balance - sent.amount - held_back == reserve
+    and payments.attempts.all(
+      record => not is_unconfirmed_in_other_currency(record, sent.from, sent.currency)
+    )
+    and fixed_ahead.all(
+      fixed => fixed.transfer.currency == sent.currency or not is_owed(fixed, payments)
+    )
+}
+
 spec fn total_of(transfers: [Transfer]) -> Int { transfers.sum(transfer => transfer.amount) }
 
 spec fn unconfirmed_total(account: Account, records: [Record]) -> Int {
@@ -189,14 +183,4 @@ spec fn is_unconfirmed_in_other_currency(record: Record, account: Account, curre
   record.state is :submitting(transfer) | :settled(transfer, :abandoned(_))
     and transfer.from == account
     and transfer.currency != currency
-}
-
-spec fn may_have_drawn_on(account: Account, record: Record) -> Bool {
-  may_have_swept(record)
-    and record.state is :submitting(transfer) | :settled(transfer, _)
-    and transfer.from == account
-}
-
-spec fn is_same_attempt(a: Record, b: Record) -> Bool {
-  a.rule == b.rule and a.date == b.date and a.attempt == b.attempt
 }

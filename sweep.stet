@@ -151,48 +151,24 @@ fn Rule.make_attempt(
     (sent.from, sent.to, sent.currency) == (@from, @to, @currency) and match @amount {
       :fixed(amount) => sent.amount == amount
       :surplus(reserve, _) => last read_balance returned :available(balance)
-        and last Rule.has_same_outflow(_, compared) returned true
-        and last still_owed(_, seen) returned _
-        and compared == seen.attempts
-        and balance
-            - sent.amount
-            - unconfirmed_total(@from, seen.attempts)
-            - owed_total(fixed_ahead, seen)
-          == reserve
-        and seen.attempts.all(
-          record => not is_unconfirmed_in_other_currency(record, @from, @currency)
-        )
-        and fixed_ahead.all(
-          fixed => fixed.transfer.currency == @currency or not is_owed(fixed, seen)
-        )
+        and last look_at_account(looking, outflow) returned :clear
+        and looking.transfer == sent
+        and leaves_just(reserve, balance, sent, outflow.payments, fixed_ahead)
     }
   }
 
   claim before Attempt.submit(attempt) { attempt.transfer.rule == @name }
-
-  // It's sent only if it found no rival, in a look that came after its record and its links.
-  claim before Attempt.submit(attempt) {
-    last Rule.reason_to_give_way(_, checked) returned none and identical(checked, attempt)
+  claim before Rule.record_and_submit(_, _, outflow) {
+    outflow is none
+      or (last read_payments returned some(first)
+        and outflow is some(given)
+        and given.payments == first)
   }
 
-  // The outflow is read again only once this attempt is on record, and compared with the first.
-  claim before Rule.has_same_outflow(_, earlier) {
-    last Journal.add returned :added
-      and last read_payments returned some(first)
-      and earlier == first.attempts
-  }
-
-  // What's recorded is what the submission gave, or a failure if there was none.
-  claim before Attempt.settle(_, outcome) {
-    if Attempt.submit called { Attempt.submit returned outcome } else { outcome is :failed(_) }
-  }
-
-  own = history.next_key.sweep()
-  var payments = Records {}
-  amount = match @amount {
-    :fixed(fixed) => fixed
+  match @amount {
+    :fixed(amount) => @record_and_submit(amount, none, window, history, timing)
     :surplus(reserve, ask) => {
-      payments = read_payments(related, own) else return false
+      payments = read_payments(related, history.next_key.sweep()) else return false
       time_left = window.cutoff - read_clock()
       if time_left <= 0s { return false }
 
@@ -202,12 +178,40 @@ fn Rule.make_attempt(
       unconfirmed = unconfirmed_transfers(@from, payments.attempts)
       owed = still_owed(fixed_ahead, payments)
       match surplus_to_sweep(balance, reserve, @currency, unconfirmed, owed) {
-        :sweep(spare) => spare
+        :sweep(amount) =>
+          @record_and_submit(amount, Outflow { sweeps: related, payments }, window, history, timing)
 
         // If this record is lost, the attempt is just made again.
-        :skip(state) => return add_record(history.next_key, state)
+        :skip(state) => add_record(history.next_key, state)
       }
     }
+  }
+}
+
+// Returns false if the attempt wasn't recorded.
+fn Rule.record_and_submit(
+  self,
+  amount: Amount,
+  outflow: Outflow?,
+  window: Window,
+  history: History,
+  timing: Timing,
+) -> Bool {
+  // It's sent only if it found no rival, in a look that came after its record and its links.
+  claim before Attempt.submit(attempt) {
+    last Rule.wait_for_right_of_way(_, checked) returned none and identical(checked, attempt)
+  }
+
+  // The outflow is read again only once this attempt is on record, and compared with the first.
+  claim before look_at_account(_, earlier) {
+    last Journal.add returned :added
+      and outflow is some(first)
+      and earlier.payments == first.payments
+  }
+
+  // What's recorded is what the submission gave, or a failure if there was none.
+  claim before Attempt.settle(_, outcome) {
+    if Attempt.submit called { Attempt.submit returned outcome } else { outcome is :failed(_) }
   }
 
   transfer = @transfer(window.date, amount)
@@ -215,19 +219,11 @@ fn Rule.make_attempt(
     Attempt.begin(transfer, history.next_key, history.link_keys, history.attempts) else return false
 
   last_look = min(attempt.recorded_at + timing.time_limit, window.cutoff)
-  if @reason_to_give_way(attempt, last_look) is some(reason) {
-    attempt.settle(:failed(reason), timing)
-    return true
+  outcome: Outcome = match @wait_for_right_of_way(attempt, outflow, last_look) {
+    some(reason) => :failed(reason)
+    none => attempt.submit(self, window.cutoff, timing.time_limit)
   }
 
-  // Another scheduler may be attempting one of the account's other rules. Each records its attempt
-  // before it looks again, so at least one of them sees the other.
-  if @amount is :surplus(..) and not @has_same_outflow(payments.attempts, related, own) {
-    attempt.settle(:failed("the account's balance may have changed"), timing)
-    return true
-  }
-
-  outcome = attempt.submit(self, window.cutoff, timing.time_limit)
   attempt.settle(outcome, timing)
   true
 }

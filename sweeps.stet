@@ -12,6 +12,7 @@ part outflow
 part payers
 part report
 part retry
+part rivals
 part rule
 part run
 part sweep

@@ -2,12 +2,14 @@
 
 import clock { FakeClock }
 import sim
-import sweeps { AmountRule, FakeJournal, Journal, Outcome, Rule, Sweep, Transfer, with_scheduler }
+import sweeps {
+  Account, AmountRule, FakeJournal, Journal, Outcome, Rule, Sweep, Transfer, with_scheduler,
+}
 import tasks
-import ../helpers { london, sample_rule, utc }
+import ../helpers { london, sample_rule, sample_transfer, utc }
 import ./desk {
-  Plan, at, bare_term_loan, begin, chased_by, find_as, loan, march, never_arrived, report, run,
-  run_and_report, term_loan, with_plans,
+  Plan, at, bare_term_loan, begin, chased_by, find_as, loan, march, monday, never_arrived,
+  record_of, report, rest, run, run_and_report, term_loan, with_plans,
 }
 import ./fake_bank { BankApi, FakeBank, ask_balance, busy, no_answer, send, sent }
 import ./faulty_journal { FaultyJournal, slow_to_write }
@@ -134,6 +136,43 @@ test "an attempt gives way to a rival's with its number, even one that was refus
   )
 
   expect sent() == ["15 16:30:01 term loan 500"]
+}
+
+// Adds a rival's attempt while this scheduler's is being recorded, and refuses it after `delay`.
+fn play_rival(name: Str, delay: Duration, reason: Str) {
+  from = Account { bank: "London", number: "main" }
+  transfer = Transfer { ..sample_transfer(), rule: name, date: monday, from }
+  at("15 16:30:00.001")
+  _ = Journal.add(record_of(name, 1, :submitting(transfer)))
+  _ = tasks.sleep(delay)
+  _ = Journal.update(record_of(name, 1, :settled(transfer, :failed(reason))))
+}
+
+fn run_slowly(plans: [Plan]) {
+  with Journal = FaultyJournal { add_time: 5ms } { run(plans, "15 16:40:00") }
+}
+
+// The reason is written out, since other versions store it and look for it.
+test "the first of two attempts at a sweep waits up to the time limit for the other to give way" {
+  begin([])
+  (delay, sent_at) = each((500ms, "16:30:01"), (59500ms, "16:31:00"), (61s, "16:31:10"))
+  _ = tasks.all(
+    () => run_slowly([term_loan]),
+    () => play_rival("term loan", delay, "another scheduler was attempting the same sweep"),
+  )
+
+  expect sent() == ["15 {sent_at} term loan 500"]
+}
+
+test "a surplus waits just once for another scheduler's transfer, and only if its name is first" {
+  begin([])
+  (name, delay, sent_at) =
+    each(("tax", 500ms, "16:30:01"), ("tax", 1500ms, "16:30:06"), ("loan", 500ms, "16:30:05"))
+
+  // This scheduler has the rival's rule too, though it doesn't start here until the run is over.
+  plans = [rest, Plan { ..loan, name, lead: 1 }]
+  _ = tasks.all(() => run_slowly(plans), () => play_rival(name, delay, "busy"))
+  expect sent() == ["15 {sent_at} rest 4000"]
 }
 
 // Stands for staff who ask the bank, and record its reply under the name on the transfer. They know
