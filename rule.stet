@@ -98,10 +98,3 @@ fn Rule.window(self, bank: Bank, date: Date) -> Window? {
 fn Rule.transfer(self, date: Date, amount: Amount) -> Transfer {
   Transfer { rule: @name, date, from: @from, to: @to, currency: @currency, amount }
 }
-
-fn surplus(balance: Int, reserve: Reserve) -> Amount? {
-  claim (result is none) == (balance <= reserve)
-  claim if result is some(amount) { balance - amount == reserve }
-
-  if balance > reserve { balance - reserve } else { none }
-}

@@ -34,11 +34,3 @@ test "there's no window on a closed date, or outside the rule's dates" {
   expect window_on(bank, each("2027-03-06", "2027-03-26", "2027-02-26", "2027-12-31")) is none
   expect window_on(bank, "2027-12-30") is not none
 }
-
-test surplus {
-  1500, 1000            => 500
-  1001, 1000            => 1
-  1000, 1000            => none
-  Int.min_value(), 1000 => none
-  Int.max_value(), 0    => Int.max_value()
-}

@@ -169,15 +169,11 @@ fn Rule.make_attempt(
     :fixed(amount) => @record_and_submit(amount, none, window, history, timing)
     :surplus(reserve, ask) => {
       payments = read_payments(related, history.next_key.sweep()) else return false
-      time_left = window.cutoff - read_clock()
-      if time_left <= 0s { return false }
+      decision = @work_out_surplus(
+        reserve, ask, payments, fixed_ahead, window.cutoff, timing.time_limit,
+      ) else return false
 
-      balance = read_balance(@from, min(timing.time_limit, time_left), ask)
-
-      // Both come from one read, so a fixed sweep that's under way is held back exactly once.
-      unconfirmed = unconfirmed_transfers(@from, payments.attempts)
-      owed = still_owed(fixed_ahead, payments)
-      match surplus_to_sweep(balance, reserve, @currency, unconfirmed, owed) {
+      match decision {
         :sweep(amount) =>
           @record_and_submit(amount, Outflow { sweeps: related, payments }, window, history, timing)
 
@@ -227,65 +223,3 @@ fn Rule.record_and_submit(
   attempt.settle(outcome, timing)
   true
 }
-
-// `skip` holds what to record in place of a submission.
-type SurplusDecision = sweep(Amount) | skip(State)
-
-fn surplus_to_sweep(
-  balance: Balance,
-  reserve: Reserve,
-  currency: Str,
-  unconfirmed: [Transfer],
-  owed: [Transfer],
-) -> SurplusDecision {
-  claim if result is :sweep(amount) { balance is :available(held) and held - amount >= reserve }
-  claim if result is :sweep(amount) {
-    balance is :available(held)
-      and held - amount - total_of(unconfirmed) - total_of(owed) == reserve
-      and unconfirmed.all(transfer => transfer.currency == currency)
-      and owed.all(transfer => transfer.currency == currency)
-  }
-
-  claim (result is :skip(:no_surplus)) == (balance is :available(held) and held <= reserve)
-
-  above_reserve = match balance {
-    :available(amount) => surplus(amount, reserve) else return :skip(:no_surplus)
-    :unavailable(reason) => return :skip(:no_balance(reason))
-  }
-
-  // There may really be a surplus, so this is a failure to retry and report, and not `no_surplus`.
-  spare = spare_part(above_reserve, currency, unconfirmed + owed) else return :skip(
-    :no_balance(reason_to_hold_back(not unconfirmed.is_empty(), not owed.is_empty()))
-  )
-
-  :sweep(spare)
-}
-
-table reason_to_hold_back(has_unconfirmed: Bool, has_owed: Bool) -> Str {
-  _     | false => "an unconfirmed transfer may take the surplus"
-  false | true  => "a fixed sweep is still to be made"
-  true  | true  => "an unconfirmed transfer may take the surplus, and a fixed sweep is still to be made"
-}
-
-fn read_balance(
-  account: Account,
-  time_limit: Duration,
-  ask: later fn(Account) -> Balance,
-) -> Balance {
-  claim before call_ask(asked) { asked == account }
-  claim if result is :available(balance) { call_ask returned :available(balance) }
-
-  answer = tasks.isolated(
-    () => tasks.within(time_limit, () => call_ask(account, ask))
-  ) catch tasks.StopReport(report) {
-    return :unavailable("the request for the balance was stopped: {report}")
-  }
-
-  match answer {
-    :whole(balance) => balance
-    :cut_short(_) => :unavailable("the request for the balance was interrupted")
-  }
-}
-
-// A claim can't name a function parameter, so it names this.
-fn call_ask(account: Account, ask: later fn(Account) -> Balance) -> Balance { ask(account) }

@@ -15,6 +15,7 @@ part retry
 part rivals
 part rule
 part run
+part surplus
 part sweep
 part turns
 
