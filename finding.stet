@@ -78,23 +78,26 @@ pub fn Scheduler.record_finding(
   if verdict.detail().is_blank() { fail :blank_text }
 
   now = read_clock()
-  var takers = List<Text>(), refusal = FindingError.no_such_attempt
+  var candidates = List<Text>(), refusal = FindingError.no_such_attempt
   names = @names_holding(rule, date, attempt)
   for at, name in names {
     invariant every done in names[..at] { refusal_under(done) returned _ }
-    invariant every refusal_under(asked) returned answer { answer is not none or takers.has(asked) }
-    invariant every taker in takers { names.has(taker) and refusal_under(taker) returned none }
-    invariant takers.size == refusal_under.calls.count(call => call.result is some(none))
+    invariant every refusal_under(asked) returned answer {
+      answer is not none or candidates.has(asked)
+    }
+
+    invariant every held in candidates { names.has(held) and refusal_under(held) returned none }
+    invariant candidates.size == refusal_under.calls.count(call => call.result is some(none))
 
     match refusal_under(name, date, attempt, now, @timing) {
-      none => takers.push(name)
+      none => candidates.push(name)
       some(:no_such_attempt) => {}
       some(error) => refusal = error
     }
   }
 
-  if takers.is_empty() { fail refusal }
-  recorded_as = choose_taker(takers, rule, date, attempt) else fail :no_such_attempt
+  if candidates.is_empty() { fail refusal }
+  recorded_as = name_meant(candidates, rule, date, attempt) else fail :no_such_attempt
 
   // A repeat goes to the journal too, since a finding that can be read may not be durable yet.
   finding = Finding { rule: recorded_as, date, attempt, verdict, recorded_by, at: Clock.now() }
@@ -103,63 +106,6 @@ pub fn Scheduler.record_finding(
     :down(reason) => fail :journal_fault(reason)
     :timed_out | :canceled | :malformed | :cut_short(_) => fail :journal_fault("no answer")
   }
-}
-
-// Returns the names that this rule's attempt may be recorded under. A scheduler that doesn't have
-// the rule follows no links, as it lists each attempt under its record's own name.
-fn Scheduler.names_holding(self, rule: Str, date: Date, attempt: Int) -> List<Text>
-    fails FindingError {
-  claim fails == read_stored failed _
-  claim if succeeds {
-    every name in @names_of(rule) { result.has(name) }
-  }
-
-  // Any other name is one that a link under the rule's names gives for this attempt.
-  claim if succeeds {
-    every name in result {
-      @names_of(rule).has(name) or any read_stored(asked, day) returned answer {
-        @names_of(rule).has(asked)
-          and day == date
-          and answer.0.links.any(link => (link.target.rule, link.target.attempt) == (name, attempt))
-      }
-    }
-  }
-
-  own = @names_of(rule)
-  if not @places.has(rule) { return own }
-
-  var names = own
-  for name in own {
-    for link in read_stored(name, date).0.links {
-      if link.target.attempt == attempt { names.push_unique(link.target.rule) }
-    }
-  }
-
-  names
-}
-
-// A sweep may have one attempt number under two names. Then only the name that's given can say
-// which is meant: the one that was sent with it, or else the one that's recorded under it.
-fn choose_taker(takers: [Text], given: Str, date: Date, attempt: Int) -> Text? fails FindingError {
-  claim if succeeds and result is some(name) { takers.has(name) }
-  claim if succeeds and result is none { takers.size != 1 and not takers.has(given) }
-
-  if takers is [only] { return only }
-
-  var senders = List<Text>()
-  for name in takers {
-    if was_sent_as(given, name, date, attempt) { senders.push(name) }
-  }
-
-  if senders is [sender] { sender } else if takers.has(given) { given } else { none }
-}
-
-fn was_sent_as(name: Str, recorded_as: Str, date: Date, attempt: Int) -> Bool fails FindingError {
-  read_stored(recorded_as, date).0.attempts.any(record => {
-    record.attempt == attempt
-      and record.state is :submitting(transfer) | :settled(transfer, _)
-      and transfer.rule == name
-  })
 }
 
 fn read_stored(name: Str, date: Date) -> (Records, List<Finding>) fails FindingError {

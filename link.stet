@@ -121,45 +121,3 @@ fn sweeps_holding(keys: Set<RecordKey>) -> List<SweepKey> {
   for key in keys { sweeps.add(key.sweep()) }
   sweeps.keys()
 }
-
-// For each attempt, the present names of the rules that have a link to it.
-type Heirs = Map<RecordKey, List<Text>>
-
-fn Scheduler.heirs_among(self, links: [Link]) -> Heirs {
-  claim every link in links {
-    if @places.has(link.key.rule) {
-      result.get(link.target) is some(names) and names.has(@present_name(link.key.rule))
-    }
-  }
-
-  claim every key, names in result {
-    every name in names {
-      links.any(link => link.target == key and @present_name(link.key.rule) == name)
-    }
-  }
-
-  var heirs = Heirs()
-  for link in links {
-    if @places.has(link.key.rule) {
-      heirs.get_or_insert(link.target, []).push_unique(@present_name(link.key.rule))
-    }
-  }
-
-  heirs
-}
-
-// Returns the names to report an attempt under. A name that no rule here has had is used only if no
-// rule has a link to the attempt.
-fn Scheduler.owners(self, key: RecordKey, heirs: Heirs) -> List<Text> {
-  spec linked = heirs.get(key) else []
-  claim not result.is_empty()
-  claim every name: Text {
-    result.has(name)
-      == (linked.has(name)
-        or (name == @present_name(key.rule) and (@places.has(key.rule) or linked.is_empty())))
-  }
-
-  var names = copy (heirs.get(key) else [])
-  if names.is_empty() or @places.has(key.rule) { names.push_unique(@present_name(key.rule)) }
-  names
-}

@@ -55,7 +55,7 @@ pub fn Scheduler.report(self, date: Date) -> List<Sweep> fails JournalUnreadable
   // While the banks are open, no attempt is left out, for any rule that owns it.
   claim if succeeds and every _, bank in @banks { bank.is_open(date) } {
     last read_records(date) returned answer and every record in answer.0.attempts {
-      every name in @owners(record.key(), @heirs_among(answer.0.links)) {
+      every name in @owners(record.key(), @linked_rules(answer.0.links)) {
         result.any(sweep => sweep.rule == name)
       }
     }
@@ -63,9 +63,9 @@ pub fn Scheduler.report(self, date: Date) -> List<Sweep> fails JournalUnreadable
 
   now = read_clock()
   (records, findings) = read_records(date)
-  heirs = @heirs_among(records.links)
-  histories = @attempts_by_rule(records.attempts, heirs)
-  findings_by_rule = @findings_by_rule(findings, heirs)
+  linked = @linked_rules(records.links)
+  histories = @attempts_by_rule(records.attempts, linked)
+  findings_by_rule = @findings_by_rule(findings, linked)
 
   var sweeps = List<Sweep>()
   for name, history in histories {
@@ -87,9 +87,13 @@ pub fn Scheduler.report(self, date: Date) -> List<Sweep> fails JournalUnreadable
 }
 
 // Has each rule that's put, and any other that the journal knows of.
-fn Scheduler.attempts_by_rule(self, records: [Record], heirs: Heirs) -> Map<Text, List<Record>> {
+fn Scheduler.attempts_by_rule(
+  self,
+  records: [Record],
+  linked: LinkedRules,
+) -> Map<Text, List<Record>> {
   claim every record in records {
-    every name in @owners(record.key(), heirs) {
+    every name in @owners(record.key(), linked) {
       result.get(name) is some(own) and not own.is_empty()
     }
   }
@@ -97,7 +101,7 @@ fn Scheduler.attempts_by_rule(self, records: [Record], heirs: Heirs) -> Map<Text
   var histories = Map<Text, List<Record>>()
   for rule in @rules { histories[rule.name] = [] }
   for record in records {
-    add_to_each(edit histories, @owners(record.key(), heirs), record)
+    add_to_each(edit histories, @owners(record.key(), linked), record)
   }
 
   histories
@@ -112,10 +116,14 @@ fn add_to_each<T: Copy + Owned>(edit lists: Map<Text, List<T>>, names: [Text], i
   for name in names { lists.get_or_insert(name, []).push(item) }
 }
 
-fn Scheduler.findings_by_rule(self, findings: [Finding], heirs: Heirs) -> Map<Text, List<Finding>> {
+fn Scheduler.findings_by_rule(
+  self,
+  findings: [Finding],
+  linked: LinkedRules,
+) -> Map<Text, List<Finding>> {
   var by_rule = Map<Text, List<Finding>>()
   for finding in findings.sorted_by(finding => finding.attempt) {
-    add_to_each(edit by_rule, @owners(finding.key(), heirs), finding)
+    add_to_each(edit by_rule, @owners(finding.key(), linked), finding)
   }
 
   by_rule
@@ -181,10 +189,10 @@ pub fn Scheduler.unconfirmed(self, first: Date, last: Date) -> List<Unconfirmed>
     every date in first.through(last) { read_records(date) returned _ }
   }
 
-  claim before Scheduler.unconfirmed_among(scheduler, given, heirs, time) {
+  claim before Scheduler.unconfirmed_among(scheduler, given, linked, time) {
     last read_records returned answer
       and given == answer.0.attempts
-      and identical(heirs, @heirs_among(answer.0.links))
+      and identical(linked, @linked_rules(answer.0.links))
       and read_clock returned time
       and identical(scheduler, self)
   }
@@ -193,7 +201,7 @@ pub fn Scheduler.unconfirmed(self, first: Date, last: Date) -> List<Unconfirmed>
   var sweeps = List<Unconfirmed>()
   for date in first.through(last) {
     (records, _) = read_records(date)
-    sweeps.append(@unconfirmed_among(records.attempts, @heirs_among(records.links), now))
+    sweeps.append(@unconfirmed_among(records.attempts, @linked_rules(records.links), now))
   }
 
   sweeps
@@ -202,28 +210,24 @@ pub fn Scheduler.unconfirmed(self, first: Date, last: Date) -> List<Unconfirmed>
 fn Scheduler.unconfirmed_among(
   self,
   records: [Record],
-  heirs: Heirs,
+  linked: LinkedRules,
   now: Moment,
 ) -> List<Unconfirmed> {
   claim every record in records {
     if is_unconfirmed(record, now, @timing) {
-      result.any(sweep => @is_listed_as(record, heirs, sweep))
+      result.any(sweep => @is_listed_as(record, linked, sweep))
     }
   }
 
   claim every sweep in result {
     records.any(
-      record => is_unconfirmed(record, now, @timing) and @is_listed_as(record, heirs, sweep)
+      record => is_unconfirmed(record, now, @timing) and @is_listed_as(record, linked, sweep)
     )
   }
 
   sweeps = records.filter_map(record => {
     :unconfirmed(transfer, reason) = try record.status(now, @timing) else return none
-
-    // If two rules could own it, it's chased once, by the one that gives the name it was sent with.
-    owners = @owners(record.key(), heirs)
-    sender = @present_name(transfer.rule)
-    rule = if owners.has(sender) { sender } else { owners[owners.size - 1] }
+    rule = @owner_to_chase(record.key(), transfer.rule, linked)
     Unconfirmed { rule, transfer, attempt: record.attempt, reason }
   })
 
@@ -399,11 +403,16 @@ spec fn is_unconfirmed(record: Record, now: Moment, timing: Timing) -> Bool {
     or (record.state is :submitting(_) and now - record.at >= timing.time_limit + 5m)
 }
 
-spec fn Scheduler.is_listed_as(self, record: Record, heirs: Heirs, sweep: Unconfirmed) -> Bool {
-  owners = @owners(record.key(), heirs)
-  sender = @present_name(sweep.transfer.rule)
+spec fn Scheduler.is_listed_as(
+  self,
+  record: Record,
+  linked: LinkedRules,
+  sweep: Unconfirmed,
+) -> Bool {
+  owners = @owners(record.key(), linked)
+  sent_with = @present_name(sweep.transfer.rule)
   owners.has(sweep.rule)
-    and (sweep.rule == sender or not owners.has(sender))
+    and (sweep.rule == sent_with or not owners.has(sent_with))
     and transfer_of(record) == sweep.transfer
     and record.attempt == sweep.attempt
 }

@@ -9,6 +9,7 @@ part history
 part journal
 part link
 part outflow
+part owners
 part payers
 part report
 part retry
@@ -176,47 +177,6 @@ fn point_names_at(edit places: Map<Text, Size>, rule: Rule, place: Size) {
 pub fn Scheduler.rule(self, name: Str) -> read Rule? {
   rule = @rules[try @places.get(name)]
   if rule.name == name { rule } else { none }
-}
-
-// Returns `name` itself if no rule here has had it.
-fn Scheduler.present_name(self, name: Str) -> Str {
-  claim every rule in @rules {
-    if rule.has_name(name) { result == rule.name }
-  }
-
-  claim @places.has(name) or result == name
-
-  if @places.get(name) is some(place) { @rules[place].name } else { name }
-}
-
-// Returns the names that may hold the records of the rule that has, or had, this name.
-fn Scheduler.names_of(self, name: Str) -> List<Text> {
-  claim result.has(name)
-  claim every other in result { @present_name(other) == @present_name(name) }
-  claim every rule in @rules {
-    if rule.has_name(name) {
-      every own in rule.names() { result.has(own) }
-    }
-  }
-
-  if @places.get(name) is some(place) { @with_all_names(place).names() } else { [name] }
-}
-
-// Returns a rule with any names that it left out when it replaced another, since today's sweep may
-// be recorded under one. They come last, so that a new sweep is recorded as it would be after a
-// restart.
-fn Scheduler.with_all_names(self, place: Size) -> Rule {
-  require place < @rules.size
-  claim every name: Text { result.has_name(name) == (@places.get(name) == place) }
-  claim result.oldest_name() == @rules[place].oldest_name()
-  claim identical(result, Rule { ..@rules[place], former_names: result.former_names })
-
-  var rule = @rules[place]
-  if @replaced_names.get(place) is some(names) {
-    rule.former_names = rule.names() + names.keys().filter(name => @places.get(name) == place)
-  }
-
-  rule
 }
 
 fn Scheduler.bank_of(self, account: Account) -> read Bank {
