@@ -3,9 +3,6 @@
 
 part of sweeps
 
-// From the start of a date in UTC until noon on the next, when that date has ended at every bank.
-const time_until_last_cutoff = 36h
-
 // - `swept` holds the bank's confirmation.
 // - `missed` holds the reason for the last failure, if an attempt was made. No money moved.
 // - `under_way` has no outcome on record yet, and its action may still be running.
@@ -176,64 +173,6 @@ fn separate_sweeps(history: [Record], findings: [Finding]) -> List<(List<Record>
   )
 }
 
-// A sweep to ask the bank about. `rule` is the name to record a finding under. Its transfer gives
-// the date, and the name that the bank knows it by.
-pub data Unconfirmed { rule: Text, transfer: Transfer, attempt: AttemptNumber, reason: Text }
-
-// Lists the unconfirmed sweeps from `first` to `last`, inclusive, by date and then rule name.
-pub fn Scheduler.unconfirmed(self, first: Date, last: Date) -> List<Unconfirmed>
-    fails JournalUnreadable uses Clock, Journal {
-  claim before read_clock { not Journal.read_date called }
-  claim before read_records(date) { first <= date <= last }
-  claim if succeeds {
-    every date in first.through(last) { read_records(date) returned _ }
-  }
-
-  claim before Scheduler.unconfirmed_among(scheduler, given, linked, time) {
-    last read_records returned answer
-      and given == answer.0.attempts
-      and identical(linked, @linked_rules(answer.0.links))
-      and read_clock returned time
-      and identical(scheduler, self)
-  }
-
-  now = read_clock()
-  var sweeps = List<Unconfirmed>()
-  for date in first.through(last) {
-    (records, _) = read_records(date)
-    sweeps.append(@unconfirmed_among(records.attempts, @linked_rules(records.links), now))
-  }
-
-  sweeps
-}
-
-fn Scheduler.unconfirmed_among(
-  self,
-  records: [Record],
-  linked: LinkedRules,
-  now: Moment,
-) -> List<Unconfirmed> {
-  claim every record in records {
-    if is_unconfirmed(record, now, @timing) {
-      result.any(sweep => @is_listed_as(record, linked, sweep))
-    }
-  }
-
-  claim every sweep in result {
-    records.any(
-      record => is_unconfirmed(record, now, @timing) and @is_listed_as(record, linked, sweep)
-    )
-  }
-
-  sweeps = records.filter_map(record => {
-    :unconfirmed(transfer, reason) = try record.status(now, @timing) else return none
-    rule = @owner_to_chase(record.key(), transfer.rule, linked)
-    Unconfirmed { rule, transfer, attempt: record.attempt, reason }
-  })
-
-  sweeps.sorted_by(sweep => (sweep.rule[..], sweep.attempt, sweep.transfer.rule[..]))
-}
-
 // Returns a date's records, with its findings applied, and those findings.
 fn read_records(date: Date) -> (Records, List<Finding>) fails JournalUnreadable {
   claim if succeeds {
@@ -249,98 +188,6 @@ fn read_records(date: Date) -> (Records, List<Finding>) fails JournalUnreadable 
     :down(reason) => fail JournalUnreadable { reason }
     :timed_out | :canceled | :malformed => fail JournalUnreadable { reason: "no answer" }
   }
-}
-
-// Returns when a sweep that hasn't gone through becomes a miss, or none if it never does. One that
-// was attempted is still owed, whatever has become of its rule.
-fn Scheduler.deadline(self, rule_name: Str, history: [Record], date: Date) -> Moment? {
-  claim if history.is_empty() {
-    result == @window(rule_name, date)?.cutoff
-  } else if @bank_of_sweep(rule_name, history, date) is some(bank) {
-    if bank.is_open(date) { result == bank.cutoff_on(date) } else { result is none }
-  } else {
-    result == date.start_of_day() + 24h + 12h
-  }
-
-  // Only a bank's closing can take an attempted sweep out of the report.
-  claim if not history.is_empty() and result is none {
-    any _, bank in @banks { not bank.is_open(date) }
-  }
-
-  // A miss at a bank that was open stays listed, wherever its rule is moved.
-  claim if last_refused(history) is some(transfer)
-      and @banks.get(transfer.from.bank) is some(refuser)
-      and refuser.is_open(date) {
-    result is not none
-  }
-
-  if history.is_empty() { return @window(rule_name, date)?.cutoff }
-  bank = @bank_of_sweep(rule_name, history, date)
-    else return date.start_of_day() + time_until_last_cutoff
-  if bank.is_open(date) { bank.cutoff_on(date) } else { none }
-}
-
-fn Scheduler.bank_of_sweep(self, rule_name: Str, history: [Record], date: Date) -> read Bank? {
-  claim if @rule(rule_name) is some(known) {
-    if not @banks[known.from.bank].is_open(date)
-        and last_refused(history) is some(transfer)
-        and @banks.get(transfer.from.bank) is some(other)
-        and other.is_open(date) {
-      identical(result, @banks.get(transfer.from.bank))
-    } else {
-      identical(result, @banks.get(known.from.bank))
-    }
-  } else if last_refused(history) is some(transfer) {
-    identical(result, @banks.get(transfer.from.bank))
-  } else {
-    result is none
-  }
-
-  rule = @rule(rule_name) else return @bank_that_refused(history)
-  bank = @bank_of(rule.from)
-
-  // Moving a rule to a bank that was closed doesn't clear what it owed at one that was open.
-  if not bank.is_open(date)
-      and @bank_that_refused(history) is some(earlier)
-      and earlier.is_open(date) {
-    return earlier
-  }
-
-  bank
-}
-
-fn Scheduler.bank_that_refused(self, history: [Record]) -> read Bank? {
-  @banks.get((try last_refused(history)).from.bank)
-}
-
-fn last_refused(history: [Record]) -> Transfer? {
-  claim if result is some(transfer) {
-    any record in history {
-      record.state is :settled(refused, :failed(_))
-        and refused == transfer
-        and history.all(
-          other => other.attempt <= record.attempt or other.state is not :settled(_, :failed(_))
-        )
-    }
-  } else {
-    history.all(record => record.state is not :settled(_, :failed(_)))
-  }
-
-  refusals = history.filter(record => record.state is :settled(_, :failed(_)))
-  latest = try refusals.max_by(record => record.attempt)
-  if latest.state is :settled(transfer, _) { transfer } else { none }
-}
-
-fn Scheduler.window(self, rule_name: Str, date: Date) -> Window? {
-  // Only the bank that holds the source account has a say.
-  claim if @rule(rule_name) is some(known) {
-    result == known.window(@banks[known.from.bank], date)
-  } else {
-    result is none
-  }
-
-  rule = try @rule(rule_name)
-  rule.window(@bank_of(rule.from), date)
 }
 
 // Returns none if there's nothing to report, since no sweep was made and none is owed.
@@ -401,20 +248,6 @@ fn Record.status(self, now: Moment, timing: Timing) -> Status? {
 spec fn is_unconfirmed(record: Record, now: Moment, timing: Timing) -> Bool {
   record.state is :settled(_, :abandoned(_))
     or (record.state is :submitting(_) and now - record.at >= timing.time_limit + 5m)
-}
-
-spec fn Scheduler.is_listed_as(
-  self,
-  record: Record,
-  linked: LinkedRules,
-  sweep: Unconfirmed,
-) -> Bool {
-  owners = @owners(record.key(), linked)
-  sent_with = @present_name(sweep.transfer.rule)
-  owners.has(sweep.rule)
-    and (sweep.rule == sent_with or not owners.has(sent_with))
-    and transfer_of(record) == sweep.transfer
-    and record.attempt == sweep.attempt
 }
 
 spec fn transfer_of(record: Record) -> Transfer? {

@@ -3,6 +3,8 @@
 pub module
 
 part bank
+part chase
+part deadline
 part finding
 part folder_journal
 part history
