@@ -117,17 +117,17 @@ fn choose_next_key(ends: [NameEnd]) -> RecordKey {
 
 // Returns a sweep's records, with their findings applied, or none if the journal can't be read.
 fn read_sweep(sweep: SweepKey) -> Records? {
-  claim if result is some(parted) {
+  claim if result is some(split) {
     last Journal.read_sweep(sweep.rule, sweep.date) returned :records(stored, found)
       and last apply_findings returned counted
       and all_count_as(stored, found, counted)
-      and parted == Records(counted)
+      and split == Records(counted)
   }
 
-  claim if result is some(parted) {
+  claim if result is some(split) {
     last Journal.read_sweep(sweep.rule, sweep.date) returned :records(stored, found)
-      and parted.size() == stored.size
-      and (parted.attempts.any(record => may_have_swept(record))
+      and split.size() == stored.size
+      and (split.attempts.any(record => may_have_swept(record))
         or stored.all(record => is_known_not_swept(record, found)))
   }
 

@@ -39,12 +39,20 @@ internal data RecordKey { rule: Text, date: Date, attempt: AttemptNumber }
 // Stands for all the records that one name has on one date.
 data SweepKey { rule: Text, date: Date }
 
+// Other claims compare keys, and rely on these to lose no part of one.
 internal fn Record.key(self) -> RecordKey {
+  claim (result.rule, result.date, result.attempt) == (@rule, @date, @attempt)
+
   RecordKey { rule: @rule, date: @date, attempt: @attempt }
 }
 
 fn Finding.key(self) -> RecordKey { RecordKey { rule: @rule, date: @date, attempt: @attempt } }
-fn RecordKey.sweep(self) -> SweepKey { SweepKey { rule: @rule, date: @date } }
+
+fn RecordKey.sweep(self) -> SweepKey {
+  claim (result.rule, result.date) == (@rule, @date)
+
+  SweepKey { rule: @rule, date: @date }
+}
 
 internal fn RecordKey.record(self, at: Moment, take state: State) -> Record {
   Record { rule: @rule, date: @date, attempt: @attempt, at, state }

@@ -6,13 +6,20 @@ part of sweeps
 
 // Returns the key of the attempt that this links to, or none if it's an attempt itself.
 fn Record.target(self) -> RecordKey? {
+  claim if @state is :link(name, attempt) {
+    result is some(key) and (key.rule, key.date, key.attempt) == (name, @date, attempt)
+  } else {
+    result is none
+  }
+
   if @state is :link(name, attempt) { RecordKey { rule: name, date: @date, attempt } } else { none }
 }
 
+// `key` is the link's own.
 data Link { key: RecordKey, target: RecordKey }
 
-// The journal keeps links among the records. Each read parts them here, so that no other code can
-// take a link for an attempt.
+// The journal keeps links among the records. What's read is split here, so that no other code
+// can take a link for an attempt.
 type Records { attempts: List<Record> = [], links: List<Link> = [] }
   claim every record in @attempts { record.state is not :link(..) }
 

@@ -1,4 +1,4 @@
-// Settles whose attempt it is, now that rules can be renamed.
+// Settles whose attempt it is, whatever names its rule has had.
 //
 // An attempt is recorded under one name, and sent with one that may differ, which then has a link
 // to it. Its owners are the rules that have the name it's recorded under, or a name with a link to
