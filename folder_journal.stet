@@ -109,15 +109,14 @@ fn FolderJournal.load_sweep(self, rule: Str, date: Date) -> List<Record> {
   @check_present()
 
   // Attempts are numbered from 1, with no gaps.
-  var records = List<Record>()
+  var records = List<Record>(), key = RecordKey { rule, date, attempt: 1 }
   loop {
-    key = RecordKey { rule, date, attempt: records.size + 1 }
     name = key.record_file()
     record = @load<Record>(name) catch io.Error { reason: :missing, .. } {
       // A longer gap goes unseen, since listing a busy date's folder for each read is too slow.
-      is_expected = @folder.readable.exists(
-        RecordKey { ..key, attempt: key.attempt + 1 }.record_file()
-      ) or @folder.readable.exists(key.finding_file())
+      next = RecordKey { ..key, attempt: key.attempt + 1 }
+      is_expected =
+        @folder.readable.exists(next.record_file()) or @folder.readable.exists(key.finding_file())
       if not is_expected { return records }
       @load_expected(name)
     }
@@ -125,6 +124,7 @@ fn FolderJournal.load_sweep(self, rule: Str, date: Date) -> List<Record> {
     // If a link led nowhere, its attempt would be made again.
     if record.target() is some(target) { _ = @load_expected(target.record_file()) }
     records.push(record)
+    key.attempt += 1
   }
 }
 

@@ -41,11 +41,11 @@ fn Rule.read_history(self, date: Date) -> History? {
   (records, ends) = try read_under_each(@names(), date)
   linked = try follow_links(records)
   next_key = choose_next_key(ends)
-  link_keys = ends
-    .map(end => end.free_key)
-    .filter(key => key.rule != next_key.rule and (key.rule == @name or key.rule == @oldest_name()))
+  link_keys = @link_keys(ends, next_key)
 
-  History { attempts: records.attempts + linked, next_key, link_keys }
+  var attempts = take records.attempts
+  attempts.append(linked)
+  History { attempts, next_key, link_keys }
 }
 
 // Where one name's records for a date end.
@@ -68,6 +68,10 @@ fn read_under_each(names: [Text], date: Date) -> (Records, List<NameEnd>)? {
     ends.size == names.size and every at, end in ends {
       (end.free_key.rule, end.free_key.date) == (names[at], date) and is_first_free(end.free_key)
     }
+  }
+
+  claim if result is some((_, ends)) {
+    every name in names { ends.any(end => end.free_key.rule == name) }
   }
 
   var all = Records {}, ends = List<NameEnd>()
@@ -104,15 +108,32 @@ fn choose_next_key(ends: [NameEnd]) -> RecordKey {
   claim ends.any(end => end.free_key == result)
   claim result == ends[0].free_key or result.attempt > 1
 
-  var chosen = ends[0]
+  var chosen = 0
+  for at, end in ends {
+    lead = end.free_key.attempt - ends[chosen].free_key.attempt
+    if lead > 0 or (lead == 0 and ends[chosen].ends_in_link) { chosen = at }
+  }
+
+  ends[chosen].free_key
+}
+
+// Returns where the attempt at `next_key` needs links: under the present name, and the oldest.
+fn Rule.link_keys(self, ends: [NameEnd], next_key: RecordKey) -> List<RecordKey> {
+  claim every end in ends {
+    name = end.free_key.rule
+    result.has(end.free_key)
+      == (name != next_key.rule and (name == @name or name == @oldest_name()))
+  }
+
+  var keys = List<RecordKey>()
   for end in ends {
-    is_tie = end.free_key.attempt == chosen.free_key.attempt
-    if end.free_key.attempt > chosen.free_key.attempt or (is_tie and chosen.ends_in_link) {
-      chosen = end
+    name = end.free_key.rule
+    if name != next_key.rule and (name == @name or name == @oldest_name()) {
+      keys.push(end.free_key)
     }
   }
 
-  chosen.free_key
+  keys
 }
 
 // Returns a sweep's records, with their findings applied, or none if the journal can't be read.

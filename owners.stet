@@ -69,8 +69,8 @@ fn Scheduler.linked_rules(self, links: [Link]) -> LinkedRules {
 
   var linked = LinkedRules()
   for link in links {
-    if @places.has(link.key.rule) {
-      linked.get_or_insert(link.target, []).push_unique(@present_name(link.key.rule))
+    if @places.get(link.key.rule) is some(place) {
+      linked.get_or_insert(link.target, []).push_unique(@rules[place].name)
     }
   }
 
