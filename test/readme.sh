@@ -1,6 +1,6 @@
 #!/bin/sh
-# Builds README.md's example as a user's project, with the grants that README.md gives, and checks
-# that it stops if its journal has gone. With a journal, it would run until today's cutoff.
+# Builds README.md's example as a user's project, with the grants that README.md gives. It has to
+# stop if its journal has gone, and otherwise print what README.md shows, and sweep only once.
 set -eu
 
 package=$PWD
@@ -23,3 +23,13 @@ cat errors
 test "$status" -eq 1
 grep -q "the journal's folder is missing" errors
 test ! -e journal
+
+# Both runs have to be on one date, and before its cutoff.
+while [ "$(date -u +%H%M%S)" -ge 235945 ]; do sleep 1; done
+
+sed -n '/^```text$/,/^```$/p' "$package/README.md" | grep -v '^```' >expected
+mkdir journal
+timeout 20 ./example >printed
+diff expected printed
+timeout 20 ./example >printed
+tail -n 1 expected | diff - printed
