@@ -11,7 +11,8 @@ pub data Canceled {}
 
 // Makes attempts as they fall due, until `end`, and returns once those under way have been settled.
 // A later call carries on from there, even in another process. An account that had attempts due
-// before `end` gets one, even if `end` has already come, unless the cutoff has too.
+// before `end` gets one, even if `end` has already come, unless the cutoff has too, or the journal
+// doesn't answer in time.
 pub fn Scheduler.run_until(self, end: Moment) fails Canceled uses Clock, Journal, Log, tasks {
   // An attempt is submitted, and a record changed, only by way of the steps that have claims.
   claim never uses Attempt.submit except [Rule.advance]
