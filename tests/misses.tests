@@ -6,12 +6,10 @@ import sweeps {
   with_scheduler,
 }
 import tasks
-import time { Date }
 import ../helpers { date, london, sample_rule, sample_transfer, utc, wait_until }
+import ./desk { monday }
 
 with Journal = FakeJournal {}
-
-const monday = Date { year: 2027, month: 3, day: 15 }
 
 fn loan() -> Rule {
   Rule { ..sample_rule("loan", _ => :failed("account closed")), first_date: date("2027-03-08") }
