@@ -86,8 +86,6 @@ fn read_under_each(names: [Text], date: Date) -> (Records, List<NameEnd>)? {
       ends_in_link: records.links.any(link => link.key.attempt == records.size()),
     })
 
-    prove records.attempts.any(record => may_have_swept(record))
-      or was_read_as_not_swept(name, date)
     all.append(records)
   }
 

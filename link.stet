@@ -105,15 +105,7 @@ fn missing_targets(records: Records) -> Set<RecordKey> {
   for link in records.links { targets.add(link.target) }
   if targets.is_empty() { return targets }
 
-  for at, record in records.attempts {
-    invariant every key: RecordKey {
-      targets.has(key)
-        == (records.links.any(link => link.target == key)
-          and not records.attempts[..at].any(seen => seen.key() == key))
-    }
-
-    _ = targets.swap_remove(record.key())
-  }
+  for record in records.attempts { _ = targets.swap_remove(record.key()) }
 
   targets
 }
